@@ -1,0 +1,85 @@
+// The syllable chart, which says what sounds each character stands for.
+import json { Json }
+
+// The usual chart, with a row for each consonant and a column for each vowel. Where the syllabary
+// doesn't tell two sounds apart, as with "do" and "to", the character has both.
+const usual_chart = """
+  Ꭰ a | Ꭱ e | Ꭲ i | Ꭳ o | Ꭴ u | Ꭵ v
+  Ꭶ ga, Ꭷ ka | Ꭸ ge ke | Ꭹ gi ki | Ꭺ go ko | Ꭻ gu ku | Ꭼ gv kv
+  Ꭽ ha | Ꭾ he | Ꭿ hi | Ꮀ ho | Ꮁ hu | Ꮂ hv
+  Ꮃ la | Ꮄ le | Ꮅ li | Ꮆ lo | Ꮇ lu | Ꮈ lv
+  Ꮉ ma | Ꮊ me | Ꮋ mi | Ꮌ mo | Ꮍ mu | Ᏽ mv
+  Ꮎ na, Ꮏ hna, Ꮐ nah | Ꮑ ne | Ꮒ ni | Ꮓ no | Ꮔ nu | Ꮕ nv
+  Ꮖ qua gwa kwa | Ꮗ que gwe kwe | Ꮘ qui gwi kwi | Ꮙ quo gwo kwo | Ꮚ quu gwu kwu | Ꮛ quv gwv kwv
+  Ꮜ sa, Ꮝ s | Ꮞ se | Ꮟ si | Ꮠ so | Ꮡ su | Ꮢ sv
+  Ꮣ da, Ꮤ ta | Ꮥ de, Ꮦ te | Ꮧ di, Ꮨ ti | Ꮩ do to | Ꮪ du tu | Ꮫ dv tv
+  Ꮬ dla, Ꮭ tla | Ꮮ tle dle | Ꮯ tli dli | Ꮰ tlo dlo | Ꮱ tlu dlu | Ꮲ tlv dlv
+  Ꮳ tsa | Ꮴ tse | Ꮵ tsi | Ꮶ tso | Ꮷ tsu | Ꮸ tsv
+  Ꮹ wa | Ꮺ we | Ꮻ wi | Ꮼ wo | Ꮽ wu | Ꮾ wv
+  Ꮿ ya | Ᏸ ye | Ᏹ yi | Ᏺ yo | Ᏻ yu | Ᏼ yv
+  """
+
+pub data Character { key glyph: Text, usual_sounds: List<Text> }
+
+// A few cells of the chart hold more than one character.
+pub data Cell { characters: List<Character> }
+
+pub const rows: List<List<Cell>> =
+  usual_chart.lines().map(row => row.split_text("|").map(read_cell))
+
+pub const characters: List<Character> = rows.flat_map(row => row.flat_map(cell => cell.characters))
+
+fn read_cell(text: Str) -> Cell {
+  Cell {
+    characters: text.split_text(",").map(entry => {
+      words = entry.words().list().map(word => Text(word))
+      Character { glyph: words[0], usual_sounds: words[1..].list() }
+    }),
+  }
+}
+
+// Only the differences from the usual chart are kept, by character.
+pub type Chart { changes: Map<Text, List<Text>> = Map() }
+pub Chart is Json
+
+pub fn Chart.new() -> Chart { Chart {} }
+
+pub fn Chart.sounds_of(self, character: Character) -> List<Text> {
+  @changes.get(character.glyph) else character.usual_sounds
+}
+
+pub fn Chart.is_changed(self, character: Character) -> Bool { @changes.has(character.glyph) }
+
+pub fn Chart.change_count(self) -> Int { @changes.size }
+
+// A character that's given no sounds is never suggested.
+pub fn Chart.set_sounds(edit self, character: Character, take sounds: List<Text>) {
+  if sounds == character.usual_sounds {
+    @changes.swap_remove(character.glyph)
+  } else {
+    @changes[character.glyph] = sounds
+  }
+}
+
+// The chart turned round, for looking up by sound.
+pub type SoundIndex { glyphs: Map<Text, List<Text>>, beginnings: Set<Text> }
+
+pub fn Chart.index(self) -> SoundIndex {
+  var glyphs = Map<Text, List<Text>>(), beginnings = Set<Text>()
+  for character in characters {
+    // A character that's already in the syllabary stands for itself.
+    for sound in @sounds_of(character) + [character.glyph] {
+      glyphs.get_or_insert(sound, []).push(character.glyph)
+      for count in 1..sound.char_count() { beginnings.add(sound.first_chars(count)) }
+    }
+  }
+
+  SoundIndex { glyphs, beginnings }
+}
+
+pub fn SoundIndex.glyphs_for(self, sound: Str) -> List<Text> { @glyphs.get(sound) else [] }
+
+// Whether more letters could make these into a sound of the chart.
+pub fn SoundIndex.begins_a_sound(self, letters: Str) -> Bool { @beginnings.has(letters) }
+
+pub fn character(glyph: Str) -> Character? { characters.first_where(it => it.glyph == glyph) }
