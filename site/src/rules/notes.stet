@@ -1,0 +1,105 @@
+// The first stage reads a lesson's notes into lines and words, and changes nothing that was
+// written.
+//
+//     # A heading
+//     osiyo = hello
+//     ama aquaduli = water | I want
+import unicode
+
+pub type Line = heading(Text) | phrase(Phrase)
+
+pub data Phrase { tokens: List<Token>, english: Text, gloss: Gloss }
+
+// How the English lines up. It's `miscounted` if it has bars, but not one part for each word.
+pub type Gloss = word_by_word | whole | miscounted(parts: Int, words: Int)
+
+// A run of characters between spaces. `meaning` is empty unless the word has its own English.
+pub data Token { written: Text, meaning: Text = "" }
+
+// What stands between the Cherokee and the English. The first of these that a line has is used.
+const dividers: List<Text> = ["=", "\t", " - ", " – ", " — "]
+
+pub fn read_lines(notes: Str) -> List<Line> {
+  notes.lines().map(unicode.trim).filter(line => not line.is_empty()).map(read_line)
+}
+
+fn read_line(line: Str) -> Line {
+  if line.starts_with("#") {
+    return :heading(unicode.trim(unicode.split_prefix_where(line, c => c == '#').1))
+  }
+
+  divider = dividers.first_where(it => line.contains(it)) else "="
+  (cherokee, english) = line.cut_text(divider)
+  :phrase(read_phrase(cherokee, unicode.trim(english else "")))
+}
+
+pub fn read_phrase(cherokee: Str, english: Str) -> Phrase {
+  claim result.tokens.map(token => token.written) == split_at_spaces(cherokee)
+
+  written = split_at_spaces(cherokee)
+  parts = english.split_text("|").map(unicode.trim)
+  word_count = written.count(it => is_word(it))
+  gloss: Gloss = if parts.size == word_count {
+    :word_by_word
+  } else if parts.size == 1 {
+    :whole
+  } else {
+    :miscounted(parts.size, word_count)
+  }
+
+  var tokens = List<Token>(), words_seen = 0
+  for piece in written {
+    var token = Token { written: piece }
+    if gloss == :word_by_word and is_word(piece) {
+      token.meaning = parts[words_seen]
+      words_seen += 1
+    }
+
+    tokens.push(token)
+  }
+
+  Phrase { tokens, english, gloss }
+}
+
+// Word processors put no-break and thin spaces in what's copied from them.
+pub fn is_space(c: Char) -> Bool {
+  c is ' ' | '\t' | '\r' | '\n' | '\u{a0}' | '\u{2000}'..='\u{200a}' | '\u{202f}' | '\u{3000}'
+}
+
+pub fn split_at_spaces(text: Str) -> List<Text> {
+  // Nothing but spaces is lost, so every tone and length mark is still there, in its place.
+  claim result.flat_map(piece => piece.char_list()) == text.char_list().filter(c => not is_space(c))
+  claim every piece in result { not piece.is_empty() }
+
+  var pieces = List<Text>(), piece = ""
+  for c in text.char_list() {
+    if not is_space(c) {
+      piece.push_char(c)
+    } else if not piece.is_empty() {
+      pieces.push(replace(edit piece, ""))
+    }
+  }
+
+  if not piece.is_empty() { pieces.push(piece) }
+  pieces
+}
+
+// Numbers and bullets aren't words, and go on the handout as they are.
+pub fn is_word(written: Str) -> Bool { written.char_list().any(unicode.is_letter) }
+
+// A word, and the punctuation on each side of it.
+pub data Parts { opening: Text, word: Text, closing: Text }
+
+// Colons, apostrophes and hyphens aren't in this list, since they say how a word sounds.
+fn is_punctuation(c: Char) -> Bool {
+  c is '.' | ',' | ';' | '!' | '?' | '…' | '"' | '“' | '”' | '(' | ')' | '[' | ']' | '/' | '*' | '•'
+}
+
+pub fn Token.parts(self) -> Parts {
+  (opening, rest) = unicode.split_prefix_where(@written, is_punctuation)
+  (word, closing) = unicode.split_suffix_where(rest, is_punctuation)
+  Parts { opening, word, closing }
+}
+
+// The phrase's Cherokee, as it was written.
+pub fn Phrase.written(self) -> Text { @tokens.map(token => token.written).join(" ") }
