@@ -1,7 +1,11 @@
 import time
-import ./answers { Answer }
+import ./answers { Answer, Answers }
+import ./chart { Chart }
+import ./mappings { Habit }
 import ./notes { Token }
+import ./speller { Speller }
 import ./syllabary { Spelling }
+import ./writers { Writer }
 
 // An answer for the word in any sense, unless it's given a meaning.
 pub fn answer(writer_id: Int, written: Str, spelling: Str, meaning: Str = "") -> Answer {
@@ -12,4 +16,16 @@ pub fn answer(writer_id: Int, written: Str, spelling: Str, meaning: Str = "") ->
     english: meaning,
     day: time.Date.of(2027, 1, 8) else panic("that's a date"),
   }
+}
+
+pub fn writer(id: Int, habits: [Habit]) -> Writer {
+  var made = Writer { id, name: "Writer {id}" }
+  for habit in habits { made.set_habit(habit, true) }
+  made
+}
+
+pub fn speller_with(all_writers: [Writer], given: [Answer]) -> Speller {
+  var recorded = Answers()
+  for it in given { recorded.record(it) }
+  Speller(Chart(), all_writers, recorded)
 }

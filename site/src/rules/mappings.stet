@@ -15,8 +15,8 @@ pub data Piece { written: Text, sounds: List<Text> }
 pub fn apply(mappings: [Mapping], bare_letters: Str) -> List<Piece> {
   var pieces = List<Piece>(), rest = bare_letters
   while not rest.is_empty() {
-    longest = mappings.filter(it => rest.starts_with(it.written)).max_by(it => it.written.size)
-    piece = if longest is some(mapping) {
+    fitting = mappings.filter(it => rest.starts_with(it.written))
+    piece = if fitting.max_by(it => it.written.size) is some(mapping) {
       Piece { written: mapping.written, sounds: mapping.sounds }
     } else {
       Piece { written: rest.first_chars(1), sounds: [rest.first_chars(1)] }

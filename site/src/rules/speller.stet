@@ -1,0 +1,83 @@
+// Takes one word through all the stages, and then lets the elder's answers have the last word.
+import ./answers { Answer, Answers, Verdict, WordKey }
+import ./chart { Chart, SoundIndex }
+import ./division { Division }
+import ./letters
+import ./mappings { Piece }
+import ./notes { Token }
+import ./writers { Writer }
+
+// What the rules make of a word, stage by stage.
+pub data Analysis { letters: Text, pieces: List<Piece>, divisions: List<Division> }
+
+pub fn analyze(word: Str, writer: Writer, index: SoundIndex) -> Analysis {
+  bare = letters.bare_letters(word)
+  pieces = mappings.apply(writer.mappings, bare)
+  Analysis { letters: bare, pieces, divisions: division.divide(pieces, index) }
+}
+
+pub fn Analysis.spellings(self) -> List<Text> { @divisions.map(it => it.spelling()) }
+
+// The word's letters before and after the mappings. Words that share either are alike.
+fn Analysis.readings(self) -> List<Text> {
+  mapped = @pieces.map(piece => piece.sounds[0]).join("")
+  [@letters, mapped].map(reading => reading.replace("-", "").replace("'", ""))
+}
+
+// `by_likeness` has each answer under the readings and spellings by which a like word will find it.
+pub type Speller {
+  pub readonly index: SoundIndex,
+  pub readonly answers: Answers,
+  by_likeness: Map<Text, List<WordKey>>,
+}
+
+pub fn Speller.new(syllable_chart: Chart, all_writers: [Writer], given: Answers) -> Speller {
+  claim identical(result.answers, given)
+
+  index = syllable_chart.index()
+  var by_likeness = Map<Text, List<WordKey>>()
+  for word_key, answer in given.by_word {
+    writer = all_writers.first_where(it => it.id == word_key.writer_id) else continue
+    for likeness in likenesses(answer, analyze(word_key.word, writer, index)) {
+      by_likeness.get_or_insert(likeness, []).push(word_key)
+    }
+  }
+
+  Speller { index, answers: given, by_likeness }
+}
+
+// If she turned down every suggestion, then any word that gets one of them is in doubt too. But if
+// she picked ᎠᏓ over ᎠᏔ, that says nothing against a word that can only be ᎠᏔ.
+fn likenesses(answer: Answer, analysis: Analysis) -> List<Text> {
+  suggested = analysis.spellings()
+  overruled = if suggested.has(answer.spelling) { [] } else { suggested }
+  analysis.readings() + overruled + [Text(answer.spelling)]
+}
+
+// Her answers for words that look or sound like this one, from any writer.
+pub fn Speller.precedents(self, analysis: Analysis) -> List<Answer> {
+  var found = Set<WordKey>()
+  for likeness in analysis.readings() + analysis.spellings() {
+    for word_key in @by_likeness.get(likeness) else continue { found.add(word_key) }
+  }
+
+  var precedents = List<Answer>()
+  for word_key in found { precedents.push(@answers.by_word[word_key]) }
+  precedents
+}
+
+pub fn Speller.verdict(self, writer: Writer, token: Token) -> Verdict {
+  spec hers = @answers.find(answers.key_for(writer.id, token))
+  spec possible = analyze(token.parts().word, writer, @index).spellings()
+  claim if hers is some(answer) { result == :approved(answer) }
+  claim if hers is none { result is not :approved(_) }
+  claim if hers is none and possible.size != 1 { result is :undecided(_) }
+  claim if result is :suggested(spelling) { possible == [spelling] }
+
+  analysis = analyze(token.parts().word, writer, @index)
+  answers.decide(
+    @answers.find(answers.key_for(writer.id, token)),
+    analysis.spellings(),
+    @precedents(analysis).map(answer => Text(answer.spelling)),
+  )
+}

@@ -1,0 +1,40 @@
+import ./helpers { answer, speller_with, writer }
+import ./mappings { Habit }
+
+const mara = writer(1, [:j_and_ch, :t_and_k])
+const joel = writer(2, [:english_vowels])
+
+fn verdict_on(written: Str, by: Writer, given: [Answer] = []) -> Verdict {
+  speller_with([mara, joel], given).verdict(by, Token { written })
+}
+
+test "the same word in two hands gets the same suggestion" {
+  expect verdict_on("Ja²lá:gi,", mara) == :suggested("ᏣᎳᎩ")
+  expect verdict_on("tsah-lah-gee", joel) == :suggested("ᏣᎳᎩ")
+}
+
+test "a word with two spellings, or none, is undecided" {
+  expect verdict_on("ata", mara) == :undecided(["ᎠᏔ", "ᎠᏓ"])
+  expect verdict_on("jalagi", joel) == :undecided([])
+}
+
+test "her answer stands whatever the writer's habits become" (habits: List<Habit>) {
+  hers = answer(1, "ahwi", "ᎠᎭᏫ")
+  expect verdict_on("Ahwi.", writer(1, habits), [hers]) == :approved(hers)
+}
+
+test "her spelling is offered for another writer's word, which still waits for her" {
+  expect verdict_on("suh-g-tah", joel, [answer(1, "svgta", "ᏒᎦᏔ")]) == :undecided(["ᏒᎦᏔ"])
+}
+
+test "a suggestion that she turned down isn't made again unmarked" {
+  given = [answer(1, "sgwu", "ᏍᎩᏭ")]
+  expect verdict_on("squoo", joel) == :suggested("ᏍᏊ")
+  expect verdict_on("squoo", joel, given) == :undecided(["ᏍᎩᏭ", "ᏍᏊ"])
+  expect verdict_on("sgwú:", mara, given) == :undecided(["ᏍᎩᏭ", "ᏍᏊ"])
+}
+
+test "her pick between two spellings doesn't put another word in doubt" {
+  expect verdict_on("ah-dah", joel, [answer(1, "ata", "ᎠᏔ")]) == :suggested("ᎠᏓ")
+  expect verdict_on("ah-dah", joel, [answer(1, "ata", "ᎠᏓ")]) == :suggested("ᎠᏓ")
+}
