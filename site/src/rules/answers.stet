@@ -14,7 +14,7 @@ pub fn key_for(writer_id: Int, token: Token) -> WordKey {
   WordKey {
     writer_id,
     word: letters.comparable(token.parts().word),
-    meaning: letters.comparable(token.meaning),
+    meaning: letters.comparable(token.sense()),
   }
 }
 
@@ -22,14 +22,8 @@ pub fn WordKey.in_any_sense(self) -> WordKey { WordKey { ..self, meaning: "" } }
 
 pub fn WordKey.id(self) -> Text { "{@writer_id} {@word} {@meaning}" }
 
-// `written`, `english` and `day` are for the word list, and outlast the lesson that they came from.
-pub data Answer is Json {
-  word_key: WordKey,
-  spelling: Spelling,
-  written: Text,
-  english: Text,
-  day: time.Date,
-}
+// The token is the word that she was asked about, which the word list keeps after its lesson goes.
+pub data Answer is Json { word_key: WordKey, token: Token, spelling: Spelling, day: time.Date }
 
 pub type Answers { pub readonly by_word: Map<WordKey, Answer> = Map() }
   claim every word_key, answer in @by_word { answer.word_key == word_key }

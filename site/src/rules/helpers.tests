@@ -12,8 +12,7 @@ pub fn answer(writer_id: Int, written: Str, spelling: Str, meaning: Str = "") ->
   Answer {
     word_key: answers.key_for(writer_id, Token { written, meaning }),
     spelling: Spelling.of(spelling) else panic("that isn't in the syllabary"),
-    written,
-    english: meaning,
+    token: Token { written, meaning },
     day: time.Date.of(2027, 1, 8) else panic("that's a date"),
   }
 }

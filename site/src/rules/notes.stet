@@ -4,6 +4,7 @@
 //     # A heading
 //     osiyo = hello
 //     ama aquaduli = water | I want
+import json { Json }
 import unicode
 
 pub type Line = heading(Text) | phrase(Phrase)
@@ -13,8 +14,14 @@ pub data Phrase { tokens: List<Token>, english: Text, gloss: Gloss }
 // How the English lines up. It's `miscounted` if it has bars, but not one part for each word.
 pub type Gloss = word_by_word | whole | miscounted(parts: Int, words: Int)
 
-// A run of characters between spaces. `meaning` is empty unless the word has its own English.
-pub data Token { written: Text, meaning: Text = "" }
+// A run of characters between spaces. `meaning` is empty unless the word has its own English, and
+// `context` is the English of its whole line.
+pub data Token is Json { written: Text, meaning: Text = "", context: Text = "" }
+
+// The best that the notes say about which word this is, where two are written alike.
+pub fn Token.sense(self) -> Text {
+  if @meaning.is_empty() { @context } else { @meaning }
+}
 
 // What stands between the Cherokee and the English. The first of these that a line has is used.
 const dividers: List<Text> = ["=", "\t", " - ", " – ", " — "]
@@ -49,7 +56,7 @@ pub fn read_phrase(cherokee: Str, english: Str) -> Phrase {
 
   var tokens = List<Token>(), words_seen = 0
   for piece in written {
-    var token = Token { written: piece }
+    var token = Token { written: piece, context: english }
     if gloss == :word_by_word and is_word(piece) {
       token.meaning = parts[words_seen]
       words_seen += 1

@@ -1,0 +1,40 @@
+import ./answers { Answer }
+import ./helpers { answer, speller_with, writer }
+
+const mara = writer(1, [:j_and_ch, :t_and_k])
+
+fn converted(text: Str, given: [Answer] = []) -> Handout {
+  convert(text, mara, speller_with([mara], given))
+}
+
+const lesson = """
+  # Greetings
+  1. O²si³yo, tò:hí:ju? = hello | how are you
+  Ata svgta ata. = Wood and an apple.
+  """
+
+test "the three lines match word for word, with marks and punctuation in place" {
+  expect converted(lesson).plain_text().lines() == [
+    "Greetings", "",
+    "1.\tᎣᏏᏲ,\tᏙᎯᏧ?", "1.\tO²si³yo,\ttò:hí:ju?", "\thello\thow are you", "",
+    "[?]\t[?]\t[?].", "Ata\tsvgta\tata.", "Wood and an apple.",
+  ]
+  expect converted(lesson).tally() == Tally { approved: 0, suggested: 2, undecided: 3 }
+}
+
+test "an answer reaches each use of its word, and beats a suggestion" {
+  handout = converted(lesson, [answer(1, "ata", "ᎠᏓ"), answer(1, "o²si³yo", "ᏏᏲ")])
+  expect handout.plain_text().lines()[2] == "1.\tᏏᏲ,\tᏙᎯᏧ?"
+  expect handout.plain_text().lines()[6] == "ᎠᏓ\t[?]\tᎠᏓ."
+  expect handout.tally() == Tally { approved: 3, suggested: 1, undecided: 1 }
+}
+
+test "an answer that was given for other English is pointed out" {
+  hers = Answer { ..answer(1, "ata", "ᎠᏓ"), token: Token { written: "ata", meaning: "wood" } }
+  passages = converted("ata = Wood\nata\nata = young woman", [hers]).passages()
+  expect passages.map(it => it.words[0].other_meaning() else "same") == ["same", "same", "wood"]
+}
+
+test "any text can be converted" (text: Text) {
+  expect converted(text).rows.size <= text.lines().size
+}
