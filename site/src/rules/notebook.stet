@@ -1,0 +1,122 @@
+// All that the page saves. Only `approve` and `withdraw` can change the elder's answers, and each
+// of the other changes proves that it leaves them alone.
+import json { Json }
+import ./answers { Answer, Answers, WordKey }
+import ./chart { Chart }
+import ./writers { Writer }
+
+pub data Lesson is Json { key id: Int, title: Text, writer_id: Int, notes: Text = "" }
+
+pub fn Lesson.name(self) -> Text {
+  if @title.is_blank() { "Untitled lesson" } else { @title }
+}
+
+pub type Notebook {
+  pub readonly chart: Chart,
+  pub readonly writers: Map<Int, Writer>,
+  pub readonly lessons: Map<Int, Lesson>,
+  pub readonly answers: Answers,
+  next_id: Int,
+}
+  // An id is never used again, so a new writer can't inherit another's answers.
+  claim every id, writer in @writers { writer.id == id and id < @next_id }
+  claim every id, lesson in @lessons { lesson.id == id and id < @next_id }
+
+  // No lesson and no answer is left without its writer.
+  claim every _, lesson in @lessons { @writers.has(lesson.writer_id) }
+  claim every word_key, _ in @answers.by_word { @writers.has(word_key.writer_id) }
+
+pub Notebook is Json
+
+pub fn Notebook.new() -> Notebook {
+  Notebook { chart: Chart(), writers: Map(), lessons: Map(), answers: Answers(), next_id: 1 }
+}
+
+// Returns false if the word's writer has gone, as may have happened in another tab.
+pub fn Notebook.approve(edit self, answer: Answer) -> Bool {
+  claim result == @writers.has(answer.word_key.writer_id)
+  claim if result { @answers.find(answer.word_key) == answer }
+  claim every other, kept in old @answers.by_word {
+    other == answer.word_key or @answers.by_word.get(other) == kept
+  }
+
+  if not @writers.has(answer.word_key.writer_id) { return false }
+  @answers.record(answer)
+  true
+}
+
+pub fn Notebook.withdraw(edit self, word_key: WordKey) {
+  claim not @answers.by_word.has(word_key)
+  claim every other, kept in old @answers.by_word {
+    other == word_key or @answers.by_word.get(other) == kept
+  }
+
+  @answers.withdraw(word_key)
+}
+
+pub fn Notebook.change_chart(edit self, change: pure fn(edit Chart)) {
+  claim identical(@answers, old @answers)
+
+  change(edit @chart)
+}
+
+pub fn Notebook.add_writer(edit self, name: Str) -> Int {
+  claim identical(@answers, old @answers)
+  claim @writers.has(result) and not (old @writers).has(result)
+
+  id = @next_id
+  @next_id += 1
+  @writers[id] = Writer { id, name }
+  id
+}
+
+pub fn Notebook.change_writer(edit self, id: Int, change: pure fn(edit Writer)) {
+  claim identical(@answers, old @answers)
+
+  var writer = copy @writers.get(id) else return
+  change(edit writer)
+  @writers[id] = Writer { ..writer, id }
+}
+
+pub fn Notebook.is_writer_in_use(self, id: Int) -> Bool {
+  @lessons.any((_, lesson) => lesson.writer_id == id)
+    or @answers.by_word.any((word_key, _) => word_key.writer_id == id)
+}
+
+pub fn Notebook.remove_writer(edit self, id: Int) {
+  claim identical(@answers, old @answers)
+
+  if not @is_writer_in_use(id) { @writers.retain((other, _) => other != id) }
+}
+
+// Returns the lesson's id, or none if there's no such writer.
+pub fn Notebook.add_lesson(edit self, title: Str, writer_id: Int, notes: Str = "") -> Int? {
+  claim identical(@answers, old @answers)
+
+  if not @writers.has(writer_id) { return none }
+  id = @next_id
+  @next_id += 1
+  @lessons[id] = Lesson { id, title, writer_id, notes }
+  id
+}
+
+pub fn Notebook.change_lesson(edit self, id: Int, change: pure fn(edit Lesson)) {
+  claim identical(@answers, old @answers)
+
+  var lesson = copy @lessons.get(id) else return
+  change(edit lesson)
+  if @writers.has(lesson.writer_id) { @lessons[id] = Lesson { ..lesson, id } }
+}
+
+pub fn Notebook.remove_lesson(edit self, id: Int) {
+  claim identical(@answers, old @answers)
+
+  @lessons.retain((other, _) => other != id)
+}
+
+// How many of the answers here are missing from `other`, or have another spelling there.
+pub fn Notebook.answers_not_in(self, other: Notebook) -> Int {
+  @answers.by_word.count((word_key, answer) => {
+    other.answers.by_word.get(word_key)?.spelling != answer.spelling
+  })
+}

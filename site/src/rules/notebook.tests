@@ -1,0 +1,38 @@
+import ./helpers { answer }
+
+test "a writer stays as long as a lesson or an answer needs them" {
+  var book = Notebook()
+  mara = book.add_writer("Mara")
+  lesson = book.add_lesson("Wood", mara) else panic("Mara is there")
+  book.remove_writer(mara)
+  expect book.writers.has(mara) and book.approve(answer(mara, "ata", "ᎠᏓ"))
+
+  book.remove_lesson(lesson)
+  book.remove_writer(mara)
+  expect book.writers.has(mara) and book.lessons.is_empty()
+
+  book.withdraw(answer(mara, "ata", "ᎠᏓ").word_key)
+  book.remove_writer(mara)
+  expect book.writers.is_empty() and not book.approve(answer(mara, "ata", "ᎠᏓ"))
+  expect book.add_lesson("Wood", mara) is none and book.add_writer("Joel") != mara
+}
+
+test "a backup is compared by her spellings" {
+  var book = Notebook()
+  mara = book.add_writer("Mara")
+  _ = book.approve(answer(mara, "ama", "ᎠᎹ"))
+  _ = book.approve(answer(mara, "ata", "ᎠᏔ"))
+  backup = json.try_decode<Notebook>(json.encode(book)) else panic("it reads back")
+  expect backup == book
+
+  _ = book.approve(answer(mara, "ata", "ᎠᏓ"))
+  _ = book.approve(answer(mara, "svgta", "ᏒᎦᏔ"))
+  expect book.answers_not_in(backup) == 2 and backup.answers_not_in(book) == 1
+}
+
+test "a notebook that was edited to lose a writer isn't read" {
+  var book = Notebook()
+  _ = book.add_lesson("Wood", book.add_writer("Mara"))
+  expect json.try_decode<Notebook>(json.encode(book).replace(`"writer_id":1`, `"writer_id":7`))
+    is none
+}
