@@ -1,0 +1,40 @@
+// The page's state: the notebook, which is saved in the browser, and what's worked out from it.
+import storage
+import ./rules/handout { Handout }
+import ./rules/notebook { Lesson, Notebook }
+import ./rules/sample
+import ./rules/speller { Speller }
+import ./rules/writers { Writer }
+
+// An elder's time is hard to come by, so this uses the area that survives a browser's crash.
+live saved = storage.slot("notebook", sample.notebook(), area: :unsent)
+
+pub live book: Notebook = @saved.value
+pub live is_unreadable = @saved.is_unreadable
+
+// These are named apart from the book, so that typing in a lesson doesn't rebuild the speller.
+pub live syllable_chart = @book.chart
+pub live all_writers: List<Writer> = @book.writers.values()
+pub live elders_answers = @book.answers
+pub live spelling = Speller(@syllable_chart, @all_writers, @elders_answers)
+
+// Each tab has its own open lesson. Until one is chosen, that's the newest.
+live chosen_lesson = storage.slot("lesson", 0, area: :session)
+pub live lessons: List<Lesson> = @book.lessons.values().sorted_by(lesson => -lesson.id)
+
+pub live lesson: Lesson? =
+  @lessons.first_where(it => it.id == @chosen_lesson.value) else @lessons.first()
+
+pub fn writer_of(lesson: Lesson) -> Writer { @book.writers[lesson.writer_id] }
+
+pub fn convert(lesson: Lesson) -> Handout {
+  handout.convert(lesson.notes, writer_of(lesson), @spelling)
+}
+
+pub fn open_lesson(id: Int) { @chosen_lesson.set(id) }
+
+pub fn change_lesson(id: Int, change: pure fn(edit Lesson)) {
+  // This keeps the lesson open here, even if another tab adds a newer one.
+  open_lesson(id)
+  @saved.change(it => it.change_lesson(id, change))
+}

@@ -1,0 +1,66 @@
+// Where notes are pasted, beside what the rules make of them.
+import ../rules/handout { Handout, Tally }
+import ../rules/notebook { Lesson }
+import ../store
+import ./interlinear { Interlinear }
+
+const example = """
+  # A heading
+  osiyo = hello
+  ama aquaduli = water | I want
+  """
+
+pub view NotesStage(lesson: Lesson) {
+  live converted = store.convert(lesson)
+
+  <div class="workbench">
+    <div class="stack">
+      <label>
+        "Notes"
+        <textarea
+          class="notes"
+          spellcheck="false"
+          autocapitalize="off"
+          placeholder={example}
+          value={lesson.notes}
+          on.input={store.change_lesson(lesson.id, it => it.notes = copy value)}
+        ></textarea>
+      </label>
+      <ul class="tips">
+        <li>"Put one phrase on each line, then " <code>"="</code> " and its English."</li>
+        <li>
+          "Use "
+          <code>"|"</code>
+          " to give each word its own English, and "
+          <code>"#"</code>
+          " for a heading."
+        </li>
+        <li>"Keep your tone and length marks. They stay with their words."</li>
+      </ul>
+    </div>
+    <div class="stack">
+      <Progress tally={@converted.tally()}/>
+      <div class="paper">
+        if @converted.rows.is_empty() {
+          <p class="muted">"Paste some notes, and the syllabary will appear here as you type."</p>
+        }
+        <Interlinear handout={@converted}/>
+      </div>
+    </div>
+  </div>
+}
+
+view Progress(tally: Tally) {
+  <div class="progress">
+    <ul class="legend" aria-label="Words in this lesson">
+      <li class="approved">"{tally.approved} approved"</li>
+      <li class="suggested">"{tally.suggested} suggested"</li>
+      <li class="undecided">"{tally.undecided} marked for the elder"</li>
+    </ul>
+    <div class="bar" aria-hidden="true">
+      <span class="approved" style.flex-grow={tally.approved}></span>
+      <span class="suggested" style.flex-grow={tally.suggested}></span>
+      <span class="undecided" style.flex-grow={tally.undecided}></span>
+    </div>
+  </div>
+}
