@@ -1,0 +1,94 @@
+// Gathers the words to ask the elder about, so that she's asked about each of them once.
+import ./answers { WordKey }
+import ./handout { Passage, Word }
+import ./letters
+
+// `word_key` is where her answer will be filed. The word and its passage are the first use.
+pub data Question { word_key: WordKey, word: Word, passage: Passage }
+
+// The words that a writer has given more than one meaning. Each may really be two words.
+pub fn homographs(passages: [Passage]) -> Set<WordKey> {
+  var first_meanings = Map<WordKey, Text>(), found = Set<WordKey>()
+  for passage in passages {
+    for word in passage.words {
+      if word.token.meaning.is_empty() { continue }
+      (word_key, meaning) = (word.word_key.in_any_sense(), letters.comparable(word.token.meaning))
+      if first_meanings.get_or_insert(word_key, meaning) != meaning { found.add(word_key) }
+    }
+  }
+
+  found
+}
+
+// An answer is usually for the word in any sense, but a homograph gets one for each meaning.
+pub fn filing_key(word: Word, homographs: Set<WordKey>) -> WordKey {
+  if word.verdict is some(:approved(answer)) { return answer.word_key }
+  general = word.word_key.in_any_sense()
+  if homographs.has(general) { word.word_key } else { general }
+}
+
+// Whether an answer to the question would be found for the word.
+spec fn settles(question: Question, word: Word) -> Bool {
+  question.word_key == word.word_key or question.word_key == word.word_key.in_any_sense()
+}
+
+spec fn has_marked(
+  questions: Map<WordKey, Question>,
+  words: [Word],
+  ambiguous: Set<WordKey>,
+) -> Bool {
+  every word in words {
+    if word.is_undecided() { questions.has(filing_key(word, ambiguous)) }
+  }
+}
+
+// Marked words are always asked. `just_answered` keeps questions in their places while she works.
+pub fn gather(
+  passages: [Passage],
+  checks_suggestions: Bool,
+  just_answered: Set<WordKey>,
+) -> List<Question> {
+  // No marked word is left off her sheet.
+  claim every passage in passages {
+    every word in passage.words {
+      if word.is_undecided() {
+        any question in result { settles(question, word) }
+      }
+    }
+  }
+
+  ambiguous = homographs(passages)
+  var questions = Map<WordKey, Question>()
+  for at, passage in passages {
+    invariant every filed, question in questions { question.word_key == filed }
+    invariant every done in passages[..at] { has_marked(questions, done.words, ambiguous) }
+
+    for position, word in passage.words {
+      invariant every filed, question in questions { question.word_key == filed }
+      invariant every done in passages[..at] { has_marked(questions, done.words, ambiguous) }
+      invariant has_marked(questions, passage.words[..position], ambiguous)
+
+      word_key = filing_key(word, ambiguous)
+      is_asked = match word.verdict else continue {
+        :undecided(_) => true
+        :suggested(_) => checks_suggestions
+        :approved(_) => just_answered.has(word_key)
+      }
+
+      if is_asked and not questions.has(word_key) {
+        questions[word_key] = Question { word_key, word, passage }
+      }
+    }
+  }
+
+  questions.values()
+}
+
+// The spellings to put before her, which are none once she has answered.
+pub fn Question.choices(self) -> List<Text> {
+  match @word.verdict else return [] {
+    :approved(_) => []
+    :suggested(spelling) => [spelling]
+    :undecided(choices) => choices
+  }
+}
