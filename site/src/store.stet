@@ -1,9 +1,14 @@
 // The page's state: the notebook, which is saved in the browser, and what's worked out from it.
+import locale
 import storage
+import time
+import ./rules/answers { Answer, WordKey }
 import ./rules/handout { Handout }
 import ./rules/notebook { Lesson, Notebook }
+import ./rules/notes { Token }
 import ./rules/sample
 import ./rules/speller { Speller }
+import ./rules/syllabary { Spelling }
 import ./rules/writers { Writer }
 
 // An elder's time is hard to come by, so this uses the area that survives a browser's crash.
@@ -11,6 +16,7 @@ live saved = storage.slot("notebook", sample.notebook(), area: :unsent)
 
 pub live book: Notebook = @saved.value
 pub live is_unreadable = @saved.is_unreadable
+pub live is_unsaved = @saved.has_failed
 
 // These are named apart from the book, so that typing in a lesson doesn't rebuild the speller.
 pub live syllable_chart = @book.chart
@@ -38,3 +44,12 @@ pub fn change_lesson(id: Int, change: pure fn(edit Lesson)) {
   open_lesson(id)
   @saved.change(it => it.change_lesson(id, change))
 }
+
+// Returns false if the answer couldn't be saved.
+pub fn approve(word_key: WordKey, token: Token, spelling: Spelling) -> Bool {
+  day = locale.local_date(Clock.now()) else time.date(Clock.now())
+  answer = Answer { word_key, token, spelling, day }
+  @saved.change(it => it.approve(answer)) and not @saved.has_failed
+}
+
+pub fn withdraw(word_key: WordKey) { @saved.change(it => it.withdraw(word_key)) }

@@ -21,17 +21,22 @@ h3:first-child { margin-top: 0; }
   gap: 0;
   max-width: 100%;
   padding: 0.2rem 0.5rem;
+  border: 1.5px dashed transparent;
   border-radius: var(--radius);
   text-align: start;
   overflow-wrap: anywhere;
 }
 
+button.word { width: auto; cursor: pointer; }
+button.word:hover { box-shadow: 0 0 0 2px var(--primary); }
+
 .syllabary { font-size: 1.9rem; line-height: 1.35; }
 .pronunciation { font-family: var(--font-heading); font-size: 1.1rem; line-height: 1.5; }
 .english { color: var(--muted-foreground); font-size: 0.95rem; font-style: italic; }
-.whole { margin: 0; overflow-wrap: anywhere; }
+.whole { margin: 0.15rem 0 0; overflow-wrap: anywhere; }
+.doubt { margin: 0.3rem 0 0; color: var(--undecided-text); font-size: 0.875rem; }
 
 /* Each state has a shape as well as a color, so that it survives a black-and-white printer. */
 .approved .syllabary { box-shadow: 0 -3px 0 var(--approved) inset; }
-.undecided { background: var(--undecided-fill); outline: 1.5px dashed var(--undecided); outline-offset: -1.5px; }
+.undecided { background: var(--undecided-fill); border-color: var(--undecided); }
 .undecided .syllabary { color: var(--undecided-text); }

@@ -1,28 +1,59 @@
 // Draws a handout's three lines. Each word is one column, so its lines wrap together.
 import ../rules/handout { Handout, Passage, Word }
 
-pub view Interlinear(handout: Handout) {
+// With `is_draft`, each word is a button that sends `on.pick`, and doubtful lines get a note.
+pub view Interlinear(handout: Handout, is_draft: Bool = false, on.pick: Word) {
   <div class="interlinear">
     for i, row in handout.rows key i {
       match row {
         :heading(title) => <h3>{title}</h3>
-        :passage(passage) => <PassageLines passage={passage}/>
+        :passage(passage) => <PassageLines
+          passage={passage}
+          is_draft={is_draft}
+          on.pick={on.pick(value)}
+        />
       }
     }
   </div>
 }
 
-view PassageLines(passage: Passage) {
+view PassageLines(passage: Passage, is_draft: Bool, on.pick: Word) {
   <div class="passage">
     <div class="words">
       for i, word in passage.words key i {
-        <div class="word {status(word)}"><WordLines word={word}/></div>
+        if is_draft and word.verdict is not none {
+          <button
+            type="button"
+            class="plain word {status(word)}"
+            aria-label="{word.token.written} {word.syllabary()}, {status(word)}"
+            on.click={on.pick(word)}
+          >
+            <WordLines word={word}/>
+          </button>
+        } else {
+          <div class="word {status(word)}"><WordLines word={word}/></div>
+        }
       }
     </div>
     if passage.phrase.gloss != :word_by_word and not passage.phrase.english.is_empty() {
       <p class="english whole">{passage.phrase.english}</p>
     }
+    if is_draft { <Doubts passage={passage}/> }
   </div>
+}
+
+view Doubts(passage: Passage) {
+  if passage.phrase.gloss is :miscounted(parts, words) {
+    <p class="doubt">
+      "This line has {words.with_noun("word", "words")} but {parts} pieces of English, so they aren't paired up."
+    </p>
+  }
+  for i, word in passage.words key i {
+    asked = word.other_meaning() else continue
+    <p class="doubt">
+      "She approved “{word.token.parts().word}” when it meant “{asked}”. If this is another word, select it and ask her."
+    </p>
+  }
 }
 
 view WordLines(word: Word) {

@@ -1,6 +1,8 @@
-.workbench { display: grid; grid-template-columns: minmax(0, 2fr) minmax(0, 3fr); gap: 2rem; align-items: start; }
+.workbench { display: grid; grid-template-columns: minmax(0, 5fr) minmax(0, 6fr); gap: 2rem; align-items: start; }
 
-.notes { min-height: 19rem; max-height: 70vh; font-size: 1rem; line-height: 1.75; }
+.workbench > :first-child { position: sticky; top: 4.5rem; }
+
+.notes { min-height: 19rem; max-height: 60vh; font-size: 1rem; line-height: 1.75; }
 .tips { margin: 0; padding-inline-start: 1.1rem; color: var(--muted-foreground); font-size: 0.875rem; }
 
 .progress { display: grid; gap: 0.5rem; }
@@ -15,5 +17,6 @@
 
 @media (width < 52rem) {
   .workbench { grid-template-columns: minmax(0, 1fr); }
+  .workbench > :first-child { position: static; }
   .notes { min-height: 10rem; max-height: 40vh; }
 }

@@ -1,7 +1,9 @@
 // Where notes are pasted, beside what the rules make of them.
-import ../rules/handout { Handout, Tally }
+import ../rules/handout { Tally, Word }
 import ../rules/notebook { Lesson }
+import ../rules/questions
 import ../store
+import ./answer_dialog
 import ./interlinear { Interlinear }
 
 const example = """
@@ -12,6 +14,17 @@ const example = """
 
 pub view NotesStage(lesson: Lesson) {
   live converted = store.convert(lesson)
+
+  fn ask_about(word: Word) {
+    // If the English has changed since she answered, a new answer shouldn't replace that one.
+    word_key = if word.other_meaning() is not none {
+      word.word_key
+    } else {
+      questions.filing_key(word, questions.homographs(@converted.passages()))
+    }
+
+    answer_dialog.open(word.token, word_key)
+  }
 
   <div class="workbench">
     <div class="stack">
@@ -36,6 +49,7 @@ pub view NotesStage(lesson: Lesson) {
           " for a heading."
         </li>
         <li>"Keep your tone and length marks. They stay with their words."</li>
+        <li>"Select any word to see how it was divided, or to record the elder's spelling."</li>
       </ul>
     </div>
     <div class="stack">
@@ -44,7 +58,7 @@ pub view NotesStage(lesson: Lesson) {
         if @converted.rows.is_empty() {
           <p class="muted">"Paste some notes, and the syllabary will appear here as you type."</p>
         }
-        <Interlinear handout={@converted}/>
+        <Interlinear handout={@converted} is_draft={true} on.pick={ask_about(value)}/>
       </div>
     </div>
   </div>

@@ -1,0 +1,181 @@
+// Shows how one word was divided, and records the elder's spelling for it.
+import icons { Icon }
+import locale
+import widgets/dialog
+import widgets/toasts
+import ../rules/answers { Answer, WordKey }
+import ../rules/notes { Token }
+import ../rules/speller { Analysis }
+import ../rules/typing
+import ../rules/writers { Writer }
+import ../store
+import ./chart_grid { ChartGrid }
+import ./stages { Stages }
+
+data Subject { token: Token, word_key: WordKey }
+
+var subject: Subject? = none
+
+// `word_key` is where the answer will be filed, unless the person changes that.
+pub fn open(token: Token, word_key: WordKey) { @subject = Subject { token, word_key } }
+
+fn close() { @subject = none }
+
+action withdraw(answer: Answer) {
+  skip if running
+
+  is_sure = await dialog.confirm(
+    "Withdraw her answer for “{answer.token.parts().word}”?",
+    detail: "It will leave the word list, and every lesson will go back to what the rules suggest.",
+    accept: "Withdraw",
+    is_destructive: true,
+  )
+  if is_sure {
+    store.withdraw(answer.word_key)
+    close()
+  }
+}
+
+pub view AnswerDialog() {
+  Subject { token, word_key } = @subject else return
+  writer = store.book.writers.get(word_key.writer_id) else return
+
+  <dialog.Dialog class="answer" aria-label="Spelling of {token.parts().word}" on.close={close()}>
+    <header>
+      <h2>{token.parts().word}</h2>
+      if not token.meaning.is_empty() { <p class="muted">"“{token.meaning}”"</p> }
+    </header>
+    <AnswerForm key={word_key.id()} token={token} word_key={word_key} writer={writer}/>
+  </dialog.Dialog>
+}
+
+view AnswerForm(token: Token, word_key: WordKey, writer: Writer) {
+  var typed: Text = store.elders_answers.find(word_key)?.spelling else ""
+  var is_for_one_meaning = not word_key.meaning.is_empty()
+  var problem = ""
+
+  live current = store.elders_answers.find(word_key)
+  live analysis = speller.analyze(token.parts().word, writer, store.spelling.index)
+  live preview = preview_of(@typed)
+
+  fn enter(text: Str) {
+    @typed = text
+    @problem = ""
+  }
+
+  fn approve() {
+    spelling = typing.read_spelling(@typed) catch mistake {
+      @problem = mistake.message
+      return
+    }
+
+    exact = answers.key_for(writer.id, token)
+    if store.approve(
+      if @is_for_one_meaning { exact } else { exact.in_any_sense() },
+      token,
+      spelling,
+    ) {
+      toasts.show("“{token.parts().word}” is now {spelling}.", kind: :success)
+      close()
+    }
+  }
+
+  <form on.submit={approve()}>
+    <div class="halves">
+      <div class="stack">
+        <Stages token={token} writer={writer} analysis={@analysis}/>
+        if @current is some(answer) {
+          <p class="alert success">
+            "She approved {answer.spelling} on {locale.date(answer.day)}. No rule can change it."
+          </p>
+        }
+        <Choices analysis={@analysis} chosen={@preview} on.choose={enter(value)}/>
+        <label>
+          "Her spelling"
+          <input
+            class="typed"
+            autocomplete="off"
+            autocapitalize="off"
+            spellcheck="false"
+            placeholder="ᏣᎳᎩ or tsa-la-gi"
+            value={@typed}
+            on.input={enter(value)}
+          />
+        </label>
+        if @preview is some(spelling) and spelling != @typed {
+          <p class="preview">"That's " <span lang="chr">{spelling}</span></p>
+        }
+        if not @problem.is_empty() { <p class="alert danger" role="alert">{@problem}</p> }
+        if not token.sense().is_empty() {
+          <label>
+            // An answer for one meaning would go on hiding a new one for any meaning.
+            <input
+              type="checkbox"
+              checked={edit @is_for_one_meaning}
+              disabled={@current is some(answer) and not answer.word_key.meaning.is_empty()}
+            />
+            "Only where the English is “{token.sense()}”"
+          </label>
+        }
+      </div>
+      <Keyboard typed={@typed} on.edit={enter(value)}/>
+    </div>
+    <footer>
+      if @current is some(answer) {
+        <button type="button" class="ghost danger" on.click={withdraw(answer)}>
+          "Withdraw her answer"
+        </button>
+      }
+      <button type="button" on.click={close()}>"Cancel"</button>
+      <button class="primary">"She approves this"</button>
+    </footer>
+  </form>
+}
+
+view Choices(analysis: Analysis, chosen: Text?, on.choose: Text) {
+  live precedents = store.spelling.precedents(analysis).map(it => Text(it.spelling))
+
+  <div class="choices" role="group" aria-label="Spellings to choose from">
+    for choice in answers.distinct(@precedents + analysis.spellings()) {
+      <button
+        type="button"
+        aria-label={choice}
+        aria-pressed={chosen == choice}
+        on.click={on.choose(choice)}
+      >
+        <span lang="chr">{choice}</span>
+        if @precedents.has(choice) { <small>"in the word list"</small> }
+      </button>
+    }
+  </div>
+}
+
+view Keyboard(typed: Str, on.edit: Text) {
+  <div class="stack keyboard">
+    <ChartGrid label="Syllabary keyboard">
+      view tile(character) {
+        name = character.usual_sounds[0]
+        <button
+          type="button"
+          aria-label="Type {name}"
+          on.click={on.edit("{typed}{character.glyph}")}
+        >
+          <span lang="chr">{character.glyph}</span>
+          <small>{name}</small>
+        </button>
+      }
+    </ChartGrid>
+    <button
+      type="button"
+      class="small"
+      disabled={typed.is_empty()}
+      on.click={on.edit(typed.first_chars(typed.char_count() - 1))}
+    >
+      <Icon name={icons.delete}/>"Erase the last character"
+    </button>
+  </div>
+}
+
+fn preview_of(typed: Str) -> Text? {
+  Text(typing.read_spelling(typed) catch _ { return none })
+}

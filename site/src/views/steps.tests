@@ -1,0 +1,18 @@
+// Steps that the page tests share.
+import test_tabs { BrowserTab, css, open_tab }
+
+pub fn pick(tab: BrowserTab, written: Str) { tab.click(css("button.word", showing: written)) }
+
+pub fn syllabary_line(tab: BrowserTab) -> List<Text> { tab.texts(css(".word .syllabary")) }
+
+pub fn open_with(notes: Str) -> BrowserTab {
+  tab = open_tab("/")
+  tab.type("Notes", notes)
+  tab
+}
+
+pub fn approve(tab: BrowserTab, written: Str, spelling: Str) {
+  pick(tab, written)
+  tab.type("Her spelling", spelling)
+  tab.click("She approves this")
+}
