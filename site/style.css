@@ -45,3 +45,7 @@ main.flow { max-width: 76rem; }
     box-shadow: 0 1px 2px #0000000d, 0 8px 24px #3a20000d;
   }
 }
+
+@media print {
+  .screen-only { display: none; }
+}

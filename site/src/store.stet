@@ -9,7 +9,7 @@ import ./rules/notes { Token }
 import ./rules/sample
 import ./rules/speller { Speller }
 import ./rules/syllabary { Spelling }
-import ./rules/writers { Writer }
+import ./rules/writers { NameMistake, Writer }
 
 // An elder's time is hard to come by, so this uses the area that survives a browser's crash.
 live saved = storage.slot("notebook", sample.notebook(), area: :unsent)
@@ -53,3 +53,14 @@ pub fn approve(word_key: WordKey, token: Token, spelling: Spelling) -> Bool {
 }
 
 pub fn withdraw(word_key: WordKey) { @saved.change(it => it.withdraw(word_key)) }
+
+pub fn add_lesson(title: Str, writer_id: Int) {
+  if @saved.change(it => it.add_lesson(title, writer_id)) is some(id) { open_lesson(id) }
+}
+
+pub fn remove_lesson(id: Int) { @saved.change(it => it.remove_lesson(id)) }
+
+pub fn add_writer(typed_name: Str) -> Int fails NameMistake {
+  name = writers.read_name(typed_name, @all_writers)
+  @saved.change(it => it.add_writer(name))
+}

@@ -1,8 +1,24 @@
 // The apprentices, each with their own spelling habits.
 import json { Json }
+import unicode
 import ./mappings { Habit, Mapping }
 
 pub data Writer is Json { key id: Int, name: Text, mappings: List<Mapping> = [] }
+
+pub table NameMistake | message: Str {
+  blank               | "Type the writer's name."
+  taken               | "There's already a writer with that name."
+}
+
+pub fn read_name(typed: Str, others: [Writer]) -> Text fails NameMistake {
+  name = unicode.trim(typed)
+  if name.is_empty() { fail NameMistake.blank }
+  if others.any(it => unicode.name_key(it.name) == unicode.name_key(name)) {
+    fail NameMistake.taken
+  }
+
+  name
+}
 
 // This takes the place of any mapping for the same letters.
 pub fn Writer.set_mapping(edit self, take mapping: Mapping) {

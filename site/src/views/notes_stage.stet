@@ -28,9 +28,11 @@ pub view NotesStage(lesson: Lesson) {
 
   <div class="workbench">
     <div class="stack">
+      <LessonDetails lesson={lesson}/>
       <label>
         "Notes"
         <textarea
+          id="notes"
           class="notes"
           spellcheck="false"
           autocapitalize="off"
@@ -61,6 +63,27 @@ pub view NotesStage(lesson: Lesson) {
         <Interlinear handout={@converted} is_draft={true} on.pick={ask_about(value)}/>
       </div>
     </div>
+  </div>
+}
+
+view LessonDetails(lesson: Lesson) {
+  <div class="details">
+    <label>
+      "Title"
+      <input
+        value={lesson.title}
+        on.input={store.change_lesson(lesson.id, it => it.title = copy value)}
+      />
+    </label>
+    <label>
+      "Written by"
+      <select
+        value={lesson.writer_id}
+        on.change={store.change_lesson(lesson.id, it => it.writer_id = value)}
+      >
+        for writer in store.all_writers { <option value={writer.id}>{writer.name}</option> }
+      </select>
+    </label>
   </div>
 }
 
