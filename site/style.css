@@ -22,6 +22,9 @@
 h1 { font-size: 2rem; }
 main.flow { max-width: 76rem; }
 
+.toolbar { display: flex; flex-wrap: wrap; align-items: center; gap: 0.75rem 1.25rem; }
+.toolbar .end { margin-inline-start: auto; }
+
 .logo {
   display: grid;
   place-items: center;
@@ -47,5 +50,5 @@ main.flow { max-width: 76rem; }
 }
 
 @media print {
-  .screen-only { display: none; }
+  .screen-only { display: none !important; }
 }

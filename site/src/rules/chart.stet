@@ -83,3 +83,11 @@ pub fn SoundIndex.glyphs_for(self, sound: Str) -> List<Text> { @glyphs.get(sound
 pub fn SoundIndex.begins_a_sound(self, letters: Str) -> Bool { @beginnings.has(letters) }
 
 pub fn character(glyph: Str) -> Character? { characters.first_where(it => it.glyph == glyph) }
+
+// The usual names of a spelling's characters, as in "tsa-la-gi", for those still learning them.
+pub fn names_of(spelling: Str) -> Text {
+  words = spelling.words().list()
+  words.map(word => word.char_list().filter_map(c => name_of("{c}")).join("-")).join(" ")
+}
+
+fn name_of(glyph: Str) -> Text? { (try character(glyph)).usual_sounds[0] }

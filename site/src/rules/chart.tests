@@ -38,3 +38,5 @@ test "a change is looked up, and is forgotten once it's changed back" {
   chart.set_sounds(tla, ["tla"])
   expect chart == Chart()
 }
+
+expect names_of("Ꮭ ᏣᎳᎩ") == "tla tsa-la-gi"

@@ -1,5 +1,5 @@
 // Gathers the words to ask the elder about, so that she's asked about each of them once.
-import ./answers { WordKey }
+import ./answers { Answer, WordKey }
 import ./handout { Passage, Word }
 import ./letters
 
@@ -91,4 +91,8 @@ pub fn Question.choices(self) -> List<Text> {
     :suggested(spelling) => [spelling]
     :undecided(choices) => choices
   }
+}
+
+pub fn Question.answer(self) -> Answer? {
+  if @word.verdict is some(:approved(answer)) { answer } else { none }
 }

@@ -1,4 +1,3 @@
-import ./answers { Answer }
 import ./helpers { answer, speller_with, writer }
 
 const mara = writer(1, [:t_and_k])

@@ -2,10 +2,17 @@
 import icons { Icon }
 import widgets/dialog
 import widgets/menus
+import widgets/tabs
 import ../rules/notebook { Lesson }
 import ../store
 import ./new_lesson { NewLessonButton }
 import ./notes_stage { NotesStage }
+import ./sheet_stage { SheetStage }
+
+table Stage | title: Str {
+  notes     | "Notes and spellings"
+  sheet     | "Elder's sheet"
+}
 
 pub view LessonScreen() {
   if store.lesson is some(lesson) {
@@ -21,7 +28,7 @@ pub view LessonScreen() {
         <NewLessonButton/>
       </div>
     </header>
-    <NotesStage key={lesson.id} lesson={lesson}/>
+    <LessonStages key={lesson.id} lesson={lesson}/>
   } else {
     <div class="empty">
       <h1>"No lessons yet"</h1>
@@ -29,6 +36,29 @@ pub view LessonScreen() {
       <NewLessonButton/>
     </div>
   }
+}
+
+view LessonStages(lesson: Lesson) {
+  var stage = Stage.notes
+
+  <tabs.Tabs
+    id="stages"
+    class="screen-only"
+    aria-label="Stages"
+    items={Stage.all}
+    selected={@stage}
+    on.select={@stage = value}
+  >
+    view label(it) {
+      <span class="step" aria-hidden="true" data-step={Int(it) + 1}></span>{it.title}
+    }
+  </tabs.Tabs>
+  <tabs.Panel id="stages" class="stack">
+    match @stage {
+      :notes => <NotesStage lesson={lesson}/>
+      :sheet => <SheetStage lesson={lesson}/>
+    }
+  </tabs.Panel>
 }
 
 view LessonMenu(open: Lesson) {
