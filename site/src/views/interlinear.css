@@ -30,13 +30,13 @@ h3:first-child { margin-top: 0; }
 button.word { width: auto; cursor: pointer; }
 button.word:hover { box-shadow: 0 0 0 2px var(--primary); }
 
-.syllabary { font-size: 1.9rem; line-height: 1.35; }
+.syllabary { border-bottom: 3px solid transparent; font-size: 1.9rem; line-height: 1.25; }
 .pronunciation { font-family: var(--font-heading); font-size: 1.1rem; line-height: 1.5; }
 .english { color: var(--muted-foreground); font-size: 0.95rem; font-style: italic; }
 .whole { margin: 0.15rem 0 0; overflow-wrap: anywhere; }
 .doubt { margin: 0.3rem 0 0; color: var(--undecided-text); font-size: 0.875rem; }
 
 /* Each state has a shape as well as a color, so that it survives a black-and-white printer. */
-.approved .syllabary { box-shadow: 0 -3px 0 var(--approved) inset; }
+.approved .syllabary { border-bottom-color: var(--approved); }
 .undecided { background: var(--undecided-fill); border-color: var(--undecided); }
 .undecided .syllabary { color: var(--undecided-text); }

@@ -5,6 +5,7 @@ import widgets/menus
 import widgets/tabs
 import ../rules/notebook { Lesson }
 import ../store
+import ./handout_stage { HandoutStage }
 import ./new_lesson { NewLessonButton }
 import ./notes_stage { NotesStage }
 import ./sheet_stage { SheetStage }
@@ -12,6 +13,7 @@ import ./sheet_stage { SheetStage }
 table Stage | title: Str {
   notes     | "Notes and spellings"
   sheet     | "Elder's sheet"
+  handout   | "Handout"
 }
 
 pub view LessonScreen() {
@@ -57,6 +59,7 @@ view LessonStages(lesson: Lesson) {
     match @stage {
       :notes => <NotesStage lesson={lesson}/>
       :sheet => <SheetStage lesson={lesson}/>
+      :handout => <HandoutStage lesson={lesson} on.ask={@stage = :sheet}/>
     }
   </tabs.Panel>
 }
