@@ -1,9 +1,12 @@
+import icons { Icon }
+import router
 import site
 import widgets/dialog
 import widgets/toasts
 import ./store
 import ./views/answer_dialog { AnswerDialog }
 import ./views/lesson_screen { LessonScreen }
+import ./views/writers_screen { WritersScreen }
 
 // The page can be served from any folder of any static host.
 const config = site.Config { base: "./" }
@@ -11,28 +14,56 @@ const config = site.Config { base: "./" }
 // No button, now or later, can take an answer away without asking first.
 claim before store.withdraw(_) { dialog.confirm returned true }
 
+table Screen | title: Str {
+  lesson     | "Lesson"
+  writers    | "Writers"
+}
+
+live screen = Screen.from_name(router.query("view") else "") else :lesson
+
 view Page() {
   <div class="shell">
-    <header>
-      <span class="brand">
+    <header class="screen-only">
+      <a class="brand" href="?view=lesson">
         <span class="logo" lang="chr" aria-hidden="true">"Ꮳ"</span>"Cherokee Lesson Handouts"
-      </span>
+      </a>
+      <nav>
+        for it in Screen.all {
+          <a href="?view={it.name}" aria-current={if it == @screen { "page" }}>
+            <ScreenIcon screen={it}/>{it.title}
+          </a>
+        }
+      </nav>
     </header>
     <main class="flow">
-      if store.is_unreadable {
-        <p class="alert danger" role="alert">
-          "What this browser had saved couldn't be read, so you're seeing the sample. Open a backup if you have one."
-        </p>
+      <StorageWarnings/>
+      match @screen {
+        :lesson => <LessonScreen/>
+        :writers => <WritersScreen/>
       }
-      if store.is_unsaved {
-        <p class="alert danger" role="alert">
-          "This browser couldn't save your latest changes. Download a backup before you close the page."
-        </p>
-      }
-      <LessonScreen/>
     </main>
     <AnswerDialog/>
     <dialog.ConfirmDialog/>
     <toasts.ToastList/>
   </div>
+}
+
+view ScreenIcon(screen: Screen) {
+  match screen {
+    :lesson => <Icon name={icons.notebook_pen}/>
+    :writers => <Icon name={icons.users}/>
+  }
+}
+
+view StorageWarnings() {
+  if store.is_unreadable {
+    <p class="alert danger screen-only" role="alert">
+      "What this browser had saved couldn't be read, so you're seeing the sample. Open a backup if you have one."
+    </p>
+  }
+  if store.is_unsaved {
+    <p class="alert danger screen-only" role="alert">
+      "This browser couldn't save your latest changes. Download a backup before you close the page."
+    </p>
+  }
 }

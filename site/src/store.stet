@@ -9,7 +9,7 @@ import ./rules/notes { Token }
 import ./rules/sample
 import ./rules/speller { Speller }
 import ./rules/syllabary { Spelling }
-import ./rules/writers { NameMistake, Writer }
+import ./rules/writers { Writer }
 
 // An elder's time is hard to come by, so this uses the area that survives a browser's crash.
 live saved = storage.slot("notebook", sample.notebook(), area: :unsent)
@@ -60,7 +60,10 @@ pub fn add_lesson(title: Str, writer_id: Int) {
 
 pub fn remove_lesson(id: Int) { @saved.change(it => it.remove_lesson(id)) }
 
-pub fn add_writer(typed_name: Str) -> Int fails NameMistake {
-  name = writers.read_name(typed_name, @all_writers)
-  @saved.change(it => it.add_writer(name))
+pub fn add_writer(name: Str) -> Int { @saved.change(it => it.add_writer(name)) }
+
+pub fn change_writer(id: Int, change: pure fn(edit Writer)) {
+  @saved.change(it => it.change_writer(id, change))
 }
+
+pub fn remove_writer(id: Int) { @saved.change(it => it.remove_writer(id)) }

@@ -1,5 +1,6 @@
 import icons { Icon }
 import widgets/dialog
+import ../rules/writers
 import ../store
 
 pub view NewLessonButton() {
@@ -22,10 +23,11 @@ view NewLessonForm(on.close) {
   var problem = ""
 
   fn start() {
-    id = @writer_id else (store.add_writer(@name) catch mistake {
-      @problem = mistake.message
-      return
-    })
+    id = @writer_id
+      else (store.add_writer(writers.read_name(@name, store.all_writers)) catch mistake {
+        @problem = mistake.message
+        return
+      })
 
     on.close()
     store.add_lesson(@title.trim(), id)

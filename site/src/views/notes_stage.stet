@@ -51,6 +51,10 @@ pub view NotesStage(lesson: Lesson) {
           " for a heading."
         </li>
         <li>"Keep your tone and length marks. They stay with their words."</li>
+        <li>
+          "If letters are misread, change "
+          <a href="?view=writers">"{store.writer_of(lesson).name}'s spelling mappings"</a> "."
+        </li>
         <li>"Select any word to see how it was divided, or to record the elder's spelling."</li>
       </ul>
     </div>
