@@ -5,6 +5,7 @@ import widgets/dialog
 import widgets/toasts
 import ./store
 import ./views/answer_dialog { AnswerDialog }
+import ./views/chart_screen { ChartScreen }
 import ./views/lesson_screen { LessonScreen }
 import ./views/writers_screen { WritersScreen }
 
@@ -17,6 +18,7 @@ claim before store.withdraw(_) { dialog.confirm returned true }
 table Screen | title: Str {
   lesson     | "Lesson"
   writers    | "Writers"
+  chart      | "Chart"
 }
 
 live screen = Screen.from_name(router.query("view") else "") else :lesson
@@ -40,6 +42,7 @@ view Page() {
       match @screen {
         :lesson => <LessonScreen/>
         :writers => <WritersScreen/>
+        :chart => <ChartScreen/>
       }
     </main>
     <AnswerDialog/>
@@ -52,6 +55,7 @@ view ScreenIcon(screen: Screen) {
   match screen {
     :lesson => <Icon name={icons.notebook_pen}/>
     :writers => <Icon name={icons.users}/>
+    :chart => <Icon name={icons.grid_3x3}/>
   }
 }
 

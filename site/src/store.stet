@@ -3,6 +3,7 @@ import locale
 import storage
 import time
 import ./rules/answers { Answer, WordKey }
+import ./rules/chart { Chart }
 import ./rules/handout { Handout }
 import ./rules/notebook { Lesson, Notebook }
 import ./rules/notes { Token }
@@ -67,3 +68,5 @@ pub fn change_writer(id: Int, change: pure fn(edit Writer)) {
 }
 
 pub fn remove_writer(id: Int) { @saved.change(it => it.remove_writer(id)) }
+
+pub fn change_chart(change: pure fn(edit Chart)) { @saved.change(it => it.change_chart(change)) }
