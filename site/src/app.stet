@@ -7,6 +7,7 @@ import ./store
 import ./views/answer_dialog { AnswerDialog }
 import ./views/chart_screen { ChartScreen }
 import ./views/lesson_screen { LessonScreen }
+import ./views/words_screen { WordsScreen }
 import ./views/writers_screen { WritersScreen }
 
 // The page can be served from any folder of any static host.
@@ -17,6 +18,7 @@ claim before store.withdraw(_) { dialog.confirm returned true }
 
 table Screen | title: Str {
   lesson     | "Lesson"
+  words      | "Word list"
   writers    | "Writers"
   chart      | "Chart"
 }
@@ -41,6 +43,7 @@ view Page() {
       <StorageWarnings/>
       match @screen {
         :lesson => <LessonScreen/>
+        :words => <WordsScreen/>
         :writers => <WritersScreen/>
         :chart => <ChartScreen/>
       }
@@ -54,6 +57,7 @@ view Page() {
 view ScreenIcon(screen: Screen) {
   match screen {
     :lesson => <Icon name={icons.notebook_pen}/>
+    :words => <Icon name={icons.book_check}/>
     :writers => <Icon name={icons.users}/>
     :chart => <Icon name={icons.grid_3x3}/>
   }
