@@ -5,6 +5,7 @@ import widgets/dialog
 import widgets/toasts
 import ./store
 import ./views/answer_dialog { AnswerDialog }
+import ./views/backup_screen { BackupScreen }
 import ./views/chart_screen { ChartScreen }
 import ./views/lesson_screen { LessonScreen }
 import ./views/words_screen { WordsScreen }
@@ -15,12 +16,14 @@ const config = site.Config { base: "./" }
 
 // No button, now or later, can take an answer away without asking first.
 claim before store.withdraw(_) { dialog.confirm returned true }
+claim before store.replace_all(_) { dialog.confirm returned true }
 
 table Screen | title: Str {
   lesson     | "Lesson"
   words      | "Word list"
   writers    | "Writers"
   chart      | "Chart"
+  backup     | "Backup"
 }
 
 live screen = Screen.from_name(router.query("view") else "") else :lesson
@@ -46,6 +49,7 @@ view Page() {
         :words => <WordsScreen/>
         :writers => <WritersScreen/>
         :chart => <ChartScreen/>
+        :backup => <BackupScreen/>
       }
     </main>
     <AnswerDialog/>
@@ -60,6 +64,7 @@ view ScreenIcon(screen: Screen) {
     :words => <Icon name={icons.book_check}/>
     :writers => <Icon name={icons.users}/>
     :chart => <Icon name={icons.grid_3x3}/>
+    :backup => <Icon name={icons.archive}/>
   }
 }
 

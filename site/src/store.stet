@@ -48,8 +48,7 @@ pub fn change_lesson(id: Int, change: pure fn(edit Lesson)) {
 
 // Returns false if the answer couldn't be saved.
 pub fn approve(word_key: WordKey, token: Token, spelling: Spelling) -> Bool {
-  day = locale.local_date(Clock.now()) else time.date(Clock.now())
-  answer = Answer { word_key, token, spelling, day }
+  answer = Answer { word_key, token, spelling, day: today() }
   @saved.change(it => it.approve(answer)) and not @saved.has_failed
 }
 
@@ -70,3 +69,7 @@ pub fn change_writer(id: Int, change: pure fn(edit Writer)) {
 pub fn remove_writer(id: Int) { @saved.change(it => it.remove_writer(id)) }
 
 pub fn change_chart(change: pure fn(edit Chart)) { @saved.change(it => it.change_chart(change)) }
+
+pub fn replace_all(backup: Notebook) { @saved.set(backup) }
+
+pub fn today() -> time.Date { locale.local_date(Clock.now()) else time.date(Clock.now()) }

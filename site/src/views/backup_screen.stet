@@ -1,0 +1,77 @@
+// Saves the whole notebook to a file, and opens one, as for moving to another computer.
+import browser
+import icons { Icon }
+import json
+import uploads
+import widgets/dialog
+import widgets/toasts
+import ../rules/notebook { Notebook }
+import ../store
+
+pub view BackupScreen() {
+  <header>
+    <hgroup>
+      <h1>"Backup"</h1>
+      <p>
+        "Nothing here is sent anywhere. It's all kept in this browser, and clearing its data would erase it."
+      </p>
+    </hgroup>
+  </header>
+  <div class="columns">
+    <div class="paper stack">
+      <h2>"Keep a copy"</h2>
+      <p>"One file holds {contents(store.book)}, along with the mappings and the chart."</p>
+      <div class="row">
+        <button class="primary" on.click={download()}>
+          <Icon name={icons.download}/>"Download a backup"
+        </button>
+      </div>
+    </div>
+    <uploads.DropZone class="paper stack" on.files={open_first(value)}>
+      <h2>"Open a copy"</h2>
+      <p>
+        "Choose a backup, or drop it here. You'll be asked before it takes the place of what's here."
+      </p>
+      <div class="row">
+        <uploads.FileButton accept=".json" multiple={false} on.files={open_first(value)}>
+          <Icon name={icons.folder_open}/>"Open a backup"
+        </uploads.FileButton>
+      </div>
+    </uploads.DropZone>
+  </div>
+}
+
+fn contents(book: Notebook) -> Text {
+  lessons = book.lessons.size.with_noun("lesson", "lessons")
+  "{lessons} and {book.answers.by_word.size.with_noun("approved word", "approved words")}"
+}
+
+fn download() {
+  Files.download(File([json.encode(store.book)], "cherokee-lessons-{store.today()}.json"))
+}
+
+action open_first(files: List<File>) {
+  skip if running
+
+  text = await Files.read_text(files.first() else return)
+  backup = json.try_decode<Notebook>(text else "") else {
+    toasts.show("That file isn't a backup from this page. Nothing was changed.", kind: :error)
+    return
+  }
+
+  is_sure = await dialog.confirm(
+    "Replace everything with this backup?",
+    detail: "It has {contents(backup)}. {warning(store.book.answers_not_in(backup))}",
+    accept: "Replace",
+    is_destructive: true,
+  )
+  if is_sure {
+    store.replace_all(backup)
+    toasts.show("The backup is open.", kind: :success)
+  }
+}
+
+fn warning(lost_count: Int) -> Text {
+  if lost_count == 0 { return "None of the elder's answers will be lost." }
+  "{lost_count} of the elder's answers here will be lost. Download a backup first to keep them."
+}

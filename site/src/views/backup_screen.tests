@@ -1,0 +1,39 @@
+import test_tabs { css, open_tab }
+import ./steps { approve, open_with, syllabary_line }
+
+with test_tabs
+
+test "a backup moves everything to another computer, after saying what would be lost" {
+  first = open_with("kawi jaduli = coffee | you want")
+  approve(first, "coffee", "ᎧᏫ")
+  first.click("Backup")
+  first.click("Download a backup")
+
+  second = open_tab("/", browser: "laptop")
+  approve(second, "Svgta", "ᏒᎦᏔ")
+  second.click("Backup")
+  second.add_file("backup.json", "application/json", first.downloads()[0].body)
+  second.drop_files(css(".drop-zone"), ["backup.json"])
+  expect second.has_text(
+    css("dialog"),
+    "It has 2 lessons and 1 approved word. 1 of the elder's answers here will be lost.",
+  )
+  second.click("Cancel")
+  second.click("Lesson")
+  expect second.texts(css(".word.approved .syllabary")) == ["ᏒᎦᏔ"]
+
+  second.click("Backup")
+  second.type(css("input[type=file]"), "backup.json")
+  second.click("Replace")
+  second.click("Lesson")
+  second.reload()
+  expect syllabary_line(second) == ["ᎧᏫ", "ᏣᏚᎵ"]
+}
+
+test "some other file changes nothing" {
+  tab = open_tab("/?view=backup")
+  tab.add_file("other.json", "application/json", "\{}".bytes)
+  tab.drop_files(css(".drop-zone"), ["other.json"])
+  expect tab.is_visible("That file isn't a backup from this page. Nothing was changed.")
+  expect tab.has_text(css("main"), "2 lessons and 0 approved words")
+}
