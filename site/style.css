@@ -44,6 +44,7 @@ main.flow { max-width: 76rem; }
     padding: clamp(1rem, 3vw, 2rem);
     border: 1px solid var(--border);
     border-radius: var(--radius);
+    --background: var(--card);
     background: var(--card);
     box-shadow: 0 1px 2px #0000000d, 0 8px 24px #3a20000d;
   }

@@ -33,3 +33,33 @@ test "the page says so if what was saved can't be read" {
   tab.reload()
   expect tab.has_text(css("main > .alert"), "couldn't be read")
 }
+
+test "on paper, the sheet has only the open questions, and room to write" {
+  tab = open_tab("/")
+  tab.click("Elder's sheet")
+  tab.click("Approve ᎠᏓ for Ata")
+  expect tab.is_visible("Ata")
+    and tab.is_visible("Print the sheet")
+    and not tab.is_visible("Or write it here:")
+  tab.set_printing(true)
+  expect tab.is_visible("Ka:wi") and tab.is_visible("Svgta") and tab.is_visible("Or write it here:")
+  expect not tab.is_visible("Ata") and not tab.is_visible("Print the sheet")
+}
+
+test "every screen fits a phone" {
+  tab = open_tab("/")
+  tab.resize(360, 740)
+  for step in [
+    "Elder's sheet", "Approve ᎠᏓ for Ata", "Largest", "Handout", "Word list", "Writers", "Chart",
+    "Backup",
+  ] {
+    tab.click(step)
+    expect not tab.overflows_horizontally(css("html"))
+  }
+}
+
+test "clicking and typing at random never breaks the page" {
+  set_time_limit(2m)
+  tab = open_tab("/?view={each("lesson", "writers", "chart")}")
+  tab.run_random_steps(60)
+}

@@ -20,6 +20,9 @@ form { max-width: none; }
 .keyboard { --gap: 0.5rem; }
 .keyboard [lang="chr"] { font-size: 1.1rem; }
 .keyboard small { font-size: 0.65rem; }
+
+/* The keyboard makes the form taller than a small screen, and its buttons should stay in reach. */
+footer { position: sticky; bottom: -1.5rem; margin-bottom: -1.5rem; padding-bottom: 1rem; background: var(--popover); }
 footer .danger { margin-inline-end: auto; }
 
 @media (width < 48rem) {

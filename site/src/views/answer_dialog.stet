@@ -26,7 +26,7 @@ action withdraw(answer: Answer) {
 
   is_sure = await dialog.confirm(
     "Withdraw her answer for “{answer.token.parts().word}”?",
-    detail: "It will leave the word list, and every lesson will go back to what the rules suggest.",
+    detail: "It will leave the word list, and lessons will stop using it.",
     accept: "Withdraw",
     is_destructive: true,
   )

@@ -1,9 +1,13 @@
 .toolbar select { width: auto; }
 
-.handout { display: grid; grid-template-columns: minmax(0, 1fr); gap: 1.5rem; width: 100%; }
+.handout { display: grid; grid-template-columns: minmax(0, 1fr); gap: 1.5rem; }
 .handout > header { display: block; padding-bottom: 0.75rem; border-bottom: 3px double var(--primary); text-align: center; }
 h2 { margin: 0; font-family: var(--font-heading); font-size: 1.9rem; overflow-wrap: anywhere; }
 header p { margin: 0.2rem 0 0; }
+
+.handout :global(.interlinear) { grid-template-columns: repeat(auto-fill, minmax(min(18rem, 100%), 1fr)); gap: 1.1rem 1.5rem; }
+.handout :global(h3), .handout :global(.long) { grid-column: 1 / -1; }
+.handout :global(.passage) { padding-inline-start: 1rem; border-inline-start: 2px solid var(--border); }
 
 .key { display: block; padding-top: 0.75rem; border-top: 1px solid var(--border); color: var(--muted-foreground); font-size: 0.85rem; break-inside: avoid; }
 .key:empty { display: none; }
@@ -32,5 +36,6 @@ u { text-decoration: underline 2px var(--approved); text-underline-offset: 0.25e
 }
 
 @media screen {
-  .handout { max-width: 50rem; margin-inline: auto; padding: clamp(1rem, 5vw, 3.5rem); }
+  .toolbar, .alert, .handout { width: 100%; max-width: 52rem; margin-inline: auto; }
+  .handout { padding: clamp(1rem, 5vw, 3.5rem); }
 }

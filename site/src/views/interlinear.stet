@@ -18,7 +18,7 @@ pub view Interlinear(handout: Handout, is_draft: Bool = false, on.pick: Word) {
 }
 
 view PassageLines(passage: Passage, is_draft: Bool, on.pick: Word) {
-  <div class="passage">
+  <div class="passage" class.long={is_long(passage)}>
     <div class="words">
       for i, word in passage.words key i {
         if is_draft and word.verdict is not none {
@@ -68,4 +68,12 @@ fn status(word: Word) -> Literal {
     :suggested(_) => "suggested"
     :undecided(_) => "undecided"
   }
+}
+
+// On the handout, short phrases go two to a row to save paper, and the others get a row each.
+fn is_long(passage: Passage) -> Bool {
+  widths = passage.words.map(
+    word => max(word.token.written.char_count(), word.token.meaning.char_count()) + 3
+  )
+  widths.sum() > 30 or passage.phrase.english.char_count() > 40
 }

@@ -3,7 +3,7 @@
 .workbench > :first-child { position: sticky; top: 4.5rem; }
 
 .details { display: grid; grid-template-columns: minmax(0, 2fr) minmax(0, 1fr); gap: 0.75rem; }
-.notes { min-height: 19rem; max-height: 55vh; font-size: 1rem; line-height: 1.75; }
+.notes { min-height: 19rem; max-height: 55vh; font-family: var(--font-heading); font-size: 1.15rem; line-height: 1.55; }
 .tips { margin: 0; padding-inline-start: 1.1rem; color: var(--muted-foreground); font-size: 0.875rem; }
 
 .progress { display: grid; gap: 0.5rem; }

@@ -44,5 +44,5 @@ button.choice:hover, .chosen { border-color: var(--approved); background: var(--
 @media print {
   .question { border-color: black; }
   .choice { padding: 0; border: 0; }
-  .blank { display: block; height: 3.2em; border-bottom: 2px solid black; }
+  .blank { display: block; height: 3.2em; border-bottom: 2px dotted black; }
 }

@@ -1,7 +1,7 @@
 // The word list, which has every spelling that the elder has approved.
 import browser
 import icons { Icon }
-import extra/data_table { DataTable }
+import extra/data_table
 import ../rules/word_list { Entry }
 import ../store
 import ./answer_dialog
@@ -12,7 +12,10 @@ pub view WordsScreen() {
   <header>
     <hgroup>
       <h1>"Word list"</h1>
-      <p>"The spellings that the elder has approved. Every lesson uses these before any rule."</p>
+      <p>
+        "The spellings that the elder has approved."
+        <span class="screen-only">" Select one to change it."</span>
+      </p>
     </hgroup>
     if not @entries.is_empty() {
       <div class="row screen-only">
@@ -36,7 +39,7 @@ pub view WordsScreen() {
       <a class="button primary" href="?view=lesson">"Go to the lesson"</a>
     </div>
   } else {
-    <div class="paper"><WordTable entries={@entries}/></div>
+    <div class="paper stack"><WordTable entries={@entries}/></div>
   }
 }
 
@@ -51,7 +54,8 @@ view WordTable(entries: List<Entry>) {
   ]
   live table = data_table.table(entries, entry => entry.id, @columns, is_paged: false)
 
-  <DataTable table={@table} label="Approved words" class="words">
+  <div class="screen-only"><data_table.Toolbar table={@table}/></div>
+  <data_table.Table table={@table} label="Approved words" class="words">
     view cell(entry, field) {
       if field == "spelling" {
         <button class="link spelling" lang="chr" title="Change or withdraw" on.click={open(entry)}>
@@ -61,7 +65,8 @@ view WordTable(entries: List<Entry>) {
         "{@table.cell_text(entry, field)}"
       }
     }
-  </DataTable>
+  </data_table.Table>
+  <data_table.Footer table={@table}/>
 }
 
 fn open(entry: Entry) {
