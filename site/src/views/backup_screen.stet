@@ -8,6 +8,9 @@ import widgets/toasts
 import ../rules/notebook { Notebook }
 import ../store
 
+// A backup that has been read, and is waiting for a yes or a no.
+var offered: Notebook? = none
+
 pub view BackupScreen() {
   <header>
     <hgroup>
@@ -54,11 +57,18 @@ action open_first(files: List<File>) {
   skip if running
 
   text = await Files.read_text(files.first() else return)
-  backup = json.try_decode<Notebook>(text else "") else {
+  @offered = json.try_decode<Notebook>(text else "")
+  if @offered is none {
     toasts.show("That file isn't a backup from this page. Nothing was changed.", kind: :error)
-    return
   }
+}
 
+// The file button replaces its field after each choice, and that would dismiss a question that was
+// asked from its handler. So a task asks instead.
+task ask_to_replace {
+  run while @offered is not none
+
+  backup = copy (@offered else return)
   is_sure = await dialog.confirm(
     "Replace everything with this backup?",
     detail: "It has {contents(backup)}. {warning(store.book.answers_not_in(backup))}",
@@ -69,6 +79,8 @@ action open_first(files: List<File>) {
     store.replace_all(backup)
     toasts.show("The backup is open.", kind: :success)
   }
+
+  @offered = none
 }
 
 fn warning(lost_count: Int) -> Text {
