@@ -24,6 +24,7 @@ pub fn convert(text: Str, writer: Writer, spelling: Speller) -> Handout {
 
 pub fn convert_phrase(phrase: Phrase, writer: Writer, spelling: Speller) -> Passage {
   claim result.words.map(word => word.token) == phrase.tokens
+  claim every word in result.words { word.word_key == answers.key_for(writer.id, word.token) }
   claim every word in result.words {
     if notes.is_word(word.token.written) { word.verdict == spelling.verdict(writer, word.token) }
   }
@@ -49,6 +50,7 @@ pub fn Word.syllabary(self) -> Text {
     result == "{parts.opening}{answer.spelling}{parts.closing}"
   }
 
+  claim if @verdict is some(:suggested(only)) { result == "{parts.opening}{only}{parts.closing}" }
   claim if @verdict is some(:undecided(_)) { result == "{parts.opening}[?]{parts.closing}" }
 
   spelling: Str = match @verdict else return @token.written {

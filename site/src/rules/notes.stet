@@ -73,6 +73,13 @@ pub fn is_space(c: Char) -> Bool {
   c is ' ' | '\t' | '\r' | '\n' | '\u{a0}' | '\u{2000}'..='\u{200a}' | '\u{202f}' | '\u{3000}'
 }
 
+// No visible letter or mark counts as a space.
+claim every c: Char {
+  if c is '!'..='~' | '\u{a1}'..='\u{1fff}' | '\u{2010}'..='\u{2027}' | '\u{2070}'..='\u{209f}' {
+    not is_space(c)
+  }
+}
+
 pub fn split_at_spaces(text: Str) -> List<Text> {
   // Nothing but spaces is lost, so every tone and length mark is still there, in its place.
   claim result.flat_map(piece => piece.char_list()) == text.char_list().filter(c => not is_space(c))

@@ -93,3 +93,15 @@ test "two tabs keep each other's work" {
   first.click("She approves this")
   expect syllabary_line(first) == ["ᎧᏫ", "ᏒᎦᏔ"] and syllabary_line(second) == ["ᎧᏫ", "ᏒᎦᏔ"]
 }
+
+test "an answer can be kept to one meaning, and other uses of the word stay marked" {
+  tab = open_with("ata = wood\nata agiha = I have a girl")
+  pick(tab, "wood")
+  tab.click("ᎠᏓ")
+  tab.click("Only where the English is “wood”")
+  tab.click("She approves this")
+  expect syllabary_line(tab) == ["ᎠᏓ", "[?]", "ᎠᎩᎭ"]
+  pick(tab, "wood")
+  expect tab.is_checked("Only where the English is “wood”")
+    and tab.is_disabled("Only where the English is “wood”")
+}

@@ -62,3 +62,13 @@ test "a lesson can be started when there are none" {
   tab.click("Start")
   expect tab.texts(css("h1")) == ["Untitled lesson"] and tab.count(css("dialog")) == 0
 }
+
+test "giving a lesson to another writer doesn't let a rule replace her spelling" {
+  tab = open_tab("/")
+  tab.type("Notes", "osiyo = hello")
+  approve(tab, "hello", "ᏏᏲ")
+  tab.type("Written by", "Joel")
+  expect syllabary_line(tab) == ["[?]"]
+  tab.type("Written by", "Mara")
+  expect syllabary_line(tab) == ["ᏏᏲ"]
+}
