@@ -44,6 +44,13 @@ test "the one spelling isn't crowded out by many attempts that fail at the end" 
   expect spellings("xla", unsure) == ["ᎭᎳ"]
 }
 
+test "a character that may or may not have taken its vowel is followed up both ways" {
+  var edited = Chart()
+  edited.set_sounds(chart.character("Ꮅ") else panic("it's there"), ["li", "l"])
+  found = divide(mappings.apply([read_mapping("x", "l or li")], "xa"), edited.index())
+  expect found.map(division => division.spelling()) == ["Ꮃ", "ᎵᎠ"]
+}
+
 test "an outline shows where a word is stuck" {
   shown = outline(mappings.apply([], "sv-gtasa"), usual).map(it => "{it.sound}{it.glyph}")
   expect shown == ["svᏒ", "g", "taᏔ", "saᏌ"]

@@ -6,21 +6,26 @@ with test_tabs
 test "a backup moves everything to another computer, after saying what would be lost" {
   first = open_with("kawi jaduli = coffee | you want")
   approve(first, "coffee", "ᎧᏫ")
+  first.click("Switch lesson")
+  first.click("In the woods (sample) · Joel")
+  first.click("Delete this lesson")
+  first.click("Delete")
   first.click("Backup")
   first.click("Download a backup")
 
   second = open_tab("/", browser: "laptop")
   approve(second, "Svgta", "ᏒᎦᏔ")
+  approve(second, "firewood", "ᎠᏓ")
   second.click("Backup")
   second.add_file("backup.json", "application/json", first.downloads()[0].body)
   second.drop_files(css(".drop-zone"), ["backup.json"])
   expect second.has_text(
     css("dialog"),
-    "It has 2 lessons and 1 approved word. 1 of the elder's answers here will be lost.",
+    "It has 1 lesson and 1 approved word. 2 of the elder's answers here will be lost.",
   )
   second.click("Cancel")
   second.click("Lesson")
-  expect second.texts(css(".word.approved .syllabary")) == ["ᏒᎦᏔ"]
+  expect second.texts(css(".word.approved .syllabary")) == ["ᏒᎦᏔ", "ᎠᏓ"]
 
   second.click("Backup")
   second.type(css("input[type=file]"), "backup.json")

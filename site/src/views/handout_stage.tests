@@ -20,6 +20,14 @@ test "the handout has her spellings, the notes as written, and a mark on what's 
   expect tab.texts(css(".question h3")) == ["svgta"]
 }
 
+test "the key explains only the kinds of spelling that the handout has" {
+  tab = open_with("ama = water")
+  tab.click("Handout")
+  expect tab.texts(css(".key p"))
+    == ["Spellings with no underline are suggestions from the syllable chart."]
+  expect tab.count(css(".alert")) == 0
+}
+
 test "a practice edition blanks one line, but not the marks" {
   tab = open_with("ama svgta = water | apple")
   tab.click("Handout")

@@ -30,15 +30,16 @@ test "the list has each answer once, in the syllabary's order" {
 }
 
 test "an answer is changed from the list, and the lesson follows" {
-  tab = open_with("kawi = coffee")
+  tab = open_with("kawi = coffee\nsvgta = apple")
   approve(tab, "coffee", "ᎦᏫ")
+  approve(tab, "apple", "ᏒᎦᏔ")
   tab.click("Word list")
   tab.click("ᎦᏫ")
   tab.type("Her spelling", "kawi")
   tab.click("She approves this")
-  expect tab.texts(css("tbody .spelling")) == ["ᎧᏫ"]
+  expect tab.texts(css("tbody .spelling")) == ["ᎧᏫ", "ᏒᎦᏔ"]
   tab.click("Lesson")
-  expect syllabary_line(tab) == ["ᎧᏫ"]
+  expect syllabary_line(tab) == ["ᎧᏫ", "ᏒᎦᏔ"]
 }
 
 test "one writer's answer is offered for another's word, and isn't assumed" {
