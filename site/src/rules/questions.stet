@@ -61,10 +61,8 @@ pub fn gather(
   var questions = Map<WordKey, Question>()
   for at, passage in passages {
     invariant every filed, question in questions { question.word_key == filed }
-    invariant every done in passages[..at] { has_marked(questions, done.words, ambiguous) }
 
     for position, word in passage.words {
-      invariant every filed, question in questions { question.word_key == filed }
       invariant every done in passages[..at] { has_marked(questions, done.words, ambiguous) }
       invariant has_marked(questions, passage.words[..position], ambiguous)
 

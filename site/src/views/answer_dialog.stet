@@ -70,11 +70,8 @@ view AnswerForm(token: Token, word_key: WordKey, writer: Writer) {
     }
 
     exact = answers.key_for(writer.id, token)
-    if store.approve(
-      if @is_for_one_meaning { exact } else { exact.in_any_sense() },
-      token,
-      spelling,
-    ) {
+    filed_under = if @is_for_one_meaning { exact } else { exact.in_any_sense() }
+    if store.approve(filed_under, token, spelling) {
       toasts.show("“{token.parts().word}” is now {spelling}.", kind: :success)
       close()
     }
