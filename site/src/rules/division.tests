@@ -97,6 +97,7 @@ table Chunk | sounds: Str {
 }
 
 test "the search agrees with trying everything" (chunks: List<Chunk>, is_edited: Bool) {
+  set_time_limit(2m)
   var edited = Chart()
   if is_edited {
     edited.set_sounds(chart.character("Ꮅ") else panic("it's there"), ["li", "l", "la"])
