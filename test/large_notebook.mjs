@@ -93,9 +93,13 @@ await once(server, "listening");
 const profile = mkdtempSync(join(tmpdir(), "handouts-"));
 const flags = ["--headless", "--no-sandbox", "--remote-debugging-pipe", `--user-data-dir=${profile}`];
 const browser = spawn(process.env.CHROME_PATH ?? "chromium", flags, {
-  stdio: ["ignore", "ignore", "ignore", "pipe", "pipe"],
+  stdio: ["ignore", "ignore", "pipe", "pipe", "pipe"],
   timeout: 120_000,
 });
+
+// Chromium's helpers outlive it for a moment, and still write to the profile. They share its stderr,
+// so with that piped, "close" waits for them too.
+browser.stderr.resume();
 const closed = once(browser, "close");
 
 // Chromium's debugging pipe carries JSON messages, each ended by a zero byte.
