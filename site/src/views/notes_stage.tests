@@ -1,0 +1,60 @@
+import test_tabs { BrowserTab, css }
+import ./steps { approve, open_with }
+
+with test_tabs
+
+// Each column that's drawn, as "syllabary/pronunciation/English".
+fn columns(tab: BrowserTab) -> List<Text> {
+  pronunciation = tab.texts(css(".word .pronunciation"))
+  english = tab.texts(css(".word .english"))
+  var found = List<Text>()
+  for i, syllabary in tab.texts(css(".word .syllabary")) {
+    found.push("{syllabary}/{pronunciation[i]}/{english[i]}")
+  }
+
+  found
+}
+
+test "a pasted list is spelled, and its marked words reach the elder's sheet" {
+  tab = open_with("1.\tosiyo – hello\n2.\tsvgta – apple\n3.\tkawi – coffee")
+  expect columns(tab)
+    == ["1./1./", "ᎣᏏᏲ/osiyo/hello", "2./2./", "[?]/svgta/apple", "3./3./", "[?]/kawi/coffee"]
+  expect tab.texts(css(".legend li")) == ["0 approved", "1 suggested", "2 marked for the elder"]
+
+  tab.click("Elder's sheet")
+  expect tab.texts(css(".question h3")) == ["svgta", "kawi"]
+  expect tab.texts(css(".prompt")) == ["How is this written?", "Which is right?"]
+  expect tab.texts(css(".choice")) == ["ᎧᏫ ka-wi", "ᎦᏫ ga-wi"]
+}
+
+test "a word in a list keeps her spelling" {
+  tab = open_with("svgta = apple")
+  approve(tab, "svgta", "ᏒᎦᏔ")
+  tab.type("Notes", "2.\tsvgta\tapple")
+  tab.click("Handout")
+  expect columns(tab) == ["2./2./", "ᏒᎦᏔ/svgta/apple"]
+  expect tab.texts(css(".handout .approved .syllabary")) == ["ᏒᎦᏔ"]
+}
+
+test "numbers, bullets and dashes before the first word stay as written, and take no English" {
+  tab = open_with("•\tá:ma aquaduli - salt | I want\n4 - wado - thank you\n5\thisgi")
+  expect columns(tab) == [
+    "•/•/", "ᎠᎹ/á:ma/salt", "ᎠᏆᏚᎵ/aquaduli/I want",
+    "4/4/", "-/-/", "ᏩᏙ/wado/thank you",
+    "5/5/", "ᎯᏍᎩ/hisgi/",
+  ]
+  expect tab.count(css(".english.whole")) == 0
+}
+
+test "an equals sign comes before a tab, and a tab before a dash" {
+  tab = open_with("3.\tama = water - cold\nama\twater - cold\no-si-yo - hello\n= water")
+  expect columns(tab)
+    == ["3./3./", "ᎠᎹ/ama/water - cold", "ᎠᎹ/ama/water - cold", "ᎣᏏᏲ/o-si-yo/hello"]
+  expect tab.texts(css(".english.whole")) == ["water"]
+}
+
+test "a label with a letter is a word" {
+  tab = open_with("a)\tama = water")
+  expect columns(tab) == ["Ꭰ)/a)/", "ᎠᎹ/ama/"]
+  expect tab.texts(css(".english.whole")) == ["water"]
+}
