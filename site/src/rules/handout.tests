@@ -38,3 +38,47 @@ test "an answer that was given for other English is pointed out" {
 test "any text can be converted" (text: Text) {
   expect converted(text).rows.size <= text.lines().size
 }
+
+const labels: List<Text> = ["1.", "12)", "(3)", "4", "2.1", "•", "\u{f0b7}", "*", "-", "–", "—"]
+const gaps: List<Text> = [" ", "\t", "\u{a0}", "\u{2003}", " \t", "\t\t", "\t "]
+
+const scraps: List<Text> = [
+  "osiyo",
+  "svgta",
+  "Ká:wi,",
+  "water",
+  "7",
+  " ",
+  "\t",
+  "\u{a0}",
+  " - ",
+  " – ",
+  "—",
+  "=",
+  " | ",
+  "# ",
+  "\u{feff}",
+]
+
+fn one_of(choices: [Text], drawn: u8) -> Text { choices[Int(drawn) % choices.size] }
+
+// The words with their spellings, marks and English, and then the English of whole lines.
+fn reading(line: Str) -> (List<Word>, List<Text>) {
+  passages = converted(line, [answer(1, "svgta", "ᏒᎦᏔ")]).passages()
+  words = passages.flat_map(it => it.words.filter(word => word.verdict is not none))
+  (words, passages.map(it => it.phrase.english).filter(english => not english.is_empty()))
+}
+
+test "numbers and bullets in front of a line never change how it's read" (
+  in_front: List<(u8, u8)>,
+  drawn: List<u8>,
+) {
+  prefix = in_front.map(((label, gap)) => one_of(labels, label) + one_of(gaps, gap)).join("")
+  pieces = drawn.map(n => one_of(scraps, n))
+
+  // A long line nearly always has an "=", so its shorter endings are tried too.
+  for from in 0..=pieces.size {
+    line = pieces[from..].join("")
+    expect reading(prefix + line) == reading(line)
+  }
+}
