@@ -60,6 +60,8 @@ const scraps: List<Text> = [
   "\u{feff}",
 ]
 
+type Picks = List<u8> where it.size <= 16
+
 fn one_of(choices: [Text], drawn: u8) -> Text { choices[Int(drawn) % choices.size] }
 
 // The words with their spellings, marks and English, and then the English of whole lines.
@@ -71,7 +73,7 @@ fn reading(line: Str) -> (List<Word>, List<Text>) {
 
 test "numbers and bullets in front of a line never change how it's read" (
   in_front: List<(u8, u8)>,
-  drawn: List<u8>,
+  drawn: Picks,
 ) {
   prefix = in_front.map(((label, gap)) => one_of(labels, label) + one_of(gaps, gap)).join("")
   pieces = drawn.map(n => one_of(scraps, n))

@@ -31,13 +31,30 @@ pub fn read_lines(notes: Str) -> List<Line> {
 }
 
 fn read_line(line: Str) -> Line {
-  if line.starts_with("#") {
-    return :heading(unicode.trim(unicode.split_prefix_where(line, c => c == '#').1))
+  (labels, rest) = split_labels(line)
+  if rest.starts_with("#") {
+    title = unicode.trim(unicode.split_prefix_where(rest, c => c == '#').1)
+    return :heading((labels + [Text(title)]).join(" "))
   }
 
-  divider = dividers.first_where(it => line.contains(it)) else "="
-  (cherokee, english) = line.cut_text(divider)
-  :phrase(read_phrase(cherokee, unicode.trim(english else "")))
+  divider = dividers.first_where(it => rest.contains(it)) else "="
+  (cherokee, english) = rest.cut_text(divider)
+  :phrase(read_phrase((labels + [Text(cherokee)]).join(" "), unicode.trim(english else "")))
+}
+
+// Sets aside the numbers, bullets and dashes that begin a line, so that the space after one is
+// never taken for a divider. The rest is just as it would be on a line of its own.
+fn split_labels(line: Str) -> (List<Text>, Str) {
+  var labels = List<Text>(), rest = line
+  loop {
+    (piece, after) = unicode.split_prefix_where(rest, c => not is_space(c))
+    if piece.is_empty() or is_word(piece) or piece.has('=') or piece.starts_with("#") {
+      return (labels, rest)
+    }
+
+    labels.push(piece)
+    rest = unicode.trim(after)
+  }
 }
 
 pub fn read_phrase(cherokee: Str, english: Str) -> Phrase {

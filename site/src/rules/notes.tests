@@ -13,6 +13,19 @@ test "headings are kept and blank lines aren't" {
   expect read_lines("").is_empty()
 }
 
+test "the spaces and tabs after a number aren't a divider" {
+  expect pairs("1. \tosiyo") == ["1./", "osiyo/"]
+}
+
+test "a heading in a list is still a heading, and keeps its number" {
+  expect read_lines("2.\t# Food - and drink") == [:heading("2. Food - and drink")]
+}
+
+test "a line with no words is kept as it's written" {
+  expect pairs("1.\t2 - 3") == ["1./", "2/", "-/", "3/"]
+  expect pairs("1.\t= # water") == ["1./"] and only_phrase("1.\t= # water").english == "# water"
+}
+
 test "each divider parts the Cherokee from the English" {
   divider = each("=", " = ", "\t", "\t\t", " - ", " – ", " — ")
   expect pairs("\to-sí:-yo{divider}hello") == ["o-sí:-yo/hello"]
