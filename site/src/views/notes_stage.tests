@@ -46,6 +46,17 @@ test "numbers, bullets and dashes before the first word stay as written, and tak
   expect tab.count(css(".english.whole")) == 0
 }
 
+test "a dash between no-break spaces parts a line" {
+  tab = open_with("sagwu\u{a0}–\u{a0}one")
+  expect columns(tab) == ["ᏌᏊ/sagwu/one"]
+}
+
+test "a line parts at its first spaced dash, of whichever kind" {
+  tab = open_with("ama – water - cold")
+  expect columns(tab) == ["ᎠᎹ/ama/water - cold"]
+  expect tab.texts(css(".legend li")) == ["0 approved", "1 suggested", "0 marked for the elder"]
+}
+
 test "an equals sign comes before a tab, and a tab before a dash" {
   tab = open_with("3.\tama = water - cold\nama\twater - cold\no-si-yo - hello\n= water")
   expect columns(tab)
