@@ -67,3 +67,69 @@ test "words come back as they were written" (choices: List<u8>) {
   written = choices.map(n => Text(words[Int(n) % words.size])) + ["hawa"]
   expect only_phrase("{written.join("  ")} = a | b").tokens.map(token => token.written) == written
 }
+
+table Space | text: Str {
+  plain     | " "
+  no_break  | "\u{a0}"
+  en_quad   | "\u{2000}"
+  thin      | "\u{2009}"
+  hair      | "\u{200a}"
+  narrow    | "\u{202f}"
+  wide      | "\u{3000}"
+}
+
+table Dash | text: Str {
+  hyphen   | "-"
+  en       | "–"
+  em       | "—"
+}
+
+// What can stand between two words. A dash with a space on only one side divides nothing.
+type Joint =
+  | space(Space)
+  | prefix(Space, Dash)
+  | suffix(Dash, Space)
+  | dash(Space, Dash, Space)
+  | tab
+  | equals
+
+fn Joint.text(self) -> Text {
+  match self {
+    :space(space) => space.text
+    :prefix(space, dash) => "{space.text}{dash.text}"
+    :suffix(dash, space) => "{dash.text}{space.text}"
+    :dash(before, dash, after) => "{before.text}{dash.text}{after.text}"
+    :tab => "\t"
+    :equals => "="
+  }
+}
+
+fn Joint.strength(self) -> Int {
+  match self {
+    :space(_) | :prefix(_, _) | :suffix(_, _) => 0
+    :dash(_, _, _) => 1
+    :tab => 2
+    :equals => 3
+  }
+}
+
+fn joined(word: Str, joints: [Joint]) -> Text { word + joints.map(it => it.text() + word).join("") }
+
+type Joints = List<Joint> where it.size <= 8
+
+test "a line parts at the first of its strongest dividers, or else is all Cherokee" (
+  joints: Joints,
+) {
+  strongest = joints.map(it => it.strength()).max() else 0
+  at = joints.find_where(it => it.strength() == strongest and strongest > 0) else joints.size
+  cherokee = each("", "1.\t", "4 - ") + joined("o-sí:-yo", joints[..at])
+  (divider, english) = if at < joints.size {
+    (joints[at].text(), joined("hello", joints[at + 1..]))
+  } else {
+    ("", "")
+  }
+
+  phrase = only_phrase("{cherokee}{divider}{english}")
+  expect phrase.tokens.map(token => token.written) == split_at_spaces(cherokee)
+  expect phrase.english == english
+}
