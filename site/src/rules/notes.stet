@@ -23,9 +23,6 @@ pub fn Token.sense(self) -> Text {
   if @meaning.is_empty() { @context } else { @meaning }
 }
 
-// What stands between the Cherokee and the English. The first of these that a line has is used.
-const dividers: List<Text> = ["=", "\t", " - ", " – ", " — "]
-
 pub fn read_lines(notes: Str) -> List<Line> {
   notes.lines().map(unicode.trim).filter(line => not line.is_empty()).map(read_line)
 }
@@ -37,9 +34,8 @@ fn read_line(line: Str) -> Line {
     return :heading((labels + [Text(title)]).join(" "))
   }
 
-  divider = dividers.first_where(it => rest.contains(it)) else "="
-  (cherokee, english) = rest.cut_text(divider)
-  :phrase(read_phrase((labels + [Text(cherokee)]).join(" "), unicode.trim(english else "")))
+  (cherokee, english) = cut_at_divider(rest)
+  :phrase(read_phrase((labels + [cherokee]).join(" "), unicode.trim(english)))
 }
 
 // Sets aside the numbers, bullets and dashes that begin a line, so that the space after one is
@@ -55,6 +51,30 @@ fn split_labels(line: Str) -> (List<Text>, Str) {
     labels.push(piece)
     rest = unicode.trim(after)
   }
+}
+
+// Returns the Cherokee and the English of a line that has no labels.
+fn cut_at_divider(line: Str) -> (Text, Text) {
+  chars = line.char_list()
+  at = find_divider(chars) else return (line, "")
+  (Text.from_chars(chars[..at]), Text.from_chars(chars[at + 1..]))
+}
+
+fn find_divider(line: [Char]) -> Int? {
+  // Only an "=" can part a line within a word, so "o-si-yo" stays whole, with all of its marks.
+  claim if result is some(at) and line[at] != '=' {
+    is_space(line[at]) or (is_space(line[at - 1]) and is_space(line[at + 1]))
+  }
+
+  if line.find('=') is some(at) { return at }
+  if line.find('\t') is some(at) { return at }
+  for at in 1..line.size - 1 {
+    if line[at] is '-' | '–' | '—' and is_space(line[at - 1]) and is_space(line[at + 1]) {
+      return at
+    }
+  }
+
+  none
 }
 
 pub fn read_phrase(cherokee: Str, english: Str) -> Phrase {
