@@ -13,8 +13,12 @@ const syllables = ["ga", "li", "ts\u00e1:", "no", "hi", "wa", "se", "yv", "du", 
 const word = n => [...String(n).padStart(4, "0")].map(digit => syllables[digit]).join("");
 
 // Words 0 to 1999 are answered. Each line has one of those, one with one spelling, and one with none.
+// Every other line is as a word processor's list would paste.
 function notebook() {
-  const line = n => `${word(n)} osiyo ${word(n)}x = first | second | third`;
+  const line = n => {
+    const [label, divider] = n % 2 ? [`${n}.\t`, "\u00a0–\u00a0"] : ["", " = "];
+    return `${label}${word(n)} osiyo ${word(n)}x${divider}first | second | third`;
+  };
   const notes = count => Array.from({ length: count }, (_, n) => line(n)).join("\n");
   const lessons = Array.from({ length: 100 }, (_, n) => {
     const id = n + 2;
