@@ -13,7 +13,8 @@ tried mostly in Chromium.
        osiyo = hello
        á:ma aquaduli = salt | I want
 
-   A tab or a spaced dash also does for `=`. Bars give each word its own English.
+   Bars give each word its own English. A tab or a spaced dash also does for `=`, and a numbered or
+   bulleted list can be pasted as it is. See [How a line is read](#how-a-line-is-read).
 2. **Set the writer's mappings** under Writers, such as `j → ts` or `t → t or d`. The syllable chart
    can be edited too. Select any word to see each stage that it went through.
 3. **Go through the elder's sheet** with her, on the screen or on paper. It has the marked words in
@@ -24,6 +25,24 @@ tried mostly in Chromium.
 The page brings no Cherokee font, and uses the device's own. If there are empty boxes, install Noto
 Sans Cherokee. No speaker has checked the sample lessons or the ready-made habits, and the samples'
 tone marks are only there to show the notation. The word list starts empty for that reason.
+
+## How a line is read
+
+A line parts into Cherokee and English:
+
+1. At its first `=`, wherever that is.
+2. Failing that, at the first tab that comes after a word.
+3. Failing that, at the first spaced dash that comes after a word, whether it's -, – or —. Any space
+   that parts words, other than a tab, counts on either side, so a no-break space does.
+4. Failing that, the whole line is Cherokee.
+
+Numbers, bullets and dashes before the first word stay on the handout as written, and take no
+English. A `#` after them still makes a heading, so `2. # Food` is the heading "2. Food".
+
+A label with a letter, such as `a)`, `iv.` or an `o` for a bullet, can't be told from a Cherokee
+word, so it's still a word. A tab after it parts the line, unless the line has an `=`. Change such a
+list to numbers or plain bullets before pasting it. Nor can a label have an `=` in it, or begin with
+`#`, as `#1` does, since those keep their own meanings.
 
 ## The rules that it keeps
 
@@ -48,7 +67,15 @@ tone marks are only there to show the notation. The word list starts empty for t
 
 - Proved: splitting a phrase into words loses nothing but spaces. The converted phrase has the same
   words in the same order, each with the result for that word.
-- Only tested: cutting the notes into lines, and pairing the English with the words.
+- Proved: the place that's chosen to part a line is an `=`, a space or a character between two
+  spaces, so a hyphen or a mark within a word never parts it.
+- Only tested: cutting the notes into lines, choosing among a line's dividers and cutting it there,
+  and pairing the English with the words.
+
+**A number or a bullet in front of a line, with spaces or tabs after it, never changes that line's
+words, spellings, marks or English.**
+
+- Only tested: generated lines are read with and without numbers and bullets, and compared.
 
 What the page draws, prints, copies and saves is only tested. Page tests read back each screen, and
 cover two tabs at once, full storage and a phone's width. A script opens 100 lessons and 2,000
