@@ -16,7 +16,7 @@ const config = site.Config { base: "./" }
 
 // No button, now or later, can take an answer away without asking first.
 claim before store.withdraw(_) { dialog.confirm returned true }
-claim before store.replace_all(_) { dialog.confirm returned true }
+claim before store.replace_all(_, _) { dialog.confirm returned true }
 
 table Screen | title: Str {
   lesson     | "Lesson"

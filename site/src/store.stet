@@ -70,6 +70,9 @@ pub fn remove_writer(id: Int) { @saved.change(it => it.remove_writer(id)) }
 
 pub fn change_chart(change: pure fn(edit Chart)) { @saved.change(it => it.change_chart(change)) }
 
-pub fn replace_all(backup: Notebook) { @saved.set(backup) }
+// Returns false, and changes nothing, if an answer would be lost that isn't one of `warned_of`.
+pub fn replace_all(backup: Notebook, warned_of: [Answer]) -> Bool {
+  @saved.change(it => it.restore(backup, warned_of))
+}
 
 pub fn today() -> time.Date { locale.local_date(Clock.now()) else time.date(Clock.now()) }

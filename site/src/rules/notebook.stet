@@ -1,5 +1,5 @@
-// All that the page saves. Only `approve` and `withdraw` can change the elder's answers, and each
-// of the other changes proves that it leaves them alone.
+// All that the page saves. Only `approve`, `withdraw` and `restore` can change the elder's answers,
+// and each of the other changes proves that it leaves them alone.
 import json { Json }
 import ./answers { Answer, Answers, WordKey }
 import ./chart { Chart }
@@ -114,9 +114,36 @@ pub fn Notebook.remove_lesson(edit self, id: Int) {
   @lessons.retain((other, _) => other != id)
 }
 
-// How many of the answers here are missing from `other`, or have another spelling there.
-pub fn Notebook.answers_not_in(self, other: Notebook) -> Int {
-  @answers.by_word.count((word_key, answer) => {
-    other.answers.by_word.get(word_key)?.spelling != answer.spelling
+// Whether the notebook has this spelling for this word, whichever day she gave it.
+spec fn keeps(book: Notebook, answer: Answer) -> Bool {
+  book.answers.by_word.get(answer.word_key) is some(kept) and kept.spelling == answer.spelling
+}
+
+// The answers here that are missing from `other`, or have another spelling there.
+pub fn Notebook.answers_not_in(self, other: Notebook) -> List<Answer> {
+  claim result == @answers.by_word.values().filter(answer => not keeps(other, answer))
+
+  // If she's told that nothing will be lost, no approved word goes back to the rules.
+  claim if result.is_empty() {
+    every word_key: WordKey {
+      if @answers.find(word_key) is not none { other.answers.find(word_key) is not none }
+    }
+  }
+
+  @answers.by_word.values().filter(answer => {
+    other.answers.by_word.get(answer.word_key)?.spelling != answer.spelling
   })
+}
+
+// Takes a backup in place of everything. Returns false if that would lose an answer that the person
+// wasn't warned of, as when another tab has recorded one since.
+pub fn Notebook.restore(edit self, backup: Notebook, warned_of: [Answer]) -> Bool {
+  claim result
+    == every _, answer in old @answers.by_word { keeps(backup, answer) or warned_of.has(answer) }
+
+  claim if result { identical(self, backup) } else { identical(self, old self) }
+
+  if not @answers_not_in(backup).all(answer => warned_of.has(answer)) { return false }
+  self = backup
+  true
 }

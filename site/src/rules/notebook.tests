@@ -27,7 +27,19 @@ test "a backup is compared by her spellings" {
 
   _ = book.approve(answer(mara, "ata", "ᎠᏓ"))
   _ = book.approve(answer(mara, "svgta", "ᏒᎦᏔ"))
-  expect book.answers_not_in(backup) == 2 and backup.answers_not_in(book) == 1
+  expect book.answers_not_in(backup) == [answer(mara, "ata", "ᎠᏓ"), answer(mara, "svgta", "ᏒᎦᏔ")]
+  expect backup.answers_not_in(book) == [answer(mara, "ata", "ᎠᏔ")]
+}
+
+test "a warning of one lost answer doesn't cover another" {
+  var book = Notebook()
+  mara = book.add_writer("Mara")
+  backup = copy book
+  _ = book.approve(answer(mara, "ata", "ᎠᏔ"))
+  warned_of = book.answers_not_in(backup)
+  _ = book.approve(answer(mara, "ata", "ᎠᏓ"))
+  expect not book.restore(backup, warned_of) and book.answers.by_word.size == 1
+  expect book.restore(backup, [answer(mara, "ata", "ᎠᏓ")]) and book == backup
 }
 
 test "a notebook that was edited to lose a writer isn't read" {

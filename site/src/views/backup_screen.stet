@@ -69,15 +69,21 @@ task ask_to_replace {
   run while @offered is not none
 
   backup = copy (@offered else return)
-  is_sure = await dialog.confirm(
-    "Replace everything with this backup?",
-    detail: "It has {contents(backup)}. {warning(store.book.answers_not_in(backup))}",
-    accept: "Replace",
-    is_destructive: true,
-  )
-  if is_sure {
-    store.replace_all(backup)
-    toasts.show("The backup is open.", kind: :success)
+  loop {
+    lost = store.book.answers_not_in(backup)
+    is_sure = await dialog.confirm(
+      "Replace everything with this backup?",
+      detail: "It has {contents(backup)}. {warning(lost.size)}",
+      accept: "Replace",
+      is_destructive: true,
+    )
+    if not is_sure { break }
+    if store.replace_all(backup, lost) {
+      toasts.show("The backup is open.", kind: :success)
+      break
+    }
+
+    toasts.show("Her answers changed in another tab just now, so nothing was replaced.")
   }
 
   @offered = none

@@ -42,3 +42,21 @@ test "some other file changes nothing" {
   expect tab.is_visible("That file isn't a backup from this page. Nothing was changed.")
   expect tab.has_text(css("main"), "2 lessons and 0 approved words")
 }
+
+test "an answer that's given in another tab while the question is open isn't lost unannounced" {
+  first = open_with("svgta = apple")
+  first.click("Backup")
+  first.click("Download a backup")
+  first.add_file("backup.json", "application/json", first.downloads()[0].body)
+  first.type(css("input[type=file]"), "backup.json")
+  expect first.has_text(css("dialog"), "None of the elder's answers will be lost.")
+
+  second = open_tab("/")
+  approve(second, "svgta", "ᏒᎦᏔ")
+  first.click("Replace")
+  expect syllabary_line(second) == ["ᏒᎦᏔ"]
+  expect first.has_text(css("dialog"), "1 of the elder's answers here will be lost.")
+
+  first.click("Replace")
+  expect syllabary_line(second) == ["[?]"]
+}
