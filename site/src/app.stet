@@ -3,6 +3,7 @@ import router
 import site
 import widgets/dialog
 import widgets/toasts
+import ./rules/notebook { Notebook }
 import ./store
 import ./views/answer_dialog { AnswerDialog }
 import ./views/backup_screen { BackupScreen }
@@ -17,6 +18,17 @@ const config = site.Config { base: "./" }
 // No button, now or later, can take an answer away without asking first.
 claim before store.withdraw(_) { dialog.confirm returned true }
 claim before store.replace_all(_, _) { dialog.confirm returned true }
+claim never uses Notebook.withdraw except [store.withdraw]
+claim never uses Notebook.restore except [store.replace_all]
+
+// A backup may take only answers that were found missing from it, and were counted in a warning.
+claim before store.replace_all(backup, warned_of) {
+  any Notebook.answers_not_in(_, compared) returned lost {
+    identical(compared, backup)
+      and lost == warned_of
+      and backup_screen.warning(lost_count: warned_of.size) called
+  }
+}
 
 table Screen | title: Str {
   lesson     | "Lesson"

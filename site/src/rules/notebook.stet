@@ -1,5 +1,4 @@
-// All that the page saves. Only `approve`, `withdraw` and `restore` can change the elder's answers,
-// and each of the other changes proves that it leaves them alone.
+// All that the page saves.
 import json { Json }
 import ./answers { Answer, Answers, WordKey }
 import ./chart { Chart }
@@ -25,6 +24,9 @@ pub type Notebook {
   // No lesson and no answer is left without its writer.
   claim every _, lesson in @lessons { @writers.has(lesson.writer_id) }
   claim every word_key, _ in @answers.by_word { @writers.has(word_key.writer_id) }
+
+  // No other change touches the elder's answers, even one that's added later.
+  claim every method except [approve, withdraw, restore] { identical(@answers, old @answers) }
 
 pub Notebook is Json
 

@@ -69,27 +69,34 @@ task ask_to_replace {
   run while @offered is not none
 
   backup = copy (@offered else return)
-  loop {
-    lost = store.book.answers_not_in(backup)
-    is_sure = await dialog.confirm(
-      "Replace everything with this backup?",
-      detail: "It has {contents(backup)}. {warning(lost.size)}",
-      accept: "Replace",
-      is_destructive: true,
-    )
-    if not is_sure { break }
-    if store.replace_all(backup, lost) {
-      toasts.show("The backup is open.", kind: :success)
-      break
-    }
-
+  while await replace_if_sure(backup) == :out_of_date {
     toasts.show("Her answers changed in another tab just now, so nothing was replaced.")
   }
 
   @offered = none
 }
 
+type Outcome = replaced | declined | out_of_date
+
+fn replace_if_sure(backup: Notebook) -> Outcome {
+  lost = store.book.answers_not_in(backup)
+  is_sure = await dialog.confirm(
+    "Replace everything with this backup?",
+    detail: "It has {contents(backup)}. {warning(lost.size)}",
+    accept: "Replace",
+    is_destructive: true,
+  )
+  if not is_sure { return :declined }
+  if not store.replace_all(backup, lost) { return :out_of_date }
+  toasts.show("The backup is open.", kind: :success)
+  :replaced
+}
+
 fn warning(lost_count: Int) -> Text {
+  claim if lost_count != 0 {
+    result.starts_with("{lost_count} of the elder's answers here will be lost")
+  }
+
   if lost_count == 0 { return "None of the elder's answers will be lost." }
   "{lost_count} of the elder's answers here will be lost. Download a backup first to keep them."
 }
