@@ -13,7 +13,35 @@ pub data Passage { phrase: Phrase, words: List<Word> }
 pub type Row = heading(Text) | passage(Passage)
 pub data Handout { rows: List<Row> }
 
+// Whether the word is filed under its own key and has its own verdict, or none if it's a label.
+spec fn is_judged(word: Word, writer: Writer, spelling: Speller) -> Bool {
+  word.word_key == answers.key_for(writer.id, word.token)
+    and if notes.is_word(word.token.written) {
+      word.verdict == spelling.verdict(writer, word.token)
+    } else {
+      word.verdict is none
+    }
+}
+
 pub fn convert(text: Str, writer: Writer, spelling: Speller) -> Handout {
+  // Each line has a row, in order, and each word is in its place with its own English and verdict.
+  spec lines = notes.read_lines(text)
+  claim result.rows.size == lines.size
+  claim every at, line in lines {
+    match line {
+      :heading(title) => result.rows[at] == :heading(title)
+      :phrase(phrase) => result.rows[at] is :passage(passage)
+        and passage.phrase == phrase
+        and passage.words.map(word => word.token) == phrase.tokens
+    }
+  }
+
+  claim every row in result.rows {
+    if row is :passage(passage) {
+      every word in passage.words { is_judged(word, writer, spelling) }
+    }
+  }
+
   Handout {
     rows: notes.read_lines(text).map(line => match line {
       :heading(title) => Row.heading(title)
@@ -50,6 +78,7 @@ pub fn Word.syllabary(self) -> Text {
     result == "{parts.opening}{answer.spelling}{parts.closing}"
   }
 
+  claim if @verdict is none { result == @token.written }
   claim if @verdict is some(:suggested(only)) { result == "{parts.opening}{only}{parts.closing}" }
   claim if @verdict is some(:undecided(_)) { result == "{parts.opening}[?]{parts.closing}" }
 
@@ -63,7 +92,12 @@ pub fn Word.syllabary(self) -> Text {
   "{around.opening}{spelling}{around.closing}"
 }
 
-pub fn Word.is_undecided(self) -> Bool { @verdict is some(:undecided(_)) }
+pub fn Word.is_undecided(self) -> Bool {
+  // The sheet's claim goes by this, so a word that reads [?] must count.
+  claim if @verdict is some(verdict) { result == (verdict is not :approved(_) | :suggested(_)) }
+
+  @verdict is some(:undecided(_))
+}
 
 // If her answer was given for other English, this returns that. The answer still stands, but the
 // apprentice should look at whether it's the same word.
@@ -75,6 +109,9 @@ pub fn Word.other_meaning(self) -> Text? {
 }
 
 pub fn Handout.passages(self) -> List<Passage> {
+  // The elder's sheet is made from these, so none may be left out.
+  claim every passage: Passage { result.has(passage) == @rows.has(:passage(passage)) }
+
   @rows.filter_map(row => if row is :passage(passage) { passage } else { none })
 }
 
@@ -92,22 +129,86 @@ pub fn Handout.tally(self) -> Tally {
 
 // Tabs part the words, so that they line up when they're pasted into a table or a spreadsheet.
 pub fn Handout.plain_text(self) -> Text {
-  @rows
-    .map(row => match row {
-      :heading(title) => title
-      :passage(passage) => passage.plain_text()
-    })
-    .join("\n\n")
+  // Each row is copied once and in order, with a blank line between.
+  claim if @rows.is_empty() {
+    result.is_empty()
+  } else {
+    result.parts('\n') + [""] == @rows.flat_map(row => row.plain_text().parts('\n') + [""])
+  }
+
+  blocks = @rows.map(row => row.plain_text())
+  proof blocks_keep_their_lines(blocks)
+  proof flat_map_same(
+    blocks,
+    block => block.parts('\n') + [""],
+    @rows,
+    row => row.plain_text().parts('\n') + [""],
+  )
+  blocks.join("\n\n")
+}
+
+proof fn blocks_keep_their_lines(blocks: [Text]) {
+  claim if not blocks.is_empty() {
+    blocks.join("\n\n").parts('\n') + [""] == blocks.flat_map(block => block.parts('\n') + [""])
+  }
+
+  if blocks.size > 1 {
+    (earlier, last) = (blocks[..blocks.size - 1], blocks[blocks.size - 1])
+    blocks_keep_their_lines(earlier)
+    parts_join(earlier.join("\n\n"), '\n', "\n" + last)
+    parts_join("", '\n', last)
+  }
+}
+
+fn Row.plain_text(self) -> Text {
+  claim if self is :heading(title) { result == title }
+  claim if self is :passage(passage) { pastes_as(result, passage) }
+
+  match self {
+    :heading(title) => title
+    :passage(passage) => passage.plain_text()
+  }
+}
+
+// Whether the text, cut at its line breaks and tabs, has three lines and a column for each word.
+spec fn pastes_as(text: [u8], passage: Passage) -> Bool {
+  lines = text.parts('\n')
+  if lines.size != 3 { return false }
+  (top, middle, bottom) = (lines[0].parts('\t'), lines[1].parts('\t'), lines[2].parts('\t'))
+  is_paired = passage.phrase.gloss == :word_by_word
+  width = max(passage.words.size, 1)
+  top.size == width
+    and middle.size == width
+    and (if is_paired { bottom.size == width } else { bottom == [spaced(passage.phrase.english)] })
+    and every column, word in passage.words {
+      top[column] == spaced(word.syllabary())
+        and middle[column] == spaced(word.token.written)
+        and if is_paired { bottom[column] == spaced(word.token.meaning) }
+    }
 }
 
 fn Passage.plain_text(self) -> Text {
-  syllabary = @words.map(word => word.syllabary()).join("\t")
-  pronunciation = @words.map(word => word.token.written).join("\t")
+  claim pastes_as(result, self)
+
+  syllabary = table_line(@words.map(word => word.syllabary()))
+  pronunciation = table_line(@words.map(word => word.token.written))
   english = if @phrase.gloss == :word_by_word {
-    @words.map(word => word.token.meaning).join("\t")
+    table_line(@words.map(word => word.token.meaning))
   } else {
-    @phrase.english
+    table_line([@phrase.english])
   }
 
   "{syllabary}\n{pronunciation}\n{english}"
+}
+
+// The text with a space for each tab or line break, and otherwise as it was.
+spec fn spaced(text: [u8]) -> List<u8> { text.replace("\t", " ").replace("\n", " ") }
+
+// The English may have a tab of its own, which would push the rest into the wrong columns.
+fn table_line(cells: [Text]) -> Text {
+  claim not result.has('\n')
+  claim result.parts('\t').size == max(cells.size, 1)
+  claim every column, cell in cells { result.parts('\t')[column] == spaced(cell) }
+
+  cells.map(cell => cell.replace("\t", " ").replace("\n", " ")).join("\t")
 }

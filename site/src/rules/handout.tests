@@ -29,6 +29,13 @@ test "an answer reaches each use of its word, and beats a suggestion" {
   expect handout.tally() == Tally { approved: 3, suggested: 1, undecided: 1 }
 }
 
+test "a tab in the English doesn't move the copied English to another word" {
+  expect converted("ama aquaduli = cold\twater | I want").plain_text()
+    == "ᎠᎹ\tᎠᏆᏚᎵ\nama\taquaduli\ncold water\tI want"
+  expect converted("ama aquaduli\tI want water\t(polite)").plain_text()
+    == "ᎠᎹ\tᎠᏆᏚᎵ\nama\taquaduli\nI want water (polite)"
+}
+
 test "an answer that was given for other English is pointed out" {
   hers = Answer { ..answer(1, "ata", "ᎠᏓ"), token: Token { written: "ata", meaning: "wood" } }
   passages = converted("ata = Wood\nata\nata = young woman", [hers]).passages()
