@@ -60,7 +60,26 @@ fn cut_at_divider(line: Str) -> (Text, Text) {
   (Text.from_chars(chars[..at]), Text.from_chars(chars[at + 1..]))
 }
 
+// An "=" comes before a tab, and a tab before a spaced dash. Anything else divides nothing.
+spec fn strength(line: [Char], at: Int) -> Int {
+  match line.get(at) else ' ' {
+    '=' => 3
+    '\t' => 2
+    '-' | '–' | '—'
+      if 0 < at < line.size - 1 and is_space(line[at - 1]) and is_space(line[at + 1]) => 1
+    else => 0
+  }
+}
+
 fn find_divider(line: [Char]) -> Int? {
+  // It's the first of the strongest dividers, and one is found whenever there is one.
+  claim (result is none) == every at in 0..line.size { strength(line, at) == 0 }
+  claim if result is some(at) {
+    0 <= at < line.size
+      and (every earlier in 0..at { strength(line, earlier) < strength(line, at) })
+      and every later in at..line.size { strength(line, later) <= strength(line, at) }
+  }
+
   // Only an "=" can part a line within a word, so "o-si-yo" stays whole, with all of its marks.
   claim if result is some(at) and line[at] != '=' {
     is_space(line[at]) or (is_space(line[at - 1]) and is_space(line[at + 1]))
@@ -77,8 +96,24 @@ fn find_divider(line: [Char]) -> Int? {
   none
 }
 
+// If the bars give a part for each word, the first word has the first part, and so on. Otherwise no
+// word has English of its own, and a number or a bullet never has any.
+pub spec fn is_paired(phrase: Phrase) -> Bool {
+  words = phrase.tokens.filter(token => is_word(token.written))
+  parts = phrase.english.split_text("|")
+  (phrase.gloss == :word_by_word) == (parts.size == words.size)
+    and (if phrase.gloss == :word_by_word {
+      every at, word in words { word.meaning == unicode.trim(parts[at]) }
+    })
+    and every token in phrase.tokens {
+      if phrase.gloss != :word_by_word or not is_word(token.written) { token.meaning.is_empty() }
+    }
+}
+
 pub fn read_phrase(cherokee: Str, english: Str) -> Phrase {
   claim result.tokens.map(token => token.written) == split_at_spaces(cherokee)
+  claim result.english == english and every token in result.tokens { token.context == english }
+  claim is_paired(result)
 
   written = split_at_spaces(cherokee)
   parts = english.split_text("|").map(unicode.trim)
@@ -92,7 +127,15 @@ pub fn read_phrase(cherokee: Str, english: Str) -> Phrase {
   }
 
   var tokens = List<Token>(), words_seen = 0
-  for piece in written {
+  for at, piece in written {
+    spec words = tokens.filter(token => is_word(token.written))
+
+    invariant tokens.map(token => token.written) == written[..at]
+    invariant words.size == written[..at].count(it => is_word(it))
+    invariant if gloss == :word_by_word {
+      words_seen == words.size and every nth, word in words { word.meaning == parts[nth] }
+    }
+
     var token = Token { written: piece, context: english }
     if gloss == :word_by_word and is_word(piece) {
       token.meaning = parts[words_seen]
@@ -122,17 +165,33 @@ pub fn split_at_spaces(text: Str) -> List<Text> {
   claim result.flat_map(piece => piece.char_list()) == text.char_list().filter(c => not is_space(c))
   claim every piece in result { not piece.is_empty() }
 
-  var pieces = List<Text>(), piece = ""
-  for c in text.char_list() {
-    if not is_space(c) {
-      piece.push_char(c)
-    } else if not piece.is_empty() {
-      pieces.push(replace(edit piece, ""))
-    }
-  }
+  // It's cut at each space and nowhere else, so no two words are joined and none is broken.
+  claim result.map(piece => piece.char_list()) == runs_of(text.char_list())
 
-  if not piece.is_empty() { pieces.push(piece) }
+  chars = text.char_list()
+  runs = chars.split_where(is_space).filter(run => not run.is_empty())
+  proof runs_have_all_but_spaces(chars)
+  pieces = runs.map(Text.from_chars)
+  proof flat_map_same(pieces, piece => piece.char_list(), runs_of(chars), run => run)
   pieces
+}
+
+// The stretches of a line between its spaces.
+spec fn runs_of(chars: [Char]) -> List<List<Char>> {
+  chars.split_where(is_space).filter(run => not run.is_empty())
+}
+
+proof fn runs_have_all_but_spaces(chars: [Char]) {
+  claim runs_of(chars).flat_map(run => run) == chars.filter(c => not is_space(c))
+
+  if chars.find_where(is_space) is some(end) {
+    runs_have_all_but_spaces(chars[end + 1..])
+    prove chars == chars[..end] + [chars[end]] + chars[end + 1..]
+    prove chars[..end].filter(c => not is_space(c)) == chars[..end]
+    prove chars.split_where(is_space) == [chars[..end]] + chars[end + 1..].split_where(is_space)
+    prove runs_of(chars).flat_map(run => run)
+      == chars[..end] + runs_of(chars[end + 1..]).flat_map(run => run)
+  }
 }
 
 // Numbers and bullets aren't words, and go on the handout as they are.
