@@ -6,6 +6,9 @@
 //     ama aquaduli = water | I want
 import json { Json }
 import unicode
+import ./proofs/chars
+
+part proofs/notes
 
 pub type Line = heading(Text) | phrase(Phrase)
 
@@ -24,40 +27,123 @@ pub fn Token.sense(self) -> Text {
 }
 
 pub fn read_lines(notes: Str) -> List<Line> {
-  notes.lines().map(unicode.trim).filter(line => not line.is_empty()).map(read_line)
+  // Only blank lines are left out, and the rest stay in order.
+  spec kept = notes.lines().map(line => line.char_list()).filter(line => not line.all(is_blank))
+  claim result.size == kept.size
+  claim every at, line in kept { result[at] == read_line(line) }
+
+  notes.lines().map(line => line.char_list()).filter(line => not line.all(is_blank)).map(read_line)
 }
 
-fn read_line(line: Str) -> Line {
-  (labels, rest) = split_labels(line)
-  if rest.starts_with("#") {
-    title = unicode.trim(unicode.split_prefix_where(rest, c => c == '#').1)
-    return :heading((labels + [Text(title)]).join(" "))
+fn read_line(line: [Char]) -> Line {
+  spec rest_of_line = unlabeled(trimmed_end(line))
+  claim (result is :heading(_)) == (rest_of_line.first() == '#')
+
+  // The labels come first, as they were written, and the rest reads as it would on its own.
+  claim if result is :phrase(phrase) {
+    is_labeled(phrase, labels_of(trimmed_end(line)), read_unlabeled(rest_of_line))
   }
 
-  (cherokee, english) = cut_at_divider(rest)
-  :phrase(read_phrase((labels + [cherokee]).join(" "), unicode.trim(english)))
+  (labels, rest) = split_labels(trim_end(line))
+  if rest.first() == '#' {
+    title = trim_start(rest[(rest.find_where(c => c != '#') else rest.size)..])
+    return :heading(Text.from_chars(labels.flat_map(label => label.char_list() + [' ']) + title))
+  }
+
+  phrase = read_unlabeled(rest)
+  in_front = labels.map(label => Token { written: label, context: phrase.english })
+  :phrase(Phrase { ..phrase, tokens: in_front + phrase.tokens })
+}
+
+spec fn is_labeled(phrase: Phrase, labels: [List<Char>], plain: Phrase) -> Bool {
+  phrase.english == plain.english
+    and phrase.gloss == plain.gloss
+    and phrase.tokens.size == labels.size + plain.tokens.size
+    and phrase.tokens[labels.size..] == plain.tokens
+    and every at, label in labels {
+      phrase.tokens[at].written.char_list() == label
+        and not is_word(phrase.tokens[at].written)
+        and phrase.tokens[at].meaning.is_empty()
+        and phrase.tokens[at].context == plain.english
+    }
 }
 
 // Sets aside the numbers, bullets and dashes that begin a line, so that the space after one is
 // never taken for a divider. The rest is just as it would be on a line of its own.
-fn split_labels(line: Str) -> (List<Text>, Str) {
+fn split_labels(line: [Char]) -> (List<Text>, [Char]) {
+  claim result.0.map(label => label.char_list()) == labels_of(line)
+  claim every label in result.0 { not is_word(label) }
+  claim result.1 == unlabeled(line)
+
   var labels = List<Text>(), rest = line
   loop {
-    (piece, after) = unicode.split_prefix_where(rest, c => not is_space(c))
-    if piece.is_empty() or is_word(piece) or piece.has('=') or piece.starts_with("#") {
+    invariant labels.map(label => label.char_list()) + labels_of(rest) == labels_of(line)
+    invariant unlabeled(rest) == unlabeled(line)
+
+    rest = trim_start(rest)
+    piece = rest[..(rest.find_where(is_space) else rest.size)]
+    if piece.is_empty() or piece.any(unicode.is_letter) or piece.has('=') or piece[0] == '#' {
       return (labels, rest)
     }
 
-    labels.push(piece)
-    rest = unicode.trim(after)
+    labels.push(Text.from_chars(piece))
+    rest = rest[piece.size..]
   }
 }
 
-// Returns the Cherokee and the English of a line that has no labels.
-fn cut_at_divider(line: Str) -> (Text, Text) {
-  chars = line.char_list()
-  at = find_divider(chars) else return (line, "")
-  (Text.from_chars(chars[..at]), Text.from_chars(chars[at + 1..]))
+// A number, a bullet or a dash. An "=" and a "#" keep their own meanings.
+spec fn is_label(run: [Char]) -> Bool {
+  not run.is_empty() and run[0] != '#' and every c in run { not unicode.is_letter(c) and c != '=' }
+}
+
+spec fn first_run(line: [Char]) -> [Char] { line[..(line.find_where(is_space) else line.size)] }
+
+spec fn labels_of(line: [Char]) -> List<List<Char>> {
+  decreases line.size
+
+  rest = trimmed_start(line)
+  run = first_run(rest)
+  if is_label(run) { [run] + labels_of(rest[run.size..]) } else { [] }
+}
+
+spec fn unlabeled(line: [Char]) -> [Char] {
+  decreases line.size
+  claim result.size <= line.size
+
+  rest = trimmed_start(line)
+  run = first_run(rest)
+  if is_label(run) { unlabeled(rest[run.size..]) } else { rest }
+}
+
+// What's trimmed from the ends of a line: any kind of space, or a byte order mark.
+fn is_blank(c: Char) -> Bool { c.is_space() or c == '\u{feff}' }
+
+spec fn trimmed_start(line: [Char]) -> [Char] {
+  line[(line.find_where(c => not is_blank(c)) else line.size)..]
+}
+
+spec fn trimmed_end(line: [Char]) -> [Char] {
+  line[..(line.find_last_where(c => not is_blank(c)) else -1) + 1]
+}
+
+fn trim_start(line: [Char]) -> [Char] {
+  line[(line.find_where(c => not is_blank(c)) else line.size)..]
+}
+
+fn trim_end(line: [Char]) -> [Char] {
+  line[..(line.find_last_where(c => not is_blank(c)) else -1) + 1]
+}
+
+// Reads a phrase that has no labels.
+fn read_unlabeled(line: [Char]) -> Phrase {
+  // Its words are what's before the divider, and its English is all that's after.
+  spec end = find_divider(line) else line.size
+  claim result.tokens.map(token => token.written.char_list()) == runs_of(line[..end])
+  claim result.english.char_list() == trimmed_start(line[min(end + 1, line.size)..])
+  claim is_paired(result)
+
+  at = find_divider(line) else return read_phrase(Text.from_chars(line), "")
+  read_phrase(Text.from_chars(line[..at]), Text.from_chars(trim_start(line[at + 1..])))
 }
 
 // An "=" comes before a tab, and a tab before a spaced dash. Anything else divides nothing.
@@ -181,19 +267,6 @@ spec fn runs_of(chars: [Char]) -> List<List<Char>> {
   chars.split_where(is_space).filter(run => not run.is_empty())
 }
 
-proof fn runs_have_all_but_spaces(chars: [Char]) {
-  claim runs_of(chars).flat_map(run => run) == chars.filter(c => not is_space(c))
-
-  if chars.find_where(is_space) is some(end) {
-    runs_have_all_but_spaces(chars[end + 1..])
-    prove chars == chars[..end] + [chars[end]] + chars[end + 1..]
-    prove chars[..end].filter(c => not is_space(c)) == chars[..end]
-    prove chars.split_where(is_space) == [chars[..end]] + chars[end + 1..].split_where(is_space)
-    prove runs_of(chars).flat_map(run => run)
-      == chars[..end] + runs_of(chars[end + 1..]).flat_map(run => run)
-  }
-}
-
 // Numbers and bullets aren't words, and go on the handout as they are.
 pub fn is_word(written: Str) -> Bool { written.char_list().any(unicode.is_letter) }
 
@@ -213,3 +286,22 @@ pub fn Token.parts(self) -> Parts {
 
 // The phrase's Cherokee, as it was written.
 pub fn Phrase.written(self) -> Text { @tokens.map(token => token.written).join(" ") }
+
+// A number or a bullet in front of a line, with spaces or tabs after it, never changes that line's
+// words or English. A word's spelling and its mark follow from those.
+pub proof fn a_label_changes_nothing(label: [Char], gap: [Char], line: [Char], listed: [Char]) {
+  require is_label(label) and not label.any(is_blank)
+  require not gap.is_empty() and gap.all(is_space)
+  require not line.all(is_blank) and listed == label + gap + line
+
+  claim (read_line(listed) is :heading(_)) == (read_line(line) is :heading(_))
+  claim if read_line(line) is :phrase(plain) {
+    read_line(listed) is :phrase(phrase) and is_labeled(phrase, [label], plain)
+  }
+
+  a_label_is_set_aside(label, gap, line, listed)
+  (own, rest) = (labels_of(trimmed_end(line)), read_unlabeled(unlabeled(trimmed_end(line))))
+  if read_line(line) is :phrase(plain) and read_line(listed) is :phrase(phrase) {
+    one_more_label(phrase, plain, label, own, rest)
+  }
+}

@@ -1,0 +1,7 @@
+// Lemmas that tie a text to its list of characters.
+
+pub proof fn same_text(a: Str, b: Str) {
+  claim (a.char_list() == b.char_list()) == (a == b)
+
+  utf8_back(a, b)
+}
