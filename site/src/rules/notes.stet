@@ -32,10 +32,32 @@ pub fn read_lines(notes: Str) -> List<Line> {
   claim result.size == kept.size
   claim every at, line in kept { result[at] == read_line(line) }
 
-  notes.lines().map(line => line.char_list()).filter(line => not line.all(is_blank)).map(read_line)
+  // No letter, digit or mark of the notes is lost, added or moved.
+  claim result.flat_map(ink_of) == ink(notes.char_list())
+
+  lines = notes.lines().map(line => line.char_list()).filter(line => not line.all(is_blank))
+  read = lines.map(read_line)
+  proof lines_have_all_the_ink(notes)
+  proof flat_map_same(read, ink_of, lines, ink)
+  read
+}
+
+// Everything but spaces, and the signs that can divide a line or make a heading.
+spec fn is_ink(c: Char) -> Bool { not is_blank(c) and c is not '=' | '-' | '–' | '—' | '#' }
+
+spec fn ink(chars: [Char]) -> List<Char> { chars.filter(is_ink) }
+
+spec fn ink_of(line: Line) -> List<Char> {
+  match line {
+    :heading(title) => ink(title.char_list())
+    :phrase(phrase) => phrase.tokens.flat_map(token => ink(token.written.char_list()))
+      + ink(phrase.english.char_list())
+  }
 }
 
 fn read_line(line: [Char]) -> Line {
+  claim ink_of(result) == ink(line)
+
   spec rest_of_line = unlabeled(trimmed_end(line))
   claim (result is :heading(_)) == (rest_of_line.first() == '#')
 
@@ -45,14 +67,45 @@ fn read_line(line: [Char]) -> Line {
   }
 
   (labels, rest) = split_labels(trim_end(line))
-  if rest.first() == '#' {
-    title = trim_start(rest[(rest.find_where(c => c != '#') else rest.size)..])
-    return :heading(Text.from_chars(labels.flat_map(label => label.char_list() + [' ']) + title))
-  }
+  proof trimming_keeps_the_ink(line)
+  proof labels_keep_the_ink(trimmed_end(line))
+  if rest.first() == '#' { return :heading(read_heading(labels, rest)) }
 
   phrase = read_unlabeled(rest)
   in_front = labels.map(label => Token { written: label, context: phrase.english })
+  proof flat_map_same(
+    in_front,
+    token => ink(token.written.char_list()),
+    labels_of(trimmed_end(line)),
+    ink,
+  )
   :phrase(Phrase { ..phrase, tokens: in_front + phrase.tokens })
+}
+
+fn read_heading(labels: [Text], rest: [Char]) -> Text {
+  claim ink(result.char_list()) == labels.map(label => label.char_list()).flat_map(ink) + ink(rest)
+
+  var heading = List<Char>()
+  for at, label in labels {
+    invariant ink(heading) == labels[..at].map(it => it.char_list()).flat_map(ink)
+
+    heading.extend(label.char_list())
+    heading.push(' ')
+  }
+
+  prove ink(heading) == labels.map(label => label.char_list()).flat_map(ink)
+  start = rest.find_where(c => c != '#') else rest.size
+  title = trim_start(rest[start..])
+  prove ink(title) == ink(rest) by {
+    cutting_keeps_the_ink(rest, start)
+    trimming_keeps_the_ink(rest[start..])
+    prove ink(rest[..start]) == []
+  }
+
+  heading.extend(title)
+  text = Text.from_chars(heading)
+  prove text.char_list() == heading
+  text
 }
 
 spec fn is_labeled(phrase: Phrase, labels: [List<Char>], plain: Phrase) -> Bool {
@@ -141,9 +194,14 @@ fn read_unlabeled(line: [Char]) -> Phrase {
   claim result.tokens.map(token => token.written.char_list()) == runs_of(line[..end])
   claim result.english.char_list() == trimmed_start(line[min(end + 1, line.size)..])
   claim is_paired(result)
+  claim ink_of(:phrase(result)) == ink(line)
 
-  at = find_divider(line) else return read_phrase(Text.from_chars(line), "")
-  read_phrase(Text.from_chars(line[..at]), Text.from_chars(trim_start(line[at + 1..])))
+  at = find_divider(line) else line.size
+  after = min(at + 1, line.size)
+  phrase = read_phrase(Text.from_chars(line[..at]), Text.from_chars(trim_start(line[after..])))
+  prove ink(line[at..after]) == []
+  proof parts_keep_the_ink(phrase, line, at, after)
+  phrase
 }
 
 // An "=" comes before a tab, and a tab before a spaced dash. Anything else divides nothing.

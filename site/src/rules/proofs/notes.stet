@@ -57,3 +57,100 @@ proof fn one_more_label(
   prove longer.tokens[1..] == shorter.tokens
   prove ([label] + labels)[0] == label
 }
+
+proof fn cutting_keeps_the_ink(line: [Char], at: Int) {
+  require 0 <= at <= line.size
+
+  claim ink(line) == ink(line[..at]) + ink(line[at..])
+
+  prove line == line[..at] + line[at..]
+}
+
+proof fn trimming_keeps_the_ink(line: [Char]) {
+  claim ink(trimmed_start(line)) == ink(line) and ink(trimmed_end(line)) == ink(line)
+
+  (start, end) = (line.size - trimmed_start(line).size, trimmed_end(line).size)
+  cutting_keeps_the_ink(line, start)
+  cutting_keeps_the_ink(line, end)
+  prove ink(line[..start]) == [] and ink(line[end..]) == []
+}
+
+proof fn labels_keep_the_ink(line: [Char]) {
+  decreases line.size
+  claim labels_of(line).flat_map(ink) + ink(unlabeled(line)) == ink(line)
+
+  trimming_keeps_the_ink(line)
+  rest = trimmed_start(line)
+  run = first_run(rest)
+  if is_label(run) {
+    cutting_keeps_the_ink(rest, run.size)
+    labels_keep_the_ink(rest[run.size..])
+  }
+}
+
+proof fn ink_of_runs(runs: [List<Char>]) {
+  claim runs.flat_map(ink) == ink(runs.flat_map(run => run))
+}
+
+proof fn spaces_have_no_ink(line: [Char]) {
+  claim ink(line.filter(c => not is_space(c))) == ink(line)
+}
+
+proof fn parts_keep_the_ink(phrase: Phrase, line: [Char], at: Int, after: Int) {
+  require 0 <= at <= after <= line.size and ink(line[at..after]) == []
+  require phrase.tokens.map(token => token.written.char_list()) == runs_of(line[..at])
+  require phrase.english.char_list() == trimmed_start(line[after..])
+
+  claim ink_of(:phrase(phrase)) == ink(line)
+
+  flat_map_same(phrase.tokens, token => ink(token.written.char_list()), runs_of(line[..at]), ink)
+  ink_of_runs(runs_of(line[..at]))
+  runs_have_all_but_spaces(line[..at])
+  spaces_have_no_ink(line[..at])
+  trimming_keeps_the_ink(line[after..])
+  cutting_keeps_the_ink(line, after)
+  cutting_keeps_the_ink(line[..after], at)
+}
+
+// std's lemma about lines is on code points.
+spec fn is_ink_code(code: Int) -> Bool {
+  any c: Char { Int(u32(c)) == code and is_ink(c) }
+}
+
+spec fn codes(line: [Char]) -> List<Int> { line.map(c => Int(u32(c))) }
+
+proof fn codes_of_ink(line: [Char]) { claim codes(ink(line)) == codes(line).filter(is_ink_code) }
+
+proof fn codes_of_lines(lines: [List<Char>]) {
+  claim codes(lines.flat_map(ink)) == lines.flat_map(line => codes(line).filter(is_ink_code))
+
+  if lines.last() is some(last) {
+    codes_of_lines(lines[..lines.size - 1])
+    codes_of_ink(last)
+  }
+}
+
+proof fn same_codes(a: [Char], b: [Char]) {
+  require codes(a) == codes(b)
+
+  claim a == b
+
+  prove every at in 0..a.size { a[at] == b[at] } by { prove codes(a)[at] == codes(b)[at] }
+}
+
+proof fn lines_have_all_the_ink(notes: Str) {
+  spec lines = notes.lines().map(line => line.char_list())
+  claim lines.filter(line => not line.all(is_blank)).flat_map(ink) == ink(notes.char_list())
+
+  filter_flat_map(lines, line => not line.all(is_blank), ink)
+  utf8_chars_lines(notes, is_ink_code)
+  codes_of_lines(lines)
+  codes_of_ink(notes.char_list())
+  flat_map_same(
+    lines,
+    line => codes(line).filter(is_ink_code),
+    notes.lines(),
+    line => utf8_chars(line).filter(is_ink_code),
+  )
+  same_codes(lines.flat_map(ink), ink(notes.char_list()))
+}
