@@ -1,6 +1,7 @@
 // The elder's answers, and the rule that puts them before any suggestion.
 import json { Json }
 import time
+import unicode
 import ./letters
 import ./notes { Token }
 import ./syllabary { Spelling }
@@ -11,6 +12,8 @@ import ./syllabary { Spelling }
 pub data WordKey is Json { writer_id: Int, word: Text, meaning: Text }
 
 pub fn key_for(writer_id: Int, token: Token) -> WordKey {
+  claim result.writer_id == writer_id
+
   WordKey {
     writer_id,
     word: letters.comparable(token.parts().word),
@@ -39,6 +42,63 @@ pub fn Answers.find(self, word_key: WordKey) -> Answer? {
 
   if @by_word.get(word_key) is some(answer) { return answer }
   try @by_word.get(word_key.in_any_sense())
+}
+
+// Her answer is found for the word with any capitals, and any punctuation around it.
+pub proof fn an_answer_follows_its_word(
+  given: Answers,
+  writer_id: Int,
+  asked: Token,
+  later: Token,
+  opening: [Char],
+  word: Str,
+  closing: [Char],
+) {
+  require later.written.char_list() == opening + word.char_list() + closing
+  require opening.all(notes.is_punctuation) and closing.all(notes.is_punctuation)
+  require notes.has_plain_ends(word.char_list())
+    and unicode.equals_no_case(word, asked.parts().word)
+
+  claim if unicode.equals_no_case(later.sense(), asked.sense()) {
+    given.find(key_for(writer_id, later)) == given.find(key_for(writer_id, asked))
+  }
+
+  // An answer for any sense follows it to other English too, unless that has its own.
+  claim if given.by_word.get(key_for(writer_id, asked).in_any_sense()) is some(answer) {
+    given.by_word.has(key_for(writer_id, later)) or given.find(key_for(writer_id, later)) == answer
+  }
+
+  notes.punctuation_is_set_apart(later, opening, word, closing)
+}
+
+// Her answer is never put to another writer's word, to one with other letters or marks, or to
+// other English if she kept it to one meaning.
+pub proof fn an_answer_stays_with_its_word(
+  given: Answers,
+  answer: Answer,
+  asked_id: Int,
+  asked: Token,
+  writer_id: Int,
+  later: Token,
+) {
+  require answer.word_key == key_for(asked_id, asked)
+    or answer.word_key == key_for(asked_id, asked).in_any_sense()
+  require given.find(key_for(writer_id, later)) == answer
+
+  claim writer_id == asked_id
+  claim letters.spelled_out(later.parts().word) == letters.spelled_out(asked.parts().word)
+  claim answer.word_key.meaning.is_empty()
+    or letters.spelled_out(later.sense()) == letters.spelled_out(asked.sense())
+
+  letters.comparing_keeps_every_mark(later.parts().word, asked.parts().word)
+  letters.comparing_keeps_every_mark(later.sense(), asked.sense())
+}
+
+// A tone or length mark at a word's end is never taken for punctuation, or for a space.
+claim every c: Char {
+  if letters.is_mark(c) or letters.is_break(c) {
+    not notes.is_punctuation(c) and not notes.is_space(c)
+  }
 }
 
 pub fn Answers.record(edit self, take answer: Answer) {

@@ -1,13 +1,14 @@
 // The second stage sets aside a word's tone and length marks, which the syllabary doesn't write.
 // It works on a copy, and the handout always shows the word as it was written.
 import unicode
+import unicode/forms
 
 // Writers part syllables with hyphens, dots and glottal stops. No syllable runs across one.
 pub fn is_break(c: Char) -> Bool { c is '-' | '\'' }
 
 pub fn bare_letters(word: Str) -> Text {
   var letters = "", previous = ' '
-  for c in unicode.nfd(unicode.fold_simple(word)).chars {
+  for c in spelled_out(word).chars {
     // An accent on a consonant, as in "č", makes another sound and not a tone.
     if is_accent(c) and not is_consonant(previous) { continue }
     if is_spacing_mark(c) or unicode.is_default_ignorable(c) { continue }
@@ -38,6 +39,8 @@ fn is_spacing_mark(c: Char) -> Bool {
   is_length or is_pitch or c is '´' | '`' | '^' | 'ˈ' | 'ˌ'
 }
 
+pub spec fn is_mark(c: Char) -> Bool { is_accent(c) or is_spacing_mark(c) }
+
 table usual_form(c: Char) -> Char {
   'ʔ' or 'ɂ' or 'ˀ' or '?' or '’' or '‘' or 'ʼ' => '\''
   '.' or '‐' or '‑' or '–' => '-'
@@ -46,6 +49,24 @@ table usual_form(c: Char) -> Char {
 
 // Two words are the same if they differ only by capitals, or by how an accent is encoded.
 pub fn comparable(text: Str) -> Text { unicode.nfc(unicode.fold_simple(text)) }
+
+// The word in small letters, with each accent as a character of its own.
+pub fn spelled_out(word: Str) -> Text { unicode.nfd(unicode.fold_simple(word)) }
+
+// Two words compare as the same exactly if they have the same letters and marks in the same places.
+pub proof fn comparing_keeps_every_mark(a: Str, b: Str) {
+  claim (comparable(a) == comparable(b)) == (spelled_out(a) == spelled_out(b))
+
+  (small_a, small_b) = (unicode.fold_simple(a), unicode.fold_simple(b))
+  forms.form_matches_spec(:nfc, small_a)
+  forms.form_matches_spec(:nfc, small_b)
+  forms.form_matches_spec(:nfd, small_a)
+  forms.form_matches_spec(:nfd, small_b)
+  forms.same_form_iff_equivalent(:nfc, small_a, small_b)
+  forms.same_form_iff_equivalent(:nfd, small_a, small_b)
+  utf8_back(comparable(a), comparable(b))
+  utf8_back(spelled_out(a), spelled_out(b))
+}
 
 pub fn has_marks(word: Str) -> Bool {
   unicode.nfd(bare_letters(word)).char_count() < unicode.nfd(word).char_count()

@@ -332,14 +332,51 @@ pub fn is_word(written: Str) -> Bool { written.char_list().any(unicode.is_letter
 pub data Parts { opening: Text, word: Text, closing: Text }
 
 // Colons, apostrophes and hyphens aren't in this list, since they say how a word sounds.
-fn is_punctuation(c: Char) -> Bool {
+pub fn is_punctuation(c: Char) -> Bool {
   c is '.' | ',' | ';' | '!' | '?' | '…' | '"' | '“' | '”' | '(' | ')' | '[' | ']' | '/' | '*' | '•'
 }
 
 pub fn Token.parts(self) -> Parts {
-  (opening, rest) = unicode.split_prefix_where(@written, is_punctuation)
-  (word, closing) = unicode.split_suffix_where(rest, is_punctuation)
-  Parts { opening, word, closing }
+  // All the punctuation at each end is set apart, and nothing else is.
+  spec opening = result.opening.char_list()
+  spec word = result.word.char_list()
+  spec closing = result.closing.char_list()
+  claim opening + word + closing == @written.char_list()
+  claim opening.all(is_punctuation) and closing.all(is_punctuation)
+  claim word.is_empty() or has_plain_ends(word)
+
+  chars = @written.char_list()
+  start = chars.find_where(c => not is_punctuation(c)) else chars.size
+  end = (chars.find_last_where(c => not is_punctuation(c)) else chars.size - 1) + 1
+  Parts {
+    opening: Text.from_chars(chars[..start]),
+    word: Text.from_chars(chars[start..end]),
+    closing: Text.from_chars(chars[end..]),
+  }
+}
+
+pub spec fn has_plain_ends(word: [Char]) -> Bool {
+  word.size > 0 and not is_punctuation(word[0]) and not is_punctuation(word[word.size - 1])
+}
+
+// Whatever punctuation is put around a word, the word that's found is the same.
+pub proof fn punctuation_is_set_apart(token: Token, opening: [Char], word: Str, closing: [Char]) {
+  require token.written.char_list() == opening + word.char_list() + closing
+  require opening.all(is_punctuation) and closing.all(is_punctuation)
+  require has_plain_ends(word.char_list())
+
+  claim token.parts().word == word
+
+  found = token.parts()
+  only_one_middle(
+    opening,
+    word.char_list(),
+    closing,
+    found.opening.char_list(),
+    found.word.char_list(),
+    found.closing.char_list(),
+  )
+  chars.same_text(found.word, word)
 }
 
 // The phrase's Cherokee, as it was written.

@@ -154,3 +154,28 @@ proof fn lines_have_all_the_ink(notes: Str) {
   )
   same_codes(lines.flat_map(ink), ink(notes.char_list()))
 }
+
+proof fn only_one_middle(
+  opening: [Char],
+  word: [Char],
+  closing: [Char],
+  before: [Char],
+  middle: [Char],
+  after: [Char],
+) {
+  require opening + word + closing == before + middle + after
+  require opening.all(is_punctuation) and closing.all(is_punctuation) and has_plain_ends(word)
+  require before.all(is_punctuation) and after.all(is_punctuation)
+  require middle.is_empty() or has_plain_ends(middle)
+
+  claim middle == word
+
+  whole = opening + word + closing
+  prove not is_punctuation(whole[opening.size])
+    and not is_punctuation(whole[opening.size + word.size - 1])
+  prove not middle.is_empty()
+  prove not is_punctuation(whole[before.size])
+    and not is_punctuation(whole[before.size + middle.size - 1])
+  prove before.size == opening.size and middle.size == word.size
+  prove whole[opening.size..opening.size + word.size] == word
+}
