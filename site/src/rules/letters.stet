@@ -7,16 +7,51 @@ import unicode/forms
 pub fn is_break(c: Char) -> Bool { c is '-' | '\'' }
 
 pub fn bare_letters(word: Str) -> Text {
-  var letters = "", previous = ' '
-  for c in spelled_out(word).chars {
+  spec written = spelled_out(word).char_list()
+  claim any bare: Text {
+    is_bare_form(bare.char_list(), written) and result == unicode.nfc(bare)
+  }
+
+  unicode.nfc(without_marks(spelled_out(word).char_list()))
+}
+
+spec fn is_bare_form(bare: [Char], word: [Char]) -> Bool {
+  // No letter or nasal mark is lost, added or moved, which could leave just one wrong spelling.
+  bare.filter(is_sounded) == word.filter(is_sounded)
+    and bare == without_tones(word.filter(c => not is_silent(c)))
+}
+
+fn without_marks(word: [Char]) -> Text {
+  claim is_bare_form(result.char_list(), word)
+
+  var letters = List<Char>(), previous = ' '
+  for at, c in word {
+    spec done = word[..at].filter(it => not is_silent(it))
+
+    invariant letters == without_tones(done)
+    invariant is_consonant(previous) == is_consonant(done.last() else ' ')
+    invariant letters.filter(is_sounded) == word[..at].filter(is_sounded)
+
     // An accent on a consonant, as in "č", makes another sound and not a tone.
     if is_accent(c) and not is_consonant(previous) { continue }
     if is_spacing_mark(c) or unicode.is_default_ignorable(c) { continue }
-    letters.push_char(usual_form(c))
+    letters.push(usual_form(c))
     previous = c
   }
 
-  unicode.nfc(letters)
+  Text.from_chars(letters)
+}
+
+spec fn is_silent(c: Char) -> Bool { is_spacing_mark(c) or unicode.is_default_ignorable(c) }
+
+spec fn is_sounded(c: Char) -> Bool { c is 'a'..='z' | 'Ꭰ'..='Ᏽ' | '\u{303}' | '\u{328}' }
+
+// An accent is a tone unless it's right after a consonant.
+spec fn without_tones(word: [Char]) -> List<Char> {
+  last = word.last() else return []
+  earlier = word[..word.size - 1]
+  is_tone = is_accent(last) and not is_consonant(earlier.last() else ' ')
+  without_tones(earlier) + if is_tone { [] } else { [usual_form(last)] }
 }
 
 // In Cherokee, "v" is a vowel.

@@ -13,20 +13,56 @@ pub data Piece { written: Text, sounds: List<Text> }
 // Goes from left to right, and takes the longest mapping that fits. What a mapping gives is never
 // mapped again, so the order of the mappings makes no difference.
 pub fn apply(mappings: [Mapping], bare_letters: Str) -> List<Piece> {
+  // The pieces make up the word, and each is the right one for the place where it starts.
+  claim result.flat_map(piece => piece.written.bytes) == bare_letters
+  claim every at, piece in result {
+    is_first_piece(piece, mappings, bare_letters.bytes[size_of(result[..at])..])
+  }
+
   var pieces = List<Piece>(), rest = bare_letters
   while not rest.is_empty() {
-    fitting = mappings.filter(it => rest.starts_with(it.written))
-    piece = if fitting.max_by(it => it.written.size) is some(mapping) {
-      Piece { written: mapping.written, sounds: mapping.sounds }
-    } else {
-      Piece { written: rest.first_chars(1), sounds: [rest.first_chars(1)] }
+    invariant pieces.flat_map(piece => piece.written.bytes) + rest == bare_letters
+    invariant size_of(pieces) + rest.size == bare_letters.size
+    invariant every at, piece in pieces {
+      size_of(pieces[..at]) <= bare_letters.size
+        and is_first_piece(piece, mappings, bare_letters.bytes[size_of(pieces[..at])..])
     }
 
+    piece = first_piece(mappings, rest)
     rest = rest.trim_prefix(piece.written)
     pieces.push(piece)
   }
 
   pieces
+}
+
+spec fn size_of(pieces: [Piece]) -> Int { pieces.sum(piece => piece.written.size) }
+
+// It has all the sounds of the longest mapping that fits, or else is one letter that stands for
+// itself.
+spec fn is_first_piece(piece: Piece, mappings: [Mapping], rest: [u8]) -> Bool {
+  opaque
+  fitting = mappings.filter(it => rest.starts_with(it.written))
+  rest.starts_with(piece.written)
+    and if fitting.is_empty() {
+      piece.written.char_count() == 1 and piece.sounds == [piece.written]
+    } else {
+      fitting.any(it => it.written == piece.written and it.sounds == piece.sounds)
+        and fitting.all(it => it.written.size <= piece.written.size)
+    }
+}
+
+fn first_piece(mappings: [Mapping], rest: Str) -> Piece {
+  require not rest.is_empty()
+  claim is_first_piece(result, mappings, rest)
+  claim rest.starts_with(result.written) and rest.is_boundary(result.written.size)
+
+  fitting = mappings.filter(it => rest.starts_with(it.written))
+  if fitting.max_by(it => it.written.size) is some(mapping) {
+    Piece { written: mapping.written, sounds: mapping.sounds }
+  } else {
+    Piece { written: rest.first_chars(1), sounds: [rest.first_chars(1)] }
+  }
 }
 
 pub fn Piece.is_mapped(self) -> Bool { @sounds != [@written] }
