@@ -1,5 +1,6 @@
 // The syllable chart, which says what sounds each character stands for.
 import json { Json }
+import ./proofs/chars
 
 // The usual chart, with a row for each consonant and a column for each vowel. Where the syllabary
 // doesn't tell two sounds apart, as with "do" and "to", the character has both.
@@ -61,26 +62,135 @@ pub fn Chart.set_sounds(edit self, character: Character, take sounds: List<Text>
   }
 }
 
+// Whether the chart writes this sound with this character.
+pub spec fn Chart.gives(self, sound: [Char], glyph: [u8]) -> Bool {
+  any character in characters { character.glyph == glyph and @reads(character, sound) }
+}
+
+// A character that's already in the syllabary stands for itself.
+spec fn Chart.reads(self, character: Character, sound: [Char]) -> Bool {
+  sounds = @changes.get(character.glyph) else character.usual_sounds
+  character.glyph.char_list() == sound or sounds.any(it => it.char_list() == sound)
+}
+
 // The chart turned round, for looking up by sound.
-pub type SoundIndex { glyphs: Map<Text, List<Text>>, beginnings: Set<Text> }
+pub type SoundIndex { glyphs: Map<Text, List<Text>> = Map(), beginnings: Set<Text> = Set() }
+  // The search drops letters that begin no sound, so no beginning may be missing.
+  claim every sound, _ in @glyphs {
+    has_beginnings(@beginnings, sound.char_list(), sound.char_list().size)
+  }
+
+spec fn has_beginnings(beginnings: Set<Text>, sound: [Char], size: Int) -> Bool {
+  every count in 1..min(size, sound.size) {
+    any it in beginnings { it.char_list() == sound[..count] }
+  }
+}
+
+pub spec fn SoundIndex.gives(self, sound: [Char], glyph: [u8]) -> Bool {
+  any written, glyphs in @glyphs {
+    written.char_list() == sound and glyphs.any(it => it == glyph)
+  }
+}
+
+pub spec fn SoundIndex.begins(self, letters: [Char]) -> Bool {
+  any beginning in @beginnings { beginning.char_list() == letters }
+}
+
+// Any sound and character, of any length.
+pub spec data Pairing { sound: List<Char>, glyph: List<u8> }
+
+pub spec fn SoundIndex.is_of(self, chart: Chart) -> Bool {
+  every it: Pairing {
+    @gives(it.sound, it.glyph) == chart.gives(it.sound, it.glyph)
+  }
+}
 
 pub fn Chart.index(self) -> SoundIndex {
-  var glyphs = Map<Text, List<Text>>(), beginnings = Set<Text>()
-  for character in characters {
-    // A character that's already in the syllabary stands for itself.
-    for sound in @sounds_of(character) + [character.glyph] {
-      glyphs.get_or_insert(sound, []).push(character.glyph)
-      for count in 1..sound.char_count() { beginnings.add(sound.first_chars(count)) }
+  claim result.is_of(self)
+
+  var index = SoundIndex {}
+  for at, character in characters {
+    invariant every it: Pairing {
+      index.gives(it.sound, it.glyph)
+        == any done in characters[..at] { done.glyph == it.glyph and @reads(done, it.sound) }
+    }
+
+    index.add_all(@sounds_of(character), character.glyph)
+    index.add(character.glyph, character.glyph)
+  }
+
+  index
+}
+
+fn SoundIndex.add_all(edit self, sounds: [Text], glyph: Str) {
+  claim every it: Pairing {
+    @gives(it.sound, it.glyph)
+      == ((old self).gives(it.sound, it.glyph)
+        or (it.glyph == glyph and sounds.any(sound => sound.char_list() == it.sound)))
+  }
+
+  for at, sound in sounds {
+    invariant every it: Pairing {
+      @gives(it.sound, it.glyph)
+        == ((old self).gives(it.sound, it.glyph)
+          or (it.glyph == glyph and sounds[..at].any(done => done.char_list() == it.sound)))
+    }
+
+    @add(sound, glyph)
+  }
+}
+
+fn SoundIndex.add(edit self, sound: Str, glyph: Str) {
+  claim every it: Pairing {
+    @gives(it.sound, it.glyph)
+      == ((old self).gives(it.sound, it.glyph)
+        or (it.glyph == glyph and it.sound == sound.char_list()))
+  }
+
+  add_beginnings(edit @beginnings, sound.char_list())
+  @glyphs.get_or_insert(sound, []).push(glyph)
+}
+
+fn add_beginnings(edit beginnings: Set<Text>, sound: [Char]) {
+  claim every it in old beginnings { beginnings.has(it) }
+  claim has_beginnings(beginnings, sound, sound.size)
+
+  for count in 1..sound.size {
+    invariant has_beginnings(beginnings, sound, count)
+
+    beginnings.add(Text.from_chars(sound[..count]))
+  }
+}
+
+pub fn SoundIndex.glyphs_for(self, sound: Str) -> List<Text> {
+  claim every glyph in result { @gives(sound.char_list(), glyph) }
+  claim every it: Pairing {
+    if it.sound == sound.char_list() and @gives(it.sound, it.glyph) {
+      result.any(glyph => glyph == it.glyph)
     }
   }
 
-  SoundIndex { glyphs, beginnings }
+  prove every written, _ in @glyphs {
+    if written.char_list() == sound.char_list() { written == sound }
+  } by {
+    chars.same_text(written, sound)
+  }
+
+  @glyphs.get(sound) else []
 }
 
-pub fn SoundIndex.glyphs_for(self, sound: Str) -> List<Text> { @glyphs.get(sound) else [] }
-
 // Whether more letters could make these into a sound of the chart.
-pub fn SoundIndex.begins_a_sound(self, letters: Str) -> Bool { @beginnings.has(letters) }
+pub fn SoundIndex.begins_a_sound(self, letters: Str) -> Bool {
+  claim result == @begins(letters.char_list())
+
+  prove every it in @beginnings {
+    if it.char_list() == letters.char_list() { it == letters }
+  } by {
+    chars.same_text(it, letters)
+  }
+
+  @beginnings.has(letters)
+}
 
 pub fn character(glyph: Str) -> Character? { characters.first_where(it => it.glyph == glyph) }
 
