@@ -76,12 +76,11 @@ spec fn Chart.reads(self, character: Character, sound: [Char]) -> Bool {
 // The chart turned round, for looking up by sound.
 pub type SoundIndex { glyphs: Map<Text, List<Text>> = Map(), beginnings: Set<Text> = Set() }
   // The search drops letters that begin no sound, so no beginning may be missing.
-  claim every sound, _ in @glyphs {
-    has_beginnings(@beginnings, sound.char_list(), sound.char_list().size)
-  }
+  claim every sound, _ in @glyphs { has_beginnings(@beginnings, sound.char_list()) }
+  claim every beginning in @beginnings { has_beginnings(@beginnings, beginning.char_list()) }
 
-spec fn has_beginnings(beginnings: Set<Text>, sound: [Char], size: Int) -> Bool {
-  every count in 1..min(size, sound.size) {
+spec fn has_beginnings(beginnings: Set<Text>, sound: [Char]) -> Bool {
+  every count in 1..sound.size {
     any it in beginnings { it.char_list() == sound[..count] }
   }
 }
@@ -153,13 +152,28 @@ fn SoundIndex.add(edit self, sound: Str, glyph: Str) {
 
 fn add_beginnings(edit beginnings: Set<Text>, sound: [Char]) {
   claim every it in old beginnings { beginnings.has(it) }
-  claim has_beginnings(beginnings, sound, sound.size)
+  claim has_beginnings(beginnings, sound)
+  claim every it in beginnings {
+    (old beginnings).has(it) or has_beginnings(beginnings, it.char_list())
+  }
 
   for count in 1..sound.size {
-    invariant has_beginnings(beginnings, sound, count)
+    invariant has_beginnings(beginnings, sound[..min(count, sound.size)])
+    invariant every it in beginnings {
+      (old beginnings).has(it) or has_beginnings(beginnings, it.char_list())
+    }
 
     beginnings.add(Text.from_chars(sound[..count]))
   }
+}
+
+// Letters that one more would make into a sound, or into its beginning, are a beginning too.
+pub proof fn beginnings_are_known(index: SoundIndex, letters: [Char], last: Char, glyph: [u8]) {
+  require index.gives(letters + [last], glyph) or index.begins(letters + [last])
+
+  claim letters.is_empty() or index.begins(letters)
+
+  prove (letters + [last])[..letters.size] == letters
 }
 
 pub fn SoundIndex.glyphs_for(self, sound: Str) -> List<Text> {

@@ -33,6 +33,7 @@ pub type Speller {
 
 pub fn Speller.new(syllable_chart: Chart, all_writers: [Writer], given: Answers) -> Speller {
   claim identical(result.answers, given)
+  claim result.index.is_of(syllable_chart)
 
   index = syllable_chart.index()
   var by_likeness = Map<Text, List<WordKey>>()
@@ -74,10 +75,29 @@ pub fn Speller.verdict(self, writer: Writer, token: Token) -> Verdict {
   claim if hers is none and possible.size != 1 { result is :undecided(_) }
   claim if result is :suggested(spelling) { possible == [spelling] }
 
+  // A word goes out unmarked only with a spelling that's possible, when no other one is.
+  spec pieces = mappings.apply(writer.mappings, letters.bare_letters(token.parts().word))
+  claim if result is :suggested(only) { division.is_the_only(only, pieces, @index) }
+
+  // And such a word does go out, unless it's too long or she has spelled a like word another way.
+  spec alike = @precedents(analyze(token.parts().word, writer, @index))
+  claim every only: Text {
+    if hers is none and pieces.size <= 100 and division.is_the_only(only, pieces, @index) {
+      (result == :suggested(only)) == alike.all(it => it.spelling == only)
+    }
+  }
+
   analysis = analyze(token.parts().word, writer, @index)
+  from_chart = analysis.spellings()
+  prove every spelling in from_chart { division.is_possible(spelling, pieces, @index) }
+  prove if from_chart.size > 1 { from_chart[0] != from_chart[1] }
+  prove every only: Text {
+    if pieces.size <= 100 and division.is_the_only(only, pieces, @index) { from_chart == [only] }
+  }
+
   answers.decide(
     @answers.find(answers.key_for(writer.id, token)),
-    analysis.spellings(),
+    from_chart,
     @precedents(analysis).map(answer => Text(answer.spelling)),
   )
 }

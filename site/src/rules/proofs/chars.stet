@@ -5,3 +5,9 @@ pub proof fn same_text(a: Str, b: Str) {
 
   utf8_back(a, b)
 }
+
+pub proof fn one_more(text: Str, last: Char, longer: Str) {
+  require longer == "{text}{last}"
+
+  claim longer.char_list() == text.char_list() + [last]
+}
