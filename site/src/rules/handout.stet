@@ -119,6 +119,10 @@ pub data Tally { approved: Int, suggested: Int, undecided: Int }
 
 // A word is counted each time that it's used.
 pub fn Handout.tally(self) -> Tally {
+  // The warning that words are still marked goes by this count.
+  claim (result.undecided == 0)
+    == every passage in @passages() { not passage.words.any(word => word.is_undecided()) }
+
   verdicts = @passages().flat_map(passage => passage.words.filter_map(word => word.verdict))
   Tally {
     approved: verdicts.count(it => it is :approved(_)),

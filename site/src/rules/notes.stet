@@ -326,7 +326,15 @@ spec fn runs_of(chars: [Char]) -> List<List<Char>> {
 }
 
 // Numbers and bullets aren't words, and go on the handout as they are.
-pub fn is_word(written: Str) -> Bool { written.char_list().any(unicode.is_letter) }
+pub fn is_word(written: Str) -> Bool {
+  spec chars = written.char_list()
+  claim if chars.any(c => c is 'a'..='z' | 'A'..='Z' | 'Ꭰ'..='Ᏽ') { result }
+  claim if chars.all(c => c is '0'..='9' | '.' | '(' | ')' | '•' | '*' | '-' | '–' | '—') {
+    not result
+  }
+
+  written.char_list().any(unicode.is_letter)
+}
 
 // A word, and the punctuation on each side of it.
 pub data Parts { opening: Text, word: Text, closing: Text }

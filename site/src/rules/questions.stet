@@ -32,6 +32,17 @@ spec fn settles(question: Question, word: Word) -> Bool {
   question.word_key == word.word_key or question.word_key == word.word_key.in_any_sense()
 }
 
+// A word that she has just answered stays under that answer's key.
+spec fn shows_its_word(question: Question, passages: [Passage]) -> Bool {
+  passages.has(question.passage)
+    and question.passage.words.has(question.word)
+    and match question.word.verdict {
+      some(:approved(answer)) => question.word_key == answer.word_key
+      some(_) => settles(question, question.word)
+      none => false
+    }
+}
+
 spec fn has_marked(
   questions: Map<WordKey, Question>,
   words: [Word],
@@ -57,10 +68,16 @@ pub fn gather(
     }
   }
 
+  // She's asked each thing once, and is shown the very word that her answer will be filed under.
+  claim result.all_distinct(question => question.word_key)
+  claim every question in result { shows_its_word(question, passages) }
+
   ambiguous = homographs(passages)
   var questions = Map<WordKey, Question>()
   for at, passage in passages {
-    invariant every filed, question in questions { question.word_key == filed }
+    invariant every filed, question in questions {
+      question.word_key == filed and shows_its_word(question, passages)
+    }
 
     for position, word in passage.words {
       invariant every done in passages[..at] { has_marked(questions, done.words, ambiguous) }

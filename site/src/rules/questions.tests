@@ -31,3 +31,38 @@ test "a question that was just answered keeps its place" {
   expect shown(gather(passages, true, Set())) == ["svgta//"]
   expect shown(gather(passages, false, Set.of([hers.word_key]))) == ["kawi//", "svgta//"]
 }
+
+// With so few words and meanings, the same word often comes back with other English.
+table Entry | line: Str {
+  bare      | "ata"
+  wood      | "Ata! = wood"
+  girl      | "2.\tata\tgirl"
+  toned     | "á:ta = wood"
+  paired    | "ata svgta = girl | apple"
+  whole     | "svgta ata = an apple tree"
+  miscount  | "ata ama = wood | and | water"
+  heading   | "# ata"
+}
+
+type Entries = List<Entry> where it.size <= 6
+
+test "her sheet settles every mark, and no later answer changes an earlier one" (
+  earlier: Entries,
+  later: Entries,
+) {
+  var given = List<Answer>()
+  for entries in [earlier, earlier + later] {
+    text = entries.map(entry => entry.line).join("\n")
+    before = passages_of(text, given).flat_map(passage => passage.words)
+    for question in gather(passages_of(text, given), false, Set()) {
+      hers = answer(1, question.word.token.written, "Ꭰ".repeat(given.size + 1))
+      given.push(Answer { ..hers, word_key: question.word_key })
+    }
+
+    after = passages_of(text, given).flat_map(passage => passage.words)
+    expect after.size == before.size and not after.any(word => word.is_undecided())
+    for at, word in before {
+      if word.verdict is some(:approved(_)) { expect after[at].verdict == word.verdict }
+    }
+  }
+}
