@@ -60,3 +60,20 @@ test "an answer that's given in another tab while the question is open isn't los
   first.click("Replace")
   expect syllabary_line(second) == ["[?]"]
 }
+
+test "a backup can be opened when what was saved can't be read" {
+  tab = open_with("svgta = apple")
+  approve(tab, "svgta", "ᏒᎦᏔ")
+  tab.click("Backup")
+  tab.click("Download a backup")
+  tab.add_file("backup.json", "application/json", tab.downloads()[0].body)
+  tab.store(:unsent, "notebook", "\{ broken")
+  tab.reload()
+  expect tab.has_text(css("main > .alert"), "couldn't be read")
+
+  tab.type(css("input[type=file]"), "backup.json")
+  tab.click("Replace")
+  tab.click("Lesson")
+  tab.reload()
+  expect syllabary_line(tab) == ["ᏒᎦᏔ"] and tab.count(css("main > .alert")) == 0
+}
