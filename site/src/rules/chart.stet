@@ -128,15 +128,7 @@ fn SoundIndex.add_all(edit self, sounds: [Text], glyph: Str) {
         or (it.glyph == glyph and sounds.any(sound => sound.char_list() == it.sound)))
   }
 
-  for at, sound in sounds {
-    invariant every it: Pairing {
-      @gives(it.sound, it.glyph)
-        == ((old self).gives(it.sound, it.glyph)
-          or (it.glyph == glyph and sounds[..at].any(done => done.char_list() == it.sound)))
-    }
-
-    @add(sound, glyph)
-  }
+  for sound in sounds { @add(sound, glyph) }
 }
 
 fn SoundIndex.add(edit self, sound: Str, glyph: Str) {
@@ -172,8 +164,6 @@ pub proof fn beginnings_are_known(index: SoundIndex, letters: [Char], last: Char
   require index.gives(letters + [last], glyph) or index.begins(letters + [last])
 
   claim letters.is_empty() or index.begins(letters)
-
-  prove (letters + [last])[..letters.size] == letters
 }
 
 pub fn SoundIndex.glyphs_for(self, sound: Str) -> List<Text> {

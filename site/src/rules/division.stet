@@ -84,8 +84,8 @@ pub fn divide(pieces: [Piece], index: SoundIndex) -> List<Division> {
   if pieces.size > most_pieces { return [] }
 
   var attempts: List<Attempt> = [Attempt {}]
-  proof the_start_is_tracked(attempts, index)
   for at, piece in pieces {
+    // The attempts are just what the pieces so far could be, apart from any that are crowded out.
     invariant tracks(attempts, readings(pieces[..at]), index)
 
     attempts = after_any(attempts, piece.sounds, index, proof_only(readings(pieces[..at])))
@@ -108,7 +108,6 @@ fn divisions_of(attempts: [Attempt]) -> List<Division> {
 
   var divisions = List<Division>()
   for at, attempt in attempts {
-    invariant divisions.all_distinct(found => found.glyphs())
     invariant every found in divisions {
       not found.glyphs().is_empty() and attempts[..at].any(it => it.division == found)
     }
@@ -139,8 +138,6 @@ fn after_any(
 
   var next = List<Attempt>()
   for at, sound in sounds {
-    invariant tracks(next, followed_by(words, sounds[..at]), index)
-
     more = after_sound(attempts, sound, index, words)
     proof tracking_both(
       next,
@@ -168,10 +165,7 @@ fn after_sound(
 
   var current = attempts.list()
   sound_letters = sound.char_list()
-  prove words.map(word => word + sound_letters[..0]) == words
   for at, letter in sound_letters {
-    invariant tracks(current, words.map(word => word + sound_letters[..at]), index)
-
     next = after_letter(current, letter, index)
     proof a_letter_keeps_track(
       current,
@@ -190,17 +184,7 @@ fn after_sound(
 fn after_letter(attempts: [Attempt], letter: Char, index: SoundIndex) -> List<Attempt> {
   claim follows(attempts, letter, result, index)
 
-  var next = List<Attempt>()
-  for at, attempt in attempts {
-    invariant follows(attempts[..at], letter, next, index)
-
-    more = attempt.after_letter(letter, index)
-    proof following_both(attempts[..at], next, [attempt], more, letter, index)
-    prove attempts[..at] + [attempt] == attempts[..at + 1]
-    next.append(more)
-  }
-
-  next
+  attempts.flat_map(it => it.after_letter(letter, index))
 }
 
 fn Attempt.after_letter(self, letter: Char, index: SoundIndex) -> List<Attempt> {
@@ -242,9 +226,7 @@ fn pruned(attempts: [Attempt]) -> List<Attempt> {
 
   var kept = List<Attempt>(), spellings_at = Map<(Text, Bool), List<Text>>()
   for at, attempt in attempts {
-    invariant every it in kept { attempts.has(it) }
     invariant every it in attempts[..at] { covers(kept, point(it)) }
-    invariant kept.all_distinct(point)
     invariant lists_spellings(spellings_at, kept)
 
     proof the_list_decides(spellings_at, kept, attempt)

@@ -160,7 +160,6 @@ proof fn blocks_keep_their_lines(blocks: [Text]) {
     (earlier, last) = (blocks[..blocks.size - 1], blocks[blocks.size - 1])
     blocks_keep_their_lines(earlier)
     parts_join(earlier.join("\n\n"), '\n', "\n" + last)
-    parts_join("", '\n', last)
   }
 }
 

@@ -98,7 +98,6 @@ pub proof fn comparing_keeps_every_mark(a: Str, b: Str) {
   forms.form_matches_spec(:nfd, small_a)
   forms.form_matches_spec(:nfd, small_b)
   forms.same_form_iff_equivalent(:nfc, small_a, small_b)
-  forms.same_form_iff_equivalent(:nfd, small_a, small_b)
   utf8_back(comparable(a), comparable(b))
   utf8_back(spelled_out(a), spelled_out(b))
 }

@@ -23,10 +23,6 @@ pub fn apply(mappings: [Mapping], bare_letters: Str) -> List<Piece> {
   while not rest.is_empty() {
     invariant pieces.flat_map(piece => piece.written.bytes) + rest == bare_letters
     invariant size_of(pieces) + rest.size == bare_letters.size
-    invariant every at, piece in pieces {
-      size_of(pieces[..at]) <= bare_letters.size
-        and is_first_piece(piece, mappings, bare_letters.bytes[size_of(pieces[..at])..])
-    }
 
     piece = first_piece(mappings, rest)
     rest = rest.trim_prefix(piece.written)

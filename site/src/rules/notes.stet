@@ -93,11 +93,9 @@ fn read_heading(labels: [Text], rest: [Char]) -> Text {
     heading.push(' ')
   }
 
-  prove ink(heading) == labels.map(label => label.char_list()).flat_map(ink)
   start = rest.find_where(c => c != '#') else rest.size
   title = trim_start(rest[start..])
   prove ink(title) == ink(rest) by {
-    cutting_keeps_the_ink(rest, start)
     trimming_keeps_the_ink(rest[start..])
     prove ink(rest[..start]) == []
   }

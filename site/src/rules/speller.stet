@@ -89,7 +89,6 @@ pub fn Speller.verdict(self, writer: Writer, token: Token) -> Verdict {
 
   analysis = analyze(token.parts().word, writer, @index)
   from_chart = analysis.spellings()
-  prove every spelling in from_chart { division.is_possible(spelling, pieces, @index) }
   prove if from_chart.size > 1 { from_chart[0] != from_chart[1] }
   prove every only: Text {
     if pieces.size <= 100 and division.is_the_only(only, pieces, @index) { from_chart == [only] }

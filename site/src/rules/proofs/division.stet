@@ -111,25 +111,6 @@ spec fn lists_spellings(spellings_at: Map<(Text, Bool), List<Text>>, kept: [Atte
     }
 }
 
-proof fn the_start_is_tracked(attempts: [Attempt], index: SoundIndex) {
-  require attempts == [Attempt {}]
-
-  claim tracks(attempts, [[]], index)
-}
-
-proof fn following_both(
-  a: [Attempt],
-  after_a: [Attempt],
-  b: [Attempt],
-  after_b: [Attempt],
-  letter: Char,
-  index: SoundIndex,
-) {
-  require follows(a, letter, after_a, index) and follows(b, letter, after_b, index)
-
-  claim follows(a + b, letter, after_a + after_b, index)
-}
-
 proof fn tracking_both(
   a: [Attempt],
   words_a: [List<Char>],
@@ -140,10 +121,6 @@ proof fn tracking_both(
   require tracks(a, words_a, index) and tracks(b, words_b, index)
 
   claim tracks(a + b, words_a + words_b, index)
-
-  prove every place: Point {
-    if covers(a, place) or covers(b, place) { covers(a + b, place) }
-  }
 }
 
 proof fn pruning_keeps_track(
@@ -169,17 +146,7 @@ proof fn a_step_reaches(word: [Char], from: Point, letter: Char, to: Point, inde
   claim reaches(word + [letter], to, index)
 
   longer = word + [letter]
-  start = word.size - from.pending.size
   prove longer[..word.size] == word
-  if not letters.is_break(letter) {
-    prove can_be_a_syllable(longer, start)
-    prove longer[start..] == from.pending + [letter] and longer[..start] == word[..start]
-    prove spells(from.spelling, longer[..start], index)
-    if to.pending.is_empty() {
-      prove to.spelling[..from.spelling.size] == from.spelling
-      prove spells(to.spelling, longer, index)
-    }
-  }
 }
 
 // The point that the letters before the last one led to, if the last syllable began at `start`.
@@ -201,13 +168,10 @@ proof fn a_point_has_a_step(word: [Char], letter: Char, to: Point, index: SoundI
   }
 
   longer = word + [letter]
-  prove longer[..word.size] == word
   if letters.is_break(letter) {
     from = point_before(word, word.size, to.spelling)
-    prove to.pending.is_empty()
     prove reaches(word, from, index) and steps(from, letter, to, index)
   } else if to.pending.is_empty() {
-    prove spells(to.spelling, longer, index)
     prove every start in 0..longer.size {
       every cut in 0..=to.spelling.size {
         if can_be_a_syllable(longer, start)
@@ -220,19 +184,13 @@ proof fn a_point_has_a_step(word: [Char], letter: Char, to: Point, index: SoundI
       }
     } by {
       from = point_before(word, start, to.spelling[..cut])
-      prove longer[start..] == word[start..] + [letter] and longer[..start] == word[..start]
       chart.beginnings_are_known(index, word[start..], letter, to.spelling[cut..])
       prove reaches(word, from, index)
-      prove steps(from, letter, to, index)
     }
   } else {
     start = longer.size - to.pending.size
-    prove 0 <= start <= word.size
     from = point_before(word, start, to.spelling)
-    prove longer[start..] == word[start..] + [letter] and longer[..start] == word[..start]
-    chart.beginnings_are_known(index, word[start..], letter, [])
     prove reaches(word, from, index)
-    prove steps(from, letter, to, index)
   }
 }
 
@@ -257,9 +215,6 @@ proof fn rivals_stay_rivals(
   claim steps(a, letter, carried(a, from, to), index)
     and steps(b, letter, carried(b, from, to), index)
   claim are_rivals(carried(a, from, to), carried(b, from, to), to)
-
-  prove carried(a, from, to).spelling[..a.spelling.size] == a.spelling
-  prove carried(b, from, to).spelling[..b.spelling.size] == b.spelling
 }
 
 proof fn a_step_stays_covered(
@@ -281,7 +236,6 @@ proof fn a_step_stays_covered(
     }
   } by {
     rivals_stay_rivals(point(a), point(b), from, letter, to, index)
-    prove is_at(later, carried(point(a), from, to)) and is_at(later, carried(point(b), from, to))
   }
 }
 
@@ -310,10 +264,6 @@ proof fn a_letter_keeps_track(
     a_step_reaches(word, point(from), letter, point(it), index)
   }
 
-  prove every it in later {
-    any word in longer { reaches(word, point(it), index) }
-  }
-
   prove every at, word in longer {
     every to: Point {
       if reaches(word, to, index) { covers(later, to) }
@@ -332,13 +282,6 @@ spec fn end_of(spelling: [u8]) -> Point {
   Point { spelling, pending: [], ends_in_consonant: false }
 }
 
-proof fn a_break_ends_a_word(word: [Char], to: Point, index: SoundIndex) {
-  claim reaches(word + ['-'], to, index)
-    == (to == end_of(to.spelling) and spells(to.spelling, word, index))
-
-  prove (word + ['-'])[..word.size] == word and (word + ['-'])[word.size] == '-'
-}
-
 proof fn the_end_has_the_spellings(ended: [Attempt], pieces: [Piece], index: SoundIndex) {
   require tracks(ended, followed_by(readings(pieces), ["-"]), index) and ended.all_distinct(point)
 
@@ -354,23 +297,11 @@ proof fn the_end_has_the_spellings(ended: [Attempt], pieces: [Piece], index: Sou
   words = readings(pieces)
   closed = followed_by(words, ["-"])
   prove "-".char_list() == ['-']
-  prove closed == words.map(word => word + ['-'])
   prove every at, word in closed {
     every to: Point {
       reaches(word, to, index)
         == (to == end_of(to.spelling) and spells(to.spelling, words[at], index))
     }
-  } by {
-    a_break_ends_a_word(words[at], to, index)
-  }
-
-  prove every it in ended { point(it) == end_of(it.division.glyphs()) }
-  prove every at, word in words {
-    every spelling: Text {
-      if spells(spelling, word, index) { covers(ended, end_of(spelling)) }
-    }
-  } by {
-    prove reaches(closed[at], end_of(spelling), index)
   }
 }
 
@@ -398,11 +329,6 @@ proof fn the_list_decides(
 
   if listed.size >= 3 {
     prove listed[0] != listed[1] and listed[0] != listed[2] and listed[1] != listed[2]
-    a = if listed[0].is_empty() { 2 } else { 0 }
-    b = if listed[1].is_empty() { 2 } else { 1 }
-    first = Point { ..point(attempt), spelling: listed[a].bytes }
-    second = Point { ..point(attempt), spelling: listed[b].bytes }
-    prove are_rivals(first, second, point(attempt)) and is_at(kept, first) and is_at(kept, second)
   }
 }
 

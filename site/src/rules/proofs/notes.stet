@@ -44,35 +44,18 @@ proof fn one_more_label(
   claim is_labeled(longer, [label], shorter)
 
   prove every at in 0..labels.size { longer.tokens[at + 1] == shorter.tokens[at] } by {
-    prove ([label] + labels)[at + 1] == labels[at]
     chars.same_text(longer.tokens[at + 1].written, shorter.tokens[at].written)
   }
-
-  prove every at in labels.size..shorter.tokens.size {
-    longer.tokens[at + 1] == shorter.tokens[at]
-  } by {
-    prove longer.tokens[at + 1] == rest.tokens[at - labels.size]
-  }
-
-  prove longer.tokens[1..] == shorter.tokens
-  prove ([label] + labels)[0] == label
 }
 
 proof fn cutting_keeps_the_ink(line: [Char], at: Int) {
   require 0 <= at <= line.size
 
   claim ink(line) == ink(line[..at]) + ink(line[at..])
-
-  prove line == line[..at] + line[at..]
 }
 
 proof fn trimming_keeps_the_ink(line: [Char]) {
   claim ink(trimmed_start(line)) == ink(line) and ink(trimmed_end(line)) == ink(line)
-
-  (start, end) = (line.size - trimmed_start(line).size, trimmed_end(line).size)
-  cutting_keeps_the_ink(line, start)
-  cutting_keeps_the_ink(line, end)
-  prove ink(line[..start]) == [] and ink(line[end..]) == []
 }
 
 proof fn labels_keep_the_ink(line: [Char]) {
@@ -109,7 +92,6 @@ proof fn parts_keep_the_ink(phrase: Phrase, line: [Char], at: Int, after: Int) {
   spaces_have_no_ink(line[..at])
   trimming_keeps_the_ink(line[after..])
   cutting_keeps_the_ink(line, after)
-  cutting_keeps_the_ink(line[..after], at)
 }
 
 // std's lemma about lines is on code points.
@@ -130,14 +112,6 @@ proof fn codes_of_lines(lines: [List<Char>]) {
   }
 }
 
-proof fn same_codes(a: [Char], b: [Char]) {
-  require codes(a) == codes(b)
-
-  claim a == b
-
-  prove every at in 0..a.size { a[at] == b[at] } by { prove codes(a)[at] == codes(b)[at] }
-}
-
 proof fn lines_have_all_the_ink(notes: Str) {
   spec lines = notes.lines().map(line => line.char_list())
   claim lines.filter(line => not line.all(is_blank)).flat_map(ink) == ink(notes.char_list())
@@ -152,7 +126,6 @@ proof fn lines_have_all_the_ink(notes: Str) {
     notes.lines(),
     line => utf8_chars(line).filter(is_ink_code),
   )
-  same_codes(lines.flat_map(ink), ink(notes.char_list()))
 }
 
 proof fn only_one_middle(
@@ -169,13 +142,4 @@ proof fn only_one_middle(
   require middle.is_empty() or has_plain_ends(middle)
 
   claim middle == word
-
-  whole = opening + word + closing
-  prove not is_punctuation(whole[opening.size])
-    and not is_punctuation(whole[opening.size + word.size - 1])
-  prove not middle.is_empty()
-  prove not is_punctuation(whole[before.size])
-    and not is_punctuation(whole[before.size + middle.size - 1])
-  prove before.size == opening.size and middle.size == word.size
-  prove whole[opening.size..opening.size + word.size] == word
 }
