@@ -169,6 +169,14 @@ spec fn unlabeled(line: [Char]) -> [Char] {
 // What's trimmed from the ends of a line: any kind of space, or a byte order mark.
 fn is_blank(c: Char) -> Bool { c.is_space() or c == '\u{feff}' }
 
+// The claims above go by is_blank, so it has to leave out every letter and mark.
+claim every c: Char {
+  if c is '!'..='~' | '\u{a1}'..='\u{167f}' | '\u{1681}'..='\u{1fff}' | '\u{2010}'..='\u{2027}'
+      | '\u{2070}'..='\u{209f}' {
+    not is_blank(c)
+  }
+}
+
 spec fn trimmed_start(line: [Char]) -> [Char] {
   line[(line.find_where(c => not is_blank(c)) else line.size)..]
 }
@@ -341,6 +349,9 @@ pub data Parts { opening: Text, word: Text, closing: Text }
 pub fn is_punctuation(c: Char) -> Bool {
   c is '.' | ',' | ';' | '!' | '?' | '…' | '"' | '“' | '”' | '(' | ')' | '[' | ']' | '/' | '*' | '•'
 }
+
+// No letter is punctuation, so none is ever left out of a word's key.
+claim every c: Char { not (is_punctuation(c) and unicode.is_letter(c)) }
 
 pub fn Token.parts(self) -> Parts {
   // All the punctuation at each end is set apart, and nothing else is.
