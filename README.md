@@ -50,36 +50,62 @@ list to numbers or plain bullets before pasting it. Nor can a label have an `=` 
 
 - Proved: if a word has an answer, that's its spelling in the syllabary line, whatever the chart and
   the mappings are. A word with no answer is never called approved.
-- Proved: changing the chart, a writer or a lesson leaves her answers as they were, and recording or
-  withdrawing one leaves the others. Withdrawing an answer and opening a backup happen only after a
-  yes to a question.
-- Only tested: telling that two words are written alike, and finding her answers for similar words.
+- Proved: her answer is found for the word with any capitals, and any punctuation around it. It's
+  never put to another writer's word, to one with other letters or marks, or to other English if she
+  kept it to one meaning. A tone or length mark is never taken for punctuation.
+- Proved: only recording an answer, withdrawing one and opening a backup change her answers, and the
+  first two leave the others as they were. The last two happen only after a yes to a question.
+- Proved: a backup's warning counts just the answers that it lacks or spells another way, and it
+  isn't opened if it would lose any other, such as one that another tab has recorded since.
+- Only tested: reading the spelling that's typed in for her, filing it under the word that was
+  selected, and finding her answers for similar words.
 
 **A word with several possible spellings, or none, stays marked until she decides.**
 
-- Proved: an unanswered word is marked unless exactly one spelling was found for it, and a marked
-  word reads `[?]` in the syllabary line. Each marked word has a question on her sheet that would
-  settle it.
-- Only tested: finding the spellings, which is compared with a search that tries everything, and
-  telling a word from a number or a bullet.
+- Proved: an unanswered word goes out unmarked only with a spelling that's possible, when no other
+  one is. "Possible" is defined apart from the search: choose a sound for each mapping, cut the
+  letters into syllables, and write each with a character that the chart gives it.
+- Proved: a word with just one possible spelling does get it, unless it's too long to search, or one
+  of her answers that was found for a similar word differs.
+- Proved: setting aside the tone and length marks loses no letter from a to z, no syllabary
+  character and no nasal mark. At each place the longest mapping is used, with all of its sounds.
+- Proved: a marked word reads `[?]` in the syllabary line, and the count of marked words is 0 only if
+  there are none. Each has a question on her sheet that would settle it. No question is asked twice,
+  and each shows a word of the notes that its answer would settle.
+- Only tested: that she's offered all of a word's spellings, up to nine. The proof stops at two,
+  which is enough to mark it, and a test compares the rest with a search that tries everything.
+- Only tested: the usual chart and the ready-made habits, which signs are tone marks, and which
+  words have two meanings.
 
 **The original notes, with their tone and length marks, stay aligned with each word.**
 
-- Proved: splitting a phrase into words loses nothing but spaces. The converted phrase has the same
-  words in the same order, each with the result for that word.
-- Proved: the place that's chosen to part a line is an `=`, a space or a character between two
-  spaces, so a hyphen or a mark within a word never parts it.
-- Only tested: cutting the notes into lines, choosing among a line's dividers and cutting it there,
-  and pairing the English with the words.
+- Proved: reading the notes loses, adds and moves no letter, digit or mark. Each line that isn't
+  blank has one row of the handout, in order.
+- Proved: a line parts as [How a line is read](#how-a-line-is-read) says, and its Cherokee is cut into
+  words at its spaces and nowhere else. The words stay in order, each with its own result.
+- Proved: if the bars give a part for each word, the first word has the first part, and so on.
+  Otherwise no word has English of its own.
+- Proved: the copied text has three lines for each phrase, and each word's syllabary, pronunciation
+  and own English are in the same column. A tab within the English is copied as a space. The proof
+  stops at the text, and a spreadsheet may still join the cells between two straight quotes.
+- Only tested: a heading's spaces, dashes, `=` and `#` signs.
 
 **A number or a bullet in front of a line, with spaces or tabs after it, never changes that line's
 words, spellings, marks or English.**
 
-- Only tested: generated lines are read with and without numbers and bullets, and compared.
+- Proved, for any label that has no letter or `=` and doesn't begin with `#`: the phrase is the same
+  with the label in front, and the label is no word and takes no English. A heading stays a heading.
 
-What the page draws, prints, copies and saves is only tested. Page tests read back each screen, and
-cover two tabs at once, full storage and a phone's width. A script opens 100 lessons and 2,000
-answers in the built site.
+**Where the proofs stop.** They cover calls that return, and take Unicode's tables of letters,
+capitals and accents from Stet. Those about the page's questions rest on Stet's experimental model
+of a page, and don't cover new code in store.stet that writes to the browser's storage directly.
+
+Checked at run time: a saved notebook or a backup isn't read unless its spellings are in the
+syllabary, and its lessons and answers have their writers.
+
+What the page draws, prints and saves is only tested, and so is its giving the rules the right
+lesson, writer and chart. Page tests read back each screen, and cover two tabs at once, full storage
+and a phone's width. A script opens 100 lessons and 2,000 answers in the built site.
 
 ## Where the brief was silent
 
@@ -98,7 +124,8 @@ answers in the built site.
 - A vowel goes with the consonant before it, so "sa" is Ꮜ and not ᏍᎠ. An unspoken vowel is never
   guessed, so "svgta" goes to the elder.
 - The rules offer at most nine spellings for a word, and none for one of more than about 100 letters.
-- Opening a backup replaces everything, after saying how many of her answers would be lost.
+- Opening a backup replaces everything, after saying how many of her answers would be lost. If
+  another tab adds to that loss while the question is open, it asks again.
 
 ## Working on it
 
@@ -108,8 +135,8 @@ answers in the built site.
     stet release                      # writes the site to site/dist, for any static host
 
 site/src/rules has the stages and the claims, and no page code. A word goes through notes, letters,
-mappings and division, and then speller and answers decide it. store.stet is the saved state, and
-site/src/views draws it.
+mappings and division, and then speller and answers decide it. The longer proofs are in
+site/src/rules/proofs. store.stet is the saved state, and site/src/views draws it.
 
 It uses Stet's look, icons, data table, dialogs, tabs, menus, toasts and file button. These parts
 were left:
