@@ -46,6 +46,16 @@ test "a word with two meanings gets two answers" {
   expect syllabary_line(tab) == ["ᎠᏓ", "ᎠᏔ"] and tab.count(css(".doubt")) == 0
 }
 
+test "her answer for a use with no English leaves the word's two meanings to be asked" {
+  tab = open_with("ATA\nAta = wood\nata = young woman")
+  tab.click("Elder's sheet")
+  tab.click("Approve ᎠᏓ for ATA")
+  expect tab.is_visible("2 words to ask about")
+  tab.click("Approve ᎠᏔ for ata")
+  tab.click("Notes and spellings")
+  expect syllabary_line(tab) == ["ᎠᏓ", "[?]", "ᎠᏔ"]
+}
+
 test "the sheet can take in suggestions and other lessons" {
   tab = open_with("ama = water")
   tab.click("Elder's sheet")
