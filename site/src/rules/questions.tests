@@ -66,3 +66,14 @@ test "her sheet settles every mark, and no later answer changes an earlier one" 
     }
   }
 }
+
+test "an answer takes no question off her sheet but its own" (entries: Entries) {
+  text = entries.map(entry => entry.line).join("\n")
+  asked = gather(passages_of(text), false, Set())
+  for question in asked {
+    // This is one of the chart's spellings for "ata", so it puts no other word in doubt.
+    hers = Answer { ..answer(1, question.word.token.written, "ᎠᏓ"), word_key: question.word_key }
+    left = gather(passages_of(text, [hers]), false, Set()).map(it => it.word_key)
+    expect left == asked.map(it => it.word_key).filter(it => it != question.word_key)
+  }
+}
