@@ -9,8 +9,9 @@ import ./writers { Writer }
 
 // An answer for the word in any sense, unless it's given a meaning.
 pub fn answer(writer_id: Int, written: Str, spelling: Str, meaning: Str = "") -> Answer {
+  exact = answers.key_for(writer_id, Token { written, meaning })
   Answer {
-    word_key: answers.key_for(writer_id, Token { written, meaning }),
+    word_key: if meaning.is_empty() { exact.in_any_sense() } else { exact },
     spelling: Spelling.of(spelling) else panic("that isn't in the syllabary"),
     token: Token { written, meaning },
     day: time.Date.of(2027, 1, 8) else panic("that's a date"),

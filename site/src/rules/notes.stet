@@ -21,9 +21,15 @@ pub type Gloss = word_by_word | whole | miscounted(parts: Int, words: Int)
 // `context` is the English of its whole line.
 pub data Token is Json { written: Text, meaning: Text = "", context: Text = "" }
 
+pub const no_english = "(no English)"
+
 // The best that the notes say about which word this is, where two are written alike.
 pub fn Token.sense(self) -> Text {
-  if @meaning.is_empty() { @context } else { @meaning }
+  // An answer that's filed under an empty sense would be for all of the word's meanings.
+  claim not result.is_empty()
+
+  if not @meaning.is_empty() { return @meaning }
+  if @context.is_empty() { no_english } else { @context }
 }
 
 pub fn read_lines(notes: Str) -> List<Line> {

@@ -103,17 +103,19 @@ view AnswerForm(token: Token, word_key: WordKey, writer: Writer) {
           <p class="preview">"That's " <span lang="chr">{spelling}</span></p>
         }
         if not @problem.is_empty() { <p class="alert danger" role="alert">{@problem}</p> }
-        if not token.sense().is_empty() {
-          <label>
-            // An answer for one meaning would go on hiding a new one for any meaning.
-            <input
-              type="checkbox"
-              checked={edit @is_for_one_meaning}
-              disabled={@current is some(answer) and not answer.word_key.meaning.is_empty()}
-            />
+        <label>
+          // An answer for one meaning would go on hiding a new one for any meaning.
+          <input
+            type="checkbox"
+            checked={edit @is_for_one_meaning}
+            disabled={@current is some(answer) and not answer.word_key.meaning.is_empty()}
+          />
+          if token.sense() == notes.no_english {
+            "Only where it has no English"
+          } else {
             "Only where the English is “{token.sense()}”"
-          </label>
-        }
+          }
+        </label>
       </div>
       <Keyboard typed={@typed} on.edit={enter(value)}/>
     </div>

@@ -1,5 +1,5 @@
 import test_tabs { css, open_tab, wait }
-import ./steps { open_with, syllabary_line }
+import ./steps { open_with, pick, syllabary_line }
 
 with test_tabs
 
@@ -54,6 +54,8 @@ test "her answer for a use with no English leaves the word's two meanings to be 
   tab.click("Approve ᎠᏔ for ata")
   tab.click("Notes and spellings")
   expect syllabary_line(tab) == ["ᎠᏓ", "[?]", "ᎠᏔ"]
+  pick(tab, "ATA")
+  expect tab.is_checked("Only where it has no English")
 }
 
 test "the sheet can take in suggestions and other lessons" {
