@@ -70,6 +70,18 @@ test "a word that turns up with other English is pointed out, and can get its ow
   expect syllabary_line(tab) == ["ᎠᏓ", "ᎠᏔ", "ᎠᎹ"] and tab.count(css(".doubt")) == 1
 }
 
+test "a word that she approved in a phrase can turn out to have two meanings" {
+  tab = open_with("Ata agiha = I have some wood")
+  approve(tab, "Ata", "ᎠᏓ")
+  tab.type("Notes", "Ata agiha = I have some wood\nata = firewood\nata = girl")
+  doubts = tab.texts(css(".doubt"))
+  approve(tab, "girl", "ᎠᏔ")
+  expect syllabary_line(tab) == ["ᎠᏓ", "ᎠᎩᎭ", "ᎠᏓ", "ᎠᏔ"]
+
+  doubt = "“ata” has more than one meaning here, and she wasn't asked about this one. If it's another word, select it and ask her."
+  expect doubts == [doubt, doubt] and tab.texts(css(".doubt")) == [doubt]
+}
+
 test "an answer that can't be saved stays in its form" {
   tab = open_with("svgta = apple")
   tab.set_storage_full(true)
