@@ -1,0 +1,48 @@
+// One word comes back with other English, in every order, and her answers are recorded from the
+// notes.
+import test_tabs { BrowserTab, css }
+import ./steps { open_with }
+
+with test_tabs
+
+// `meaning` is the English that "ata" has to itself.
+table Use | line: Str                   | meaning: Str {
+  bare    | "ata"                       | ""
+  phrase  | "ata agiha = I have it"     | ""
+  wood    | "Ata! = Wood"               | "wood"
+  paired  | "ata agiha = wood | I have" | "wood"
+  girl    | "ata = girl"                | "girl"
+}
+
+fn notes_of(uses: [Use]) -> Text { uses.map(it => it.line).join("\n") }
+
+fn passage(at: Int) -> Text { ".passage:nth-child({at + 1})" }
+
+fn spellings(tab: BrowserTab) -> List<Text> { tab.texts(css(".word:first-child .syllabary")) }
+
+fn record(tab: BrowserTab, at: Int, spelling: Str) {
+  tab.click(css("{passage(at)} .word:first-child"))
+  tab.type("Her spelling", spelling)
+  tab.click("She approves this")
+}
+
+test "where a word has two meanings, an answer for one doesn't pass for the other's, or replace it" {
+  first = each(Use.bare, Use.phrase, Use.wood, Use.paired, Use.girl)
+  tab = open_with(first.line)
+  record(tab, 0, "ᎠᏓ")
+
+  uses: List<Use> = [first, :bare, :phrase, :wood, :paired, :girl]
+  tab.type("Notes", notes_of(uses))
+  for at, use in uses {
+    is_unasked = not use.meaning.is_empty() and use.meaning != first.meaning
+    expect tab.count(css("{passage(at)} .doubt")) == if is_unasked { 1 } else { 0 }
+  }
+
+  at = each(1, 2, 3, 4, 5)
+  picked = uses[at]
+  record(tab, at, "ᎠᏔ")
+  is_same_sense =
+    picked == first or (not first.meaning.is_empty() and picked.meaning == first.meaning)
+  expect spellings(tab)[at].starts_with("ᎠᏔ")
+  expect spellings(tab)[0].starts_with(if is_same_sense { "ᎠᏔ" } else { "ᎠᏓ" })
+}
