@@ -28,6 +28,9 @@ pub fn WordKey.id(self) -> Text { "{@writer_id} {@word} {@meaning}" }
 // The token is the word that she was asked about, which the word list keeps after its lesson goes.
 pub data Answer is Json { word_key: WordKey, token: Token, spelling: Spelling, day: time.Date }
 
+// The word in the sense that she was asked about, even if her answer is for any sense.
+pub fn Answer.asked_about(self) -> WordKey { key_for(@word_key.writer_id, @token) }
+
 pub type Answers { pub readonly by_word: Map<WordKey, Answer> = Map() }
   claim every word_key, answer in @by_word { answer.word_key == word_key }
 

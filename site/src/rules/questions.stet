@@ -21,10 +21,30 @@ pub fn homographs(passages: [Passage]) -> Set<WordKey> {
 }
 
 // An answer is usually for the word in any sense, but a homograph gets one for each meaning.
-pub fn filing_key(word: Word, homographs: Set<WordKey>) -> WordKey {
+fn filing_key(word: Word, homographs: Set<WordKey>) -> WordKey {
   if word.verdict is some(:approved(answer)) { return answer.word_key }
   general = word.word_key.in_any_sense()
   if homographs.has(general) { word.word_key } else { general }
+}
+
+// Whether the word is a homograph, and shows an answer that she gave for another use of it.
+pub fn borrows_answer(word: Word, homographs: Set<WordKey>) -> Bool {
+  some(:approved(answer)) = word.verdict else return false
+  homographs.has(word.word_key.in_any_sense()) and answer.asked_about() != word.word_key
+}
+
+// Where to file an answer for a word that's selected in the notes. If it may be another word than
+// the one that she has answered, the new answer goes beside that one and not in its place.
+pub fn key_to_record(word: Word, homographs: Set<WordKey>) -> WordKey {
+  // Of a word with two meanings, it replaces no answer but one for this very meaning.
+  claim if homographs.has(word.word_key.in_any_sense()) and result != word.word_key {
+    word.verdict is some(:approved(answer))
+      and result == answer.word_key
+      and answer.asked_about() == word.word_key
+  }
+
+  may_be_another = word.other_meaning() is not none or borrows_answer(word, homographs)
+  if may_be_another { word.word_key } else { filing_key(word, homographs) }
 }
 
 // Whether an answer to the question would be found for the word.

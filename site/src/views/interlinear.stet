@@ -1,14 +1,19 @@
 // Draws a handout's three lines. Each word is one column, so its lines wrap together.
+import ../rules/answers { WordKey }
 import ../rules/handout { Handout, Passage, Word }
+import ../rules/questions
 
 // With `is_draft`, each word is a button that sends `on.pick`, and doubtful lines get a note.
 pub view Interlinear(handout: Handout, is_draft: Bool = false, on.pick: Word) {
+  live homographs = questions.homographs(handout.passages())
+
   <div class="interlinear">
     for i, row in handout.rows key i {
       match row {
         :heading(title) => <h3>{title}</h3>
         :passage(passage) => <PassageLines
           passage={passage}
+          homographs={@homographs}
           is_draft={is_draft}
           on.pick={on.pick(value)}
         />
@@ -17,7 +22,7 @@ pub view Interlinear(handout: Handout, is_draft: Bool = false, on.pick: Word) {
   </div>
 }
 
-view PassageLines(passage: Passage, is_draft: Bool, on.pick: Word) {
+view PassageLines(passage: Passage, homographs: Set<WordKey>, is_draft: Bool, on.pick: Word) {
   <div class="passage" class.long={is_long(passage)}>
     <div class="words">
       for i, word in passage.words key i {
@@ -38,21 +43,26 @@ view PassageLines(passage: Passage, is_draft: Bool, on.pick: Word) {
     if passage.phrase.gloss != :word_by_word and not passage.phrase.english.is_empty() {
       <p class="english whole">{passage.phrase.english}</p>
     }
-    if is_draft { <Doubts passage={passage}/> }
+    if is_draft { <Doubts passage={passage} homographs={homographs}/> }
   </div>
 }
 
-view Doubts(passage: Passage) {
+view Doubts(passage: Passage, homographs: Set<WordKey>) {
   if passage.phrase.gloss is :miscounted(parts, words) {
     <p class="doubt">
       "This line has {words.with_noun("word", "words")} but {parts} pieces of English, so they aren't paired up."
     </p>
   }
   for i, word in passage.words key i {
-    asked = word.other_meaning() else continue
-    <p class="doubt">
-      "She approved “{word.token.parts().word}” when it meant “{asked}”. If this is another word, select it and ask her."
-    </p>
+    if word.other_meaning() is some(asked) {
+      <p class="doubt">
+        "She approved “{word.token.parts().word}” when it meant “{asked}”. If this is another word, select it and ask her."
+      </p>
+    } else if not word.token.meaning.is_empty() and questions.borrows_answer(word, homographs) {
+      <p class="doubt">
+        "“{word.token.parts().word}” has more than one meaning here, and she wasn't asked about this one. If it's another word, select it and ask her."
+      </p>
+    }
   }
 }
 

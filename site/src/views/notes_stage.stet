@@ -16,14 +16,8 @@ pub view NotesStage(lesson: Lesson) {
   live converted = store.convert(lesson)
 
   fn ask_about(word: Word) {
-    // If the English has changed since she answered, a new answer shouldn't replace that one.
-    word_key = if word.other_meaning() is not none {
-      word.word_key
-    } else {
-      questions.filing_key(word, questions.homographs(@converted.passages()))
-    }
-
-    answer_dialog.open(word.token, word_key)
+    homographs = questions.homographs(@converted.passages())
+    answer_dialog.open(word.token, questions.key_to_record(word, homographs))
   }
 
   <div class="workbench">
