@@ -9,9 +9,13 @@ with test_tabs
 table Use | line: Str                   | meaning: Str {
   bare    | "ata"                       | ""
   phrase  | "ata agiha = I have it"     | ""
-  wood    | "Ata! = Wood"               | "wood"
+  wood    | "Ata = Wood"                | "wood"
   paired  | "ata agiha = wood | I have" | "wood"
   girl    | "ata = girl"                | "girl"
+}
+
+fn Use.sense(self) -> Str {
+  if @meaning.is_empty() { @line } else { @meaning }
 }
 
 fn notes_of(uses: [Use]) -> Text { uses.map(it => it.line).join("\n") }
@@ -27,6 +31,7 @@ fn record(tab: BrowserTab, at: Int, spelling: Str) {
 }
 
 test "where a word has two meanings, an answer for one doesn't pass for the other's, or replace it" {
+  set_time_limit(2m)
   first = each(Use.bare, Use.phrase, Use.wood, Use.paired, Use.girl)
   tab = open_with(first.line)
   record(tab, 0, "ᎠᏓ")
@@ -38,11 +43,13 @@ test "where a word has two meanings, an answer for one doesn't pass for the othe
     expect tab.count(css("{passage(at)} .doubt")) == if is_unasked { 1 } else { 0 }
   }
 
-  at = each(1, 2, 3, 4, 5)
-  picked = uses[at]
-  record(tab, at, "ᎠᏔ")
-  is_same_sense =
-    picked == first or (not first.meaning.is_empty() and picked.meaning == first.meaning)
-  expect spellings(tab)[at].starts_with("ᎠᏔ")
-  expect spellings(tab)[0].starts_with(if is_same_sense { "ᎠᏔ" } else { "ᎠᏓ" })
+  // Each use gets a spelling of its own, and a use that has been answered keeps its sense's latest.
+  var latest = Map<Text, Text>()
+  latest[first.sense()] = "ᎠᏓ"
+  for at in 1..uses.size {
+    spelling = "Ꭰ".repeat(at)
+    record(tab, at, spelling)
+    latest[uses[at].sense()] = spelling
+    expect spellings(tab)[..=at] == uses[..=at].map(use => latest[use.sense()])
+  }
 }
