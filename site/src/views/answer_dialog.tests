@@ -117,3 +117,17 @@ test "an answer can be kept to one meaning, and other uses of the word stay mark
   expect tab.is_checked("Only where the English is “wood”")
     and tab.is_disabled("Only where the English is “wood”")
 }
+
+test "an answer for any meaning can later be kept to the one that she was asked about" {
+  tab = open_with("ata = wood")
+  approve(tab, "wood", "ᎠᏓ")
+  tab.type("Notes", "ata = wood\nata agiha = I have a girl")
+  expect syllabary_line(tab) == ["ᎠᏓ", "ᎠᏓ", "ᎠᎩᎭ"]
+
+  pick(tab, "wood")
+  tab.click("Only where the English is “wood”")
+  tab.click("She approves this")
+  expect syllabary_line(tab) == ["ᎠᏓ", "[?]", "ᎠᎩᎭ"]
+  tab.click("Backup")
+  expect tab.has_text(css("main"), "2 lessons and 1 approved word,")
+}
