@@ -42,6 +42,16 @@ pub fn Notebook.approve(edit self, answer: Answer) -> Bool {
     other == answer.word_key or @answers.by_word.get(other) == kept
   }
 
+  // Once an answer is kept to one meaning, nothing that she said of that meaning reaches another.
+  claim if result and not answer.word_key.meaning.is_empty() {
+    every meaning: Text {
+      if @answers.find(WordKey { ..answer.word_key, meaning }) is some(found) {
+        found.asked_about() != answer.word_key
+          or (found.word_key.meaning == meaning and not meaning.is_empty())
+      }
+    }
+  }
+
   if not @writers.has(answer.word_key.writer_id) { return false }
   @answers.record(answer)
   true
