@@ -31,6 +31,13 @@ pub data Answer is Json { word_key: WordKey, token: Token, spelling: Spelling, d
 // The word in the sense that she was asked about, even if her answer is for any sense.
 pub fn Answer.asked_about(self) -> WordKey { key_for(@word_key.writer_id, @token) }
 
+// An answer takes the place of one that's filed in the same place. If it's kept to one meaning, it
+// also takes the place of an answer for any sense that she gave when asked about that meaning.
+pub spec fn Answer.replaces(self, earlier: Answer) -> Bool {
+  earlier.word_key == @word_key
+    or (earlier.word_key == @word_key.in_any_sense() and earlier.asked_about() == @word_key)
+}
+
 pub type Answers { pub readonly by_word: Map<WordKey, Answer> = Map() }
   claim every word_key, answer in @by_word { answer.word_key == word_key }
 
@@ -107,9 +114,16 @@ claim every c: Char {
 pub fn Answers.record(edit self, take answer: Answer) {
   claim @find(answer.word_key) == answer
   claim every other: WordKey {
-    other == answer.word_key or @by_word.get(other) == (old @by_word).get(other)
+    other == answer.word_key
+      or if (old @by_word).get(other) is some(earlier) and answer.replaces(earlier) {
+        not @by_word.has(other)
+      } else {
+        @by_word.get(other) == (old @by_word).get(other)
+      }
   }
 
+  general = answer.word_key.in_any_sense()
+  if @by_word.get(general)?.asked_about() == answer.word_key { @by_word.swap_remove(general) }
   @by_word[answer.word_key] = answer
 }
 

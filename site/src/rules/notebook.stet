@@ -39,7 +39,7 @@ pub fn Notebook.approve(edit self, answer: Answer) -> Bool {
   claim result == @writers.has(answer.word_key.writer_id)
   claim if result { @answers.find(answer.word_key) == answer }
   claim every other, kept in old @answers.by_word {
-    other == answer.word_key or @answers.by_word.get(other) == kept
+    answer.replaces(kept) or @answers.by_word.get(other) == kept
   }
 
   // Once an answer is kept to one meaning, nothing that she said of that meaning reaches another.

@@ -131,3 +131,13 @@ test "an answer for any meaning can later be kept to the one that she was asked 
   tab.click("Backup")
   expect tab.has_text(css("main"), "2 lessons and 1 approved word,")
 }
+
+test "an answer that's kept to another meaning leaves the one for any meaning alone" {
+  tab = open_with("ata = wood\nATA agiha = I have a girl\nata aquaduli = I want wood")
+  approve(tab, "wood", "ᎠᏓ")
+  pick(tab, "ATA")
+  tab.click("ᎠᏔ")
+  tab.click("Only where the English is “I have a girl”")
+  tab.click("She approves this")
+  expect syllabary_line(tab) == ["ᎠᏓ", "ᎠᏔ", "ᎠᎩᎭ", "ᎠᏓ", "ᎠᏆᏚᎵ"]
+}
