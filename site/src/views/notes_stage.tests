@@ -27,6 +27,11 @@ test "a pasted list is spelled, and its marked words reach the elder's sheet" {
   expect tab.texts(css(".choice")) == ["ᎧᏫ ka-wi", "ᎦᏫ ga-wi"]
 }
 
+test "a word processor's soft line break starts a new phrase" {
+  tab = open_with("osiyo = hello\u{b}svgta = apple\u{2028}kawi = coffee")
+  expect columns(tab) == ["ᎣᏏᏲ/osiyo/hello", "[?]/svgta/apple", "[?]/kawi/coffee"]
+}
+
 test "a word in a list keeps her spelling" {
   tab = open_with("svgta = apple")
   approve(tab, "svgta", "ᏒᎦᏔ")
