@@ -13,6 +13,25 @@ test "headings are kept and blank lines aren't" {
   expect read_lines("").is_empty()
 }
 
+// These are all the places where Unicode says that a line has to break.
+table Ending | text: Str {
+  line_feed  | "\n"
+  windows    | "\r\n"
+  old_mac    | "\r"
+  soft       | "\u{b}"
+  page       | "\u{c}"
+  next_line  | "\u{85}"
+  line       | "\u{2028}"
+  paragraph  | "\u{2029}"
+}
+
+test "each line reads as it would alone, however it ends" (drawn: List<(u8, Ending)>) {
+  samples = ["osiyo = hello", "2.\tsvgta\tapple", "ama aquaduli", "# Food", "kawi - coffee", ""]
+  lines = drawn.map(((n, ending)) => (Text(samples[Int(n) % samples.size]), ending))
+  notes = lines.map(((line, ending)) => line + ending.text).join("")
+  expect read_lines(notes) == lines.flat_map(((line, _)) => read_lines(line))
+}
+
 test "the spaces and tabs after a number aren't a divider" {
   expect pairs("1. \tosiyo") == ["1./", "osiyo/"]
 }
