@@ -43,7 +43,10 @@ test "an answer that was given for other English is pointed out" {
 }
 
 test "any text can be converted" (text: Text) {
-  expect converted(text).rows.size <= text.lines().size
+  other_breaks = text.replace("\r\n", "\n")
+    .char_list()
+    .count(c => c is '\u{b}'..='\r' | '\u{85}' | '\u{2028}' | '\u{2029}')
+  expect converted(text).rows.size <= text.lines().size + other_breaks
 }
 
 const labels: List<Text> = ["1.", "12)", "(3)", "4", "2.1", "•", "\u{f0b7}", "*", "-", "–", "—"]

@@ -34,18 +34,25 @@ pub fn Token.sense(self) -> Text {
 
 pub fn read_lines(notes: Str) -> List<Line> {
   // Only blank lines are left out, and the rest stay in order.
-  spec kept = notes.lines().map(line => line.char_list()).filter(line => not line.all(is_blank))
+  spec kept = notes.char_list().split_where(is_line_break).filter(line => not line.all(is_blank))
   claim result.size == kept.size
   claim every at, line in kept { result[at] == read_line(line) }
 
   // No letter, digit or mark of the notes is lost, added or moved.
   claim result.flat_map(ink_of) == ink(notes.char_list())
 
-  lines = notes.lines().map(line => line.char_list()).filter(line => not line.all(is_blank))
+  all_chars = notes.char_list()
+  lines = all_chars.split_where(is_line_break).filter(line => not line.all(is_blank))
   read = lines.map(read_line)
-  proof lines_have_all_the_ink(notes)
+  proof lines_have_all_the_ink(all_chars)
+  proof filter_flat_map(all_chars.split_where(is_line_break), line => not line.all(is_blank), ink)
   proof flat_map_same(read, ink_of, lines, ink)
   read
+}
+
+// A word processor's soft line break may be pasted as a vertical tab, or as U+2028.
+fn is_line_break(c: Char) -> Bool {
+  c is '\n' | '\r' | '\u{b}' | '\u{c}' | '\u{85}' | '\u{2028}' | '\u{2029}'
 }
 
 // Everything but spaces, and the signs that can divide a line or make a heading.

@@ -94,38 +94,16 @@ proof fn parts_keep_the_ink(phrase: Phrase, line: [Char], at: Int, after: Int) {
   cutting_keeps_the_ink(line, after)
 }
 
-// std's lemma about lines is on code points.
-spec fn is_ink_code(code: Int) -> Bool {
-  any c: Char { Int(u32(c)) == code and is_ink(c) }
-}
+proof fn lines_have_all_the_ink(notes: [Char]) {
+  claim notes.split_where(is_line_break).flat_map(ink) == ink(notes)
 
-spec fn codes(line: [Char]) -> List<Int> { line.map(c => Int(u32(c))) }
-
-proof fn codes_of_ink(line: [Char]) { claim codes(ink(line)) == codes(line).filter(is_ink_code) }
-
-proof fn codes_of_lines(lines: [List<Char>]) {
-  claim codes(lines.flat_map(ink)) == lines.flat_map(line => codes(line).filter(is_ink_code))
-
-  if lines.last() is some(last) {
-    codes_of_lines(lines[..lines.size - 1])
-    codes_of_ink(last)
+  if notes.find_where(is_line_break) is some(end) {
+    lines_have_all_the_ink(notes[end + 1..])
+    prove notes == notes[..end] + [notes[end]] + notes[end + 1..]
+    prove ink([notes[end]]) == []
+    prove notes.split_where(is_line_break)
+      == [notes[..end]] + notes[end + 1..].split_where(is_line_break)
   }
-}
-
-proof fn lines_have_all_the_ink(notes: Str) {
-  spec lines = notes.lines().map(line => line.char_list())
-  claim lines.filter(line => not line.all(is_blank)).flat_map(ink) == ink(notes.char_list())
-
-  filter_flat_map(lines, line => not line.all(is_blank), ink)
-  utf8_chars_lines(notes, is_ink_code)
-  codes_of_lines(lines)
-  codes_of_ink(notes.char_list())
-  flat_map_same(
-    lines,
-    line => codes(line).filter(is_ink_code),
-    notes.lines(),
-    line => utf8_chars(line).filter(is_ink_code),
-  )
 }
 
 proof fn only_one_middle(
