@@ -1,3 +1,4 @@
+import csv
 import ./answers { Answer }
 import ./helpers { answer, speller_with, writer }
 
@@ -34,6 +35,17 @@ test "a tab in the English doesn't move the copied English to another word" {
     == "ᎠᎹ\tᎠᏆᏚᎵ\nama\taquaduli\ncold water\tI want"
   expect converted("ama aquaduli\tI want water\t(polite)").plain_text()
     == "ᎠᎹ\tᎠᏆᏚᎵ\nama\taquaduli\nI want water (polite)"
+}
+
+// As in a spreadsheet, a quote opens a quoted cell at a cell's start, and is plain text elsewhere.
+fn pasted(text: Str) -> List<List<Text>> {
+  copied = converted(text).plain_text()
+  csv.rows(csv.repair(copied, '\t', csv.Leniency { quotes: :allow_bare }), '\t')
+}
+
+test "quoted speech pastes with a column for each word" {
+  expect pasted(`"Osiyo, nihina?" = hello | and you`)
+    == [[`"ᎣᏏᏲ,`, `ᏂᎯᎾ?"`], [`"Osiyo,`, `nihina?"`], ["hello", "and you"]]
 }
 
 test "an answer that was given for other English is pointed out" {
