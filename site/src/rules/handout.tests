@@ -106,3 +106,29 @@ test "numbers and bullets in front of a line never change how it's read" (
     expect reading(prefix + line) == reading(line)
   }
 }
+
+test "a spreadsheet reads each copied cell as the handout shows it" (drawn: Picks) {
+  pieces: List<Text> = [
+    "ama", "svgta", "\"", "\"ama", "ama\"", " ", " ", "\t", " = ", "|", "\n", "\n# ",
+  ]
+  text = drawn.map(n => one_of(pieces, n)).join("")
+  shown = converted(text).rows.flat_map(cells_of).map(row => row.map(it => it.replace("\t", " ")))
+  expect pasted(text).filter(has_text) == shown.filter(has_text)
+}
+
+fn has_text(cells: [Text]) -> Bool { cells.any(cell => not cell.is_empty()) }
+
+fn cells_of(row: Row) -> List<List<Text>> {
+  match row {
+    :heading(title) => [[title]]
+    :passage(Passage { phrase, words }) => [
+      words.map(word => word.syllabary()),
+      words.map(word => word.token.written),
+      if phrase.gloss == :word_by_word {
+        words.map(word => word.token.meaning)
+      } else {
+        [phrase.english]
+      },
+    ]
+  }
+}
