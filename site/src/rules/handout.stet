@@ -164,11 +164,11 @@ proof fn blocks_keep_their_lines(blocks: [Text]) {
 }
 
 fn Row.plain_text(self) -> Text {
-  claim if self is :heading(title) { result == title }
+  claim if self is :heading(title) { result == cell_for(title) }
   claim if self is :passage(passage) { pastes_as(result, passage) }
 
   match self {
-    :heading(title) => title
+    :heading(title) => table_cell(title)
     :passage(passage) => passage.plain_text()
   }
 }
@@ -182,11 +182,15 @@ spec fn pastes_as(text: [u8], passage: Passage) -> Bool {
   width = max(passage.words.size, 1)
   top.size == width
     and middle.size == width
-    and (if is_paired { bottom.size == width } else { bottom == [spaced(passage.phrase.english)] })
+    and (if is_paired {
+      bottom.size == width
+    } else {
+      bottom == [cell_for(passage.phrase.english)]
+    })
     and every column, word in passage.words {
-      top[column] == spaced(word.syllabary())
-        and middle[column] == spaced(word.token.written)
-        and if is_paired { bottom[column] == spaced(word.token.meaning) }
+      top[column] == cell_for(word.syllabary())
+        and middle[column] == cell_for(word.token.written)
+        and if is_paired { bottom[column] == cell_for(word.token.meaning) }
     }
 }
 
@@ -204,14 +208,27 @@ fn Passage.plain_text(self) -> Text {
   "{syllabary}\n{pronunciation}\n{english}"
 }
 
-// The text with a space for each tab or line break, and otherwise as it was.
-spec fn spaced(text: [u8]) -> List<u8> { text.replace("\t", " ").replace("\n", " ") }
+// The text with a space for each tab or line break, in quotes if it begins with one, and otherwise
+// as it was.
+spec fn cell_for(text: [u8]) -> List<u8> {
+  spaced = text.replace("\t", " ").replace("\n", " ")
+  if spaced.starts_with(`"`) { ['"'] + spaced.replace(`"`, `""`) + ['"'] } else { spaced }
+}
 
-// The English may have a tab of its own, which would push the rest into the wrong columns.
 fn table_line(cells: [Text]) -> Text {
   claim not result.has('\n')
   claim result.parts('\t').size == max(cells.size, 1)
-  claim every column, cell in cells { result.parts('\t')[column] == spaced(cell) }
+  claim every column, cell in cells { result.parts('\t')[column] == cell_for(cell) }
 
-  cells.map(cell => cell.replace("\t", " ").replace("\n", " ")).join("\t")
+  cells.map(table_cell).join("\t")
+}
+
+// A tab in the English would push the rest into the wrong columns. A spreadsheet takes a quote at a
+// cell's start to run on to the next one, over any tabs, unless the cell is itself put in quotes.
+fn table_cell(text: Str) -> Text {
+  claim result == cell_for(text)
+  claim not result.has('\t') and not result.has('\n')
+
+  spaced = text.replace("\t", " ").replace("\n", " ")
+  if spaced.starts_with(`"`) { `"` + spaced.replace(`"`, `""`) + `"` } else { spaced }
 }
