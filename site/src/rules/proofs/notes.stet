@@ -99,10 +99,7 @@ proof fn lines_have_all_the_ink(notes: [Char]) {
 
   if notes.find_where(is_line_break) is some(end) {
     lines_have_all_the_ink(notes[end + 1..])
-    prove notes == notes[..end] + [notes[end]] + notes[end + 1..]
     prove ink([notes[end]]) == []
-    prove notes.split_where(is_line_break)
-      == [notes[..end]] + notes[end + 1..].split_where(is_line_break)
   }
 }
 
