@@ -5,6 +5,30 @@ pronunciation and English. The elder's spellings come before its own suggestions
 and keeps everything in the browser. It's written in Stet, whose pages are experimental and have been
 tried mostly in Chromium.
 
+## Questions for the owner
+
+1. **Should a word be marked again when it turns up with new English?** Today her spelling stands.
+   Once she has approved `ata` for wood, `ata = girl` prints with that spelling, underlined, and only
+   the notes screen points it out. Nothing does for `ata agiha = I have a girl`, or if she first saw
+   the word in a phrase and the lesson has just the new meaning. A new spelling there replaces her
+   first, unless "Only where the English is…" is ticked. Marking the word would be safer, but she'd
+   be asked again for "hi" after "hello".
+2. **Should a lone letter before a phrase be taken for a label?** Today `a) ama` prints as Ꭰ) ᎠᎹ. With
+   Word's `o` bullet and a tab, the `o` becomes Ꭳ and the phrase becomes its English, so she's never
+   asked about it. Taking them for labels would hide a real one-letter word.
+3. **Should dots with no space after them part two words?** Today `osiyo...wado` and `osiyo.wado` are
+   one word, which goes out unmarked without her spelling of either. Parting them would break the
+   notes of a writer who puts dots between syllables.
+4. **Should a habit ask before it replaces a mapping?** Today English vowels take over `ee` and `oo`
+   from doubled vowels, and unticking them doesn't bring the old ones back. They also read "oh" as o
+   everywhere, so `tohiju` loses its h, unmarked.
+5. **Is the copied text mostly for spreadsheets, or for documents?** A spreadsheet may take a cell
+   such as `-ha` for a formula, or hide a glottal stop at a cell's start. Guarding those would add
+   stray signs in a document, as already happens to a cell that begins with a straight quote.
+6. **Should the page offer to download a saved notebook that it can't read?** Today it warns and
+   shows the sample, and the first edit ends the warning. The old text stays in the browser's storage
+   as `notebook.unread`, where only a programmer can get it.
+
 ## Using it
 
 1. **Paste the notes** into a lesson, one phrase to a line:
@@ -28,7 +52,8 @@ tone marks are only there to show the notation. The word list starts empty for t
 
 ## How a line is read
 
-A line parts into Cherokee and English:
+Any line break ends a line, including a word processor's soft one, which the notes box may show as a
+space or a box. A line parts into Cherokee and English:
 
 1. At its first `=`, wherever that is.
 2. Failing that, at the first tab that comes after a word.
@@ -50,15 +75,20 @@ list to numbers or plain bullets before pasting it. Nor can a label have an `=` 
 
 - Proved: if a word has an answer, that's its spelling in the syllabary line, whatever the chart and
   the mappings are. A word with no answer is never called approved.
-- Proved: her answer is found for the word with any capitals, and any punctuation around it. It's
-  never put to another writer's word, to one with other letters or marks, or to other English if she
-  kept it to one meaning. A tone or length mark is never taken for punctuation.
-- Proved: only recording an answer, withdrawing one and opening a backup change her answers, and the
-  first two leave the others as they were. The last two happen only after a yes to a question.
+- Proved: her answer is found for the word with any capitals, and with any of
+  `. , ; ! ? … " “ ” ( ) [ ] / * •` around it. Any other sign, such as a single quote, a colon or a
+  dash, is part of the word, and makes it another one.
+- Proved: her answer is never put to another writer's word, to one with other letters or marks, or
+  to other English if she kept it to one meaning, even if it was first for any meaning.
+- Proved: only recording an answer, withdrawing one and opening a backup change her answers. The last
+  two happen only after a yes to a question. Recording replaces, without asking, the answer that's
+  filed in the same place, or the one for any meaning that it narrows. Withdrawing takes just one.
 - Proved: a backup's warning counts just the answers that it lacks or spells another way, and it
   isn't opened if it would lose any other, such as one that another tab has recorded since.
 - Only tested: reading the spelling that's typed in for her, filing it under the word that was
-  selected, and finding her answers for similar words.
+  selected, and finding her answers for similar words. So is the rule that where a lesson gives a
+  word two meanings, an answer for one doesn't replace the other's or take its question off the
+  sheet.
 
 **A word with several possible spellings, or none, stays marked until she decides.**
 
@@ -86,9 +116,10 @@ list to numbers or plain bullets before pasting it. Nor can a label have an `=` 
 - Proved: if the bars give a part for each word, the first word has the first part, and so on.
   Otherwise no word has English of its own.
 - Proved: the copied text has three lines for each phrase, and each word's syllabary, pronunciation
-  and own English are in the same column. A tab within the English is copied as a space. The proof
-  stops at the text, and a spreadsheet may still join the cells between two straight quotes.
-- Only tested: a heading's spaces, dashes, `=` and `#` signs.
+  and own English are in the same column. A tab within the English or a heading is copied as a space.
+  A cell that begins with a straight quote is put in quotes, which a spreadsheet takes off again.
+- Only tested: which characters break a line, a heading's spaces, dashes, `=` and `#` signs, and that
+  a reader of tab-separated text gets each cell back. No real spreadsheet has been tried.
 
 **A number or a bullet in front of a line, with spaces or tabs after it, never changes that line's
 words, spellings, marks or English.**
@@ -112,14 +143,17 @@ and a phone's width. A script opens 100 lessons and 2,000 answers in the built s
 - An answer belongs to one writer's way of writing a word, with its tone marks, but ignoring capitals
   and punctuation. Another writer's word, or another tone, may be a different word. So her spelling
   is offered first there, and the word is marked if the rules would say anything else.
-- An answer is for the word in any sense, unless it's kept to one meaning. A word that has two
-  meanings in the notes is asked once for each. If an approved word turns up later with other
-  English, her spelling stands, and the notes point it out.
+- An answer is for the word in any sense, unless it's kept to one meaning, which can be done later. A
+  word that has two meanings in the lessons on the sheet is asked once for each, and once for each
+  use that has no English of its own.
+- If an approved word turns up later with other English, her spelling stands. The notes point it out
+  if she was asked about another meaning, or if the lesson gives the word two. Only a word's own
+  English counts for this, and not that of a whole phrase.
 - A word with just one possible spelling isn't marked. The handout underlines her spellings, and its
   key says that the rest are suggestions.
 - A handout can be printed while words are still marked. They print as `[?]`, and never as a guess.
-- Accents on vowels, colons, digits and superscripts are tone or length marks. Hyphens and glottal
-  stops part syllables. Doubled vowels and nasal marks need a mapping.
+- Accents on vowels, colons, digits and superscripts are tone or length marks. Hyphens, full stops
+  and glottal stops within a word part syllables. Doubled vowels and nasal marks need a mapping.
 - The longest mapping that fits is used, and what it gives isn't mapped again.
 - A vowel goes with the consonant before it, so "sa" is Ꮜ and not ᏍᎠ. An unspoken vowel is never
   guessed, so "svgta" goes to the elder.
@@ -145,4 +179,6 @@ were left:
 - extra/data_table for the syllable chart, which is a keyboard in a fixed order and not rows to sort.
 - extra/code_view's field for the notes, which are prose and have no syntax to color.
 - widgets/combobox's chips for the mappings, since each mapping has two parts to fill in.
+- extra/data_table's clipboard_text for copying, since it puts a `'` before a word such as `-ha`,
+  where it would read as a glottal stop.
 - extra/undo, since going back to an earlier notebook could take her answers with it.
