@@ -16,3 +16,10 @@ pub fn approve(tab: BrowserTab, written: Str, spelling: Str) {
   tab.type("Her spelling", spelling)
   tab.click("She approves this")
 }
+
+pub fn start_lesson(tab: BrowserTab, writer: Str, notes: Str) {
+  tab.click("New lesson")
+  tab.type("Whose notes are they?", writer)
+  tab.click("Start")
+  tab.type("Notes", notes)
+}

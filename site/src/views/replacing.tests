@@ -1,0 +1,80 @@
+// A new spelling is recorded where she has already given another.
+import test_tabs { BrowserTab, css }
+import ./steps { approve, open_with, start_lesson }
+
+with test_tabs
+
+const question = "dialog[role=alertdialog]"
+
+fn choose(tab: BrowserTab, choice: Str) { tab.click(css("{question} button", text: choice)) }
+
+// The spelling of each line's first word, if it's hers.
+fn approved(tab: BrowserTab) -> List<Text> {
+  tab.texts(css(".word.approved:first-child .syllabary"))
+}
+
+fn word_list(tab: BrowserTab) -> List<Text> {
+  tab.click("Word list")
+  spellings = tab.texts(css("tbody .spelling"))
+  tab.click("Lesson")
+  spellings
+}
+
+fn ask_to_replace_wood() -> BrowserTab {
+  tab = open_with("ata = wood")
+  approve(tab, "ata", "ᎠᏓ")
+  start_lesson(tab, "Mara", "ata agiha = I have a girl")
+  expect approved(tab) == ["ᎠᏓ"]
+  approve(tab, "ata", "ᎠᏔ")
+  expect tab.has_text(css(question), "She approved ᎠᏓ for “wood”.")
+  tab
+}
+
+const three_uses = "ata agiha = I have a girl\nata = wood\nata = firewood"
+
+test "a spelling for other English asks first, and cancelling changes nothing" {
+  tab = ask_to_replace_wood()
+  choose(tab, "Cancel")
+  expect tab.count(css(question)) == 0 and tab.value("Her spelling") == "ᎠᏔ"
+  tab.click("Cancel")
+  expect word_list(tab) == ["ᎠᏓ"] and approved(tab) == ["ᎠᏓ"]
+}
+
+test "keeping both puts the new spelling to its own English alone" {
+  tab = ask_to_replace_wood()
+  choose(tab, "Keep both")
+  tab.type("Notes", three_uses)
+  expect word_list(tab) == ["ᎠᏓ", "ᎠᏔ"] and approved(tab) == ["ᎠᏔ", "ᎠᏓ", "ᎠᏓ"]
+}
+
+test "correcting it everywhere leaves only the new spelling" {
+  tab = ask_to_replace_wood()
+  choose(tab, "Correct it everywhere")
+  tab.type("Notes", three_uses)
+  expect word_list(tab) == ["ᎠᏔ"] and approved(tab) == ["ᎠᏔ", "ᎠᏔ", "ᎠᏔ"]
+}
+
+fn open_with_wood_in_a_phrase() -> BrowserTab {
+  tab = open_with("ata agiha = I have some wood")
+  approve(tab, "ata", "ᎠᏓ")
+  tab
+}
+
+test "a phrase's English counts, even after the same spelling is approved for other English" {
+  tab = open_with_wood_in_a_phrase()
+  start_lesson(tab, "Mara", "ata = girl")
+  if each(false, true) {
+    approve(tab, "ata", "ᎠᏓ")
+    expect tab.count(css("dialog")) == 0
+  }
+
+  approve(tab, "ata", "ᎠᏔ")
+  expect tab.has_text(css(question), "She approved ᎠᏓ for “I have some wood”.")
+}
+
+test "a correction for the same English asks nothing" {
+  tab = open_with_wood_in_a_phrase()
+  tab.type("Notes", each("ata agiha = I have some wood", "Ata agiha = i have some wood"))
+  approve(tab, "ᎠᏓ", "ᎠᏔ")
+  expect tab.count(css("dialog")) == 0 and word_list(tab) == ["ᎠᏔ"]
+}
