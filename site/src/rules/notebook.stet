@@ -42,6 +42,19 @@ pub fn Notebook.approve(edit self, answer: Answer) -> Bool {
     answer.replaces(kept) or @answers.by_word.get(other) == kept
   }
 
+  // What she gave for one English keeps its spelling, and stays hers for that English, whatever is
+  // recorded for another.
+  claim every word_key: WordKey {
+    if word_key != answer.asked_about()
+        and word_key != answer.word_key
+        and (old @answers).find(word_key) is some(hers)
+        and hers.asked_about() == word_key {
+      @answers.find(word_key) is some(now)
+        and now.spelling == hers.spelling
+        and now.asked_about() == word_key
+    }
+  }
+
   // Once an answer is kept to one meaning, nothing that she said of that meaning reaches another.
   claim if result and not answer.word_key.meaning.is_empty() {
     every meaning: Text {
