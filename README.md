@@ -81,14 +81,28 @@ list to numbers or plain bullets before pasting it. Nor can a label have an `=` 
 - Proved: her answer is never put to another writer's word, to one with other letters or marks, or
   to other English if she kept it to one meaning, even if it was first for any meaning.
 - Proved: only recording an answer, withdrawing one and opening a backup change her answers. The last
-  two happen only after a yes to a question. Recording replaces, without asking, the answer that's
-  filed in the same place, or the one for any meaning that it narrows. Withdrawing takes just one.
+  two happen only after a yes to a question. Recording changes only the answer that's filed in the
+  same place, or the one for any meaning that it narrows. Withdrawing takes just one.
 - Proved: a backup's warning counts just the answers that it lacks or spells another way, and it
   isn't opened if it would lose any other, such as one that another tab has recorded since.
 - Only tested: reading the spelling that's typed in for her, filing it under the word that was
   selected, and finding her answers for similar words. So is the rule that where a lesson gives a
   word two meanings, an answer for one doesn't replace the other's or take its question off the
   sheet.
+
+**Her spelling for one meaning is never replaced by a different one given for another, unless someone
+chose that after seeing it.**
+
+A word's English is its own, or else its phrase's, and having none is a meaning too. The question
+shows her earlier spelling and its English. It offers to keep both, with the new one only for this
+English, to correct it everywhere, or to cancel.
+
+- Proved: recording an answer for one English leaves her spelling for each other English that she
+  gave it for, unless that very answer is named as the one to overrule. Otherwise it's refused, and
+  changes nothing. The same spelling, or a correction for the same English alone, isn't refused.
+- Proved: approving the same spelling again loses none of the English that it was given for.
+- Only tested: that a refusal brings the question, that only "Correct it everywhere" overrules the
+  answer that's shown, and which of a line's English is the word's.
 
 **A word with several possible spellings, or none, stays marked until she decides.**
 
@@ -149,6 +163,9 @@ and a phone's width. A script opens 100 lessons and 2,000 answers in the built s
 - If an approved word turns up later with other English, her spelling stands. The notes point it out
   if she was asked about another meaning, or if the lesson gives the word two. Only a word's own
   English counts for this, and not that of a whole phrase.
+- If she approves the same spelling for other English too, it's hers for both, so changing it at
+  either asks about the other. The word list shows the first. A spelling that's corrected everywhere
+  is hers for the English where that was done, and an answer that's kept to another meaning stays.
 - A word with just one possible spelling isn't marked. The handout underlines her spellings, and its
   key says that the rest are suggestions.
 - A handout can be printed while words are still marked. They print as `[?]`, and never as a guess.

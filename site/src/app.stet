@@ -5,7 +5,7 @@ import widgets/dialog
 import widgets/toasts
 import ./rules/notebook { Notebook }
 import ./store
-import ./views/answer_dialog { AnswerDialog }
+import ./views/answer_dialog { AnswerDialog, ClashDialog }
 import ./views/backup_screen { BackupScreen }
 import ./views/chart_screen { ChartScreen }
 import ./views/lesson_screen { LessonScreen }
@@ -65,6 +65,7 @@ view Page() {
       }
     </main>
     <AnswerDialog/>
+    <ClashDialog/>
     <dialog.ConfirmDialog/>
     <toasts.ToastList/>
   </div>

@@ -2,7 +2,7 @@
 import locale
 import storage
 import time
-import ./rules/answers { Answer, WordKey }
+import ./rules/answers { Answer, Clash, WordKey }
 import ./rules/chart { Chart }
 import ./rules/handout { Handout }
 import ./rules/notebook { Lesson, Notebook }
@@ -46,10 +46,11 @@ pub fn change_lesson(id: Int, change: pure fn(edit Lesson)) {
   @saved.change(it => it.change_lesson(id, change))
 }
 
-// Returns false if the answer couldn't be saved.
-pub fn approve(word_key: WordKey, token: Token, spelling: Spelling) -> Bool {
+// Returns false if the answer couldn't be saved. It fails if it clashes with any but `overruled`.
+pub fn approve(word_key: WordKey, token: Token, spelling: Spelling, overruled: Answer?) -> Bool
+    fails Clash {
   answer = Answer { word_key, token, spelling, day: today() }
-  @saved.change(it => it.approve(answer)) and not @saved.has_failed
+  @saved.change(it => it.approve(answer, overruled)) and not @saved.has_failed
 }
 
 pub fn withdraw(word_key: WordKey) { @saved.change(it => it.withdraw(word_key)) }

@@ -26,17 +26,78 @@ pub fn WordKey.in_any_sense(self) -> WordKey { WordKey { ..self, meaning: "" } }
 pub fn WordKey.id(self) -> Text { "{@writer_id} {@word} {@meaning}" }
 
 // The token is the word that she was asked about, which the word list keeps after its lesson goes.
-pub data Answer is Json { word_key: WordKey, token: Token, spelling: Spelling, day: time.Date }
+// `later_tokens` has one for each other English that she has since approved the same spelling for.
+pub data Answer is Json {
+  word_key: WordKey,
+  token: Token,
+  spelling: Spelling,
+  day: time.Date,
+  later_tokens: List<Token> = [],
+}
 
-// The word in the sense that she was asked about, even if her answer is for any sense.
+pub fn Answer.tokens(self) -> List<Token> { [@token] + @later_tokens }
+
+// The word in the sense that she was first asked about, even if her answer is for any sense.
 pub fn Answer.asked_about(self) -> WordKey { key_for(@word_key.writer_id, @token) }
 
-// An answer takes the place of one that's filed in the same place. If it's kept to one meaning, it
-// also takes the place of an answer for any sense that she gave when asked about that meaning.
-pub spec fn Answer.replaces(self, earlier: Answer) -> Bool {
-  earlier.word_key == @word_key
-    or (earlier.word_key == @word_key.in_any_sense() and earlier.asked_about() == @word_key)
+// Whether she was asked about the word in this sense, at first or later.
+pub spec fn Answer.was_given_for(self, word_key: WordKey) -> Bool {
+  @key_of(@token) == word_key or any token in @later_tokens { @key_of(token) == word_key }
 }
+
+// This is never none. It's optional so that a proof needn't show that it returns.
+fn Answer.key_of(self, token: Token) -> WordKey? { key_for(@word_key.writer_id, token) }
+
+pub fn Answer.is_about(self, word_key: WordKey) -> Bool {
+  claim result == @was_given_for(word_key)
+
+  @tokens().any(token => @key_of(token) == word_key)
+}
+
+// The uses that she was asked about, apart from those in this sense.
+pub fn Answer.tokens_besides(self, word_key: WordKey) -> List<Token> {
+  claim every sense: WordKey {
+    if sense != word_key and @was_given_for(sense) { not result.is_empty() }
+  }
+
+  @tokens().filter(token => @key_of(token) != word_key)
+}
+
+// What's left of an answer once this sense has one of its own.
+fn Answer.without(self, word_key: WordKey) -> Answer? {
+  claim (result is none) == @tokens_besides(word_key).is_empty()
+  claim if result is some(rest) {
+    rest.word_key == @word_key and rest.spelling == @spelling and every sense: WordKey {
+      rest.was_given_for(sense) == (@was_given_for(sense) and sense != word_key)
+    }
+  }
+
+  left = @tokens_besides(word_key)
+  Answer { ..self, token: try left.first(), later_tokens: left[1..].list() }
+}
+
+// The answer once she has approved its spelling again, perhaps for other English.
+fn Answer.confirmed_by(self, later: Answer) -> Answer {
+  proved require later.word_key == @word_key
+  claim result.word_key == @word_key and result.spelling == @spelling and result.day == later.day
+  claim result.token == @token
+  claim every sense: WordKey {
+    result.was_given_for(sense) == (@was_given_for(sense) or sense == later.asked_about())
+  }
+
+  if @is_about(later.asked_about()) { return Answer { ..self, day: later.day } }
+  Answer { ..self, day: later.day, later_tokens: @later_tokens + [later.token] }
+}
+
+// An answer changes one that's filed in the same place. If it's kept to one meaning, it also takes
+// that meaning from an answer for any sense that she gave when asked about it.
+pub spec fn Answer.changes(self, earlier: Answer) -> Bool {
+  earlier.word_key == @word_key
+    or (earlier.word_key == @word_key.in_any_sense() and earlier.was_given_for(@word_key))
+}
+
+// The later answer would replace another spelling, which she gave for other English.
+pub data Clash { earlier: Answer, later: Answer }
 
 pub type Answers { pub readonly by_word: Map<WordKey, Answer> = Map() }
   claim every word_key, answer in @by_word { answer.word_key == word_key }
@@ -111,20 +172,52 @@ claim every c: Char {
   }
 }
 
-pub fn Answers.record(edit self, take answer: Answer) {
-  claim @find(answer.word_key) == answer
+pub fn Answers.clash(self, later: Answer) -> Clash? {
+  asked = later.asked_about()
+  earlier = try @by_word.get(later.word_key)
+  if earlier.spelling == later.spelling or earlier.tokens_besides(asked).is_empty() { return none }
+  Clash { earlier, later }
+}
+
+pub fn Answers.record(edit self, answer: Answer) {
+  claim @by_word.get(answer.word_key) is some(now)
+    and now.spelling == answer.spelling
+    and now.day == answer.day
+    and if answer.asked_about() returns asked { now.was_given_for(asked) }
+
+  // Approving the same spelling again loses none of the English that it was given for.
+  claim if (old @by_word).get(answer.word_key) is some(earlier)
+      and earlier.spelling == answer.spelling {
+    @by_word.get(answer.word_key) is some(now)
+      and now.token == earlier.token
+      and every sense: WordKey {
+        if earlier.was_given_for(sense) { now.was_given_for(sense) }
+      }
+  }
+
   claim every other: WordKey {
     other == answer.word_key
-      or if (old @by_word).get(other) is some(earlier) and answer.replaces(earlier) {
-        not @by_word.has(other)
+      or if (old @by_word).get(other) is some(earlier) and answer.changes(earlier) {
+        @by_word.get(other) == earlier.without(answer.word_key)
       } else {
         @by_word.get(other) == (old @by_word).get(other)
       }
   }
 
+  recorded = match @by_word.get(answer.word_key) {
+    some(earlier) if earlier.spelling == answer.spelling => earlier.confirmed_by(answer)
+    else => answer
+  }
+
   general = answer.word_key.in_any_sense()
-  if @by_word.get(general)?.asked_about() == answer.word_key { @by_word.swap_remove(general) }
-  @by_word[answer.word_key] = answer
+  if @by_word.get(general) is some(wider) and wider.is_about(answer.word_key) {
+    match wider.without(answer.word_key) {
+      some(rest) => @by_word[general] = rest
+      none => @by_word.swap_remove(general)
+    }
+  }
+
+  @by_word[answer.word_key] = recorded
 }
 
 pub fn Answers.withdraw(edit self, word_key: WordKey) {

@@ -1,6 +1,5 @@
 // Turns a lesson's notes into three aligned lines: syllabary, pronunciation and English.
 import ./answers { Verdict, WordKey }
-import ./letters
 import ./notes { Phrase, Token }
 import ./speller { Speller }
 import ./writers { Writer }
@@ -103,9 +102,8 @@ pub fn Word.is_undecided(self) -> Bool {
 // apprentice should look at whether it's the same word.
 pub fn Word.other_meaning(self) -> Text? {
   :approved(answer) = try @verdict else return none
-  (asked, here) = (answer.token.meaning, @token.meaning)
-  if asked.is_empty() or here.is_empty() { return none }
-  if letters.comparable(asked) == letters.comparable(here) { none } else { asked }
+  asked = try answer.tokens().first_where(token => not token.meaning.is_empty())
+  if @token.meaning.is_empty() or answer.is_about(@word_key) { none } else { asked.meaning }
 }
 
 pub fn Handout.passages(self) -> List<Passage> {

@@ -1,6 +1,6 @@
 // All that the page saves.
 import json { Json }
-import ./answers { Answer, Answers, WordKey }
+import ./answers { Answer, Answers, Clash, WordKey }
 import ./chart { Chart }
 import ./writers { Writer }
 
@@ -34,38 +34,55 @@ pub fn Notebook.new() -> Notebook {
   Notebook { chart: Chart(), writers: Map(), lessons: Map(), answers: Answers(), next_id: 1 }
 }
 
-// Returns false if the word's writer has gone, as may have happened in another tab.
-pub fn Notebook.approve(edit self, answer: Answer) -> Bool {
-  claim result == @writers.has(answer.word_key.writer_id)
-  claim if result { @answers.find(answer.word_key) == answer }
-  claim every other, kept in old @answers.by_word {
-    answer.replaces(kept) or @answers.by_word.get(other) == kept
+// Returns false if the word's writer has gone, as may have happened in another tab. It fails if the
+// answer clashes with any but `overruled`, which the person has seen and has chosen to replace.
+pub fn Notebook.approve(edit self, answer: Answer, overruled: Answer? = none) -> Bool fails Clash {
+  claim if succeeds { result == @writers.has(answer.word_key.writer_id) }
+  claim if succeeds and result {
+    @answers.find(answer.word_key) is some(now)
+      and now.spelling == answer.spelling
+      and now.was_given_for(answer.asked_about())
   }
 
+  claim every other, kept in old @answers.by_word {
+    answer.changes(kept) or @answers.by_word.get(other) == kept
+  }
+
+  // It stops for just another spelling that she gave for other English, and then changes nothing.
+  claim fails
+    == ((old @answers).by_word.get(answer.word_key) is some(hers)
+      and hers != overruled
+      and hers.spelling != answer.spelling
+      and not hers.tokens_besides(answer.asked_about()).is_empty())
+
+  claim if fails { identical(self, old self) }
+
   // What she gave for one English keeps its spelling, and stays hers for that English, whatever is
-  // recorded for another.
+  // recorded for another, unless it's the very answer that was overruled.
   claim every word_key: WordKey {
     if word_key != answer.asked_about()
         and word_key != answer.word_key
         and (old @answers).find(word_key) is some(hers)
-        and hers.asked_about() == word_key {
+        and hers.was_given_for(word_key)
+        and hers != overruled {
       @answers.find(word_key) is some(now)
         and now.spelling == hers.spelling
-        and now.asked_about() == word_key
+        and now.was_given_for(word_key)
     }
   }
 
   // Once an answer is kept to one meaning, nothing that she said of that meaning reaches another.
-  claim if result and not answer.word_key.meaning.is_empty() {
+  claim if succeeds and result and not answer.word_key.meaning.is_empty() {
     every meaning: Text {
       if @answers.find(WordKey { ..answer.word_key, meaning }) is some(found) {
-        found.asked_about() != answer.word_key
+        not found.was_given_for(answer.word_key)
           or (found.word_key.meaning == meaning and not meaning.is_empty())
       }
     }
   }
 
   if not @writers.has(answer.word_key.writer_id) { return false }
+  if @answers.clash(answer) is some(clash) and clash.earlier != overruled { fail clash }
   @answers.record(answer)
   true
 }

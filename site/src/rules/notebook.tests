@@ -1,4 +1,5 @@
 import ./helpers { answer }
+import ./notes { Token }
 
 test "a writer stays as long as a lesson or an answer needs them" {
   var book = Notebook()
@@ -47,4 +48,57 @@ test "a notebook that was edited to lose a writer isn't read" {
   _ = book.add_lesson("Wood", book.add_writer("Mara"))
   expect json.try_decode<Notebook>(json.encode(book).replace(`"writer_id":1`, `"writer_id":7`))
     is none
+}
+
+// `english` is what a person would take the word's English to be.
+table Use | meaning: Str | context: Str    | english: Str {
+  bare    | ""           | ""              | "none"
+  wood    | "wood"       | "wood | I have" | "wood"
+  loud    | ""           | "WOOD"          | "wood"
+  girl    | "girl"       | "girl"          | "girl"
+  phrase  | ""           | "I have a girl" | "phrase"
+}
+
+fn Use.token(self) -> Token {
+  Token { written: "ata", meaning: @meaning, context: @context }
+}
+
+type Reply = cancel | keep_both | correct
+data Recording { use: Use, is_ada: Bool, is_for_one_meaning: Bool, reply: Reply }
+
+test "each English keeps the last spelling that she gave it, unless that's seen and corrected" (
+  recordings: List<Recording>,
+) {
+  var book = Notebook(), latest = Map<Text, Text>()
+  mara = book.add_writer("Mara")
+  for Recording { use, is_ada, is_for_one_meaning, reply } in recordings {
+    exact = answers.key_for(mara, use.token())
+
+    // As in the dialog, an answer that's kept to one meaning stays so.
+    is_exact = is_for_one_meaning or book.answers.by_word.has(exact)
+    hers = Answer {
+      ..answer(mara, "ata", if is_ada { "ᎠᏓ" } else { "ᎠᏔ" }),
+      word_key: if is_exact { exact } else { exact.in_any_sense() },
+      token: use.token(),
+    }
+
+    _ = book.approve(hers) catch clash {
+      match reply {
+        :cancel => continue
+        :keep_both => expect book.approve(Answer { ..hers, word_key: exact })
+        :correct => {
+          expect book.approve(hers, overruled: clash.earlier)
+          for shown in Use.all.filter(it => clash.earlier.tokens().has(it.token())) {
+            latest.swap_remove(shown.english)
+          }
+        }
+      }
+    }
+
+    latest[use.english] = hers.spelling
+    for it in Use.all {
+      spelling = latest.get(it.english) else continue
+      expect book.answers.find(answers.key_for(mara, it.token()))?.spelling == spelling
+    }
+  }
 }

@@ -30,7 +30,7 @@ fn filing_key(word: Word, homographs: Set<WordKey>) -> WordKey {
 // Whether the word is a homograph, and shows an answer that she gave for another use of it.
 pub fn borrows_answer(word: Word, homographs: Set<WordKey>) -> Bool {
   some(:approved(answer)) = word.verdict else return false
-  homographs.has(word.word_key.in_any_sense()) and answer.asked_about() != word.word_key
+  homographs.has(word.word_key.in_any_sense()) and not answer.is_about(word.word_key)
 }
 
 // Where to file an answer for a word that's selected in the notes. If it may be another word than
@@ -40,7 +40,7 @@ pub fn key_to_record(word: Word, homographs: Set<WordKey>) -> WordKey {
   claim if homographs.has(word.word_key.in_any_sense()) and result != word.word_key {
     word.verdict is some(:approved(answer))
       and result == answer.word_key
-      and answer.asked_about() == word.word_key
+      and answer.was_given_for(word.word_key)
   }
 
   may_be_another = word.other_meaning() is not none or borrows_answer(word, homographs)

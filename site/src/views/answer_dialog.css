@@ -22,8 +22,11 @@ form { max-width: none; }
 .keyboard small { font-size: 0.65rem; }
 
 /* The keyboard makes the form taller than a small screen, and its buttons should stay in reach. */
-footer { position: sticky; bottom: -1.5rem; margin-bottom: -1.5rem; padding-bottom: 1rem; background: var(--popover); }
-footer .danger { margin-inline-end: auto; }
+.answer footer { position: sticky; bottom: -1.5rem; margin-bottom: -1.5rem; padding-bottom: 1rem; background: var(--popover); }
+.answer footer .danger { margin-inline-end: auto; }
+
+.clash p { margin-block: 0.5rem; color: inherit; overflow-wrap: anywhere; }
+.clash [lang="chr"] { font-size: 1.5rem; }
 
 @media (width < 48rem) {
   .halves { grid-template-columns: minmax(0, 1fr); gap: 1rem; }

@@ -3,9 +3,10 @@ import icons { Icon }
 import locale
 import widgets/dialog
 import widgets/toasts
-import ../rules/answers { Answer, WordKey }
+import ../rules/answers { Answer, Clash, WordKey }
 import ../rules/notes { Token }
 import ../rules/speller { Analysis }
+import ../rules/syllabary { Spelling }
 import ../rules/typing
 import ../rules/writers { Writer }
 import ../store
@@ -16,10 +17,27 @@ data Subject { token: Token, word_key: WordKey }
 
 var subject: Subject? = none
 
+// An answer that isn't recorded until the person chooses what becomes of her earlier one.
+var clash: Clash? = none
+
 // `word_key` is where the answer will be filed, unless the person changes that.
 pub fn open(token: Token, word_key: WordKey) { @subject = Subject { token, word_key } }
 
 fn close() { @subject = none }
+
+// Records her spelling, or asks first if it would replace one that she gave for other English.
+pub fn record(word_key: WordKey, token: Token, spelling: Spelling, overruled: Answer? = none) {
+  is_saved = store.approve(word_key, token, spelling, overruled) catch found {
+    @clash = found
+    return
+  }
+
+  @clash = none
+  if is_saved and @subject is not none {
+    toasts.show("“{token.parts().word}” is now {spelling}.", kind: :success)
+    close()
+  }
+}
 
 action withdraw(answer: Answer) {
   skip if running
@@ -49,6 +67,38 @@ pub view AnswerDialog() {
   </dialog.Dialog>
 }
 
+pub view ClashDialog() {
+  Clash { earlier, later } = @clash else return
+  title = "She has another spelling for “{later.token.parts().word}”"
+  others = earlier.tokens_besides(later.asked_about()).map(english_of).join(" and ")
+
+  <dialog.AlertDialog class="clash" aria-label={title} on.close={@clash = none}>
+    <h2>{title}</h2>
+    <p>"She approved " <span lang="chr">{earlier.spelling}</span> " for {others}."</p>
+    <p>
+      "The new spelling is "
+      <span lang="chr">{later.spelling}</span>
+      ". If you keep both, it's only for {english_of(later.token)}."
+    </p>
+    <footer>
+      <button on.click={@clash = none}>"Cancel"</button>
+      <button
+        class="ghost danger"
+        on.click={record(later.word_key, later.token, later.spelling, overruled: earlier)}
+      >
+        "Correct it everywhere"
+      </button>
+      <button class="primary" on.click={record(later.asked_about(), later.token, later.spelling)}>
+        "Keep both"
+      </button>
+    </footer>
+  </dialog.AlertDialog>
+}
+
+fn english_of(token: Token) -> Text {
+  if token.sense() == notes.no_english { "the word with no English" } else { "“{token.sense()}”" }
+}
+
 view AnswerForm(token: Token, word_key: WordKey, writer: Writer) {
   var typed: Text = store.elders_answers.find(word_key)?.spelling else ""
   var is_for_one_meaning = not word_key.meaning.is_empty()
@@ -71,10 +121,7 @@ view AnswerForm(token: Token, word_key: WordKey, writer: Writer) {
 
     exact = answers.key_for(writer.id, token)
     filed_under = if @is_for_one_meaning { exact } else { exact.in_any_sense() }
-    if store.approve(filed_under, token, spelling) {
-      toasts.show("“{token.parts().word}” is now {spelling}.", kind: :success)
-      close()
-    }
+    record(filed_under, token, spelling)
   }
 
   <form on.submit={approve()}>

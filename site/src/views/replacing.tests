@@ -1,5 +1,5 @@
 // A new spelling is recorded where she has already given another.
-import test_tabs { BrowserTab, css }
+import test_tabs { BrowserTab, css, open_tab }
 import ./steps { approve, open_with, start_lesson }
 
 with test_tabs
@@ -77,4 +77,47 @@ test "a correction for the same English asks nothing" {
   tab.type("Notes", each("ata agiha = I have some wood", "Ata agiha = i have some wood"))
   approve(tab, "ᎠᏓ", "ᎠᏔ")
   expect tab.count(css("dialog")) == 0 and word_list(tab) == ["ᎠᏔ"]
+}
+
+test "a spelling that she approved for two meanings isn't corrected for both unasked" {
+  tab = open_with("ata")
+  approve(tab, "ata", "ᎠᏓ")
+  tab.type("Notes", "ata = girl")
+  approve(tab, "ata", "ᎠᏓ")
+  approve(tab, "ata", "ᎠᏔ")
+  expect tab.has_text(css(question), "She approved ᎠᏓ for the word with no English.")
+  choose(tab, "Cancel")
+  tab.click("Cancel")
+
+  tab.type("Notes", "ata")
+  approve(tab, "ata", "ᎠᏔ")
+  expect tab.has_text(css(question), "She approved ᎠᏓ for “girl”.")
+  choose(tab, "Keep both")
+  tab.type("Notes", "ata\nata = girl")
+  expect approved(tab) == ["ᎠᏔ", "ᎠᏓ"] and tab.count(css(".doubt")) == 0
+}
+
+test "a spelling that's given in another tab while the question is open is shown before it goes" {
+  first = ask_to_replace_wood()
+  second = open_tab("/")
+  second.type("Notes", "ata = wood")
+  approve(second, "ata", "ᎠᏕ")
+  choose(first, "Correct it everywhere")
+  expect first.has_text(css(question), "She approved ᎠᏕ for “wood”.") and approved(second) == ["ᎠᏕ"]
+
+  choose(first, "Correct it everywhere")
+  expect first.count(css("dialog")) == 0 and approved(second) == ["ᎠᏔ"]
+}
+
+test "the sheet asks too, if it hasn't heard of her answer in another tab" {
+  tab = open_with("ata = wood")
+  unanswered = tab.stored(:unsent, "notebook")
+  approve(tab, "ata", "ᎠᏓ")
+  answered = tab.stored(:unsent, "notebook")
+  tab.store(:unsent, "notebook", unanswered)
+  tab.type("Notes", "ata = girl")
+  tab.click("Elder's sheet")
+  tab.store(:unsent, "notebook", answered, is_heard: false)
+  tab.click("Approve ᎠᏔ for ata")
+  expect tab.has_text(css(question), "She approved ᎠᏓ for “wood”.")
 }

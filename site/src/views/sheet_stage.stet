@@ -91,7 +91,7 @@ view QuestionCard(question: Question, on.begin) {
   fn choose(choice: Str) {
     on.begin()
     spelling = Spelling.of(choice) else panic("the chart gives only the syllabary")
-    _ = store.approve(question.word_key, @token, spelling)
+    answer_dialog.record(question.word_key, @token, spelling)
   }
 
   <article tabindex="-1" class="question" class.screen-only={question.answer() is not none}>
