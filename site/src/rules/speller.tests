@@ -18,6 +18,25 @@ test "a word with two spellings, or none, is undecided" {
   expect verdict_on("jalagi", joel) == :undecided([])
 }
 
+test "an English vowel is just that before a consonant, a break or the word's end" {
+  (written, spelling) = each(
+    ("toh-hee-joo", "ᏙᎯᏧ"),
+    ("tohheejoo", "ᏙᎯᏧ"),
+    ("toh-ee-joo", "ᏙᎢᏧ"),
+    ("toh.ee.joo", "ᏙᎢᏧ"),
+    ("tohʔeejoo", "ᏙᎢᏧ"),
+    ("yohnah", "ᏲᎾ"),
+    ("wahyah", "ᏩᏯ"),
+    ("ohseeyoh", "ᎣᏏᏲ"),
+  )
+  expect verdict_on(written, writer(2, [:j_and_ch, :english_vowels])) == :suggested(spelling)
+}
+
+test "her answer stands for a word whose h could be read in two ways" {
+  hers = answer(2, "toheejoo", "ᏙᎢᏧ")
+  expect verdict_on("toheejoo", writer(2, [:j_and_ch, :english_vowels]), [hers]) == :approved(hers)
+}
+
 test "her answer stands whatever the writer's habits become" (habits: List<Habit>) {
   hers = answer(1, "ahwi", "ᎠᎭᏫ")
   expect verdict_on("Ahwi.", writer(1, habits), [hers]) == :approved(hers)

@@ -1,5 +1,5 @@
 import test_tabs { css, open_tab, wait }
-import ./steps { open_with, pick, syllabary_line }
+import ./steps { open_with, pick, start_lesson, syllabary_line }
 
 with test_tabs
 
@@ -76,4 +76,12 @@ test "her print size is remembered" {
   tab.reload()
   tab.click("Elder's sheet")
   expect (tab.attribute(css(".sheet"), "style") else "").contains("32pt")
+}
+
+test "an h or a y that may begin a syllable sends an English speller's word to her" {
+  tab = open_tab("/")
+  start_lesson(tab, "Joel", "toheejoo\ntòheejoo\nayv")
+  expect syllabary_line(tab) == ["[?]", "[?]", "[?]"]
+  tab.click("Elder's sheet")
+  expect tab.texts(css(".choice [lang=chr]")) == ["ᏙᎢᏧ", "ᏙᎯᏧ", "ᏙᎢᏧ", "ᏙᎯᏧ", "ᎡᎥ", "ᎠᏴ"]
 }
