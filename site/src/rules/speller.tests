@@ -3,6 +3,7 @@ import ./mappings { Habit }
 
 const mara = writer(1, [:j_and_ch, :t_and_k])
 const joel = writer(2, [:english_vowels])
+const usual = Chart().index()
 
 fn verdict_on(written: Str, by: Writer, given: [Answer] = []) -> Verdict {
   speller_with([mara, joel], given).verdict(by, Token { written })
@@ -56,4 +57,43 @@ test "a suggestion that she turned down isn't made again unmarked" {
 test "her pick between two spellings doesn't put another word in doubt" {
   expect verdict_on("ah-dah", joel, [answer(1, "ata", "ᎠᏔ")]) == :suggested("ᎠᏓ")
   expect verdict_on("ah-dah", joel, [answer(1, "ata", "ᎠᏓ")]) == :suggested("ᎠᏓ")
+}
+
+table Row | onset: Str | glyphs: Str {
+  h       | "h"        | "ᎭᎮᎯᎰᎱᎲ"
+  y       | "y"        | "ᏯᏰᏱᏲᏳᏴ"
+  l       | "l"        | "ᎳᎴᎵᎶᎷᎸ"
+}
+
+table Vowel | in_english: Str {
+  a         | "ah"
+  e         | "ay"
+  i         | "ee"
+  o         | "oh"
+  u         | "oo"
+  v         | "uh"
+}
+
+table Tone | mark: Str {
+  level    | ""
+  high     | "\u{301}"
+  long     | ":"
+  low      | "2"
+}
+
+data Spoken { row: Row, vowel: Vowel, is_in_english: Bool, tone: Tone, has_hyphen: Bool }
+type SpokenWord = List<Spoken> where 1 <= it.size <= 4
+
+test "what the elder said is among a word's spellings, however its vowels were written" (
+  said: SpokenWord,
+) {
+  var written = "", meant = ""
+  for Spoken { row, vowel, is_in_english, tone, has_hyphen } in said {
+    vowel_letters = if is_in_english { vowel.in_english } else { vowel.name }
+    written.add("{row.onset}{vowel_letters[..1]}{tone.mark}{vowel_letters[1..]}")
+    if has_hyphen { written.add("-") }
+    meant.push_char(row.glyphs.char_list()[Int(vowel)])
+  }
+
+  expect analyze(written, joel, usual).spellings().has(meant)
 }
