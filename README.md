@@ -112,14 +112,15 @@ English, to correct it everywhere, or to cancel.
 - Proved: a word with just one possible spelling does get it, unless it's too long to search, or one
   of her answers that was found for a similar word differs.
 - Proved: setting aside the tone and length marks loses no letter from a to z, no syllabary
-  character and no nasal mark. At each place the longest mapping is used, with all of its sounds.
+  character and no nasal mark. At each place the longest mapping is used, with all of its sounds,
+  and with its own letters too where it's for `ah`, `ay`, `oh` or `uh` and a vowel comes next.
 - Proved: a marked word reads `[?]` in the syllabary line, and the count of marked words is 0 only if
   there are none. Each has a question on her sheet that would settle it. No question is asked twice,
   and each shows a word of the notes that its answer would settle.
 - Only tested: that she's offered all of a word's spellings, up to nine. The proof stops at two,
   which is enough to mark it, and a test compares the rest with a search that tries everything.
-- Only tested: the usual chart and the ready-made habits, which signs are tone marks, and which
-  words have two meanings.
+- Only tested: the usual chart and the ready-made habits, which signs are tone marks and which are
+  vowels, and which words have two meanings.
 
 **The original notes, with their tone and length marks, stay aligned with each word.**
 
@@ -172,6 +173,8 @@ and a phone's width. A script opens 100 lessons and 2,000 answers in the built s
 - Accents on vowels, colons, digits and superscripts are tone or length marks. Hyphens, full stops
   and glottal stops within a word part syllables. Doubled vowels and nasal marks need a mapping.
 - The longest mapping that fits is used, and what it gives isn't mapped again.
+- Before a vowel, a mapped `ah`, `ay`, `oh` or `uh` may also stand for itself, so `toheejoo` can be
+  ᏙᎢᏧ or ᏙᎯᏧ. A nasal vowel counts. A hyphen or other break before the vowel leaves just the mapping.
 - A vowel goes with the consonant before it, so "sa" is Ꮜ and not ᏍᎠ. An unspoken vowel is never
   guessed, so "svgta" goes to the elder.
 - The rules offer at most nine spellings for a word, and none for one of more than about 100 letters.

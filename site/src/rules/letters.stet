@@ -57,6 +57,9 @@ spec fn without_tones(word: [Char]) -> List<Char> {
 // In Cherokee, "v" is a vowel.
 pub fn is_vowel(c: Char) -> Bool { c is 'a' | 'e' | 'i' | 'o' | 'u' | 'v' }
 
+// The vowels as they can be once tone and length are set aside: plain, nasal or with two dots.
+pub const written_vowels: List<Text> = "aeiouvãẽĩõũṽąęįǫųäëïöü".char_list().map(c => "{c}")
+
 pub fn is_consonant(c: Char) -> Bool { c is 'a'..='z' and not is_vowel(c) }
 
 // A tilde and a hook aren't here, since they mark a nasal vowel, which needs a mapping.

@@ -43,9 +43,20 @@ spec fn is_first_piece(piece: Piece, mappings: [Mapping], rest: [u8]) -> Bool {
     and if fitting.is_empty() {
       piece.written.char_count() == 1 and piece.sounds == [piece.written]
     } else {
-      fitting.any(it => it.written == piece.written and it.sounds == piece.sounds)
+      fitting.any(it => it.written == piece.written and has_its_sounds(piece, it, rest))
         and fitting.all(it => it.written.size <= piece.written.size)
     }
+}
+
+// Before a vowel, "ah", "ay", "oh" and "uh" may also stand for themselves. Nothing else is added.
+spec fn has_its_sounds(piece: Piece, mapping: Mapping, rest: [u8]) -> Bool {
+  is_open = mapping.written is "ah" | "ay" | "oh" | "uh"
+    and any vowel in letters.written_vowels { rest[2..].starts_with(vowel) }
+  if is_open and not mapping.sounds.has(mapping.written) {
+    piece.sounds == mapping.sounds + [mapping.written]
+  } else {
+    piece.sounds == mapping.sounds
+  }
 }
 
 fn first_piece(mappings: [Mapping], rest: Str) -> Piece {
@@ -55,10 +66,17 @@ fn first_piece(mappings: [Mapping], rest: Str) -> Piece {
 
   fitting = mappings.filter(it => rest.starts_with(it.written))
   if fitting.max_by(it => it.written.size) is some(mapping) {
-    Piece { written: mapping.written, sounds: mapping.sounds }
+    Piece { written: mapping.written, sounds: mapping.sounds_before(rest[mapping.written.size..]) }
   } else {
     Piece { written: rest.first_chars(1), sounds: [rest.first_chars(1)] }
   }
+}
+
+// The h or y of a vowel that's spelled as in English may really begin the next syllable.
+fn Mapping.sounds_before(self, next: Str) -> List<Text> {
+  may_part = @written is "ah" | "ay" | "oh" | "uh"
+    and letters.written_vowels.any(vowel => next.starts_with(vowel))
+  if may_part and not @sounds.has(@written) { @sounds + [@written] } else { @sounds }
 }
 
 pub fn Piece.is_mapped(self) -> Bool { @sounds != [@written] }

@@ -12,6 +12,13 @@ test "what a mapping gives isn't mapped again" {
   expect mapped([read_mapping("oo", "u"), read_mapping("u", "v")], "oonu") == "u n v"
 }
 
+test "ah, ay, oh and uh may stand for themselves before a vowel, whoever set their mappings" {
+  typed = [read_mapping("oh", "o or v"), read_mapping("eh", "e"), read_mapping("uh", "uh or v")]
+  expect mapped(typed, "ohv") == "o|v|oh v" and mapped(typed, "ohą") == "o|v|oh ą"
+  expect mapped(typed, "oh-a") == "o|v - a" and mapped(typed, "ohč") == "o|v č"
+  expect mapped(typed, "eha") == "e a" and mapped(typed, "uha") == "uh|v a"
+}
+
 test "the pieces make up the word" (word: Text, habit: Habit) {
   expect apply(habit.mappings(), word).map(piece => piece.written).join("") == word
 }
