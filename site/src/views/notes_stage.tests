@@ -1,5 +1,5 @@
 import test_tabs { BrowserTab, css }
-import ./steps { approve, open_with }
+import ./steps { approve, open_with, syllabary_line }
 
 with test_tabs
 
@@ -73,4 +73,28 @@ test "a label with a letter is a word" {
   tab = open_with("a)\tama = water")
   expect columns(tab) == ["Ꭰ)/a)/", "ᎠᎹ/ama/"]
   expect tab.texts(css(".english.whole")) == ["water"]
+}
+
+test "dots with no space make one marked word, with a note that the handout leaves out" {
+  written = each("osiyo...wado", "osiyo..wado", "osiyo…wado")
+  tab = open_with(written)
+  expect columns(tab) == ["[?]/{written}/"]
+  expect tab.texts(css(".doubt")) == ["If “{written}” is two words, add a space between them."]
+
+  tab.click("Elder's sheet")
+  expect tab.texts(css(".prompt")) == ["How is this written?"] and tab.count(css(".choice")) == 0
+  tab.click("Handout")
+  expect columns(tab) == ["[?]/{written}/"] and not tab.has_text(css("main"), "add a space")
+}
+
+test "dots around a word, and one between its syllables, bring no mark or note" {
+  tab = open_with("osiyo... wado\n...osiyo...\no.si.yo\nosiyo… wado")
+  expect syllabary_line(tab) == ["ᎣᏏᏲ...", "ᏩᏙ", "...ᎣᏏᏲ...", "ᎣᏏᏲ", "ᎣᏏᏲ…", "ᏩᏙ"]
+  expect tab.count(css(".doubt")) == 0
+}
+
+test "her spelling stands for a word with dots in it" {
+  tab = open_with("osiyo...wado")
+  approve(tab, "osiyo", "ᎣᏏᏲ ᏩᏙ")
+  expect tab.texts(css(".word.approved .syllabary")) == ["ᎣᏏᏲ ᏩᏙ"]
 }
