@@ -79,6 +79,9 @@ pub fn Speller.verdict(self, writer: Writer, token: Token) -> Verdict {
   spec pieces = mappings.apply(writer.mappings, letters.bare_letters(token.parts().word))
   claim if result is :suggested(only) { division.is_the_only(only, pieces, @index) }
 
+  // No mapping or chart can send out what may be two words, with dots between, as one.
+  claim if hers is none and token.parts().word.contains("..") { result is :undecided(_) }
+
   // And such a word does go out, unless it's too long or she has spelled a like word another way.
   spec alike = @precedents(analyze(token.parts().word, writer, @index))
   claim every only: Text {
