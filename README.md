@@ -109,8 +109,10 @@ English, to correct it everywhere, or to cancel.
 - Proved: an unanswered word goes out unmarked only with a spelling that's possible, when no other
   one is. "Possible" is defined apart from the search: choose a sound for each mapping, cut the
   letters into syllables, and write each with a character that the chart gives it.
-- Proved: a word with just one possible spelling does get it, unless it's too long to search, or one
-  of her answers that was found for a similar word differs.
+- Proved: the rules offer no spelling for a word with two full stops in a row inside it, whatever the
+  mappings are, so it's marked until she answers.
+- Proved: any other word with just one possible spelling does get it, unless it's too long to search,
+  or one of her answers that was found for a similar word differs.
 - Proved: setting aside the tone and length marks loses no letter from a to z, no syllabary
   character and no nasal mark. At each place the longest mapping is used, with all of its sounds,
   and with its own letters too where it's for `ah`, `ay`, `oh` or `uh` and a vowel comes next.
@@ -172,6 +174,8 @@ and a phone's width. A script opens 100 lessons and 2,000 answers in the built s
 - A handout can be printed while words are still marked. They print as `[?]`, and never as a guess.
 - Accents on vowels, colons, digits and superscripts are tone or length marks. Hyphens, full stops
   and glottal stops within a word part syllables. Doubled vowels and nasal marks need a mapping.
+- `osiyo...wado` and `osiyo…wado` are each one marked word, and the notes screen says to add a space
+  if they're two.
 - The longest mapping that fits is used, and what it gives isn't mapped again.
 - Before a vowel, a mapped `ah`, `ay`, `oh` or `uh` may also stand for itself, so `toheejoo` can be
   ᏙᎢᏧ or ᏙᎯᏧ. A nasal vowel counts. A hyphen or other break before the vowel leaves just the mapping.

@@ -385,6 +385,12 @@ pub fn Token.parts(self) -> Parts {
   }
 }
 
+// Whether it's a word with an ellipsis inside it, as one character or as full stops.
+pub fn Token.may_be_two_words(self) -> Bool {
+  word = @parts().word
+  (word.contains("..") or word.contains("…")) and is_word(word)
+}
+
 pub spec fn has_plain_ends(word: [Char]) -> Bool {
   word.size > 0 and not is_punctuation(word[0]) and not is_punctuation(word[word.size - 1])
 }

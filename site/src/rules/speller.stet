@@ -11,9 +11,14 @@ import ./writers { Writer }
 pub data Analysis { letters: Text, pieces: List<Piece>, divisions: List<Division> }
 
 pub fn analyze(word: Str, writer: Writer, index: SoundIndex) -> Analysis {
+  claim if word.contains("..") { result.divisions.is_empty() }
+
   bare = letters.bare_letters(word)
   pieces = mappings.apply(writer.mappings, bare)
-  Analysis { letters: bare, pieces, divisions: division.divide(pieces, index) }
+
+  // One full stop parts syllables, but several in a row may part words.
+  divisions = if word.contains("..") { [] } else { division.divide(pieces, index) }
+  Analysis { letters: bare, pieces, divisions }
 }
 
 pub fn Analysis.spellings(self) -> List<Text> { @divisions.map(it => it.spelling()) }
@@ -82,10 +87,12 @@ pub fn Speller.verdict(self, writer: Writer, token: Token) -> Verdict {
   // No mapping or chart can send out what may be two words, with dots between, as one.
   claim if hers is none and token.parts().word.contains("..") { result is :undecided(_) }
 
-  // And such a word does go out, unless it's too long or she has spelled a like word another way.
+  // Any other word with one spelling does go out, unless it's too long or she has spelled a like
+  // word another way.
+  spec is_searched = pieces.size <= 100 and not token.parts().word.contains("..")
   spec alike = @precedents(analyze(token.parts().word, writer, @index))
   claim every only: Text {
-    if hers is none and pieces.size <= 100 and division.is_the_only(only, pieces, @index) {
+    if hers is none and is_searched and division.is_the_only(only, pieces, @index) {
       (result == :suggested(only)) == alike.all(it => it.spelling == only)
     }
   }
@@ -94,7 +101,7 @@ pub fn Speller.verdict(self, writer: Writer, token: Token) -> Verdict {
   from_chart = analysis.spellings()
   prove if from_chart.size > 1 { from_chart[0] != from_chart[1] }
   prove every only: Text {
-    if pieces.size <= 100 and division.is_the_only(only, pieces, @index) { from_chart == [only] }
+    if is_searched and division.is_the_only(only, pieces, @index) { from_chart == [only] }
   }
 
   answers.decide(

@@ -54,6 +54,9 @@ view Doubts(passage: Passage, homographs: Set<WordKey>) {
     </p>
   }
   for i, word in passage.words key i {
+    if word.token.may_be_two_words() {
+      <p class="doubt">"If “{word.token.parts().word}” is two words, add a space between them."</p>
+    }
     if word.other_meaning() is some(asked) {
       <p class="doubt">
         "She approved “{word.token.parts().word}” when it meant “{asked}”. If this is another word, select it and ask her."

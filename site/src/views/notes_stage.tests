@@ -1,5 +1,5 @@
 import test_tabs { BrowserTab, css }
-import ./steps { approve, open_with, syllabary_line }
+import ./steps { approve, open_with, pick, syllabary_line }
 
 with test_tabs
 
@@ -80,6 +80,10 @@ test "dots with no space make one marked word, with a note that the handout leav
   tab = open_with(written)
   expect columns(tab) == ["[?]/{written}/"]
   expect tab.texts(css(".doubt")) == ["If “{written}” is two words, add a space between them."]
+  pick(tab, written)
+  expect tab.texts(css(".divisions"))
+    == ["No spelling is offered. If it's two words, add a space between them."]
+  tab.click("Cancel")
 
   tab.click("Elder's sheet")
   expect tab.texts(css(".prompt")) == ["How is this written?"] and tab.count(css(".choice")) == 0
@@ -88,8 +92,8 @@ test "dots with no space make one marked word, with a note that the handout leav
 }
 
 test "dots around a word, and one between its syllables, bring no mark or note" {
-  tab = open_with("osiyo... wado\n...osiyo...\no.si.yo\nosiyo… wado")
-  expect syllabary_line(tab) == ["ᎣᏏᏲ...", "ᏩᏙ", "...ᎣᏏᏲ...", "ᎣᏏᏲ", "ᎣᏏᏲ…", "ᏩᏙ"]
+  tab = open_with("osiyo... wado\n...osiyo...\no.si.yo\nosiyo… wado 1...5")
+  expect syllabary_line(tab) == ["ᎣᏏᏲ...", "ᏩᏙ", "...ᎣᏏᏲ...", "ᎣᏏᏲ", "ᎣᏏᏲ…", "ᏩᏙ", "1...5"]
   expect tab.count(css(".doubt")) == 0
 }
 

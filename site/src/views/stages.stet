@@ -25,7 +25,9 @@ pub view Stages(token: Token, writer: Writer, analysis: Analysis) {
     <dt>"By the chart"</dt>
     <dd class="divisions">
       for i, found in analysis.divisions key i { <Syllables syllables={found.syllables}/> }
-      if analysis.divisions.is_empty() {
+      if analysis.divisions.is_empty() and token.may_be_two_words() {
+        <small>"No spelling is offered. If it's two words, add a space between them."</small>
+      } else if analysis.divisions.is_empty() {
         <Syllables syllables={division.outline(analysis.pieces, store.spelling.index)}/>
         <small>
           "No spelling fits. A vowel may have gone unspoken, or a mapping may be missing."
