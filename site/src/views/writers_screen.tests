@@ -1,4 +1,4 @@
-import test_tabs { css, open_tab }
+import test_tabs { BrowserTab, css, open_tab }
 import ./steps { approve, open_with, syllabary_line }
 
 with test_tabs
@@ -62,4 +62,53 @@ test "writers are added, renamed and removed, unless they have lessons" {
   tab.click("Remove")
   tab.click("Remove writer")
   expect tab.texts(css("[role=tab]")) == ["Mara", "Joel"]
+}
+
+const english_vowels = "Spells vowels as in English"
+
+fn open_with_a_new_writer() -> BrowserTab {
+  tab = open_tab("/?view=writers")
+  tab.click("New writer")
+  tab.type("Name", "Ruth")
+  tab.click("Save")
+  tab
+}
+
+fn add_mapping(tab: BrowserTab, written: Str, sounds: Str) {
+  tab.type("They write", written)
+  tab.type("It stands for", sounds)
+  tab.click("Add")
+}
+
+fn mappings_shown(tab: BrowserTab) -> List<Text> { tab.texts(css(".mappings span")) }
+
+test "a habit asks before it replaces mappings, and names each one" {
+  tab = open_with_a_new_writer()
+  tab.click("Doubles long vowels")
+  tab.type("A word to try", "geesdi")
+  tab.click(english_vowels)
+  expect tab.has_text(css("dialog"), "ee → e would become ee → i. oo → o would become oo → u.")
+  tab.click("Cancel")
+  expect mappings_shown(tab) == ["aa → a", "ee → e", "ii → i", "oo → o", "uu → u", "vv → v"]
+  expect tab.texts(css(".syllable [lang=chr]")).join("") == "ᎨᏍᏗ"
+  expect not tab.is_checked(english_vowels) and tab.is_checked("Doubles long vowels")
+
+  tab.click(english_vowels)
+  tab.click("Replace")
+  expect tab.texts(css(".syllable [lang=chr]")).join("") == "ᎩᏍᏗ" and tab.is_checked(english_vowels)
+
+  tab.click(english_vowels)
+  expect mappings_shown(tab) == ["aa → a", "ii → i", "uu → u", "vv → v"]
+}
+
+test "a habit asks about a typed mapping only if that has other sounds" {
+  tab = open_with_a_new_writer()
+  add_mapping(tab, "j", "ts")
+  tab.click("Writes j or ch for ts")
+  expect tab.count(css("dialog")) == 0 and tab.is_checked("Writes j or ch for ts")
+
+  add_mapping(tab, "t", "d or t")
+  add_mapping(tab, "k", "k")
+  tab.click("Mixes t with d, and k with g")
+  expect tab.texts(css("dialog p")) == ["k → k would become k → k or g."]
 }
