@@ -7,6 +7,11 @@ import ./letters
 pub data Mapping is Json { key written: Text, sounds: List<Text> }
   where not written.is_empty() and not sounds.is_empty()
 
+// Whether the two have the same sounds, in any order.
+pub fn Mapping.sounds_like(self, other: Mapping) -> Bool {
+  @sounds.all(it => other.sounds.has(it)) and other.sounds.all(it => @sounds.has(it))
+}
+
 // Some letters of a word, and what they may stand for.
 pub data Piece { written: Text, sounds: List<Text> }
 

@@ -38,6 +38,13 @@ pub fn Writer.has_habit(self, habit: Habit) -> Bool {
 }
 
 pub fn Writer.set_habit(edit self, habit: Habit, is_on: Bool) {
+  // Taking up a habit leaves the letters of each mapping with the sounds that they had.
+  claim if is_on {
+    every was in old @mappings {
+      any now in @mappings { now.written == was.written and now.sounds_like(was) }
+    }
+  }
+
   for mapping in habit.mappings() {
     if is_on { @set_mapping(mapping) } else { @mappings.retain(it => it != mapping) }
   }
