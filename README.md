@@ -144,6 +144,12 @@ words, spellings, marks or English.**
 - Proved, for any label that has no letter or `=` and doesn't begin with `#`: the phrase is the same
   with the label in front, and the label is no word and takes no English. A heading stays a heading.
 
+**A habit asks before it replaces a mapping that has other sounds.**
+
+- Proved: ticking a habit leaves every mapping's letters with the sounds that they had, in some
+  order, apart from the mappings that were agreed to. If it would replace any other, nothing changes.
+- Only tested: that the question names them, and that the habit is then taken up.
+
 **Where the proofs stop.** They cover calls that return, and take Unicode's tables of letters,
 capitals and accents from Stet. Those about the page's questions rest on Stet's experimental model
 of a page, and don't cover new code in store.stet that writes to the browser's storage directly.

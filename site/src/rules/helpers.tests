@@ -20,7 +20,7 @@ pub fn answer(writer_id: Int, written: Str, spelling: Str, meaning: Str = "") ->
 
 pub fn writer(id: Int, habits: [Habit]) -> Writer {
   var made = Writer { id, name: "Writer {id}" }
-  for habit in habits { made.set_habit(habit, true) }
+  for habit in habits { made.add_habit(habit, made.replaced_by(habit)) }
   made
 }
 

@@ -93,6 +93,8 @@ pub fn describe_sounds(sounds: [Text]) -> Text {
   sounds.map(sound => if sound.is_empty() { Text(silence) } else { sound }).join(" or ")
 }
 
+pub fn Mapping.describe(self) -> Text { "{@written} → {describe_sounds(@sounds)}" }
+
 pub table Mistake | message: Str {
   no_letters      | "Type the letters that the writer uses."
   has_space       | "A mapping is for letters inside one word, so it can't have a space."

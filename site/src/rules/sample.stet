@@ -39,9 +39,7 @@ pub fn notebook() -> Notebook {
 
 fn add_writer(edit book: Notebook, name: Str, habits: [Habit]) -> Int {
   id = book.add_writer(name)
-  for habit in habits {
-    book.change_writer(id, writer => writer.set_habit(habit, true))
-  }
+  for habit in habits { book.change_writer(id, writer => writer.add_habit(habit)) }
 
   id
 }

@@ -37,27 +37,50 @@ pub fn Writer.has_habit(self, habit: Habit) -> Bool {
   habit.mappings().all(it => @mappings.has(it))
 }
 
-pub fn Writer.set_habit(edit self, habit: Habit, is_on: Bool) {
-  // Taking up a habit leaves the letters of each mapping with the sounds that they had.
-  claim if is_on {
-    every was in old @mappings {
-      any now in @mappings { now.written == was.written and now.sounds_like(was) }
-    }
+// The mappings that a habit would replace with other sounds.
+pub fn Writer.replaced_by(self, habit: Habit) -> List<Mapping> {
+  wanted = habit.mappings()
+  @mappings.filter(own => wanted.any(it => it.written == own.written and not it.sounds_like(own)))
+}
+
+// It does nothing if that would replace a mapping that isn't one of `agreed_to`.
+pub fn Writer.add_habit(edit self, habit: Habit, agreed_to: [Mapping] = []) {
+  claim every was in old @mappings { agreed_to.has(was) or keeps(@mappings, was) }
+  claim if not (old self).replaced_by(habit).all(it => agreed_to.has(it)) {
+    identical(self, old self)
   }
 
+  if not @replaced_by(habit).all(it => agreed_to.has(it)) { return }
   for mapping in habit.mappings() {
-    if is_on { @set_mapping(mapping) } else { @mappings.retain(it => it != mapping) }
+    invariant every was in old @mappings { agreed_to.has(was) or keeps(@mappings, was) }
+
+    @set_mapping(mapping)
   }
 }
 
-test "a habit replaces a mapping for the same letters, and takes only its own away" {
+// Whether the mapping's letters still have the sounds that it gave them.
+spec fn keeps(current: [Mapping], was: Mapping) -> Bool {
+  any now in current {
+    now.written == was.written
+      and every sound: Text { now.sounds.has(sound) == was.sounds.has(sound) }
+  }
+}
+
+pub fn Writer.remove_habit(edit self, habit: Habit) {
+  for mapping in habit.mappings() { @mappings.retain(it => it != mapping) }
+}
+
+test "a habit replaces a mapping for the same letters if that's agreed, and takes only its own away" {
   var writer = Writer { id: 1, name: "Joel" }
   writer.set_mapping(mappings.read_mapping("x", "s"))
-  writer.set_habit(:doubled_vowels, true)
-  writer.set_habit(:english_vowels, true)
+  writer.add_habit(:doubled_vowels)
+  writer.add_habit(:english_vowels, [mappings.read_mapping("ee", "e")])
+  expect writer.has_habit(:doubled_vowels) and writer.mappings.size == 7
+
+  writer.add_habit(:english_vowels, writer.replaced_by(:english_vowels))
   expect writer.has_habit(:english_vowels) and not writer.has_habit(:doubled_vowels)
   expect writer.mappings.count(it => it.written == "ee") == 1
 
-  writer.set_habit(:doubled_vowels, false)
+  writer.remove_habit(:doubled_vowels)
   expect writer.has_habit(:english_vowels) and writer.mappings.size == 7
 }

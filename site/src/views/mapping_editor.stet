@@ -1,5 +1,6 @@
 import icons { Icon }
-import ../rules/mappings { Habit }
+import widgets/dialog
+import ../rules/mappings { Habit, Mapping }
 import ../rules/writers { Writer }
 import ../store
 
@@ -13,7 +14,7 @@ pub view MappingEditor(writer: Writer) {
   <ul class="mappings" tabindex="-1">
     for mapping in writer.mappings {
       <li>
-        <span>"{mapping.written} → {mappings.describe_sounds(mapping.sounds)}"</span>
+        <span>{mapping.describe()}</span>
         <button
           class="ghost icon small"
           aria-label="Remove the mapping for {mapping.written}"
@@ -33,7 +34,13 @@ pub view MappingEditor(writer: Writer) {
           type="checkbox"
           aria-label={habit.title}
           checked={writer.has_habit(habit)}
-          on.change={store.change_writer(writer.id, it => it.set_habit(habit, checked))}
+          on.change={
+            if checked {
+              add_habit(writer, habit)
+            } else {
+              store.change_writer(writer.id, it => it.remove_habit(habit))
+            }
+          }
         />
         <span>
           {habit.title} " " <small>{habit.mappings().map(it => it.written).join(", ")}</small>
@@ -41,6 +48,35 @@ pub view MappingEditor(writer: Writer) {
       </label>
     }
   </fieldset>
+}
+
+action add_habit(writer: Writer, habit: Habit) {
+  skip if running
+
+  // Another tab may change the mappings while the question is open, and then it's asked again.
+  var agreed_to = List<Mapping>()
+  loop {
+    store.change_writer(writer.id, it => it.add_habit(habit, agreed_to))
+    replaced = (store.book.writers.get(writer.id) else return).replaced_by(habit)
+    if replaced.all(it => agreed_to.has(it)) { return }
+    is_sure = await dialog.confirm(
+      "Replace {replaced.size} of {writer.name}'s mappings?",
+      detail: describe_changes(replaced, habit),
+      accept: "Replace",
+      is_destructive: true,
+    )
+    if not is_sure { return }
+    agreed_to = replaced
+  }
+}
+
+fn describe_changes(replaced: [Mapping], habit: Habit) -> Text {
+  changes = replaced.flat_map(own => {
+    rivals = habit.mappings().filter(it => it.written == own.written)
+    rivals.map(it => "{own.describe()} would become {it.describe()}.")
+  })
+
+  changes.join(" ")
 }
 
 view MappingForm(writer_id: Int) {

@@ -112,3 +112,18 @@ test "a habit asks about a typed mapping only if that has other sounds" {
   tab.click("Mixes t with d, and k with g")
   expect tab.texts(css("dialog p")) == ["k → k would become k → k or g."]
 }
+
+test "a mapping that's added in another tab while the question is open is asked about too" {
+  first = open_tab("/?view=writers")
+  add_mapping(first, "ee", "e")
+  first.click(english_vowels)
+  second = open_tab("/?view=writers")
+  add_mapping(second, "ay", "ai")
+  first.click("Replace")
+  expect first.texts(css("dialog p"))
+    == ["ee → e would become ee → i. ay → ai would become ay → e."]
+  expect mappings_shown(second)[4..] == ["ee → e", "ay → ai"]
+
+  first.click("Replace")
+  expect first.count(css("dialog")) == 0 and second.is_checked(english_vowels)
+}
