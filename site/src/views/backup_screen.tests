@@ -1,5 +1,5 @@
-import test_tabs { css, open_tab }
-import ./steps { approve, open_with, syllabary_line }
+import test_tabs { BrowserTab, css, open_tab }
+import ./steps { approve, open_with, start_lesson, syllabary_line }
 
 with test_tabs
 
@@ -33,6 +33,43 @@ test "a backup moves everything to another computer, after saying what would be 
   second.click("Lesson")
   second.reload()
   expect syllabary_line(second) == ["ᎧᏫ", "ᏣᏚᎵ"]
+}
+
+// Adds these writers to the sample, and gives the last of them an answer.
+fn computer_with(names: [Text], browser: Str) -> BrowserTab {
+  tab = open_tab("/?view=writers", browser: browser)
+  for name in names {
+    tab.click("New writer")
+    tab.type("Name", name)
+    tab.click("Save")
+  }
+
+  tab.click("Lesson")
+  start_lesson(tab, names[names.size - 1], "svgta")
+  approve(tab, "svgta", "ᏒᎦᏔ")
+  tab.click("Backup")
+  tab
+}
+
+fn offer_backup(from: BrowserTab, to: BrowserTab) {
+  from.click("Download a backup")
+  to.add_file("backup.json", "application/json", from.downloads()[0].body)
+  to.type(css("input[type=file]"), "backup.json")
+}
+
+test "the same answer under another computer's other writer doesn't keep hers" {
+  here = computer_with(["Ann"], "desk")
+  offer_backup(computer_with(["Ben"], "laptop"), here)
+  expect here.has_text(css("dialog"), "word. 1 of the elder's answers here will be lost.")
+}
+
+test "a writer is the same on another computer if the name is, whenever they were added" {
+  here = computer_with(["Ann"], "desk")
+  offer_backup(computer_with(["Ben", "ann"], "laptop"), here)
+  expect here.has_text(css("dialog"), "None of the elder's answers will be lost.")
+  here.click("Replace")
+  here.click("Writers")
+  expect here.texts(css("[role=tab]")) == ["Mara", "Joel", "Ben", "ann"]
 }
 
 test "some other file changes nothing" {
