@@ -1,5 +1,6 @@
 // All that the page saves.
 import json { Json }
+import unicode
 import ./answers { Answer, Answers, Clash, WordKey }
 import ./chart { Chart }
 import ./writers { Writer }
@@ -164,6 +165,15 @@ spec fn keeps(book: Notebook, answer: Answer) -> Bool {
 // The answers here that are missing from `other`, or have another spelling there.
 pub fn Notebook.answers_not_in(self, other: Notebook) -> List<Answer> {
   claim result == @answers.by_word.values().filter(answer => not keeps(other, answer))
+
+  // An answer isn't called safe unless the other has it under a writer of the same name.
+  claim every word_key, hers in @answers.by_word {
+    result.has(hers) or any id, writer in other.writers {
+      unicode.name_key(writer.name) == unicode.name_key(@writers[word_key.writer_id].name)
+        and other.answers.by_word.get(WordKey { ..word_key, writer_id: id })?.spelling
+          == hers.spelling
+    }
+  }
 
   // If she's told that nothing will be lost, no approved word goes back to the rules.
   claim if result.is_empty() {
