@@ -83,8 +83,9 @@ list to numbers or plain bullets before pasting it. Nor can a label have an `=` 
 - Proved: only recording an answer, withdrawing one and opening a backup change her answers. The last
   two happen only after a yes to a question. Recording changes only the answer that's filed in the
   same place, or the one for any meaning that it narrows. Withdrawing takes just one.
-- Proved: a backup's warning counts just the answers that it lacks or spells another way, and it
-  isn't opened if it would lose any other, such as one that another tab has recorded since.
+- Proved: a backup's warning counts just the answers that it lacks or spells another way, under a
+  writer of the same name, ignoring capitals. It isn't opened if it would lose any other, such as one
+  that another tab has recorded since.
 - Only tested: reading the spelling that's typed in for her, filing it under the word that was
   selected, and finding her answers for similar words. So is the rule that where a lesson gives a
   word two meanings, an answer for one doesn't replace the other's or take its question off the

@@ -157,41 +157,52 @@ pub fn Notebook.remove_lesson(edit self, id: Int) {
   @lessons.retain((other, _) => other != id)
 }
 
-// Whether the notebook has this spelling for this word, whichever day she gave it.
-spec fn keeps(book: Notebook, answer: Answer) -> Bool {
-  book.answers.by_word.get(answer.word_key) is some(kept) and kept.spelling == answer.spelling
+// Whether `other` has the spelling that `book` has for this word, whichever day she gave it. A
+// writer's id means nothing in another notebook, so writers go by their names.
+spec fn keeps(other: Notebook, book: Notebook, answer: Answer) -> Bool {
+  own = book.writers.get(answer.word_key.writer_id) else return false
+  any id, writer in other.writers {
+    unicode.name_key(writer.name) == unicode.name_key(own.name)
+      and other.answers.by_word.get(WordKey { ..answer.word_key, writer_id: id }) is some(kept)
+      and kept.spelling == answer.spelling
+  }
 }
 
 // The answers here that are missing from `other`, or have another spelling there.
 pub fn Notebook.answers_not_in(self, other: Notebook) -> List<Answer> {
-  claim result == @answers.by_word.values().filter(answer => not keeps(other, answer))
-
-  // An answer isn't called safe unless the other has it under a writer of the same name.
-  claim every word_key, hers in @answers.by_word {
-    result.has(hers) or any id, writer in other.writers {
-      unicode.name_key(writer.name) == unicode.name_key(@writers[word_key.writer_id].name)
-        and other.answers.by_word.get(WordKey { ..word_key, writer_id: id })?.spelling
-          == hers.spelling
-    }
-  }
+  claim result == @answers.by_word.values().filter(answer => not keeps(other, self, answer))
 
   // If she's told that nothing will be lost, no approved word goes back to the rules.
   claim if result.is_empty() {
     every word_key: WordKey {
-      if @answers.find(word_key) is not none { other.answers.find(word_key) is not none }
+      if @answers.find(word_key) is not none {
+        any id, writer in other.writers {
+          writers.is_same_name(writer.name, @writers[word_key.writer_id].name)
+            and other.answers.find(WordKey { ..word_key, writer_id: id }) is not none
+        }
+      }
     }
   }
 
   @answers.by_word.values().filter(answer => {
-    other.answers.by_word.get(answer.word_key)?.spelling != answer.spelling
+    not other.has_spelling(@writers[answer.word_key.writer_id].name, answer)
+  })
+}
+
+fn Notebook.has_spelling(self, writer_name: Str, answer: Answer) -> Bool {
+  @writers.any((id, writer) => {
+    kept = @answers.by_word.get(WordKey { ..answer.word_key, writer_id: id }) else return false
+    kept.spelling == answer.spelling and writers.is_same_name(writer.name, writer_name)
   })
 }
 
 // Takes a backup in place of everything. Returns false if that would lose an answer that the person
 // wasn't warned of, as when another tab has recorded one since.
 pub fn Notebook.restore(edit self, backup: Notebook, warned_of: [Answer]) -> Bool {
-  claim result
-    == every _, answer in old @answers.by_word { keeps(backup, answer) or warned_of.has(answer) }
+  claim result == (old self).answers_not_in(backup).all(answer => warned_of.has(answer))
+  claim every _, answer in old @answers.by_word {
+    not result or keeps(backup, old self, answer) or warned_of.has(answer)
+  }
 
   claim if result { identical(self, backup) } else { identical(self, old self) }
 

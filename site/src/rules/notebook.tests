@@ -32,6 +32,17 @@ test "a backup is compared by her spellings" {
   expect backup.answers_not_in(book) == [answer(mara, "ata", "ᎠᏔ")]
 }
 
+test "a renamed writer's answers count as lost, unless only the capitals or an accent's form changed" {
+  var book = Notebook()
+  renee = book.add_writer("Ren\u{e9}e")
+  _ = book.approve(answer(renee, "ama", "ᎠᎹ"))
+  backup = copy book
+  book.change_writer(renee, it => it.name = "RENE\u{301}E")
+  expect book.answers_not_in(backup).is_empty()
+  book.change_writer(renee, it => it.name = "Renee")
+  expect book.answers_not_in(backup) == [answer(renee, "ama", "ᎠᎹ")]
+}
+
 test "a warning of one lost answer doesn't cover another" {
   var book = Notebook()
   mara = book.add_writer("Mara")

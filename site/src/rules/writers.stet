@@ -10,13 +10,12 @@ pub table NameMistake | message: Str {
   taken               | "There's already a writer with that name."
 }
 
+pub fn is_same_name(a: Str, b: Str) -> Bool { unicode.name_key(a) == unicode.name_key(b) }
+
 pub fn read_name(typed: Str, others: [Writer]) -> Text fails NameMistake {
   name = unicode.trim(typed)
   if name.is_empty() { fail NameMistake.blank }
-  if others.any(it => unicode.name_key(it.name) == unicode.name_key(name)) {
-    fail NameMistake.taken
-  }
-
+  if others.any(it => is_same_name(it.name, name)) { fail NameMistake.taken }
   name
 }
 
