@@ -151,6 +151,15 @@ words, spellings, marks or English.**
   order, apart from the mappings that were agreed to. If it would replace any other, nothing changes.
 - Only tested: that the question names them, and that the habit is then taken up.
 
+**A saved notebook that can't be read is kept until its warning is dismissed.**
+
+The page starts again from the sample, and the warning offers the old text as a download, exactly as
+it was. It lasts through edits, reloads and opening a backup. If it happens again, each text has its
+own warning. Dismissing one erases its text.
+
+- Proved: the page's call that erases such a text is made only after a yes to a question.
+- Only tested: that the text is kept, offered and downloaded exactly, in every tab.
+
 **Where the proofs stop.** They cover calls that return, and take Unicode's tables of letters,
 capitals and accents from Stet. Those about the page's questions rest on Stet's experimental model
 of a page, and don't cover new code in store.stet that writes to the browser's storage directly.

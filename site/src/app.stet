@@ -9,6 +9,7 @@ import ./views/answer_dialog { AnswerDialog, ClashDialog }
 import ./views/backup_screen { BackupScreen }
 import ./views/chart_screen { ChartScreen }
 import ./views/lesson_screen { LessonScreen }
+import ./views/storage_warnings { StorageWarnings }
 import ./views/words_screen { WordsScreen }
 import ./views/writers_screen { WritersScreen }
 
@@ -18,6 +19,7 @@ const config = site.Config { base: "./" }
 // No button, now or later, can take an answer away without asking first.
 claim before store.withdraw(_) { dialog.confirm returned true }
 claim before store.replace_all(_, _) { dialog.confirm returned true }
+claim before store.erase_unread(_) { dialog.confirm returned true }
 claim never uses Notebook.withdraw except [store.withdraw]
 claim never uses Notebook.restore except [store.replace_all]
 
@@ -78,18 +80,5 @@ view ScreenIcon(screen: Screen) {
     :writers => <Icon name={icons.users}/>
     :chart => <Icon name={icons.grid_3x3}/>
     :backup => <Icon name={icons.archive}/>
-  }
-}
-
-view StorageWarnings() {
-  if store.is_unreadable {
-    <p class="alert danger screen-only" role="alert">
-      "What this browser had saved couldn't be read, so you're seeing the sample. Open a backup if you have one."
-    </p>
-  }
-  if store.is_unsaved {
-    <p class="alert danger screen-only" role="alert">
-      "This browser couldn't save your latest changes. Download a backup before you close the page."
-    </p>
   }
 }

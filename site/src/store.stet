@@ -12,12 +12,25 @@ import ./rules/speller { Speller }
 import ./rules/syllabary { Spelling }
 import ./rules/writers { Writer }
 
+const notebook_key = "notebook"
+
 // An elder's time is hard to come by, so this uses the area that survives a browser's crash.
-live saved = storage.slot("notebook", sample.notebook(), area: :unsent)
+live saved = storage.slot(notebook_key, sample.notebook(), area: :unsent)
 
 pub live book: Notebook = @saved.value
-pub live is_unreadable = @saved.is_unreadable
 pub live is_unsaved = @saved.has_failed
+
+// Each saved notebook that couldn't be read, exactly as it was, until it's erased.
+pub var unread_texts = List<Text>()
+
+live other_tabs = storage.watch(notebook_key, on.outside_change: find_unread())
+
+// A tab that was asleep may come on such a text only as it saves, so this looks after each change.
+task follow_unread {
+  restart on @saved.is_unreadable, @book
+
+  find_unread()
+}
 
 // These are named apart from the book, so that typing in a lesson doesn't rebuild the speller.
 pub live syllable_chart = @book.chart
@@ -74,6 +87,31 @@ pub fn change_chart(change: pure fn(edit Chart)) { @saved.change(it => it.change
 // Returns false, and changes nothing, if an answer would be lost that isn't one of `warned_of`.
 pub fn replace_all(backup: Notebook, warned_of: [Answer]) -> Bool {
   @saved.change(it => it.restore(backup, warned_of))
+}
+
+// Before the slot saves over a text that it couldn't read, it copies that to "notebook.unread", or
+// to "notebook.unread.2" and so on if that's taken.
+fn unread_keys() -> List<Text> {
+  Storage.keys(:unsent).filter(it => {
+    it.starts_with("{notebook_key}.unread") or (it == notebook_key and @saved.is_unreadable)
+  })
+}
+
+fn find_unread() {
+  @unread_texts = answers.distinct(unread_keys().filter_map(it => Storage.get(:unsent, it)))
+}
+
+pub fn erase_unread(text: Str) {
+  shown = copy @book
+  for storage_key in unread_keys() {
+    if Storage.get(:unsent, storage_key) != text { continue }
+    _ = Storage.set(:unsent, storage_key, none)
+
+    // Edits that there was no room to save beside the text are saved in its place.
+    if storage_key == notebook_key { @saved.set(shown) }
+  }
+
+  find_unread()
 }
 
 pub fn today() -> time.Date { locale.local_date(Clock.now()) else time.date(Clock.now()) }

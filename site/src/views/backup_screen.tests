@@ -112,5 +112,7 @@ test "a backup can be opened when what was saved can't be read" {
   tab.click("Replace")
   tab.click("Lesson")
   tab.reload()
-  expect syllabary_line(tab) == ["ᏒᎦᏔ"] and tab.count(css("main > .alert")) == 0
+  expect syllabary_line(tab) == ["ᏒᎦᏔ"]
+  tab.click("Download what was saved")
+  expect tab.downloads().last()?.text() == "\{ broken"
 }

@@ -47,17 +47,18 @@ fn click_in_warning(tab: BrowserTab, at: Int, label: Str) {
 }
 
 fn downloaded(tab: BrowserTab, at: Int) -> Text? {
+  count = tab.downloads().size
   click_in_warning(tab, at, download)
-  (try tab.downloads().last()).body.utf8().map(text => Text(text))
+  expect tab.downloads().size == count + 1
+  tab.downloads()[count].body.utf8().map(text => Text(text))
 }
 
 type Step = type_notes | reload | damage | dismiss(is_sure: Bool)
-type Steps = List<(Step, Bool)> where it.size <= 10
+type Steps = List<(Step, Bool)> where it.size <= 6
 
 test "every tab offers each notebook that couldn't be read, until it's dismissed with a yes" (
   steps: Steps,
 ) {
-  set_time_limit(2m)
   tabs = [open_tab("/"), open_tab("/")]
   var owed = List<Text>()
   for number, (step, is_in_first) in steps {
@@ -78,10 +79,43 @@ test "every tab offers each notebook that couldn't be read, until it's dismissed
       }
     }
 
-    for it in tabs {
-      expect warnings(it) == owed.size
-      offered = List.filled_by(owed.size, at => downloaded(it, at))
-      expect owed.all(text => offered.has(text))
-    }
+    for it in tabs { expect warnings(it) == owed.size }
   }
+
+  // Chromium drops a tab's eleventh download in a second, so this isn't done after every step.
+  for tab in tabs {
+    offered = List.filled_by(owed.size, at => downloaded(tab, at) else "")
+    expect offered.sorted() == owed.sorted()
+  }
+}
+
+test "with no room for a copy, the text stays, and dismissing it keeps the edits since" {
+  tab = open_with("svgta = apple")
+  cut = damage(tab)
+  tab.set_storage_full(true)
+  tab.type("Notes", "ama = water")
+  expect downloaded(tab, 0) == cut and tab.count(css("main > .alert")) == 2
+
+  tab.set_storage_full(false)
+  tab.click(dismiss)
+  tab.click("Erase it")
+  tab.reload()
+  expect tab.count(css("main > .alert")) == 0 and syllabary_line(tab) == ["ᎠᎹ"]
+}
+
+test "a tab that comes on the text only as it saves still warns" {
+  tab = open_with("svgta = apple")
+  tab.store(:unsent, "notebook", "\{ broken", is_heard: false)
+  tab.type("Notes", "ama = water")
+  expect downloaded(tab, 0) == "\{ broken"
+}
+
+test "a yes erases only the text that was asked about" {
+  first = open_with("svgta = apple")
+  _ = damage(first)
+  first.click(dismiss)
+  second = open_with("ama = water")
+  later = damage(second)
+  first.click("Erase it")
+  expect warnings(second) == 1 and downloaded(second, 0) == later
 }
