@@ -58,11 +58,15 @@ async function useThePage(backup) {
     await timed(text, () => target.click());
   };
 
-  const files = new DataTransfer();
-  files.items.add(new File([backup], "backup.json"));
-  const chooser = await found("input[type=file]");
-  chooser.files = files.files;
-  chooser.dispatchEvent(new Event("change", { bubbles: true }));
+  const offerBackup = async () => {
+    const files = new DataTransfer();
+    files.items.add(new File([backup], "backup.json"));
+    const chooser = await found("input[type=file]");
+    chooser.files = files.files;
+    chooser.dispatchEvent(new Event("change", { bubbles: true }));
+  };
+
+  await offerBackup();
   await click("dialog button", "Replace");
   await found("p", "100 lessons");
   await click("nav a", "Lesson");
@@ -76,11 +80,24 @@ async function useThePage(backup) {
   }
   const tally = texts(".legend li");
 
+  // Her answer for this word was given with no English, so another spelling here asks first.
+  (await found("button.word.approved")).click();
+  const spelling = await found("dialog .typed");
+  spelling.value = "ᎠᏔ";
+  spelling.dispatchEvent(new InputEvent("input", { bubbles: true }));
+  await click("dialog button", "She approves this");
+  await click("dialog button", "Correct it everywhere");
+
   await click("[role=tab]", "Elder's sheet");
   const heading = texts(".sheet h2");
   await click("nav a", "Word list");
   await found("main", "2,000");
   await click("nav a", "Writers");
+  await click("nav a", "Backup");
+  await timed("Compare a backup", async () => {
+    await offerBackup();
+    await found("dialog", "words. 1 of the elder's answers here will be lost.");
+  });
   return { tally, heading, times };
 }
 
