@@ -5,30 +5,6 @@ pronunciation and English. The elder's spellings come before its own suggestions
 and keeps everything in the browser. It's written in Stet, whose pages are experimental and have been
 tried mostly in Chromium.
 
-## Questions for the owner
-
-1. **Should a word be marked again when it turns up with new English?** Today her spelling stands.
-   Once she has approved `ata` for wood, `ata = girl` prints with that spelling, underlined, and only
-   the notes screen points it out. Nothing does for `ata agiha = I have a girl`, or if she first saw
-   the word in a phrase and the lesson has just the new meaning. A new spelling there replaces her
-   first, unless "Only where the English is…" is ticked. Marking the word would be safer, but she'd
-   be asked again for "hi" after "hello".
-2. **Should a lone letter before a phrase be taken for a label?** Today `a) ama` prints as Ꭰ) ᎠᎹ. With
-   Word's `o` bullet and a tab, the `o` becomes Ꭳ and the phrase becomes its English, so she's never
-   asked about it. Taking them for labels would hide a real one-letter word.
-3. **Should dots with no space after them part two words?** Today `osiyo...wado` and `osiyo.wado` are
-   one word, which goes out unmarked without her spelling of either. Parting them would break the
-   notes of a writer who puts dots between syllables.
-4. **Should a habit ask before it replaces a mapping?** Today English vowels take over `ee` and `oo`
-   from doubled vowels, and unticking them doesn't bring the old ones back. They also read "oh" as o
-   everywhere, so `tohiju` loses its h, unmarked.
-5. **Is the copied text mostly for spreadsheets, or for documents?** A spreadsheet may take a cell
-   such as `-ha` for a formula, or hide a glottal stop at a cell's start. Guarding those would add
-   stray signs in a document, as already happens to a cell that begins with a straight quote.
-6. **Should the page offer to download a saved notebook that it can't read?** Today it warns and
-   shows the sample, and the first edit ends the warning. The old text stays in the browser's storage
-   as `notebook.unread`, where only a programmer can get it.
-
 ## Using it
 
 1. **Paste the notes** into a lesson, one phrase to a line:
@@ -200,6 +176,25 @@ and a phone's width. A script opens 100 lessons and 2,000 answers in the built s
 - The rules offer at most nine spellings for a word, and none for one of more than about 100 letters.
 - Opening a backup replaces everything, after saying how many of her answers would be lost. If
   another tab adds to that loss while the question is open, it asks again.
+
+## Limits
+
+- A lettered label, such as `a)` or Word's `o` bullet, is a word. It prints as Ꭰ) or Ꭳ, and a tab after
+  it can turn the phrase into its English. See [How a line is read](#how-a-line-is-read).
+- Copied text is for tables and spreadsheets. A cell that begins with a straight quote shows extra
+  quotes in a plain document, and nothing else is guarded. A spreadsheet may take `-ha` for a formula,
+  or hide a glottal stop at a cell's start.
+- One full stop parts syllables, so `osiyo.wado` goes out as one word, unmarked, without her spelling
+  of either.
+- A backup's warning knows writers only by name. A renamed writer's answers count as lost, and two
+  people with one name count as one writer.
+- An approved word with new English keeps her spelling, and isn't marked again. Nothing points it out
+  in a phrase such as `ata agiha = I have a girl`.
+- Before a consonant, a mapped `ah`, `ay`, `oh` or `uh` is only its mapping. So `ahna` from a writer
+  with English vowels is ᎠᎾ, unmarked, and ᎠᎿ has to be written `ah-hna`.
+- Unticking a habit doesn't bring back the mappings that it replaced.
+- If the browser has no room for both an unreadable notebook and a new one, edits aren't saved until
+  its warning is dismissed. The page says that it couldn't save.
 
 ## Working on it
 
