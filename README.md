@@ -21,6 +21,8 @@ tried mostly in Chromium.
    large print, and can take in the suggestions as well.
 4. **Print or copy the handout.** Her answers stay in the word list for later lessons. Backup saves
    everything to a file.
+5. **Join another apprentice's backup** to gather everyone's lessons, or to get her answers back. See
+   [How a backup is joined](#how-a-backup-is-joined).
 
 The page brings no Cherokee font, and uses the device's own. If there are empty boxes, install Noto
 Sans Cherokee. No speaker has checked the sample lessons or the ready-made habits, and the samples'
@@ -44,6 +46,40 @@ A label with a letter, such as `a)`, `iv.` or an `o` for a bullet, can't be told
 word, so it's still a word. A tab after it parts the line, unless the line has an `=`. Change such a
 list to numbers or plain bullets before pasting it. Nor can a label have an `=` in it, or begin with
 `#`, as `#1` does, since those keep their own meanings.
+
+## How a backup is joined
+
+A preview shows the disagreements, and then all else that would be added or changed. New lessons and
+answers can be unticked. Each disagreement needs a choice, and nothing changes until you join. If
+another tab has changed what the preview showed, it's shown afresh instead, and your choices stand
+for whatever is still the same.
+
+**Writers** are the same when their names are, ignoring capitals. A new writer comes, with their
+mappings, if any of their lessons or answers does. A writer's mappings are one disagreement if they
+differ in more than their order, and so is the chart.
+
+**Lessons** here are never changed or removed. One is already here if its writer has one with exactly
+the same notes. A new one whose writer has its title already takes " (2)", or the next free number.
+
+**Her answers** are compared for each writer's word, in this order:
+
+1. A spelling that both notebooks have for the same English is kept to that meaning if either kept
+   it so. For its other English, it stays as it was.
+2. Different spellings disagree if they were given for the same English, or if both are for any
+   meaning. You choose one, and a later date decides nothing.
+   - If both are for any meaning, the other is left out for all of its English. If they share no
+     English, you may instead keep both, with the backup's kept to the English that it was given for.
+   - If either is kept to one meaning, the choice is about that English alone. An answer for any
+     meaning stays for the rest of its English, and goes if it has no other. If it's the backup's, and
+     the word has none here for any meaning, that rest is listed as a new answer.
+   - A spelling that's chosen for one English, but left out for any meaning, is kept to that English.
+3. The same spelling, for any meaning in both or kept to the same one, is one answer, with all the
+   English of both and the later date.
+4. Any other answer in the backup is new, and any other answer here stays.
+
+**Withdrawals** are remembered. A new answer with a spelling that was withdrawn here, for that writer's
+word, starts unticked and says why, and a disagreement says so too. That lasts even if the spelling
+is approved again, or the writer is removed. A renamed writer's withdrawals go by both names.
 
 ## The rules that it keeps
 
@@ -188,6 +224,12 @@ and a phone's width. A script opens 100 lessons and 2,000 answers in the built s
   of either.
 - A backup's warning knows writers only by name. A renamed writer's answers count as lost, and two
   people with one name count as one writer.
+- A withdrawal has to be made in each notebook. Joining neither brings a backup's withdrawals nor
+  takes an answer away because of one. Opening a backup replaces the withdrawals with its own, and
+  those from before the page could join backups weren't remembered.
+- A lesson that was deleted here is offered again by any backup that has it, and so is whatever was
+  left out of an earlier join.
+- A lesson that was edited in either notebook arrives as a second lesson.
 - An approved word with new English keeps her spelling, and isn't marked again. Nothing points it out
   in a phrase such as `ata agiha = I have a girl`.
 - Before a consonant, a mapped `ah`, `ay`, `oh` or `uh` is only its mapping. So `ahna` from a writer
