@@ -3,6 +3,7 @@ import json { Json }
 import unicode
 import ./answers { Answer, Answers, Clash, WordKey }
 import ./chart { Chart }
+import ./syllabary { Spelling }
 import ./writers { Writer }
 
 pub data Lesson is Json { key id: Int, title: Text, writer_id: Int, notes: Text = "" }
@@ -11,11 +12,16 @@ pub fn Lesson.name(self) -> Text {
   if @title.is_blank() { "Untitled lesson" } else { @title }
 }
 
+// A spelling that she took back. It goes by the writer's name, as a backup's answers do, so that it
+// outlasts a writer who is removed.
+pub data Withdrawal is Json { writer_name: Text, word: Text, spelling: Spelling }
+
 pub type Notebook {
   pub readonly chart: Chart,
   pub readonly writers: Map<Int, Writer>,
   pub readonly lessons: Map<Int, Lesson>,
   pub readonly answers: Answers,
+  pub readonly withdrawals: List<Withdrawal> = [],
   next_id: Int,
 }
   // An id is never used again, so a new writer can't inherit another's answers.
@@ -94,7 +100,18 @@ pub fn Notebook.withdraw(edit self, word_key: WordKey) {
     other == word_key or @answers.by_word.get(other) == kept
   }
 
+  answer = @answers.by_word.get(word_key) else return
+  writer_name = @writers[word_key.writer_id].name
+  @remember(Withdrawal { writer_name, word: word_key.word, spelling: answer.spelling })
   @answers.withdraw(word_key)
+}
+
+fn Notebook.remember(edit self, withdrawal: Withdrawal) {
+  if not @withdrawals.has(withdrawal) { @withdrawals.push(withdrawal) }
+}
+
+pub fn Notebook.withdrawals_of(self, writer_name: Str) -> List<Withdrawal> {
+  @withdrawals.filter(it => writers.is_same_name(it.writer_name, writer_name))
 }
 
 pub fn Notebook.change_chart(edit self, change: pure fn(edit Chart)) {
@@ -118,6 +135,14 @@ pub fn Notebook.change_writer(edit self, id: Int, change: pure fn(edit Writer)) 
 
   var writer = copy @writers.get(id) else return
   change(edit writer)
+
+  // An old copy may have the writer under either name.
+  if writer.name != @writers[id].name {
+    for it in @withdrawals_of(@writers[id].name) {
+      @remember(Withdrawal { ..it, writer_name: writer.name })
+    }
+  }
+
   @writers[id] = Writer { ..writer, id }
 }
 

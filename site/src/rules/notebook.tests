@@ -61,6 +61,32 @@ test "a notebook that was edited to lose a writer isn't read" {
     is none
 }
 
+fn withdrawn(book: Notebook, writer_name: Str) -> List<Text> {
+  book.withdrawals_of(writer_name).map(it => "{it.word} {it.spelling}")
+}
+
+test "a withdrawal is remembered once, through a new answer, a new name and the writer's removal" {
+  var book = Notebook()
+  mara = book.add_writer("Mara")
+  for spelling in ["ᎠᏔ", "ᎠᏓ", "ᎠᏔ"] {
+    _ = book.approve(answer(mara, "Ata!", spelling))
+    book.withdraw(answer(mara, "ata", spelling).word_key)
+  }
+
+  book.withdraw(answer(mara, "ama", "ᎠᎹ").word_key)
+  expect withdrawn(book, "MARA") == ["ata ᎠᏔ", "ata ᎠᏓ"] and withdrawn(book, "Joel").is_empty()
+
+  book.change_writer(mara, it => it.name = "Mara W.")
+  book.remove_writer(mara)
+  saved = json.try_decode<Notebook>(json.encode(book)) else panic("it reads back")
+  expect withdrawn(saved, each("Mara", "Mara W.")) == ["ata ᎠᏔ", "ata ᎠᏓ"]
+}
+
+test "a notebook from before withdrawals were remembered still opens" {
+  saved = `{"chart":{},"writers":[],"lessons":[],"answers":{"by_word":[]},"next_id":1}`
+  expect json.try_decode<Notebook>(saved) == Notebook()
+}
+
 // `english` is what a person would take the word's English to be.
 table Use | meaning: Str | context: Str    | english: Str {
   bare    | ""           | ""              | "none"
