@@ -37,6 +37,13 @@ pub data Answer is Json {
 
 pub fn Answer.tokens(self) -> List<Token> { [@token] + @later_tokens }
 
+pub fn Answer.is_kept(self) -> Bool { not @word_key.meaning.is_empty() }
+
+// The word in each sense that she was asked about.
+pub fn Answer.senses(self) -> List<WordKey> {
+  @tokens().map(token => key_for(@word_key.writer_id, token))
+}
+
 // The word in the sense that she was first asked about, even if her answer is for any sense.
 pub fn Answer.asked_about(self) -> WordKey { key_for(@word_key.writer_id, @token) }
 
@@ -89,6 +96,24 @@ fn Answer.confirmed_by(self, later: Answer) -> Answer {
   Answer { ..self, day: later.day, later_tokens: @later_tokens + [later.token] }
 }
 
+// What's left of an answer that's only for these senses.
+pub fn Answer.only(self, is_wanted: pure fn(WordKey) -> Bool) -> Answer? {
+  left = @tokens().filter(token => is_wanted(key_for(@word_key.writer_id, token)))
+  Answer { ..self, token: try left.first(), later_tokens: left[1..].list() }
+}
+
+// An answer for any sense, kept to one that it was given for.
+pub fn Answer.kept_to(self, word_key: WordKey) -> Answer {
+  token = @tokens().first_where(it => @key_of(it) == word_key) else @token
+  Answer { ..self, word_key, token, later_tokens: [] }
+}
+
+// The answer with these uses too, where their English is new, and with the later date.
+pub fn Answer.extended(self, tokens: [Token], day: time.Date) -> Answer {
+  added = tokens.filter(token => not @is_about(key_for(@word_key.writer_id, token)))
+  Answer { ..self, day: if @day < day { day } else { @day }, later_tokens: @later_tokens + added }
+}
+
 // An answer changes one that's filed in the same place. If it's kept to one meaning, it also takes
 // that meaning from an answer for any sense that she gave when asked about it.
 pub spec fn Answer.changes(self, earlier: Answer) -> Bool {
@@ -113,6 +138,12 @@ pub fn Answers.find(self, word_key: WordKey) -> Answer? {
 
   if @by_word.get(word_key) is some(answer) { return answer }
   try @by_word.get(word_key.in_any_sense())
+}
+
+// The answer that's found, unless it's for any sense and she was never asked about this one.
+pub fn Answers.given_for(self, word_key: WordKey) -> Answer? {
+  found = try @find(word_key)
+  if found.word_key == word_key or found.is_about(word_key) { found } else { none }
 }
 
 // Her answer is found for the word with any capitals, and any punctuation around it.

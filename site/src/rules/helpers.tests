@@ -18,6 +18,36 @@ pub fn answer(writer_id: Int, written: Str, spelling: Str, meaning: Str = "") ->
   }
 }
 
+// Reads an answer for "ata", such as "ᎠᏓ for wood, girl on 5" or "ᎠᏔ kept to wood on 7".
+pub fn ata(written: Str, writer_id: Int = 1) -> Answer {
+  words = written.replace(",", "").words().list()
+  is_kept = words[1] == "kept"
+  english = words[(if is_kept { 3 } else { 2 })..words.size - 2]
+  tokens = english.map(meaning => Token { written: "ata", meaning })
+  Answer {
+    ..answer(writer_id, "ata", words[0], if is_kept { english[0] } else { "" }),
+    token: tokens[0],
+    later_tokens: tokens[1..].list(),
+    day: time.Date.of(2027, 1, words[words.size - 1].to_int() else 0) else panic("that's no date"),
+  }
+}
+
+// Writes an answer as `ata` reads it.
+pub fn described(hers: Answer) -> Text {
+  english = hers.tokens().map(it => it.meaning).join(", ")
+  "{hers.spelling} {if hers.is_kept() { "kept to" } else { "for" }} {english} on {hers.day.day}"
+}
+
+// The answers for "ata", with semicolons between.
+pub fn ata_answers(written: Str) -> Answers {
+  var given = Answers()
+  for it in written.split_text("; ") {
+    if not it.is_empty() { given.record(ata(it)) }
+  }
+
+  given
+}
+
 pub fn writer(id: Int, habits: [Habit]) -> Writer {
   var made = Writer { id, name: "Writer {id}" }
   for habit in habits { made.add_habit(habit, made.replaced_by(habit)) }
