@@ -260,6 +260,9 @@ pub fn Answers.withdraw(edit self, word_key: WordKey) {
   @by_word.swap_remove(word_key)
 }
 
+// Files an answer as it is, and leaves every other alone.
+pub fn Answers.put(edit self, answer: Answer) { @by_word[answer.word_key] = answer }
+
 // Only an `undecided` word is marked, and it has no spelling to show, only choices to offer her.
 pub type Verdict = approved(Answer) | suggested(Text) | undecided(choices: List<Text>)
 

@@ -102,3 +102,87 @@ fn Findings.agreed(self, own: Answer, theirs: Answers) -> Answer {
   if other.spelling != own.spelling { return own }
   own.extended(@undisputed(other)?.tokens() else [], other.day)
 }
+
+pub type Side = ours | theirs | both
+
+// Each choice is filed under all that was shown with it, so it can't pass for one about anything
+// else.
+pub data Choices { sides: Map<Disagreement, Side> = Map(), ticks: Map<Incoming, Bool> = Map() }
+
+pub fn Choices.side(self, disagreement: Disagreement) -> Side? {
+  side = try @sides.get(disagreement)
+  if side == :both and not disagreement.can_keep_both { none } else { side }
+}
+
+pub fn Choices.is_ticked(self, addition: Incoming) -> Bool {
+  @ticks.get(addition) else (not addition.is_withdrawn)
+}
+
+pub fn Findings.open_disagreements(self, choices: Choices) -> List<Disagreement> {
+  @disagreements.values().filter(it => choices.side(it) is none)
+}
+
+fn Findings.side_at(self, word_key: WordKey, choices: Choices) -> Side? {
+  choices.side(try @disagreements.get(word_key))
+}
+
+// Whether the backup's answer that's filed here is neither unticked nor beaten by ours.
+fn Findings.takes_theirs(self, word_key: WordKey, choices: Choices) -> Bool {
+  if @disagreements.has(word_key) { return @side_at(word_key, choices) == :theirs }
+  choices.is_ticked(@additions.get(word_key) else return true)
+}
+
+// All her answers, once each disagreement has its choice.
+pub fn Comparison.joined(self, choices: Choices) -> Answers {
+  var all = Answers()
+  senses = @theirs.by_word.values().flat_map(answer => answer.senses())
+  for word_key in @ours.by_word.keys() + @theirs.by_word.keys() + senses {
+    if @outcome(word_key, choices) is some(answer) { all.put(answer) }
+  }
+
+  all
+}
+
+fn Comparison.outcome(self, word_key: WordKey, choices: Choices) -> Answer? {
+  if word_key.meaning.is_empty() {
+    general = try @chosen(word_key, choices)
+    return general.only(sense => not @findings.is_beaten(general, sense, choices))
+  }
+
+  if @chosen(word_key, choices) is some(kept) { return kept }
+
+  // A spelling that was chosen for this English is kept to it, if it's no longer for any meaning.
+  rescued = try @chosen_general(word_key, choices)
+  if @chosen(rescued.word_key, choices)?.spelling == rescued.spelling { return none }
+  rescued.kept_to(word_key)
+}
+
+// Of the answers that are filed under this key, the one that stays. Two that agree are made one.
+fn Comparison.chosen(self, word_key: WordKey, choices: Choices) -> Answer? {
+  own: read Answer? = @ours.by_word.get(word_key)
+  other: read Answer? = @theirs.by_word.get(word_key)
+  if @findings.side_at(word_key, choices) == :theirs { return try other }
+  if other is some(taken) and @findings.takes_theirs(word_key, choices) {
+    return (own else return taken).extended(taken.tokens(), taken.day)
+  }
+
+  try own
+}
+
+// The answer for any meaning that was chosen for this English, over another or beside it.
+fn Comparison.chosen_general(self, word_key: WordKey, choices: Choices) -> Answer? {
+  if @findings.disagreements.get(word_key) is some(it) {
+    return if choices.side(it) == :theirs { it.theirs.answer } else { it.ours }
+  }
+
+  if @findings.side_at(word_key.in_any_sense(), choices) != :both { return none }
+  other = try @theirs.given_for(word_key)
+  if other.is_kept() { none } else { other }
+}
+
+// Whether another spelling was chosen over this answer for any meaning, for just this English.
+fn Findings.is_beaten(self, general: Answer, sense: WordKey, choices: Choices) -> Bool {
+  found = @disagreements.get(sense) else return false
+  loser = if choices.side(found) == :theirs { found.ours } else { found.theirs.answer }
+  not loser.is_kept() and loser.spelling == general.spelling
+}

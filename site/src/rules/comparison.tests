@@ -64,3 +64,44 @@ test "an answer is withdrawn only if its word and its spelling were" {
   expect found.additions.map((_, it) => it.is_withdrawn) == [is_withdrawn]
   expect found.disagreements.map((_, it) => it.theirs.is_withdrawn) == [is_withdrawn]
 }
+
+// `sides` has a choice for each disagreement, in the order that they're shown.
+fn joined(here: Str, backup: Str, sides: [Side] = [], is_ticked: Bool = true) -> Text {
+  compared = compare(here, backup)
+  var choices = Choices {}
+  for at, it in compared.findings.disagreements.values() { choices.sides[it] = sides[at] }
+  for _, it in compared.findings.additions { choices.ticks[it] = is_ticked }
+  expect compared.findings.open_disagreements(choices).is_empty()
+  compared.joined(choices).by_word.values().map(described).sorted().join("; ")
+}
+
+test "of two spellings for any meaning, one goes, unless the backup's is kept to its English" {
+  girl = "ᎠᏔ for girl, lady on 7"
+  expect joined(wood, girl, [:ours]) == wood and joined(wood, girl, [:theirs]) == girl
+  expect joined(wood, girl, [:both]) == "{wood}; ᎠᏔ kept to girl on 7; ᎠᏔ kept to lady on 7"
+}
+
+test "keeping both is no choice where they share an English" {
+  found = compare(wood, "ᎠᏔ for wood on 7").findings
+  choices = Choices { sides: Map.of(found.disagreements.values(), it => (it, Side.both)) }
+  expect found.open_disagreements(choices).size == 1
+}
+
+test "a choice about one English leaves the rest of an answer for any meaning" {
+  (general, kept) = ("ᎠᏓ for wood, fire on 5", "ᎠᏔ kept to wood on 7")
+  expect joined(general, kept, [:ours]) == general and joined(wood, kept, [:theirs]) == kept
+  expect joined(general, kept, [:theirs]) == "ᎠᏓ for fire on 5; {kept}"
+  expect joined(kept, general, [:ours]) == "ᎠᏓ for fire on 5; {kept}"
+  expect joined(kept, general, [:theirs]) == general
+  expect joined(kept, general, [:ours], is_ticked: false) == kept
+  expect joined(kept, general, [:theirs], is_ticked: false) == "ᎠᏓ kept to wood on 5"
+}
+
+test "an answer that's in two disagreements follows both choices" {
+  backup = "ᎠᏔ for girl on 7; ᎠᏕ kept to wood on 7"
+  expect joined(wood, backup, [:ours, :ours]) == wood
+  expect joined(wood, backup, [:theirs, :theirs]) == backup
+  expect joined(wood, backup, [:theirs, :ours]) == "ᎠᏓ kept to wood on 5; ᎠᏔ for girl on 7"
+  expect joined(wood, backup, [:ours, :theirs]) == "ᎠᏕ kept to wood on 7"
+  expect joined(wood, backup, [:both, :theirs]) == "ᎠᏔ kept to girl on 7; ᎠᏕ kept to wood on 7"
+}
