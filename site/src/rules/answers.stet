@@ -23,6 +23,8 @@ pub fn key_for(writer_id: Int, token: Token) -> WordKey {
 
 pub fn WordKey.in_any_sense(self) -> WordKey { WordKey { ..self, meaning: "" } }
 
+pub fn WordKey.under(self, writer_id: Int) -> WordKey { WordKey { ..self, writer_id } }
+
 pub fn WordKey.id(self) -> Text { "{@writer_id} {@word} {@meaning}" }
 
 // The token is the word that she was asked about, which the word list keeps after its lesson goes.
@@ -36,6 +38,10 @@ pub data Answer is Json {
 }
 
 pub fn Answer.tokens(self) -> List<Token> { [@token] + @later_tokens }
+
+pub fn Answer.under(self, writer_id: Int) -> Answer {
+  Answer { ..self, word_key: @word_key.under(writer_id) }
+}
 
 pub fn Answer.is_kept(self) -> Bool { not @word_key.meaning.is_empty() }
 
@@ -262,6 +268,17 @@ pub fn Answers.withdraw(edit self, word_key: WordKey) {
 
 // Files an answer as it is, and leaves every other alone.
 pub fn Answers.put(edit self, answer: Answer) { @by_word[answer.word_key] = answer }
+
+// Gives a writer just the answers that `source` has for its writer `source_id`.
+pub fn Answers.copy_writer(edit self, writer_id: Int, source: Answers, source_id: Int) {
+  @by_word.retain((word_key, _) => {
+    word_key.writer_id != writer_id or source.by_word.has(word_key.under(source_id))
+  })
+
+  for word_key, answer in source.by_word {
+    if word_key.writer_id == source_id { @put(answer.under(writer_id)) }
+  }
+}
 
 // Only an `undecided` word is marked, and it has no spelling to show, only choices to offer her.
 pub type Verdict = approved(Answer) | suggested(Text) | undecided(choices: List<Text>)
