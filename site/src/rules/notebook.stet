@@ -243,6 +243,7 @@ pub fn Notebook.join(edit self, backup: Notebook, shown: Preview, choices: Choic
   if Preview(self, backup) != shown or shown.open_count(choices) > 0 { return false }
 
   before = copy self
+  if choices.side(shown.chart) == :theirs { @chart = backup.chart }
   for id, own_id in preview.pair_writers(before, backup) {
     compared = preview.compare_answers(before, own_id, backup, id)
     share = Share(before, own_id, backup, id, compared.findings)
@@ -258,7 +259,10 @@ fn Notebook.join_share(edit self, share: Share, joined: Answers, choices: Choice
   if share.own_id is none and new_lessons.is_empty() and joined.by_word.is_empty() { return }
 
   id = share.own_id else @add_writer(share.writer.name)
-  if share.own_id is none { @writers[id].mappings = share.writer.mappings }
+  if share.own_id is none or choices.side(share.mappings) == :theirs {
+    @writers[id].mappings = share.writer.mappings
+  }
+
   for lesson in new_lessons { _ = @add_lesson(lesson.title, id, lesson.notes) }
   @answers.copy_writer(id, joined, share.writer.id)
 }

@@ -1,11 +1,12 @@
 // What joining a backup would do. It holds only what the person is shown, so it stays the same
 // while another tab changes something else.
 import ./answers { Answers }
-import ./comparison { Comparison, Findings }
+import ./comparison { Comparison, Findings, Side }
+import ./differences { Differences }
 import ./notebook { Lesson, Notebook }
 import ./writers { Writer }
 
-pub data Preview { shares: List<Share> }
+pub data Preview { chart: Differences?, shares: List<Share> }
 
 // What the backup has for one of its writers, all under the backup's ids. `own_id` is the same
 // writer's id here, and `name` is as this notebook has it, if it does.
@@ -13,6 +14,7 @@ pub data Share {
   writer: Writer,
   own_id: Int?,
   name: Text,
+  mappings: Differences?,
   lessons: List<Lesson>,
   titles_in_the_way: List<Text>,
   answers: Findings,
@@ -21,23 +23,35 @@ pub data Share {
 pub data Choices {
   answers: comparison.Choices = comparison.Choices {},
   lesson_ticks: Map<Int, Bool> = Map(),
+  sets: Map<Differences, Side> = Map(),
 }
 
 pub fn Choices.is_ticked(self, lesson: Lesson) -> Bool { @lesson_ticks.get(lesson.id) else true }
+
+pub fn Choices.side(self, found: Differences?) -> Side? { try @sets.get(try found) }
 
 pub fn Preview.new(here: Notebook, backup: Notebook) -> Preview {
   shares = pair_writers(here, backup).map((id, own_id) => {
     Share(here, own_id, backup, id, compare_answers(here, own_id, backup, id).findings)
   })
 
-  Preview { shares: shares.filter(it => not it.is_empty()) }
+  Preview {
+    chart: differences.of_charts(here.chart, backup.chart),
+    shares: shares.filter(it => not it.is_empty()),
+  }
 }
 
-pub fn Preview.is_empty(self) -> Bool { @shares.is_empty() }
+pub fn Preview.is_empty(self) -> Bool { @chart is none and @shares.is_empty() }
+
+// The chart and the writers' mappings, where they differ.
+pub fn Preview.differing_sets(self) -> List<Differences> {
+  ([@chart] + @shares.map(it => it.mappings)).filter_map(it => it)
+}
 
 // How many disagreements still need a choice.
 pub fn Preview.open_count(self, choices: Choices) -> Int {
-  @shares.sum(it => it.answers.open_disagreements(choices.answers).size)
+  @differing_sets().count(it => choices.side(it) is none)
+    + @shares.sum(it => it.answers.open_disagreements(choices.answers).size)
 }
 
 pub fn Preview.new_writers(self, choices: Choices) -> List<Writer> {
@@ -72,6 +86,7 @@ pub fn Share.new(
   found: Findings,
 ) -> Share {
   writer = backup.writers[id]
+  own = if own_id is some(it) { here.writers[it] } else { writer }
   own_lessons = lessons_by(here, writer.name)
   lessons = backup.lessons.values().filter(lesson => {
     lesson.writer_id == id and not own_lessons.any(it => it.notes == lesson.notes)
@@ -81,7 +96,8 @@ pub fn Share.new(
   Share {
     writer,
     own_id,
-    name: if own_id is some(own) { here.writers[own].name } else { writer.name },
+    name: own.name,
+    mappings: differences.of_mappings(id, own.mappings, writer.mappings),
     lessons,
     titles_in_the_way: titles.filter(title => lessons.any(it => title.starts_with(it.name()))),
     answers: found,
@@ -94,7 +110,9 @@ fn lessons_by(book: Notebook, writer_name: Str) -> List<Lesson> {
   })
 }
 
-fn Share.is_empty(self) -> Bool { @lessons.is_empty() and @answers.is_empty() }
+fn Share.is_empty(self) -> Bool {
+  @mappings is none and @lessons.is_empty() and @answers.is_empty()
+}
 
 fn Share.brings_something(self, choices: Choices) -> Bool {
   @lessons.any(it => choices.is_ticked(it))

@@ -1,5 +1,8 @@
 import json
 import ./helpers { answer, ata }
+import ./chart
+import ./mappings
+import ./sample
 import ./word_list
 
 fn add(edit book: Notebook, writer_id: Int, title: Str, notes: Str) {
@@ -116,4 +119,47 @@ test "two writers with one name in a backup both keep their answers" {
   join(edit here, backup)
   expect rows(here) == ["Ann: svgta ᏒᎦᏔ", "ann: svgta ᏒᎩᏔ"] and Preview(here, backup).is_empty()
   expect json.try_decode<Notebook>(json.encode(here)) == here
+}
+
+fn set_mapping(edit book: Notebook, written: Str, sounds: Str) {
+  mapping = mappings.read_mapping(written, sounds)
+  book.change_writer(1, it => it.set_mapping(mapping))
+}
+
+fn set_sounds(edit book: Notebook, glyph: Str, sounds: List<Text>) {
+  character = chart.character(glyph) else panic("it's in the chart")
+  book.change_chart(it => it.set_sounds(character, sounds))
+}
+
+test "mappings and a chart that are only in another order have nothing to join" {
+  var backup = sample.notebook()
+  set_mapping(edit backup, "t", "d or t")
+  backup.change_writer(1, it => it.mappings.reverse())
+  set_sounds(edit backup, "Ꮩ", ["to", "do"])
+  expect backup != sample.notebook() and Preview(sample.notebook(), backup).is_empty()
+}
+
+test "a writer's mappings are one disagreement and the chart another, and each is taken whole" {
+  var here = sample.notebook(), backup = sample.notebook()
+  backup.change_writer(1, it => it.remove_mapping("t"))
+  set_mapping(edit backup, "x", "s")
+  set_mapping(edit backup, "k", "k")
+  set_sounds(edit backup, "Ꮭ", ["tla", "hla"])
+  set_sounds(edit here, "Ꮐ", [])
+  shown = Preview(here, backup)
+  sets = shown.differing_sets()
+  expect sets.map(set => set.all.map(it => "{it.ours} / {it.theirs}").join("; ")) == [
+    "Ꮐ is not used / Ꮐ is nah; Ꮭ is tla / Ꮭ is hla or tla",
+    "k → k or g / k → k; t → t or d / no mapping for t; no mapping for x / x → s",
+  ]
+
+  before = copy here
+  var choices = Choices {}
+  choices.sets[sets[0]] = each(Side.ours, Side.theirs)
+  expect not here.join(backup, shown, choices)
+  choices.sets[sets[1]] = each(Side.ours, Side.theirs)
+  expect here.join(backup, shown, choices)
+  expect here.chart == if choices.side(sets[0]) == :ours { before.chart } else { backup.chart }
+  expect here.writers
+    == if choices.side(sets[1]) == :ours { before.writers } else { backup.writers }
 }
