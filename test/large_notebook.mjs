@@ -61,7 +61,7 @@ async function useThePage(backup) {
   const offerBackup = async () => {
     const files = new DataTransfer();
     files.items.add(new File([backup], "backup.json"));
-    const chooser = await found("input[type=file]");
+    const chooser = await found("#open input");
     chooser.files = files.files;
     chooser.dispatchEvent(new Event("change", { bubbles: true }));
   };

@@ -7,6 +7,7 @@ import ./rules/chart { Chart }
 import ./rules/handout { Handout }
 import ./rules/notebook { Lesson, Notebook }
 import ./rules/notes { Token }
+import ./rules/preview { Choices, Preview }
 import ./rules/sample
 import ./rules/speller { Speller }
 import ./rules/syllabary { Spelling }
@@ -87,6 +88,11 @@ pub fn change_chart(change: pure fn(edit Chart)) { @saved.change(it => it.change
 // Returns false, and changes nothing, if an answer would be lost that isn't one of `warned_of`.
 pub fn replace_all(backup: Notebook, warned_of: [Answer]) -> Bool {
   @saved.change(it => it.restore(backup, warned_of))
+}
+
+// Returns false, and changes nothing, unless `shown` is still the preview and has all its choices.
+pub fn join(backup: Notebook, shown: Preview, choices: Choices) -> Bool {
+  @saved.change(it => it.join(backup, shown, choices))
 }
 
 // Before the slot saves over a text that it couldn't read, it copies that to "notebook.unread", or

@@ -19,7 +19,9 @@ pub fn of_mappings(writer_id: Int, ours: [Mapping], theirs: [Mapping]) -> Differ
 }
 
 fn without_likes(own: [Mapping], others: [Mapping]) -> List<Mapping> {
-  own.filter(mapping => not others.any(it => it.written == mapping.written and it.sounds_like(mapping)))
+  own.filter(
+    mapping => not others.any(it => it.written == mapping.written and it.sounds_like(mapping))
+  )
 }
 
 fn describe_mapping(all: [Mapping], written: Str) -> Text {

@@ -34,7 +34,9 @@ pub type Notebook {
   claim every word_key, _ in @answers.by_word { @writers.has(word_key.writer_id) }
 
   // No other change touches the elder's answers, even one that's added later.
-  claim every method except [approve, withdraw, restore, join, join_share] { identical(@answers, old @answers) }
+  claim every method except [approve, withdraw, restore, join, join_share] {
+    identical(@answers, old @answers)
+  }
 
 pub Notebook is Json
 

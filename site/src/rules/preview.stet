@@ -45,7 +45,8 @@ pub fn Preview.is_empty(self) -> Bool { @chart is none and @shares.is_empty() }
 
 // The chart and the writers' mappings, where they differ.
 pub fn Preview.differing_sets(self) -> List<Differences> {
-  ([@chart] + @shares.map(it => it.mappings)).filter_map(it => it)
+  of_writers = @shares.filter_map(it => it.mappings)
+  if @chart is some(found) { [found] + of_writers } else { of_writers }
 }
 
 // How many disagreements still need a choice.

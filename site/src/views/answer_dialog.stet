@@ -95,7 +95,7 @@ pub view ClashDialog() {
   </dialog.AlertDialog>
 }
 
-fn english_of(token: Token) -> Text {
+pub fn english_of(token: Token) -> Text {
   if token.sense() == notes.no_english { "the word with no English" } else { "“{token.sense()}”" }
 }
 

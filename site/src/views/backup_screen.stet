@@ -1,4 +1,4 @@
-// Saves the whole notebook to a file, and opens one, as for moving to another computer.
+// Saves the whole notebook to a file, and opens or joins one from another computer.
 import browser
 import icons { Icon }
 import json
@@ -7,11 +7,24 @@ import widgets/dialog
 import widgets/toasts
 import ../rules/notebook { Notebook }
 import ../store
+import ./join_preview { JoinPreview }
 
 // A backup that has been read, and is waiting for a yes or a no.
 var offered: Notebook? = none
 
 pub view BackupScreen() {
+  var to_join: Notebook? = none
+
+  action join_first(files: List<File>) {
+    skip if running
+
+    @to_join = await read_backup(files.first() else return)
+  }
+
+  if @to_join is some(backup) {
+    <JoinPreview backup={backup} on.close={@to_join = none}/>
+    return
+  }
   <header>
     <hgroup>
       <h1>"Backup"</h1>
@@ -30,7 +43,7 @@ pub view BackupScreen() {
         </button>
       </div>
     </div>
-    <uploads.DropZone class="paper stack" on.files={open_first(value)}>
+    <uploads.DropZone id="open" class="paper stack" on.files={open_first(value)}>
       <h2>"Open a copy"</h2>
       <p>
         "Choose a backup, or drop it here. You'll be asked before it takes the place of what's here."
@@ -38,6 +51,17 @@ pub view BackupScreen() {
       <div class="row">
         <uploads.FileButton accept=".json" multiple={false} on.files={open_first(value)}>
           <Icon name={icons.folder_open}/>"Open a backup"
+        </uploads.FileButton>
+      </div>
+    </uploads.DropZone>
+    <uploads.DropZone id="join" class="paper stack" on.files={join_first(value)}>
+      <h2>"Join another notebook"</h2>
+      <p>
+        "Choose another apprentice's backup, or drop it here. You'll see what it would add before anything changes."
+      </p>
+      <div class="row">
+        <uploads.FileButton accept=".json" multiple={false} on.files={join_first(value)}>
+          <Icon name={icons.merge}/>"Join a backup"
         </uploads.FileButton>
       </div>
     </uploads.DropZone>
@@ -56,11 +80,17 @@ fn download() {
 action open_first(files: List<File>) {
   skip if running
 
-  text = await Files.read_text(files.first() else return)
-  @offered = json.try_decode<Notebook>(text else "")
-  if @offered is none {
+  @offered = await read_backup(files.first() else return)
+}
+
+fn read_backup(file: File) -> Notebook? {
+  text = await Files.read_text(file)
+  backup = json.try_decode<Notebook>(text else "")
+  if backup is none {
     toasts.show("That file isn't a backup from this page. Nothing was changed.", kind: :error)
   }
+
+  backup
 }
 
 // The file button replaces its field after each choice, and that would dismiss a question that was

@@ -18,7 +18,7 @@ test "a backup moves everything to another computer, after saying what would be 
   approve(second, "firewood", "ᎠᏓ")
   second.click("Backup")
   second.add_file("backup.json", "application/json", first.downloads()[0].body)
-  second.drop_files(css(".drop-zone"), ["backup.json"])
+  second.drop_files(css("#open"), ["backup.json"])
   expect second.has_text(
     css("dialog"),
     "It has 1 lesson and 1 approved word. 2 of the elder's answers here will be lost.",
@@ -28,7 +28,7 @@ test "a backup moves everything to another computer, after saying what would be 
   expect second.texts(css(".word.approved .syllabary")) == ["ᏒᎦᏔ", "ᎠᏓ"]
 
   second.click("Backup")
-  second.type(css("input[type=file]"), "backup.json")
+  second.type(css("#open input"), "backup.json")
   second.click("Replace")
   second.click("Lesson")
   second.reload()
@@ -54,7 +54,7 @@ fn computer_with(names: [Text], browser: Str) -> BrowserTab {
 fn offer_backup(from: BrowserTab, to: BrowserTab) {
   from.click("Download a backup")
   to.add_file("backup.json", "application/json", from.downloads()[0].body)
-  to.type(css("input[type=file]"), "backup.json")
+  to.type(css("#open input"), "backup.json")
 }
 
 test "the same answer under another computer's other writer doesn't keep hers" {
@@ -75,7 +75,7 @@ test "a writer is the same on another computer if the name is, whenever they wer
 test "some other file changes nothing" {
   tab = open_tab("/?view=backup")
   tab.add_file("other.json", "application/json", "\{}".bytes)
-  tab.drop_files(css(".drop-zone"), ["other.json"])
+  tab.drop_files(css("#open"), ["other.json"])
   expect tab.is_visible("That file isn't a backup from this page. Nothing was changed.")
   expect tab.has_text(css("main"), "2 lessons and 0 approved words")
 }
@@ -85,7 +85,7 @@ test "an answer that's given in another tab while the question is open isn't los
   first.click("Backup")
   first.click("Download a backup")
   first.add_file("backup.json", "application/json", first.downloads()[0].body)
-  first.type(css("input[type=file]"), "backup.json")
+  first.type(css("#open input"), "backup.json")
   expect first.has_text(css("dialog"), "None of the elder's answers will be lost.")
 
   second = open_tab("/")
@@ -108,7 +108,7 @@ test "a backup can be opened when what was saved can't be read" {
   tab.reload()
   expect tab.has_text(css("main > .alert"), "couldn't be read")
 
-  tab.type(css("input[type=file]"), "backup.json")
+  tab.type(css("#open input"), "backup.json")
   tab.click("Replace")
   tab.click("Lesson")
   tab.reload()
