@@ -28,7 +28,7 @@ pub data Choices {
 
 pub fn Choices.is_ticked(self, lesson: Lesson) -> Bool { @lesson_ticks.get(lesson.id) else true }
 
-pub fn Choices.side(self, found: Differences?) -> Side? { try @sets.get(try found) }
+pub fn Choices.side(self, found: read Differences?) -> Side? { try @sets.get(try found) }
 
 pub fn Preview.new(here: Notebook, backup: Notebook) -> Preview {
   shares = pair_writers(here, backup).map((id, own_id) => {

@@ -11,13 +11,17 @@ import ./answer_dialog
 
 pub const withdrawn_note = "She withdrew this spelling here."
 
+pub fn senses_of(answer: Answer) -> Text {
+  answer.tokens().map(answer_dialog.english_of).join(" and ")
+}
+
 // All the English that she gave it for, and whether it's kept to that.
 pub fn english_of(answer: Answer) -> Text {
-  english = answer.tokens().map(answer_dialog.english_of).join(" and ")
+  english = senses_of(answer)
   if answer.is_kept() { "only {english}" } else { "{english}, and any other meaning" }
 }
 
-view Part(title: Str, count: Int, ticked: Int, children: view()) {
+pub view Part(title: Str, count: Int, ticked: Int, children: view()) {
   <section class="paper stack" aria-label={title}>
     <h2>
       if ticked == count {

@@ -3,6 +3,7 @@ import widgets/toasts
 import ../rules/notebook { Notebook }
 import ../rules/preview { Choices, Preview }
 import ../store
+import ./join_disagreements { Disagreements }
 import ./join_lists { ChangedAnswers, NewAnswers, NewLessons, NewWriters }
 
 pub view JoinPreview(backup: Notebook, on.close) {
@@ -43,11 +44,17 @@ pub view JoinPreview(backup: Notebook, on.close) {
     </div>
     return
   }
+  <Disagreements shown={@shown} choices={edit @choices}/>
   <NewWriters writers={@shown.new_writers(@choices)}/>
   <NewLessons shares={@shown.shares} choices={edit @choices}/>
   <NewAnswers shares={@shown.shares} choices={edit @choices.answers}/>
   <ChangedAnswers shares={@shown.shares}/>
   <div class="row decision">
+    if @open_count > 0 {
+      <button class="link" on.click={join_disagreements.focus_first_open(@shown, @choices)}>
+        "{@open_count.with_noun("choice", "choices")} to make"
+      </button>
+    }
     <button class="end" on.click={on.close()}>"Cancel"</button>
     <button class="primary" disabled={@open_count > 0} on.click={join()}>"Join"</button>
   </div>

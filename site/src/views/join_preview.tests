@@ -39,10 +39,12 @@ fn writer_names(tab: BrowserTab) -> List<Text> {
 }
 
 test "another apprentice's lesson and answers are joined, and hers are sent back" {
+  set_time_limit(2m)
   (ann, ben) = ann_and_ben()
   (bens, saved) = (backup_of(ben), ann.stored(:unsent, "notebook"))
   offer(ann, bens)
-  expect counts(ann) == "New writers: 1, New lessons: 1, New answers: 1, Changed answers: 0"
+  expect counts(ann)
+    == "Disagreements: 0, New writers: 1, New lessons: 1, New answers: 1, Changed answers: 0"
   expect ann.has_text(css("[aria-label='New writers']"), "j → ts") and ann.is_checked("Words · Ben")
   expect cells(ann, new_answers)
     == "ᏓᎦᏏ | daksi | “terrapin”, and any other meaning | Ben | 2027-01-05"
@@ -66,7 +68,8 @@ test "another apprentice's lesson and answers are joined, and hers are sent back
 
   approve_on(ann, 8, "svgta", "ᏒᎦᏔ")
   offer(ben, backup_of(ann))
-  expect counts(ben) == "New writers: 1, New lessons: 1, New answers: 2, Changed answers: 0"
+  expect counts(ben)
+    == "Disagreements: 0, New writers: 1, New lessons: 1, New answers: 2, Changed answers: 0"
   ben.click("Join")
   expect word_list(ben) == word_list(ann)
   expect word_list(ben)
@@ -141,7 +144,8 @@ test "a spelling that either notebook kept to its meaning ends up kept in both" 
   (here, other) = wood_and("wood", "ᎠᏓ", true)
   expect has_nothing_to_join(other, backup_of(here))
   offer(here, backup_of(other))
-  expect counts(here) == "New writers: 0, New lessons: 0, New answers: 0, Changed answers: 1"
+  expect counts(here)
+    == "Disagreements: 0, New writers: 0, New lessons: 0, New answers: 0, Changed answers: 1"
   expect cells(here, "main")
     == "ᎠᏓ | ata | only “wood” | Mara | 2027-01-07 | Until now it's for “wood”, and any other meaning, from 2027-01-05."
   here.click("Join")

@@ -34,7 +34,9 @@ pub fn offer(tab: BrowserTab, backup: [u8]) {
 pub fn counts(tab: BrowserTab) -> Text { tab.texts(css("main section > h2")).join(", ") }
 
 // The cells of a table's rows, with a bar after each but the last.
-pub fn cells(tab: BrowserTab, within: Str) -> Text { tab.texts(css("{within} tbody td")).join(" | ") }
+pub fn cells(tab: BrowserTab, within: Str) -> Text {
+  tab.texts(css("{within} tbody td")).join(" | ")
+}
 
 pub fn word_list(tab: BrowserTab) -> Text {
   tab.click("Word list")

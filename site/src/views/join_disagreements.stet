@@ -1,0 +1,117 @@
+// Where the two notebooks disagree, with a choice for each that starts unmade.
+import codec
+import json
+import ../rules/answers { Answer }
+import ../rules/comparison { Disagreement, Side }
+import ../rules/differences { Differences }
+import ../rules/preview { Choices, Preview }
+import ./answer_dialog
+import ./join_lists { Part, english_of }
+
+table title_of(side: Side) -> Str {
+  :ours   => "This notebook's"
+  :theirs => "The backup's"
+  :both   => "Keep both"
+}
+
+pub view Disagreements(shown: Preview, edit choices: Choices) {
+  live count = shown.open_count(Choices {})
+
+  <Part title="Disagreements" count={@count} ticked={@count}>
+    if shown.chart is some(found) {
+      <SetChoice title="The syllable chart" found={found} choices={edit @choices}/>
+    }
+    for share in shown.shares key share.writer.id {
+      if share.mappings is some(found) {
+        <SetChoice title="{share.name}'s mappings" found={found} choices={edit @choices}/>
+      }
+      for word_key, found in share.answers.disagreements key word_key.id() {
+        <AnswerChoice
+          writer={share.name}
+          found={found}
+          chosen={@choices.answers.side(found)}
+          on.choose={@choices.answers.sides[found] = value}
+        />
+      }
+    }
+  </Part>
+}
+
+view Option(group: HtmlName, side: Side, chosen: Side?, children: view(), on.choose: Side) {
+  <label class="option {side.name}">
+    <input type="radio" name={group} checked={chosen == side} on.change={on.choose(side)}/>
+    <span class="offered"><strong>{title_of(side)}</strong>children()</span>
+  </label>
+}
+
+view SetChoice(title: Str, found: Differences, edit choices: Choices) {
+  group = set_id(found)
+
+  <fieldset id={set_id(found)} tabindex="-1">
+    <legend>{title}</legend>
+    for side in [Side.ours, Side.theirs] {
+      <Option
+        group={group}
+        side={side}
+        chosen={@choices.side(found)}
+        on.choose={@choices.sets[found] = value}
+      >
+        for at, it in found.all key at {
+          <span class="difference">
+            if side == :ours { {it.ours} } else { {it.theirs} }
+          </span>
+        }
+      </Option>
+    }
+  </fieldset>
+}
+
+view AnswerChoice(writer: Str, found: Disagreement, chosen: Side?, on.choose: Side) {
+  group = answer_id(found)
+  theirs = found.theirs.answer
+
+  <fieldset id={group} tabindex="-1">
+    <legend>"{writer}'s “{found.ours.token.parts().word}”, {subject_of(found)}"</legend>
+    <Option group={group} side={:ours} chosen={chosen} on.choose={on.choose(value)}>
+      <Spelled answer={found.ours}/>
+    </Option>
+    <Option group={group} side={:theirs} chosen={chosen} on.choose={on.choose(value)}>
+      <Spelled answer={theirs}/>
+      if found.theirs.is_withdrawn { <span class="warning">{join_lists.withdrawn_note}</span> }
+    </Option>
+    if found.can_keep_both {
+      <Option group={group} side={:both} chosen={chosen} on.choose={on.choose(value)}>
+        <span>
+          <span lang="chr">{theirs.spelling}</span>
+          " will be only for {join_lists.senses_of(theirs)}."
+        </span>
+      </Option>
+    }
+  </fieldset>
+}
+
+view Spelled(answer: Answer) {
+  <span class="spelling" lang="chr">{answer.spelling}</span>
+  <span>"For {english_of(answer)}"</span>
+  <span class="muted">"Approved {answer.day}"</span>
+}
+
+fn subject_of(found: Disagreement) -> Text {
+  if found.word_key.meaning.is_empty() { return "for any meaning" }
+  "just for {answer_dialog.english_of(found.ours.kept_to(found.word_key).token)}"
+}
+
+fn set_id(found: Differences) -> HtmlName {
+  if found.writer_id is some(id) { "mappings-{id}" } else { "chart" }
+}
+
+fn answer_id(found: Disagreement) -> HtmlName { "answer-{codec.hex(json.encode(found.word_key))}" }
+
+pub fn focus_first_open(shown: Preview, choices: Choices) {
+  if shown.differing_sets().first_where(it => choices.side(it) is none) is some(found) {
+    return Window.focus(set_id(found))
+  }
+
+  open = shown.shares.flat_map(it => it.answers.open_disagreements(choices.answers))
+  Window.focus(answer_id(open.first() else return))
+}
