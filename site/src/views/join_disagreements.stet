@@ -18,6 +18,9 @@ pub view Disagreements(shown: Preview, edit choices: Choices) {
   live count = shown.open_count(Choices {})
 
   <Part title="Disagreements" count={@count} ticked={@count}>
+    <p class="muted">
+      "What you don't choose is left out. Where the choice is just for one English, a spelling stays for any other that she gave it for."
+    </p>
     if shown.chart is some(found) {
       <SetChoice title="The syllable chart" found={found} choices={edit @choices}/>
     }

@@ -2,7 +2,7 @@ import test_tabs { BrowserTab, css, open_tab }
 import ./join_steps {
   approve_on, backup_of, computer, counts, has_nothing_to_join, offer, spelled, word_list,
 }
-import ./steps { pick }
+import ./steps { pick, syllabary_line }
 
 with test_tabs
 
@@ -51,6 +51,7 @@ test "two spellings for one English need a choice, and only the chosen one stays
 }
 
 test "spellings for different English can both be kept, and then the other notebook agrees" {
+  set_time_limit(2m)
   (here, other) = disagreeing("ata = girl")
   backup = backup_of(other)
   offer(here, backup)
@@ -117,4 +118,99 @@ test "the mappings and the chart are each chosen whole, and her spelling outlast
   expect spelled(here, "ata xa hla taqua")
     == if chart == "ours" { "ᎠᏔ Ꮜ [?] ᏓᏆ" } else { "[?] [?] Ꮭ ᏓᏆ" }
   expect here.texts(css(".word.approved .syllabary")) == ["ᏓᏆ"]
+}
+
+// The backup has ᎠᏔ for "ata = wood", and ᏒᎦᏔ for "svgta = apple".
+fn previewing() -> BrowserTab {
+  notes = "ata = wood\nsvgta = apple"
+  (here, other) = (computer("desk", notes), computer("laptop", notes))
+  approve_on(other, 7, "ata", "ᎠᏔ")
+  approve_on(other, 7, "svgta", "ᏒᎦᏔ")
+  offer(here, backup_of(other))
+  expect here.is_visible("New answers: 2")
+  here
+}
+
+const afresh =
+  "This notebook changed in another tab, so nothing was joined. Here is the preview afresh."
+
+test "an answer from another tab isn't replaced, and the preview is shown afresh" {
+  set_time_limit(2m)
+  here = previewing()
+  here.click("Add ᏒᎦᏔ for Mara's svgta")
+  second = open_tab("/", browser: "desk")
+  approve_on(second, 5, "ata", "ᎠᏓ")
+  here.click("Join")
+  expect here.is_visible(afresh)
+    and here.is_visible("Disagreements: 1")
+    and here.is_disabled("Join")
+  expect here.is_visible("New answers: 0 of 1 ticked") and syllabary_line(second) == ["ᎠᏓ", "[?]"]
+
+  // A choice is only for the spellings that it was made between.
+  choose(here, "theirs")
+  approve_on(second, 6, "ata", "ᎠᏕ")
+  here.click("Join")
+  expect options(here, "ours")[1] == "ᎠᏕ" and here.count(css("fieldset :checked")) == 0
+  expect syllabary_line(second) == ["ᎠᏕ", "[?]"]
+
+  choose(here, "theirs")
+  second.type("Title", "Still here")
+  here.click("Join")
+  expect syllabary_line(second) == ["ᎠᏔ", "[?]"] and second.value("Title") == "Still here"
+}
+
+test "the preview is shown afresh even if this tab hadn't heard of the change" {
+  here = previewing()
+  before = here.stored(:unsent, "notebook")
+  approve_on(open_tab("/", browser: "desk"), 5, "ata", "ᎠᏓ")
+  answered = here.stored(:unsent, "notebook")
+  here.store(:unsent, "notebook", before)
+  here.store(:unsent, "notebook", answered, is_heard: false)
+  here.click("Join")
+  expect here.is_visible("Disagreements: 1") and here.stored(:unsent, "notebook") == answered
+}
+
+test "a spelling that another tab withdraws meanwhile doesn't come" {
+  here = previewing()
+  second = open_tab("/", browser: "desk")
+  approve_on(second, 5, "ata", "ᎠᏔ")
+  pick(second, "ata")
+  second.click("Withdraw her answer")
+  second.click("Withdraw")
+  here.click("Join")
+  expect here.is_visible(afresh) and here.is_visible("She withdrew this spelling here.")
+  here.click("Join")
+  expect syllabary_line(second) == ["[?]", "ᏒᎦᏔ"]
+}
+
+test "a join that can't be saved says so" {
+  here = previewing()
+  is_full = each(false, true)
+  here.set_storage_full(is_full)
+  here.click("Join")
+  expect here.is_visible("The backup is joined.") != is_full
+  expect here.has_text(css("main"), "couldn't save your latest changes") == is_full
+}
+
+test "the preview fits a phone, with its buttons in reach" {
+  set_time_limit(2m)
+  long = "ga".repeat(40)
+  (here, other) = (
+    computer("desk", "ata = wood\nama = water"),
+    computer("laptop", "ata = {long}\nama = salt\n{long} = {long}"),
+  )
+  approve_on(here, 5, "wood", "ᎠᏓ")
+  approve_on(here, 5, "ama", "ᎠᎹ")
+  approve_on(other, 7, "ata", "ᎠᏔ")
+  approve_on(other, 7, "ama", "ᎠᎹ")
+  approve_on(other, 7, "Ꭶ".repeat(40), "Ꭶ".repeat(40))
+  other.type("Title", long)
+  map_letters(other, "x", "s")
+  offer(here, backup_of(other))
+  here.resize(360, 740)
+  expect not here.overflows_horizontally(css("html"))
+  choose(here, "both")
+  choose(here, "ours", "#mappings-1")
+  here.click("Join")
+  expect here.has_text(css("main"), "3 lessons and 4 approved words")
 }

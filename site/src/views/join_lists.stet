@@ -22,7 +22,7 @@ pub fn english_of(answer: Answer) -> Text {
 }
 
 pub view Part(title: Str, count: Int, ticked: Int, children: view()) {
-  <section class="paper stack" aria-label={title}>
+  <section class="paper stack" class.none={count == 0} aria-label={title}>
     <h2>
       if ticked == count {
         "{title}: {count.with_commas()}"
@@ -150,7 +150,7 @@ fn describe_change(change: Change) -> Text {
 
 view AnswerTable(label: Str, rows: List<Row>, spelling: view(Row)) {
   live columns = [
-    data_table.column("spelling", "Syllabary"),
+    data_table.column("spelling", "Syllabary", cell_class: "wrap"),
     data_table.column("written", "As written", cell_class: "wrap"),
     data_table.column("english", "English", cell_class: "wrap"),
     data_table.column("writer", "Writer", filter: true),
@@ -170,7 +170,11 @@ view AnswerTable(label: Str, rows: List<Row>, spelling: view(Row)) {
   }
   <data_table.Table table={@table} label={label}>
     view cell(row, field) {
-      if field == "spelling" { spelling(row) } else { "{@table.cell_text(row, field)}" }
+      if field == "spelling" {
+        <div class="cell">spelling(row)</div>
+      } else {
+        <div class.cell={field is "written" | "english" | "note"}>"{@table.cell_text(row, field)}"</div>
+      }
     }
   </data_table.Table>
   if @is_long {

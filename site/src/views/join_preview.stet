@@ -44,11 +44,6 @@ pub view JoinPreview(backup: Notebook, on.close) {
     </div>
     return
   }
-  <Disagreements shown={@shown} choices={edit @choices}/>
-  <NewWriters writers={@shown.new_writers(@choices)}/>
-  <NewLessons shares={@shown.shares} choices={edit @choices}/>
-  <NewAnswers shares={@shown.shares} choices={edit @choices.answers}/>
-  <ChangedAnswers shares={@shown.shares}/>
   <div class="row decision">
     if @open_count > 0 {
       <button class="link" on.click={join_disagreements.focus_first_open(@shown, @choices)}>
@@ -58,4 +53,9 @@ pub view JoinPreview(backup: Notebook, on.close) {
     <button class="end" on.click={on.close()}>"Cancel"</button>
     <button class="primary" disabled={@open_count > 0} on.click={join()}>"Join"</button>
   </div>
+  <Disagreements shown={@shown} choices={edit @choices}/>
+  <NewWriters writers={@shown.new_writers(@choices)}/>
+  <NewLessons shares={@shown.shares} choices={edit @choices}/>
+  <NewAnswers shares={@shown.shares} choices={edit @choices.answers}/>
+  <ChangedAnswers shares={@shown.shares}/>
 }
