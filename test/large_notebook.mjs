@@ -1,6 +1,7 @@
 #!/usr/bin/env node
 // Opens years of work in the built site: 100 lessons, 2,000 answers, and an open lesson of 200
-// lines. It checks the counts that the page shows, and prints how long each step took.
+// lines. Then, at a phone's width, it joins another such notebook that shares half of those. It
+// checks the counts that the page shows, and prints how long each step took.
 import assert from "node:assert/strict";
 import { spawn } from "node:child_process";
 import { once } from "node:events";
@@ -14,7 +15,8 @@ const word = n => [...String(n).padStart(4, "0")].map(digit => syllables[digit])
 
 // Words 0 to 1999 are answered. Each line has one of those, one with one spelling, and one with none.
 // Every other line is as a word processor's list would paste.
-function notebook() {
+// Another apprentice's notebook has lessons of its own after the first 50, and words 1000 to 2999.
+function notebook({ isOther = false, spelling = "ᏣᎳᎩ" } = {}) {
   const line = n => {
     const [label, divider] = n % 2 ? [`${n}.\t`, "\u00a0–\u00a0"] : ["", " = "];
     return `${label}${word(n)} osiyo ${word(n)}x${divider}first | second | third`;
@@ -22,18 +24,21 @@ function notebook() {
   const notes = count => Array.from({ length: count }, (_, n) => line(n)).join("\n");
   const lessons = Array.from({ length: 100 }, (_, n) => {
     const id = n + 2;
-    return [id, { id, title: `Lesson ${id}`, writer_id: 1, notes: notes(n === 99 ? 200 : 40) }];
+    const heading = n === 99 ? "" : `# ${isOther && n >= 50 ? "Other" : "Week"} ${n}\n`;
+    const count = n === 99 && !isOther ? 200 : 40;
+    return [id, { id, title: `Lesson ${id}`, writer_id: 1, notes: heading + notes(count) }];
   });
   const by_word = Array.from({ length: 2000 }, (_, n) => {
-    const word_key = { writer_id: 1, word: word(n), meaning: "" };
-    return [word_key, { word_key, token: { written: word(n) }, spelling: "ᏣᎳᎩ", day: "2027-01-08" }];
+    const written = word(isOther ? n + 1000 : n);
+    const word_key = { writer_id: 1, word: written, meaning: "" };
+    return [word_key, { word_key, token: { written }, spelling, day: "2027-01-08" }];
   });
   const writer = { id: 1, name: "Mara", mappings: [{ written: "t", sounds: ["t", "d"] }] };
   return { chart: {}, writers: [[1, writer]], lessons, answers: { by_word }, next_id: 102 };
 }
 
-// This runs in the page.
-async function useThePage(backup) {
+// This and the next two run in the page.
+function pageTools() {
   const all = selector => [...document.querySelectorAll(selector)];
   const texts = selector => all(selector).map(element => element.textContent.trim());
   const pause = () => new Promise(resolve => requestAnimationFrame(() => setTimeout(resolve)));
@@ -58,15 +63,18 @@ async function useThePage(backup) {
     await timed(text, () => target.click());
   };
 
-  const offerBackup = async () => {
+  const offerBackup = async (card, backup) => {
     const files = new DataTransfer();
     files.items.add(new File([backup], "backup.json"));
-    const chooser = await found("#open input");
+    const chooser = await found(`${card} input`);
     chooser.files = files.files;
     chooser.dispatchEvent(new Event("change", { bubbles: true }));
   };
+  return { all, texts, found, times, timed, click, offerBackup };
+}
 
-  await offerBackup();
+async function useThePage({ texts, found, times, timed, click, offerBackup }, backup) {
+  await offerBackup("#open", backup);
   await click("dialog button", "Replace");
   await found("p", "100 lessons");
   await click("nav a", "Lesson");
@@ -95,10 +103,34 @@ async function useThePage(backup) {
   await click("nav a", "Writers");
   await click("nav a", "Backup");
   await timed("Compare a backup", async () => {
-    await offerBackup();
+    await offerBackup("#open", backup);
     await found("dialog", "words. 1 of the elder's answers here will be lost.");
   });
+  await click("dialog button", "Cancel");
   return { tally, heading, times };
+}
+
+async function joinBackups({ all, texts, found, times, timed, click, offerBackup }, backups) {
+  const previews = [];
+  const preview = async (name, backup) => {
+    await timed(name, async () => {
+      await offerBackup("#join", backup);
+      await found(".decision");
+    });
+    const fits = document.documentElement.scrollWidth <= innerWidth;
+    previews.push({ counts: texts("main section > h2").join(", "), fits });
+  };
+
+  await preview("Preview with disagreements", backups.disagreeing);
+  await timed("One choice", () => all(".theirs input")[500].click());
+  await found("button", "999 choices to make");
+  await click("main button", "Cancel");
+
+  await preview("Preview", backups.agreeing);
+  await timed("Untick an answer", () => all("tbody input")[0].click());
+  await click("main button", "Join");
+  await found("p", "150 lessons and 2,999 approved words");
+  return { previews, times };
 }
 
 const types = { js: "text/javascript", css: "text/css", html: "text/html" };
@@ -150,14 +182,30 @@ try {
   const url = `http://127.0.0.1:${server.address().port}/?view=backup`;
   await Promise.all([next("Page.loadEventFired"), send("Page.navigate", { url }, sessionId)]);
 
-  const expression = `(${useThePage})(${JSON.stringify(JSON.stringify(notebook()))})`;
-  const options = { expression, awaitPromise: true, returnByValue: true };
-  const { result, exceptionDetails } = await send("Runtime.evaluate", options, sessionId);
-  assert.ok(!exceptionDetails, exceptionDetails?.exception.description);
-  const { tally, heading, times } = result.value;
-  console.log("Milliseconds:", times);
+  const inPage = async (steps, input) => {
+    const expression = `(${steps})((${pageTools})(), ${JSON.stringify(input)})`;
+    const options = { expression, awaitPromise: true, returnByValue: true };
+    const { result, exceptionDetails } = await send("Runtime.evaluate", options, sessionId);
+    assert.ok(!exceptionDetails, exceptionDetails?.exception.description);
+    console.log("Milliseconds:", result.value.times);
+    return result.value;
+  };
+
+  const { tally, heading } = await inPage(useThePage, JSON.stringify(notebook()));
   assert.deepEqual(tally, ["200 approved", "201 suggested", "200 marked for the elder"]);
   assert.deepEqual(heading, ["200 words to ask about"]);
+
+  const phone = { width: 360, height: 740, deviceScaleFactor: 1, mobile: false };
+  await send("Emulation.setDeviceMetricsOverride", phone, sessionId);
+  const { previews } = await inPage(joinBackups, {
+    disagreeing: JSON.stringify(notebook({ isOther: true, spelling: "ᎠᏓ" })),
+    agreeing: JSON.stringify(notebook({ isOther: true })),
+  });
+  const rest = "New writers: 0, New lessons: 50, New answers: 1,000, Changed answers: 0";
+  assert.deepEqual(previews, [
+    { counts: `Disagreements: 1,000, ${rest}`, fits: true },
+    { counts: `Disagreements: 0, ${rest}`, fits: true },
+  ]);
 } finally {
   browser.kill();
   await closed;
