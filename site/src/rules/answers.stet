@@ -40,6 +40,12 @@ pub data Answer is Json {
 pub fn Answer.tokens(self) -> List<Token> { [@token] + @later_tokens }
 
 pub fn Answer.under(self, writer_id: Int) -> Answer {
+  claim every sense: WordKey {
+    if sense.writer_id == writer_id {
+      result.was_given_for(sense) == @was_given_for(sense.under(@word_key.writer_id))
+    }
+  }
+
   Answer { ..self, word_key: @word_key.under(writer_id) }
 }
 
@@ -47,6 +53,10 @@ pub fn Answer.is_kept(self) -> Bool { not @word_key.meaning.is_empty() }
 
 // The word in each sense that she was asked about.
 pub fn Answer.senses(self) -> List<WordKey> {
+  claim every sense: WordKey {
+    if @was_given_for(sense) { result.has(sense) }
+  }
+
   @tokens().map(token => key_for(@word_key.writer_id, token))
 }
 
@@ -55,6 +65,7 @@ pub fn Answer.asked_about(self) -> WordKey { key_for(@word_key.writer_id, @token
 
 // Whether she was asked about the word in this sense, at first or later.
 pub spec fn Answer.was_given_for(self, word_key: WordKey) -> Bool {
+  opaque
   @key_of(@token) == word_key or any token in @later_tokens { @key_of(token) == word_key }
 }
 
@@ -102,10 +113,28 @@ fn Answer.confirmed_by(self, later: Answer) -> Answer {
   Answer { ..self, day: later.day, later_tokens: @later_tokens + [later.token] }
 }
 
-// What's left of an answer that's only for these senses.
-pub fn Answer.only(self, is_wanted: pure fn(WordKey) -> Bool) -> Answer? {
-  left = @tokens().filter(token => is_wanted(key_for(@word_key.writer_id, token)))
-  Answer { ..self, token: try left.first(), later_tokens: left[1..].list() }
+// What's left of an answer without these senses.
+pub fn Answer.apart_from(self, senses: [WordKey]) -> Answer? {
+  claim if result is some(rest) { rest.word_key == @word_key and rest.spelling == @spelling }
+  claim every sense: WordKey {
+    if @was_given_for(sense) and not senses.has(sense) {
+      result is some(rest) and rest.was_given_for(sense)
+    }
+  }
+
+  left = @tokens().filter(token => not senses.has(key_for(@word_key.writer_id, token)))
+  prove every sense: WordKey {
+    if @was_given_for(sense) and not senses.has(sense) {
+      any token in left { @key_of(token) == sense }
+    }
+  }
+
+  rest = Answer { ..self, token: try left.first(), later_tokens: left[1..].list() }
+  prove every token in left {
+    if @key_of(token) is some(sense) { rest.was_given_for(sense) }
+  }
+
+  rest
 }
 
 // An answer for any sense, kept to one that it was given for.
@@ -114,10 +143,43 @@ pub fn Answer.kept_to(self, word_key: WordKey) -> Answer {
   Answer { ..self, word_key, token, later_tokens: [] }
 }
 
-// The answer with these uses too, where their English is new, and with the later date.
-pub fn Answer.extended(self, tokens: [Token], day: time.Date) -> Answer {
-  added = tokens.filter(token => not @is_about(key_for(@word_key.writer_id, token)))
-  Answer { ..self, day: if @day < day { day } else { @day }, later_tokens: @later_tokens + added }
+// One answer with all the English of both, and the later date.
+pub fn Answer.merged_with(self, other: Answer) -> Answer {
+  claim result.word_key == @word_key and result.spelling == @spelling
+  claim every sense: WordKey {
+    if @was_given_for(sense) { result.was_given_for(sense) }
+  }
+
+  claim if other.word_key == @word_key {
+    every sense: WordKey {
+      if other.was_given_for(sense) { result.was_given_for(sense) }
+    }
+  }
+
+  var merged = Answer { ..self, day: if @day < other.day { other.day } else { @day } }
+  tokens = other.tokens()
+  for at, token in tokens {
+    invariant merged.word_key == @word_key and merged.spelling == @spelling
+    invariant every sense: WordKey {
+      if @was_given_for(sense) { merged.was_given_for(sense) }
+    }
+
+    invariant every done in tokens[..at] {
+      if @key_of(done) is some(sense) { merged.was_given_for(sense) }
+    }
+
+    if not merged.is_about(key_for(@word_key.writer_id, token)) { merged.later_tokens.push(token) }
+  }
+
+  prove if other.word_key == @word_key {
+    every sense: WordKey {
+      if other.was_given_for(sense) {
+        any token in tokens { @key_of(token) == sense }
+      }
+    }
+  }
+
+  merged
 }
 
 // An answer changes one that's filed in the same place. If it's kept to one meaning, it also takes
@@ -146,8 +208,28 @@ pub fn Answers.find(self, word_key: WordKey) -> Answer? {
   try @by_word.get(word_key.in_any_sense())
 }
 
+// Whether the answer is filed under this sense, or she was asked about it.
+pub spec fn Answer.is_for(self, word_key: WordKey) -> Bool {
+  @word_key == word_key or @was_given_for(word_key)
+}
+
+// The spelling that's hers for this very English, and not just for the word in any sense.
+pub spec fn Answers.spelling_for(self, word_key: WordKey) -> Spelling? {
+  hers = @by_word.get(word_key) else try @by_word.get(word_key.in_any_sense())
+  if not word_key.meaning.is_empty() and hers.is_for(word_key) { hers.spelling } else { none }
+}
+
+// Whether the writer's word has this spelling, for this meaning or for any.
+pub spec fn Answers.has_spelling(self, word_key: WordKey, spelling: Spelling) -> Bool {
+  @by_word.get(word_key)?.spelling == spelling
+    or @by_word.get(word_key.in_any_sense())?.spelling == spelling
+}
+
 // The answer that's found, unless it's for any sense and she was never asked about this one.
 pub fn Answers.given_for(self, word_key: WordKey) -> Answer? {
+  claim result
+    == if @find(word_key) is some(hers) and hers.is_for(word_key) { some(hers) } else { none }
+
   found = try @find(word_key)
   if found.word_key == word_key or found.is_about(word_key) { found } else { none }
 }
@@ -266,16 +348,59 @@ pub fn Answers.withdraw(edit self, word_key: WordKey) {
   @by_word.swap_remove(word_key)
 }
 
+// Keeps her answer for any sense to one that it was given for. For its others, it stays as it was.
+pub fn Answers.narrow(edit self, word_key: WordKey) {
+  claim every it: WordKey { @spelling_for(it) == (old self).spelling_for(it) }
+  claim every it, answer in @by_word { (old self).has_spelling(it, answer.spelling) }
+
+  hers = @given_for(word_key) else return
+  if hers.word_key == word_key { return }
+  match hers.without(word_key) {
+    some(rest) => @put(rest)
+    none => @withdraw(hers.word_key)
+  }
+
+  @put(hers.kept_to(word_key))
+}
+
 // Files an answer as it is, and leaves every other alone.
 pub fn Answers.put(edit self, answer: Answer) { @by_word[answer.word_key] = answer }
 
 // Gives a writer just the answers that `source` has for its writer `source_id`.
 pub fn Answers.copy_writer(edit self, writer_id: Int, source: Answers, source_id: Int) {
+  claim every word_key: WordKey {
+    @by_word.get(word_key)
+      == if word_key.writer_id == writer_id {
+        source.by_word.get(word_key.under(source_id)).map(it => it.under(writer_id))
+      } else {
+        (old @by_word).get(word_key)
+      }
+  }
+
+  claim every word_key: WordKey {
+    @spelling_for(word_key)
+      == if word_key.writer_id == writer_id {
+        source.spelling_for(word_key.under(source_id))
+      } else {
+        (old self).spelling_for(word_key)
+      }
+  }
+
   @by_word.retain((word_key, _) => {
     word_key.writer_id != writer_id or source.by_word.has(word_key.under(source_id))
   })
 
   for word_key, answer in source.by_word {
+    invariant every it: WordKey {
+      if it.writer_id != writer_id {
+        @by_word.get(it) == (old @by_word).get(it)
+      } else if source.by_word.get(it.under(source_id)) is some(from) {
+        _rest.has(it.under(source_id)) or @by_word.get(it) == from.under(writer_id)
+      } else {
+        not @by_word.has(it)
+      }
+    }
+
     if word_key.writer_id == source_id { @put(answer.under(writer_id)) }
   }
 }

@@ -2,6 +2,10 @@
 // filed under the same writer's id.
 import ./answers { Answer, Answers, WordKey }
 import ./notebook { Withdrawal }
+import ./syllabary { Spelling }
+
+part choosing
+part proofs/comparison
 
 // One of the backup's answers. It `is_withdrawn` if she took its spelling back here, for that word.
 pub data Incoming { answer: Answer, is_withdrawn: Bool }
@@ -9,14 +13,16 @@ pub data Incoming { answer: Answer, is_withdrawn: Bool }
 // Two spellings for the English of `word_key`, or for any meaning if that has none.
 pub data Disagreement { word_key: WordKey, ours: Answer, theirs: Incoming, can_keep_both: Bool }
 
+pub type Disagreements = Map<WordKey, Disagreement>
+
 // An answer here keeps its spelling, but is kept to one meaning, or gains English or a later date.
 pub data Change { before: Answer, after: Answer }
 
 // All that the person is shown.
 pub data Findings {
-  disagreements: Map<WordKey, Disagreement> = Map(),
-  additions: Map<WordKey, Incoming> = Map(),
-  changes: List<Change> = [],
+  disagreements: Disagreements,
+  additions: Map<WordKey, Incoming>,
+  changes: List<Change>,
 }
 
 pub fn Findings.is_empty(self) -> Bool {
@@ -24,45 +30,94 @@ pub fn Findings.is_empty(self) -> Bool {
 }
 
 // On both sides here, a spelling is already kept to each meaning that the other side kept it to.
-pub type Comparison { ours: Answers, theirs: Answers, pub readonly findings: Findings }
+pub type Comparison {
+  pub readonly ours: Answers,
+  pub readonly theirs: Answers,
+  pub readonly findings: Findings,
+}
+  claim has_each_disagreement(@findings.disagreements, @ours, @theirs)
+  claim has_only_disagreements(@findings.disagreements, @ours, @theirs)
+  claim has_only_additions(@findings.additions, @findings.disagreements, @ours, @theirs)
 
 pub fn Comparison.new(here: Answers, backup: Answers, withdrawn: [Withdrawal]) -> Comparison {
+  claim says_the_same(result.ours, here) and says_the_same(result.theirs, backup)
+
   ours = narrowed(here, backup)
   theirs = narrowed(backup, here)
-  var findings = Findings {}
-  for word_key in ours.by_word.keys() + theirs.by_word.keys() {
-    if disagreement(word_key, ours, theirs, withdrawn) is some(found) {
-      findings.disagreements[word_key] = found
-    }
-  }
+  disagreements = find_disagreements(ours, theirs, withdrawn)
+  additions = find_additions(ours, theirs, disagreements, withdrawn)
+  changes = find_changes(here, ours, theirs, disagreements)
+  Comparison { ours, theirs, findings: Findings { disagreements, additions, changes } }
+}
 
-  for word_key, answer in theirs.by_word {
-    if ours.given_for(word_key) is none and findings.undisputed(answer) is some(rest) {
-      findings.additions[word_key] = incoming(rest, withdrawn)
-    }
-  }
-
-  for word_key, answer in ours.by_word {
-    after = findings.agreed(answer, theirs)
-    if (after != answer or not here.by_word.has(word_key)) and here.find(word_key) is some(before) {
-      findings.changes.push(Change { before, after })
-    }
-  }
-
-  Comparison { ours, theirs, findings }
+// Each English has the spelling that it had, and no word has a new one.
+pub spec fn says_the_same(now: Answers, before: Answers) -> Bool {
+  (every word_key: WordKey { now.spelling_for(word_key) == before.spelling_for(word_key) })
+    and every word_key, answer in now.by_word { before.has_spelling(word_key, answer.spelling) }
 }
 
 // Keeps a spelling to each English that it was given for and that `other` kept it to.
 fn narrowed(own: Answers, other: Answers) -> Answers {
+  claim says_the_same(result, own)
+
   var all = copy own
   for word_key, kept in other.by_word {
-    hers = all.given_for(word_key) else continue
-    if hers.word_key != word_key and hers.spelling == kept.spelling {
-      all.record(hers.kept_to(word_key))
+    invariant says_the_same(all, own)
+
+    if all.find(word_key)?.spelling == kept.spelling { all.narrow(word_key) }
+  }
+
+  all
+}
+
+fn find_disagreements(ours: Answers, theirs: Answers, withdrawn: [Withdrawal]) -> Disagreements {
+  claim has_each_disagreement(result, ours, theirs) and has_only_disagreements(result, ours, theirs)
+
+  var all = Map<WordKey, Disagreement>()
+  places = ours.by_word.keys() + theirs.by_word.keys()
+  for at, word_key in places {
+    invariant has_only_disagreements(all, ours, theirs)
+    invariant every it in places[..at] {
+      if disagree(ours, theirs, it) { all.has(it) }
+    }
+
+    if disagreement(word_key, ours, theirs, withdrawn) is some(found) { all[word_key] = found }
+  }
+
+  all
+}
+
+fn find_additions(
+  ours: Answers,
+  theirs: Answers,
+  disputed: Disagreements,
+  withdrawn: [Withdrawal],
+) -> Map<WordKey, Incoming> {
+  claim has_only_additions(result, disputed, ours, theirs)
+
+  var all = Map<WordKey, Incoming>()
+  for word_key, answer in theirs.by_word {
+    invariant has_only_additions(all, disputed, ours, theirs)
+
+    if ours.given_for(word_key) is none and undisputed(answer, disputed) is some(rest) {
+      all[word_key] = incoming(rest, withdrawn)
     }
   }
 
   all
+}
+
+fn find_changes(
+  here: Answers,
+  ours: Answers,
+  theirs: Answers,
+  disputed: Disagreements,
+) -> List<Change> {
+  ours.by_word.values().filter_map(own => {
+    after = agreed(own, theirs, disputed)
+    if after == own and here.by_word.has(own.word_key) { return none }
+    Change { before: try here.find(own.word_key), after }
+  })
 }
 
 fn incoming(answer: Answer, withdrawn: [Withdrawal]) -> Incoming {
@@ -80,6 +135,11 @@ fn disagreement(
   theirs: Answers,
   withdrawn: [Withdrawal],
 ) -> Disagreement? {
+  claim if disagree(ours, theirs, word_key) { result is not none }
+  claim if result is some(found) and (ours.by_word.has(word_key) or theirs.by_word.has(word_key)) {
+    is_true(found, ours, theirs, word_key)
+  }
+
   own = try ours.given_for(word_key)
   other = try theirs.given_for(word_key)
   if own.spelling == other.spelling { return none }
@@ -92,97 +152,19 @@ fn disagreement(
 }
 
 // One of the backup's answers, without the English that a disagreement is about.
-fn Findings.undisputed(self, answer: Answer) -> Answer? {
-  answer.only(sense => @disagreements.get(sense)?.theirs.answer != answer)
+fn undisputed(answer: Answer, disputed: Disagreements) -> Answer? {
+  claim if result is some(rest) {
+    rest.word_key == answer.word_key and is_rest_of(rest, answer, disputed)
+  }
+
+  senses = answer.senses().filter(sense => disputed.get(sense)?.theirs.answer == answer)
+  prove every sense in senses { disputed.has(sense) }
+  answer.apart_from(senses)
 }
 
 // One of our answers, with what the backup adds to it if that has the same spelling in its place.
-fn Findings.agreed(self, own: Answer, theirs: Answers) -> Answer {
+fn agreed(own: Answer, theirs: Answers, disputed: Disagreements) -> Answer {
   other = theirs.by_word.get(own.word_key) else return own
   if other.spelling != own.spelling { return own }
-  own.extended(@undisputed(other)?.tokens() else [], other.day)
-}
-
-pub type Side = ours | theirs | both
-
-// Each choice is filed under all that was shown with it, so it can't pass for one about anything
-// else.
-pub data Choices { sides: Map<Disagreement, Side> = Map(), ticks: Map<Incoming, Bool> = Map() }
-
-pub fn Choices.side(self, disagreement: Disagreement) -> Side? {
-  side = try @sides.get(disagreement)
-  if side == :both and not disagreement.can_keep_both { none } else { side }
-}
-
-pub fn Choices.is_ticked(self, addition: Incoming) -> Bool {
-  @ticks.get(addition) else (not addition.is_withdrawn)
-}
-
-pub fn Findings.open_disagreements(self, choices: Choices) -> List<Disagreement> {
-  @disagreements.values().filter(it => choices.side(it) is none)
-}
-
-fn Findings.side_at(self, word_key: WordKey, choices: Choices) -> Side? {
-  choices.side(try @disagreements.get(word_key))
-}
-
-// Whether the backup's answer that's filed here is neither unticked nor beaten by ours.
-fn Findings.takes_theirs(self, word_key: WordKey, choices: Choices) -> Bool {
-  if @disagreements.has(word_key) { return @side_at(word_key, choices) == :theirs }
-  choices.is_ticked(@additions.get(word_key) else return true)
-}
-
-// All her answers, once each disagreement has its choice.
-pub fn Comparison.joined(self, choices: Choices) -> Answers {
-  var all = Answers()
-  senses = @theirs.by_word.values().flat_map(answer => answer.senses())
-  for word_key in @ours.by_word.keys() + @theirs.by_word.keys() + senses {
-    if @outcome(word_key, choices) is some(answer) { all.put(answer) }
-  }
-
-  all
-}
-
-fn Comparison.outcome(self, word_key: WordKey, choices: Choices) -> Answer? {
-  if word_key.meaning.is_empty() {
-    general = try @chosen(word_key, choices)
-    return general.only(sense => not @findings.is_beaten(general, sense, choices))
-  }
-
-  if @chosen(word_key, choices) is some(kept) { return kept }
-
-  // A spelling that was chosen for this English is kept to it, if it's no longer for any meaning.
-  rescued = try @chosen_general(word_key, choices)
-  if @chosen(rescued.word_key, choices)?.spelling == rescued.spelling { return none }
-  rescued.kept_to(word_key)
-}
-
-// Of the answers that are filed under this key, the one that stays. Two that agree are made one.
-fn Comparison.chosen(self, word_key: WordKey, choices: Choices) -> Answer? {
-  own: read Answer? = @ours.by_word.get(word_key)
-  other: read Answer? = @theirs.by_word.get(word_key)
-  if @findings.side_at(word_key, choices) == :theirs { return try other }
-  if other is some(taken) and @findings.takes_theirs(word_key, choices) {
-    return (own else return taken).extended(taken.tokens(), taken.day)
-  }
-
-  try own
-}
-
-// The answer for any meaning that was chosen for this English, over another or beside it.
-fn Comparison.chosen_general(self, word_key: WordKey, choices: Choices) -> Answer? {
-  if @findings.disagreements.get(word_key) is some(it) {
-    return if choices.side(it) == :theirs { it.theirs.answer } else { it.ours }
-  }
-
-  if @findings.side_at(word_key.in_any_sense(), choices) != :both { return none }
-  other = try @theirs.given_for(word_key)
-  if other.is_kept() { none } else { other }
-}
-
-// Whether another spelling was chosen over this answer for any meaning, for just this English.
-fn Findings.is_beaten(self, general: Answer, sense: WordKey, choices: Choices) -> Bool {
-  found = @disagreements.get(sense) else return false
-  loser = if choices.side(found) == :theirs { found.ours } else { found.theirs.answer }
-  not loser.is_kept() and loser.spelling == general.spelling
+  own.merged_with(undisputed(other, disputed) else Answer { ..own, day: other.day })
 }

@@ -3,9 +3,12 @@ import json { Json }
 import unicode
 import ./answers { Answer, Answers, Clash, WordKey }
 import ./chart { Chart }
-import ./preview { Choices, Preview, Share }
+import ./preview { Choices, Compared, Preview, Share }
 import ./syllabary { Spelling }
 import ./writers { Writer }
+
+part joining
+part proofs/joining
 
 pub data Lesson is Json { key id: Int, title: Text, writer_id: Int, notes: Text = "" }
 
@@ -36,6 +39,11 @@ pub type Notebook {
   // No other change touches the elder's answers, even one that's added later.
   claim every method except [approve, withdraw, restore, join, join_share] {
     identical(@answers, old @answers)
+  }
+
+  // Only opening a backup forgets a withdrawal.
+  claim every method except [restore] {
+    every it in old @withdrawals { @withdrawals.has(it) }
   }
 
 pub Notebook is Json
@@ -99,6 +107,14 @@ pub fn Notebook.approve(edit self, answer: Answer, overruled: Answer? = none) ->
 
 pub fn Notebook.withdraw(edit self, word_key: WordKey) {
   claim not @answers.by_word.has(word_key)
+  claim if (old @answers).by_word.get(word_key) is some(hers) {
+    @withdrawals.has(Withdrawal {
+      writer_name: @writers[word_key.writer_id].name,
+      word: word_key.word,
+      spelling: hers.spelling,
+    })
+  }
+
   claim every other, kept in old @answers.by_word {
     other == word_key or @answers.by_word.get(other) == kept
   }
@@ -237,34 +253,4 @@ pub fn Notebook.restore(edit self, backup: Notebook, warned_of: [Answer]) -> Boo
   if not @answers_not_in(backup).all(answer => warned_of.has(answer)) { return false }
   self = backup
   true
-}
-
-// Adds a backup to what's here. It returns false, and changes nothing, if a disagreement has no
-// choice or the preview is no longer the one that was `shown`, as when another tab has been used.
-pub fn Notebook.join(edit self, backup: Notebook, shown: Preview, choices: Choices) -> Bool {
-  if Preview(self, backup) != shown or shown.open_count(choices) > 0 { return false }
-
-  before = copy self
-  if choices.side(shown.chart) == :theirs { @chart = backup.chart }
-  for id, own_id in preview.pair_writers(before, backup) {
-    compared = preview.compare_answers(before, own_id, backup, id)
-    share = Share(before, own_id, backup, id, compared.findings)
-    @join_share(share, compared.joined(choices.answers), choices)
-  }
-
-  true
-}
-
-// `joined` has all the answers that the writer is to have, under the id that the backup uses.
-fn Notebook.join_share(edit self, share: Share, joined: Answers, choices: Choices) {
-  new_lessons = share.ticked_lessons(choices)
-  if share.own_id is none and new_lessons.is_empty() and joined.by_word.is_empty() { return }
-
-  id = share.own_id else @add_writer(share.writer.name)
-  if share.own_id is none or choices.side(share.mappings) == :theirs {
-    @writers[id].mappings = share.writer.mappings
-  }
-
-  for lesson in new_lessons { _ = @add_lesson(lesson.title, id, lesson.notes) }
-  @answers.copy_writer(id, joined, share.writer.id)
 }

@@ -1,9 +1,10 @@
 // What joining a backup would do. It holds only what the person is shown, so it stays the same
 // while another tab changes something else.
-import ./answers { Answers }
+import ./answers { Answers, WordKey }
 import ./comparison { Comparison, Findings, Side }
 import ./differences { Differences }
 import ./notebook { Lesson, Notebook }
+import ./syllabary { Spelling }
 import ./writers { Writer }
 
 pub data Preview { chart: Differences?, shares: List<Share> }
@@ -20,6 +21,9 @@ pub data Share {
   answers: Findings,
 }
 
+// A writer's share, with all that it takes to join their answers.
+pub data Compared { share: Share, answers: Comparison }
+
 pub data Choices {
   answers: comparison.Choices = comparison.Choices {},
   lesson_ticks: Map<Int, Bool> = Map(),
@@ -31,13 +35,39 @@ pub fn Choices.is_ticked(self, lesson: Lesson) -> Bool { @lesson_ticks.get(lesso
 pub fn Choices.side(self, found: read Differences?) -> Side? { try @sets.get(try found) }
 
 pub fn Preview.new(here: Notebook, backup: Notebook) -> Preview {
-  shares = pair_writers(here, backup).map((id, own_id) => {
-    Share(here, own_id, backup, id, compare_answers(here, own_id, backup, id).findings)
-  })
+  of_writers(compare_writers(here, backup), here, backup)
+}
+
+pub fn of_writers(all: [Compared], here: Notebook, backup: Notebook) -> Preview {
+  claim every it in all { it.share.answers.is_empty() or result.shares.has(it.share) }
 
   Preview {
     chart: differences.of_charts(here.chart, backup.chart),
-    shares: shares.filter(it => not it.is_empty()),
+    shares: all.map(it => it.share).filter(it => not it.is_empty()),
+  }
+}
+
+// Whether a spelling of this notebook's was shown, and someone chose to leave it out.
+pub spec fn Preview.leaves_out_ours(
+  self,
+  word_key: WordKey,
+  spelling: Spelling,
+  choices: Choices,
+) -> Bool {
+  any share in @shares {
+    share.own_id == word_key.writer_id
+      and share.answers.leaves_out_ours(word_key.under(share.writer.id), spelling, choices.answers)
+  }
+}
+
+pub spec fn Preview.leaves_out_theirs(
+  self,
+  word_key: WordKey,
+  spelling: Spelling,
+  choices: Choices,
+) -> Bool {
+  any share in @shares {
+    share.answers.leaves_out_theirs(word_key, spelling, choices.answers)
   }
 }
 
@@ -45,12 +75,16 @@ pub fn Preview.is_empty(self) -> Bool { @chart is none and @shares.is_empty() }
 
 // The chart and the writers' mappings, where they differ.
 pub fn Preview.differing_sets(self) -> List<Differences> {
-  of_writers = @shares.filter_map(it => it.mappings)
-  if @chart is some(found) { [found] + of_writers } else { of_writers }
+  mappings = @shares.filter_map(it => it.mappings)
+  if @chart is some(found) { [found] + mappings } else { mappings }
 }
 
 // How many disagreements still need a choice.
 pub fn Preview.open_count(self, choices: Choices) -> Int {
+  claim if result <= 0 {
+    every share in @shares { share.answers.is_decided(choices.answers) }
+  }
+
   @differing_sets().count(it => choices.side(it) is none)
     + @shares.sum(it => it.answers.open_disagreements(choices.answers).size)
 }
@@ -59,50 +93,112 @@ pub fn Preview.new_writers(self, choices: Choices) -> List<Writer> {
   @shares.filter(it => it.own_id is none and it.brings_something(choices)).map(it => it.writer)
 }
 
-// Gives each of the backup's writers the id of the writer here with that name, if there is one.
+// Pairs each of the backup's writers with the writer here who has that name, if there is one.
 // Namesakes within a notebook pair off in order, since making them one could lose an answer unseen.
-pub fn pair_writers(here: Notebook, backup: Notebook) -> Map<Int, Int?> {
-  var pairs = Map<Int, Int?>(), unpaired = here.writers.values()
-  for id, writer in backup.writers {
-    own_id = unpaired.first_where(it => writers.is_same_name(it.name, writer.name))?.id
-    unpaired.retain(it => it.id != own_id)
-    pairs[id] = own_id
+pub fn compare_writers(here: Notebook, backup: Notebook) -> List<Compared> {
+  claim every it in result { it.is_true_of(here, backup) }
+  claim every id, _ in backup.writers {
+    any it in result { it.share.writer.id == id }
   }
 
-  pairs
+  claim are_paired_once(result)
+
+  own_writers = here.writers.values()
+  var all = List<Compared>()
+  for _, writer in backup.writers {
+    invariant every it in all { it.is_true_of(here, backup) }
+    invariant every id, _ in backup.writers {
+      _rest.has(id) or any it in all { it.share.writer.id == id }
+    }
+
+    invariant are_paired_once(all)
+
+    own: read Writer? = own_writers.first_where(candidate => {
+      writers.is_same_name(candidate.name, writer.name)
+        and not all.any(it => it.share.own_id == candidate.id)
+    })
+
+    all.push(compare(here, own, backup, writer))
+  }
+
+  all
 }
 
-pub fn compare_answers(here: Notebook, own_id: Int?, backup: Notebook, id: Int) -> Comparison {
-  var ours = Answers(), theirs = Answers()
-  if own_id is some(own) { ours.copy_writer(id, here.answers, own) }
-  theirs.copy_writer(id, backup.answers, id)
-  Comparison(ours, theirs, here.withdrawals_of(backup.writers[id].name))
+pub spec fn are_paired_once(all: [Compared]) -> Bool {
+  every later in 0..all.size {
+    every earlier in 0..later {
+      all[later].share.own_id is none or all[earlier].share.own_id != all[later].share.own_id
+    }
+  }
 }
 
-pub fn Share.new(
-  here: Notebook,
-  own_id: Int?,
-  backup: Notebook,
-  id: Int,
-  found: Findings,
-) -> Share {
-  writer = backup.writers[id]
-  own = if own_id is some(it) { here.writers[it] } else { writer }
+pub spec fn Compared.is_true_of(self, here: Notebook, backup: Notebook) -> Bool {
+  opaque
+  id = @share.writer.id
+  backup.writers.get(id) == @share.writer
+    and (if @share.own_id is some(own) {
+      here.writers.get(own) is some(it)
+        and writers.name_key(it.name) == writers.name_key(@share.writer.name)
+    })
+    and identical(@share.answers, @answers.findings)
+    and (every lesson in @share.lessons {
+      backup.lessons.get(lesson.id) == lesson and lesson.writer_id == id
+    })
+    and is_copy(@answers.ours, id, here.answers, @share.own_id)
+    and is_copy(@answers.theirs, id, backup.answers, id)
+}
+
+// Whether `copied` gives its writer `id` the spellings that `source` gives its writer `source_id`.
+pub spec fn is_copy(copied: Answers, id: Int, source: Answers, source_id: Int?) -> Bool {
+  opaque
+  from = source_id else return every word_key: WordKey { not copied.by_word.has(word_key) }
+  (every word_key: WordKey {
+    if word_key.writer_id == from {
+      copied.spelling_for(word_key.under(id)) == source.spelling_for(word_key)
+    }
+  })
+    and every word_key, answer in copied.by_word {
+      word_key.writer_id == id and source.has_spelling(word_key.under(from), answer.spelling)
+    }
+}
+
+fn compare(here: Notebook, own: read Writer?, backup: Notebook, writer: Writer) -> Compared {
+  proved require backup.writers.get(writer.id) == writer
+  proved require if own is some(it) {
+    here.writers.get(it.id) == it and writers.name_key(it.name) == writers.name_key(writer.name)
+  }
+
+  claim result.is_true_of(here, backup)
+  claim result.share.writer == writer and result.share.own_id == own?.id
+
+  compared = compare_answers(here, own?.id, backup, writer)
   own_lessons = lessons_by(here, writer.name)
   lessons = backup.lessons.values().filter(lesson => {
-    lesson.writer_id == id and not own_lessons.any(it => it.notes == lesson.notes)
+    lesson.writer_id == writer.id and not own_lessons.any(it => it.notes == lesson.notes)
   })
 
   titles = own_lessons.map(it => it.name())
-  Share {
+  share = Share {
     writer,
-    own_id,
-    name: own.name,
-    mappings: differences.of_mappings(id, own.mappings, writer.mappings),
+    own_id: own?.id,
+    name: (own else writer).name,
+    mappings: differences.of_mappings(writer.id, (own else writer).mappings, writer.mappings),
     lessons,
     titles_in_the_way: titles.filter(title => lessons.any(it => title.starts_with(it.name()))),
-    answers: found,
+    answers: compared.findings,
   }
+
+  Compared { share, answers: compared }
+}
+
+fn compare_answers(here: Notebook, own_id: Int?, backup: Notebook, writer: Writer) -> Comparison {
+  claim is_copy(result.ours, writer.id, here.answers, own_id)
+  claim is_copy(result.theirs, writer.id, backup.answers, writer.id)
+
+  var ours = Answers(), theirs = Answers()
+  if own_id is some(own) { ours.copy_writer(writer.id, here.answers, own) }
+  theirs.copy_writer(writer.id, backup.answers, writer.id)
+  Comparison(ours, theirs, here.withdrawals_of(writer.name))
 }
 
 fn lessons_by(book: Notebook, writer_name: Str) -> List<Lesson> {
@@ -122,6 +218,10 @@ fn Share.brings_something(self, choices: Choices) -> Bool {
 
 // The lessons that will come, with the titles that they'll have here.
 pub fn Share.ticked_lessons(self, choices: Choices) -> List<Lesson> {
+  claim every lesson in result {
+    any it in @lessons { it.notes == lesson.notes }
+  }
+
   var ticked = @lessons.filter(it => choices.is_ticked(it)), taken = Set.of(@titles_in_the_way)
 
   // A number is never one that a later lesson has in its own title.

@@ -12,6 +12,9 @@ pub table NameMistake | message: Str {
 
 pub fn is_same_name(a: Str, b: Str) -> Bool { unicode.name_key(a) == unicode.name_key(b) }
 
+// This is never none. It's optional so that a proof needn't show that it returns.
+pub fn name_key(name: Str) -> Text? { unicode.name_key(name) }
+
 pub fn read_name(typed: Str, others: [Writer]) -> Text fails NameMistake {
   name = unicode.trim(typed)
   if name.is_empty() { fail NameMistake.blank }

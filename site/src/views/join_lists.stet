@@ -173,7 +173,9 @@ view AnswerTable(label: Str, rows: List<Row>, spelling: view(Row)) {
       if field == "spelling" {
         <div class="cell">spelling(row)</div>
       } else {
-        <div class.cell={field is "written" | "english" | "note"}>"{@table.cell_text(row, field)}"</div>
+        <div class.cell={field is "written" | "english" | "note"}>
+          "{@table.cell_text(row, field)}"
+        </div>
       }
     }
   </data_table.Table>
