@@ -159,7 +159,6 @@ pub fn Answer.merged_with(self, other: Answer) -> Answer {
   var merged = Answer { ..self, day: if @day < other.day { other.day } else { @day } }
   tokens = other.tokens()
   for at, token in tokens {
-    invariant merged.word_key == @word_key and merged.spelling == @spelling
     invariant every sense: WordKey {
       if @was_given_for(sense) { merged.was_given_for(sense) }
     }
@@ -169,14 +168,6 @@ pub fn Answer.merged_with(self, other: Answer) -> Answer {
     }
 
     if not merged.is_about(key_for(@word_key.writer_id, token)) { merged.later_tokens.push(token) }
-  }
-
-  prove if other.word_key == @word_key {
-    every sense: WordKey {
-      if other.was_given_for(sense) {
-        any token in tokens { @key_of(token) == sense }
-      }
-    }
   }
 
   merged

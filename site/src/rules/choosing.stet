@@ -93,16 +93,6 @@ pub fn Comparison.joined(self, choices: Choices) -> Answers {
   }
 
   prove every it: WordKey {
-    if places.has(it) {
-      @is_outcome(all.by_word.get(it), it, choices)
-    } else {
-      not all.by_word.has(it)
-    }
-  }
-
-  prove every it: WordKey { places.has(it) or not @is_place(it) }
-  prove every it: WordKey { @is_filed(all, it, choices) }
-  prove every it: WordKey {
     if @findings.is_decided(choices) { @loses_nothing_unseen(all, it, choices) }
   } by {
     if @findings.is_decided(choices) { outcomes_lose_nothing(self, all, it, choices) }

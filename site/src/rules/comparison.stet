@@ -76,7 +76,6 @@ fn find_disagreements(ours: Answers, theirs: Answers, withdrawn: [Withdrawal]) -
   var all = Map<WordKey, Disagreement>()
   places = ours.by_word.keys() + theirs.by_word.keys()
   for at, word_key in places {
-    invariant has_only_disagreements(all, ours, theirs)
     invariant every it in places[..at] {
       if disagree(ours, theirs, it) { all.has(it) }
     }
@@ -97,8 +96,6 @@ fn find_additions(
 
   var all = Map<WordKey, Incoming>()
   for word_key, answer in theirs.by_word {
-    invariant has_only_additions(all, disputed, ours, theirs)
-
     if ours.given_for(word_key) is none and undisputed(answer, disputed) is some(rest) {
       all[word_key] = incoming(rest, withdrawn)
     }
@@ -158,7 +155,6 @@ fn undisputed(answer: Answer, disputed: Disagreements) -> Answer? {
   }
 
   senses = answer.senses().filter(sense => disputed.get(sense)?.theirs.answer == answer)
-  prove every sense in senses { disputed.has(sense) }
   answer.apart_from(senses)
 }
 

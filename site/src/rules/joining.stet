@@ -29,6 +29,8 @@ pub fn Notebook.join(edit self, backup: Notebook, shown: Preview, choices: Choic
   for at, it in all {
     invariant keeps_lessons(self, old self) and has_lessons_from(self, old self, backup)
     invariant has_spellings_from(self, old self, backup)
+
+    // Ours are safe all along, and the backup's once their writer's turn has passed.
     invariant every word_key: WordKey { keeps_ours(self, old self, word_key, shown, choices) }
     invariant every word_key: WordKey {
       if is_among(all[..at], word_key) {
@@ -59,8 +61,6 @@ pub fn Notebook.join(edit self, backup: Notebook, shown: Preview, choices: Choic
   prove every word_key: WordKey { takes_theirs(self, backup, word_key, shown, choices) } by {
     if backup.answers.spelling_for(word_key) is not none {
       prove backup.writers.has(word_key.writer_id)
-      prove is_among(all[..all.size], word_key)
-      prove has_taken(self, backup, word_key, shown, choices, all[all.size..])
     }
   }
 

@@ -171,7 +171,6 @@ proof fn a_share_is_joined(step: Step, all: [Compared], at: Int) {
     if word_key.writer_id == step.compared.share.writer.id {
       theirs_are_taken(step, word_key, all[at + 1..])
     } else {
-      prove is_among(all[..at], word_key)
       earlier_ones_stay(step, word_key, all[at..], all[at + 1..])
     }
   }
