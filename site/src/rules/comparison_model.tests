@@ -2,6 +2,7 @@
 import ./answers { Answer, Answers }
 import ./comparison { Choices, Comparison, Side }
 import ./helpers { ata }
+import ./notebook { Withdrawal }
 
 type English = wood | girl | fire
 
@@ -194,5 +195,21 @@ test "once all of a backup is taken, it has nothing more to join" (
       choices_for(compared, if is_beside { Picks { ..all, any: :both } } else { all })
     )
     expect Comparison(joined, filed(backup.rows()), []).findings.is_empty()
+  }
+}
+
+test "a withdrawn spelling never comes unless it's ticked or chosen" (trials: List<Trial>) {
+  withdrawn = [
+    Withdrawal { writer_name: "Mara", word: "ata", spelling: ata("ᎠᏔ for wood on 1").spelling },
+  ]
+  for Trial { here, backup, picks } in trials {
+    if here.rows().any(it => it.spelled == :ta) { continue }
+    compared = Comparison(filed(here.rows()), filed(backup.rows()), withdrawn)
+    var choices = Choices { sides: choices_for(compared, picks).sides }
+    for _, it in compared.findings.disagreements {
+      if it.theirs.is_withdrawn { choices.sides[it] = :ours }
+    }
+
+    expect compared.joined(choices).by_word.all((_, it) => it.spelling != "ᎠᏔ")
   }
 }
