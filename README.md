@@ -92,9 +92,10 @@ is approved again, or the writer is removed. A renamed writer's withdrawals go b
   dash, is part of the word, and makes it another one.
 - Proved: her answer is never put to another writer's word, to one with other letters or marks, or
   to other English if she kept it to one meaning, even if it was first for any meaning.
-- Proved: only recording an answer, withdrawing one and opening a backup change her answers. The last
-  two happen only after a yes to a question. Recording changes only the answer that's filed in the
-  same place, or the one for any meaning that it narrows. Withdrawing takes just one.
+- Proved: only recording an answer, withdrawing one, and opening or joining a backup change her
+  answers. Withdrawing and opening happen only after a yes to a question. Recording changes only the
+  answer that's filed in the same place, or the one for any meaning that it narrows. Withdrawing takes
+  just one.
 - Proved: a backup's warning counts just the answers that it lacks or spells another way, under a
   writer of the same name, ignoring capitals. It isn't opened if it would lose any other, such as one
   that another tab has recorded since.
@@ -116,6 +117,24 @@ English, to correct it everywhere, or to cancel.
 - Proved: approving the same spelling again loses none of the English that it was given for.
 - Only tested: that a refusal brings the question, that only "Correct it everywhere" overrules the
   answer that's shown, and which of a line's English is the word's.
+
+**A join loses no spelling of hers unseen, invents none, and changes no lesson's notes.**
+
+- Proved: each spelling that she gave in either notebook is still hers for that writer, word and
+  English, unless the preview listed it for that English and it was left out: the other spelling was
+  chosen, or it was a new answer and wasn't ticked. A backup's writer is one here with the same name.
+- Proved: each spelling after a join is one that either notebook had for that writer's word.
+- Proved: every lesson that was here is just as it was, and no writer's name changes. Each lesson
+  that's added has exactly the notes of one in the backup, under a writer of the same name.
+- Proved: a join goes ahead only if the preview is still the one that it's given, and each of its
+  disagreements over a spelling has a choice. Otherwise it changes nothing.
+- Proved: withdrawing remembers the writer's name, the word and the spelling, and only opening a
+  backup forgets that.
+- Only tested: that the page draws the whole preview, and passes on your choices and no others. So
+  are which lessons and writers are new, that the ticked ones come, their titles, the mappings and the
+  chart, and that a withdrawn spelling starts unticked.
+- Only tested, against a slow model on drawn notebooks: the four rules for her answers, including
+  their dates, which end up for any meaning, and that the spelling you don't choose does go.
 
 **A word with several possible spellings, or none, stays marked until she decides.**
 
@@ -181,7 +200,8 @@ syllabary, and its lessons and answers have their writers.
 
 What the page draws, prints and saves is only tested, and so is its giving the rules the right
 lesson, writer and chart. Page tests read back each screen, and cover two tabs at once, full storage
-and a phone's width. A script opens 100 lessons and 2,000 answers in the built site.
+and a phone's width. A script opens 100 lessons and 2,000 answers in the built site, and joins another
+notebook of that size.
 
 ## Where the brief was silent
 
@@ -222,8 +242,10 @@ and a phone's width. A script opens 100 lessons and 2,000 answers in the built s
   or hide a glottal stop at a cell's start.
 - One full stop parts syllables, so `osiyo.wado` goes out as one word, unmarked, without her spelling
   of either.
-- A backup's warning knows writers only by name. A renamed writer's answers count as lost, and two
-  people with one name count as one writer.
+- A backup's warning and a join know writers only by name. A renamed writer's answers count as lost in
+  the warning, and come under a new writer in a join. Two people with one name count as one writer.
+- If a backup itself has two writers with one name, which the Writers screen doesn't allow, a join
+  keeps them apart, since making them one could lose an answer unseen.
 - A withdrawal has to be made in each notebook. Joining neither brings a backup's withdrawals nor
   takes an answer away because of one. Opening a backup replaces the withdrawals with its own, and
   those from before the page could join backups weren't remembered.
@@ -247,13 +269,16 @@ and a phone's width. A script opens 100 lessons and 2,000 answers in the built s
 
 site/src/rules has the stages and the claims, and no page code. A word goes through notes, letters,
 mappings and division, and then speller and answers decide it. The longer proofs are in
-site/src/rules/proofs. store.stet is the saved state, and site/src/views draws it.
+site/src/rules/proofs. A join goes through comparison and preview, and then choosing and joining.
+store.stet is the saved state, and site/src/views draws it.
 
 It uses Stet's look, icons, data table, dialogs, tabs, menus, toasts and file button. These parts
 were left:
 
 - extra/panes, since the notes and their preview scroll as one page, and stack on a phone.
 - extra/data_table for the syllable chart, which is a keyboard in a fixed order and not rows to sort.
+- extra/data_table for a join's disagreements and new lessons, which are choices to make and notes to
+  unfold. Its row selection isn't used for the new answers, whose ticks have to outlast a fresh preview.
 - extra/code_view's field for the notes, which are prose and have no syntax to color.
 - widgets/combobox's chips for the mappings, since each mapping has two parts to fill in.
 - extra/data_table's clipboard_text for copying, since it puts a `'` before a word such as `-ha`,
