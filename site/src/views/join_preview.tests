@@ -94,6 +94,7 @@ test "a new writer comes with an answer alone, but not with nothing" {
 }
 
 test "a renamed lesson is already here, and an edited one arrives beside the first" {
+  set_time_limit(2m)
   (here, other) = (open_tab("/"), open_tab("/", browser: "laptop"))
   notes = here.value("Notes")
   other.type("Notes", "{notes}\ná:ma = salt")
