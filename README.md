@@ -47,6 +47,30 @@ word, so it's still a word. A tab after it parts the line, unless the line has a
 list to numbers or plain bullets before pasting it. Nor can a label have an `=` in it, or begin with
 `#`, as `#1` does, since those keep their own meanings.
 
+## How apostrophes are compared
+
+`'`, `’`, `‘` and `ʼ` are one sign, in a word and in its English: on her sheet, in finding, recording and
+withdrawing her answers, in a backup's warning and in a join. A word without it, with it elsewhere, or
+with `ʔ` or a hyphen in its place is another word. Writers' names, and whether a join finds a lesson
+already here, still tell the four apart. Every apostrophe is shown and copied as it was typed. The
+sheet has a word as it was first written, and the word list as it was written when she was asked.
+
+Answers and withdrawals that were saved while the four were told apart are found this way too. She may
+have been asked twice then:
+
+- **The same spelling twice** is one answer, with the English of both and the later date. The word
+  list shows it as it was first asked. An answer that's kept to one meaning stays apart from one for
+  any meaning.
+- **Two spellings**, for the same English or both for any meaning, are *rivals*. No rule may choose
+  between her spellings, so both stay in the word list, and neither is marked.
+  - A word takes the one that she gave for its English, and then the one that she gave where it was
+    written with the same apostrophes. If that doesn't decide it, it takes one that's kept to its
+    meaning, and then the straight apostrophe's, if there is one. The notes point out the other
+    spelling, unless its English decided.
+  - Recording or withdrawing changes only the one that's selected. Once one is withdrawn, or they have
+    the same spelling, the word has one answer again.
+  - In a join, a new answer that would be a rival of one here starts unticked, and says why.
+
 ## How a backup is joined
 
 A preview shows the disagreements, and then all else that would be added or changed. New lessons and
