@@ -85,17 +85,28 @@ table usual_form(c: Char) -> Char {
   else                     => c
 }
 
-// Two words are the same if they differ only by capitals, or by how an accent is encoded.
-pub fn comparable(text: Str) -> Text { unicode.nfc(unicode.fold_simple(text)) }
+// An apostrophe is straight if it's typed into the page, and curly if it's pasted.
+pub fn straightened(text: Str) -> Text {
+  claim result.char_list() == text.char_list().map(c => if c is '’' | '‘' | 'ʼ' { '\'' } else { c })
 
-// The word in small letters, with each accent as a character of its own.
-pub fn spelled_out(word: Str) -> Text { unicode.nfd(unicode.fold_simple(word)) }
+  Text.from_chars(text.char_list().map(c => if c is '’' | '‘' | 'ʼ' { '\'' } else { c }))
+}
+
+// The text in small letters, with straight apostrophes.
+pub fn plain(text: Str) -> Text { straightened(unicode.fold_simple(text)) }
+
+// Two words are the same if they differ only by capitals, by an apostrophe's shape, or by how an
+// accent is encoded.
+pub fn comparable(text: Str) -> Text { unicode.nfc(plain(text)) }
+
+// The plain word, with each accent as a character of its own.
+pub fn spelled_out(word: Str) -> Text { unicode.nfd(plain(word)) }
 
 // Two words compare as the same exactly if they have the same letters and marks in the same places.
 pub proof fn comparing_keeps_every_mark(a: Str, b: Str) {
   claim (comparable(a) == comparable(b)) == (spelled_out(a) == spelled_out(b))
 
-  (small_a, small_b) = (unicode.fold_simple(a), unicode.fold_simple(b))
+  (small_a, small_b) = (plain(a), plain(b))
   forms.form_matches_spec(:nfc, small_a)
   forms.form_matches_spec(:nfc, small_b)
   forms.form_matches_spec(:nfd, small_a)

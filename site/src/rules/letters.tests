@@ -17,6 +17,12 @@ test "the syllabary isn't put in small letters" {
   expect bare_letters("ᎣᏏᏲ") == "ᎣᏏᏲ" and bare_letters("Ꭳꮟᏺ") == "ᎣᏏᏲ"
 }
 
+test "the four apostrophes are one sign, and no other sign is one of them" {
+  expect comparable(each("a'ta", "A’ta", "a‘ta", "aʼta")) == "a'ta"
+  other = each("ata", "at’a", "a’’ta", "aʔta", "a-ta", "á’ta", "a:’ta", "aʻta", "a′ta", "a`ta")
+  expect comparable(other) != "a'ta"
+}
+
 test "a tone makes another word, and a capital doesn't" {
   expect comparable("Á:ma") == comparable("a\u{301}:ma")
   expect comparable("á:ma") != comparable("ama")

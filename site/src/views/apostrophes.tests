@@ -1,0 +1,127 @@
+// Straight and curly apostrophes are one sign, wherever the page compares words or their English.
+import test_tabs { BrowserTab, becomes_true, css, open_tab }
+import ./join_steps { approve_on, backup_of, cells, counts, has_nothing_to_join, offer, word_list }
+import ./steps { approve, pick, start_lesson, syllabary_line }
+
+with test_tabs
+
+const four_shapes = "a'ta = wood\na’ta = wood\nA‘ta, = wood\naʼta = wood"
+
+fn new_lesson(notes: Str, browser: Str = "desk") -> BrowserTab {
+  tab = open_tab("/", browser: browser)
+  start_lesson(tab, "Mara", notes)
+  tab
+}
+
+// Each question on her sheet, with the spellings that it offers.
+fn questions(tab: BrowserTab) -> List<Text> {
+  tab.click("Elder's sheet")
+  asked = tab.texts(css(".question h3, .question .choice [lang=chr]"))
+  tab.click("Notes and spellings")
+  asked
+}
+
+fn approved(tab: BrowserTab) -> List<Text> { tab.texts(css(".word.approved .syllabary")) }
+
+fn withdraw(tab: BrowserTab, written: Str) {
+  pick(tab, written)
+  tab.click("Withdraw her answer")
+  tab.click("Withdraw")
+}
+
+test "she's asked once for all four shapes, and each is still shown and copied as it was typed" {
+  set_time_limit(2m)
+  tab = new_lesson(four_shapes)
+  expect questions(tab) == ["a'ta", "ᎠᏔ", "ᎠᏓ"]
+  tab.click("Elder's sheet")
+  tab.click("Approve ᎠᏓ for a'ta")
+  expect word_list(tab) == "ᎠᏓ | a-da | a'ta | wood | Mara | 2027-03-01"
+  tab.type(css("input[type=search]"), "stone")
+  expect becomes_true(2s, () => tab.count(css("tbody .spelling")) == 0)
+  tab.type(css("input[type=search]"), "aʼta")
+  expect becomes_true(2s, () => tab.count(css("tbody .spelling")) == 1)
+
+  tab.click("Lesson")
+  tab.reload()
+  tab.click("Notes and spellings")
+  expect approved(tab) == ["ᎠᏓ", "ᎠᏓ", "ᎠᏓ,", "ᎠᏓ"] and tab.value("Notes") == four_shapes
+  tab.click("Handout")
+  expect tab.texts(css(".pronunciation")) == ["a'ta", "a’ta", "A‘ta,", "aʼta"]
+  tab.click("Copy all three lines")
+  expect tab.copied() == "ᎠᏓ\na'ta\nwood\n\nᎠᏓ\na’ta\nwood\n\nᎠᏓ,\nA‘ta,\nwood\n\nᎠᏓ\naʼta\nwood"
+}
+
+test "her answer is corrected and withdrawn at any shape" {
+  set_time_limit(2m)
+  tab = new_lesson(four_shapes)
+  approve(tab, "a'ta", "ᎠᏓ")
+  approve(tab, "a’ta", "ᎠᏔ")
+  expect approved(tab) == ["ᎠᏔ", "ᎠᏔ", "ᎠᏔ,", "ᎠᏔ"]
+  expect word_list(tab) == "ᎠᏔ | a-ta | a’ta | wood | Mara | 2027-03-01"
+
+  tab.click("Lesson")
+  withdraw(tab, "aʼta")
+  expect syllabary_line(tab) == ["[?]", "[?]", "[?],", "[?]"]
+  expect questions(tab) == ["a'ta", "ᎠᏔ", "ᎠᏓ"] and word_list(tab) == ""
+}
+
+test "a word with no apostrophe, another sign, another tone or another writer is still another" {
+  tab = new_lesson("a'ta\nata\naʔta\na-ta\ná'ta")
+  approve(tab, "a'ta", "ᎠᏓ")
+  expect syllabary_line(tab) == ["ᎠᏓ", "[?]", "[?]", "[?]", "[?]"]
+  expect questions(tab).join(" ") == "ata ᎠᏓ ᎠᏔ aʔta ᎠᏓ ᎠᏔ a-ta ᎠᏓ ᎠᏔ á'ta ᎠᏓ ᎠᏔ"
+
+  start_lesson(tab, "Joel", "a’ta")
+  expect syllabary_line(tab) == ["[?]"] and questions(tab) == ["a’ta", "ᎠᏓ", "ᎠᏔ"]
+}
+
+test "English is the same with any apostrophe, and keeps the one that was typed" {
+  notes = "ata = it's wood\nata = it’s wood"
+  tab = new_lesson(notes)
+  expect questions(tab) == ["ata", "ᎠᏔ", "ᎠᏓ"]
+  approve_on(tab, 5, "it's wood", "ᎠᏓ", is_kept: true)
+  expect approved(tab) == ["ᎠᏓ", "ᎠᏓ"] and tab.count(css(".doubt")) == 0
+
+  tab.type("Notes", "{notes}\nata = girl")
+  expect syllabary_line(tab) == ["ᎠᏓ", "ᎠᏓ", "[?]"] and tab.count(css(".doubt")) == 0
+  tab.click("Handout")
+  expect tab.texts(css(".english")) == ["it's wood", "it’s wood", "girl"]
+  tab.click("Copy all three lines")
+  expect tab.copied() == "ᎠᏓ\nata\nit's wood\n\nᎠᏓ\nata\nit’s wood\n\n[?]\nata\ngirl"
+}
+
+// Opening the backup is only offered, and then canceled.
+fn warning_for(tab: BrowserTab, backup: [u8]) -> Text {
+  tab.click("Backup")
+  tab.add_file("backup.json", "application/json", backup)
+  tab.type(css("#open input"), "backup.json")
+  question = tab.texts(css("dialog")).join("")
+  tab.click("Cancel")
+  question
+}
+
+test "a backup's answer at another shape is the same one, and its withdrawal is remembered" {
+  set_time_limit(2m)
+  (here, other) = (new_lesson(four_shapes), new_lesson(four_shapes, "laptop"))
+  approve_on(here, 5, "a'ta", "ᎠᏓ")
+  approve_on(other, 5, "a’ta", "ᎠᏓ")
+  backup = backup_of(other)
+  expect has_nothing_to_join(here, backup)
+  expect warning_for(here, backup).contains("None of the elder's answers will be lost.")
+
+  here.click("Lesson")
+  withdraw(here, "a'ta")
+  offer(here, backup)
+  expect cells(here, "main")
+    == "ᎠᏓ | a’ta | “wood”, and any other meaning | Mara | 2027-01-05 | She withdrew this spelling here."
+  expect not here.is_checked("Add ᎠᏓ for Mara's a’ta")
+}
+
+test "in a join, two shapes' spellings disagree, but their lessons are still two" {
+  (here, other) = (new_lesson("a'ta = wood"), new_lesson("a’ta = wood", "laptop"))
+  approve(here, "wood", "ᎠᏓ")
+  approve(other, "wood", "ᎠᏔ")
+  offer(here, backup_of(other))
+  expect counts(here)
+    == "Disagreements: 1, New writers: 0, New lessons: 1, New answers: 0, Changed answers: 0"
+}
