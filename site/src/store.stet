@@ -16,7 +16,8 @@ import ./rules/writers { Writer }
 const notebook_key = "notebook"
 
 // An elder's time is hard to come by, so this uses the area that survives a browser's crash.
-live saved = storage.slot(notebook_key, sample.notebook(), area: :unsent)
+live saved =
+  storage.slot(notebook_key, sample.notebook(), from_text: notebook.read_saved, area: :unsent)
 
 pub live book: Notebook = @saved.value
 pub live is_unsaved = @saved.has_failed

@@ -8,8 +8,9 @@ import ./syllabary { Spelling }
 
 // What an answer is filed under. It's made from the word as it was written, marks and all, and
 // never from what the mappings or the chart make of it. So no change to those can lose an answer.
-// An answer with an empty `meaning` is for the word in any sense.
-pub data WordKey is Json { writer_id: Int, word: Text, meaning: Text }
+// An answer with an empty `meaning` is for the word in any sense. `rival` is 0, unless she gave
+// the word several spellings while its apostrophes were told apart. Then it numbers them.
+pub data WordKey is Json { writer_id: Int, word: Text, meaning: Text, rival: Size = 0 }
 
 pub fn key_for(writer_id: Int, token: Token) -> WordKey {
   claim result.writer_id == writer_id
@@ -25,7 +26,14 @@ pub fn WordKey.in_any_sense(self) -> WordKey { WordKey { ..self, meaning: "" } }
 
 pub fn WordKey.under(self, writer_id: Int) -> WordKey { WordKey { ..self, writer_id } }
 
-pub fn WordKey.id(self) -> Text { "{@writer_id} {@word} {@meaning}" }
+pub fn WordKey.as_rival(self, rival: Size) -> WordKey { WordKey { ..self, rival } }
+
+// The key of one use of this word.
+pub fn WordKey.used_as(self, token: Token) -> WordKey {
+  key_for(@writer_id, token).as_rival(@rival)
+}
+
+pub fn WordKey.id(self) -> Text { "{@writer_id} {@rival} {@word} {@meaning}" }
 
 // The token is the word that she was asked about, which the word list keeps after its lesson goes.
 // `later_tokens` has one for each other English that she has since approved the same spelling for.
@@ -57,11 +65,11 @@ pub fn Answer.senses(self) -> List<WordKey> {
     if @was_given_for(sense) { result.has(sense) }
   }
 
-  @tokens().map(token => key_for(@word_key.writer_id, token))
+  @tokens().map(token => @word_key.used_as(token))
 }
 
 // The word in the sense that she was first asked about, even if her answer is for any sense.
-pub fn Answer.asked_about(self) -> WordKey { key_for(@word_key.writer_id, @token) }
+pub fn Answer.asked_about(self) -> WordKey { @word_key.used_as(@token) }
 
 // Whether she was asked about the word in this sense, at first or later.
 pub spec fn Answer.was_given_for(self, word_key: WordKey) -> Bool {
@@ -70,7 +78,7 @@ pub spec fn Answer.was_given_for(self, word_key: WordKey) -> Bool {
 }
 
 // This is never none. It's optional so that a proof needn't show that it returns.
-fn Answer.key_of(self, token: Token) -> WordKey? { key_for(@word_key.writer_id, token) }
+fn Answer.key_of(self, token: Token) -> WordKey? { @word_key.used_as(token) }
 
 pub fn Answer.is_about(self, word_key: WordKey) -> Bool {
   claim result == @was_given_for(word_key)
@@ -122,7 +130,7 @@ pub fn Answer.apart_from(self, senses: [WordKey]) -> Answer? {
     }
   }
 
-  left = @tokens().filter(token => not senses.has(key_for(@word_key.writer_id, token)))
+  left = @tokens().filter(token => not senses.has(@word_key.used_as(token)))
   prove every sense: WordKey {
     if @was_given_for(sense) and not senses.has(sense) {
       any token in left { @key_of(token) == sense }
@@ -167,7 +175,7 @@ pub fn Answer.merged_with(self, other: Answer) -> Answer {
       if @key_of(done) is some(sense) { merged.was_given_for(sense) }
     }
 
-    if not merged.is_about(key_for(@word_key.writer_id, token)) { merged.later_tokens.push(token) }
+    if not merged.is_about(@word_key.used_as(token)) { merged.later_tokens.push(token) }
   }
 
   merged
@@ -223,6 +231,13 @@ pub fn Answers.given_for(self, word_key: WordKey) -> Answer? {
 
   found = try @find(word_key)
   if found.word_key == word_key or found.is_about(word_key) { found } else { none }
+}
+
+// Whether there's another spelling in this answer's place, or for an English that it was given for.
+pub fn Answers.contradicts(self, answer: Answer) -> Bool {
+  ([answer.word_key] + answer.senses()).any(word_key => {
+    @given_for(word_key) is some(other) and other.spelling != answer.spelling
+  })
 }
 
 // Her answer is found for the word with any capitals, and any punctuation around it.

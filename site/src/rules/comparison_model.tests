@@ -3,6 +3,7 @@ import ./answers { Answer, Answers }
 import ./comparison { Choices, Comparison, Side }
 import ./helpers { ata }
 import ./notebook { Withdrawal }
+import ./refiling
 
 type English = wood | girl | fire
 
@@ -170,6 +171,9 @@ test "a join finds and does what the model does" (trials: List<Trial>) {
     joined = compared.joined(choices_for(compared, picks))
     expect joined.by_word.values().map(text_of).sorted()
       == model_join(ours, theirs, picks).map(it => it.text()).sorted()
+
+    // It makes no rivals of its own.
+    expect refiling.refiled(joined) == joined
 
     // Nothing changes unless it was shown.
     if compared.findings.is_empty() { expect joined == filed(here.rows()) }

@@ -3,7 +3,9 @@ import json { Json }
 import unicode
 import ./answers { Answer, Answers, Clash, WordKey }
 import ./chart { Chart }
+import ./letters
 import ./preview { Choices, Compared, Preview, Share }
+import ./refiling
 import ./syllabary { Spelling }
 import ./writers { Writer }
 
@@ -37,7 +39,7 @@ pub type Notebook {
   claim every word_key, _ in @answers.by_word { @writers.has(word_key.writer_id) }
 
   // No other change touches the elder's answers, even one that's added later.
-  claim every method except [approve, withdraw, restore, join, join_share] {
+  claim every method except [approve, withdraw, restore, join, join_share, refile] {
     identical(@answers, old @answers)
   }
 
@@ -51,6 +53,15 @@ pub Notebook is Json
 pub fn Notebook.new() -> Notebook {
   Notebook { chart: Chart(), writers: Map(), lessons: Map(), answers: Answers(), next_id: 1 }
 }
+
+// Reads what this page saved, or what it saved before apostrophes were all counted as one sign.
+pub fn read_saved(text: Str) -> Notebook? {
+  var book = try json.try_decode<Notebook>(text)
+  book.refile()
+  book
+}
+
+pub fn Notebook.refile(edit self) { @answers = refiling.refiled(@answers) }
 
 // Returns false if the word's writer has gone, as may have happened in another tab. It fails if the
 // answer clashes with any but `overruled`, which the person has seen and has chosen to replace.
@@ -129,8 +140,11 @@ fn Notebook.remember(edit self, withdrawal: Withdrawal) {
   if not @withdrawals.has(withdrawal) { @withdrawals.push(withdrawal) }
 }
 
+// An old one may have been saved with a curly apostrophe.
 pub fn Notebook.withdrawals_of(self, writer_name: Str) -> List<Withdrawal> {
-  @withdrawals.filter(it => writers.is_same_name(it.writer_name, writer_name))
+  @withdrawals
+    .filter(it => writers.is_same_name(it.writer_name, writer_name))
+    .map(it => Withdrawal { ..it, word: letters.straightened(it.word) })
 }
 
 pub fn Notebook.change_chart(edit self, change: pure fn(edit Chart)) {

@@ -132,6 +132,7 @@ test "each English keeps the last spelling that she gave it, unless that's seen 
       }
     }
 
+    expect refiling.refiled(book.answers) == book.answers
     latest[use.english] = hers.spelling
     for it in Use.all {
       spelling = latest.get(it.english) else continue

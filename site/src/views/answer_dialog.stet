@@ -4,6 +4,7 @@ import locale
 import widgets/dialog
 import widgets/toasts
 import ../rules/answers { Answer, Clash, WordKey }
+import ../rules/letters
 import ../rules/notes { Token }
 import ../rules/speller { Analysis }
 import ../rules/syllabary { Spelling }
@@ -70,7 +71,7 @@ pub view AnswerDialog() {
 pub view ClashDialog() {
   Clash { earlier, later } = @clash else return
   title = "She has another spelling for “{later.token.parts().word}”"
-  others = earlier.tokens_besides(later.asked_about()).map(english_of).join(" and ")
+  others = english_of_all(earlier.tokens_besides(later.asked_about()))
 
   <dialog.AlertDialog class="clash" aria-label={title} on.close={@clash = none}>
     <h2>{title}</h2>
@@ -97,6 +98,16 @@ pub view ClashDialog() {
 
 pub fn english_of(token: Token) -> Text {
   if token.sense() == notes.no_english { "the word with no English" } else { "“{token.sense()}”" }
+}
+
+// Each English is named once, as it was first written.
+pub fn english_of_all(tokens: [Token]) -> Text {
+  var named = Map<Text, Text>()
+  for token in tokens {
+    _ = named.get_or_insert(letters.comparable(token.sense()), english_of(token))
+  }
+
+  named.values().join(" and ")
 }
 
 view AnswerForm(token: Token, word_key: WordKey, writer: Writer) {

@@ -1,5 +1,7 @@
 // Straight and curly apostrophes are one sign, wherever the page compares words or their English.
+import json
 import test_tabs { BrowserTab, becomes_true, css, open_tab }
+import ../rules/sample
 import ./join_steps { approve_on, backup_of, cells, counts, has_nothing_to_join, offer, word_list }
 import ./steps { approve, pick, start_lesson, syllabary_line }
 
@@ -124,4 +126,70 @@ test "in a join, two shapes' spellings disagree, but their lessons are still two
   offer(here, backup_of(other))
   expect counts(here)
     == "Disagreements: 1, New writers: 0, New lessons: 1, New answers: 0, Changed answers: 0"
+}
+
+// An answer as the page saved it while apostrophes were told apart. It's from this day of January.
+fn old_answer(word: Str, english: Str, spelling: Str, day: Int) -> Text {
+  word_key = json.fill(`{"writer_id": 1, "word": ?, "meaning": ""}`, word)
+  token = json.fill(`{"written": ?, "meaning": ?, "context": ?}`, word, english, english)
+  rest = "\"spelling\":\"{spelling}\",\"day\":\"2027-01-0{day}\",\"later_tokens\":[]"
+  "[{word_key},\{\"word_key\":{word_key},\"token\":{token},{rest}}]"
+}
+
+// The sample, with a new lesson of Mara's and these answers of that time.
+fn old_notebook(notes: Str, given: [Text]) -> Text {
+  var book = sample.notebook()
+  _ = book.add_lesson("Wood", 1, notes)
+  json.encode(book).replace(`"by_word":[]`, "\"by_word\":[{given.join(",")}]")
+}
+
+fn saved_as(text: Str) -> BrowserTab {
+  tab = open_tab("/")
+  tab.store(:unsent, "notebook", text)
+  tab.reload()
+  tab
+}
+
+fn opened_from(backup: Str) -> BrowserTab {
+  tab = open_tab("/?view=backup")
+  tab.add_file("backup.json", "application/json", backup.bytes)
+  tab.type(css("#open input"), "backup.json")
+  tab.click("Replace")
+  tab.click("Lesson")
+  tab
+}
+
+test "an answer that was saved at a curly apostrophe is found, in the notebook and in its backup" {
+  set_time_limit(2m)
+  saved = old_notebook(four_shapes, [old_answer("a’ta", "wood", "ᎠᏓ", 5)])
+  tab = if each(true, false) { saved_as(saved) } else { opened_from(saved) }
+  expect approved(tab) == ["ᎠᏓ", "ᎠᏓ", "ᎠᏓ,", "ᎠᏓ"]
+  expect word_list(tab) == "ᎠᏓ | a-da | a’ta | wood | Mara | 2027-01-05"
+  expect has_nothing_to_join(tab, saved)
+  expect warning_for(tab, saved).contains("None of the elder's answers will be lost.")
+
+  tab.click("Lesson")
+  withdraw(tab, "aʼta")
+  tab.reload()
+  expect approved(tab).is_empty() and word_list(tab) == ""
+}
+
+test "a withdrawal that was saved at a curly apostrophe is still remembered" {
+  withdrawal = `"withdrawals":[{"writer_name":"Mara","word":"a’ta","spelling":"ᎠᏓ"}]`
+  tab = saved_as(old_notebook(four_shapes, []).replace(`"withdrawals":[]`, withdrawal))
+  shape = each("a'ta", "a’ta")
+  offer(tab, old_notebook(four_shapes, [old_answer(shape, "wood", "ᎠᏓ", 5)]))
+  expect tab.is_visible("She withdrew this spelling here.")
+  expect not tab.is_checked("Add ᎠᏓ for Mara's {shape}")
+}
+
+test "a spelling that she was asked for twice is one answer, with the English of both" {
+  given = [old_answer("a'ta", "wood", "ᎠᏓ", 7), old_answer("a’ta", "Wood", "ᎠᏓ", 5)]
+  tab = saved_as(old_notebook("aʼta = girl", given + [old_answer("a‘ta", "fire", "ᎠᏓ", 6)]))
+  expect word_list(tab) == "ᎠᏓ | a-da | a’ta | Wood | Mara | 2027-01-07"
+
+  tab.click("ᎠᏓ")
+  tab.type("Her spelling", "ᎠᏔ")
+  tab.click("She approves this")
+  expect tab.has_text(css(".clash"), "She approved ᎠᏓ for “fire”.")
 }

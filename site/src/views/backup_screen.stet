@@ -85,7 +85,7 @@ action open_first(files: List<File>) {
 
 fn read_backup(file: File) -> Notebook? {
   text = await Files.read_text(file)
-  backup = json.try_decode<Notebook>(text else "")
+  backup = notebook.read_saved(text else "")
   if backup is none {
     toasts.show("That file isn't a backup from this page. Nothing was changed.", kind: :error)
   }

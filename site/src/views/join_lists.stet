@@ -11,9 +11,7 @@ import ./answer_dialog
 
 pub const withdrawn_note = "She withdrew this spelling here."
 
-pub fn senses_of(answer: Answer) -> Text {
-  answer.tokens().map(answer_dialog.english_of).join(" and ")
-}
+pub fn senses_of(answer: Answer) -> Text { answer_dialog.english_of_all(answer.tokens()) }
 
 // All the English that she gave it for, and whether it's kept to that.
 pub fn english_of(answer: Answer) -> Text {
