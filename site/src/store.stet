@@ -65,10 +65,21 @@ pub fn change_lesson(id: Int, change: pure fn(edit Lesson)) {
 pub fn approve(word_key: WordKey, token: Token, spelling: Spelling, overruled: Answer?) -> Bool
     fails Clash {
   answer = Answer { word_key, token, spelling, day: today() }
-  @saved.change(it => it.approve(answer, overruled)) and not @saved.has_failed
+  is_recorded = @saved.change(it => {
+    has_writer = it.approve(answer, overruled)
+    it.refile()
+    has_writer
+  })
+
+  is_recorded and not @saved.has_failed
 }
 
-pub fn withdraw(word_key: WordKey) { @saved.change(it => it.withdraw(word_key)) }
+pub fn withdraw(word_key: WordKey) {
+  @saved.change(it => {
+    it.withdraw(word_key)
+    it.refile()
+  })
+}
 
 pub fn add_lesson(title: Str, writer_id: Int) {
   if @saved.change(it => it.add_lesson(title, writer_id)) is some(id) { open_lesson(id) }
@@ -93,7 +104,11 @@ pub fn replace_all(backup: Notebook, warned_of: [Answer]) -> Bool {
 
 // Returns false, and changes nothing, unless `shown` is still the preview and has all its choices.
 pub fn join(backup: Notebook, shown: Preview, choices: Choices) -> Bool {
-  @saved.change(it => it.join(backup, shown, choices))
+  @saved.change(it => {
+    is_joined = it.join(backup, shown, choices)
+    it.refile()
+    is_joined
+  })
 }
 
 // Before the slot saves over a text that it couldn't read, it copies that to "notebook.unread", or

@@ -24,6 +24,9 @@ pub fn key_for(writer_id: Int, token: Token) -> WordKey {
 
 pub fn WordKey.in_any_sense(self) -> WordKey { WordKey { ..self, meaning: "" } }
 
+// What all of a writer's uses of the word have in common.
+pub fn WordKey.word_alone(self) -> WordKey { @in_any_sense().as_rival(0) }
+
 pub fn WordKey.under(self, writer_id: Int) -> WordKey { WordKey { ..self, writer_id } }
 
 pub fn WordKey.as_rival(self, rival: Size) -> WordKey { WordKey { ..self, rival } }
@@ -36,7 +39,8 @@ pub fn WordKey.used_as(self, token: Token) -> WordKey {
 pub fn WordKey.id(self) -> Text { "{@writer_id} {@rival} {@word} {@meaning}" }
 
 // The token is the word that she was asked about, which the word list keeps after its lesson goes.
-// `later_tokens` has one for each other English that she has since approved the same spelling for.
+// `later_tokens` has one for each other English, or shape of apostrophe, that she has since
+// approved the same spelling for.
 pub data Answer is Json {
   word_key: WordKey,
   token: Token,
@@ -86,6 +90,14 @@ pub fn Answer.is_about(self, word_key: WordKey) -> Bool {
   @tokens().any(token => @key_of(token) == word_key)
 }
 
+// Whether she was asked about this word and English with these very apostrophes.
+pub fn Answer.was_typed_as(self, token: Token) -> Bool {
+  @tokens().any(it => {
+    letters.is_typed_alike(it.parts().word, token.parts().word)
+      and letters.is_typed_alike(it.sense(), token.sense())
+  })
+}
+
 // The uses that she was asked about, apart from those in this sense.
 pub fn Answer.tokens_besides(self, word_key: WordKey) -> List<Token> {
   claim every sense: WordKey {
@@ -117,7 +129,8 @@ fn Answer.confirmed_by(self, later: Answer) -> Answer {
     result.was_given_for(sense) == (@was_given_for(sense) or sense == later.asked_about())
   }
 
-  if @is_about(later.asked_about()) { return Answer { ..self, day: later.day } }
+  is_known = @is_about(later.asked_about()) and @was_typed_as(later.token)
+  if is_known { return Answer { ..self, day: later.day } }
   Answer { ..self, day: later.day, later_tokens: @later_tokens + [later.token] }
 }
 
@@ -197,6 +210,10 @@ pub type Answers { pub readonly by_word: Map<WordKey, Answer> = Map() }
 pub Answers is Json
 
 pub fn Answers.new() -> Answers { Answers {} }
+
+pub fn Answers.last_rival(self) -> Size {
+  @by_word.map((word_key, _) => word_key.rival).max() else 0
+}
 
 // An answer for this very meaning comes before one for the word in any sense.
 pub fn Answers.find(self, word_key: WordKey) -> Answer? {

@@ -1,12 +1,12 @@
 // Turns a lesson's notes into three aligned lines: syllabary, pronunciation and English.
-import ./answers { Verdict, WordKey }
+import ./answers { Answer, Verdict, WordKey }
 import ./notes { Phrase, Token }
 import ./speller { Speller }
 import ./writers { Writer }
 
 // A word and its spelling stay together, so they can't get out of line. A number or a bullet has no
-// verdict.
-pub data Word { token: Token, word_key: WordKey, verdict: Verdict? }
+// verdict. `rivals` has her other spellings for it, which she gave at another apostrophe.
+pub data Word { token: Token, word_key: WordKey, verdict: Verdict?, rivals: List<Answer> }
 
 pub data Passage { phrase: Phrase, words: List<Word> }
 pub type Row = heading(Text) | passage(Passage)
@@ -14,7 +14,7 @@ pub data Handout { rows: List<Row> }
 
 // Whether the word is filed under its own key and has its own verdict, or none if it's a label.
 spec fn is_judged(word: Word, writer: Writer, spelling: Speller) -> Bool {
-  word.word_key == answers.key_for(writer.id, word.token)
+  word.word_key == spelling.key_for(writer.id, word.token)
     and if notes.is_word(word.token.written) {
       word.verdict == spelling.verdict(writer, word.token)
     } else {
@@ -51,7 +51,7 @@ pub fn convert(text: Str, writer: Writer, spelling: Speller) -> Handout {
 
 pub fn convert_phrase(phrase: Phrase, writer: Writer, spelling: Speller) -> Passage {
   claim result.words.map(word => word.token) == phrase.tokens
-  claim every word in result.words { word.word_key == answers.key_for(writer.id, word.token) }
+  claim every word in result.words { word.word_key == spelling.key_for(writer.id, word.token) }
   claim every word in result.words {
     if notes.is_word(word.token.written) { word.verdict == spelling.verdict(writer, word.token) }
   }
@@ -62,8 +62,9 @@ pub fn convert_phrase(phrase: Phrase, writer: Writer, spelling: Speller) -> Pass
 pub fn convert_token(token: Token, writer: Writer, spelling: Speller) -> Word {
   Word {
     token,
-    word_key: answers.key_for(writer.id, token),
+    word_key: spelling.key_for(writer.id, token),
     verdict: if notes.is_word(token.written) { spelling.verdict(writer, token) } else { none },
+    rivals: spelling.passed_over(writer.id, token),
   }
 }
 

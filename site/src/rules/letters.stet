@@ -99,6 +99,11 @@ pub fn plain(text: Str) -> Text { straightened(unicode.fold_simple(text)) }
 // accent is encoded.
 pub fn comparable(text: Str) -> Text { unicode.nfc(plain(text)) }
 
+// The same, but with each apostrophe in the same shape too.
+pub fn is_typed_alike(a: Str, b: Str) -> Bool {
+  unicode.nfc(unicode.fold_simple(a)) == unicode.nfc(unicode.fold_simple(b))
+}
+
 // The plain word, with each accent as a character of its own.
 pub fn spelled_out(word: Str) -> Text { unicode.nfd(plain(word)) }
 

@@ -61,6 +61,7 @@ pub fn read_saved(text: Str) -> Notebook? {
   book
 }
 
+// It's called after each change to her answers too, since that may have settled two rivals.
 pub fn Notebook.refile(edit self) { @answers = refiling.refiled(@answers) }
 
 // Returns false if the word's writer has gone, as may have happened in another tab. It fails if the

@@ -12,7 +12,7 @@ pub fn homographs(passages: [Passage]) -> Set<WordKey> {
   for passage in passages {
     for word in passage.words {
       if word.token.meaning.is_empty() { continue }
-      (word_key, meaning) = (word.word_key.in_any_sense(), letters.comparable(word.token.meaning))
+      (word_key, meaning) = (word.word_key.word_alone(), letters.comparable(word.token.meaning))
       if first_meanings.get_or_insert(word_key, meaning) != meaning { found.add(word_key) }
     }
   }
@@ -23,21 +23,24 @@ pub fn homographs(passages: [Passage]) -> Set<WordKey> {
 // An answer is usually for the word in any sense, but a homograph gets one for each meaning.
 fn filing_key(word: Word, homographs: Set<WordKey>) -> WordKey {
   if word.verdict is some(:approved(answer)) { return answer.word_key }
-  general = word.word_key.in_any_sense()
-  if homographs.has(general) { word.word_key } else { general }
+  if homographs.has(word.word_key.word_alone()) {
+    word.word_key
+  } else {
+    word.word_key.in_any_sense()
+  }
 }
 
 // Whether the word is a homograph, and shows an answer that she gave for another use of it.
 pub fn borrows_answer(word: Word, homographs: Set<WordKey>) -> Bool {
   some(:approved(answer)) = word.verdict else return false
-  homographs.has(word.word_key.in_any_sense()) and not answer.is_about(word.word_key)
+  homographs.has(word.word_key.word_alone()) and not answer.is_about(word.word_key)
 }
 
 // Where to file an answer for a word that's selected in the notes. If it may be another word than
 // the one that she has answered, the new answer goes beside that one and not in its place.
 pub fn key_to_record(word: Word, homographs: Set<WordKey>) -> WordKey {
   // Of a word with two meanings, it replaces no answer but one for this very meaning.
-  claim if homographs.has(word.word_key.in_any_sense()) and result != word.word_key {
+  claim if homographs.has(word.word_key.word_alone()) and result != word.word_key {
     word.verdict is some(:approved(answer))
       and result == answer.word_key
       and answer.was_given_for(word.word_key)

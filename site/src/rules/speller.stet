@@ -5,6 +5,7 @@ import ./division { Division }
 import ./letters
 import ./mappings { Piece }
 import ./notes { Token }
+import ./rivals
 import ./writers { Writer }
 
 // What the rules make of a word, stage by stage.
@@ -34,6 +35,7 @@ pub type Speller {
   pub readonly index: SoundIndex,
   pub readonly answers: Answers,
   by_likeness: Map<Text, List<WordKey>>,
+  last_rival: Size,
 }
 
 pub fn Speller.new(syllable_chart: Chart, all_writers: [Writer], given: Answers) -> Speller {
@@ -49,7 +51,7 @@ pub fn Speller.new(syllable_chart: Chart, all_writers: [Writer], given: Answers)
     }
   }
 
-  Speller { index, answers: given, by_likeness }
+  Speller { index, answers: given, by_likeness, last_rival: given.last_rival() }
 }
 
 // If she turned down every suggestion, then any word that gets one of them is in doubt too. But if
@@ -72,8 +74,22 @@ pub fn Speller.precedents(self, analysis: Analysis) -> List<Answer> {
   precedents
 }
 
+// The key by which the word's answer is found. Of rivals, that's the closest one's.
+pub fn Speller.key_for(self, writer_id: Int, token: Token) -> WordKey {
+  usual = answers.key_for(writer_id, token)
+  if @last_rival == 0 { return usual }
+  hers = rivals.closest(rivals.candidates(@answers, @last_rival, usual), token) else return usual
+  usual.as_rival(hers.word_key.rival)
+}
+
+pub fn Speller.passed_over(self, writer_id: Int, token: Token) -> List<Answer> {
+  if @last_rival == 0 { return [] }
+  found = rivals.candidates(@answers, @last_rival, answers.key_for(writer_id, token))
+  rivals.passed_over(found, token)
+}
+
 pub fn Speller.verdict(self, writer: Writer, token: Token) -> Verdict {
-  spec hers = @answers.find(answers.key_for(writer.id, token))
+  spec hers = @answers.find(@key_for(writer.id, token))
   spec possible = analyze(token.parts().word, writer, @index).spellings()
   claim if hers is some(answer) { result == :approved(answer) }
   claim if hers is none { result is not :approved(_) }
@@ -105,7 +121,7 @@ pub fn Speller.verdict(self, writer: Writer, token: Token) -> Verdict {
   }
 
   answers.decide(
-    @answers.find(answers.key_for(writer.id, token)),
+    @answers.find(@key_for(writer.id, token)),
     from_chart,
     @precedents(analysis).map(answer => Text(answer.spelling)),
   )

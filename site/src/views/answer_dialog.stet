@@ -49,7 +49,10 @@ action withdraw(answer: Answer) {
     accept: "Withdraw",
     is_destructive: true,
   )
-  if is_sure {
+
+  // Meanwhile another tab may have put a spelling in its place that she means to keep.
+  now = store.elders_answers.by_word.get(answer.word_key) else answer
+  if is_sure and now.spelling == answer.spelling {
     store.withdraw(answer.word_key)
     close()
   }
@@ -64,8 +67,19 @@ pub view AnswerDialog() {
       <h2>{token.parts().word}</h2>
       if not token.meaning.is_empty() { <p class="muted">"“{token.meaning}”"</p> }
     </header>
-    <AnswerForm key={word_key.id()} token={token} word_key={word_key} writer={writer}/>
+    <AnswerForm
+      key={word_key.id()}
+      token={token}
+      word_key={renumbered(word_key, token)}
+      writer={writer}
+    />
   </dialog.Dialog>
+}
+
+// A rival moves up when another tab withdraws the one before it.
+fn renumbered(word_key: WordKey, token: Token) -> WordKey {
+  if store.elders_answers.find(word_key) is not none { return word_key }
+  word_key.as_rival(store.spelling.key_for(word_key.writer_id, token).rival)
 }
 
 pub view ClashDialog() {
@@ -130,7 +144,7 @@ view AnswerForm(token: Token, word_key: WordKey, writer: Writer) {
       return
     }
 
-    exact = answers.key_for(writer.id, token)
+    exact = word_key.used_as(token)
     filed_under = if @is_for_one_meaning { exact } else { exact.in_any_sense() }
     record(filed_under, token, spelling)
   }

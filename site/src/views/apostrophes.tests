@@ -193,3 +193,69 @@ test "a spelling that she was asked for twice is one answer, with the English of
   tab.click("She approves this")
   expect tab.has_text(css(".clash"), "She approved ᎠᏓ for “fire”.")
 }
+
+fn two_spellings() -> List<Text> {
+  [old_answer("a’ta", "wood", "ᎠᏔ", 7), old_answer("a'ta", "wood", "ᎠᏓ", 5)]
+}
+
+const both_rows =
+  "ᎠᏓ | a-da | a'ta | wood | Mara | 2027-01-05 | ᎠᏔ | a-ta | a’ta | wood | Mara | 2027-01-07"
+
+test "two spellings that she gave at two shapes each stand where she gave it, and are pointed out" {
+  set_time_limit(2m)
+  saved = old_notebook(four_shapes, two_spellings())
+  tab = if each(true, false) { saved_as(saved) } else { opened_from(saved) }
+  tab.type("Notes", "{four_shapes}\na’ta agiha = I have wood")
+  tab.reload()
+  expect approved(tab) == ["ᎠᏓ", "ᎠᏔ", "ᎠᏓ,", "ᎠᏓ", "ᎠᏔ"] and questions(tab).is_empty()
+  (ta, da) = ("She also approved ᎠᏔ for “a’ta”", "She also approved ᎠᏓ for “a'ta”")
+  expect tab.texts(css(".doubt")).map(it => Text(it.cut(',').0)) == [ta, da, ta, ta, da]
+  expect word_list(tab) == both_rows
+}
+
+test "once one of two spellings is withdrawn or corrected to the other, the word has one answer" {
+  set_time_limit(2m)
+  tab = saved_as(old_notebook(four_shapes, two_spellings()))
+  (wrong, right) = each(("a'ta", "ᎠᏔ"), ("a’ta", "ᎠᏓ"))
+  if each(true, false) { withdraw(tab, wrong) } else { approve(tab, wrong, right) }
+  expect approved(tab) == [right, right, "{right},", right] and tab.count(css(".doubt")) == 0
+  tab.click("Word list")
+  expect tab.texts(css("tbody .spelling")) == [right]
+}
+
+test "a third spelling replaces only the one that's selected" {
+  tab = saved_as(old_notebook(four_shapes, two_spellings()))
+  tab.click("Word list")
+  tab.click("ᎠᏔ")
+  tab.type("Her spelling", "ᎠᏕ")
+  tab.click("She approves this")
+  expect tab.texts(css("tbody .spelling")) == ["ᎠᏓ", "ᎠᏕ"]
+  tab.click("Lesson")
+  expect approved(tab) == ["ᎠᏓ", "ᎠᏕ", "ᎠᏓ,", "ᎠᏓ"]
+}
+
+test "spellings that she gave for different English follow their English to any shape" {
+  given = [old_answer("a'ta", "wood", "ᎠᏓ", 5), old_answer("a’ta", "girl", "ᎠᏔ", 7)]
+  tab = saved_as(old_notebook("a'ta = wood\na’ta = girl\na’ta = wood\na'ta = girl", given))
+  expect approved(tab) == ["ᎠᏓ", "ᎠᏔ", "ᎠᏓ", "ᎠᏔ"] and tab.count(css(".doubt")) == 0
+}
+
+test "two tabs settle two spellings, and the one that she gave last is left" {
+  first = saved_as(old_notebook(four_shapes, two_spellings()))
+  second = open_tab("/")
+  pick(second, "a’ta")
+  withdraw(first, "a'ta")
+  second.type("Her spelling", "ᎠᏕ")
+  second.click("She approves this")
+  expect approved(first) == ["ᎠᏕ", "ᎠᏕ", "ᎠᏕ,", "ᎠᏕ"]
+}
+
+test "two tabs that withdraw the same one of two spellings leave the other" {
+  first = saved_as(old_notebook(four_shapes, two_spellings()))
+  second = open_tab("/")
+  pick(second, "a'ta")
+  second.click("Withdraw her answer")
+  withdraw(first, "a'ta")
+  second.click("Withdraw")
+  expect approved(first) == ["ᎠᏔ", "ᎠᏔ", "ᎠᏔ,", "ᎠᏔ"]
+}

@@ -2,6 +2,7 @@
 import ../rules/answers { WordKey }
 import ../rules/handout { Handout, Passage, Word }
 import ../rules/questions
+import ./answer_dialog
 
 // With `is_draft`, each word is a button that sends `on.pick`, and doubtful lines get a note.
 pub view Interlinear(handout: Handout, is_draft: Bool = false, on.pick: Word) {
@@ -56,6 +57,11 @@ view Doubts(passage: Passage, homographs: Set<WordKey>) {
   for i, word in passage.words key i {
     if word.token.may_be_two_words() {
       <p class="doubt">"If “{word.token.parts().word}” is two words, add a space between them."</p>
+    }
+    for rival in word.rivals key rival.word_key.id() {
+      <p class="doubt">
+        "She also approved {rival.spelling} for “{rival.token.parts().word}”, when asked about {answer_dialog.english_of_all(rival.tokens())}. Ask her which is right here. If one is a mistake, withdraw it from the word list."
+      </p>
     }
     if word.other_meaning() is some(asked) {
       <p class="doubt">

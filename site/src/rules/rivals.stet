@@ -1,0 +1,46 @@
+// Chooses among the spellings that she gave one word while its apostrophes were told apart. Each
+// goes on standing where she gave it, since no rule may override one of them.
+import ./answers { Answer, Answers, WordKey }
+import ./letters
+import ./notes { Token }
+
+// Each rival's answer for this meaning, and for any. None is numbered beyond `last`.
+pub fn candidates(given: Answers, last: Size, word_key: WordKey) -> List<Answer> {
+  var found = List<Answer>()
+  for rival in 0..=last {
+    place = word_key.as_rival(rival)
+    if given.by_word.get(place) is some(kept) { found.push(kept) }
+    if given.by_word.get(place.in_any_sense()) is some(general) { found.push(general) }
+  }
+
+  found
+}
+
+pub fn closest(found: [Answer], token: Token) -> Answer? {
+  try found.max_by(answer => closeness(answer, token))
+}
+
+// Her spelling for this English comes first, and then the one for these very apostrophes.
+fn closeness(answer: Answer, token: Token) -> (Bool, Bool, Bool, Bool, Int) {
+  (
+    is_for_english_of(answer, token),
+    answer.was_typed_as(token),
+    answer.tokens().any(it => letters.is_typed_alike(it.parts().word, token.parts().word)),
+    answer.is_kept(),
+    -answer.word_key.rival,
+  )
+}
+
+fn is_for_english_of(answer: Answer, token: Token) -> Bool {
+  answer.is_about(answer.word_key.used_as(token))
+}
+
+// The other spellings that only an apostrophe's shape, or their order, keeps from this word.
+pub fn passed_over(found: [Answer], token: Token) -> List<Answer> {
+  hers = closest(found, token) else return []
+  found.filter(it => {
+    it.word_key.rival != hers.word_key.rival
+      and it.spelling != hers.spelling
+      and (is_for_english_of(it, token) or not is_for_english_of(hers, token))
+  })
+}
