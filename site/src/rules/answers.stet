@@ -215,6 +215,15 @@ pub fn Answers.last_rival(self) -> Size {
   @by_word.map((word_key, _) => word_key.rival).max() else 0
 }
 
+// Whether the spelling is filed under this key, whatever its number up to `last`.
+pub fn Answers.has_as_any_rival(self, word_key: WordKey, spelling: Spelling, last: Size) -> Bool {
+  for rival in 0..=last {
+    if @by_word.get(word_key.as_rival(rival))?.spelling == spelling { return true }
+  }
+
+  false
+}
+
 // An answer for this very meaning comes before one for the word in any sense.
 pub fn Answers.find(self, word_key: WordKey) -> Answer? {
   claim if @by_word.has(word_key) { result == @by_word.get(word_key) }

@@ -2,13 +2,15 @@
 // filed under the same writer's id.
 import ./answers { Answer, Answers, WordKey }
 import ./notebook { Withdrawal }
+import ./rivals
 import ./syllabary { Spelling }
 
 part choosing
 part proofs/comparison
 
 // One of the backup's answers. It `is_withdrawn` if she took its spelling back here, for that word.
-pub data Incoming { answer: Answer, is_withdrawn: Bool }
+// A new one `is_contested` if it would stand beside another spelling here, as its rival.
+pub data Incoming { answer: Answer, is_withdrawn: Bool, is_contested: Bool = false }
 
 // Two spellings for the English of `word_key`, or for any meaning if that has none.
 pub data Disagreement { word_key: WordKey, ours: Answer, theirs: Incoming, can_keep_both: Bool }
@@ -95,9 +97,11 @@ fn find_additions(
   claim has_only_additions(result, disputed, ours, theirs)
 
   var all = Map<WordKey, Incoming>()
+  last_rival = ours.last_rival()
   for word_key, answer in theirs.by_word {
     if ours.given_for(word_key) is none and undisputed(answer, disputed) is some(rest) {
-      all[word_key] = incoming(rest, withdrawn)
+      is_contested = rivals.is_contested(ours, last_rival, rest)
+      all[word_key] = Incoming { ..incoming(rest, withdrawn), is_contested }
     }
   }
 

@@ -217,13 +217,15 @@ pub fn Notebook.remove_lesson(edit self, id: Int) {
 }
 
 // Whether `other` has the spelling that `book` has for this word, whichever day she gave it. A
-// writer's id means nothing in another notebook, so writers go by their names.
+// writer's id means nothing in another notebook, so writers go by their names. Nor does a rival's
+// number.
 spec fn keeps(other: Notebook, book: Notebook, answer: Answer) -> Bool {
   own = book.writers.get(answer.word_key.writer_id) else return false
   any id, writer in other.writers {
-    unicode.name_key(writer.name) == unicode.name_key(own.name)
-      and other.answers.by_word.get(WordKey { ..answer.word_key, writer_id: id }) is some(kept)
-      and kept.spelling == answer.spelling
+    unicode.name_key(writer.name) == unicode.name_key(own.name) and any rival: Size {
+      other.answers.by_word.get(answer.word_key.under(id).as_rival(rival))?.spelling
+        == answer.spelling
+    }
   }
 }
 
@@ -236,22 +238,24 @@ pub fn Notebook.answers_not_in(self, other: Notebook) -> List<Answer> {
     every word_key: WordKey {
       if @answers.find(word_key) is not none {
         any id, writer in other.writers {
-          writers.is_same_name(writer.name, @writers[word_key.writer_id].name)
-            and other.answers.find(WordKey { ..word_key, writer_id: id }) is not none
+          writers.is_same_name(writer.name, @writers[word_key.writer_id].name) and any rival: Size {
+            other.answers.find(word_key.under(id).as_rival(rival)) is not none
+          }
         }
       }
     }
   }
 
+  last_rival = other.answers.last_rival()
   @answers.by_word.values().filter(answer => {
-    not other.has_spelling(@writers[answer.word_key.writer_id].name, answer)
+    not other.has_spelling(@writers[answer.word_key.writer_id].name, answer, last_rival)
   })
 }
 
-fn Notebook.has_spelling(self, writer_name: Str, answer: Answer) -> Bool {
+fn Notebook.has_spelling(self, writer_name: Str, answer: Answer, last_rival: Size) -> Bool {
   @writers.any((id, writer) => {
-    kept = @answers.by_word.get(WordKey { ..answer.word_key, writer_id: id }) else return false
-    kept.spelling == answer.spelling and writers.is_same_name(writer.name, writer_name)
+    @answers.has_as_any_rival(answer.word_key.under(id), answer.spelling, last_rival)
+      and writers.is_same_name(writer.name, writer_name)
   })
 }
 

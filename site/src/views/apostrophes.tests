@@ -259,3 +259,46 @@ test "two tabs that withdraw the same one of two spellings leave the other" {
   second.click("Withdraw")
   expect approved(first) == ["ᎠᏔ", "ᎠᏔ", "ᎠᏔ,", "ᎠᏔ"]
 }
+
+test "a backup's warning counts just the one of two spellings that it lacks" {
+  set_time_limit(2m)
+  both = old_notebook(four_shapes, two_spellings())
+  just_one = old_notebook(four_shapes, [two_spellings()[each(0, 1)]])
+  expect warning_for(saved_as(both), just_one).contains(". 1 of the elder's answers here will be")
+  expect warning_for(saved_as(just_one), both).contains("None of the elder's answers will be lost.")
+}
+
+test "a backup's two spellings both come to a notebook that has neither, and only once" {
+  tab = saved_as(old_notebook(four_shapes, []))
+  offer(tab, old_notebook(four_shapes, two_spellings()))
+  tab.click("Join")
+  expect word_list(tab) == both_rows
+  expect has_nothing_to_join(tab, old_notebook(four_shapes, two_spellings().reversed()))
+}
+
+test "a backup's second spelling for a word that's answered here comes only if it's ticked" {
+  set_time_limit(2m)
+  tab = saved_as(old_notebook(four_shapes, [old_answer("a'ta", "wood", "ᎠᏓ", 5)]))
+  offer(tab, old_notebook(four_shapes, two_spellings()))
+  expect cells(tab, "main")
+    == "ᎠᏔ | a’ta | “wood”, and any other meaning | Mara | 2027-01-07 | She has another spelling for this word here. If you tick this one, both stay."
+  is_ticked = each(false, true)
+  if is_ticked { tab.click("Add ᎠᏔ for Mara's a’ta") }
+  tab.click("Join")
+  tab.click("Lesson")
+  expect approved(tab) == ["ᎠᏓ", if is_ticked { "ᎠᏔ" } else { "ᎠᏓ" }, "ᎠᏓ,", "ᎠᏓ"]
+}
+
+test "an old backup doesn't bring back unasked the one of two spellings that was withdrawn" {
+  set_time_limit(2m)
+  saved = old_notebook(four_shapes, two_spellings())
+  tab = saved_as(saved)
+  (wrong, right) = each(("a'ta", "ᎠᏔ"), ("a’ta", "ᎠᏓ"))
+  withdraw(tab, wrong)
+  offer(tab, saved)
+  expect tab.is_visible("She withdrew this spelling here.")
+  if wrong == "a'ta" { tab.click(css(".ours input")) }
+  tab.click("Join")
+  tab.click("Word list")
+  expect tab.texts(css("tbody .spelling")) == [right]
+}
