@@ -1,7 +1,6 @@
 // The elder's answers, and the rule that puts them before any suggestion.
 import json { Json }
 import time
-import unicode
 import ./letters
 import ./notes { Token }
 import ./syllabary { Spelling }
@@ -212,11 +211,16 @@ pub Answers is Json
 pub fn Answers.new() -> Answers { Answers {} }
 
 pub fn Answers.last_rival(self) -> Size {
+  claim every word_key, _ in @by_word { word_key.rival <= result }
+
   @by_word.map((word_key, _) => word_key.rival).max() else 0
 }
 
 // Whether the spelling is filed under this key, whatever its number up to `last`.
 pub fn Answers.has_as_any_rival(self, word_key: WordKey, spelling: Spelling, last: Size) -> Bool {
+  claim result
+    == any rival in 0..=last { @by_word.get(word_key.as_rival(rival))?.spelling == spelling }
+
   for rival in 0..=last {
     if @by_word.get(word_key.as_rival(rival))?.spelling == spelling { return true }
   }
@@ -261,12 +265,17 @@ pub fn Answers.given_for(self, word_key: WordKey) -> Answer? {
 
 // Whether there's another spelling in this answer's place, or for an English that it was given for.
 pub fn Answers.contradicts(self, answer: Answer) -> Bool {
+  claim if @by_word.get(answer.word_key) is some(other) and other.spelling != answer.spelling {
+    result
+  }
+
   ([answer.word_key] + answer.senses()).any(word_key => {
     @given_for(word_key) is some(other) and other.spelling != answer.spelling
   })
 }
 
-// Her answer is found for the word with any capitals, and any punctuation around it.
+// Her answer is found for the word with any capitals, any shape of apostrophe, and any punctuation
+// around it.
 pub proof fn an_answer_follows_its_word(
   given: Answers,
   writer_id: Int,
@@ -275,19 +284,23 @@ pub proof fn an_answer_follows_its_word(
   opening: [Char],
   word: Str,
   closing: [Char],
+  rival: Size,
 ) {
   require later.written.char_list() == opening + word.char_list() + closing
   require opening.all(notes.is_punctuation) and closing.all(notes.is_punctuation)
   require notes.has_plain_ends(word.char_list())
-    and unicode.equals_no_case(word, asked.parts().word)
+    and letters.plain(word) == letters.plain(asked.parts().word)
 
-  claim if unicode.equals_no_case(later.sense(), asked.sense()) {
-    given.find(key_for(writer_id, later)) == given.find(key_for(writer_id, asked))
+  claim if letters.plain(later.sense()) == letters.plain(asked.sense()) {
+    given.find(key_for(writer_id, later).as_rival(rival))
+      == given.find(key_for(writer_id, asked).as_rival(rival))
   }
 
   // An answer for any sense follows it to other English too, unless that has its own.
-  claim if given.by_word.get(key_for(writer_id, asked).in_any_sense()) is some(answer) {
-    given.by_word.has(key_for(writer_id, later)) or given.find(key_for(writer_id, later)) == answer
+  claim if given.by_word.get(key_for(writer_id, asked).as_rival(rival).in_any_sense())
+      is some(answer) {
+    given.by_word.has(key_for(writer_id, later).as_rival(rival))
+      or given.find(key_for(writer_id, later).as_rival(rival)) == answer
   }
 
   notes.punctuation_is_set_apart(later, opening, word, closing)
@@ -302,10 +315,11 @@ pub proof fn an_answer_stays_with_its_word(
   asked: Token,
   writer_id: Int,
   later: Token,
+  rival: Size,
 ) {
-  require answer.word_key == key_for(asked_id, asked)
-    or answer.word_key == key_for(asked_id, asked).in_any_sense()
-  require given.find(key_for(writer_id, later)) == answer
+  require answer.word_key == key_for(asked_id, asked).as_rival(rival)
+    or answer.word_key == key_for(asked_id, asked).as_rival(rival).in_any_sense()
+  require given.find(key_for(writer_id, later).as_rival(rival)) == answer
 
   claim writer_id == asked_id
   claim letters.spelled_out(later.parts().word) == letters.spelled_out(asked.parts().word)

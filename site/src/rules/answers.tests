@@ -1,3 +1,4 @@
+import unicode
 import ./helpers { answer }
 
 fn found(given: Answers, writer_id: Int, written: Str, meaning: Str = "") -> Text {

@@ -87,13 +87,34 @@ table usual_form(c: Char) -> Char {
 
 // An apostrophe is straight if it's typed into the page, and curly if it's pasted.
 pub fn straightened(text: Str) -> Text {
-  claim result.char_list() == text.char_list().map(c => if c is '’' | '‘' | 'ʼ' { '\'' } else { c })
+  claim is_straight_form(result, text)
 
   Text.from_chars(text.char_list().map(c => if c is '’' | '‘' | 'ʼ' { '\'' } else { c }))
 }
 
+pub spec fn is_straight_form(straight: Str, text: Str) -> Bool {
+  opaque
+  straight.char_list() == text.char_list().map(c => if is_apostrophe(c) { '\'' } else { c })
+}
+
+spec fn is_apostrophe(c: Char) -> Bool { c is '\'' | '\u{2019}' | '\u{2018}' | '\u{2bc}' }
+
 // The text in small letters, with straight apostrophes.
 pub fn plain(text: Str) -> Text { straightened(unicode.fold_simple(text)) }
+
+// Two texts are plainly the same exactly if, in small letters, each character is the same in both
+// or is an apostrophe in both.
+pub proof fn only_apostrophes_are_alike(a: Str, b: Str) {
+  spec (first, second) = (unicode.fold_simple(a).char_list(), unicode.fold_simple(b).char_list())
+  claim (plain(a) == plain(b))
+    == (first.size == second.size and every at, c in first {
+      c == second[at] or (is_apostrophe(c) and is_apostrophe(second[at]))
+    })
+
+  claim if unicode.equals_no_case(a, b) { plain(a) == plain(b) }
+
+  utf8_back(plain(a), plain(b))
+}
 
 // Two words are the same if they differ only by capitals, by an apostrophe's shape, or by how an
 // accent is encoded.

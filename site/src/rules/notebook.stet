@@ -62,7 +62,13 @@ pub fn read_saved(text: Str) -> Notebook? {
 }
 
 // It's called after each change to her answers too, since that may have settled two rivals.
-pub fn Notebook.refile(edit self) { @answers = refiling.refiled(@answers) }
+pub fn Notebook.refile(edit self) {
+  claim every _, answer in old @answers.by_word { refiling.holds(@answers, answer) }
+  claim refiling.has_spellings_from(@answers, old @answers)
+  claim identical(self, Notebook { ..old self, answers: @answers })
+
+  @answers = refiling.refiled(@answers)
+}
 
 // Returns false if the word's writer has gone, as may have happened in another tab. It fails if the
 // answer clashes with any but `overruled`, which the person has seen and has chosen to replace.
@@ -236,20 +242,52 @@ pub fn Notebook.answers_not_in(self, other: Notebook) -> List<Answer> {
   // If she's told that nothing will be lost, no approved word goes back to the rules.
   claim if result.is_empty() {
     every word_key: WordKey {
-      if @answers.find(word_key) is not none {
-        any id, writer in other.writers {
-          writers.is_same_name(writer.name, @writers[word_key.writer_id].name) and any rival: Size {
-            other.answers.find(word_key.under(id).as_rival(rival)) is not none
-          }
-        }
-      }
+      if @answers.find(word_key) is not none { has_answer(other, self, word_key) }
     }
   }
 
   last_rival = other.answers.last_rival()
-  @answers.by_word.values().filter(answer => {
+  lost = @answers.by_word.values().filter(answer => {
     not other.has_spelling(@writers[answer.word_key.writer_id].name, answer, last_rival)
   })
+
+  prove if lost.is_empty() {
+    every _, answer in @answers.by_word { keeps(other, self, answer) }
+  }
+
+  prove every word_key: WordKey {
+    if lost.is_empty() and @answers.find(word_key) is not none { has_answer(other, self, word_key) }
+  } by {
+    if lost.is_empty() and @answers.find(word_key) is some(hers) {
+      a_kept_answer_is_found(other, self, hers, word_key)
+    }
+  }
+
+  lost
+}
+
+spec fn has_answer(other: Notebook, book: Notebook, word_key: WordKey) -> Bool {
+  opaque
+  own = book.writers.get(word_key.writer_id) else return false
+  any id, writer in other.writers {
+    unicode.name_key(writer.name) == unicode.name_key(own.name) and any rival: Size {
+      other.answers.find(word_key.under(id).as_rival(rival)) is not none
+    }
+  }
+}
+
+proof fn a_kept_answer_is_found(other: Notebook, book: Notebook, hers: Answer, word_key: WordKey) {
+  require keeps(other, book, hers)
+  require hers.word_key == word_key or hers.word_key == word_key.in_any_sense()
+  claim has_answer(other, book, word_key)
+
+  prove every id: Int {
+    every rival: Size {
+      if other.answers.by_word.has(hers.word_key.under(id).as_rival(rival)) {
+        other.answers.find(word_key.under(id).as_rival(rival)) is not none
+      }
+    }
+  }
 }
 
 fn Notebook.has_spelling(self, writer_name: Str, answer: Answer, last_rival: Size) -> Bool {

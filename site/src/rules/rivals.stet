@@ -6,8 +6,21 @@ import ./notes { Token }
 
 // Each rival's answer for this meaning, and for any. None is numbered beyond `last`.
 pub fn candidates(given: Answers, last: Size, word_key: WordKey) -> List<Answer> {
+  claim every answer in result {
+    given.find(word_key.as_rival(answer.word_key.rival)) is not none
+  }
+
+  claim if result.is_empty() {
+    every rival in 0..=last { given.find(word_key.as_rival(rival)) is none }
+  }
+
   var found = List<Answer>()
   for rival in 0..=last {
+    invariant every it in found { given.find(word_key.as_rival(it.word_key.rival)) is not none }
+    invariant if found.is_empty() {
+      every done in 0..rival { given.find(word_key.as_rival(done)) is none }
+    }
+
     place = word_key.as_rival(rival)
     if given.by_word.get(place) is some(kept) { found.push(kept) }
     if given.by_word.get(place.in_any_sense()) is some(general) { found.push(general) }
@@ -29,6 +42,8 @@ pub fn is_contested(given: Answers, last: Size, answer: Answer) -> Bool {
 }
 
 pub fn closest(found: [Answer], token: Token) -> Answer? {
+  claim if result is some(answer) { found.has(answer) } else { found.is_empty() }
+
   try found.max_by(answer => closeness(answer, token))
 }
 

@@ -37,6 +37,7 @@ pub type Speller {
   by_likeness: Map<Text, List<WordKey>>,
   last_rival: Size,
 }
+  claim every word_key, _ in @answers.by_word { word_key.rival <= @last_rival }
 
 pub fn Speller.new(syllable_chart: Chart, all_writers: [Writer], given: Answers) -> Speller {
   claim identical(result.answers, given)
@@ -76,6 +77,13 @@ pub fn Speller.precedents(self, analysis: Analysis) -> List<Answer> {
 
 // The key by which the word's answer is found. Of rivals, that's the closest one's.
 pub fn Speller.key_for(self, writer_id: Int, token: Token) -> WordKey {
+  claim result.as_rival(0) == answers.key_for(writer_id, token)
+
+  // A word that any rival answers is never left without an answer.
+  claim every rival: Size {
+    if @answers.find(result.as_rival(rival)) is not none { @answers.find(result) is not none }
+  }
+
   usual = answers.key_for(writer_id, token)
   if @last_rival == 0 { return usual }
   hers = rivals.closest(rivals.candidates(@answers, @last_rival, usual), token) else return usual
