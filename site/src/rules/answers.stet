@@ -187,7 +187,11 @@ pub fn Answer.merged_with(self, other: Answer) -> Answer {
       if @key_of(done) is some(sense) { merged.was_given_for(sense) }
     }
 
+    spec before = merged
     if not merged.is_about(@word_key.used_as(token)) { merged.later_tokens.push(token) }
+    prove every sense: WordKey {
+      if before.was_given_for(sense) or @key_of(token) == sense { merged.was_given_for(sense) }
+    }
   }
 
   merged

@@ -280,14 +280,6 @@ proof fn a_kept_answer_is_found(other: Notebook, book: Notebook, hers: Answer, w
   require keeps(other, book, hers)
   require hers.word_key == word_key or hers.word_key == word_key.in_any_sense()
   claim has_answer(other, book, word_key)
-
-  prove every id: Int {
-    every rival: Size {
-      if other.answers.by_word.has(hers.word_key.under(id).as_rival(rival)) {
-        other.answers.find(word_key.under(id).as_rival(rival)) is not none
-      }
-    }
-  }
 }
 
 fn Notebook.has_spelling(self, writer_name: Str, answer: Answer, last_rival: Size) -> Bool {

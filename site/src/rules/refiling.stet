@@ -11,9 +11,9 @@ pub fn refiled(saved: Answers) -> Answers {
 
   var all = Answers(), waiting = saved.by_word.values().sorted_by(turn), rival: Size = 0
   while not waiting.is_empty() {
+    // Each answer has been filed, or waits for the next rival's turn.
     invariant every _, answer in saved.by_word { waiting.has(answer) or holds(all, answer) }
     invariant every answer in waiting { saved.by_word.get(answer.word_key) == answer }
-    invariant has_spellings_from(all, saved)
 
     var left = List<Answer>()
     for at, answer in waiting {
@@ -21,7 +21,6 @@ pub fn refiled(saved: Answers) -> Answers {
         waiting[at..].has(it) or left.has(it) or holds(all, it)
       }
 
-      invariant every it in left { saved.by_word.get(it.word_key) == it }
       invariant has_spellings_from(all, saved)
 
       if not file(edit all, answer, rival) { left.push(answer) }

@@ -16,7 +16,6 @@ pub fn candidates(given: Answers, last: Size, word_key: WordKey) -> List<Answer>
 
   var found = List<Answer>()
   for rival in 0..=last {
-    invariant every it in found { given.find(word_key.as_rival(it.word_key.rival)) is not none }
     invariant if found.is_empty() {
       every done in 0..rival { given.find(word_key.as_rival(done)) is none }
     }
