@@ -1,7 +1,8 @@
 #!/usr/bin/env node
 // Opens years of work in the built site: 100 lessons, 2,000 answers, and an open lesson of 200
-// lines. Then, at a phone's width, it joins another such notebook that shares half of those. It
-// checks the counts that the page shows, and prints how long each step took.
+// lines. Then, at a phone's width, it joins another such notebook that shares half of those. Last
+// it opens one that was saved with two shapes of apostrophe. It checks the counts that the page
+// shows, and prints how long each step took.
 import assert from "node:assert/strict";
 import { spawn } from "node:child_process";
 import { once } from "node:events";
@@ -37,7 +38,21 @@ function notebook({ isOther = false, spelling = "ᏣᎳᎩ" } = {}) {
   return { chart: {}, writers: [[1, writer]], lessons, answers: { by_word }, next_id: 102 };
 }
 
-// This and the next two run in the page.
+// Each of words 0 to 999 was answered at a straight apostrophe and at a curly one, with two
+// spellings if it's odd. The notes have a third shape.
+function notebookWithApostrophes() {
+  const book = notebook();
+  book.answers.by_word = Array.from({ length: 2000 }, (_, n) => {
+    const written = `${word(n % 1000)}${n < 1000 ? "'" : "’"}a`;
+    const word_key = { writer_id: 1, word: written, meaning: "" };
+    const spelling = n >= 1000 && n % 2 ? "ᎠᏓ" : "ᏣᎳᎩ";
+    return [word_key, { word_key, token: { written }, spelling, day: "2027-01-08" }];
+  });
+  for (const [, lesson] of book.lessons) lesson.notes = lesson.notes.replaceAll(" osiyo", "ʼa osiyo");
+  return book;
+}
+
+// This and the next three run in the page.
 function pageTools() {
   const all = selector => [...document.querySelectorAll(selector)];
   const texts = selector => all(selector).map(element => element.textContent.trim());
@@ -133,6 +148,24 @@ async function joinBackups({ all, texts, found, times, timed, click, offerBackup
   return { previews, times };
 }
 
+async function openWithRivals({ all, texts, found, times, timed, click, offerBackup }, backup) {
+  await timed("Read an old backup", async () => {
+    await offerBackup("#open", backup);
+    await found("dialog", "100 lessons and 1,500 approved words");
+  });
+  await click("dialog button", "Replace");
+  await found("main p", "100 lessons");
+  await click("nav a", "Lesson");
+  await click("[role=tab]", "Notes and spellings");
+
+  const notes = await found("textarea");
+  await timed("One key", () => {
+    notes.value += "\n";
+    notes.dispatchEvent(new InputEvent("input", { bubbles: true }));
+  });
+  return { tally: texts(".legend li"), doubts: all(".doubt").length, times };
+}
+
 const types = { js: "text/javascript", css: "text/css", html: "text/html" };
 const server = createServer((request, response) => {
   const path = new URL(request.url, "http://localhost").pathname.replace(/\/$/, "/index.html");
@@ -206,6 +239,10 @@ try {
     { counts: `Disagreements: 1,000, ${rest}`, fits: true },
     { counts: `Disagreements: 0, ${rest}`, fits: true },
   ]);
+
+  const withRivals = await inPage(openWithRivals, JSON.stringify(notebookWithApostrophes()));
+  assert.deepEqual(withRivals.tally, ["200 approved", "200 suggested", "200 marked for the elder"]);
+  assert.equal(withRivals.doubts, 100);
 } finally {
   browser.kill();
   await closed;
