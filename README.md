@@ -59,10 +59,10 @@ Answers and withdrawals that were saved while the four were told apart are found
 have been asked twice then:
 
 - **The same spelling twice** is one answer, with the English of both and the later date. The word
-  list shows it as it was first asked. An answer that's kept to one meaning stays apart from one for
+  list shows the earlier one's word. An answer that's kept to one meaning stays apart from one for
   any meaning.
 - **Two spellings**, for the same English or both for any meaning, are *rivals*. No rule may choose
-  between her spellings, so both stay in the word list, and neither is marked.
+  between her spellings, so both stay in the word list, and the word isn't marked.
   - A word takes the one that she gave for its English, and then the one that she gave where it was
     written with the same apostrophes. If that doesn't decide it, it takes one that's kept to its
     meaning, and then the straight apostrophe's, if there is one. The notes point out the other
@@ -111,15 +111,20 @@ is approved again, or the writer is removed. A renamed writer's withdrawals go b
 
 - Proved: if a word has an answer, that's its spelling in the syllabary line, whatever the chart and
   the mappings are. A word with no answer is never called approved.
-- Proved: her answer is found for the word with any capitals, and with any of
-  `. , ; ! ? … " “ ” ( ) [ ] / * •` around it. Any other sign, such as a single quote, a colon or a
-  dash, is part of the word, and makes it another one.
+- Proved: her answer is found for the word with any capitals, with any of the four apostrophes in it
+  or in its English, and with any of `. , ; ! ? … " “ ” ( ) [ ] / * •` around it. Any other sign, such
+  as a single quote, a colon or a dash, is part of the word, and makes it another one.
 - Proved: her answer is never put to another writer's word, to one with other letters or marks, or
   to other English if she kept it to one meaning, even if it was first for any meaning.
-- Proved: only recording an answer, withdrawing one, and opening or joining a backup change her
-  answers. Withdrawing and opening happen only after a yes to a question. Recording changes only the
-  answer that's filed in the same place, or the one for any meaning that it narrows. Withdrawing takes
-  just one.
+- Proved: only recording an answer, withdrawing one, opening or joining a backup, and refiling change
+  her answers. Withdrawing and opening happen only after a yes to a question. Recording changes only
+  the answer that's filed in the same place, or the one for any meaning that it narrows. Withdrawing
+  takes just one.
+- Proved: refiling puts her answers under straight apostrophes. It keeps each spelling for its writer,
+  word and meaning, with every use that she gave it for, and invents none. A word that any rival
+  answers is never marked.
+- Only tested: that answers are refiled whenever they're read or changed, which become one, and which
+  rival a word takes. Drawn notebooks check that each old spelling stands where she gave it.
 - Proved: a backup's warning counts just the answers that it lacks or spells another way, under a
   writer of the same name, ignoring capitals. It isn't opened if it would lose any other, such as one
   that another tab has recorded since.
@@ -156,7 +161,7 @@ English, to correct it everywhere, or to cancel.
   backup forgets that.
 - Only tested: that the page draws the whole preview, and passes on your choices and no others. So
   are which lessons and writers are new, that the ticked ones come, their titles, the mappings and the
-  chart, and that a withdrawn spelling starts unticked.
+  chart, and that a withdrawn spelling or a rival starts unticked.
 - Only tested, against a slow model on drawn notebooks: the four rules for her answers, including
   their dates, which end up for any meaning, and that the spelling you don't choose does go.
 
@@ -216,22 +221,24 @@ own warning. Dismissing one erases its text.
 - Only tested: that the text is kept, offered and downloaded exactly, in every tab.
 
 **Where the proofs stop.** They cover calls that return, and take Unicode's tables of letters,
-capitals and accents from Stet. Those about the page's questions rest on Stet's experimental model
-of a page, and don't cover new code in store.stet that writes to the browser's storage directly.
+capitals and accents from Stet. Those about recording and joining take each rival as a word of its
+own. Those about the page's questions rest on Stet's experimental model of a page, and don't cover
+new code in store.stet that writes to the browser's storage directly.
 
 Checked at run time: a saved notebook or a backup isn't read unless its spellings are in the
 syllabary, and its lessons and answers have their writers.
 
 What the page draws, prints and saves is only tested, and so is its giving the rules the right
 lesson, writer and chart. Page tests read back each screen, and cover two tabs at once, full storage
-and a phone's width. A script opens 100 lessons and 2,000 answers in the built site, and joins another
-notebook of that size.
+and a phone's width. A script opens 100 lessons and 2,000 answers in the built site, joins another
+notebook of that size, and opens one with 500 pairs of rivals.
 
 ## Where the brief was silent
 
-- An answer belongs to one writer's way of writing a word, with its tone marks, but ignoring capitals
-  and punctuation. Another writer's word, or another tone, may be a different word. So her spelling
-  is offered first there, and the word is marked if the rules would say anything else.
+- An answer belongs to one writer's way of writing a word, with its tone marks, but ignoring capitals,
+  punctuation and an apostrophe's shape. Another writer's word, or another tone, may be a different
+  word. So her spelling is offered first there, and the word is marked if the rules would say anything
+  else.
 - An answer is for the word in any sense, unless it's kept to one meaning, which can be done later. A
   word that has two meanings in the lessons on the sheet is asked once for each, and once for each
   use that has no English of its own.
@@ -273,6 +280,11 @@ notebook of that size.
 - A withdrawal has to be made in each notebook. Joining neither brings a backup's withdrawals nor
   takes an answer away because of one. Opening a backup replaces the withdrawals with its own, and
   those from before the page could join backups weren't remembered.
+- A join compares a word's first rival with the other notebook's first, and so on. So if only one
+  notebook has rivals, its spelling may be shown as new or in a disagreement though the other has it
+  too. The two are one answer afterward.
+- `ʼ` is a letter to Unicode, so one that stands alone is a marked word, unlike the other three.
+- A build from before apostrophes were one sign can't be trusted with a notebook that has rivals.
 - A lesson that was deleted here is offered again by any backup that has it, and so is whatever was
   left out of an earlier join.
 - A lesson that was edited in either notebook arrives as a second lesson.
@@ -293,8 +305,9 @@ notebook of that size.
 
 site/src/rules has the stages and the claims, and no page code. A word goes through notes, letters,
 mappings and division, and then speller and answers decide it. The longer proofs are in
-site/src/rules/proofs. A join goes through comparison and preview, and then choosing and joining.
-store.stet is the saved state, and site/src/views draws it.
+site/src/rules/proofs. A join goes through comparison and preview, and then choosing and joining. Old
+answers go through refiling, and rivals chooses among them. store.stet is the saved state, and
+site/src/views draws it.
 
 It uses Stet's look, icons, data table, dialogs, tabs, menus, toasts and file button. These parts
 were left:
