@@ -107,6 +107,11 @@ is approved again, or the writer is removed. A renamed writer's withdrawals go b
 
 ## The rules that it keeps
 
+One gap runs through these rules. An old notebook may have two spellings of hers for one word, which
+are called [rivals](#how-apostrophes-are-compared). The proofs treat each rival as a separate word. So
+they show that a rival stays in the word list, but not that it's the one that's printed, nor that a
+join compares it with the right spelling. [REVIEWS.md](REVIEWS.md) has cases where that goes wrong.
+
 **A spelling that the elder approved is never overridden by a rule.**
 
 - Proved: if a word has an answer, that's its spelling in the syllabary line, whatever the chart and
@@ -116,18 +121,21 @@ is approved again, or the writer is removed. A renamed writer's withdrawals go b
   as a single quote, a colon or a dash, is part of the word, and makes it another one.
 - Proved: her answer is never put to another writer's word, to one with other letters or marks, or
   to other English if she kept it to one meaning, even if it was first for any meaning.
-- Proved: only recording an answer, withdrawing one, opening or joining a backup, and refiling change
-  her answers. Withdrawing and opening happen only after a yes to a question. Recording changes only
-  the answer that's filed in the same place, or the one for any meaning that it narrows. Withdrawing
-  takes just one.
-- Proved: refiling puts her answers under straight apostrophes. It keeps each spelling for its writer,
-  word and meaning, with every use that she gave it for, and invents none. A word that any rival
-  answers is never marked.
-- Only tested: that answers are refiled whenever they're read or changed, which become one, and which
-  rival a word takes. Drawn notebooks check that each old spelling stands where she gave it.
-- Proved: a backup's warning counts just the answers that it lacks or spells another way, under a
-  writer of the same name, ignoring capitals. It isn't opened if it would lose any other, such as one
-  that another tab has recorded since.
+- Proved: her answers change only when one is recorded or withdrawn, when a backup is opened or
+  joined, and when answers at different apostrophes are brought together. Withdrawing and opening
+  happen only after a yes to a question.
+- Proved: recording changes only that word's answer for the same meaning. If the new one is kept to
+  one English, it also takes that English from her answer for any meaning. Withdrawing takes just one
+  answer, so the word may still have another.
+- Proved: bringing apostrophes together keeps each spelling for its writer, word and meaning, with all
+  the English that she gave it for, and invents none. A word that any rival answers is never marked.
+- Only tested: that they're brought together whenever answers are read or changed, which become one,
+  and which rival a word takes. Random old notebooks check that each spelling stands where she gave it.
+- Proved: a backup's warning counts the rows of the word list that the backup lacks. It has a row if
+  a writer of the same name has that spelling for that word, kept to the same meaning or for any in
+  both. It isn't opened if it lacks a row that wasn't counted, such as one just added in another tab.
+- Not proved: that each word keeps its spelling when the warning says that none will be lost. The
+  backup may have her row, and also another spelling for one English, which is then printed instead.
 - Only tested: reading the spelling that's typed in for her, filing it under the word that was
   selected, and finding her answers for similar words. So is the rule that where a lesson gives a
   word two meanings, an answer for one doesn't replace the other's or take its question off the
@@ -140,9 +148,9 @@ A word's English is its own, or else its phrase's, and having none is a meaning 
 shows her earlier spelling and its English. It offers to keep both, with the new one only for this
 English, to correct it everywhere, or to cancel.
 
-- Proved: recording an answer for one English leaves her spelling for each other English that she
-  gave it for, unless that very answer is named as the one to overrule. Otherwise it's refused, and
-  changes nothing. The same spelling, or a correction for the same English alone, isn't refused.
+- Proved: a new answer that would replace a spelling that she gave for other English is refused, and
+  changes nothing, unless someone chose to overrule that very answer. The same spelling again, or a
+  correction for the same English alone, isn't refused.
 - Proved: approving the same spelling again loses none of the English that it was given for.
 - Only tested: that a refusal brings the question, that only "Correct it everywhere" overrules the
   answer that's shown, and which of a line's English is the word's.
@@ -162,7 +170,7 @@ English, to correct it everywhere, or to cancel.
 - Only tested: that the page draws the whole preview, and passes on your choices and no others. So
   are which lessons and writers are new, that the ticked ones come, their titles, the mappings and the
   chart, and that a withdrawn spelling or a rival starts unticked.
-- Only tested, against a slow model on drawn notebooks: the four rules for her answers, including
+- Only tested, on random notebooks that have no rivals: the four rules for her answers, including
   their dates, which end up for any meaning, and that the spelling you don't choose does go.
 
 **A word with several possible spellings, or none, stays marked until she decides.**
@@ -182,8 +190,8 @@ English, to correct it everywhere, or to cancel.
   and each shows a word of the notes that its answer would settle.
 - Only tested: that she's offered all of a word's spellings, up to nine. The proof stops at two,
   which is enough to mark it, and a test compares the rest with a search that tries everything.
-- Only tested: the usual chart and the ready-made habits, which signs are tone marks and which are
-  vowels, and which words have two meanings.
+- Only tested: the usual chart and the ready-made habits, which signs are tone marks, vowels or
+  breaks between syllables, and which words have two meanings.
 
 **The original notes, with their tone and length marks, stay aligned with each word.**
 
@@ -221,15 +229,14 @@ own warning. Dismissing one erases its text.
 - Only tested: that the text is kept, offered and downloaded exactly, in every tab.
 
 **Where the proofs stop.** They cover calls that return, and take Unicode's tables of letters,
-capitals and accents from Stet. Those about recording and joining take each rival as a word of its
-own. Those about the page's questions rest on Stet's experimental model of a page, and don't cover
-new code in store.stet that writes to the browser's storage directly.
+capitals and accents from Stet. Those about the page's questions rest on Stet's experimental model of
+a page, and don't cover new code in store.stet that writes to the browser's storage directly.
 
 Checked at run time: a saved notebook or a backup isn't read unless its spellings are in the
 syllabary, and its lessons and answers have their writers.
 
 What the page draws, prints and saves is only tested, and so is its giving the rules the right
-lesson, writer and chart. Page tests read back each screen, and cover two tabs at once, full storage
+lesson, writer, meaning and chart. Page tests read back each screen, and cover two tabs at once, full storage
 and a phone's width. A script opens 100 lessons and 2,000 answers in the built site, joins another
 notebook of that size, and opens one with 500 pairs of rivals.
 
