@@ -2,13 +2,14 @@
 
 ## 9 January 2027, at 022945f
 
-I drove the built site in Chromium. "Old" notebooks were made by hand in the page as it was at
+I drove the built site in Chromium. "Old" notebooks were made through the page as it was at
 2555043, before apostrophes were one sign, and then opened in today's. Words are Mara's, and answers
 are for any meaning unless I say otherwise.
 
 These went as they should: the ticket's six cases (less Joel's line in case 4), odd notes, a reload, a
 backup cut short, full storage, and printing a 200-line handout, its sheet and a list of 2,000 words.
-There was no Cherokee font, so I read the characters as text.
+I judged the printing by its counts of pages and rows, and a look at a few pages. There was no Cherokee
+font, so I read the characters as text.
 
 ### Bugs, worst first
 
