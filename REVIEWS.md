@@ -91,3 +91,90 @@ I saw each of these. README.md gives most of them as rules or limits, but they c
 
 Earlier tickets settled these, and they're unchanged: `ata agiha = I have a girl` takes wood's spelling
 with no note, `a)` and an `o` bullet are words, and Joel's `ahna` is ᎠᎾ, unmarked.
+
+## 9 January 2027, a second look, at 63dc468
+
+The first review dwelt on rivals and joins, so I tried everyday use, with real clicks and keys on the
+built site in Chromium. No bug here needs an old notebook. The numbers go on from the first review's,
+whose bugs I didn't try again. Words are Mara's. There was still no Cherokee font.
+
+These went as they should: double clicks and a held Enter on her sheet and on mappings, a dead key and
+undo in the notes, editing and resetting the chart, changing a lesson's writer and back, deleting every
+lesson and writer, both practice editions, the syllabary keyboard at a phone's width, searching the
+word list by each apostrophe, dates in Chicago's time, and printing long words in the word list. With
+100 lessons and 2,000 answers, a sheet of 3,999 questions took under a second to draw or to answer.
+
+### Bugs, worst first
+
+**7. A space that can't be seen swaps her spelling for the one that she gave for another meaning.**
+
+- Input: approve ᎠᏓ for `ata = wood`. At `ata agiha = I have a girl`, record ᎠᏔ and keep both. Then
+  paste that line with a no-break space before "girl", or type it with two spaces after "have".
+- Right: ᎠᏔ, since it's the same English, and the handout prints it the same. Her spelling for one
+  meaning is never to be replaced by one given for another, unless someone chose that.
+- Seen: ᎠᏓ, as approved. One handout has "I have a girl" with ᎠᏔ and with ᎠᏓ, each as hers. The notes
+  point out nothing, and her sheet doesn't ask, even with "Check suggestions too".
+- Also: going back to the first line and adding a full stop to its English turns it to ᎠᏓ in the same way.
+
+**8. A bracketed letter at either end of a word loses one of its brackets.**
+
+- Input: `osd(a) = good` and `(a)gwaduli = I want`, with brackets for a vowel that's barely spoken.
+  Record ᎣᏍᏓ and ᎠᏆᏚᎵ.
+- Right: her sheet and the word list have each word as it was written, as they should by README.md, and
+  the handout has just her spelling. A bracket in the middle, as in `svg(a)ta`, is shown properly.
+- Seen: her sheet asks about `osd(a` and `a)gwaduli`, and the word list keeps them so. The handout and
+  the copied text have `ᎣᏍᏓ)` and `(ᎠᏆᏚᎵ`.
+
+**9. Her sheet asks about a word with no English at all, though the notes give it.**
+
+- Input: `ata = wood | firewood` and `ata = girl | young woman`. A stray bar, as in `kawi = coffee |`,
+  does it too.
+- Right: the question shows the line's English, which is all that she has to choose ᎠᏔ or ᎠᏓ by. It does
+  show it if the line has a number in front, as in `1. kawi = coffee | a drink`.
+- Seen: one question, with only "ata" and "Which is right?". Her answer then prints as approved for both
+  wood and girl. The notes say that the English isn't paired up, but not that she won't see it.
+
+**10. With two tabs, a yes to deleting one lesson deletes another.** It's like bug 6, but loses notes.
+
+- Input: two computers start from the sample, and each adds a lesson, "Scrap" here and "Ben's" there.
+  Press Delete on Scrap. In another tab, open Ben's backup. Back in the first, say yes.
+- Right: nothing is deleted, since Scrap has gone.
+- Seen: the question still reads "Delete “Scrap”?", and "Ben's" is deleted.
+
+**11. A printed story has words whose syllabary is on one page and pronunciation on the next.**
+
+- Input: one line, of `Vv, ama aquadu:li ale ga:du.` 30 times and then `= a story`. Print its handout
+  on Letter paper. The length that it takes will depend on the font.
+- Right: pages break between rows of words, since SPEC.md keeps the notes aligned with each word.
+- Seen: page 2 ends with ten words' syllabary, and page 3 begins with their pronunciation, directly over
+  other words' syllabary. Page 1 has only the title.
+
+### For the owner to decide
+
+I saw each of these too.
+
+8. **Should a word that she has already spelled two ways be asked for each phrase?** She has ᎠᏓ kept to
+   "wood" and ᎠᏔ kept to "girl". A later lesson has `ata agiha = I have wood` and
+   `ata osda = the girl is good`. Her sheet shows only the first. Once she picks ᎠᏓ there, the girl's
+   line is ᎠᏓ, as approved, with no note.
+9. **Should withdrawing name the English that loses its answer?** With ᎠᏓ approved for `ata = wood`,
+   select `ata = girl`. The dialog is headed "girl", and has "Only where the English is “girl”" ticked.
+   "Withdraw her answer" erases wood's spelling, and neither dialog mentions wood.
+10. **Should a typed mapping ask before it replaces one, as a habit does?** Adding `T → d` for Mara
+    replaces `t → t or d` without a word. The sample's `Ata` then goes out as ᎠᏓ, unmarked.
+11. **Should a backup's warning count lessons?** Opening an older backup that lacked two lessons said only
+    what the backup has, and "None of the elder's answers will be lost."
+12. **Should characters that can't be seen be ignored in a word?** With ᎠᏓ approved for `ata`, it's marked
+    again if it was pasted with a soft hyphen (U+00AD), a zero-width space (U+200B) or a direction mark
+    (U+200E). It looks just the same, as the apostrophes nearly did.
+13. **Should her sheet say when there are more than nine spellings?** `takatakatinvsgi` has 32. The sheet
+    asks "Which is right?" of nine, none of which has Ꮧ. Only the dialog says that there may be more.
+14. **Should a join say that it took just one file?** If two apprentices' backups are dropped together,
+    the preview is of the first, and nothing mentions the second.
+15. **Should the message for one answer cover the button for the next?** In a window of 1366 by 768,
+    "“Ata” is now ᎠᏓ" lies over the lower half of "She approves this", and takes the click. It was still
+    there after 15 seconds with the pointer on it. Enter works.
+
+Earlier tickets settled these, and they could still hurt. A backup in which she withdrew a spelling has
+"nothing to join", and the spelling stays approved here. Ticking "Doubles long vowels" for Joel, saying
+yes and unticking it leaves `jee-s-doo` as ᏤᎡᏍᏙᎣ, unmarked.
