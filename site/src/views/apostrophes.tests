@@ -1,35 +1,16 @@
 // Straight and curly apostrophes are one sign, wherever the page compares words or their English.
-import json
-import test_tabs { BrowserTab, becomes_true, css, open_tab }
-import ../rules/sample
-import ./join_steps { approve_on, backup_of, cells, counts, has_nothing_to_join, offer, word_list }
-import ./steps { approve, pick, start_lesson, syllabary_line }
+import test_tabs { becomes_true, css, open_tab }
+import ./join_steps {
+  approve_on, backup_of, cells, counts, has_nothing_to_join, offer, warning_for, word_list,
+}
+import ./old_notebooks { old_answer, old_notebook, opened_from, saved_as }
+import ./steps {
+  approve, approved, new_lesson, pick, questions, start_lesson, syllabary_line, withdraw,
+}
 
 with test_tabs
 
 const four_shapes = "a'ta = wood\na’ta = wood\nA‘ta, = wood\naʼta = wood"
-
-fn new_lesson(notes: Str, browser: Str = "desk") -> BrowserTab {
-  tab = open_tab("/", browser: browser)
-  start_lesson(tab, "Mara", notes)
-  tab
-}
-
-// Each question on her sheet, with the spellings that it offers.
-fn questions(tab: BrowserTab) -> List<Text> {
-  tab.click("Elder's sheet")
-  asked = tab.texts(css(".question h3, .question .choice [lang=chr]"))
-  tab.click("Notes and spellings")
-  asked
-}
-
-fn approved(tab: BrowserTab) -> List<Text> { tab.texts(css(".word.approved .syllabary")) }
-
-fn withdraw(tab: BrowserTab, written: Str) {
-  pick(tab, written)
-  tab.click("Withdraw her answer")
-  tab.click("Withdraw")
-}
 
 test "she's asked once for all four shapes, and each is still shown and copied as it was typed" {
   set_time_limit(2m)
@@ -92,16 +73,6 @@ test "English is the same with any apostrophe, and keeps the one that was typed"
   expect tab.copied() == "ᎠᏓ\nata\nit's wood\n\nᎠᏓ\nata\nit’s wood\n\n[?]\nata\ngirl"
 }
 
-// Opening the backup is only offered, and then canceled.
-fn warning_for(tab: BrowserTab, backup: [u8]) -> Text {
-  tab.click("Backup")
-  tab.add_file("backup.json", "application/json", backup)
-  tab.type(css("#open input"), "backup.json")
-  question = tab.texts(css("dialog")).join("")
-  tab.click("Cancel")
-  question
-}
-
 test "a backup's answer at another shape is the same one, and its withdrawal is remembered" {
   set_time_limit(2m)
   (here, other) = (new_lesson(four_shapes), new_lesson(four_shapes, "laptop"))
@@ -126,37 +97,6 @@ test "in a join, two shapes' spellings disagree, but their lessons are still two
   offer(here, backup_of(other))
   expect counts(here)
     == "Disagreements: 1, New writers: 0, New lessons: 1, New answers: 0, Changed answers: 0"
-}
-
-// An answer as the page saved it while apostrophes were told apart. It's from this day of January.
-fn old_answer(word: Str, english: Str, spelling: Str, day: Int) -> Text {
-  word_key = json.fill(`{"writer_id": 1, "word": ?, "meaning": ""}`, word)
-  token = json.fill(`{"written": ?, "meaning": ?, "context": ?}`, word, english, english)
-  rest = "\"spelling\":\"{spelling}\",\"day\":\"2027-01-0{day}\",\"later_tokens\":[]"
-  "[{word_key},\{\"word_key\":{word_key},\"token\":{token},{rest}}]"
-}
-
-// The sample, with a new lesson of Mara's and these answers of that time.
-fn old_notebook(notes: Str, given: [Text]) -> Text {
-  var book = sample.notebook()
-  _ = book.add_lesson("Wood", 1, notes)
-  json.encode(book).replace(`"by_word":[]`, "\"by_word\":[{given.join(",")}]")
-}
-
-fn saved_as(text: Str) -> BrowserTab {
-  tab = open_tab("/")
-  tab.store(:unsent, "notebook", text)
-  tab.reload()
-  tab
-}
-
-fn opened_from(backup: Str) -> BrowserTab {
-  tab = open_tab("/?view=backup")
-  tab.add_file("backup.json", "application/json", backup.bytes)
-  tab.type(css("#open input"), "backup.json")
-  tab.click("Replace")
-  tab.click("Lesson")
-  tab
 }
 
 test "an answer that was saved at a curly apostrophe is found, in the notebook and in its backup" {

@@ -56,3 +56,13 @@ pub fn has_nothing_to_join(tab: BrowserTab, backup: [u8]) -> Bool {
   tab.click(if is_empty { "Close" } else { "Cancel" })
   is_empty
 }
+
+// Opening the backup is only offered, and then canceled.
+pub fn warning_for(tab: BrowserTab, backup: [u8]) -> Text {
+  tab.click("Backup")
+  tab.add_file("backup.json", "application/json", backup)
+  tab.type(css("#open input"), "backup.json")
+  question = tab.texts(css("dialog")).join("")
+  tab.click("Cancel")
+  question
+}

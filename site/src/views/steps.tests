@@ -23,3 +23,25 @@ pub fn start_lesson(tab: BrowserTab, writer: Str, notes: Str) {
   tab.click("Start")
   tab.type("Notes", notes)
 }
+
+pub fn new_lesson(notes: Str, browser: Str = "desk") -> BrowserTab {
+  tab = open_tab("/", browser: browser)
+  start_lesson(tab, "Mara", notes)
+  tab
+}
+
+// Each question on her sheet, with the spellings that it offers.
+pub fn questions(tab: BrowserTab) -> List<Text> {
+  tab.click("Elder's sheet")
+  asked = tab.texts(css(".question h3, .question .choice [lang=chr]"))
+  tab.click("Notes and spellings")
+  asked
+}
+
+pub fn approved(tab: BrowserTab) -> List<Text> { tab.texts(css(".word.approved .syllabary")) }
+
+pub fn withdraw(tab: BrowserTab, written: Str) {
+  pick(tab, written)
+  tab.click("Withdraw her answer")
+  tab.click("Withdraw")
+}

@@ -1,0 +1,36 @@
+// Notebooks as earlier versions of the page saved them.
+import json
+import test_tabs { BrowserTab, css, open_tab }
+import ../rules/sample
+
+// An answer from this day of January. It's filed under its word and English just as they're typed.
+pub fn old_answer(word: Str, english: Str, spelling: Str, day: Int, is_kept: Bool = false) -> Text {
+  meaning = if is_kept { english } else { "" }
+  word_key = json.fill(`{"writer_id": 1, "word": ?, "meaning": ?}`, word, meaning)
+  token = json.fill(`{"written": ?, "meaning": ?, "context": ?}`, word, english, english)
+  rest = "\"spelling\":\"{spelling}\",\"day\":\"2027-01-0{day}\",\"later_tokens\":[]"
+  "[{word_key},\{\"word_key\":{word_key},\"token\":{token},{rest}}]"
+}
+
+// The sample, with a new lesson of Mara's and these answers of that time.
+pub fn old_notebook(notes: Str, given: [Text]) -> Text {
+  var book = sample.notebook()
+  _ = book.add_lesson("Wood", 1, notes)
+  json.encode(book).replace(`"by_word":[]`, "\"by_word\":[{given.join(",")}]")
+}
+
+pub fn saved_as(text: Str) -> BrowserTab {
+  tab = open_tab("/")
+  tab.store(:unsent, "notebook", text)
+  tab.reload()
+  tab
+}
+
+pub fn opened_from(backup: Str) -> BrowserTab {
+  tab = open_tab("/?view=backup")
+  tab.add_file("backup.json", "application/json", backup.bytes)
+  tab.type(css("#open input"), "backup.json")
+  tab.click("Replace")
+  tab.click("Lesson")
+  tab
+}
