@@ -1,5 +1,5 @@
-// Draws notebooks as the page saved them while apostrophes were told apart, and looks up every use
-// of the word in them.
+// Draws notebooks as the page saved them while it told apart apostrophes, and the spaces and
+// punctuation of English, and looks up every use of the word in them.
 import ./chart { Chart }
 import ./helpers
 import ./refiling
@@ -15,7 +15,8 @@ table Shape | word: Str {
 table English | text: Str   | same_as: Str {
   typed       | "it's wood" | "wood"
   pasted      | "it’s wood" | "wood"
-  girl        | "girl"      | "girl"
+  girl        | "a girl"    | "girl"
+  stopped     | "a  girl."  | "girl"
 }
 
 table Spelled | text: Str {
