@@ -47,7 +47,11 @@ word, so it's still a word. A tab after it parts the line, unless the line has a
 list to numbers or plain bullets before pasting it. Nor can a label have an `=` in it, or begin with
 `#`, as `#1` does, since those keep their own meanings.
 
-## How apostrophes are compared
+## How words and English are compared
+
+Wherever English is compared, any run of spaces or tabs counts as one space. At its ends, spaces and
+`. , ; ! ? … " “ ” ( ) [ ] / * •` are ignored, unless that leaves nothing, so `?` and `!` are two
+meanings. Having no English is another. English is shown and copied as it was typed.
 
 `'`, `’`, `‘` and `ʼ` are one sign, in a word and in its English: on her sheet, in finding, recording and
 withdrawing her answers, in a backup's warning and in a join. A word without it, with it elsewhere, or
@@ -55,18 +59,18 @@ with `ʔ` or a hyphen in its place is another word. Writers' names, and whether 
 already here, still tell the four apart. Every apostrophe is shown and copied as it was typed. The
 sheet has a word as it was first written, and the word list as it was written when she was asked.
 
-Answers and withdrawals that were saved while the four were told apart are found this way too. She may
-have been asked twice then:
+Answers and withdrawals that were saved before these rules are found by them too. She may have been
+asked twice then, as for `a'ta` and `a’ta`, or for "girl" and "girl.":
 
 - **The same spelling twice** is one answer, with the English of both and the later date. The word
   list shows the earlier one's word. An answer that's kept to one meaning stays apart from one for
   any meaning.
 - **Two spellings**, for the same English or both for any meaning, are *rivals*. No rule may choose
   between her spellings, so both stay in the word list, and the word isn't marked.
-  - A word takes the one that she gave for its English, and then the one that she gave where it was
-    written with the same apostrophes. If that doesn't decide it, it takes one that's kept to its
-    meaning, and then the straight apostrophe's, if there is one. The notes point out the other
-    spelling, unless its English decided.
+  - A word takes the one that she gave for its English, then the one that she gave where the word
+    and its English were typed the same way, and then the one with the same apostrophes in the word.
+    If that doesn't decide it, it takes one that's kept to its meaning, and then the plainest, such as
+    the straight apostrophe's. The notes point out the other spelling, unless its English decided.
   - Recording or withdrawing changes only the one that's selected. Once one is withdrawn, or they have
     the same spelling, the word has one answer again.
   - In a join, a new answer that would be a rival of one here starts unticked, and says why.
@@ -108,7 +112,7 @@ is approved again, or the writer is removed. A renamed writer's withdrawals go b
 ## The rules that it keeps
 
 One gap runs through these rules. An old notebook may have two spellings of hers for one word, which
-are called [rivals](#how-apostrophes-are-compared). The proofs treat each rival as a separate word. So
+are called [rivals](#how-words-and-english-are-compared). The proofs treat each rival as a separate word. So
 they show that a rival stays in the word list, but not that it's the one that's printed, nor that a
 join compares it with the right spelling. [REVIEWS.md](REVIEWS.md) has cases where that goes wrong.
 
@@ -122,14 +126,14 @@ join compares it with the right spelling. [REVIEWS.md](REVIEWS.md) has cases whe
 - Proved: her answer is never put to another writer's word, to one with other letters or marks, or
   to other English if she kept it to one meaning, even if it was first for any meaning.
 - Proved: her answers change only when one is recorded or withdrawn, when a backup is opened or
-  joined, and when answers at different apostrophes are brought together. Withdrawing and opening
+  joined, and when old answers are filed again. Withdrawing and opening
   happen only after a yes to a question.
 - Proved: recording changes only that word's answer for the same meaning. If the new one is kept to
   one English, it also takes that English from her answer for any meaning. Withdrawing takes just one
   answer, so the word may still have another.
-- Proved: bringing apostrophes together keeps each spelling for its writer, word and meaning, with all
+- Proved: filing old answers again keeps each spelling for its writer, word and meaning, with all
   the English that she gave it for, and invents none. A word that any rival answers is never marked.
-- Only tested: that they're brought together whenever answers are read or changed, which become one,
+- Only tested: that they're filed again whenever answers are read or changed, which become one,
   and which rival a word takes. Random old notebooks check that each spelling stands where she gave it.
 - Proved: a backup's warning counts the rows of the word list that the backup lacks. It has a row if
   a writer of the same name has that spelling for that word, kept to the same meaning or for any in

@@ -8,18 +8,17 @@ import ./syllabary { Spelling }
 // What an answer is filed under. It's made from the word as it was written, marks and all, and
 // never from what the mappings or the chart make of it. So no change to those can lose an answer.
 // An answer with an empty `meaning` is for the word in any sense. `rival` is 0, unless she gave
-// the word several spellings while its apostrophes were told apart. Then it numbers them.
+// the word several spellings at uses that were once told apart. Then it numbers them.
 pub data WordKey is Json { writer_id: Int, word: Text, meaning: Text, rival: Size = 0 }
 
 pub fn key_for(writer_id: Int, token: Token) -> WordKey {
   claim result.writer_id == writer_id
 
-  WordKey {
-    writer_id,
-    word: letters.comparable(token.parts().word),
-    meaning: letters.comparable(token.sense()),
-  }
+  WordKey { writer_id, word: letters.comparable(token.parts().word), meaning: meaning_of(token) }
 }
+
+// Two uses have the same English just if this is the same.
+pub fn meaning_of(token: Token) -> Text { letters.comparable(token.tidy_sense()) }
 
 pub fn WordKey.in_any_sense(self) -> WordKey { WordKey { ..self, meaning: "" } }
 
@@ -38,7 +37,7 @@ pub fn WordKey.used_as(self, token: Token) -> WordKey {
 pub fn WordKey.id(self) -> Text { "{@writer_id} {@rival} {@word} {@meaning}" }
 
 // The token is the word that she was asked about, which the word list keeps after its lesson goes.
-// `later_tokens` has one for each other English, or shape of apostrophe, that she has since
+// `later_tokens` has one for each other English, or way of typing it, that she has since
 // approved the same spelling for.
 pub data Answer is Json {
   word_key: WordKey,
@@ -89,7 +88,7 @@ pub fn Answer.is_about(self, word_key: WordKey) -> Bool {
   @tokens().any(token => @key_of(token) == word_key)
 }
 
-// Whether she was asked about this word and English with these very apostrophes.
+// Whether she was asked about this word and English just as they're typed, but for capitals.
 pub fn Answer.was_typed_as(self, token: Token) -> Bool {
   @tokens().any(it => {
     letters.is_typed_alike(it.parts().word, token.parts().word)
@@ -295,7 +294,7 @@ pub proof fn an_answer_follows_its_word(
   require notes.has_plain_ends(word.char_list())
     and letters.plain(word) == letters.plain(asked.parts().word)
 
-  claim if letters.plain(later.sense()) == letters.plain(asked.sense()) {
+  claim if letters.plain(later.tidy_sense()) == letters.plain(asked.tidy_sense()) {
     given.find(key_for(writer_id, later).as_rival(rival))
       == given.find(key_for(writer_id, asked).as_rival(rival))
   }
@@ -328,10 +327,10 @@ pub proof fn an_answer_stays_with_its_word(
   claim writer_id == asked_id
   claim letters.spelled_out(later.parts().word) == letters.spelled_out(asked.parts().word)
   claim answer.word_key.meaning.is_empty()
-    or letters.spelled_out(later.sense()) == letters.spelled_out(asked.sense())
+    or letters.spelled_out(later.tidy_sense()) == letters.spelled_out(asked.tidy_sense())
 
   letters.comparing_keeps_every_mark(later.parts().word, asked.parts().word)
-  letters.comparing_keeps_every_mark(later.sense(), asked.sense())
+  letters.comparing_keeps_every_mark(later.tidy_sense(), asked.tidy_sense())
 }
 
 // A tone or length mark at a word's end is never taken for punctuation, or for a space.

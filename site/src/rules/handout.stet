@@ -5,7 +5,7 @@ import ./speller { Speller }
 import ./writers { Writer }
 
 // A word and its spelling stay together, so they can't get out of line. A number or a bullet has no
-// verdict. `rivals` has her other spellings for it, which she gave at another apostrophe.
+// verdict. `rivals` has her other spellings for it, which she gave where it was typed another way.
 pub data Word { token: Token, word_key: WordKey, verdict: Verdict?, rivals: List<Answer> }
 
 pub data Passage { phrase: Phrase, words: List<Word> }

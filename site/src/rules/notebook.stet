@@ -54,7 +54,7 @@ pub fn Notebook.new() -> Notebook {
   Notebook { chart: Chart(), writers: Map(), lessons: Map(), answers: Answers(), next_id: 1 }
 }
 
-// Reads what this page saved, or what it saved before apostrophes were all counted as one sign.
+// Reads what this page saved, or what it saved when words and English were compared differently.
 pub fn read_saved(text: Str) -> Notebook? {
   var book = try json.try_decode<Notebook>(text)
   book.refile()

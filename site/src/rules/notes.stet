@@ -25,11 +25,35 @@ pub const no_english = "(no English)"
 
 // The best that the notes say about which word this is, where two are written alike.
 pub fn Token.sense(self) -> Text {
-  // An answer that's filed under an empty sense would be for all of the word's meanings.
   claim not result.is_empty()
 
   if not @meaning.is_empty() { return @meaning }
   if @context.is_empty() { no_english } else { @context }
+}
+
+// The sense as it's compared. No English that's written comes to `no_english`, with its brackets.
+pub fn Token.tidy_sense(self) -> Text {
+  // An answer that's filed under an empty sense would be for all of the word's meanings.
+  claim not result.is_empty()
+
+  english = tidied(if @meaning.is_empty() { @context } else { @meaning })
+  if english.is_empty() { no_english } else { english }
+}
+
+// English with one space for each run of them, and without the spaces and punctuation at its ends,
+// unless it has nothing else.
+fn tidied(english: Str) -> Text {
+  bare = unpunctuated(english)
+  split_at_spaces(if bare.is_empty() { english } else { bare }).join(" ")
+}
+
+fn is_filler(c: Char) -> Bool { is_space(c) or is_punctuation(c) }
+
+// The text without any spaces or punctuation at its ends.
+fn unpunctuated(text: Str) -> Text {
+  chars = text.char_list()
+  start = chars.find_where(c => not is_filler(c)) else return ""
+  Text.from_chars(chars[start..=(chars.find_last_where(c => not is_filler(c)) else start)])
 }
 
 pub fn read_lines(notes: Str) -> List<Line> {

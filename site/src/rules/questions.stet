@@ -1,7 +1,6 @@
 // Gathers the words to ask the elder about, so that she's asked about each of them once.
 import ./answers { Answer, WordKey }
 import ./handout { Passage, Word }
-import ./letters
 
 // `word_key` is where her answer will be filed. The word and its passage are the first use.
 pub data Question { word_key: WordKey, word: Word, passage: Passage }
@@ -12,7 +11,7 @@ pub fn homographs(passages: [Passage]) -> Set<WordKey> {
   for passage in passages {
     for word in passage.words {
       if word.token.meaning.is_empty() { continue }
-      (word_key, meaning) = (word.word_key.word_alone(), letters.comparable(word.token.meaning))
+      (word_key, meaning) = (word.word_key.word_alone(), word.word_key.meaning)
       if first_meanings.get_or_insert(word_key, meaning) != meaning { found.add(word_key) }
     }
   }

@@ -1,6 +1,6 @@
-// Files again the answers that were saved while each shape of apostrophe made another word.
+// Files each answer under the word and English that she was asked about, as they're compared today.
+// A saved one may be from when its apostrophes, spaces or punctuation set it apart from another.
 import ./answers { Answer, Answers, WordKey }
-import ./letters
 import ./notes { Token }
 
 // Two answers that now belong in one place are made one if they have the same spelling. Spellings
@@ -49,9 +49,10 @@ pub spec fn has_spellings_from(all: Answers, saved: Answers) -> Bool {
 }
 
 spec fn is_place_for(word_key: WordKey, answer: Answer) -> Bool {
-  word_key.writer_id == answer.word_key.writer_id
-    and letters.is_straight_form(word_key.word, answer.word_key.word)
-    and letters.is_straight_form(word_key.meaning, answer.word_key.meaning)
+  asked = answers.key_for(answer.word_key.writer_id, answer.token)
+  word_key.writer_id == asked.writer_id
+    and word_key.word == asked.word
+    and word_key.meaning == if answer.is_kept() { asked.meaning } else { "" }
 }
 
 spec fn covers(now: Answer, answer: Answer) -> Bool {
@@ -76,7 +77,7 @@ fn file(edit all: Answers, answer: Answer, rival: Size) -> Bool {
       or (is_place_for(word_key, answer) and now.spelling == answer.spelling)
   }
 
-  moved = Answer { ..answer, word_key: straightened(answer.word_key).as_rival(rival) }
+  moved = Answer { ..answer, word_key: place_of(answer).as_rival(rival) }
   if all.contradicts(moved) { return false }
   all.put(match all.by_word.get(moved.word_key) {
     some(same) => if moved.day < same.day { as_one(moved, same) } else { as_one(same, moved) }
@@ -86,22 +87,18 @@ fn file(edit all: Answers, answer: Answer, rival: Size) -> Bool {
   true
 }
 
-fn straightened(word_key: WordKey) -> WordKey {
-  WordKey {
-    ..word_key,
-    word: letters.straightened(word_key.word),
-    meaning: letters.straightened(word_key.meaning),
-  }
+fn place_of(answer: Answer) -> WordKey {
+  if answer.is_kept() { answer.asked_about() } else { answer.asked_about().in_any_sense() }
 }
 
 // Rivals keep their order, and get the same one in each notebook that has them, so that a join
 // compares like with like.
 fn turn(answer: Answer) -> (Size, Text) {
   filed = answer.word_key
-  (filed.rival, if straightened(filed) == filed { "" } else { filed.id() })
+  (filed.rival, if place_of(answer) == filed { "" } else { filed.id() })
 }
 
-// It keeps every use, even two for one English, since their apostrophes choose between rivals.
+// It keeps every use, even two for one English, since how they were typed chooses between rivals.
 fn as_one(earlier: Answer, later: Answer) -> Answer {
   proved require earlier.spelling == later.spelling
   claim result.word_key == earlier.word_key and covers(result, earlier) and covers(result, later)

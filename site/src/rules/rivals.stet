@@ -1,5 +1,5 @@
-// Chooses among the spellings that she gave one word while its apostrophes were told apart. Each
-// goes on standing where she gave it, since no rule may override one of them.
+// Chooses among the spellings that she gave one word at uses that were once told apart. Each goes
+// on standing where she gave it, since no rule may override one of them.
 import ./answers { Answer, Answers, WordKey }
 import ./letters
 import ./notes { Token }
@@ -46,7 +46,7 @@ pub fn closest(found: [Answer], token: Token) -> Answer? {
   try found.max_by(answer => closeness(answer, token))
 }
 
-// Her spelling for this English comes first, and then the one for these very apostrophes.
+// Her spelling for this English comes first, and then the one that she gave where it was typed so.
 fn closeness(answer: Answer, token: Token) -> (Bool, Bool, Bool, Bool, Int) {
   (
     is_for_english_of(answer, token),
@@ -61,7 +61,7 @@ fn is_for_english_of(answer: Answer, token: Token) -> Bool {
   answer.is_about(answer.word_key.used_as(token))
 }
 
-// The other spellings that only an apostrophe's shape, or their order, keeps from this word.
+// The other spellings that only the way it's typed, or their order, keeps from this word.
 pub fn passed_over(found: [Answer], token: Token) -> List<Answer> {
   hers = closest(found, token) else return []
   found.filter(it => {

@@ -4,7 +4,6 @@ import locale
 import widgets/dialog
 import widgets/toasts
 import ../rules/answers { Answer, Clash, WordKey }
-import ../rules/letters
 import ../rules/notes { Token }
 import ../rules/speller { Analysis }
 import ../rules/syllabary { Spelling }
@@ -111,14 +110,14 @@ pub view ClashDialog() {
 }
 
 pub fn english_of(token: Token) -> Text {
-  if token.sense() == notes.no_english { "the word with no English" } else { "“{token.sense()}”" }
+  if token.tidy_sense() == notes.no_english { "the word with no English" } else { "“{token.sense()}”" }
 }
 
 // Each English is named once, as it was first written.
 pub fn english_of_all(tokens: [Token]) -> Text {
   var named = Map<Text, Text>()
   for token in tokens {
-    _ = named.get_or_insert(letters.comparable(token.sense()), english_of(token))
+    _ = named.get_or_insert(answers.meaning_of(token), english_of(token))
   }
 
   named.values().join(" and ")
@@ -182,7 +181,7 @@ view AnswerForm(token: Token, word_key: WordKey, writer: Writer) {
             checked={edit @is_for_one_meaning}
             disabled={@current is some(answer) and not answer.word_key.meaning.is_empty()}
           />
-          if token.sense() == notes.no_english {
+          if token.tidy_sense() == notes.no_english {
             "Only where it has no English"
           } else {
             "Only where the English is “{token.sense()}”"

@@ -71,5 +71,6 @@ test "a word whose English differs only by a full stop is asked once, and has on
   tab.click("Elder's sheet")
   expect tab.texts(css(".question h3")) == ["Ata"]
   tab.click("Approve ᎠᏔ for Ata")
+  tab.click("Notes and spellings")
   expect spelled(tab, "ata agiha = I have it") == "ᎠᏔ ᎠᎩᎭ"
 }
