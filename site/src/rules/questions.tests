@@ -77,3 +77,53 @@ test "an answer takes no question off her sheet but its own" (entries: Entries) 
     expect left == asked.map(it => it.word_key).filter(it => it != question.word_key)
   }
 }
+
+// `english` is what a person would take the word's English to be.
+table Use  | line: Str                   | english: Str {
+  bare     | "ata"                       | "none"
+  wood     | "ata = wood"                | "wood"
+  girl     | "Ata agiha = girl | I have" | "girl"
+  has_wood | "ata agiha = I have wood"   | "has wood"
+  stopped  | "ata agiha. = I have wood." | "has wood"
+  is_good  | "ata osda = she is good"    | "is good"
+}
+
+type Uses = List<Use> where it.size <= 5
+
+fn first_words(uses: [Use], given: [Answer]) -> List<Word> {
+  passages_of(uses.map(it => it.line).join("\n"), given).map(it => it.words[0])
+}
+
+fn answer_at(use: Use, spelling: Str, is_kept: Bool) -> Answer {
+  Word { token, word_key, .. } = first_words([use], [])[0]
+  hers = Answer { ..answer(1, "ata", spelling), token }
+  if is_kept { Answer { ..hers, word_key } } else { hers }
+}
+
+test "once she has spelled a word two ways, no spelling passes for hers in other English" (
+  first: Use,
+  second: Use,
+  is_kept: Bool,
+  uses: Uses,
+) {
+  if first.english == second.english { return }
+  var given: List<Answer> = [answer_at(first, "ᎠᏓ", is_kept), answer_at(second, "ᎠᏔ", true)]
+  var asked = Map.of([(first, "ᎠᏓ"), (second, "ᎠᏔ")], ((use, it)) => (Text(use.english), Text(it)))
+  text = uses.map(it => it.line).join("\n")
+  lines = passages_of(text, given)
+  for question in gather(lines, false, Set()) {
+    english = uses[lines.find(question.passage) else panic("it's one of the lines")].english
+    expect not asked.has(english)
+    hers = answer(1, "ata", "Ꭰ".repeat(given.size))
+    given.push(Answer { ..hers, word_key: question.word_key, token: question.word.token })
+    asked[english] = hers.spelling
+  }
+
+  // Each use has her spelling for its own English, or else one for any meaning that's pointed out.
+  ambiguous = homographs(passages_of(text, given))
+  for at, word in first_words(uses, given) {
+    own = asked.get(uses[at].english)
+    expect word.syllabary() == (own else "ᎠᏓ") and (own is not none or not is_kept)
+    expect borrows_answer(word, ambiguous) == (own is none)
+  }
+}
