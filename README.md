@@ -256,6 +256,10 @@ notebook of that size, and opens one with 500 pairs of rivals.
 - If an approved word turns up later with other English, her spelling stands. The notes point it out
   if she was asked about another meaning, or if the lesson gives the word two. Only a word's own
   English counts for this, and not that of a whole phrase.
+- While she has different spellings of a writer's word for different English, it has two meanings in
+  every lesson. A marked use is asked once for each English, and her answer is kept to that English.
+  An approved use keeps its spelling, but the notes point it out if she wasn't asked about its English,
+  even if that's a phrase's, or it has none. Rivals for just one English don't count as two meanings.
 - If she approves the same spelling for other English too, it's hers for both, so changing it at
   either asks about the other. The word list shows the first. A spelling that's corrected everywhere
   is hers for the English where that was done, and an answer that's kept to another meaning stays.
@@ -299,8 +303,8 @@ notebook of that size, and opens one with 500 pairs of rivals.
 - A lesson that was deleted here is offered again by any backup that has it, and so is whatever was
   left out of an earlier join.
 - A lesson that was edited in either notebook arrives as a second lesson.
-- An approved word with new English keeps her spelling, and isn't marked again. Nothing points it out
-  in a phrase such as `ata agiha = I have a girl`.
+- An approved word with new English keeps her spelling, and isn't marked again. Until she has spelled
+  it two ways, nothing points it out in a phrase such as `ata agiha = I have a girl`.
 - Before a consonant, a mapped `ah`, `ay`, `oh` or `uh` is only its mapping. So `ahna` from a writer
   with English vowels is ᎠᎾ, unmarked, and ᎠᎿ has to be written `ah-hna`.
 - Unticking a habit doesn't bring back the mappings that it replaced.

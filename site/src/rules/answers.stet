@@ -219,6 +219,29 @@ pub fn Answers.last_rival(self) -> Size {
   @by_word.map((word_key, _) => word_key.rival).max() else 0
 }
 
+// All the answers for each writer's word, under its `word_alone` key.
+pub fn Answers.grouped(self) -> Map<WordKey, List<Answer>> {
+  var groups = Map<WordKey, List<Answer>>()
+  for word_key, answer in @by_word { groups.get_or_insert(word_key.word_alone(), []).push(answer) }
+  groups
+}
+
+// The words that she has given different spellings for different English.
+pub fn Answers.spelled_two_ways(self) -> Set<WordKey> {
+  var found = Set<WordKey>()
+  for word, given in @grouped() {
+    if given.any(a => given.any(b => a.spelling != b.spelling and has_other_english(a, b))) {
+      found.add(word)
+    }
+  }
+
+  found
+}
+
+fn has_other_english(a: Answer, b: Answer) -> Bool {
+  a.tokens().any(one => b.tokens().any(other => meaning_of(one) != meaning_of(other)))
+}
+
 // Whether the spelling is filed under this key, whatever its number up to `last`.
 pub fn Answers.has_as_any_rival(self, word_key: WordKey, spelling: Spelling, last: Size) -> Bool {
   claim result

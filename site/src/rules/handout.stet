@@ -6,7 +6,15 @@ import ./writers { Writer }
 
 // A word and its spelling stay together, so they can't get out of line. A number or a bullet has no
 // verdict. `rivals` has her other spellings for it, which she gave where it was typed another way.
-pub data Word { token: Token, word_key: WordKey, verdict: Verdict?, rivals: List<Answer> }
+// It `is_spelled_two_ways` if she has different spellings of it for different English, in any
+// lesson.
+pub data Word {
+  token: Token,
+  word_key: WordKey,
+  verdict: Verdict?,
+  rivals: List<Answer>,
+  is_spelled_two_ways: Bool,
+}
 
 pub data Passage { phrase: Phrase, words: List<Word> }
 pub type Row = heading(Text) | passage(Passage)
@@ -60,11 +68,13 @@ pub fn convert_phrase(phrase: Phrase, writer: Writer, spelling: Speller) -> Pass
 }
 
 pub fn convert_token(token: Token, writer: Writer, spelling: Speller) -> Word {
+  word_key = spelling.key_for(writer.id, token)
   Word {
     token,
-    word_key: spelling.key_for(writer.id, token),
+    word_key,
     verdict: if notes.is_word(token.written) { spelling.verdict(writer, token) } else { none },
     rivals: spelling.passed_over(writer.id, token),
+    is_spelled_two_ways: spelling.spelled_two_ways.has(word_key.word_alone()),
   }
 }
 

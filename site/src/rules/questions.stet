@@ -5,13 +5,15 @@ import ./handout { Passage, Word }
 // `word_key` is where her answer will be filed. The word and its passage are the first use.
 pub data Question { word_key: WordKey, word: Word, passage: Passage }
 
-// The words that a writer has given more than one meaning. Each may really be two words.
+// The words that a writer has given more than one meaning here, or that she has spelled two ways.
+// Each may really be two words.
 pub fn homographs(passages: [Passage]) -> Set<WordKey> {
   var first_meanings = Map<WordKey, Text>(), found = Set<WordKey>()
   for passage in passages {
     for word in passage.words {
-      if word.token.meaning.is_empty() { continue }
       (word_key, meaning) = (word.word_key.word_alone(), word.word_key.meaning)
+      if word.is_spelled_two_ways { found.add(word_key) }
+      if word.token.meaning.is_empty() { continue }
       if first_meanings.get_or_insert(word_key, meaning) != meaning { found.add(word_key) }
     }
   }

@@ -34,6 +34,7 @@ fn Analysis.readings(self) -> List<Text> {
 pub type Speller {
   pub readonly index: SoundIndex,
   pub readonly answers: Answers,
+  pub readonly spelled_two_ways: Set<WordKey>,
   by_likeness: Map<Text, List<WordKey>>,
   last_rival: Size,
 }
@@ -52,7 +53,13 @@ pub fn Speller.new(syllable_chart: Chart, all_writers: [Writer], given: Answers)
     }
   }
 
-  Speller { index, answers: given, by_likeness, last_rival: given.last_rival() }
+  Speller {
+    index,
+    answers: given,
+    spelled_two_ways: given.spelled_two_ways(),
+    by_likeness,
+    last_rival: given.last_rival(),
+  }
 }
 
 // If she turned down every suggestion, then any word that gets one of them is in doubt too. But if

@@ -110,7 +110,11 @@ pub view ClashDialog() {
 }
 
 pub fn english_of(token: Token) -> Text {
-  if token.tidy_sense() == notes.no_english { "the word with no English" } else { "“{token.sense()}”" }
+  if token.tidy_sense() == notes.no_english {
+    "the word with no English"
+  } else {
+    "“{token.sense()}”"
+  }
 }
 
 // Each English is named once, as it was first written.

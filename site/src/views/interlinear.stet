@@ -71,6 +71,10 @@ view Doubts(passage: Passage, homographs: Set<WordKey>) {
       <p class="doubt">
         "“{word.token.parts().word}” has more than one meaning here, and she wasn't asked about this one. If it's another word, select it and ask her."
       </p>
+    } else if word.is_spelled_two_ways and questions.borrows_answer(word, homographs) {
+      <p class="doubt">
+        "She has spelled “{word.token.parts().word}” more than one way, and wasn't asked about this use. If it's another word, select it and ask her."
+      </p>
     }
   }
 }
