@@ -1,5 +1,6 @@
 import test_tabs { BrowserTab, css, open_tab }
-import ./steps { approve, open_with, start_lesson, syllabary_line }
+import ./join_steps { backup_of, warning_for }
+import ./steps { approve, new_lesson, open_with, pick, start_lesson, syllabary_line }
 
 with test_tabs
 
@@ -70,6 +71,32 @@ test "a writer is the same on another computer if the name is, whenever they wer
   here.click("Replace")
   here.click("Writers")
   expect here.texts(css("[role=tab]")) == ["Mara", "Joel", "Ben", "ann"]
+}
+
+test "the warning counts a row once if the backup has it, but would print another spelling for it" {
+  set_time_limit(2m)
+  (here, other) = (new_lesson("ata = wood"), new_lesson("ata = girl", "laptop"))
+  approve(here, "ata", "ᎠᏓ")
+  approve(other, "ata", "ᎠᏓ")
+  expect warning_for(here, backup_of(other)).contains("None of the elder's answers will be lost.")
+
+  // The dialog starts out keeping an answer to its English, if she was asked about another.
+  other.click("Lesson")
+  other.type("Notes", "ata = wood")
+  approve(other, "ata", "ᎠᏔ")
+  expect warning_for(here, backup_of(other)).contains(". 1 of the elder's answers here will be")
+
+  for tab in [here, other] {
+    tab.click("Lesson")
+    tab.type("Notes", "ata = firewood")
+  }
+
+  pick(here, "ata")
+  here.click("Only where the English is “firewood”")
+  here.click("She approves this")
+  approve(other, "ata", "ᎠᏔ")
+  expect warning_for(here, backup_of(other)).contains(". 1 of the elder's answers here will be")
+  expect here.has_text(css("main"), "3 lessons and 1 approved word")
 }
 
 test "some other file changes nothing" {
