@@ -135,11 +135,10 @@ join compares it with the right spelling. [REVIEWS.md](REVIEWS.md) has cases whe
   the English that she gave it for, and invents none. A word that any rival answers is never marked.
 - Only tested: that they're filed again whenever answers are read or changed, which become one,
   and which rival a word takes. Random old notebooks check that each spelling stands where she gave it.
-- Proved: a backup's warning counts the rows of the word list that the backup lacks. It has a row if
-  a writer of the same name has that spelling for that word, kept to the same meaning or for any in
-  both. It isn't opened if it lacks a row that wasn't counted, such as one just added in another tab.
-- Not proved: that each word keeps its spelling when the warning says that none will be lost. The
-  backup may have her row, and also another spelling for one English, which is then printed instead.
+- Proved: a backup's warning counts a row of the word list, once, if the backup lacks it, or would
+  change what prints to another spelling anywhere that she gave it. It has a row if a writer of the
+  same name has that spelling for that word, kept to the same meaning or for any in both. It isn't
+  opened if it would lose a row that wasn't counted, such as one just added in another tab.
 - Only tested: reading the spelling that's typed in for her, filing it under the word that was
   selected, and finding her answers for similar words. So is the rule that where a lesson gives a
   word two meanings, an answer for one doesn't replace the other's or take its question off the
@@ -276,8 +275,9 @@ notebook of that size, and opens one with 500 pairs of rivals.
 - A vowel goes with the consonant before it, so "sa" is Ꮜ and not ᏍᎠ. An unspoken vowel is never
   guessed, so "svgta" goes to the elder.
 - The rules offer at most nine spellings for a word, and none for one of more than about 100 letters.
-- Opening a backup replaces everything, after saying how many of her answers would be lost. If
-  another tab adds to that loss while the question is open, it asks again.
+- Opening a backup replaces everything, after saying how many of her answers would be lost. That
+  counts a row of the word list if the backup lacks it, or would print another spelling anywhere that
+  she gave it. If another tab adds to that loss while the question is open, it asks again.
 
 ## Limits
 

@@ -4,8 +4,10 @@ import unicode
 import ./answers { Answer, Answers, Clash, WordKey }
 import ./chart { Chart }
 import ./letters
+import ./notes { Token }
 import ./preview { Choices, Compared, Preview, Share }
 import ./refiling
+import ./rivals
 import ./syllabary { Spelling }
 import ./writers { Writer }
 
@@ -222,20 +224,30 @@ pub fn Notebook.remove_lesson(edit self, id: Int) {
   @lessons.retain((other, _) => other != id)
 }
 
-// Whether `other` has the spelling that `book` has for this word, whichever day she gave it. A
-// writer's id means nothing in another notebook, so writers go by their names. Nor does a rival's
-// number.
+// Whether `other` has the spelling that `book` has for this word, whichever day she gave it, and
+// prints no other in its place. A writer's id means nothing in another notebook, so writers go by
+// their names. Nor does a rival's number.
 spec fn keeps(other: Notebook, book: Notebook, answer: Answer) -> Bool {
   own = book.writers.get(answer.word_key.writer_id) else return false
   any id, writer in other.writers {
-    unicode.name_key(writer.name) == unicode.name_key(own.name) and any rival: Size {
-      other.answers.by_word.get(answer.word_key.under(id).as_rival(rival))?.spelling
-        == answer.spelling
-    }
+    unicode.name_key(writer.name) == unicode.name_key(own.name)
+      and (any rival: Size {
+        other.answers.by_word.get(answer.word_key.under(id).as_rival(rival))?.spelling
+          == answer.spelling
+      })
+      and every token in answer.tokens() {
+        // Where a rival hides her answer in `book`, printing that rival changes nothing either.
+        other.prints(id, token) == answer.spelling
+          or other.prints(id, token) == book.prints(answer.word_key.writer_id, token)
+      }
   }
 }
 
-// The answers here that are missing from `other`, or have another spelling there.
+spec fn Notebook.prints(self, writer_id: Int, token: Token) -> Spelling? {
+  rivals.printed(@answers, @answers.last_rival(), writer_id, token)
+}
+
+// The answers here that are missing from `other`, or would give way to another spelling there.
 pub fn Notebook.answers_not_in(self, other: Notebook) -> List<Answer> {
   claim result == @answers.by_word.values().filter(answer => not keeps(other, self, answer))
 
@@ -246,9 +258,17 @@ pub fn Notebook.answers_not_in(self, other: Notebook) -> List<Answer> {
     }
   }
 
-  last_rival = other.answers.last_rival()
+  (own_last, other_last) = (@answers.last_rival(), other.answers.last_rival())
   lost = @answers.by_word.values().filter(answer => {
-    not other.has_spelling(@writers[answer.word_key.writer_id].name, answer, last_rival)
+    own_id = answer.word_key.writer_id
+    not other.writers.any((id, writer) => {
+      other.answers.has_as_any_rival(answer.word_key.under(id), answer.spelling, other_last)
+        and writers.is_same_name(writer.name, @writers[own_id].name)
+        and answer.tokens().all(token => {
+          there = rivals.printed(other.answers, other_last, id, token)
+          there == answer.spelling or there == rivals.printed(@answers, own_last, own_id, token)
+        })
+    })
   })
 
   prove if lost.is_empty() {
@@ -280,13 +300,6 @@ proof fn a_kept_answer_is_found(other: Notebook, book: Notebook, hers: Answer, w
   require keeps(other, book, hers)
   require hers.word_key == word_key or hers.word_key == word_key.in_any_sense()
   claim has_answer(other, book, word_key)
-}
-
-fn Notebook.has_spelling(self, writer_name: Str, answer: Answer, last_rival: Size) -> Bool {
-  @writers.any((id, writer) => {
-    @answers.has_as_any_rival(answer.word_key.under(id), answer.spelling, last_rival)
-      and writers.is_same_name(writer.name, writer_name)
-  })
 }
 
 // Takes a backup in place of everything. Returns false if that would lose an answer that the person

@@ -54,6 +54,15 @@ test "a warning of one lost answer doesn't cover another" {
   expect book.restore(backup, [answer(mara, "ata", "ᎠᏓ")]) and book == backup
 }
 
+test "a notebook's own backup loses nothing, even where one of her spellings hides another" {
+  var book = Notebook()
+  mara = book.add_writer("Mara")
+  _ = book.approve(helpers.ata("ᎠᏔ kept to wood on 5", mara))
+  _ = book.approve(helpers.ata("ᎠᏓ for wood on 7", mara))
+  book.refile()
+  expect book.answers.last_rival() == 1 and book.answers_not_in(book).is_empty()
+}
+
 test "a notebook that was edited to lose a writer isn't read" {
   var book = Notebook()
   _ = book.add_lesson("Wood", book.add_writer("Mara"))

@@ -5,23 +5,23 @@ import ./helpers
 import ./notes { Token }
 
 pub table Shape | word: Str {
-  straight  | "a'ta"
-  curly     | "a’ta"
-  letter    | "aʼta"
+  straight      | "a'ta"
+  curly         | "a’ta"
+  letter        | "aʼta"
 }
 
 // `same_as` is what a person would take it to say.
 pub table English | text: Str   | same_as: Str {
-  typed       | "it's wood" | "wood"
-  pasted      | "it’s wood" | "wood"
-  girl        | "a girl"    | "girl"
-  stopped     | "a  girl."  | "girl"
+  typed           | "it's wood" | "wood"
+  pasted          | "it’s wood" | "wood"
+  girl            | "a girl"    | "girl"
+  stopped         | "a  girl."  | "girl"
 }
 
 pub table Spelled | text: Str {
-  da          | "ᎠᏓ"
-  ta          | "ᎠᏔ"
-  de          | "ᎠᏕ"
+  da              | "ᎠᏓ"
+  ta              | "ᎠᏔ"
+  de              | "ᎠᏕ"
 }
 
 pub data Use { shape: Shape, english: English }

@@ -3,8 +3,30 @@
 import ./answers { Answer, Answers, WordKey }
 import ./letters
 import ./notes { Token }
+import ./syllabary { Spelling }
 
-// Each rival's answer for this meaning, and for any. None is numbered beyond `last`.
+// The key by which a use's answer is found. Of rivals, that's the closest one's. Here and below,
+// no rival is numbered beyond `last`.
+pub fn key_for(given: Answers, last: Size, writer_id: Int, token: Token) -> WordKey {
+  claim result.as_rival(0) == answers.key_for(writer_id, token)
+
+  // A word that any rival answers is never left without an answer.
+  claim every rival in 0..=last {
+    if given.find(result.as_rival(rival)) is not none { given.find(result) is not none }
+  }
+
+  usual = answers.key_for(writer_id, token)
+  if last == 0 { return usual }
+  hers = closest(candidates(given, last, usual), token) else return usual
+  usual.as_rival(hers.word_key.rival)
+}
+
+// Her spelling that a handout prints for this use.
+pub fn printed(given: Answers, last: Size, writer_id: Int, token: Token) -> Spelling? {
+  given.find(key_for(given, last, writer_id, token))?.spelling
+}
+
+// Each rival's answer for this meaning, and for any.
 pub fn candidates(given: Answers, last: Size, word_key: WordKey) -> List<Answer> {
   claim every answer in result {
     given.find(word_key.as_rival(answer.word_key.rival)) is not none
@@ -40,7 +62,7 @@ pub fn is_contested(given: Answers, last: Size, answer: Answer) -> Bool {
   false
 }
 
-pub fn closest(found: [Answer], token: Token) -> Answer? {
+fn closest(found: [Answer], token: Token) -> Answer? {
   claim if result is some(answer) { found.has(answer) } else { found.is_empty() }
 
   try found.max_by(answer => closeness(answer, token))

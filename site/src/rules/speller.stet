@@ -39,6 +39,7 @@ pub type Speller {
   last_rival: Size,
 }
   claim every word_key, _ in @answers.by_word { word_key.rival <= @last_rival }
+  claim @last_rival == @answers.last_rival()
 
 pub fn Speller.new(syllable_chart: Chart, all_writers: [Writer], given: Answers) -> Speller {
   claim identical(result.answers, given)
@@ -91,10 +92,7 @@ pub fn Speller.key_for(self, writer_id: Int, token: Token) -> WordKey {
     if @answers.find(result.as_rival(rival)) is not none { @answers.find(result) is not none }
   }
 
-  usual = answers.key_for(writer_id, token)
-  if @last_rival == 0 { return usual }
-  hers = rivals.closest(rivals.candidates(@answers, @last_rival, usual), token) else return usual
-  usual.as_rival(hers.word_key.rival)
+  rivals.key_for(@answers, @last_rival, writer_id, token)
 }
 
 pub fn Speller.passed_over(self, writer_id: Int, token: Token) -> List<Answer> {
@@ -107,6 +105,7 @@ pub fn Speller.verdict(self, writer: Writer, token: Token) -> Verdict {
   spec hers = @answers.find(@key_for(writer.id, token))
   spec possible = analyze(token.parts().word, writer, @index).spellings()
   claim if hers is some(answer) { result == :approved(answer) }
+  claim hers?.spelling == rivals.printed(@answers, @answers.last_rival(), writer.id, token)
   claim if hers is none { result is not :approved(_) }
   claim if hers is none and possible.size != 1 { result is :undecided(_) }
   claim if result is :suggested(spelling) { possible == [spelling] }
