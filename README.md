@@ -71,9 +71,9 @@ asked twice then, as for `a'ta` and `a’ta`, or for "girl" and "girl.":
     and its English were typed the same way, and then the one with the same apostrophes in the word.
     If that doesn't decide it, it takes one that's kept to its meaning, and then the plainest, such as
     the straight apostrophe's. The notes point out the other spelling, unless its English decided.
-  - Recording or withdrawing changes only the one that's selected. Once one is withdrawn, or they have
-    the same spelling, the word has one answer again.
-  - In a join, a new answer that would be a rival of one here starts unticked, and says why.
+  - Recording or withdrawing changes only the one that's selected. They're settled once one is
+    withdrawn, they have the same spelling, or one is kept to English that the other wasn't given for.
+  - A [join](#how-a-backup-is-joined) leaves a word with rivals alone, if both notebooks have it.
 
 ## How a backup is joined
 
@@ -89,7 +89,13 @@ differ in more than their order, and so is the chart.
 **Lessons** here are never changed or removed. One is already here if its writer has one with exactly
 the same notes. A new one whose writer has its title already takes " (2)", or the next free number.
 
-**Her answers** are compared for each writer's word, in this order:
+**A word with rivals** in either notebook isn't joined if it has answers in both. Its answers stay just
+as they are here, and it needs no choice. The preview shows each notebook's spellings with their
+English, and says how to settle the rivals. It leaves that out if both have the same spellings for the
+same English, kept to it or not alike, and print the same wherever she gave one, whatever their dates.
+A backup's rivals come as new answers if the word has none here.
+
+**Her other answers** are compared for each writer's word, in this order:
 
 1. A spelling that both notebooks have for the same English is kept to that meaning if either kept
    it so. For its other English, it stays as it was.
@@ -172,7 +178,7 @@ English, to correct it everywhere, or to cancel.
   backup forgets that.
 - Only tested: that the page draws the whole preview, and passes on your choices and no others. So
   are which lessons and writers are new, that the ticked ones come, their titles, the mappings and the
-  chart, and that a withdrawn spelling or a rival starts unticked.
+  chart, and that a withdrawn spelling starts unticked.
 - Only tested, on random notebooks that have no rivals: the four rules for her answers, including
   their dates, which end up for any meaning, and that the spelling you don't choose does go.
 
@@ -295,9 +301,6 @@ notebook of that size, and opens one with 500 pairs of rivals.
 - A withdrawal has to be made in each notebook. Joining neither brings a backup's withdrawals nor
   takes an answer away because of one. Opening a backup replaces the withdrawals with its own, and
   those from before the page could join backups weren't remembered.
-- A join compares a word's first rival with the other notebook's first, and so on. So if only one
-  notebook has rivals, its spelling may be shown as new or in a disagreement though the other has it
-  too. The two are one answer afterward.
 - `ʼ` is a letter to Unicode, so one that stands alone is a marked word, unlike the other three.
 - A build from before apostrophes were one sign can't be trusted with a notebook that has rivals.
 - A lesson that was deleted here is offered again by any backup that has it, and so is whatever was

@@ -226,6 +226,13 @@ pub fn Answers.grouped(self) -> Map<WordKey, List<Answer>> {
   groups
 }
 
+// The answers for all but these words, which are under their `word_alone` keys.
+pub fn Answers.without_words(self, words: Set<WordKey>) -> Answers {
+  var rest = copy self
+  rest.by_word.retain((word_key, _) => not words.has(word_key.word_alone()))
+  rest
+}
+
 // The words that she has given different spellings for different English.
 pub fn Answers.spelled_two_ways(self) -> Set<WordKey> {
   var found = Set<WordKey>()

@@ -13,7 +13,7 @@ pub fn Choices.side(self, disagreement: Disagreement) -> Side? {
 }
 
 pub fn Choices.is_ticked(self, addition: Incoming) -> Bool {
-  @ticks.get(addition) else (not addition.is_withdrawn and not addition.is_contested)
+  @ticks.get(addition) else (not addition.is_withdrawn)
 }
 
 pub fn Findings.open_disagreements(self, choices: Choices) -> List<Disagreement> {

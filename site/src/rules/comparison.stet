@@ -6,11 +6,11 @@ import ./rivals
 import ./syllabary { Spelling }
 
 part choosing
+part holding_back
 part proofs/comparison
 
 // One of the backup's answers. It `is_withdrawn` if she took its spelling back here, for that word.
-// A new one `is_contested` if it would stand beside another spelling here, as its rival.
-pub data Incoming { answer: Answer, is_withdrawn: Bool, is_contested: Bool = false }
+pub data Incoming { answer: Answer, is_withdrawn: Bool }
 
 // Two spellings for the English of `word_key`, or for any meaning if that has none.
 pub data Disagreement { word_key: WordKey, ours: Answer, theirs: Incoming, can_keep_both: Bool }
@@ -25,13 +25,18 @@ pub data Findings {
   disagreements: Disagreements,
   additions: Map<WordKey, Incoming>,
   changes: List<Change>,
+  unjoined: Map<WordKey, Unjoined>,
 }
 
 pub fn Findings.is_empty(self) -> Bool {
-  @disagreements.is_empty() and @additions.is_empty() and @changes.is_empty()
+  @disagreements.is_empty()
+    and @additions.is_empty()
+    and @changes.is_empty()
+    and @unjoined.is_empty()
 }
 
 // On both sides here, a spelling is already kept to each meaning that the other side kept it to.
+// `theirs` has nothing for a word that's held back.
 pub type Comparison {
   pub readonly ours: Answers,
   pub readonly theirs: Answers,
@@ -42,14 +47,17 @@ pub type Comparison {
   claim has_only_additions(@findings.additions, @findings.disagreements, @ours, @theirs)
 
 pub fn Comparison.new(here: Answers, backup: Answers, withdrawn: [Withdrawal]) -> Comparison {
-  claim says_the_same(result.ours, here) and says_the_same(result.theirs, backup)
+  claim says_the_same(result.ours, here)
 
-  ours = narrowed(here, backup)
-  theirs = narrowed(backup, here)
+  held_back = words_to_hold_back(here, backup)
+  offered = backup.without_words(held_back)
+  ours = narrowed(here, offered)
+  theirs = narrowed(offered, here)
   disagreements = find_disagreements(ours, theirs, withdrawn)
   additions = find_additions(ours, theirs, disagreements, withdrawn)
   changes = find_changes(here, ours, theirs, disagreements)
-  Comparison { ours, theirs, findings: Findings { disagreements, additions, changes } }
+  unjoined = find_unjoined(held_back, here, backup, withdrawn)
+  Comparison { ours, theirs, findings: Findings { disagreements, additions, changes, unjoined } }
 }
 
 // Each English has the spelling that it had, and no word has a new one.
@@ -97,11 +105,9 @@ fn find_additions(
   claim has_only_additions(result, disputed, ours, theirs)
 
   var all = Map<WordKey, Incoming>()
-  last_rival = ours.last_rival()
   for word_key, answer in theirs.by_word {
     if ours.given_for(word_key) is none and undisputed(answer, disputed) is some(rest) {
-      is_contested = rivals.is_contested(ours, last_rival, rest)
-      all[word_key] = Incoming { ..incoming(rest, withdrawn), is_contested }
+      all[word_key] = incoming(rest, withdrawn)
     }
   }
 

@@ -91,8 +91,8 @@ fn place_of(answer: Answer) -> WordKey {
   if answer.is_kept() { answer.asked_about() } else { answer.asked_about().in_any_sense() }
 }
 
-// Rivals keep their order, and get the same one in each notebook that has them, so that a join
-// compares like with like.
+// Rivals keep their order, and get the same one in each notebook that has them, since the first
+// prints where nothing else chooses between them.
 fn turn(answer: Answer) -> (Size, Text) {
   filed = answer.word_key
   (filed.rival, if place_of(answer) == filed { "" } else { filed.id() })

@@ -50,18 +50,6 @@ pub fn candidates(given: Answers, last: Size, word_key: WordKey) -> List<Answer>
   found
 }
 
-// Whether the answer would be a rival of one that has another number here.
-pub fn is_contested(given: Answers, last: Size, answer: Answer) -> Bool {
-  for rival in 0..=last {
-    if rival == answer.word_key.rival { continue }
-    if given.contradicts(Answer { ..copy answer, word_key: answer.word_key.as_rival(rival) }) {
-      return true
-    }
-  }
-
-  false
-}
-
 fn closest(found: [Answer], token: Token) -> Answer? {
   claim if result is some(answer) { found.has(answer) } else { found.is_empty() }
 

@@ -216,17 +216,14 @@ test "a backup's two spellings both come to a notebook that has neither, and onl
   expect has_nothing_to_join(tab, old_notebook(four_shapes, two_spellings().reversed()))
 }
 
-test "a backup's second spelling for a word that's answered here comes only if it's ticked" {
+test "a backup's second spelling for a word that's answered here is shown, and doesn't come" {
   set_time_limit(2m)
   tab = saved_as(old_notebook(four_shapes, [old_answer("a'ta", "wood", "ᎠᏓ", 5)]))
   offer(tab, old_notebook(four_shapes, two_spellings()))
-  expect cells(tab, "main")
-    == "ᎠᏔ | a’ta | “wood”, and any other meaning | Mara | 2027-01-07 | She has another spelling for this word here. If you tick this one, both stay."
-  is_ticked = each(false, true)
-  if is_ticked { tab.click("Add ᎠᏔ for Mara's a’ta") }
+  expect cells(tab, "main") == "" and tab.texts(css(".theirs .spelling")) == ["ᎠᏓ", "ᎠᏔ"]
   tab.click("Join")
   tab.click("Lesson")
-  expect approved(tab) == ["ᎠᏓ", if is_ticked { "ᎠᏔ" } else { "ᎠᏓ" }, "ᎠᏓ,", "ᎠᏓ"]
+  expect approved(tab) == ["ᎠᏓ", "ᎠᏓ", "ᎠᏓ,", "ᎠᏓ"]
 }
 
 test "an old backup doesn't bring back unasked the one of two spellings that was withdrawn" {
@@ -237,7 +234,6 @@ test "an old backup doesn't bring back unasked the one of two spellings that was
   withdraw(tab, wrong)
   offer(tab, saved)
   expect tab.is_visible("She withdrew this spelling here.")
-  if wrong == "a'ta" { tab.click(css(".ours input")) }
   tab.click("Join")
   tab.click("Word list")
   expect tab.texts(css("tbody .spelling")) == [right]

@@ -1,10 +1,11 @@
-// Where the two notebooks disagree, with a choice for each that starts unmade.
+// Where the two notebooks disagree, with a choice for each that starts unmade, and the words that
+// can't be compared until their rivals are settled.
 import codec
 import json
 import ../rules/answers { Answer }
-import ../rules/comparison { Disagreement, Side }
+import ../rules/comparison { Disagreement, Incoming, Side }
 import ../rules/differences { Differences }
-import ../rules/preview { Choices, Preview }
+import ../rules/preview { Choices, Preview, Share }
 import ./answer_dialog
 import ./join_lists { Part, english_of }
 
@@ -97,6 +98,47 @@ view Spelled(answer: Answer) {
   <span class="spelling" lang="chr">{answer.spelling}</span>
   <span>"For {english_of(answer)}"</span>
   <span class="muted">"Approved {answer.day}"</span>
+}
+
+pub view NotJoined(shares: List<Share>) {
+  count = shares.sum(it => it.answers.unjoined.size)
+
+  if count == 0 { return }
+
+  <Part title="Not joined" count={count} ticked={count}>
+    <p class="muted">
+      "Rivals are two spellings that she gave one word, for the same English or both for any meaning. A word below won't be joined until its rivals are settled, so its answers here stay just as they are."
+    </p>
+    <p class="muted">
+      "To settle them, ask her, and select the word in the notebook that has them. Withdraw or correct a spelling that's a mistake. If each is right for its own English, approve one again only for that English. Then join again, with a new backup if the rivals were in the backup."
+    </p>
+    for share in shares key share.writer.id {
+      for word, found in share.answers.unjoined key word.id() {
+        <fieldset>
+          <legend>"{share.name}'s “{found.ours[0].token.parts().word}”"</legend>
+          <Listed
+            side={:ours}
+            given={found.ours.map(answer => Incoming { answer, is_withdrawn: false })}
+          />
+          <Listed side={:theirs} given={found.theirs}/>
+        </fieldset>
+      }
+    }
+  </Part>
+}
+
+view Listed(side: Side, given: List<Incoming>) {
+  <div class="option offered {side.name}">
+    <strong>{title_of(side)}</strong>
+    if given.any(it => it.answer.word_key.rival > 0) {
+      <span class="warning">"It has rivals to settle."</span>
+    }
+    for it in given key it.answer.word_key.id() {
+      <span class="spelling" lang="chr">{it.answer.spelling}</span>
+      <span class="english">"“{it.answer.token.parts().word}” for {english_of(it.answer)}"</span>
+      if it.is_withdrawn { <span class="warning">{join_lists.withdrawn_note}</span> }
+    }
+  </div>
 }
 
 fn subject_of(found: Disagreement) -> Text {

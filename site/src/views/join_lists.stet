@@ -98,12 +98,6 @@ fn row_of(answer: Answer, writer: Str, note: Str) -> Row {
   }
 }
 
-table note_for(is_withdrawn: Bool, is_contested: Bool) -> Str {
-  true | _    => withdrawn_note
-  _    | true => "She has another spelling for this word here. If you tick this one, both stay."
-  _    | _    => ""
-}
-
 pub view NewAnswers(shares: List<Share>, edit choices: comparison.Choices) {
   live additions = Map.of(
     shares.flat_map(it => it.answers.additions.values()),
@@ -113,7 +107,7 @@ pub view NewAnswers(shares: List<Share>, edit choices: comparison.Choices) {
   // Those that start unticked come first, where they'll be seen.
   live rows = shares
     .flat_map(share => share.answers.additions.map((_, it) => {
-      row_of(it.answer, share.name, note_for(it.is_withdrawn, it.is_contested))
+      row_of(it.answer, share.name, if it.is_withdrawn { withdrawn_note } else { "" })
     }))
     .sorted_by(row => row.note.is_empty())
   live ticked = @additions.count((_, it) => @choices.is_ticked(it))

@@ -3,7 +3,7 @@ import widgets/toasts
 import ../rules/notebook { Notebook }
 import ../rules/preview { Choices, Preview }
 import ../store
-import ./join_disagreements { Disagreements }
+import ./join_disagreements { Disagreements, NotJoined }
 import ./join_lists { ChangedAnswers, NewAnswers, NewLessons, NewWriters }
 
 pub view JoinPreview(backup: Notebook, on.close) {
@@ -54,6 +54,7 @@ pub view JoinPreview(backup: Notebook, on.close) {
     <button class="primary" disabled={@open_count > 0} on.click={join()}>"Join"</button>
   </div>
   <Disagreements shown={@shown} choices={edit @choices}/>
+  <NotJoined shares={@shown.shares}/>
   <NewWriters writers={@shown.new_writers(@choices)}/>
   <NewLessons shares={@shown.shares} choices={edit @choices}/>
   <NewAnswers shares={@shown.shares} choices={edit @choices.answers}/>
