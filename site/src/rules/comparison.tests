@@ -105,3 +105,9 @@ test "an answer that's in two disagreements follows both choices" {
   expect joined(wood, backup, [:ours, :theirs]) == "ᎠᏕ kept to wood on 7"
   expect joined(wood, backup, [:both, :theirs]) == "ᎠᏔ kept to girl on 7; ᎠᏕ kept to wood on 7"
 }
+
+test "a spelling that's turned down for one English goes, even if she gave it there twice" {
+  (twice, other) = ("ᎠᏔ kept to wood on 5; ᎠᏔ for wood, girl on 5", "ᎠᏓ kept to wood on 7")
+  expect joined(twice, other, [:theirs]) == "{other}; ᎠᏔ for girl on 5"
+  expect joined(other, twice, [:ours]) == "{other}; ᎠᏔ for girl on 5"
+}
