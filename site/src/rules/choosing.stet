@@ -213,5 +213,5 @@ fn Comparison.chosen_general(self, word_key: WordKey, choices: Choices) -> Answe
 fn Findings.is_beaten(self, general: Answer, sense: WordKey, choices: Choices) -> Bool {
   found = @disagreements.get(sense) else return false
   loser = if choices.side(found) == :theirs { found.ours } else { found.theirs.answer }
-  not loser.is_kept() and loser.spelling == general.spelling
+  loser.spelling == general.spelling
 }
