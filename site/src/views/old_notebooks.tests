@@ -3,10 +3,11 @@ import json
 import test_tabs { BrowserTab, css, open_tab }
 import ../rules/sample
 
-// An answer from this day of January. It's filed under its word and English just as they're typed.
-pub fn old_answer(word: Str, english: Str, spelling: Str, day: Int, is_kept: Bool = false) -> Text {
+// An answer from this day of January. It's filed under its English just as that's typed, and under
+// its word too, unless it's `filed_as` something else.
+pub fn old_answer(word: Str, english: Str, spelling: Str, day: Int, is_kept: Bool = false, filed_as: Str? = none) -> Text {
   meaning = if is_kept { english } else { "" }
-  word_key = json.fill(`{"writer_id": 1, "word": ?, "meaning": ?}`, word, meaning)
+  word_key = json.fill(`{"writer_id": 1, "word": ?, "meaning": ?}`, filed_as else word, meaning)
   token = json.fill(`{"written": ?, "meaning": ?, "context": ?}`, word, english, english)
   rest = "\"spelling\":\"{spelling}\",\"day\":\"2027-01-0{day}\",\"later_tokens\":[]"
   "[{word_key},\{\"word_key\":{word_key},\"token\":{token},{rest}}]"
