@@ -42,6 +42,10 @@ space or a box. A line parts into Cherokee and English:
 Numbers, bullets and dashes before the first word stay on the handout as written, and take no
 English. A `#` after them still makes a heading, so `2. # Food` is the heading "2. Food".
 
+A round or square bracket at either end of a word is part of it if it pairs with one inside the word,
+as in `osd(a)` and `(a)gwadul(i)`. Any other is punctuation, as in `(osiyo)`, and prints around the
+spelling. Answers and withdrawals that were saved without such a bracket are still found.
+
 A label with a letter, such as `a)`, `iv.` or an `o` for a bullet, can't be told from a Cherokee
 word, so it's still a word. A tab after it parts the line, unless the line has an `=`. Change such a
 list to numbers or plain bullets before pasting it. Nor can a label have an `=` in it, or begin with

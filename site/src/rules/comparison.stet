@@ -2,6 +2,7 @@
 // filed under the same writer's id.
 import ./answers { Answer, Answers, WordKey }
 import ./notebook { Withdrawal }
+import ./notes
 import ./rivals
 import ./syllabary { Spelling }
 
@@ -128,10 +129,12 @@ fn find_changes(
 }
 
 fn incoming(answer: Answer, withdrawn: [Withdrawal]) -> Incoming {
+  word = answer.word_key.word
   Incoming {
     answer,
     is_withdrawn: withdrawn.any(it => {
-      it.word == answer.word_key.word and it.spelling == answer.spelling
+      // An old one may have been saved without the brackets at the word's ends.
+      it.spelling == answer.spelling and (it.word == word or it.word == notes.unpunctuated(word))
     }),
   }
 }

@@ -50,7 +50,7 @@ fn tidied(english: Str) -> Text {
 fn is_filler(c: Char) -> Bool { is_space(c) or is_punctuation(c) }
 
 // The text without any spaces or punctuation at its ends.
-fn unpunctuated(text: Str) -> Text {
+pub fn unpunctuated(text: Str) -> Text {
   chars = text.char_list()
   start = chars.find_where(c => not is_filler(c)) else return ""
   Text.from_chars(chars[start..=(chars.find_last_where(c => not is_filler(c)) else start)])
@@ -391,22 +391,53 @@ pub fn is_punctuation(c: Char) -> Bool {
 claim every c: Char { not (is_punctuation(c) and unicode.is_letter(c)) }
 
 pub fn Token.parts(self) -> Parts {
-  // All the punctuation at each end is set apart, and nothing else is.
+  // Nothing but punctuation is set apart.
   spec opening = result.opening.char_list()
   spec word = result.word.char_list()
   spec closing = result.closing.char_list()
   claim opening + word + closing == @written.char_list()
   claim opening.all(is_punctuation) and closing.all(is_punctuation)
-  claim word.is_empty() or has_plain_ends(word)
 
   chars = @written.char_list()
-  start = chars.find_where(c => not is_punctuation(c)) else chars.size
-  end = (chars.find_last_where(c => not is_punctuation(c)) else chars.size - 1) + 1
+  first = chars.find_where(c => not is_punctuation(c)) else chars.size
+  after = (chars.find_last_where(c => not is_punctuation(c)) else chars.size - 1) + 1
+
+  // The word takes in each bracket that pairs with one inside it, as in "osd(a)".
+  var start = first, end = after
+  for at in first..after {
+    other = partner(chars, at) else continue
+    start = min(start, other)
+    end = max(end, other + 1)
+  }
+
   Parts {
     opening: Text.from_chars(chars[..start]),
     word: Text.from_chars(chars[start..end]),
     closing: Text.from_chars(chars[end..]),
   }
+}
+
+// The bracket that a bracket pairs with, and which way to look for it.
+table mate_of(c: Char) -> (Char, Int)? {
+  '('  => (')', 1)
+  '['  => (']', 1)
+  ')'  => ('(', -1)
+  ']'  => ('[', -1)
+  else => none
+}
+
+// Where the bracket that's here is closed, or was opened.
+fn partner(chars: [Char], at: Int) -> Int? {
+  (mate, step) = try mate_of(chars[at])
+  var depth = 0, place = at
+  while 0 <= place < chars.size {
+    if chars[place] == chars[at] { depth += 1 }
+    if chars[place] == mate { depth -= 1 }
+    if depth == 0 { return place }
+    place += step
+  }
+
+  none
 }
 
 // Whether it's a word with an ellipsis inside it, as one character or as full stops.

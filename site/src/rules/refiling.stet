@@ -1,5 +1,5 @@
 // Files each answer under the word and English that she was asked about, as they're compared today.
-// A saved one may be from when its apostrophes, spaces or punctuation set it apart from another.
+// A saved one may be from when apostrophes, spaces, punctuation or brackets counted differently.
 import ./answers { Answer, Answers, WordKey }
 import ./notes { Token }
 
@@ -9,19 +9,81 @@ pub fn refiled(saved: Answers) -> Answers {
   claim every _, answer in saved.by_word { holds(result, answer) }
   claim has_spellings_from(result, saved)
 
-  var all = Answers(), waiting = saved.by_word.values().sorted_by(turn), rival: Size = 0
+  file_all(saved.by_word.values().sorted_by(turn).flat_map(moved))
+}
+
+// Each use that the answer was given for still has its spelling, for the same meaning.
+pub spec fn holds(all: Answers, answer: Answer) -> Bool {
+  opaque
+  every token in answer.tokens() {
+    any word_key, now in all.by_word {
+      is_place_for(word_key, answer, token)
+        and now.spelling == answer.spelling
+        and has_use(now, token)
+    }
+  }
+}
+
+// Each spelling is one that she gave for that writer's word and meaning.
+pub spec fn has_spellings_from(all: Answers, saved: Answers) -> Bool {
+  every word_key, now in all.by_word {
+    any _, answer in saved.by_word {
+      answer.spelling == now.spelling
+        and any token in answer.tokens() { is_place_for(word_key, answer, token) }
+    }
+  }
+}
+
+spec fn is_place_for(word_key: WordKey, answer: Answer, token: Token) -> Bool {
+  asked = answers.key_for(answer.word_key.writer_id, token)
+  word_key.writer_id == asked.writer_id
+    and word_key.word == asked.word
+    and word_key.meaning == if answer.is_kept() { asked.meaning } else { "" }
+}
+
+spec fn has_use(answer: Answer, token: Token) -> Bool {
+  answer.token == token or answer.later_tokens.has(token)
+}
+
+fn place_of(answer: Answer, token: Token) -> WordKey {
+  asked = answer.word_key.used_as(token)
+  if answer.is_kept() { asked } else { asked.in_any_sense() }
+}
+
+// Rivals keep their order, and get the same one in each notebook that has them, since the first
+// prints where nothing else chooses between them.
+fn turn(answer: Answer) -> (Size, Text) {
+  filed = answer.word_key
+  (filed.rival, if place_of(answer, answer.token) == filed { "" } else { filed.id() })
+}
+
+// The answer in the place where it belongs. It becomes two if she gave it for what are now two
+// words, such as "osd(a)" and "osd(a".
+fn moved(answer: Answer) -> List<Answer> {
+  var all = Map<WordKey, Answer>()
+  for token in answer.tokens() {
+    word_key = place_of(answer, token)
+    one = Answer { ..answer, word_key, token, later_tokens: [] }
+    all[word_key] = if all.get(word_key) is some(earlier) { as_one(earlier, one) } else { one }
+  }
+
+  all.values()
+}
+
+fn file_all(given: [Answer]) -> Answers {
+  claim every answer in given { has_filed(result, answer) }
+  claim has_only(result, given)
+
+  var all = Answers(), waiting = given.list(), rival: Size = 0
   while not waiting.is_empty() {
     // Each answer has been filed, or waits for the next rival's turn.
-    invariant every _, answer in saved.by_word { waiting.has(answer) or holds(all, answer) }
-    invariant every answer in waiting { saved.by_word.get(answer.word_key) == answer }
+    invariant every answer in given { waiting.has(answer) or has_filed(all, answer) }
+    invariant every answer in waiting { given.has(answer) }
 
     var left = List<Answer>()
     for at, answer in waiting {
-      invariant every _, it in saved.by_word {
-        waiting[at..].has(it) or left.has(it) or holds(all, it)
-      }
-
-      invariant has_spellings_from(all, saved)
+      invariant every it in given { waiting[at..].has(it) or left.has(it) or has_filed(all, it) }
+      invariant has_only(all, given)
 
       if not file(edit all, answer, rival) { left.push(answer) }
     }
@@ -33,26 +95,20 @@ pub fn refiled(saved: Answers) -> Answers {
   all
 }
 
-// The answer's word and meaning still have its spelling, with every use that it was given for.
-pub spec fn holds(all: Answers, answer: Answer) -> Bool {
+spec fn has_filed(all: Answers, answer: Answer) -> Bool {
   opaque
-  any word_key, now in all.by_word { is_place_for(word_key, answer) and covers(now, answer) }
+  any word_key, now in all.by_word { is_like(word_key, now, answer) and covers(now, answer) }
 }
 
-// Each spelling is one that she gave for that writer's word and meaning.
-pub spec fn has_spellings_from(all: Answers, saved: Answers) -> Bool {
+spec fn has_only(all: Answers, given: [Answer]) -> Bool {
   every word_key, now in all.by_word {
-    any _, answer in saved.by_word {
-      is_place_for(word_key, answer) and answer.spelling == now.spelling
-    }
+    any answer in given { is_like(word_key, now, answer) }
   }
 }
 
-spec fn is_place_for(word_key: WordKey, answer: Answer) -> Bool {
-  asked = answers.key_for(answer.word_key.writer_id, answer.token)
-  word_key.writer_id == asked.writer_id
-    and word_key.word == asked.word
-    and word_key.meaning == if answer.is_kept() { asked.meaning } else { "" }
+// Whether what's filed here has the answer's spelling and its place, under any rival's number.
+spec fn is_like(word_key: WordKey, now: Answer, answer: Answer) -> Bool {
+  word_key.as_rival(0) == answer.word_key.as_rival(0) and now.spelling == answer.spelling
 }
 
 spec fn covers(now: Answer, answer: Answer) -> Bool {
@@ -61,41 +117,25 @@ spec fn covers(now: Answer, answer: Answer) -> Bool {
     and every token in answer.later_tokens { has_use(now, token) }
 }
 
-spec fn has_use(answer: Answer, token: Token) -> Bool {
-  answer.token == token or answer.later_tokens.has(token)
-}
-
 // Returns false, and changes nothing, if this rival has a spelling that contradicts the answer.
 fn file(edit all: Answers, answer: Answer, rival: Size) -> Bool {
-  claim if result { holds(all, answer) }
+  claim if result { has_filed(all, answer) }
   claim every it: Answer {
-    if holds(old all, it) { holds(all, it) }
+    if has_filed(old all, it) { has_filed(all, it) }
   }
 
   claim every word_key, now in all.by_word {
-    (old all).by_word.get(word_key)?.spelling == now.spelling
-      or (is_place_for(word_key, answer) and now.spelling == answer.spelling)
+    (old all).by_word.get(word_key)?.spelling == now.spelling or is_like(word_key, now, answer)
   }
 
-  moved = Answer { ..answer, word_key: place_of(answer).as_rival(rival) }
-  if all.contradicts(moved) { return false }
-  all.put(match all.by_word.get(moved.word_key) {
-    some(same) => if moved.day < same.day { as_one(moved, same) } else { as_one(same, moved) }
-    none => moved
+  placed = Answer { ..answer, word_key: answer.word_key.as_rival(rival) }
+  if all.contradicts(placed) { return false }
+  all.put(match all.by_word.get(placed.word_key) {
+    some(same) => if placed.day < same.day { as_one(placed, same) } else { as_one(same, placed) }
+    none => placed
   })
 
   true
-}
-
-fn place_of(answer: Answer) -> WordKey {
-  if answer.is_kept() { answer.asked_about() } else { answer.asked_about().in_any_sense() }
-}
-
-// Rivals keep their order, and get the same one in each notebook that has them, since the first
-// prints where nothing else chooses between them.
-fn turn(answer: Answer) -> (Size, Text) {
-  filed = answer.word_key
-  (filed.rival, if place_of(answer) == filed { "" } else { filed.id() })
 }
 
 // It keeps every use, even two for one English, since how they were typed chooses between rivals.
