@@ -80,7 +80,7 @@ pub spec fn Answer.was_given_for(self, word_key: WordKey) -> Bool {
 }
 
 // This is never none. It's optional so that a proof needn't show that it returns.
-fn Answer.key_of(self, token: Token) -> WordKey? { @word_key.used_as(token) }
+pub fn Answer.key_of(self, token: Token) -> WordKey? { @word_key.used_as(token) }
 
 pub fn Answer.is_about(self, word_key: WordKey) -> Bool {
   claim result == @was_given_for(word_key)
@@ -221,13 +221,34 @@ pub fn Answers.last_rival(self) -> Size {
 
 // All the answers for each writer's word, under its `word_alone` key.
 pub fn Answers.grouped(self) -> Map<WordKey, List<Answer>> {
+  claim every word_key, answer in @by_word {
+    result.get(word_key.word_alone()) is some(group) and group.has(answer)
+  }
+
+  claim every word, group in result {
+    every it in group {
+      @by_word.get(it.word_key) == it and it.word_key.word_alone() == word
+    }
+  }
+
   var groups = Map<WordKey, List<Answer>>()
-  for word_key, answer in @by_word { groups.get_or_insert(word_key.word_alone(), []).push(answer) }
+  for word_key, answer in @by_word {
+    invariant every done, it in @by_word {
+      _rest.has(done) or (groups.get(done.word_alone()) is some(group) and group.has(it))
+    }
+
+    groups.get_or_insert(word_key.word_alone(), []).push(answer)
+  }
+
   groups
 }
 
 // The answers for all but these words, which are under their `word_alone` keys.
 pub fn Answers.without_words(self, words: Set<WordKey>) -> Answers {
+  claim every it: WordKey {
+    result.by_word.get(it) == if words.has(it.word_alone()) { none } else { @by_word.get(it) }
+  }
+
   var rest = copy self
   rest.by_word.retain((word_key, _) => not words.has(word_key.word_alone()))
   rest
@@ -235,8 +256,25 @@ pub fn Answers.without_words(self, words: Set<WordKey>) -> Answers {
 
 // The words that she has given different spellings for different English.
 pub fn Answers.spelled_two_ways(self) -> Set<WordKey> {
+  claim every _, a in @by_word {
+    every _, b in @by_word {
+      if a.word_key.word_alone() == b.word_key.word_alone()
+          and a.spelling != b.spelling
+          and has_other_english(a, b) {
+        result.has(a.word_key.word_alone())
+      }
+    }
+  }
+
   var found = Set<WordKey>()
-  for word, given in @grouped() {
+  groups = @grouped()
+  for word, given in groups {
+    invariant every done, group in groups {
+      _rest.has(done) or found.has(done) or every a in group {
+        every b in group { a.spelling == b.spelling or not has_other_english(a, b) }
+      }
+    }
+
     if given.any(a => given.any(b => a.spelling != b.spelling and has_other_english(a, b))) {
       found.add(word)
     }
@@ -308,7 +346,7 @@ pub fn Answers.contradicts(self, answer: Answer) -> Bool {
 }
 
 // Her answer is found for the word with any capitals, any shape of apostrophe, and any punctuation
-// around it.
+// around it but a bracket that pairs with one inside.
 pub proof fn an_answer_follows_its_word(
   given: Answers,
   writer_id: Int,
@@ -321,6 +359,11 @@ pub proof fn an_answer_follows_its_word(
 ) {
   require later.written.char_list() == opening + word.char_list() + closing
   require opening.all(notes.is_punctuation) and closing.all(notes.is_punctuation)
+  require notes.keeps_to_itself(
+    later.written.char_list(),
+    opening.size,
+    opening.size + word.char_list().size,
+  )
   require notes.has_plain_ends(word.char_list())
     and letters.plain(word) == letters.plain(asked.parts().word)
 
@@ -431,6 +474,9 @@ pub fn Answers.withdraw(edit self, word_key: WordKey) {
 pub fn Answers.narrow(edit self, word_key: WordKey) {
   claim every it: WordKey { @spelling_for(it) == (old self).spelling_for(it) }
   claim every it, answer in @by_word { (old self).has_spelling(it, answer.spelling) }
+  claim every it: WordKey {
+    it.in_any_sense() == word_key.in_any_sense() or @by_word.get(it) == (old @by_word).get(it)
+  }
 
   hers = @given_for(word_key) else return
   if hers.word_key == word_key { return }

@@ -49,6 +49,17 @@ pub type Comparison {
 
 pub fn Comparison.new(here: Answers, backup: Answers, withdrawn: [Withdrawal]) -> Comparison {
   claim says_the_same(result.ours, here)
+  claim every word_key, answer in result.theirs.by_word {
+    backup.has_spelling(word_key, answer.spelling)
+  }
+
+  claim every it: WordKey {
+    if is_held_back(here, it.writer_id, backup, it) {
+      not result.theirs.by_word.has(it) and result.ours.by_word.get(it) == here.by_word.get(it)
+    } else {
+      result.theirs.spelling_for(it) == backup.spelling_for(it)
+    }
+  }
 
   held_back = words_to_hold_back(here, backup)
   offered = backup.without_words(held_back)
@@ -70,10 +81,16 @@ pub spec fn says_the_same(now: Answers, before: Answers) -> Bool {
 // Keeps a spelling to each English that it was given for and that `other` kept it to.
 fn narrowed(own: Answers, other: Answers) -> Answers {
   claim says_the_same(result, own)
+  claim every it: WordKey {
+    result.by_word.get(it) == own.by_word.get(it) or has_word(other, it.word_alone(), 0)
+  }
 
   var all = copy own
   for word_key, kept in other.by_word {
     invariant says_the_same(all, own)
+    invariant every it: WordKey {
+      all.by_word.get(it) == own.by_word.get(it) or has_word(other, it.word_alone(), 0)
+    }
 
     if all.find(word_key)?.spelling == kept.spelling { all.narrow(word_key) }
   }

@@ -5,13 +5,62 @@ part of comparison
 // Each notebook's answers for a word that's held back.
 pub data Unjoined { ours: List<Answer>, theirs: List<Incoming> }
 
+// Whether the backup's word has answers there and for writer `own_id` here, and rivals in either.
+pub spec fn is_held_back(here: Answers, own_id: Int, backup: Answers, word_key: WordKey) -> Bool {
+  opaque
+  (own, other) = (word_key.word_alone().under(own_id), word_key.word_alone())
+  has_word(here, own, 0)
+    and has_word(backup, other, 0)
+    and (has_word(here, own, 1) or has_word(backup, other, 1))
+}
+
+spec fn has_word(given: Answers, word: WordKey, least_rival: Size) -> Bool {
+  opaque
+  any word_key, _ in given.by_word {
+    word_key.word_alone() == word and word_key.rival >= least_rival
+  }
+}
+
+// A word is held back among copies of one writer's answers only if it is in their notebooks.
+pub proof fn copies_hold_back_no_more(
+  ours: Answers,
+  theirs: Answers,
+  here: Answers,
+  own_id: Int?,
+  backup: Answers,
+  word_key: WordKey,
+) {
+  require every it, _ in ours.by_word { own_id is some(own) and here.by_word.has(it.under(own)) }
+  require every it, _ in theirs.by_word { backup.by_word.has(it) }
+
+  claim if is_held_back(ours, word_key.writer_id, theirs, word_key) {
+    own_id is some(own) and is_held_back(here, own, backup, word_key)
+  }
+}
+
 // It has each word under its `word_alone` key.
 fn words_to_hold_back(here: Answers, backup: Answers) -> Set<WordKey> {
-  (own, other) = (here.by_word.keys(), backup.by_word.keys())
-  own_words = Set.of(own.map(it => it.word_alone()))
-  other_words = Set.of(other.map(it => it.word_alone()))
-  with_rivals = (own + other).filter(it => it.rival > 0).map(it => it.word_alone())
-  Set.of(with_rivals.filter(word => own_words.has(word) and other_words.has(word)))
+  claim every it: WordKey {
+    result.has(it.word_alone()) == is_held_back(here, it.writer_id, backup, it)
+  }
+
+  (own, other) = (Set.of(words_of(here)), Set.of(words_of(backup)))
+  with_rivals = words_of(here, least_rival: 1) + words_of(backup, least_rival: 1)
+  found = with_rivals.filter(word => own.has(word) and other.has(word))
+  prove every word: WordKey {
+    found.has(word)
+      == (own.has(word)
+        and other.has(word)
+        and (has_word(here, word, 1) or has_word(backup, word, 1)))
+  }
+
+  Set.of(found)
+}
+
+fn words_of(given: Answers, least_rival: Size = 0) -> List<WordKey> {
+  claim every word: WordKey { result.has(word) == has_word(given, word, least_rival) }
+
+  given.by_word.keys().filter(it => it.rival >= least_rival).map(it => it.word_alone())
 }
 
 // Those of the words whose answers differ in a spelling, in its English, or in which rival prints
@@ -42,4 +91,25 @@ fn find_unjoined(
 // Each spelling with each English that she gave it for, and whether it's kept to that.
 fn spellings_by_english(given: [Answer]) -> Set<(Spelling, Text, Bool)> {
   Set.of(given.flat_map(it => it.senses().map(sense => (it.spelling, sense.meaning, it.is_kept()))))
+}
+
+// Whatever is chosen, a word that's held back keeps each spelling that it has here for each
+// English, as the same rival, and gains none.
+pub proof fn a_held_word_stays(
+  compared: Comparison,
+  here: Answers,
+  backup: Answers,
+  withdrawn: [Withdrawal],
+  choices: Choices,
+  word_key: WordKey,
+) {
+  require is_held_back(here, word_key.writer_id, backup, word_key)
+  require identical(compared, Comparison(here, backup, withdrawn))
+  require compared.findings.is_decided(choices)
+
+  spec joined = compared.joined(choices)
+  claim if here.spelling_for(word_key) is some(hers) { joined.spelling_for(word_key) == hers }
+  claim if joined.by_word.get(word_key) is some(now) { here.has_spelling(word_key, now.spelling) }
+
+  prove is_held_back(here, word_key.writer_id, backup, word_key.in_any_sense())
 }

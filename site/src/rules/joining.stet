@@ -11,10 +11,14 @@ pub fn Notebook.join(edit self, backup: Notebook, shown: Preview, choices: Choic
   claim has_spellings_from(self, old self, backup)
 
   // Each spelling that she gave in either notebook is still hers for that writer, word and English,
-  // unless it was shown and someone chose to leave it out.
+  // unless it was shown and someone chose to leave it out, or it's the backup's for a word that's
+  // held back by its rivals.
   claim every word_key: WordKey { keeps_ours(self, old self, word_key, shown, choices) }
   claim if result {
-    every word_key: WordKey { takes_theirs(self, backup, word_key, shown, choices) }
+    every word_key: WordKey {
+      takes_theirs(self, backup, word_key, shown, choices)
+        or is_held_back(old self, backup, word_key)
+    }
   }
 
   all = preview.compare_writers(self, backup)
@@ -33,7 +37,7 @@ pub fn Notebook.join(edit self, backup: Notebook, shown: Preview, choices: Choic
     // Ours are safe all along, and the backup's once their writer's turn has passed.
     invariant every word_key: WordKey { keeps_ours(self, old self, word_key, shown, choices) }
     invariant every word_key: WordKey {
-      if is_among(all[..at], word_key) {
+      if is_among(all[..at], word_key) and not is_held_back(old self, backup, word_key) {
         has_taken(self, backup, word_key, shown, choices, all[at..])
       }
     }
@@ -58,7 +62,9 @@ pub fn Notebook.join(edit self, backup: Notebook, shown: Preview, choices: Choic
     )
   }
 
-  prove every word_key: WordKey { takes_theirs(self, backup, word_key, shown, choices) } by {
+  prove every word_key: WordKey {
+    takes_theirs(self, backup, word_key, shown, choices) or is_held_back(old self, backup, word_key)
+  } by {
     if backup.answers.spelling_for(word_key) is not none {
       prove backup.writers.has(word_key.writer_id)
     }
@@ -122,6 +128,14 @@ spec fn takes_theirs(
   shown.leaves_out_theirs(word_key, hers, choices) or any id, _ in book.writers {
     is_same_writer(book, id, backup, word_key.writer_id)
       and book.answers.spelling_for(word_key.under(id)) == hers
+  }
+}
+
+spec fn is_held_back(book: Notebook, backup: Notebook, word_key: WordKey) -> Bool {
+  opaque
+  any id, _ in book.writers {
+    is_same_writer(book, id, backup, word_key.writer_id)
+      and comparison.is_held_back(book.answers, id, backup.answers, word_key)
   }
 }
 

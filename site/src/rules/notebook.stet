@@ -3,6 +3,7 @@ import json { Json }
 import unicode
 import ./answers { Answer, Answers, Clash, WordKey }
 import ./chart { Chart }
+import ./comparison
 import ./letters
 import ./notes { Token }
 import ./preview { Choices, Compared, Preview, Share }
@@ -228,6 +229,7 @@ pub fn Notebook.remove_lesson(edit self, id: Int) {
 // prints no other in its place. A writer's id means nothing in another notebook, so writers go by
 // their names. Nor does a rival's number.
 spec fn keeps(other: Notebook, book: Notebook, answer: Answer) -> Bool {
+  opaque
   own = book.writers.get(answer.word_key.writer_id) else return false
   any id, writer in other.writers {
     unicode.name_key(writer.name) == unicode.name_key(own.name)
@@ -259,17 +261,8 @@ pub fn Notebook.answers_not_in(self, other: Notebook) -> List<Answer> {
   }
 
   (own_last, other_last) = (@answers.last_rival(), other.answers.last_rival())
-  lost = @answers.by_word.values().filter(answer => {
-    own_id = answer.word_key.writer_id
-    not other.writers.any((id, writer) => {
-      other.answers.has_as_any_rival(answer.word_key.under(id), answer.spelling, other_last)
-        and writers.is_same_name(writer.name, @writers[own_id].name)
-        and answer.tokens().all(token => {
-          there = rivals.printed(other.answers, other_last, id, token)
-          there == answer.spelling or there == rivals.printed(@answers, own_last, own_id, token)
-        })
-    })
-  })
+  lost =
+    @answers.by_word.values().filter(answer => not @is_kept_by(other, answer, own_last, other_last))
 
   prove if lost.is_empty() {
     every _, answer in @answers.by_word { keeps(other, self, answer) }
@@ -284,6 +277,29 @@ pub fn Notebook.answers_not_in(self, other: Notebook) -> List<Answer> {
   }
 
   lost
+}
+
+// The last rivals' numbers are passed in, so that they're found once for all her answers.
+fn Notebook.is_kept_by(
+  self,
+  other: Notebook,
+  answer: Answer,
+  own_last: Size,
+  other_last: Size,
+) -> Bool {
+  claim if own_last == @answers.last_rival() and other_last == other.answers.last_rival() {
+    result == keeps(other, self, answer)
+  }
+
+  own_id = answer.word_key.writer_id
+  other.writers.any((id, writer) => {
+    other.answers.has_as_any_rival(answer.word_key.under(id), answer.spelling, other_last)
+      and writers.is_same_name(writer.name, @writers[own_id].name)
+      and answer.tokens().all(token => {
+        there = rivals.printed(other.answers, other_last, id, token)
+        there == answer.spelling or there == rivals.printed(@answers, own_last, own_id, token)
+      })
+  })
 }
 
 spec fn has_answer(other: Notebook, book: Notebook, word_key: WordKey) -> Bool {

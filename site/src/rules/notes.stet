@@ -47,7 +47,35 @@ fn tidied(english: Str) -> Text {
   split_at_spaces(if bare.is_empty() { english } else { bare }).join(" ")
 }
 
+// Neither what's around its words nor which spaces are between them makes any difference to
+// English.
+pub proof fn only_its_words_count(token: Token, before: [Char], words: Str, after: [Char]) {
+  require is_padded(
+    if token.meaning.is_empty() { token.context } else { token.meaning },
+    before,
+    words,
+    after,
+  )
+
+  claim token.tidy_sense() == split_at_spaces(words).join(" ")
+
+  english = if token.meaning.is_empty() { token.context } else { token.meaning }
+  prove unpunctuated(english).char_list() == words.char_list()
+  chars.same_text(unpunctuated(english), words)
+}
+
 fn is_filler(c: Char) -> Bool { is_space(c) or is_punctuation(c) }
+
+// Whether the English is `words`, with nothing but spaces and punctuation before and after them.
+pub spec fn is_padded(english: Str, before: [Char], words: Str, after: [Char]) -> Bool {
+  middle = words.char_list()
+  english.char_list() == before + middle + after
+    and before.all(is_filler)
+    and after.all(is_filler)
+    and not middle.is_empty()
+    and not is_filler(middle[0])
+    and not is_filler(middle[middle.size - 1])
+}
 
 // The text without any spaces or punctuation at its ends.
 pub fn unpunctuated(text: Str) -> Text {
@@ -398,6 +426,16 @@ pub fn Token.parts(self) -> Parts {
   claim opening + word + closing == @written.char_list()
   claim opening.all(is_punctuation) and closing.all(is_punctuation)
 
+  // The word ends with no punctuation but a bracket that pairs with one inside it, and has each
+  // one.
+  spec whole = @written.char_list()
+  spec from = opening.size
+  spec to = opening.size + word.size
+  claim word.is_empty() or (can_end_a_word(whole, from) and can_end_a_word(whole, to - 1))
+  claim every at in 0..whole.size {
+    if is_inside(whole, at) and partner(whole, at) is some(other) { from <= other < to }
+  }
+
   chars = @written.char_list()
   first = chars.find_where(c => not is_punctuation(c)) else chars.size
   after = (chars.find_last_where(c => not is_punctuation(c)) else chars.size - 1) + 1
@@ -405,6 +443,12 @@ pub fn Token.parts(self) -> Parts {
   // The word takes in each bracket that pairs with one inside it, as in "osd(a)".
   var start = first, end = after
   for at in first..after {
+    invariant 0 <= start <= first and after <= end <= chars.size
+    invariant start == end or (can_end_a_word(chars, start) and can_end_a_word(chars, end - 1))
+    invariant every done in first..at {
+      if partner(chars, done) is some(other) { start <= other < end }
+    }
+
     other = partner(chars, at) else continue
     start = min(start, other)
     end = max(end, other + 1)
@@ -415,6 +459,18 @@ pub fn Token.parts(self) -> Parts {
     word: Text.from_chars(chars[start..end]),
     closing: Text.from_chars(chars[end..]),
   }
+}
+
+// Whether there's more than punctuation on both sides of this place, counting itself.
+spec fn is_inside(chars: [Char], at: Int) -> Bool {
+  (any before in 0..=at { not is_punctuation(chars[before]) })
+    and any after in at..chars.size { not is_punctuation(chars[after]) }
+}
+
+spec fn can_end_a_word(chars: [Char], place: Int) -> Bool {
+  0 <= place < chars.size
+    and (not is_punctuation(chars[place])
+      or any at in 0..chars.size { is_inside(chars, at) and partner(chars, at) == place })
 }
 
 // The bracket that a bracket pairs with, and which way to look for it.
@@ -428,13 +484,20 @@ table mate_of(c: Char) -> (Char, Int)? {
 
 // Where the bracket that's here is closed, or was opened.
 fn partner(chars: [Char], at: Int) -> Int? {
-  (mate, step) = try mate_of(chars[at])
-  var depth = 0, place = at
-  while 0 <= place < chars.size {
-    if chars[place] == chars[at] { depth += 1 }
-    if chars[place] == mate { depth -= 1 }
-    if depth == 0 { return place }
-    place += step
+  claim if result is some(other) {
+    0 <= other < chars.size
+      and (chars[min(at, other)], chars[max(at, other)]) is ('(', ')') | ('[', ']')
+  }
+
+  bracket = try chars.get(at)
+  (mate, step) = try mate_of(bracket)
+  var depth = 0
+  for distance in 1..chars.size {
+    place = at + step * distance
+    c = try chars.get(place)
+    if c == mate and depth == 0 { return place }
+    if c == mate { depth -= 1 }
+    if c == bracket { depth += 1 }
   }
 
   none
@@ -450,15 +513,28 @@ pub spec fn has_plain_ends(word: [Char]) -> Bool {
   word.size > 0 and not is_punctuation(word[0]) and not is_punctuation(word[word.size - 1])
 }
 
-// Whatever punctuation is put around a word, the word that's found is the same.
+// Whether no bracket within the stretch pairs with one outside it.
+pub spec fn keeps_to_itself(chars: [Char], from: Int, to: Int) -> Bool {
+  every at in from..to {
+    if partner(chars, at) is some(other) { from <= other < to }
+  }
+}
+
+// Whatever other punctuation is put around a word, the word that's found is the same.
 pub proof fn punctuation_is_set_apart(token: Token, opening: [Char], word: Str, closing: [Char]) {
   require token.written.char_list() == opening + word.char_list() + closing
   require opening.all(is_punctuation) and closing.all(is_punctuation)
   require has_plain_ends(word.char_list())
+  require keeps_to_itself(
+    token.written.char_list(),
+    opening.size,
+    opening.size + word.char_list().size,
+  )
 
   claim token.parts().word == word
 
   found = token.parts()
+  prove has_plain_ends(found.word.char_list())
   only_one_middle(
     opening,
     word.char_list(),

@@ -145,7 +145,28 @@ pub spec fn Compared.is_true_of(self, here: Notebook, backup: Notebook) -> Bool 
       backup.lessons.get(lesson.id) == lesson and lesson.writer_id == id
     })
     and is_copy(@answers.ours, id, here.answers, @share.own_id)
-    and is_copy(@answers.theirs, id, backup.answers, id)
+    and is_offered(@answers.theirs, id, here.answers, @share.own_id, backup.answers)
+}
+
+// Whether `theirs` has the backup's spellings for its writer `id`, but for words that are held
+// back.
+pub spec fn is_offered(
+  theirs: Answers,
+  id: Int,
+  here: Answers,
+  own_id: Int?,
+  backup: Answers,
+) -> Bool {
+  opaque
+  (every word_key: WordKey {
+    if word_key.writer_id == id {
+      theirs.spelling_for(word_key) == backup.spelling_for(word_key)
+        or (own_id is some(own) and comparison.is_held_back(here, own, backup, word_key))
+    }
+  })
+    and every word_key, answer in theirs.by_word {
+      word_key.writer_id == id and backup.has_spelling(word_key, answer.spelling)
+    }
 }
 
 // Whether `copied` gives its writer `id` the spellings that `source` gives its writer `source_id`.
@@ -193,11 +214,19 @@ fn compare(here: Notebook, own: read Writer?, backup: Notebook, writer: Writer) 
 
 fn compare_answers(here: Notebook, own_id: Int?, backup: Notebook, writer: Writer) -> Comparison {
   claim is_copy(result.ours, writer.id, here.answers, own_id)
-  claim is_copy(result.theirs, writer.id, backup.answers, writer.id)
+  claim is_offered(result.theirs, writer.id, here.answers, own_id, backup.answers)
 
   var ours = Answers(), theirs = Answers()
   if own_id is some(own) { ours.copy_writer(writer.id, here.answers, own) }
   theirs.copy_writer(writer.id, backup.answers, writer.id)
+  prove every it: WordKey {
+    if comparison.is_held_back(ours, it.writer_id, theirs, it) {
+      own_id is some(own) and comparison.is_held_back(here.answers, own, backup.answers, it)
+    }
+  } by {
+    comparison.copies_hold_back_no_more(ours, theirs, here.answers, own_id, backup.answers, it)
+  }
+
   Comparison(ours, theirs, here.withdrawals_of(writer.name))
 }
 

@@ -8,9 +8,16 @@ pub data Question { word_key: WordKey, word: Word, passage: Passage }
 // The words that a writer has given more than one meaning here, or that she has spelled two ways.
 // Each may really be two words.
 pub fn homographs(passages: [Passage]) -> Set<WordKey> {
+  claim every passage in passages { has_two_ways(result, passage.words) }
+
   var first_meanings = Map<WordKey, Text>(), found = Set<WordKey>()
-  for passage in passages {
-    for word in passage.words {
+  for at, passage in passages {
+    invariant every done in passages[..at] { has_two_ways(found, done.words) }
+
+    for position, word in passage.words {
+      invariant every done in passages[..at] { has_two_ways(found, done.words) }
+      invariant has_two_ways(found, passage.words[..position])
+
       (word_key, meaning) = (word.word_key.word_alone(), word.word_key.meaning)
       if word.is_spelled_two_ways { found.add(word_key) }
       if word.token.meaning.is_empty() { continue }
@@ -19,6 +26,12 @@ pub fn homographs(passages: [Passage]) -> Set<WordKey> {
   }
 
   found
+}
+
+spec fn has_two_ways(found: Set<WordKey>, words: [Word]) -> Bool {
+  every word in words {
+    if word.is_spelled_two_ways { found.has(word.word_key.word_alone()) }
+  }
 }
 
 // An answer is usually for the word in any sense, but a homograph gets one for each meaning.
@@ -88,6 +101,15 @@ pub fn gather(
     every word in passage.words {
       if word.is_undecided() {
         any question in result { settles(question, word) }
+      }
+    }
+  }
+
+  // One that she has spelled two ways has a question for its own English.
+  claim every passage in passages {
+    every word in passage.words {
+      if word.is_undecided() and word.is_spelled_two_ways {
+        any question in result { question.word_key == word.word_key }
       }
     }
   }

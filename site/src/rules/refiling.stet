@@ -2,6 +2,7 @@
 // A saved one may be from when apostrophes, spaces, punctuation or brackets counted differently.
 import ./answers { Answer, Answers, WordKey }
 import ./notes { Token }
+import ./syllabary { Spelling }
 
 // Two answers that now belong in one place are made one if they have the same spelling. Spellings
 // that contradict each other both stay, as rivals, until someone corrects or withdraws one.
@@ -9,17 +10,49 @@ pub fn refiled(saved: Answers) -> Answers {
   claim every _, answer in saved.by_word { holds(result, answer) }
   claim has_spellings_from(result, saved)
 
-  file_all(saved.by_word.values().sorted_by(turn).flat_map(moved))
+  in_turn = saved.by_word.values().sorted_by(turn)
+  pieces = all_moved(in_turn)
+  all = file_all(pieces)
+  prove every _, answer in saved.by_word { holds(all, answer) } by {
+    prove in_turn.has(answer)
+    its_pieces_hold_it(all, answer, pieces)
+  }
+
+  all
+}
+
+proof fn its_pieces_hold_it(all: Answers, answer: Answer, pieces: [Answer]) {
+  require is_among(answer, pieces) and every piece in pieces { has_filed(all, piece) }
+  claim holds(all, answer)
+}
+
+fn all_moved(given: [Answer]) -> List<Answer> {
+  claim every answer in given { is_among(answer, result) }
+  claim every piece in result {
+    any answer in given { is_piece_of(piece.word_key, piece.spelling, answer) }
+  }
+
+  var pieces = List<Answer>()
+  for at, answer in given {
+    invariant every done in given[..at] { is_among(done, pieces) }
+    invariant every piece in pieces {
+      any it in given { is_piece_of(piece.word_key, piece.spelling, it) }
+    }
+
+    pieces.append(moved(answer))
+  }
+
+  pieces
 }
 
 // Each use that the answer was given for still has its spelling, for the same meaning.
 pub spec fn holds(all: Answers, answer: Answer) -> Bool {
   opaque
-  every token in answer.tokens() {
-    any word_key, now in all.by_word {
-      is_place_for(word_key, answer, token)
-        and now.spelling == answer.spelling
-        and has_use(now, token)
+  every token: Token {
+    if has_use(answer, token) {
+      any word_key, now in all.by_word {
+        word_key == now.word_key and stands_for(now, answer, token)
+      }
     }
   }
 }
@@ -27,16 +60,36 @@ pub spec fn holds(all: Answers, answer: Answer) -> Bool {
 // Each spelling is one that she gave for that writer's word and meaning.
 pub spec fn has_spellings_from(all: Answers, saved: Answers) -> Bool {
   every word_key, now in all.by_word {
-    any _, answer in saved.by_word {
-      answer.spelling == now.spelling
-        and any token in answer.tokens() { is_place_for(word_key, answer, token) }
+    any _, answer in saved.by_word { is_piece_of(word_key, now.spelling, answer) }
+  }
+}
+
+spec fn is_piece_of(word_key: WordKey, spelling: Spelling, answer: Answer) -> Bool {
+  word_key.writer_id == answer.word_key.writer_id
+    and spelling == answer.spelling
+    and any token: Token {
+      has_use(answer, token) and is_place_for(word_key, answer, token)
+    }
+}
+
+spec fn is_among(answer: Answer, pieces: [Answer]) -> Bool {
+  opaque
+  every token: Token {
+    if has_use(answer, token) {
+      any piece in pieces { stands_for(piece, answer, token) }
     }
   }
 }
 
+spec fn stands_for(now: Answer, answer: Answer, token: Token) -> Bool {
+  is_place_for(now.word_key, answer, token)
+    and now.spelling == answer.spelling
+    and has_use(now, token)
+}
+
 spec fn is_place_for(word_key: WordKey, answer: Answer, token: Token) -> Bool {
-  asked = answers.key_for(answer.word_key.writer_id, token)
-  word_key.writer_id == asked.writer_id
+  answer.key_of(token) is some(asked)
+    and word_key.writer_id == asked.writer_id
     and word_key.word == asked.word
     and word_key.meaning == if answer.is_kept() { asked.meaning } else { "" }
 }
@@ -60,8 +113,20 @@ fn turn(answer: Answer) -> (Size, Text) {
 // The answer in the place where it belongs. It becomes two if she gave it for what are now two
 // words, such as "osd(a)" and "osd(a".
 fn moved(answer: Answer) -> List<Answer> {
+  claim is_among(answer, result)
+  claim every piece in result { is_piece_of(piece.word_key, piece.spelling, answer) }
+
   var all = Map<WordKey, Answer>()
-  for token in answer.tokens() {
+  tokens = answer.tokens()
+  for at, token in tokens {
+    invariant every place, piece in all {
+      piece.word_key == place and is_piece_of(place, piece.spelling, answer)
+    }
+
+    invariant every done in tokens[..at] {
+      any _, piece in all { stands_for(piece, answer, done) }
+    }
+
     word_key = place_of(answer, token)
     one = Answer { ..answer, word_key, token, later_tokens: [] }
     all[word_key] = if all.get(word_key) is some(earlier) { as_one(earlier, one) } else { one }

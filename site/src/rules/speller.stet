@@ -105,7 +105,10 @@ pub fn Speller.verdict(self, writer: Writer, token: Token) -> Verdict {
   spec hers = @answers.find(@key_for(writer.id, token))
   spec possible = analyze(token.parts().word, writer, @index).spellings()
   claim if hers is some(answer) { result == :approved(answer) }
-  claim hers?.spelling == rivals.printed(@answers, @answers.last_rival(), writer.id, token)
+  claim if rivals.printed(@answers, @answers.last_rival(), writer.id, token) is some(spelling) {
+    result is :approved(answer) and answer.spelling == spelling
+  }
+
   claim if hers is none { result is not :approved(_) }
   claim if hers is none and possible.size != 1 { result is :undecided(_) }
   claim if result is :suggested(spelling) { possible == [spelling] }

@@ -5,7 +5,14 @@ import ../rules/sample
 
 // An answer from this day of January. It's filed under its English just as that's typed, and under
 // its word too, unless it's `filed_as` something else.
-pub fn old_answer(word: Str, english: Str, spelling: Str, day: Int, is_kept: Bool = false, filed_as: Str? = none) -> Text {
+pub fn old_answer(
+  word: Str,
+  english: Str,
+  spelling: Str,
+  day: Int,
+  is_kept: Bool = false,
+  filed_as: Str? = none,
+) -> Text {
   meaning = if is_kept { english } else { "" }
   word_key = json.fill(`{"writer_id": 1, "word": ?, "meaning": ?}`, filed_as else word, meaning)
   token = json.fill(`{"written": ?, "meaning": ?, "context": ?}`, word, english, english)

@@ -134,7 +134,7 @@ proof fn a_share_is_joined(step: Step, all: [Compared], at: Int) {
   }
 
   require every word_key: WordKey {
-    if is_among(all[..at], word_key) {
+    if is_among(all[..at], word_key) and not is_held_back(step.start, step.backup, word_key) {
       has_taken(step.before, step.backup, word_key, step.shown, step.choices, all[at..])
     }
   }
@@ -146,7 +146,7 @@ proof fn a_share_is_joined(step: Step, all: [Compared], at: Int) {
   }
 
   claim every word_key: WordKey {
-    if is_among(all[..at + 1], word_key) {
+    if is_among(all[..at + 1], word_key) and not is_held_back(step.start, step.backup, word_key) {
       has_taken(step.after, step.backup, word_key, step.shown, step.choices, all[at + 1..])
     }
   }
@@ -164,7 +164,7 @@ proof fn a_share_is_joined(step: Step, all: [Compared], at: Int) {
   }
 
   prove every word_key: WordKey {
-    if is_among(all[..at + 1], word_key) {
+    if is_among(all[..at + 1], word_key) and not is_held_back(step.start, step.backup, word_key) {
       has_taken(step.after, step.backup, word_key, step.shown, step.choices, all[at + 1..])
     }
   } by {
@@ -207,7 +207,10 @@ proof fn spellings_come_from_either(step: Step) {
   prove preview.is_copy(
     step.compared.answers.ours, source, step.start.answers, step.compared.share.own_id,
   )
-  prove preview.is_copy(step.compared.answers.theirs, source, step.backup.answers, source)
+  prove preview.is_offered(
+    step.compared.answers.theirs, source, step.start.answers, step.compared.share.own_id,
+    step.backup.answers,
+  )
   prove every word_key, answer in step.after.answers.by_word {
     if word_key.writer_id == step.placed {
       step.start.answers.has_spelling(word_key, answer.spelling)
@@ -240,6 +243,7 @@ proof fn ours_are_kept(step: Step, word_key: WordKey) {
 
 proof fn theirs_are_taken(step: Step, word_key: WordKey, rest: [Compared]) {
   require step.is_taken() and word_key.writer_id == step.compared.share.writer.id
+  require not is_held_back(step.start, step.backup, word_key)
   require if step.placed is some(id) {
     every it in rest { it.share.own_id != id }
   }
@@ -248,6 +252,11 @@ proof fn theirs_are_taken(step: Step, word_key: WordKey, rest: [Compared]) {
 
   hers = step.backup.answers.spelling_for(word_key) else return
   writers_stay_the_same(step)
+  if step.compared.share.own_id is some(own) {
+    prove is_same_writer(step.start, own, step.backup, word_key.writer_id)
+    prove not comparison.is_held_back(step.start.answers, own, step.backup.answers, word_key)
+  }
+
   prove step.compared.answers.theirs.spelling_for(word_key) == hers
   prove step.compared.answers.loses_nothing_unseen(step.joined, word_key, step.choices.answers)
   if step.compared.share.answers.leaves_out_theirs(word_key, hers, step.choices.answers) {
