@@ -264,10 +264,6 @@ pub fn Notebook.answers_not_in(self, other: Notebook) -> List<Answer> {
   lost =
     @answers.by_word.values().filter(answer => not @is_kept_by(other, answer, own_last, other_last))
 
-  prove if lost.is_empty() {
-    every _, answer in @answers.by_word { keeps(other, self, answer) }
-  }
-
   prove every word_key: WordKey {
     if lost.is_empty() and @answers.find(word_key) is not none { has_answer(other, self, word_key) }
   } by {

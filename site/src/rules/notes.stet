@@ -533,17 +533,7 @@ pub proof fn punctuation_is_set_apart(token: Token, opening: [Char], word: Str, 
 
   claim token.parts().word == word
 
-  found = token.parts()
-  prove has_plain_ends(found.word.char_list())
-  only_one_middle(
-    opening,
-    word.char_list(),
-    closing,
-    found.opening.char_list(),
-    found.word.char_list(),
-    found.closing.char_list(),
-  )
-  chars.same_text(found.word, word)
+  chars.same_text(token.parts().word, word)
 }
 
 // The phrase's Cherokee, as it was written.

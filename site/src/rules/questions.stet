@@ -12,8 +12,6 @@ pub fn homographs(passages: [Passage]) -> Set<WordKey> {
 
   var first_meanings = Map<WordKey, Text>(), found = Set<WordKey>()
   for at, passage in passages {
-    invariant every done in passages[..at] { has_two_ways(found, done.words) }
-
     for position, word in passage.words {
       invariant every done in passages[..at] { has_two_ways(found, done.words) }
       invariant has_two_ways(found, passage.words[..position])

@@ -4,45 +4,21 @@ import ./answers { Answer, Answers, WordKey }
 import ./notes { Token }
 import ./syllabary { Spelling }
 
+part proofs/refiling
+
 // Two answers that now belong in one place are made one if they have the same spelling. Spellings
 // that contradict each other both stay, as rivals, until someone corrects or withdraws one.
 pub fn refiled(saved: Answers) -> Answers {
   claim every _, answer in saved.by_word { holds(result, answer) }
   claim has_spellings_from(result, saved)
 
-  in_turn = saved.by_word.values().sorted_by(turn)
-  pieces = all_moved(in_turn)
+  pieces = all_moved(saved.by_word.values().sorted_by(turn))
   all = file_all(pieces)
   prove every _, answer in saved.by_word { holds(all, answer) } by {
-    prove in_turn.has(answer)
     its_pieces_hold_it(all, answer, pieces)
   }
 
   all
-}
-
-proof fn its_pieces_hold_it(all: Answers, answer: Answer, pieces: [Answer]) {
-  require is_among(answer, pieces) and every piece in pieces { has_filed(all, piece) }
-  claim holds(all, answer)
-}
-
-fn all_moved(given: [Answer]) -> List<Answer> {
-  claim every answer in given { is_among(answer, result) }
-  claim every piece in result {
-    any answer in given { is_piece_of(piece.word_key, piece.spelling, answer) }
-  }
-
-  var pieces = List<Answer>()
-  for at, answer in given {
-    invariant every done in given[..at] { is_among(done, pieces) }
-    invariant every piece in pieces {
-      any it in given { is_piece_of(piece.word_key, piece.spelling, it) }
-    }
-
-    pieces.append(moved(answer))
-  }
-
-  pieces
 }
 
 // Each use that the answer was given for still has its spelling, for the same meaning.
@@ -72,15 +48,6 @@ spec fn is_piece_of(word_key: WordKey, spelling: Spelling, answer: Answer) -> Bo
     }
 }
 
-spec fn is_among(answer: Answer, pieces: [Answer]) -> Bool {
-  opaque
-  every token: Token {
-    if has_use(answer, token) {
-      any piece in pieces { stands_for(piece, answer, token) }
-    }
-  }
-}
-
 spec fn stands_for(now: Answer, answer: Answer, token: Token) -> Bool {
   is_place_for(now.word_key, answer, token)
     and now.spelling == answer.spelling
@@ -108,6 +75,15 @@ fn place_of(answer: Answer, token: Token) -> WordKey {
 fn turn(answer: Answer) -> (Size, Text) {
   filed = answer.word_key
   (filed.rival, if place_of(answer, answer.token) == filed { "" } else { filed.id() })
+}
+
+fn all_moved(given: [Answer]) -> List<Answer> {
+  claim every answer in given { is_among(answer, result) }
+  claim every piece in result {
+    any answer in given { is_piece_of(piece.word_key, piece.spelling, answer) }
+  }
+
+  given.flat_map(moved)
 }
 
 // The answer in the place where it belongs. It becomes two if she gave it for what are now two
@@ -148,7 +124,6 @@ fn file_all(given: [Answer]) -> Answers {
     var left = List<Answer>()
     for at, answer in waiting {
       invariant every it in given { waiting[at..].has(it) or left.has(it) or has_filed(all, it) }
-      invariant has_only(all, given)
 
       if not file(edit all, answer, rival) { left.push(answer) }
     }
@@ -158,28 +133,6 @@ fn file_all(given: [Answer]) -> Answers {
   }
 
   all
-}
-
-spec fn has_filed(all: Answers, answer: Answer) -> Bool {
-  opaque
-  any word_key, now in all.by_word { is_like(word_key, now, answer) and covers(now, answer) }
-}
-
-spec fn has_only(all: Answers, given: [Answer]) -> Bool {
-  every word_key, now in all.by_word {
-    any answer in given { is_like(word_key, now, answer) }
-  }
-}
-
-// Whether what's filed here has the answer's spelling and its place, under any rival's number.
-spec fn is_like(word_key: WordKey, now: Answer, answer: Answer) -> Bool {
-  word_key.as_rival(0) == answer.word_key.as_rival(0) and now.spelling == answer.spelling
-}
-
-spec fn covers(now: Answer, answer: Answer) -> Bool {
-  now.spelling == answer.spelling
-    and has_use(now, answer.token)
-    and every token in answer.later_tokens { has_use(now, token) }
 }
 
 // Returns false, and changes nothing, if this rival has a spelling that contradicts the answer.

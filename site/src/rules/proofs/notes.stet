@@ -102,19 +102,3 @@ proof fn lines_have_all_the_ink(notes: [Char]) {
     prove ink([notes[end]]) == []
   }
 }
-
-proof fn only_one_middle(
-  opening: [Char],
-  word: [Char],
-  closing: [Char],
-  before: [Char],
-  middle: [Char],
-  after: [Char],
-) {
-  require opening + word + closing == before + middle + after
-  require opening.all(is_punctuation) and closing.all(is_punctuation) and has_plain_ends(word)
-  require before.all(is_punctuation) and after.all(is_punctuation)
-  require middle.is_empty() or has_plain_ends(middle)
-
-  claim middle == word
-}
