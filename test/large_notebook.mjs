@@ -1,8 +1,8 @@
 #!/usr/bin/env node
 // Opens years of work in the built site: 100 lessons, 2,000 answers, and an open lesson of 200
 // lines. Then, at a phone's width, it joins another such notebook that shares half of those. Last
-// it opens one that was saved with two shapes of apostrophe. It checks the counts that the page
-// shows, and prints how long each step took.
+// it opens one that was saved with two shapes of apostrophe, and joins one that lacks the curly
+// ones. It checks the counts that the page shows, and prints how long each step took.
 import assert from "node:assert/strict";
 import { spawn } from "node:child_process";
 import { once } from "node:events";
@@ -40,9 +40,9 @@ function notebook({ isOther = false, spelling = "ᏣᎳᎩ" } = {}) {
 
 // Each of words 0 to 999 was answered at a straight apostrophe and at a curly one, with two
 // spellings if it's odd. The notes have a third shape.
-function notebookWithApostrophes() {
+function notebookWithApostrophes({ count = 2000 } = {}) {
   const book = notebook();
-  book.answers.by_word = Array.from({ length: 2000 }, (_, n) => {
+  book.answers.by_word = Array.from({ length: count }, (_, n) => {
     const written = `${word(n % 1000)}${n < 1000 ? "'" : "’"}a`;
     const word_key = { writer_id: 1, word: written, meaning: "" };
     const spelling = n >= 1000 && n % 2 ? "ᎠᏓ" : "ᏣᎳᎩ";
@@ -52,7 +52,7 @@ function notebookWithApostrophes() {
   return book;
 }
 
-// This and the next three run in the page.
+// This and the next four run in the page.
 function pageTools() {
   const all = selector => [...document.querySelectorAll(selector)];
   const texts = selector => all(selector).map(element => element.textContent.trim());
@@ -166,6 +166,25 @@ async function openWithRivals({ all, texts, found, times, timed, click, offerBac
   return { tally: texts(".legend li"), doubts: all(".doubt").length, times };
 }
 
+async function joinWithRivals({ texts, found, times, timed, click, offerBackup }, backup) {
+  await click("nav a", "Backup");
+  await timed("Preview with rivals", async () => {
+    await offerBackup("#join", backup);
+    await found(".decision");
+  });
+  const fits = document.documentElement.scrollWidth <= innerWidth;
+  const counts = texts("main section > h2").join(", ");
+  await click("main button", "Join");
+  await found("main p", "101 lessons and 1,500 approved words");
+
+  // It lacks 500 rivals, and has each of the other rows, which it prints at both apostrophes.
+  await timed("Compare a backup", async () => {
+    await offerBackup("#open", backup);
+    await found("dialog", "words. 500 of the elder's answers here will be lost.");
+  });
+  return { counts, fits, times };
+}
+
 const types = { js: "text/javascript", css: "text/css", html: "text/html" };
 const server = createServer((request, response) => {
   const path = new URL(request.url, "http://localhost").pathname.replace(/\/$/, "/index.html");
@@ -243,6 +262,14 @@ try {
   const withRivals = await inPage(openWithRivals, JSON.stringify(notebookWithApostrophes()));
   assert.deepEqual(withRivals.tally, ["200 approved", "200 suggested", "200 marked for the elder"]);
   assert.equal(withRivals.doubts, 100);
+
+  const straightOnly = JSON.stringify(notebookWithApostrophes({ count: 1000 }));
+  const { counts, fits } = await inPage(joinWithRivals, straightOnly);
+
+  // One lesson is new, since a key was typed in its copy here.
+  const added = "New writers: 0, New lessons: 1, New answers: 0, Changed answers: 0";
+  assert.equal(counts, `Disagreements: 0, Not joined: 500, ${added}`);
+  assert.ok(fits);
 } finally {
   browser.kill();
   await closed;
