@@ -95,9 +95,9 @@ the same notes. A new one whose writer has its title already takes " (2)", or th
 
 **A word with rivals** in either notebook isn't joined if it has answers in both. Its answers stay just
 as they are here, and it needs no choice. The preview shows each notebook's spellings with their
-English, and says how to settle the rivals. It leaves that out if both have the same spellings for the
-same English, kept to it or not alike, and print the same wherever she gave one, whatever their dates.
-A backup's rivals come as new answers if the word has none here.
+English, and says how to settle the rivals. It leaves the word out if both notebooks have the same
+spellings for the same English, keep the same ones to it, and print the same wherever she gave one.
+Dates don't count. A backup's rivals come as new answers if the word has none here.
 
 **Her other answers** are compared for each writer's word, in this order:
 
@@ -122,17 +122,20 @@ is approved again, or the writer is removed. A renamed writer's withdrawals go b
 ## The rules that it keeps
 
 One gap runs through these rules. An old notebook may have two spellings of hers for one word, which
-are called [rivals](#how-words-and-english-are-compared). The proofs treat each rival as a separate word. So
-they show that a rival stays in the word list, but not that it's the one that's printed, nor that a
-join compares it with the right spelling. [REVIEWS.md](REVIEWS.md) has cases where that goes wrong.
+are called [rivals](#how-words-and-english-are-compared). Apart from a backup's warning, the proofs
+treat each rival as a separate word. So they show that a rival stays in the word list, but not that
+it's the one that's printed.
 
 **A spelling that the elder approved is never overridden by a rule.**
 
 - Proved: if a word has an answer, that's its spelling in the syllabary line, whatever the chart and
   the mappings are. A word with no answer is never called approved.
 - Proved: her answer is found for the word with any capitals, with any of the four apostrophes in it
-  or in its English, and with any of `. , ; ! ? … " “ ” ( ) [ ] / * •` around it. Any other sign, such
-  as a single quote, a colon or a dash, is part of the word, and makes it another one.
+  or in its English, and with any of `. , ; ! ? … " “ ” ( ) [ ] / * •` around it, apart from a bracket
+  that pairs with one inside. Any other sign, such as a single quote, a colon or a dash, is part of
+  the word, and makes it another one.
+- Proved: a word takes in each bracket that pairs with one inside it, and ends in no other punctuation.
+- Only tested: which brackets pair, and that `osd(a)` is found with any punctuation around it.
 - Proved: her answer is never put to another writer's word, to one with other letters or marks, or
   to other English if she kept it to one meaning, even if it was first for any meaning.
 - Proved: her answers change only when one is recorded or withdrawn, when a backup is opened or
@@ -141,18 +144,42 @@ join compares it with the right spelling. [REVIEWS.md](REVIEWS.md) has cases whe
 - Proved: recording changes only that word's answer for the same meaning. If the new one is kept to
   one English, it also takes that English from her answer for any meaning. Withdrawing takes just one
   answer, so the word may still have another.
-- Proved: filing old answers again keeps each spelling for its writer, word and meaning, with all
-  the English that she gave it for, and invents none. A word that any rival answers is never marked.
+- Proved: filing old answers again keeps each spelling for its writer, under each word and English
+  that she gave it for, and invents none. A word that any rival answers is never marked.
 - Only tested: that they're filed again whenever answers are read or changed, which become one,
   and which rival a word takes. Random old notebooks check that each spelling stands where she gave it.
-- Proved: a backup's warning counts a row of the word list, once, if the backup lacks it, or would
-  change what prints to another spelling anywhere that she gave it. It has a row if a writer of the
-  same name has that spelling for that word, kept to the same meaning or for any in both. It isn't
-  opened if it would lose a row that wasn't counted, such as one just added in another tab.
 - Only tested: reading the spelling that's typed in for her, filing it under the word that was
   selected, and finding her answers for similar words. So is the rule that where a lesson gives a
   word two meanings, an answer for one doesn't replace the other's or take its question off the
   sheet.
+
+**An extra space between English words, or a full stop after them, never changes which spelling
+prints, except between rivals.**
+
+- Proved: English is compared by its words alone, whatever spaces are between them, and whatever
+  spaces and punctuation are before and after. Uses whose English compares the same find the same
+  answer.
+- Only tested: that this carries through from a line of the notes to the handout, and that English
+  that's only punctuation, and having none, are meanings of their own.
+
+**Once she has spelled a word two ways, her answer about one phrase doesn't pass for hers in another.**
+
+- Proved: the list of such words has every one that she has given different spellings for different
+  English. Each marked use that's flagged as such a word has a question for its own English.
+- Only tested: that just the listed words are flagged, that the list has no others, and that the notes
+  point out an approved use that she wasn't asked about.
+
+**Opening or joining a backup never changes what prints where she gave a spelling here, unless the
+warning counted it or someone chose it.**
+
+- Proved: a backup's warning counts a row of the word list, once, if the backup lacks it, or would
+  change what prints to another spelling anywhere that she gave it. It has a row if a writer of the
+  same name has that spelling for that word, kept to the same meaning or for any in both. It isn't
+  opened if it would lose a row that wasn't counted, such as one just added in another tab.
+- Proved: when one writer's answers are compared and joined, a word that rivals hold back keeps each
+  spelling that it has here, for each English, and gains none, whatever is chosen.
+- Only tested, on random old notebooks: that each use prints as it did once a whole join is saved,
+  unless the backup's spelling was chosen over it, and that a join makes no rivals of its own.
 
 **Her spelling for one meaning is never replaced by a different one given for another, unless someone
 chose that after seeing it.**
@@ -173,6 +200,7 @@ English, to correct it everywhere, or to cancel.
 - Proved: each spelling that she gave in either notebook is still hers for that writer, word and
   English, unless the preview listed it for that English and it was left out: the other spelling was
   chosen, or it was a new answer and wasn't ticked. A backup's writer is one here with the same name.
+  This leaves out the backup's spellings for a word that rivals hold back.
 - Proved: each spelling after a join is one that either notebook had for that writer's word.
 - Proved: every lesson that was here is just as it was, and no writer's name changes. Each lesson
   that's added has exactly the notes of one in the backup, under a writer of the same name.
@@ -180,6 +208,7 @@ English, to correct it everywhere, or to cancel.
   disagreements over a spelling has a choice. Otherwise it changes nothing.
 - Proved: withdrawing remembers the writer's name, the word and the spelling, and only opening a
   backup forgets that.
+- Only tested: that a word that's held back is shown, unless it's the same in both notebooks.
 - Only tested: that the page draws the whole preview, and passes on your choices and no others. So
   are which lessons and writers are new, that the ticked ones come, their titles, the mappings and the
   chart, and that a withdrawn spelling starts unticked.
@@ -251,7 +280,7 @@ syllabary, and its lessons and answers have their writers.
 What the page draws, prints and saves is only tested, and so is its giving the rules the right
 lesson, writer, meaning and chart. Page tests read back each screen, and cover two tabs at once, full storage
 and a phone's width. A script opens 100 lessons and 2,000 answers in the built site, joins another
-notebook of that size, and opens one with 500 pairs of rivals.
+notebook of that size, and opens one with 500 pairs of rivals and joins a backup to it.
 
 ## Where the brief was silent
 
@@ -306,7 +335,8 @@ notebook of that size, and opens one with 500 pairs of rivals.
   takes an answer away because of one. Opening a backup replaces the withdrawals with its own, and
   those from before the page could join backups weren't remembered.
 - `ʼ` is a letter to Unicode, so one that stands alone is a marked word, unlike the other three.
-- A build from before apostrophes were one sign can't be trusted with a notebook that has rivals.
+- A build from before today's ways of comparing can't be trusted with a notebook that this one saved.
+- A withdrawal of `osd(a` also counts for `osd(a)` in a join, since old ones were saved that way.
 - A lesson that was deleted here is offered again by any backup that has it, and so is whatever was
   left out of an earlier join.
 - A lesson that was edited in either notebook arrives as a second lesson.
@@ -318,6 +348,38 @@ notebook of that size, and opens one with 500 pairs of rivals.
 - If the browser has no room for both an unreadable notebook and a new one, edits aren't saved until
   its warning is dismissed. The page says that it couldn't save.
 
+These bugs and questions from [REVIEWS.md](REVIEWS.md) are still open. Question 6, about `ʼ`, is above.
+
+- If another tab keeps a spelling to a word's English while its dialog is open here, a new one is said
+  to be recorded, but becomes a rival and doesn't print (bug 4).
+- If another tab withdraws one rival while this one asks about withdrawing the other, a yes can do
+  nothing, and doesn't say so (bug 5).
+- If another tab opens a backup while a word's dialog is open, her answer can be filed under another
+  writer (bug 6).
+- Her sheet shows no English for a line of one word whose bars don't match, such as
+  `ata = wood | firewood` (bug 9).
+- If another tab opens a backup while this one asks about deleting a lesson, a yes can delete a
+  different lesson (bug 10).
+- A printed line that's longer than a page can have a row's syllabary on one page and its
+  pronunciation on the next (bug 11).
+- Rivals aren't on her sheet, and the handout prints each as hers with no warning, so only the notes
+  point them out (question 1).
+- One spelling that she gave twice, kept to a meaning and for any, is two answers, so withdrawing or
+  correcting one leaves the other (question 2).
+- `osiyo–wado`, `osiyo?wado` and `osiyo:wado` each go out as one word, unmarked (question 4).
+- The word list's CSV puts a `'` before a cell such as `-ha`, where it reads as a glottal stop
+  (question 5).
+- Her sheet repeats a word's whole line with each question, so a story that's pasted as one paragraph
+  takes many pages, and is slow to edit (question 7).
+- Withdrawing an answer for any meaning doesn't name the other English that loses it (question 9).
+- A typed mapping replaces one for the same letters without asking (question 10).
+- A backup's warning doesn't count the lessons that would be lost (question 11).
+- A character that can't be seen, such as a soft hyphen or a zero-width space, makes a word another
+  one, which doesn't get her answer (question 12).
+- Her sheet doesn't say when a word has more spellings than the nine that it offers (question 13).
+- If several backups are dropped together, a join takes the first, and doesn't say so (question 14).
+- In a short window, the message for one answer can cover the button for the next (question 15).
+
 ## Working on it
 
     stet run --watch                  # serves it at http://127.0.0.1:8080
@@ -327,8 +389,8 @@ notebook of that size, and opens one with 500 pairs of rivals.
 
 site/src/rules has the stages and the claims, and no page code. A word goes through notes, letters,
 mappings and division, and then speller and answers decide it. The longer proofs are in
-site/src/rules/proofs. A join goes through comparison and preview, and then choosing and joining. Old
-answers go through refiling, and rivals chooses among them. store.stet is the saved state, and
+site/src/rules/proofs. A join goes through holding_back, comparison and preview, and then choosing and
+joining. Old answers go through refiling, and rivals chooses among them. store.stet is the saved state, and
 site/src/views draws it.
 
 It uses Stet's look, icons, data table, dialogs, tabs, menus, toasts and file button. These parts
@@ -337,7 +399,8 @@ were left:
 - extra/panes, since the notes and their preview scroll as one page, and stack on a phone.
 - extra/data_table for the syllable chart, which is a keyboard in a fixed order and not rows to sort.
 - extra/data_table for a join's disagreements and new lessons, which are choices to make and notes to
-  unfold. Its row selection isn't used for the new answers, whose ticks have to outlast a fresh preview.
+  unfold, or for its unjoined words, which are laid out as the disagreements are.
+  Its row selection isn't used for the new answers, whose ticks have to outlast a fresh preview.
 - extra/code_view's field for the notes, which are prose and have no syntax to color.
 - widgets/combobox's chips for the mappings, since each mapping has two parts to fill in.
 - extra/data_table's clipboard_text for copying, since it puts a `'` before a word such as `-ha`,
