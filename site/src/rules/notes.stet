@@ -31,7 +31,7 @@ pub fn Token.sense(self) -> Text {
   if @context.is_empty() { no_english } else { @context }
 }
 
-// The sense as it's compared. No English that's written comes to `no_english`, with its brackets.
+// The sense as it's compared. Tidying takes off brackets, so written English is never `no_english`.
 pub fn Token.tidy_sense(self) -> Text {
   // An answer that's filed under an empty sense would be for all of the word's meanings.
   claim not result.is_empty()
@@ -47,8 +47,7 @@ fn tidied(english: Str) -> Text {
   split_at_spaces(if bare.is_empty() { english } else { bare }).join(" ")
 }
 
-// Neither what's around its words nor which spaces are between them makes any difference to
-// English.
+// Neither what's around English words nor which spaces are between them makes any difference.
 pub proof fn only_its_words_count(token: Token, before: [Char], words: Str, after: [Char]) {
   require is_padded(
     if token.meaning.is_empty() { token.context } else { token.meaning },
@@ -426,8 +425,7 @@ pub fn Token.parts(self) -> Parts {
   claim opening + word + closing == @written.char_list()
   claim opening.all(is_punctuation) and closing.all(is_punctuation)
 
-  // The word ends with no punctuation but a bracket that pairs with one inside it, and has each
-  // one.
+  // The word has each bracket that pairs with one inside it, and ends in no other punctuation.
   spec whole = @written.char_list()
   spec from = opening.size
   spec to = opening.size + word.size

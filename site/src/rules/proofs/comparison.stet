@@ -200,3 +200,20 @@ proof fn outcomes_lose_nothing(
       or compared.findings.leaves_out_theirs(word_key, hers, choices)
   }
 }
+
+// A word is held back among copies of one writer's answers only if it is in their notebooks.
+pub proof fn copies_hold_back_no_more(
+  ours: Answers,
+  theirs: Answers,
+  here: Answers,
+  own_id: Int?,
+  backup: Answers,
+  word_key: WordKey,
+) {
+  require every it, _ in ours.by_word { own_id is some(own) and here.by_word.has(it.under(own)) }
+  require every it, _ in theirs.by_word { backup.by_word.has(it) }
+
+  claim if is_held_back(ours, word_key.writer_id, theirs, word_key) {
+    own_id is some(own) and is_held_back(here, own, backup, word_key)
+  }
+}
