@@ -389,9 +389,9 @@ These bugs and questions from [REVIEWS.md](REVIEWS.md) are still open. Question 
 
 site/src/rules has the stages and the claims, and no page code. A word goes through notes, letters,
 mappings and division, and then speller and answers decide it. The longer proofs are in
-site/src/rules/proofs. A join goes through holding_back, comparison and preview, and then choosing and
-joining. Old answers go through refiling, and rivals chooses among them. store.stet is the saved state, and
-site/src/views draws it.
+site/src/rules/proofs. A join goes through holding_back, comparison and preview, and then choosing
+and joining. Old answers go through refiling, and rivals chooses among them. store.stet is the saved
+state, and site/src/views draws it.
 
 It uses Stet's look, icons, data table, dialogs, tabs, menus, toasts and file button. These parts
 were left:
