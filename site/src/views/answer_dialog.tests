@@ -1,5 +1,5 @@
 import test_tabs { css, open_tab }
-import ./steps { approve, open_with, pick, syllabary_line }
+import ./steps { approve, enter_spelling, open_with, pick, syllabary_line }
 
 with test_tabs
 
@@ -32,8 +32,7 @@ test "nothing is approved until the spelling can be read and the form is sent" {
   pick(tab, "svgta")
   tab.click("She approves this")
   expect tab.is_visible("Choose a spelling, tap it out on the chart, or type it.")
-  tab.type("Her spelling", "svgta")
-  tab.click("She approves this")
+  enter_spelling(tab, "svgta")
   expect tab.has_text(css("dialog .danger"), "doesn't divide")
 
   tab.type("Her spelling", "sv-ga-ta")

@@ -1,11 +1,10 @@
 // Straight and curly apostrophes are one sign, wherever the page compares words or their English.
 import test_tabs { becomes_true, css, open_tab }
-import ./join_steps {
-  approve_on, backup_of, cells, counts, has_nothing_to_join, offer, warning_for, word_list,
-}
+import ./backup_steps { backup_of, counts, has_nothing_to_join, offer_to_join, warning_for }
 import ./old_notebooks { old_answer, old_notebook, opened_from, saved_as }
 import ./steps {
-  approve, approved, new_lesson, pick, questions, start_lesson, syllabary_line, withdraw,
+  approve, approve_on, approved, cells, enter_spelling, listed_spellings, new_lesson, pick,
+  questions, start_lesson, syllabary_line, withdraw, word_list,
 }
 
 with test_tabs
@@ -84,7 +83,7 @@ test "a backup's answer at another shape is the same one, and its withdrawal is 
 
   here.click("Lesson")
   withdraw(here, "a'ta")
-  offer(here, backup)
+  offer_to_join(here, backup)
   expect cells(here, "main")
     == "ᎠᏓ | a’ta | “wood”, and any other meaning | Mara | 2027-01-05 | She withdrew this spelling here."
   expect not here.is_checked("Add ᎠᏓ for Mara's a’ta")
@@ -94,7 +93,7 @@ test "in a join, two shapes' spellings disagree, but their lessons are still two
   (here, other) = (new_lesson("a'ta = wood"), new_lesson("a’ta = wood", "laptop"))
   approve(here, "wood", "ᎠᏓ")
   approve(other, "wood", "ᎠᏔ")
-  offer(here, backup_of(other))
+  offer_to_join(here, backup_of(other))
   expect counts(here)
     == "Disagreements: 1, New writers: 0, New lessons: 1, New answers: 0, Changed answers: 0"
 }
@@ -118,7 +117,7 @@ test "a withdrawal that was saved at a curly apostrophe is still remembered" {
   withdrawal = `"withdrawals":[{"writer_name":"Mara","word":"a’ta","spelling":"ᎠᏓ"}]`
   tab = saved_as(old_notebook(four_shapes, []).replace(`"withdrawals":[]`, withdrawal))
   shape = each("a'ta", "a’ta")
-  offer(tab, old_notebook(four_shapes, [old_answer(shape, "wood", "ᎠᏓ", 5)]))
+  offer_to_join(tab, old_notebook(four_shapes, [old_answer(shape, "wood", "ᎠᏓ", 5)]))
   expect tab.is_visible("She withdrew this spelling here.")
   expect not tab.is_checked("Add ᎠᏓ for Mara's {shape}")
 }
@@ -129,8 +128,7 @@ test "a spelling that she was asked for twice is one answer, with the English of
   expect word_list(tab) == "ᎠᏓ | a-da | a’ta | Wood | Mara | 2027-01-07"
 
   tab.click("ᎠᏓ")
-  tab.type("Her spelling", "ᎠᏔ")
-  tab.click("She approves this")
+  enter_spelling(tab, "ᎠᏔ")
   expect tab.has_text(css(".clash"), "She approved ᎠᏓ for “fire”.")
 }
 
@@ -159,16 +157,14 @@ test "once one of two spellings is withdrawn or corrected to the other, the word
   (wrong, right) = each(("a'ta", "ᎠᏔ"), ("a’ta", "ᎠᏓ"))
   if each(true, false) { withdraw(tab, wrong) } else { approve(tab, wrong, right) }
   expect approved(tab) == [right, right, "{right},", right] and tab.count(css(".doubt")) == 0
-  tab.click("Word list")
-  expect tab.texts(css("tbody .spelling")) == [right]
+  expect listed_spellings(tab) == [right]
 }
 
 test "a third spelling replaces only the one that's selected" {
   tab = saved_as(old_notebook(four_shapes, two_spellings()))
   tab.click("Word list")
   tab.click("ᎠᏔ")
-  tab.type("Her spelling", "ᎠᏕ")
-  tab.click("She approves this")
+  enter_spelling(tab, "ᎠᏕ")
   expect tab.texts(css("tbody .spelling")) == ["ᎠᏓ", "ᎠᏕ"]
   tab.click("Lesson")
   expect approved(tab) == ["ᎠᏓ", "ᎠᏕ", "ᎠᏓ,", "ᎠᏓ"]
@@ -185,8 +181,7 @@ test "two tabs settle two spellings, and the one that she gave last is left" {
   second = open_tab("/")
   pick(second, "a’ta")
   withdraw(first, "a'ta")
-  second.type("Her spelling", "ᎠᏕ")
-  second.click("She approves this")
+  enter_spelling(second, "ᎠᏕ")
   expect approved(first) == ["ᎠᏕ", "ᎠᏕ", "ᎠᏕ,", "ᎠᏕ"]
 }
 
@@ -210,7 +205,7 @@ test "a backup's warning counts just the one of two spellings that it lacks" {
 
 test "a backup's two spellings both come to a notebook that has neither, and only once" {
   tab = saved_as(old_notebook(four_shapes, []))
-  offer(tab, old_notebook(four_shapes, two_spellings()))
+  offer_to_join(tab, old_notebook(four_shapes, two_spellings()))
   tab.click("Join")
   expect word_list(tab) == both_rows
   expect has_nothing_to_join(tab, old_notebook(four_shapes, two_spellings().reversed()))
@@ -219,7 +214,7 @@ test "a backup's two spellings both come to a notebook that has neither, and onl
 test "a backup's second spelling for a word that's answered here is shown, and doesn't come" {
   set_time_limit(2m)
   tab = saved_as(old_notebook(four_shapes, [old_answer("a'ta", "wood", "ᎠᏓ", 5)]))
-  offer(tab, old_notebook(four_shapes, two_spellings()))
+  offer_to_join(tab, old_notebook(four_shapes, two_spellings()))
   expect cells(tab, "main") == "" and tab.texts(css(".theirs .spelling")) == ["ᎠᏓ", "ᎠᏔ"]
   tab.click("Join")
   tab.click("Lesson")
@@ -232,9 +227,8 @@ test "an old backup doesn't bring back unasked the one of two spellings that was
   tab = saved_as(saved)
   (wrong, right) = each(("a'ta", "ᎠᏔ"), ("a’ta", "ᎠᏓ"))
   withdraw(tab, wrong)
-  offer(tab, saved)
+  offer_to_join(tab, saved)
   expect tab.is_visible("She withdrew this spelling here.")
   tab.click("Join")
-  tab.click("Word list")
-  expect tab.texts(css("tbody .spelling")) == [right]
+  expect listed_spellings(tab) == [right]
 }

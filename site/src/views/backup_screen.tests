@@ -1,6 +1,9 @@
 import test_tabs { BrowserTab, css, open_tab }
-import ./join_steps { backup_of, warning_for }
-import ./steps { approve, new_lesson, open_with, pick, start_lesson, syllabary_line }
+import ./backup_steps { backup_of, offer_to_open, open_backup, warning_for }
+import ./steps {
+  add_writer, approve, approved, new_lesson, open_with, pick, start_lesson, syllabary_line,
+  writer_names,
+}
 
 with test_tabs
 
@@ -11,14 +14,13 @@ test "a backup moves everything to another computer, after saying what would be 
   first.click("In the woods (sample) · Joel")
   first.click("Delete this lesson")
   first.click("Delete")
-  first.click("Backup")
-  first.click("Download a backup")
+  backup = backup_of(first)
 
   second = open_tab("/", browser: "laptop")
   approve(second, "Svgta", "ᏒᎦᏔ")
   approve(second, "firewood", "ᎠᏓ")
   second.click("Backup")
-  second.add_file("backup.json", "application/json", first.downloads()[0].body)
+  second.add_file("backup.json", "application/json", backup)
   second.drop_files(css("#open"), ["backup.json"])
   expect second.has_text(
     css("dialog"),
@@ -26,51 +28,35 @@ test "a backup moves everything to another computer, after saying what would be 
   )
   second.click("Cancel")
   second.click("Lesson")
-  expect second.texts(css(".word.approved .syllabary")) == ["ᏒᎦᏔ", "ᎠᏓ"]
+  expect approved(second) == ["ᏒᎦᏔ", "ᎠᏓ"]
 
-  second.click("Backup")
-  second.type(css("#open input"), "backup.json")
-  second.click("Replace")
-  second.click("Lesson")
+  open_backup(second, backup)
   second.reload()
   expect syllabary_line(second) == ["ᎧᏫ", "ᏣᏚᎵ"]
 }
 
 // Adds these writers to the sample, and gives the last of them an answer.
 fn computer_with(names: [Text], browser: Str) -> BrowserTab {
-  tab = open_tab("/?view=writers", browser: browser)
-  for name in names {
-    tab.click("New writer")
-    tab.type("Name", name)
-    tab.click("Save")
-  }
-
+  tab = open_tab("/", browser: browser)
+  for name in names { add_writer(tab, name) }
   tab.click("Lesson")
   start_lesson(tab, names[names.size - 1], "svgta")
   approve(tab, "svgta", "ᏒᎦᏔ")
-  tab.click("Backup")
   tab
-}
-
-fn offer_backup(from: BrowserTab, to: BrowserTab) {
-  from.click("Download a backup")
-  to.add_file("backup.json", "application/json", from.downloads()[0].body)
-  to.type(css("#open input"), "backup.json")
 }
 
 test "the same answer under another computer's other writer doesn't keep hers" {
   here = computer_with(["Ann"], "desk")
-  offer_backup(computer_with(["Ben"], "laptop"), here)
+  offer_to_open(here, backup_of(computer_with(["Ben"], "laptop")))
   expect here.has_text(css("dialog"), "word. 1 of the elder's answers here will be lost.")
 }
 
 test "a writer is the same on another computer if the name is, whenever they were added" {
   here = computer_with(["Ann"], "desk")
-  offer_backup(computer_with(["Ben", "ann"], "laptop"), here)
+  offer_to_open(here, backup_of(computer_with(["Ben", "ann"], "laptop")))
   expect here.has_text(css("dialog"), "None of the elder's answers will be lost.")
   here.click("Replace")
-  here.click("Writers")
-  expect here.texts(css("[role=tab]")) == ["Mara", "Joel", "Ben", "ann"]
+  expect writer_names(here) == ["Mara", "Joel", "Ben", "ann"]
 }
 
 test "the warning counts a row once if the backup has it, but would print another spelling for it" {
@@ -109,10 +95,7 @@ test "some other file changes nothing" {
 
 test "an answer that's given in another tab while the question is open isn't lost unannounced" {
   first = open_with("svgta = apple")
-  first.click("Backup")
-  first.click("Download a backup")
-  first.add_file("backup.json", "application/json", first.downloads()[0].body)
-  first.type(css("#open input"), "backup.json")
+  offer_to_open(first, backup_of(first))
   expect first.has_text(css("dialog"), "None of the elder's answers will be lost.")
 
   second = open_tab("/")
@@ -128,16 +111,12 @@ test "an answer that's given in another tab while the question is open isn't los
 test "a backup can be opened when what was saved can't be read" {
   tab = open_with("svgta = apple")
   approve(tab, "svgta", "ᏒᎦᏔ")
-  tab.click("Backup")
-  tab.click("Download a backup")
-  tab.add_file("backup.json", "application/json", tab.downloads()[0].body)
+  backup = backup_of(tab)
   tab.store(:unsent, "notebook", "\{ broken")
   tab.reload()
   expect tab.has_text(css("main > .alert"), "couldn't be read")
 
-  tab.type(css("#open input"), "backup.json")
-  tab.click("Replace")
-  tab.click("Lesson")
+  open_backup(tab, backup)
   tab.reload()
   expect syllabary_line(tab) == ["ᏒᎦᏔ"]
   tab.click("Download what was saved")

@@ -1,8 +1,10 @@
 // A bracket at a word's end is part of the word if it pairs with one inside it.
 import test_tabs { css }
-import ./join_steps { has_nothing_to_join, offer, warning_for, word_list }
+import ./backup_steps { has_nothing_to_join, offer_to_join, warning_for }
 import ./old_notebooks { old_answer, old_notebook, opened_from, saved_as }
-import ./steps { approved, new_lesson, questions, start_lesson, withdraw }
+import ./steps {
+  approved, enter_spelling, new_lesson, questions, start_lesson, withdraw, word_list,
+}
 
 with test_tabs
 
@@ -21,8 +23,7 @@ test "she's asked about the whole word, and the handout has her spelling with no
   tab.click("Elder's sheet")
   for (spelling, word, _) in [lines[0], lines[2]] {
     tab.click("Write a spelling for {word}")
-    tab.type("Her spelling", spelling)
-    tab.click("She approves this")
+    enter_spelling(tab, spelling)
   }
 
   tab.click("Handout")
@@ -59,7 +60,7 @@ test "a withdrawal is remembered, even one that was saved without its bracket" {
   withdrawn = old_notebook("osd(a) = good", []).replace(`"withdrawals":[]`, withdrawal)
   tab = saved_as(if is_old { withdrawn } else { with_old_answer() })
   if not is_old { withdraw(tab, "good") }
-  offer(tab, with_old_answer())
+  offer_to_join(tab, with_old_answer())
   expect tab.is_visible("She withdrew this spelling here.")
   expect not tab.is_checked("Add ᎣᏍᏓ for Mara's osd(a)")
 }

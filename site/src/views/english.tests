@@ -1,8 +1,9 @@
 // English is the same whatever its spaces, and whatever punctuation is at its ends.
 import test_tabs { css }
-import ./join_steps { approve_on, spelled, word_list }
 import ./old_notebooks { old_answer, old_notebook, opened_from, saved_as }
-import ./steps { approve, approved, new_lesson, syllabary_line }
+import ./steps {
+  approve, approve_on, approved, listed_spellings, new_lesson, spelled, syllabary_line, word_list,
+}
 
 with test_tabs
 
@@ -28,8 +29,7 @@ test "her spelling for a phrase stays, with other spaces in its English or punct
   tab.click("Copy all three lines")
   expect tab.copied()
     == "ᎠᏓ\nata\nwood\n\n" + a_girl.map(it => "ᎠᏔ\tᎠᎩᎭ\nata\tagiha\n{it}").join("\n\n")
-  tab.click("Word list")
-  expect tab.texts(css("tbody .spelling")) == ["ᎠᏓ", "ᎠᏔ"]
+  expect listed_spellings(tab) == ["ᎠᏓ", "ᎠᏔ"]
 }
 
 test "two saved spellings that now share an English each stand where she gave it" {

@@ -1,8 +1,9 @@
 import test_tabs { BrowserTab, css, open_tab }
-import ./join_steps {
-  approve_on, backup_of, computer, counts, has_nothing_to_join, offer, spelled, word_list,
+import ./backup_steps { backup_of, counts, has_nothing_to_join, offer_to_join }
+import ./steps {
+  add_mapping, approve_on, approved, open_with, rename_writer, spelled, syllabary_line, withdraw,
+  word_list,
 }
-import ./steps { pick, syllabary_line }
 
 with test_tabs
 
@@ -14,14 +15,11 @@ fn options(tab: BrowserTab, side: Str) -> List<Text> { tab.texts(css(".{side} .o
 
 // Here, "ata = wood" has ᎠᏓ from the 5th. The other notebook has ᎠᏔ, from the 7th.
 fn disagreeing(line: Str, is_kept: Bool = false) -> (BrowserTab, BrowserTab) {
-  (here, other) = (computer("desk", "ata = wood"), computer("laptop", line))
+  (here, other) = (open_with("ata = wood"), open_with(line, "laptop"))
   approve_on(here, 5, "wood", "ᎠᏓ")
   approve_on(other, 7, line.first_chars(3), "ᎠᏔ", is_kept)
   other.type("Notes", "ata = wood")
-  other.click("Writers")
-  other.click("Rename")
-  other.type("Name", "mara")
-  other.click("Save")
+  rename_writer(other, "mara")
   (here, other)
 }
 
@@ -31,7 +29,7 @@ test "two spellings for one English need a choice, and only the chosen one stays
   set_time_limit(2m)
   is_kept = each(false, true)
   (here, other) = disagreeing("Ata = Wood", is_kept)
-  offer(here, backup_of(other))
+  offer_to_join(here, backup_of(other))
   expect counts(here)
     == "Disagreements: 1, New writers: 0, New lessons: 0, New answers: 0, Changed answers: 0"
   expect here.texts(css("legend"))
@@ -54,13 +52,13 @@ test "spellings for different English can both be kept, and then the other noteb
   set_time_limit(2m)
   (here, other) = disagreeing("ata = girl")
   backup = backup_of(other)
-  offer(here, backup)
+  offer_to_join(here, backup)
   expect options(here, "both") == ["Keep both", "ᎠᏔ will be only for “girl”."]
   choose(here, "both")
   here.click("Join")
   expect has_nothing_to_join(here, backup)
 
-  offer(other, backup_of(here))
+  offer_to_join(other, backup_of(here))
   expect counts(other)
     == "Disagreements: 0, New writers: 0, New lessons: 0, New answers: 1, Changed answers: 1"
   other.click("Join")
@@ -72,38 +70,29 @@ test "spellings for different English can both be kept, and then the other noteb
 }
 
 test "a disagreement says if the backup's spelling was withdrawn here" {
-  tab = computer("desk", "ata = wood")
+  tab = open_with("ata = wood")
   approve_on(tab, 5, "ata", "ᎠᏔ")
   backup = backup_of(tab)
   tab.click("Lesson")
-  pick(tab, "ata")
-  tab.click("Withdraw her answer")
-  tab.click("Withdraw")
+  withdraw(tab, "ata")
   approve_on(tab, 7, "ata", "ᎠᏓ")
-  offer(tab, backup)
+  offer_to_join(tab, backup)
   expect options(tab, "theirs").last() == "She withdrew this spelling here."
 }
 
-fn map_letters(tab: BrowserTab, written: Str, sounds: Str) {
-  tab.click("Writers")
-  tab.type("They write", written)
-  tab.type("It stands for", sounds)
-  tab.click("Add")
-}
-
 test "the mappings and the chart are each chosen whole, and her spelling outlasts either" {
-  (here, other) = (computer("desk", "taqua"), computer("laptop", "taqua"))
+  (here, other) = (open_with("taqua"), open_with("taqua", "laptop"))
   approve_on(here, 5, "taqua", "ᏓᏆ")
-  map_letters(other, "t", "d or t")
+  add_mapping(other, "t", "d or t")
   expect has_nothing_to_join(here, backup_of(other))
 
-  map_letters(other, "x", "s")
+  add_mapping(other, "x", "s")
   other.click("Remove the mapping for t")
   other.click("Chart")
   other.click("Edit Ꮭ tla")
   other.type("Sounds", "tla, hla")
   other.click("Save")
-  offer(here, backup_of(other))
+  offer_to_join(here, backup_of(other))
   expect here.is_visible("Disagreements: 2")
   expect here.texts(css("legend")) == ["The syllable chart", "Mara's mappings"]
   expect here.texts(css(".ours .difference")) == ["Ꮭ is tla", "t → t or d", "no mapping for x"]
@@ -117,16 +106,16 @@ test "the mappings and the chart are each chosen whole, and her spelling outlast
   here.click("Join")
   expect spelled(here, "ata xa hla taqua")
     == if chart == "ours" { "ᎠᏔ Ꮜ [?] ᏓᏆ" } else { "[?] [?] Ꮭ ᏓᏆ" }
-  expect here.texts(css(".word.approved .syllabary")) == ["ᏓᏆ"]
+  expect approved(here) == ["ᏓᏆ"]
 }
 
 // The backup has ᎠᏔ for "ata = wood", and ᏒᎦᏔ for "svgta = apple".
 fn previewing() -> BrowserTab {
   notes = "ata = wood\nsvgta = apple"
-  (here, other) = (computer("desk", notes), computer("laptop", notes))
+  (here, other) = (open_with(notes), open_with(notes, "laptop"))
   approve_on(other, 7, "ata", "ᎠᏔ")
   approve_on(other, 7, "svgta", "ᏒᎦᏔ")
-  offer(here, backup_of(other))
+  offer_to_join(here, backup_of(other))
   expect here.is_visible("New answers: 2")
   here
 }
@@ -138,7 +127,7 @@ test "an answer from another tab isn't replaced, and the preview is shown afresh
   set_time_limit(2m)
   here = previewing()
   here.click("Add ᏒᎦᏔ for Mara's svgta")
-  second = open_tab("/", browser: "desk")
+  second = open_tab("/")
   approve_on(second, 5, "ata", "ᎠᏓ")
   here.click("Join")
   expect here.is_visible(afresh)
@@ -162,7 +151,7 @@ test "an answer from another tab isn't replaced, and the preview is shown afresh
 test "the preview is shown afresh even if this tab hadn't heard of the change" {
   here = previewing()
   before = here.stored(:unsent, "notebook")
-  approve_on(open_tab("/", browser: "desk"), 5, "ata", "ᎠᏓ")
+  approve_on(open_tab("/"), 5, "ata", "ᎠᏓ")
   answered = here.stored(:unsent, "notebook")
   here.store(:unsent, "notebook", before)
   here.store(:unsent, "notebook", answered, is_heard: false)
@@ -172,11 +161,9 @@ test "the preview is shown afresh even if this tab hadn't heard of the change" {
 
 test "a spelling that another tab withdraws meanwhile doesn't come" {
   here = previewing()
-  second = open_tab("/", browser: "desk")
+  second = open_tab("/")
   approve_on(second, 5, "ata", "ᎠᏔ")
-  pick(second, "ata")
-  second.click("Withdraw her answer")
-  second.click("Withdraw")
+  withdraw(second, "ata")
   here.click("Join")
   expect here.is_visible(afresh) and here.is_visible("She withdrew this spelling here.")
   here.click("Join")
@@ -196,8 +183,8 @@ test "the preview fits a phone, with its buttons in reach" {
   set_time_limit(2m)
   long = "ga".repeat(40)
   (here, other) = (
-    computer("desk", "ata = wood\nama = water"),
-    computer("laptop", "ata = {long}\nama = salt\n{long} = {long}"),
+    open_with("ata = wood\nama = water"),
+    open_with("ata = {long}\nama = salt\n{long} = {long}", "laptop"),
   )
   approve_on(here, 5, "wood", "ᎠᏓ")
   approve_on(here, 5, "ama", "ᎠᎹ")
@@ -205,8 +192,8 @@ test "the preview fits a phone, with its buttons in reach" {
   approve_on(other, 7, "ama", "ᎠᎹ")
   approve_on(other, 7, "Ꭶ".repeat(40), "Ꭶ".repeat(40))
   other.type("Title", long)
-  map_letters(other, "x", "s")
-  offer(here, backup_of(other))
+  add_mapping(other, "x", "s")
+  offer_to_join(here, backup_of(other))
   here.resize(360, 740)
   expect not here.overflows_horizontally(css("html"))
   choose(here, "both")

@@ -1,24 +1,18 @@
 import test_tabs { BrowserTab, css, open_tab }
-import ./join_steps {
-  approve_on, backup_of, cells, computer, counts, has_nothing_to_join, offer, spelled, word_list,
+import ./backup_steps { backup_of, counts, has_nothing_to_join, offer_to_join }
+import ./steps {
+  add_mapping, add_writer, approve, approve_on, approved, cells, open_with, pick, spelled,
+  start_lesson, syllabary_line, withdraw, word_list, writer_names,
 }
-import ./steps { approve, pick, start_lesson, syllabary_line }
 
 with test_tabs
 
 const new_answers = "[aria-label='New answers']"
 
 fn computer_of(name: Str, notes: Str) -> BrowserTab {
-  tab = open_tab("/?view=writers", browser: name)
-  tab.click("New writer")
-  tab.type("Name", name)
-  tab.click("Save")
-  if name == "Ben" {
-    tab.type("They write", "j")
-    tab.type("It stands for", "ts")
-    tab.click("Add")
-  }
-
+  tab = open_tab("/", browser: name)
+  add_writer(tab, name)
+  if name == "Ben" { add_mapping(tab, "j", "ts") }
   tab.click("Lesson")
   start_lesson(tab, name, notes)
   tab.type("Title", "Words")
@@ -33,16 +27,11 @@ fn ann_and_ben() -> (BrowserTab, BrowserTab) {
   (ann, ben)
 }
 
-fn writer_names(tab: BrowserTab) -> List<Text> {
-  tab.click("Writers")
-  tab.texts(css("[role=tab]"))
-}
-
 test "another apprentice's lesson and answers are joined, and hers are sent back" {
   set_time_limit(2m)
   (ann, ben) = ann_and_ben()
   (bens, saved) = (backup_of(ben), ann.stored(:unsent, "notebook"))
-  offer(ann, bens)
+  offer_to_join(ann, bens)
   expect counts(ann)
     == "Disagreements: 0, New writers: 1, New lessons: 1, New answers: 1, Changed answers: 0"
   expect ann.has_text(css("[aria-label='New writers']"), "j → ts") and ann.is_checked("Words · Ben")
@@ -51,7 +40,7 @@ test "another apprentice's lesson and answers are joined, and hers are sent back
   ann.click("Cancel")
   expect ann.stored(:unsent, "notebook") == saved
 
-  offer(ann, bens)
+  offer_to_join(ann, bens)
   ann.click("Join")
   ann.reload()
   expect ann.has_text(css("main"), "4 lessons and 2 approved words")
@@ -61,13 +50,13 @@ test "another apprentice's lesson and answers are joined, and hers are sent back
   ann.click("Switch lesson")
   ann.click("Words · Ben")
   expect syllabary_line(ann) == ["ᏥᏍᏚ", "ᏓᎦᏏ", "[?]"]
-  expect ann.texts(css(".word.approved .syllabary")) == ["ᏓᎦᏏ"]
+  expect approved(ann) == ["ᏓᎦᏏ"]
   pick(ann, "svgta")
   expect ann.has_text(css(".choices"), "ᏒᎦᏔ")
   ann.click("Cancel")
 
   approve_on(ann, 8, "svgta", "ᏒᎦᏔ")
-  offer(ben, backup_of(ann))
+  offer_to_join(ben, backup_of(ann))
   expect counts(ben)
     == "Disagreements: 0, New writers: 1, New lessons: 1, New answers: 2, Changed answers: 0"
   ben.click("Join")
@@ -82,7 +71,7 @@ test "another apprentice's lesson and answers are joined, and hers are sent back
 
 test "a new writer comes with an answer alone, but not with nothing" {
   (ann, ben) = ann_and_ben()
-  offer(ann, backup_of(ben))
+  offer_to_join(ann, backup_of(ben))
   ann.click("Words · Ben")
   is_ticked = each(true, false)
   if not is_ticked { ann.click("Add ᏓᎦᏏ for Ben's daksi") }
@@ -101,7 +90,7 @@ test "a renamed lesson is already here, and an edited one arrives beside the fir
   other.click("Switch lesson")
   other.click("In the woods (sample) · Joel")
   other.type("Title", "Woods")
-  offer(here, backup_of(other))
+  offer_to_join(here, backup_of(other))
   expect here.texts(css(".lesson label")) == ["At the table (sample) (2) · Mara"]
   here.click("Join")
 
@@ -109,7 +98,7 @@ test "a renamed lesson is already here, and an edited one arrives beside the fir
   other.click("Switch lesson")
   other.click("At the table (sample) · Mara")
   other.type("Notes", "{notes}\ná:ma = salt\nama = water")
-  offer(here, backup_of(other))
+  offer_to_join(here, backup_of(other))
   here.click("Join")
   here.click("Lesson")
   for (title, added) in [
@@ -126,7 +115,7 @@ test "a renamed lesson is already here, and an edited one arrives beside the fir
 
 // Here, "ata = wood" has ᎠᏓ from the 5th. The other notebook's answer is from the 7th.
 fn wood_and(english: Str, spelling: Str, is_kept: Bool) -> (BrowserTab, BrowserTab) {
-  (here, other) = (computer("desk", "ata = wood"), computer("laptop", "ata = {english}"))
+  (here, other) = (open_with("ata = wood"), open_with("ata = {english}", "laptop"))
   approve_on(here, 5, "ata", "ᎠᏓ")
   approve_on(other, 7, "ata", spelling, is_kept)
   other.type("Notes", "ata = wood")
@@ -135,7 +124,7 @@ fn wood_and(english: Str, spelling: Str, is_kept: Bool) -> (BrowserTab, BrowserT
 
 test "another spelling that's kept to other English is a new answer" {
   (here, other) = wood_and("girl", "ᎠᏔ", true)
-  offer(here, backup_of(other))
+  offer_to_join(here, backup_of(other))
   expect cells(here, new_answers) == "ᎠᏔ | ata | only “girl” | Mara | 2027-01-07"
   here.click("Join")
   expect spelled(here, "ata = wood\nata = girl") == "ᎠᏓ ᎠᏔ"
@@ -144,7 +133,7 @@ test "another spelling that's kept to other English is a new answer" {
 test "a spelling that either notebook kept to its meaning ends up kept in both" {
   (here, other) = wood_and("wood", "ᎠᏓ", true)
   expect has_nothing_to_join(other, backup_of(here))
-  offer(here, backup_of(other))
+  offer_to_join(here, backup_of(other))
   expect counts(here)
     == "Disagreements: 0, New writers: 0, New lessons: 0, New answers: 0, Changed answers: 1"
   expect cells(here, "main")
@@ -158,7 +147,7 @@ test "a spelling that either notebook kept to its meaning ends up kept in both" 
 
 test "the same spelling for other English is one answer, which is hers for both" {
   (here, other) = wood_and("firewood", "ᎠᏓ", false)
-  offer(here, backup_of(other))
+  offer_to_join(here, backup_of(other))
   here.click("Join")
   expect word_list(here) == "ᎠᏓ | a-da | ata | wood | Mara | 2027-01-07"
   here.click("Lesson")
@@ -167,19 +156,14 @@ test "the same spelling for other English is one answer, which is hers for both"
 }
 
 test "a spelling that was withdrawn here starts unticked, and says why" {
-  tab = computer("desk", "ata = wood\nsvgta = apple")
+  tab = open_with("ata = wood\nsvgta = apple")
   approve_on(tab, 5, "ata", "ᎠᏔ")
   approve_on(tab, 5, "svgta", "ᏒᎦᏔ")
   backup = backup_of(tab)
   tab.click("Lesson")
-  for word in ["ata", "svgta"] {
-    pick(tab, word)
-    tab.click("Withdraw her answer")
-    tab.click("Withdraw")
-  }
-
+  for word in ["ata", "svgta"] { withdraw(tab, word) }
   tab.reload()
-  offer(tab, backup)
+  offer_to_join(tab, backup)
   expect tab.is_visible("New answers: 0 of 2 ticked")
   expect tab.count(css("td", text: "She withdrew this spelling here.")) == 2
   expect not tab.is_checked("Add ᎠᏔ for Mara's ata")
@@ -190,9 +174,9 @@ test "a spelling that was withdrawn here starts unticked, and says why" {
 }
 
 test "a file that isn't a backup is refused, and changes nothing" {
-  tab = computer("desk", "ata")
+  tab = open_with("ata")
   saved = tab.stored(:unsent, "notebook")
-  offer(tab, each("\{}", "osiyo", "").bytes)
+  offer_to_join(tab, each("\{}", "osiyo", "").bytes)
   expect tab.is_visible("That file isn't a backup from this page. Nothing was changed.")
   expect tab.is_visible("Join a backup") and tab.stored(:unsent, "notebook") == saved
 }

@@ -1,7 +1,7 @@
 // One word comes back with other English, in every order, and her answers are recorded from the
 // notes.
 import test_tabs { BrowserTab, css }
-import ./steps { open_with }
+import ./steps { enter_spelling, first_words, open_with }
 
 with test_tabs
 
@@ -22,19 +22,16 @@ fn notes_of(uses: [Use]) -> Text { uses.map(it => it.line).join("\n") }
 
 fn passage(at: Int) -> Text { ".passage:nth-child({at + 1})" }
 
-fn spellings(tab: BrowserTab) -> List<Text> { tab.texts(css(".word:first-child .syllabary")) }
-
-fn record(tab: BrowserTab, at: Int, spelling: Str) {
+fn approve_line(tab: BrowserTab, at: Int, spelling: Str) {
   tab.click(css("{passage(at)} .word:first-child"))
-  tab.type("Her spelling", spelling)
-  tab.click("She approves this")
+  enter_spelling(tab, spelling)
 }
 
 test "where a word has two meanings, an answer for one doesn't pass for the other's, or replace it" {
   set_time_limit(2m)
   first = each(Use.bare, Use.phrase, Use.wood, Use.paired, Use.girl)
   tab = open_with(first.line)
-  record(tab, 0, "ᎠᏓ")
+  approve_line(tab, 0, "ᎠᏓ")
 
   uses: List<Use> = [first, :bare, :phrase, :wood, :paired, :girl]
   tab.type("Notes", notes_of(uses))
@@ -48,8 +45,8 @@ test "where a word has two meanings, an answer for one doesn't pass for the othe
   latest[first.sense()] = "ᎠᏓ"
   for at in 1..uses.size {
     spelling = "Ꭰ".repeat(at)
-    record(tab, at, spelling)
+    approve_line(tab, at, spelling)
     latest[uses[at].sense()] = spelling
-    expect spellings(tab)[..=at] == uses[..=at].map(use => latest[use.sense()])
+    expect first_words(tab)[..=at] == uses[..=at].map(use => latest[use.sense()])
   }
 }

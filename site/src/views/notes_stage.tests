@@ -1,5 +1,5 @@
 import test_tabs { BrowserTab, css }
-import ./steps { approve, open_with, pick, syllabary_line }
+import ./steps { approve, approved, open_with, pick, syllabary_line }
 
 with test_tabs
 
@@ -100,5 +100,5 @@ test "dots around a word, and one between its syllables, bring no mark or note" 
 test "her spelling stands for a word with dots in it" {
   tab = open_with("osiyo...wado")
   approve(tab, "osiyo", "ᎣᏏᏲ ᏩᏙ")
-  expect tab.texts(css(".word.approved .syllabary")) == ["ᎣᏏᏲ ᏩᏙ"]
+  expect approved(tab) == ["ᎣᏏᏲ ᏩᏙ"]
 }

@@ -1,7 +1,8 @@
 // Notebooks as earlier versions of the page saved them.
 import json
-import test_tabs { BrowserTab, css, open_tab }
+import test_tabs { BrowserTab, open_tab }
 import ../rules/sample
+import ./backup_steps { open_backup }
 
 // An answer from this day of January. It's filed under its English just as that's typed, and under
 // its word too, unless it's `filed_as` something else.
@@ -35,10 +36,7 @@ pub fn saved_as(text: Str) -> BrowserTab {
 }
 
 pub fn opened_from(backup: Str) -> BrowserTab {
-  tab = open_tab("/?view=backup")
-  tab.add_file("backup.json", "application/json", backup.bytes)
-  tab.type(css("#open input"), "backup.json")
-  tab.click("Replace")
-  tab.click("Lesson")
+  tab = open_tab("/")
+  open_backup(tab, backup)
   tab
 }

@@ -1,24 +1,12 @@
 // A new spelling is recorded where she has already given another.
 import test_tabs { BrowserTab, css, open_tab }
-import ./steps { approve, open_with, start_lesson }
+import ./steps { approve, approved, listed_spellings, open_with, start_lesson }
 
 with test_tabs
 
 const question = "dialog[role=alertdialog]"
 
 fn choose(tab: BrowserTab, choice: Str) { tab.click(css("{question} button", text: choice)) }
-
-// The spelling of each line's first word, if it's hers.
-fn approved(tab: BrowserTab) -> List<Text> {
-  tab.texts(css(".word.approved:first-child .syllabary"))
-}
-
-fn word_list(tab: BrowserTab) -> List<Text> {
-  tab.click("Word list")
-  spellings = tab.texts(css("tbody .spelling"))
-  tab.click("Lesson")
-  spellings
-}
 
 fn ask_to_replace_wood() -> BrowserTab {
   tab = open_with("ata = wood")
@@ -37,21 +25,21 @@ test "a spelling for other English asks first, and cancelling changes nothing" {
   choose(tab, "Cancel")
   expect tab.count(css(question)) == 0 and tab.value("Her spelling") == "ᎠᏔ"
   tab.click("Cancel")
-  expect word_list(tab) == ["ᎠᏓ"] and approved(tab) == ["ᎠᏓ"]
+  expect listed_spellings(tab) == ["ᎠᏓ"] and approved(tab) == ["ᎠᏓ"]
 }
 
 test "keeping both puts the new spelling to its own English alone" {
   tab = ask_to_replace_wood()
   choose(tab, "Keep both")
   tab.type("Notes", three_uses)
-  expect word_list(tab) == ["ᎠᏓ", "ᎠᏔ"] and approved(tab) == ["ᎠᏔ", "ᎠᏓ", "ᎠᏓ"]
+  expect listed_spellings(tab) == ["ᎠᏓ", "ᎠᏔ"] and approved(tab) == ["ᎠᏔ", "ᎠᏓ", "ᎠᏓ"]
 }
 
 test "correcting it everywhere leaves only the new spelling" {
   tab = ask_to_replace_wood()
   choose(tab, "Correct it everywhere")
   tab.type("Notes", three_uses)
-  expect word_list(tab) == ["ᎠᏔ"] and approved(tab) == ["ᎠᏔ", "ᎠᏔ", "ᎠᏔ"]
+  expect listed_spellings(tab) == ["ᎠᏔ"] and approved(tab) == ["ᎠᏔ", "ᎠᏔ", "ᎠᏔ"]
 }
 
 fn open_with_wood_in_a_phrase() -> BrowserTab {
@@ -76,7 +64,7 @@ test "a correction for the same English asks nothing" {
   tab = open_with_wood_in_a_phrase()
   tab.type("Notes", each("ata agiha = I have some wood", "Ata agiha = i have some wood"))
   approve(tab, "ᎠᏓ", "ᎠᏔ")
-  expect tab.count(css("dialog")) == 0 and word_list(tab) == ["ᎠᏔ"]
+  expect tab.count(css("dialog")) == 0 and listed_spellings(tab) == ["ᎠᏔ"]
 }
 
 test "a spelling that she approved for two meanings isn't corrected for both unasked" {

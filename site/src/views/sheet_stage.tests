@@ -1,5 +1,5 @@
 import test_tabs { css, open_tab, wait }
-import ./steps { open_with, pick, start_lesson, syllabary_line }
+import ./steps { approved, enter_spelling, open_with, pick, start_lesson, syllabary_line }
 
 with test_tabs
 
@@ -15,13 +15,12 @@ test "the sheet has each marked word with its choices, and her answers reach the
   tab.click("Approve ᎧᏫ for Ka:wi")
   expect tab.is_visible("1 word to ask about")
   tab.click("Write a spelling for Svgta")
-  tab.type("Her spelling", "svgata")
-  tab.click("She approves this")
+  enter_spelling(tab, "svgata")
   expect tab.texts(css(".chosen")) == ["ᎧᏫ ka-wi", "ᏒᎦᏔ sv-ga-ta", "ᎠᏓ a-da"]
   expect tab.is_visible("Nothing left to ask") and tab.is_disabled("Print the sheet")
 
   tab.click("Notes and spellings")
-  expect tab.texts(css(".word.approved .syllabary")) == ["ᎧᏫ", "ᏒᎦᏔ", "ᎠᏓ"]
+  expect approved(tab) == ["ᎧᏫ", "ᏒᎦᏔ", "ᎠᏓ"]
 }
 
 test "a double click answers one question, and a slip can be changed" {

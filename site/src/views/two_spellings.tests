@@ -1,8 +1,10 @@
 // A word that she has spelled two ways, for different English, has two meanings in every lesson.
 import test_tabs { BrowserTab, css }
-import ./join_steps { approve_on, spelled }
 import ./old_notebooks { old_answer, old_notebook, saved_as }
-import ./steps { approve, approved, new_lesson, questions, start_lesson }
+import ./steps {
+  approve, approve_on, approved, first_words, listed_spellings, new_lesson, questions, spelled,
+  start_lesson,
+}
 
 with test_tabs
 
@@ -15,8 +17,6 @@ fn with_wood_and_girl() -> BrowserTab {
   approve_on(tab, 5, "ata", "ᎠᏔ", is_kept: true)
   tab
 }
-
-fn first_words(tab: BrowserTab) -> List<Text> { tab.texts(css(".word:first-child .syllabary")) }
 
 test "she's asked about each phrase of a later lesson, and each answer is kept to its English" {
   set_time_limit(2m)
@@ -35,8 +35,7 @@ test "she's asked about each phrase of a later lesson, and each answer is kept t
   tab.click("Approve ᎠᏔ for ata")
   tab.click("Notes and spellings")
   expect first_words(tab) == ["ᎠᏓ", "ᎠᏔ", "ᎠᏓ"] and tab.count(css(".doubt")) == 0
-  tab.click("Word list")
-  expect tab.texts(css("tbody .spelling")) == ["ᎠᏓ", "ᎠᏓ", "ᎠᏔ", "ᎠᏔ"]
+  expect listed_spellings(tab) == ["ᎠᏓ", "ᎠᏓ", "ᎠᏔ", "ᎠᏔ"]
 }
 
 test "an answer that's recorded in the notes is kept to its phrase's English too" {

@@ -1,8 +1,8 @@
 // A word that has answers in both notebooks, and rivals in either, isn't joined.
 import test_tabs { BrowserTab, css }
-import ./join_steps { cells, counts, has_nothing_to_join, offer, word_list }
+import ./backup_steps { counts, has_nothing_to_join, offer_to_join }
 import ./old_notebooks { old_answer, old_notebook, saved_as }
-import ./steps { approved, pick }
+import ./steps { approved, cells, listed_spellings, pick, word_list }
 
 with test_tabs
 
@@ -26,7 +26,7 @@ test "a join leaves rivals as they are and shows them, and joins the word once t
   backup = old_notebook(notes, [
     old_answer("a’ta", "girl", "ᎠᏓ", 7), old_answer("kawi", "coffee", "ᎧᏫ", 7),
   ])
-  offer(tab, backup)
+  offer_to_join(tab, backup)
   expect counts(tab)
     == "Disagreements: 0, Not joined: 1, New writers: 0, New lessons: 0, New answers: 1, Changed answers: 0"
   expect cells(tab, "main") == "ᎧᏫ | kawi | “coffee”, and any other meaning | Mara | 2027-01-07"
@@ -47,14 +47,12 @@ test "a join leaves rivals as they are and shows them, and joins the word once t
 
   join(tab)
   expect approved(tab) == ["ᎠᏓ", "ᎠᏔ"]
-  tab.click("Word list")
-  expect tab.texts(css("tbody .spelling")) == ["ᎠᏓ", "ᎠᏔ", "ᎧᏫ"]
+  expect listed_spellings(tab) == ["ᎠᏓ", "ᎠᏔ", "ᎧᏫ"]
 
-  tab.click("Lesson")
   pick(tab, "girl")
   tab.click("Only where the English is “girl”")
   tab.click("She approves this")
-  offer(tab, backup)
+  offer_to_join(tab, backup)
   expect tab.count(css(not_joined)) == 0
   expect tab.texts(css("legend, .spelling")) == ["Mara's “a’ta”, just for “girl”", "ᎠᏔ", "ᎠᏓ"]
 }
@@ -68,7 +66,7 @@ fn two_spellings() -> List<Text> {
 test "a backup's rivals don't come to a word that has an answer here" {
   set_time_limit(2m)
   tab = saved_as(old_notebook(wood_twice, [two_spellings()[1]]))
-  offer(tab, old_notebook(wood_twice, two_spellings()))
+  offer_to_join(tab, old_notebook(wood_twice, two_spellings()))
   expect counts(tab)
     == "Disagreements: 0, Not joined: 1, New writers: 0, New lessons: 0, New answers: 0, Changed answers: 0"
   expect not tab.is_visible("This notebook already has all that the backup would bring.")
@@ -86,6 +84,6 @@ test "the same rivals have nothing to join, whatever their dates, unless they've
   swapped = [old_answer("a'ta", "wood", "ᎠᏔ", 7), old_answer("a’ta", "wood", "ᎠᏓ", 5)]
   expect has_nothing_to_join(tab, old_notebook(wood_twice, two_spellings()))
   expect has_nothing_to_join(tab, old_notebook(wood_twice, later))
-  offer(tab, old_notebook(wood_twice, swapped))
+  offer_to_join(tab, old_notebook(wood_twice, swapped))
   expect tab.texts(css("{not_joined} .spelling")) == ["ᎠᏓ", "ᎠᏔ", "ᎠᏔ", "ᎠᏓ"]
 }

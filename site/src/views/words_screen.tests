@@ -1,5 +1,5 @@
 import test_tabs { becomes_true, css, open_tab }
-import ./steps { approve, open_with, syllabary_line }
+import ./steps { approve, enter_spelling, open_with, syllabary_line }
 
 with test_tabs
 
@@ -35,8 +35,7 @@ test "an answer is changed from the list, and the lesson follows" {
   approve(tab, "apple", "ᏒᎦᏔ")
   tab.click("Word list")
   tab.click("ᎦᏫ")
-  tab.type("Her spelling", "kawi")
-  tab.click("She approves this")
+  enter_spelling(tab, "kawi")
   expect tab.texts(css("tbody .spelling")) == ["ᎧᏫ", "ᏒᎦᏔ"]
   tab.click("Lesson")
   expect syllabary_line(tab) == ["ᎧᏫ", "ᏒᎦᏔ"]

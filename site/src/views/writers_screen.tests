@@ -1,5 +1,5 @@
 import test_tabs { BrowserTab, css, open_tab }
-import ./steps { approve, open_with, syllabary_line }
+import ./steps { add_mapping, add_writer, approve, open_with, rename_writer, syllabary_line }
 
 with test_tabs
 
@@ -8,12 +8,8 @@ test "a mapping changes the suggestions, but never her spelling" {
   approve(tab, "rabbit", "ᏥᏍᏚ")
   tab.click("Writers")
   expect tab.texts(css(".marked button")) == ["xiyo"]
-  tab.type("They write", "X")
-  tab.type("It stands for", "s")
-  tab.click("Add")
-  tab.type("They write", "j")
-  tab.type("It stands for", "y")
-  tab.click("Add")
+  add_mapping(tab, "X", "s")
+  add_mapping(tab, "j", "y")
   tab.click("Remove the mapping for ch")
   expect tab.texts(css(".mappings span")) == ["j → y", "t → t or d", "k → k or g", "x → s"]
   expect tab.count(css(".marked button")) == 0
@@ -48,12 +44,8 @@ test "a half-typed mapping is refused, and doesn't move to another writer" {
 test "writers are added, renamed and removed, unless they have lessons" {
   tab = open_tab("/?view=writers")
   expect tab.is_disabled("Remove")
-  tab.click("New writer")
-  tab.type("Name", "Ruth")
-  tab.click("Save")
-  tab.click("Rename")
-  tab.type("Name", "Joel")
-  tab.click("Save")
+  add_writer(tab, "Ruth")
+  rename_writer(tab, "Joel")
   expect tab.is_visible("There's already a writer with that name.")
   tab.type("Name", "Ruthie")
   tab.click("Save")
@@ -66,24 +58,11 @@ test "writers are added, renamed and removed, unless they have lessons" {
 
 const english_vowels = "Spells vowels as in English"
 
-fn open_with_a_new_writer() -> BrowserTab {
-  tab = open_tab("/?view=writers")
-  tab.click("New writer")
-  tab.type("Name", "Ruth")
-  tab.click("Save")
-  tab
-}
-
-fn add_mapping(tab: BrowserTab, written: Str, sounds: Str) {
-  tab.type("They write", written)
-  tab.type("It stands for", sounds)
-  tab.click("Add")
-}
-
 fn mappings_shown(tab: BrowserTab) -> List<Text> { tab.texts(css(".mappings span")) }
 
 test "a habit asks before it replaces mappings, and names each one" {
-  tab = open_with_a_new_writer()
+  tab = open_tab("/")
+  add_writer(tab, "Ruth")
   tab.click("Doubles long vowels")
   tab.type("A word to try", "geesdi")
   tab.click(english_vowels)
@@ -102,7 +81,8 @@ test "a habit asks before it replaces mappings, and names each one" {
 }
 
 test "a habit asks about a typed mapping only if that has other sounds" {
-  tab = open_with_a_new_writer()
+  tab = open_tab("/")
+  add_writer(tab, "Ruth")
   add_mapping(tab, "j", "ts")
   tab.click("Writes j or ch for ts")
   expect tab.count(css("dialog")) == 0 and tab.is_checked("Writes j or ch for ts")
