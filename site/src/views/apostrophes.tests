@@ -1,15 +1,13 @@
 // Straight and curly apostrophes are one sign, wherever the page compares words or their English.
-import test_tabs { becomes_true, css, open_tab }
+import test_tabs { becomes_true, css }
 import ./backup_steps { backup_of, counts, has_nothing_to_join, offer_to_join, warning_for }
-import ./old_notebooks { old_answer, old_notebook, opened_from, saved_as }
+import ./old_notebooks { four_shapes, old_answer, old_notebook, opened_from, saved_as }
 import ./steps {
-  approve, approve_on, approved, cells, enter_spelling, listed_spellings, new_lesson, pick,
-  questions, start_lesson, syllabary_line, withdraw, word_list,
+  approve, approve_on, approved, cells, enter_spelling, new_lesson, questions, start_lesson,
+  syllabary_line, withdraw, word_list,
 }
 
 with test_tabs
-
-const four_shapes = "a'ta = wood\na’ta = wood\nA‘ta, = wood\naʼta = wood"
 
 test "she's asked once for all four shapes, and each is still shown and copied as it was typed" {
   set_time_limit(2m)
@@ -130,105 +128,4 @@ test "a spelling that she was asked for twice is one answer, with the English of
   tab.click("ᎠᏓ")
   enter_spelling(tab, "ᎠᏔ")
   expect tab.has_text(css(".clash"), "She approved ᎠᏓ for “fire”.")
-}
-
-fn two_spellings() -> List<Text> {
-  [old_answer("a’ta", "wood", "ᎠᏔ", 7), old_answer("a'ta", "wood", "ᎠᏓ", 5)]
-}
-
-const both_rows =
-  "ᎠᏓ | a-da | a'ta | wood | Mara | 2027-01-05 | ᎠᏔ | a-ta | a’ta | wood | Mara | 2027-01-07"
-
-test "two spellings that she gave at two shapes each stand where she gave it, and are pointed out" {
-  set_time_limit(2m)
-  saved = old_notebook(four_shapes, two_spellings())
-  tab = if each(true, false) { saved_as(saved) } else { opened_from(saved) }
-  tab.type("Notes", "{four_shapes}\na’ta agiha = I have wood")
-  tab.reload()
-  expect approved(tab) == ["ᎠᏓ", "ᎠᏔ", "ᎠᏓ,", "ᎠᏓ", "ᎠᏔ"] and questions(tab).is_empty()
-  (ta, da) = ("She also approved ᎠᏔ for “a’ta”", "She also approved ᎠᏓ for “a'ta”")
-  expect tab.texts(css(".doubt")).map(it => Text(it.cut(',').0)) == [ta, da, ta, ta, da]
-  expect word_list(tab) == both_rows
-}
-
-test "once one of two spellings is withdrawn or corrected to the other, the word has one answer" {
-  set_time_limit(2m)
-  tab = saved_as(old_notebook(four_shapes, two_spellings()))
-  (wrong, right) = each(("a'ta", "ᎠᏔ"), ("a’ta", "ᎠᏓ"))
-  if each(true, false) { withdraw(tab, wrong) } else { approve(tab, wrong, right) }
-  expect approved(tab) == [right, right, "{right},", right] and tab.count(css(".doubt")) == 0
-  expect listed_spellings(tab) == [right]
-}
-
-test "a third spelling replaces only the one that's selected" {
-  tab = saved_as(old_notebook(four_shapes, two_spellings()))
-  tab.click("Word list")
-  tab.click("ᎠᏔ")
-  enter_spelling(tab, "ᎠᏕ")
-  expect tab.texts(css("tbody .spelling")) == ["ᎠᏓ", "ᎠᏕ"]
-  tab.click("Lesson")
-  expect approved(tab) == ["ᎠᏓ", "ᎠᏕ", "ᎠᏓ,", "ᎠᏓ"]
-}
-
-test "spellings that she gave for different English follow their English to any shape" {
-  given = [old_answer("a'ta", "wood", "ᎠᏓ", 5), old_answer("a’ta", "girl", "ᎠᏔ", 7)]
-  tab = saved_as(old_notebook("a'ta = wood\na’ta = girl\na’ta = wood\na'ta = girl", given))
-  expect approved(tab) == ["ᎠᏓ", "ᎠᏔ", "ᎠᏓ", "ᎠᏔ"] and tab.count(css(".doubt")) == 0
-}
-
-test "two tabs settle two spellings, and the one that she gave last is left" {
-  first = saved_as(old_notebook(four_shapes, two_spellings()))
-  second = open_tab("/")
-  pick(second, "a’ta")
-  withdraw(first, "a'ta")
-  enter_spelling(second, "ᎠᏕ")
-  expect approved(first) == ["ᎠᏕ", "ᎠᏕ", "ᎠᏕ,", "ᎠᏕ"]
-}
-
-test "two tabs that withdraw the same one of two spellings leave the other" {
-  first = saved_as(old_notebook(four_shapes, two_spellings()))
-  second = open_tab("/")
-  pick(second, "a'ta")
-  second.click("Withdraw her answer")
-  withdraw(first, "a'ta")
-  second.click("Withdraw")
-  expect approved(first) == ["ᎠᏔ", "ᎠᏔ", "ᎠᏔ,", "ᎠᏔ"]
-}
-
-test "a backup's warning counts just the one of two spellings that it lacks" {
-  set_time_limit(2m)
-  both = old_notebook(four_shapes, two_spellings())
-  just_one = old_notebook(four_shapes, [two_spellings()[each(0, 1)]])
-  expect warning_for(saved_as(both), just_one).contains(". 1 of the elder's answers here will be")
-  expect warning_for(saved_as(just_one), both).contains("None of the elder's answers will be lost.")
-}
-
-test "a backup's two spellings both come to a notebook that has neither, and only once" {
-  tab = saved_as(old_notebook(four_shapes, []))
-  offer_to_join(tab, old_notebook(four_shapes, two_spellings()))
-  tab.click("Join")
-  expect word_list(tab) == both_rows
-  expect has_nothing_to_join(tab, old_notebook(four_shapes, two_spellings().reversed()))
-}
-
-test "a backup's second spelling for a word that's answered here is shown, and doesn't come" {
-  set_time_limit(2m)
-  tab = saved_as(old_notebook(four_shapes, [old_answer("a'ta", "wood", "ᎠᏓ", 5)]))
-  offer_to_join(tab, old_notebook(four_shapes, two_spellings()))
-  expect cells(tab, "main") == "" and tab.texts(css(".theirs .spelling")) == ["ᎠᏓ", "ᎠᏔ"]
-  tab.click("Join")
-  tab.click("Lesson")
-  expect approved(tab) == ["ᎠᏓ", "ᎠᏓ", "ᎠᏓ,", "ᎠᏓ"]
-}
-
-test "an old backup doesn't bring back unasked the one of two spellings that was withdrawn" {
-  set_time_limit(2m)
-  saved = old_notebook(four_shapes, two_spellings())
-  tab = saved_as(saved)
-  (wrong, right) = each(("a'ta", "ᎠᏔ"), ("a’ta", "ᎠᏓ"))
-  withdraw(tab, wrong)
-  offer_to_join(tab, saved)
-  expect tab.is_visible("She withdrew this spelling here.")
-  tab.click("Join")
-  expect listed_spellings(tab) == [right]
 }

@@ -21,6 +21,14 @@ pub fn old_answer(
   "[{word_key},\{\"word_key\":{word_key},\"token\":{token},{rest}}]"
 }
 
+pub const four_shapes = "a'ta = wood\na’ta = wood\nA‘ta, = wood\naʼta = wood"
+
+// Two rivals for "wood". The straight apostrophe's is the first rival, though it's saved last.
+pub const wood_rivals: List<Text> = [
+  old_answer("a’ta", "wood", "ᎠᏔ", 7),
+  old_answer("a'ta", "wood", "ᎠᏓ", 5),
+]
+
 // The sample, with a new lesson of Mara's and these answers of that time.
 pub fn old_notebook(notes: Str, given: [Text]) -> Text {
   var book = sample.notebook()

@@ -1,7 +1,7 @@
 // A word that has answers in both notebooks, and rivals in either, isn't joined.
 import test_tabs { BrowserTab, css }
 import ./backup_steps { counts, has_nothing_to_join, offer_to_join }
-import ./old_notebooks { old_answer, old_notebook, saved_as }
+import ./old_notebooks { old_answer, old_notebook, saved_as, wood_rivals }
 import ./steps { approved, cells, listed_spellings, pick, word_list }
 
 with test_tabs
@@ -59,14 +59,10 @@ test "a join leaves rivals as they are and shows them, and joins the word once t
 
 const wood_twice = "a'ta = wood\na’ta = wood"
 
-fn two_spellings() -> List<Text> {
-  [old_answer("a'ta", "wood", "ᎠᏓ", 5), old_answer("a’ta", "wood", "ᎠᏔ", 7)]
-}
-
 test "a backup's rivals don't come to a word that has an answer here" {
   set_time_limit(2m)
-  tab = saved_as(old_notebook(wood_twice, [two_spellings()[1]]))
-  offer_to_join(tab, old_notebook(wood_twice, two_spellings()))
+  tab = saved_as(old_notebook(wood_twice, [wood_rivals[0]]))
+  offer_to_join(tab, old_notebook(wood_twice, each(wood_rivals, wood_rivals.reversed())))
   expect counts(tab)
     == "Disagreements: 0, Not joined: 1, New writers: 0, New lessons: 0, New answers: 0, Changed answers: 0"
   expect not tab.is_visible("This notebook already has all that the backup would bring.")
@@ -79,10 +75,11 @@ test "a backup's rivals don't come to a word that has an answer here" {
 
 test "the same rivals have nothing to join, whatever their dates, unless they've changed places" {
   set_time_limit(2m)
-  tab = saved_as(old_notebook(wood_twice, two_spellings()))
+  saved = old_notebook(wood_twice, each(wood_rivals, wood_rivals.reversed()))
+  tab = saved_as(saved)
   later = [old_answer("a’ta", "Wood", "ᎠᏔ", 8), old_answer("a'ta", "wood", "ᎠᏓ", 9)]
   swapped = [old_answer("a'ta", "wood", "ᎠᏔ", 7), old_answer("a’ta", "wood", "ᎠᏓ", 5)]
-  expect has_nothing_to_join(tab, old_notebook(wood_twice, two_spellings()))
+  expect has_nothing_to_join(tab, saved)
   expect has_nothing_to_join(tab, old_notebook(wood_twice, later))
   offer_to_join(tab, old_notebook(wood_twice, swapped))
   expect tab.texts(css("{not_joined} .spelling")) == ["ᎠᏓ", "ᎠᏔ", "ᎠᏔ", "ᎠᏓ"]
