@@ -1,7 +1,9 @@
 // Straight and curly apostrophes are one sign, wherever the page compares words or their English.
 import test_tabs { becomes_true, css }
 import ./backup_steps { backup_of, counts, has_nothing_to_join, offer_to_join, warning_for }
-import ./old_notebooks { four_shapes, old_answer, old_notebook, opened_from, saved_as }
+import ./old_notebooks {
+  four_shapes, old_answer, old_notebook, opened_from, saved_as, with_withdrawal,
+}
 import ./steps {
   approve, approve_on, approved, cells, enter_spelling, new_lesson, questions, start_lesson,
   syllabary_line, withdraw, word_list,
@@ -112,8 +114,7 @@ test "an answer that was saved at a curly apostrophe is found, in the notebook a
 }
 
 test "a withdrawal that was saved at a curly apostrophe is still remembered" {
-  withdrawal = `"withdrawals":[{"writer_name":"Mara","word":"a’ta","spelling":"ᎠᏓ"}]`
-  tab = saved_as(old_notebook(four_shapes, []).replace(`"withdrawals":[]`, withdrawal))
+  tab = saved_as(with_withdrawal(old_notebook(four_shapes, []), "a’ta", "ᎠᏓ"))
   shape = each("a'ta", "a’ta")
   offer_to_join(tab, old_notebook(four_shapes, [old_answer(shape, "wood", "ᎠᏓ", 5)]))
   expect tab.is_visible("She withdrew this spelling here.")

@@ -1,5 +1,6 @@
 // English is the same whatever its spaces, and whatever punctuation is at its ends.
-import test_tabs { css }
+import test_tabs { css, open_tab }
+import ./backup_steps { backup_of, offer_to_join }
 import ./old_notebooks { old_answer, old_notebook, opened_from, saved_as }
 import ./steps {
   approve, approve_on, approved, listed_spellings, new_lesson, spelled, syllabary_line, word_list,
@@ -73,4 +74,18 @@ test "a word whose English differs only by a full stop is asked once, and has on
   tab.click("Approve ᎠᏔ for Ata")
   tab.click("Notes and spellings")
   expect spelled(tab, "ata agiha = I have it") == "ᎠᏔ ᎠᎩᎭ"
+}
+
+test "a phrase's English, and having none, are worded one way in the word list and another in a join" {
+  set_time_limit(2m)
+  tab = new_lesson("svgta agiha = I have an apple.\nkawi")
+  approve(tab, "svgta", "ᏒᎦᏔ")
+  approve(tab, "kawi", "ᎧᏫ", is_kept: true)
+  tab.click("Word list")
+  expect tab.texts(css("tbody td:nth-child(4)")) == ["", "in “I have an apple.”"]
+
+  other = open_tab("/", browser: "laptop")
+  offer_to_join(other, backup_of(tab))
+  expect other.texts(css("tbody td:nth-child(3)"))
+    == ["“I have an apple.”, and any other meaning", "only the word with no English"]
 }

@@ -36,6 +36,12 @@ pub fn old_notebook(notes: Str, given: [Text]) -> Text {
   json.encode(book).replace(`"by_word":[]`, "\"by_word\":[{given.join(",")}]")
 }
 
+// The notebook with a withdrawal of Mara's, which is saved under `word` just as that's typed.
+pub fn with_withdrawal(saved: Str, word: Str, spelling: Str) -> Text {
+  withdrawal = json.fill(`{"writer_name": "Mara", "word": ?, "spelling": ?}`, word, spelling)
+  saved.replace(`"withdrawals":[]`, "\"withdrawals\":[{withdrawal}]")
+}
+
 pub fn saved_as(text: Str) -> BrowserTab {
   tab = open_tab("/")
   tab.store(:unsent, "notebook", text)

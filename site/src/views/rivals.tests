@@ -1,10 +1,11 @@
 // An old notebook may have two rivals of hers for what is now one word, which are its rivals.
 // unjoined.tests has more on how a join treats them.
-import test_tabs { css, open_tab }
+import test_tabs { BrowserTab, css, open_tab }
 import ./backup_steps { has_nothing_to_join, offer_to_join, warning_for }
 import ./old_notebooks { four_shapes, old_answer, old_notebook, opened_from, saved_as, wood_rivals }
 import ./steps {
-  approve, approved, cells, enter_spelling, listed_spellings, pick, questions, withdraw, word_list,
+  approve, approved, cells, enter_spelling, listed_spellings, pick, questions, withdraw,
+  withdraw_from_list, word_list,
 }
 
 with test_tabs
@@ -103,4 +104,25 @@ test "an old backup doesn't bring back unasked the one of two rivals that was wi
   expect tab.is_visible("She withdrew this spelling here.")
   tab.click("Join")
   expect listed_spellings(tab) == [right]
+}
+
+test "three rivals each stand where she gave them, and two still do once the first is withdrawn" {
+  set_time_limit(2m)
+  notes = "a'ta = wood\na’ta = wood\naʼta = wood"
+  tab = saved_as(old_notebook(notes, wood_rivals + [old_answer("aʼta", "wood", "ᎠᏕ", 8)]))
+  expect approved(tab) == ["ᎠᏓ", "ᎠᏔ", "ᎠᏕ"]
+  expect also_approved(tab) == ["ᎠᏕ", "ᎠᏔ", "ᎠᏓ", "ᎠᏕ", "ᎠᏓ", "ᎠᏔ"]
+  just_one = old_notebook(notes, [wood_rivals[0]])
+  expect warning_for(tab, just_one).contains(". 2 of the elder's answers here will be lost.")
+
+  withdraw_from_list(tab, "ᎠᏓ")
+  tab.reload()
+  tab.type("Notes", "a’ta = wood\naʼta = wood")
+  expect approved(tab) == ["ᎠᏔ", "ᎠᏕ"] and also_approved(tab) == ["ᎠᏕ", "ᎠᏔ"]
+  expect listed_spellings(tab) == ["ᎠᏔ", "ᎠᏕ"]
+}
+
+// The spelling that each note points out.
+fn also_approved(tab: BrowserTab) -> List<Text> {
+  tab.texts(css(".doubt")).map(it => Text(it.replace("She also approved ", "").cut(' ').0))
 }

@@ -1,5 +1,7 @@
 import test_tabs { css, open_tab, wait }
-import ./steps { approved, enter_spelling, open_with, pick, start_lesson, syllabary_line }
+import ./steps {
+  approved, enter_spelling, new_lesson, open_with, pick, spelled, start_lesson, syllabary_line,
+}
 
 with test_tabs
 
@@ -83,4 +85,19 @@ test "an h or a y that may begin a syllable sends an English speller's word to h
   expect syllabary_line(tab) == ["[?]", "[?]", "[?]"]
   tab.click("Elder's sheet")
   expect tab.texts(css(".choice [lang=chr]")) == ["ᏙᎢᏧ", "ᏙᎯᏧ", "ᏙᎢᏧ", "ᏙᎯᏧ", "ᎡᎥ", "ᎠᏴ"]
+}
+
+test "a word that two lessons give two meanings is asked for each, if both are on the sheet" {
+  set_time_limit(2m)
+  tab = new_lesson("ata = wood")
+  start_lesson(tab, "Mara", "ata = girl")
+  tab.click("Elder's sheet")
+  expect tab.texts(css(".question .meaning")) == ["“girl”"]
+  tab.click("Include every lesson")
+  expect tab.texts(css(".question h3"))[..2] == ["ata", "ata"]
+  expect tab.texts(css(".question .meaning"))[..2] == ["“girl”", "“wood”"]
+
+  tab.click(css(".question:first-of-type button.choice", showing: "ᎠᏔ"))
+  tab.click("Notes and spellings")
+  expect spelled(tab, "ata = girl\nata = wood\nata") == "ᎠᏔ [?] [?]"
 }

@@ -2,8 +2,8 @@
 import test_tabs { BrowserTab, css }
 import ./old_notebooks { old_answer, old_notebook, saved_as }
 import ./steps {
-  approve, approve_on, approved, first_words, listed_spellings, new_lesson, questions, spelled,
-  start_lesson,
+  approve, approve_on, approved, enter_spelling, first_words, listed_spellings, new_lesson, pick,
+  questions, spelled, start_lesson, withdraw_from_list,
 }
 
 with test_tabs
@@ -88,4 +88,45 @@ test "two spellings for just the same English don't give the word two meanings" 
     old_answer("ata", "girl.", "ᎠᏔ", 7, is_kept: true),
   ]
   expect questions(saved_as(old_notebook(phrases, given))) == ["ata", "ᎠᏓ", "ᎠᏔ"]
+}
+
+const two_meanings = "“ata” has more than one meaning here, and she wasn't asked about this one. If it's another word, select it and ask her."
+
+test "a use that may be another word has one note, and its answer starts out kept to its English" {
+  set_time_limit(2m)
+  tab = new_lesson("ata agiha = I have wood")
+  approve(tab, "ata", "ᎠᏓ")
+  tab.type("Notes", "ata = girl")
+  approve(tab, "ata", "ᎠᏔ", is_kept: true)
+
+  notes = "ata = firewood\nata osda = it is good"
+  tab.type("Notes", notes)
+  expect approved(tab) == ["ᎠᏓ", "ᎠᏓ"] and tab.texts(css(".doubt")) == [two_meanings, not_asked]
+  for at, english in ["firewood", "it is good"] {
+    tab.click(css(".passage:nth-child({at + 1}) .word:first-child"))
+    expect tab.is_checked("Only where the English is “{english}”")
+    tab.click("Cancel")
+  }
+
+  tab.type("Notes", "ata = log")
+  pick(tab, "ata")
+  tab.click("Only where the English is “log”")
+  enter_spelling(tab, "ᎠᏓ")
+  tab.type("Notes", notes)
+  expect tab.texts(css(".doubt")) == [
+    "She approved “ata” when it meant “log”. If this is another word, select it and ask her.",
+    not_asked,
+  ]
+}
+
+test "the phrases are one question again once one of her two spellings is withdrawn" {
+  set_time_limit(2m)
+  tab = with_wood_and_girl()
+  tab.type("Notes", "ata agiha = I have wood\nata osda = the girl is good")
+  expect questions(tab) == ["ata", "ᎠᏓ", "ᎠᏔ", "ata", "ᎠᏓ", "ᎠᏔ"]
+
+  withdraw_from_list(tab, "ᎠᏔ")
+  expect first_words(tab) == ["[?]", "[?]"] and questions(tab) == ["ata", "ᎠᏓ", "ᎠᏔ"]
+  tab.click("Elder's sheet")
+  expect tab.texts(css(".context > *")) == ["ata agiha", "I have wood"]
 }

@@ -91,6 +91,15 @@ pub fn listed_spellings(tab: BrowserTab) -> List<Text> {
   spellings
 }
 
+// Withdraws a row of the word list, and goes on to the lesson.
+pub fn withdraw_from_list(tab: BrowserTab, spelling: Str) {
+  tab.click("Word list")
+  tab.click(spelling)
+  tab.click("Withdraw her answer")
+  tab.click("Withdraw")
+  tab.click("Lesson")
+}
+
 // This and the next three open the Writers screen, and stay there.
 pub fn add_writer(tab: BrowserTab, name: Str) {
   tab.click("Writers")

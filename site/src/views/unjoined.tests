@@ -2,7 +2,7 @@
 import test_tabs { BrowserTab, css }
 import ./backup_steps { counts, has_nothing_to_join, offer_to_join }
 import ./old_notebooks { old_answer, old_notebook, saved_as, wood_rivals }
-import ./steps { approved, cells, listed_spellings, pick, word_list }
+import ./steps { approved, cells, listed_spellings, pick, start_lesson, word_list }
 
 with test_tabs
 
@@ -83,4 +83,23 @@ test "the same rivals have nothing to join, whatever their dates, unless they've
   expect has_nothing_to_join(tab, old_notebook(wood_twice, later))
   offer_to_join(tab, old_notebook(wood_twice, swapped))
   expect tab.texts(css("{not_joined} .spelling")) == ["ᎠᏓ", "ᎠᏔ", "ᎠᏔ", "ᎠᏓ"]
+}
+
+fn joels(spelling: Str) -> Text {
+  old_answer("a'ta", "wood", spelling, 5).replace(`"writer_id":1`, `"writer_id":2`)
+}
+
+test "one writer's rivals don't hold back another's word" {
+  set_time_limit(2m)
+  tab = saved_as(old_notebook(wood_twice, wood_rivals + [joels("ᎠᏓ")]))
+  offer_to_join(tab, old_notebook(wood_twice, [old_answer("a'ta", "wood", "ᎠᏕ", 8), joels("ᎠᏔ")]))
+  expect counts(tab)
+    == "Disagreements: 1, Not joined: 1, New writers: 0, New lessons: 0, New answers: 0, Changed answers: 0"
+  expect tab.texts(css("legend")) == ["Joel's “a'ta”, for any meaning", "Mara's “a'ta”"]
+
+  tab.click(css(".theirs input"))
+  join(tab)
+  expect approved(tab) == ["ᎠᏓ", "ᎠᏔ"]
+  start_lesson(tab, "Joel", wood_twice)
+  expect approved(tab) == ["ᎠᏔ", "ᎠᏔ"]
 }
