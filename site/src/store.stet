@@ -39,6 +39,7 @@ pub live syllable_chart = @book.chart
 pub live all_writers: List<Writer> = @book.writers.values()
 pub live elders_answers = @book.answers
 pub live spelling = Speller(@syllable_chart, @all_writers, @elders_answers)
+pub live spelled_two_ways = @spelling.spelled_two_ways
 
 // Each tab has its own open lesson. Until one is chosen, that's the newest.
 live chosen_lesson = storage.slot("lesson", 0, area: :session)

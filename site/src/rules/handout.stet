@@ -6,15 +6,7 @@ import ./writers { Writer }
 
 // A word and its spelling stay together, so they can't get out of line. A number or a bullet has no
 // verdict. `rivals` has her other spellings for it, which she gave where it was typed another way.
-// It `is_spelled_two_ways` if she has different spellings of it for different English, in any
-// lesson.
-pub data Word {
-  token: Token,
-  word_key: WordKey,
-  verdict: Verdict?,
-  rivals: List<Answer>,
-  is_spelled_two_ways: Bool,
-}
+pub data Word { token: Token, word_key: WordKey, verdict: Verdict?, rivals: List<Answer> }
 
 pub data Passage { phrase: Phrase, words: List<Word> }
 pub type Row = heading(Text) | passage(Passage)
@@ -68,13 +60,11 @@ pub fn convert_phrase(phrase: Phrase, writer: Writer, spelling: Speller) -> Pass
 }
 
 pub fn convert_token(token: Token, writer: Writer, spelling: Speller) -> Word {
-  word_key = spelling.key_for(writer.id, token)
   Word {
     token,
-    word_key,
+    word_key: spelling.key_for(writer.id, token),
     verdict: if notes.is_word(token.written) { spelling.verdict(writer, token) } else { none },
     rivals: spelling.passed_over(writer.id, token),
-    is_spelled_two_ways: spelling.spelled_two_ways.has(word_key.word_alone()),
   }
 }
 
@@ -107,14 +97,6 @@ pub fn Word.is_undecided(self) -> Bool {
   claim if @verdict is some(verdict) { result == (verdict is not :approved(_) | :suggested(_)) }
 
   @verdict is some(:undecided(_))
-}
-
-// If her answer was given for other English, this returns that. The answer still stands, but the
-// apprentice should look at whether it's the same word.
-pub fn Word.other_meaning(self) -> Text? {
-  :approved(answer) = try @verdict else return none
-  asked = try answer.tokens().first_where(token => not token.meaning.is_empty())
-  if @token.meaning.is_empty() or answer.is_about(@word_key) { none } else { asked.meaning }
 }
 
 pub fn Handout.passages(self) -> List<Passage> {

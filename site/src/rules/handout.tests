@@ -48,12 +48,6 @@ test "quoted speech pastes with a column for each word" {
     == [[`"ᎣᏏᏲ,`, `ᏂᎯᎾ?"`], [`"Osiyo,`, `nihina?"`], ["hello", "and you"]]
 }
 
-test "an answer that was given for other English is pointed out" {
-  hers = Answer { ..answer(1, "ata", "ᎠᏓ"), token: Token { written: "ata", meaning: "wood" } }
-  passages = converted("ata = Wood\nata\nata = young woman", [hers]).passages()
-  expect passages.map(it => it.words[0].other_meaning() else "same") == ["same", "same", "wood"]
-}
-
 test "any text can be converted" (text: Text) {
   other_breaks = text.replace("\r\n", "\n")
     .char_list()

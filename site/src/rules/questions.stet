@@ -1,66 +1,10 @@
 // Gathers the words to ask the elder about, so that she's asked about each of them once.
 import ./answers { Answer, WordKey }
 import ./handout { Passage, Word }
+import ./homographs { Homographs }
 
 // `word_key` is where her answer will be filed. The word and its passage are the first use.
 pub data Question { word_key: WordKey, word: Word, passage: Passage }
-
-// The words that a writer has given more than one meaning here, or that she has spelled two ways.
-// Each may really be two words.
-pub fn homographs(passages: [Passage]) -> Set<WordKey> {
-  claim every passage in passages { has_two_ways(result, passage.words) }
-
-  var first_meanings = Map<WordKey, Text>(), found = Set<WordKey>()
-  for at, passage in passages {
-    for position, word in passage.words {
-      invariant every done in passages[..at] { has_two_ways(found, done.words) }
-      invariant has_two_ways(found, passage.words[..position])
-
-      (word_key, meaning) = (word.word_key.word_alone(), word.word_key.meaning)
-      if word.is_spelled_two_ways { found.add(word_key) }
-      if word.token.meaning.is_empty() { continue }
-      if first_meanings.get_or_insert(word_key, meaning) != meaning { found.add(word_key) }
-    }
-  }
-
-  found
-}
-
-spec fn has_two_ways(found: Set<WordKey>, words: [Word]) -> Bool {
-  every word in words {
-    if word.is_spelled_two_ways { found.has(word.word_key.word_alone()) }
-  }
-}
-
-// An answer is usually for the word in any sense, but a homograph gets one for each meaning.
-fn filing_key(word: Word, homographs: Set<WordKey>) -> WordKey {
-  if word.verdict is some(:approved(answer)) { return answer.word_key }
-  if homographs.has(word.word_key.word_alone()) {
-    word.word_key
-  } else {
-    word.word_key.in_any_sense()
-  }
-}
-
-// Whether the word is a homograph, and shows an answer that she gave for another use of it.
-pub fn borrows_answer(word: Word, homographs: Set<WordKey>) -> Bool {
-  some(:approved(answer)) = word.verdict else return false
-  homographs.has(word.word_key.word_alone()) and not answer.is_about(word.word_key)
-}
-
-// Where to file an answer for a word that's selected in the notes. If it may be another word than
-// the one that she has answered, the new answer goes beside that one and not in its place.
-pub fn key_to_record(word: Word, homographs: Set<WordKey>) -> WordKey {
-  // Of a word with two meanings, it replaces no answer but one for this very meaning.
-  claim if homographs.has(word.word_key.word_alone()) and result != word.word_key {
-    word.verdict is some(:approved(answer))
-      and result == answer.word_key
-      and answer.was_given_for(word.word_key)
-  }
-
-  may_be_another = word.other_meaning() is not none or borrows_answer(word, homographs)
-  if may_be_another { word.word_key } else { filing_key(word, homographs) }
-}
 
 // Whether an answer to the question would be found for the word.
 spec fn settles(question: Question, word: Word) -> Bool {
@@ -78,19 +22,16 @@ spec fn shows_its_word(question: Question, passages: [Passage]) -> Bool {
     }
 }
 
-spec fn has_marked(
-  questions: Map<WordKey, Question>,
-  words: [Word],
-  ambiguous: Set<WordKey>,
-) -> Bool {
+spec fn has_marked(questions: Map<WordKey, Question>, words: [Word], found: Homographs) -> Bool {
   every word in words {
-    if word.is_undecided() { questions.has(filing_key(word, ambiguous)) }
+    if word.is_undecided() { questions.has(found.filing_key(word)) }
   }
 }
 
 // Marked words are always asked. `just_answered` keeps questions in their places while she works.
 pub fn gather(
   passages: [Passage],
+  spelled_two_ways: Set<WordKey>,
   checks_suggestions: Bool,
   just_answered: Set<WordKey>,
 ) -> List<Question> {
@@ -106,7 +47,7 @@ pub fn gather(
   // One that she has spelled two ways has a question for its own English.
   claim every passage in passages {
     every word in passage.words {
-      if word.is_undecided() and word.is_spelled_two_ways {
+      if word.is_undecided() and spelled_two_ways.has(word.word_key.word_alone()) {
         any question in result { question.word_key == word.word_key }
       }
     }
@@ -116,7 +57,7 @@ pub fn gather(
   claim result.all_distinct(question => question.word_key)
   claim every question in result { shows_its_word(question, passages) }
 
-  ambiguous = homographs(passages)
+  found = Homographs(passages, spelled_two_ways)
   var questions = Map<WordKey, Question>()
   for at, passage in passages {
     invariant every filed, question in questions {
@@ -124,10 +65,10 @@ pub fn gather(
     }
 
     for position, word in passage.words {
-      invariant every done in passages[..at] { has_marked(questions, done.words, ambiguous) }
-      invariant has_marked(questions, passage.words[..position], ambiguous)
+      invariant every done in passages[..at] { has_marked(questions, done.words, found) }
+      invariant has_marked(questions, passage.words[..position], found)
 
-      word_key = filing_key(word, ambiguous)
+      word_key = found.filing_key(word)
       is_asked = match word.verdict else continue {
         :undecided(_) => true
         :suggested(_) => checks_suggestions

@@ -6,30 +6,41 @@ fn passages_of(text: Str, given: [Answer] = []) -> List<Passage> {
   handout.convert(text, mara, speller_with([mara], given)).passages()
 }
 
+fn sheet_for(
+  text: Str,
+  given: [Answer] = [],
+  checks_suggestions: Bool = false,
+  just_answered: Set<WordKey> = Set(),
+) -> List<Question> {
+  spelled_two_ways = speller_with([mara], given).spelled_two_ways
+  gather(passages_of(text, given), spelled_two_ways, checks_suggestions, just_answered)
+}
+
 fn shown(questions: [Question]) -> List<Text> {
   questions.map(it => "{it.word_key.word}/{it.word_key.meaning}/{it.choices().join(" ")}")
 }
 
 test "each marked word is asked once, in the order of the notes" {
-  passages = passages_of("1. Svgta ama = apple | water\nkawi svgta. = coffee and an apple")
-  expect shown(gather(passages, false, Set())) == ["svgta//", "kawi//ᎧᏫ ᎦᏫ"]
-  expect shown(gather(passages, true, Set())) == ["svgta//", "ama//ᎠᎹ", "kawi//ᎧᏫ ᎦᏫ"]
+  text = "1. Svgta ama = apple | water\nkawi svgta. = coffee and an apple"
+  expect shown(sheet_for(text)) == ["svgta//", "kawi//ᎧᏫ ᎦᏫ"]
+  expect shown(sheet_for(text, checks_suggestions: true)) == ["svgta//", "ama//ᎠᎹ", "kawi//ᎧᏫ ᎦᏫ"]
 }
 
 test "a word with two meanings is asked for each, and one answer doesn't settle the other" {
   text = "ata = wood\nata = young woman\nata agiha = I have wood"
-  expect shown(gather(passages_of(text), false, Set()))
+  expect shown(sheet_for(text))
     == ["ata/wood/ᎠᏔ ᎠᏓ", "ata/young woman/ᎠᏔ ᎠᏓ", "ata/i have wood/ᎠᏔ ᎠᏓ"]
 
-  passages = passages_of(text, [answer(1, "ata", "ᎠᏓ", meaning: "wood")])
-  expect shown(gather(passages, false, Set())) == ["ata/young woman/ᎠᏓ ᎠᏔ", "ata/i have wood/ᎠᏓ ᎠᏔ"]
+  given = [answer(1, "ata", "ᎠᏓ", meaning: "wood")]
+  expect shown(sheet_for(text, given)) == ["ata/young woman/ᎠᏓ ᎠᏔ", "ata/i have wood/ᎠᏓ ᎠᏔ"]
 }
 
 test "a question that was just answered keeps its place" {
   hers = answer(1, "kawi", "ᎧᏫ")
-  passages = passages_of("kawi\nsvgta", [hers])
-  expect shown(gather(passages, true, Set())) == ["svgta//"]
-  expect shown(gather(passages, false, Set.of([hers.word_key]))) == ["kawi//", "svgta//"]
+  text = "kawi\nsvgta"
+  expect shown(sheet_for(text, [hers], checks_suggestions: true)) == ["svgta//"]
+  expect shown(sheet_for(text, [hers], just_answered: Set.of([hers.word_key])))
+    == ["kawi//", "svgta//"]
 }
 
 // With so few words and meanings, the same word often comes back with other English.
@@ -54,7 +65,7 @@ test "her sheet settles every mark, and no later answer changes an earlier one" 
   for entries in [earlier, earlier + later] {
     text = entries.map(entry => entry.line).join("\n")
     before = passages_of(text, given).flat_map(passage => passage.words)
-    for question in gather(passages_of(text, given), false, Set()) {
+    for question in sheet_for(text, given) {
       hers = answer(1, question.word.token.written, "Ꭰ".repeat(given.size + 1))
       given.push(Answer { ..hers, word_key: question.word_key })
     }
@@ -69,11 +80,11 @@ test "her sheet settles every mark, and no later answer changes an earlier one" 
 
 test "an answer takes no question off her sheet but its own" (entries: Entries) {
   text = entries.map(entry => entry.line).join("\n")
-  asked = gather(passages_of(text), false, Set())
+  asked = sheet_for(text)
   for question in asked {
     // This is one of the chart's spellings for "ata", so it puts no other word in doubt.
     hers = Answer { ..answer(1, question.word.token.written, "ᎠᏓ"), word_key: question.word_key }
-    left = gather(passages_of(text, [hers]), false, Set()).map(it => it.word_key)
+    left = sheet_for(text, [hers]).map(it => it.word_key)
     expect left == asked.map(it => it.word_key).filter(it => it != question.word_key)
   }
 }
@@ -111,7 +122,7 @@ test "once she has spelled a word two ways, no spelling passes for hers in other
   var asked = Map.of([(first, "ᎠᏓ"), (second, "ᎠᏔ")], ((use, it)) => (Text(use.english), Text(it)))
   text = uses.map(it => it.line).join("\n")
   lines = passages_of(text, given)
-  for question in gather(lines, false, Set()) {
+  for question in sheet_for(text, given) {
     english = uses[lines.find(question.passage) else panic("it's one of the lines")].english
     expect not asked.has(english)
     hers = answer(1, "ata", "Ꭰ".repeat(given.size))
@@ -120,10 +131,11 @@ test "once she has spelled a word two ways, no spelling passes for hers in other
   }
 
   // Each use has her spelling for its own English, or else one for any meaning that's pointed out.
-  ambiguous = homographs(passages_of(text, given))
+  found = Homographs(passages_of(text, given), speller_with([mara], given).spelled_two_ways)
   for at, word in first_words(uses, given) {
     own = asked.get(uses[at].english)
     expect word.syllabary() == (own else "ᎠᏓ") and (own is not none or not is_kept)
-    expect borrows_answer(word, ambiguous) == (own is none)
+    expect (found.doubt(word) is some(:approved_for(_) | :two_meanings | :two_spellings))
+      == (own is none)
   }
 }

@@ -1,21 +1,18 @@
 // Draws a handout's three lines. Each word is one column, so its lines wrap together.
-import ../rules/answers { WordKey }
 import ../rules/handout { Handout, Passage, Word }
-import ../rules/questions
+import ../rules/homographs { Doubt, Homographs }
 import ./answer_dialog
 
-// With `is_draft`, each word is a button that sends `on.pick`, and doubtful lines get a note.
-pub view Interlinear(handout: Handout, is_draft: Bool = false, on.pick: Word) {
-  live homographs = questions.homographs(handout.passages())
-
+// With `homographs` it's a draft, where each word is a button that sends `on.pick`, and doubtful
+// lines get a note.
+pub view Interlinear(handout: Handout, homographs: Homographs? = none, on.pick: Word) {
   <div class="interlinear">
     for i, row in handout.rows key i {
       match row {
         :heading(title) => <h3>{title}</h3>
         :passage(passage) => <PassageLines
           passage={passage}
-          homographs={@homographs}
-          is_draft={is_draft}
+          homographs={homographs}
           on.pick={on.pick(value)}
         />
       }
@@ -23,11 +20,11 @@ pub view Interlinear(handout: Handout, is_draft: Bool = false, on.pick: Word) {
   </div>
 }
 
-view PassageLines(passage: Passage, homographs: Set<WordKey>, is_draft: Bool, on.pick: Word) {
+view PassageLines(passage: Passage, homographs: Homographs?, on.pick: Word) {
   <div class="passage" class.long={is_long(passage)}>
     <div class="words">
       for i, word in passage.words key i {
-        if is_draft and word.verdict is not none {
+        if homographs is not none and word.verdict is not none {
           <button
             type="button"
             class="plain word {status(word)}"
@@ -44,11 +41,11 @@ view PassageLines(passage: Passage, homographs: Set<WordKey>, is_draft: Bool, on
     if passage.phrase.gloss != :word_by_word and not passage.phrase.english.is_empty() {
       <p class="english whole">{passage.phrase.english}</p>
     }
-    if is_draft { <Doubts passage={passage} homographs={homographs}/> }
+    if homographs is some(found) { <Doubts passage={passage} homographs={found}/> }
   </div>
 }
 
-view Doubts(passage: Passage, homographs: Set<WordKey>) {
+view Doubts(passage: Passage, homographs: Homographs) {
   if passage.phrase.gloss is :miscounted(parts, words) {
     <p class="doubt">
       "This line has {words.with_noun("word", "words")} but {parts} pieces of English, so they aren't paired up."
@@ -63,19 +60,19 @@ view Doubts(passage: Passage, homographs: Set<WordKey>) {
         "She also approved {rival.spelling} for “{rival.token.parts().word}”, when asked about {answer_dialog.english_of_all(rival.tokens())}. Ask her which is right here. If one is a mistake, withdraw it from the word list."
       </p>
     }
-    if word.other_meaning() is some(asked) {
-      <p class="doubt">
-        "She approved “{word.token.parts().word}” when it meant “{asked}”. If this is another word, select it and ask her."
-      </p>
-    } else if not word.token.meaning.is_empty() and questions.borrows_answer(word, homographs) {
-      <p class="doubt">
-        "“{word.token.parts().word}” has more than one meaning here, and she wasn't asked about this one. If it's another word, select it and ask her."
-      </p>
-    } else if word.is_spelled_two_ways and questions.borrows_answer(word, homographs) {
-      <p class="doubt">
-        "She has spelled “{word.token.parts().word}” more than one way, and wasn't asked about this use. If it's another word, select it and ask her."
-      </p>
+    if homographs.doubt(word) is some(doubt)
+        and note_for(doubt, word.token.parts().word) is some(note) {
+      <p class="doubt">{note}</p>
     }
+  }
+}
+
+fn note_for(doubt: Doubt, word: Str) -> Text? {
+  match doubt {
+    :approved_for(english) => "She approved “{word}” when it meant “{english}”. If this is another word, select it and ask her."
+    :two_meanings => "“{word}” has more than one meaning here, and she wasn't asked about this one. If it's another word, select it and ask her."
+    :two_spellings => "She has spelled “{word}” more than one way, and wasn't asked about this use. If it's another word, select it and ask her."
+    :unnoted => none
   }
 }
 

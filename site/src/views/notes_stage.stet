@@ -1,7 +1,7 @@
 // Where notes are pasted, beside what the rules make of them.
 import ../rules/handout { Tally, Word }
+import ../rules/homographs { Homographs }
 import ../rules/notebook { Lesson }
-import ../rules/questions
 import ../store
 import ./answer_dialog
 import ./interlinear { Interlinear }
@@ -14,10 +14,10 @@ const example = """
 
 pub view NotesStage(lesson: Lesson) {
   live converted = store.convert(lesson)
+  live homographs = Homographs(@converted.passages(), store.spelled_two_ways)
 
   fn ask_about(word: Word) {
-    homographs = questions.homographs(@converted.passages())
-    answer_dialog.open(word.token, questions.key_to_record(word, homographs))
+    answer_dialog.open(word.token, @homographs.key_to_record(word))
   }
 
   <div class="workbench">
@@ -58,7 +58,7 @@ pub view NotesStage(lesson: Lesson) {
         if @converted.rows.is_empty() {
           <p class="muted">"Paste some notes, and the syllabary will appear here as you type."</p>
         }
-        <Interlinear handout={@converted} is_draft={true} on.pick={ask_about(value)}/>
+        <Interlinear handout={@converted} homographs={@homographs} on.pick={ask_about(value)}/>
       </div>
     </div>
   </div>

@@ -27,7 +27,8 @@ pub view SheetStage(lesson: Lesson) {
 
   live covered: List<Lesson> = if @covers_every_lesson { store.lessons } else { [lesson] }
   live passages = @covered.flat_map(it => store.convert(it).passages())
-  live asked = questions.gather(@passages, @checks_suggestions, @just_answered)
+  live asked =
+    questions.gather(@passages, store.spelled_two_ways, @checks_suggestions, @just_answered)
   live open_count = @asked.count(question => question.answer() is none)
 
   fn keep_in_place(question: Question) {

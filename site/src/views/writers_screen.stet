@@ -65,7 +65,8 @@ view Trial(writer: Writer) {
     .filter(it => it.writer_id == writer.id)
     .flat_map(it => store.convert(it).passages())
   live marked = answers.distinct(
-    questions.gather(@passages, false, Set()).map(it => it.word.token.parts().word)
+    questions.gather(@passages, store.spelled_two_ways, false, Set())
+      .map(it => it.word.token.parts().word)
   )
   live token = Token {
     written: notes.split_at_spaces(@typed).first() else @marked.first() else "osiyo",
