@@ -7,23 +7,20 @@ import ./syllabary { Spelling }
 
 // What an answer is filed under. It's made from the word as it was written, marks and all, and
 // never from what the mappings or the chart make of it. So no change to those can lose an answer.
-// An answer with an empty `meaning` is for the word in any sense. `rival` is 0, unless she gave
+// An answer with an empty `meaning` is for any meaning. `rival` is 0, unless she gave
 // the word several spellings at uses that were once told apart. Then it numbers them.
 pub data WordKey is Json { writer_id: Int, word: Text, meaning: Text, rival: Size = 0 }
 
 pub fn key_for(writer_id: Int, token: Token) -> WordKey {
   claim result.writer_id == writer_id
 
-  WordKey { writer_id, word: letters.comparable(token.parts().word), meaning: meaning_of(token) }
+  WordKey { writer_id, word: letters.comparable(token.parts().word), meaning: token.meaning() }
 }
 
-// Two uses have the same English just if this is the same.
-pub fn meaning_of(token: Token) -> Text { letters.comparable(token.tidy_sense()) }
-
-pub fn WordKey.in_any_sense(self) -> WordKey { WordKey { ..self, meaning: "" } }
+pub fn WordKey.for_any_meaning(self) -> WordKey { WordKey { ..self, meaning: "" } }
 
 // What all of a writer's uses of the word have in common.
-pub fn WordKey.word_alone(self) -> WordKey { @in_any_sense().as_rival(0) }
+pub fn WordKey.word_alone(self) -> WordKey { @for_any_meaning().as_rival(0) }
 
 pub fn WordKey.under(self, writer_id: Int) -> WordKey { WordKey { ..self, writer_id } }
 
@@ -50,9 +47,9 @@ pub data Answer is Json {
 pub fn Answer.tokens(self) -> List<Token> { [@token] + @later_tokens }
 
 pub fn Answer.under(self, writer_id: Int) -> Answer {
-  claim every sense: WordKey {
-    if sense.writer_id == writer_id {
-      result.was_given_for(sense) == @was_given_for(sense.under(@word_key.writer_id))
+  claim every asked: WordKey {
+    if asked.writer_id == writer_id {
+      result.was_given_for(asked) == @was_given_for(asked.under(@word_key.writer_id))
     }
   }
 
@@ -61,19 +58,19 @@ pub fn Answer.under(self, writer_id: Int) -> Answer {
 
 pub fn Answer.is_kept(self) -> Bool { not @word_key.meaning.is_empty() }
 
-// The word in each sense that she was asked about.
-pub fn Answer.senses(self) -> List<WordKey> {
-  claim every sense: WordKey {
-    if @was_given_for(sense) { result.has(sense) }
+// The key of each use that she was asked about.
+pub fn Answer.asked_keys(self) -> List<WordKey> {
+  claim every asked: WordKey {
+    if @was_given_for(asked) { result.has(asked) }
   }
 
   @tokens().map(token => @word_key.used_as(token))
 }
 
-// The word in the sense that she was first asked about, even if her answer is for any sense.
+// The key of the use that she was first asked about, even if her answer is for any meaning.
 pub fn Answer.asked_about(self) -> WordKey { @word_key.used_as(@token) }
 
-// Whether she was asked about the word in this sense, at first or later.
+// Whether she was asked about the word with this meaning, at first or later.
 pub spec fn Answer.was_given_for(self, word_key: WordKey) -> Bool {
   opaque
   @key_of(@token) == word_key or any token in @later_tokens { @key_of(token) == word_key }
@@ -90,27 +87,24 @@ pub fn Answer.is_about(self, word_key: WordKey) -> Bool {
 
 // Whether she was asked about this word and English just as they're typed, but for capitals.
 pub fn Answer.was_typed_as(self, token: Token) -> Bool {
-  @tokens().any(it => {
-    letters.is_typed_alike(it.parts().word, token.parts().word)
-      and letters.is_typed_alike(it.sense(), token.sense())
-  })
+  @tokens().any(it => it.is_typed_like(token))
 }
 
-// The uses that she was asked about, apart from those in this sense.
+// The uses that she was asked about, apart from those with this meaning.
 pub fn Answer.tokens_besides(self, word_key: WordKey) -> List<Token> {
-  claim every sense: WordKey {
-    if sense != word_key and @was_given_for(sense) { not result.is_empty() }
+  claim every asked: WordKey {
+    if asked != word_key and @was_given_for(asked) { not result.is_empty() }
   }
 
   @tokens().filter(token => @key_of(token) != word_key)
 }
 
-// What's left of an answer once this sense has one of its own.
+// What's left of an answer once this meaning has one of its own.
 fn Answer.without(self, word_key: WordKey) -> Answer? {
   claim (result is none) == @tokens_besides(word_key).is_empty()
   claim if result is some(rest) {
-    rest.word_key == @word_key and rest.spelling == @spelling and every sense: WordKey {
-      rest.was_given_for(sense) == (@was_given_for(sense) and sense != word_key)
+    rest.word_key == @word_key and rest.spelling == @spelling and every asked: WordKey {
+      rest.was_given_for(asked) == (@was_given_for(asked) and asked != word_key)
     }
   }
 
@@ -123,8 +117,8 @@ fn Answer.confirmed_by(self, later: Answer) -> Answer {
   proved require later.word_key == @word_key
   claim result.word_key == @word_key and result.spelling == @spelling and result.day == later.day
   claim result.token == @token
-  claim every sense: WordKey {
-    result.was_given_for(sense) == (@was_given_for(sense) or sense == later.asked_about())
+  claim every asked: WordKey {
+    result.was_given_for(asked) == (@was_given_for(asked) or asked == later.asked_about())
   }
 
   is_known = @is_about(later.asked_about()) and @was_typed_as(later.token)
@@ -132,31 +126,31 @@ fn Answer.confirmed_by(self, later: Answer) -> Answer {
   Answer { ..self, day: later.day, later_tokens: @later_tokens + [later.token] }
 }
 
-// What's left of an answer without these senses.
-pub fn Answer.apart_from(self, senses: [WordKey]) -> Answer? {
+// What's left of an answer without these meanings.
+pub fn Answer.apart_from(self, asked_keys: [WordKey]) -> Answer? {
   claim if result is some(rest) { rest.word_key == @word_key and rest.spelling == @spelling }
-  claim every sense: WordKey {
-    if @was_given_for(sense) and not senses.has(sense) {
-      result is some(rest) and rest.was_given_for(sense)
+  claim every asked: WordKey {
+    if @was_given_for(asked) and not asked_keys.has(asked) {
+      result is some(rest) and rest.was_given_for(asked)
     }
   }
 
-  left = @tokens().filter(token => not senses.has(@word_key.used_as(token)))
-  prove every sense: WordKey {
-    if @was_given_for(sense) and not senses.has(sense) {
-      any token in left { @key_of(token) == sense }
+  left = @tokens().filter(token => not asked_keys.has(@word_key.used_as(token)))
+  prove every asked: WordKey {
+    if @was_given_for(asked) and not asked_keys.has(asked) {
+      any token in left { @key_of(token) == asked }
     }
   }
 
   rest = Answer { ..self, token: try left.first(), later_tokens: left[1..].list() }
   prove every token in left {
-    if @key_of(token) is some(sense) { rest.was_given_for(sense) }
+    if @key_of(token) is some(asked) { rest.was_given_for(asked) }
   }
 
   rest
 }
 
-// An answer for any sense, kept to one that it was given for.
+// An answer for any meaning, kept to one that it was given for.
 pub fn Answer.kept_to(self, word_key: WordKey) -> Answer {
   token = @tokens().first_where(it => @key_of(it) == word_key) else @token
   Answer { ..self, word_key, token, later_tokens: [] }
@@ -165,31 +159,31 @@ pub fn Answer.kept_to(self, word_key: WordKey) -> Answer {
 // One answer with all the English of both, and the later date.
 pub fn Answer.merged_with(self, other: Answer) -> Answer {
   claim result.word_key == @word_key and result.spelling == @spelling
-  claim every sense: WordKey {
-    if @was_given_for(sense) { result.was_given_for(sense) }
+  claim every asked: WordKey {
+    if @was_given_for(asked) { result.was_given_for(asked) }
   }
 
   claim if other.word_key == @word_key {
-    every sense: WordKey {
-      if other.was_given_for(sense) { result.was_given_for(sense) }
+    every asked: WordKey {
+      if other.was_given_for(asked) { result.was_given_for(asked) }
     }
   }
 
   var merged = Answer { ..self, day: if @day < other.day { other.day } else { @day } }
   tokens = other.tokens()
   for at, token in tokens {
-    invariant every sense: WordKey {
-      if @was_given_for(sense) { merged.was_given_for(sense) }
+    invariant every asked: WordKey {
+      if @was_given_for(asked) { merged.was_given_for(asked) }
     }
 
     invariant every done in tokens[..at] {
-      if @key_of(done) is some(sense) { merged.was_given_for(sense) }
+      if @key_of(done) is some(asked) { merged.was_given_for(asked) }
     }
 
     spec before = merged
     if not merged.is_about(@word_key.used_as(token)) { merged.later_tokens.push(token) }
-    prove every sense: WordKey {
-      if before.was_given_for(sense) or @key_of(token) == sense { merged.was_given_for(sense) }
+    prove every asked: WordKey {
+      if before.was_given_for(asked) or @key_of(token) == asked { merged.was_given_for(asked) }
     }
   }
 
@@ -197,10 +191,10 @@ pub fn Answer.merged_with(self, other: Answer) -> Answer {
 }
 
 // An answer changes one that's filed in the same place. If it's kept to one meaning, it also takes
-// that meaning from an answer for any sense that she gave when asked about it.
+// that meaning from an answer for any meaning that she gave when asked about it.
 pub spec fn Answer.changes(self, earlier: Answer) -> Bool {
   earlier.word_key == @word_key
-    or (earlier.word_key == @word_key.in_any_sense() and earlier.was_given_for(@word_key))
+    or (earlier.word_key == @word_key.for_any_meaning() and earlier.was_given_for(@word_key))
 }
 
 // The later answer would replace another spelling, which she gave for other English.
@@ -284,7 +278,7 @@ pub fn Answers.spelled_two_ways(self) -> Set<WordKey> {
 }
 
 fn has_other_english(a: Answer, b: Answer) -> Bool {
-  a.tokens().any(one => b.tokens().any(other => meaning_of(one) != meaning_of(other)))
+  a.tokens().any(one => b.tokens().any(other => one.meaning() != other.meaning()))
 }
 
 // Whether the spelling is filed under this key, whatever its number up to `last`.
@@ -299,33 +293,33 @@ pub fn Answers.has_as_any_rival(self, word_key: WordKey, spelling: Spelling, las
   false
 }
 
-// An answer for this very meaning comes before one for the word in any sense.
+// An answer for this very meaning comes before one for any meaning.
 pub fn Answers.find(self, word_key: WordKey) -> Answer? {
   claim if @by_word.has(word_key) { result == @by_word.get(word_key) }
-  claim if not @by_word.has(word_key) { result == @by_word.get(word_key.in_any_sense()) }
+  claim if not @by_word.has(word_key) { result == @by_word.get(word_key.for_any_meaning()) }
 
   if @by_word.get(word_key) is some(answer) { return answer }
-  try @by_word.get(word_key.in_any_sense())
+  try @by_word.get(word_key.for_any_meaning())
 }
 
-// Whether the answer is filed under this sense, or she was asked about it.
+// Whether the answer is filed under this meaning, or she was asked about it.
 pub spec fn Answer.is_for(self, word_key: WordKey) -> Bool {
   @word_key == word_key or @was_given_for(word_key)
 }
 
-// The spelling that's hers for this very English, and not just for the word in any sense.
+// The spelling that's hers for this very English, and not just for any meaning.
 pub spec fn Answers.spelling_for(self, word_key: WordKey) -> Spelling? {
-  hers = @by_word.get(word_key) else try @by_word.get(word_key.in_any_sense())
+  hers = @by_word.get(word_key) else try @by_word.get(word_key.for_any_meaning())
   if not word_key.meaning.is_empty() and hers.is_for(word_key) { hers.spelling } else { none }
 }
 
 // Whether the writer's word has this spelling, for this meaning or for any.
 pub spec fn Answers.has_spelling(self, word_key: WordKey, spelling: Spelling) -> Bool {
   @by_word.get(word_key)?.spelling == spelling
-    or @by_word.get(word_key.in_any_sense())?.spelling == spelling
+    or @by_word.get(word_key.for_any_meaning())?.spelling == spelling
 }
 
-// The answer that's found, unless it's for any sense and she was never asked about this one.
+// The answer that's found, unless it's for any meaning and she was never asked about this one.
 pub fn Answers.given_for(self, word_key: WordKey) -> Answer? {
   claim result
     == if @find(word_key) is some(hers) and hers.is_for(word_key) { some(hers) } else { none }
@@ -340,7 +334,7 @@ pub fn Answers.contradicts(self, answer: Answer) -> Bool {
     result
   }
 
-  ([answer.word_key] + answer.senses()).any(word_key => {
+  ([answer.word_key] + answer.asked_keys()).any(word_key => {
     @given_for(word_key) is some(other) and other.spelling != answer.spelling
   })
 }
@@ -367,13 +361,14 @@ pub proof fn an_answer_follows_its_word(
   require notes.has_plain_ends(word.char_list())
     and letters.plain(word) == letters.plain(asked.parts().word)
 
-  claim if letters.plain(later.tidy_sense()) == letters.plain(asked.tidy_sense()) {
+  claim if letters.plain(notes.tidied(later.english()))
+      == letters.plain(notes.tidied(asked.english())) {
     given.find(key_for(writer_id, later).as_rival(rival))
       == given.find(key_for(writer_id, asked).as_rival(rival))
   }
 
-  // An answer for any sense follows it to other English too, unless that has its own.
-  claim if given.by_word.get(key_for(writer_id, asked).as_rival(rival).in_any_sense())
+  // An answer for any meaning follows it to other English too, unless that has its own.
+  claim if given.by_word.get(key_for(writer_id, asked).as_rival(rival).for_any_meaning())
       is some(answer) {
     given.by_word.has(key_for(writer_id, later).as_rival(rival))
       or given.find(key_for(writer_id, later).as_rival(rival)) == answer
@@ -394,16 +389,17 @@ pub proof fn an_answer_stays_with_its_word(
   rival: Size,
 ) {
   require answer.word_key == key_for(asked_id, asked).as_rival(rival)
-    or answer.word_key == key_for(asked_id, asked).as_rival(rival).in_any_sense()
+    or answer.word_key == key_for(asked_id, asked).as_rival(rival).for_any_meaning()
   require given.find(key_for(writer_id, later).as_rival(rival)) == answer
 
   claim writer_id == asked_id
   claim letters.spelled_out(later.parts().word) == letters.spelled_out(asked.parts().word)
   claim answer.word_key.meaning.is_empty()
-    or letters.spelled_out(later.tidy_sense()) == letters.spelled_out(asked.tidy_sense())
+    or letters.spelled_out(notes.tidied(later.english()))
+      == letters.spelled_out(notes.tidied(asked.english()))
 
   letters.comparing_keeps_every_mark(later.parts().word, asked.parts().word)
-  letters.comparing_keeps_every_mark(later.tidy_sense(), asked.tidy_sense())
+  letters.comparing_keeps_every_mark(notes.tidied(later.english()), notes.tidied(asked.english()))
 }
 
 // A tone or length mark at a word's end is never taken for punctuation, or for a space.
@@ -431,8 +427,8 @@ pub fn Answers.record(edit self, answer: Answer) {
       and earlier.spelling == answer.spelling {
     @by_word.get(answer.word_key) is some(now)
       and now.token == earlier.token
-      and every sense: WordKey {
-        if earlier.was_given_for(sense) { now.was_given_for(sense) }
+      and every asked: WordKey {
+        if earlier.was_given_for(asked) { now.was_given_for(asked) }
       }
   }
 
@@ -450,7 +446,7 @@ pub fn Answers.record(edit self, answer: Answer) {
     else => answer
   }
 
-  general = answer.word_key.in_any_sense()
+  general = answer.word_key.for_any_meaning()
   if @by_word.get(general) is some(wider) and wider.is_about(answer.word_key) {
     match wider.without(answer.word_key) {
       some(rest) => @by_word[general] = rest
@@ -470,12 +466,13 @@ pub fn Answers.withdraw(edit self, word_key: WordKey) {
   @by_word.swap_remove(word_key)
 }
 
-// Keeps her answer for any sense to one that it was given for. For its others, it stays as it was.
+// Keeps her answer for any meaning to one that it was given for. For its others, it stays as it
+// was.
 pub fn Answers.narrow(edit self, word_key: WordKey) {
   claim every it: WordKey { @spelling_for(it) == (old self).spelling_for(it) }
   claim every it, answer in @by_word { (old self).has_spelling(it, answer.spelling) }
   claim every it: WordKey {
-    it.in_any_sense() == word_key.in_any_sense() or @by_word.get(it) == (old @by_word).get(it)
+    it.for_any_meaning() == word_key.for_any_meaning() or @by_word.get(it) == (old @by_word).get(it)
   }
 
   hers = @given_for(word_key) else return

@@ -1,8 +1,8 @@
 import unicode
 import ./helpers { answer }
 
-fn found(given: Answers, writer_id: Int, written: Str, meaning: Str = "") -> Text {
-  given.find(key_for(writer_id, Token { written, meaning }))?.spelling else "nothing"
+fn found(given: Answers, writer_id: Int, written: Str, own_english: Str = "") -> Text {
+  given.find(key_for(writer_id, Token { written, own_english }))?.spelling else "nothing"
 }
 
 test "an answer follows a word through capitals and punctuation, but not to another tone or writer" {
@@ -48,7 +48,7 @@ test "every tone or length mark makes its own word, wherever it is, and a capita
 
 test "two words that are written alike can each have an answer" {
   var given = Answers()
-  given.record(answer(1, "ata", "ᎠᏓ", meaning: "wood"))
+  given.record(answer(1, "ata", "ᎠᏓ", kept_to: "wood"))
   given.record(answer(1, "ata", "ᎠᏔ"))
   expect found(given, 1, "ata", "Wood") == "ᎠᏓ" and found(given, 1, "ata", "young woman") == "ᎠᏔ"
 
@@ -63,7 +63,7 @@ test "her spellings of like words are offered first, and each choice only once" 
 
 test "answers read back from JSON" {
   var given = Answers()
-  given.record(answer(1, "ata", "ᎠᏓ", meaning: "wood"))
+  given.record(answer(1, "ata", "ᎠᏓ", kept_to: "wood"))
   expect json.try_decode<Answers>(json.encode(given)) == given
   expect json.try_decode<Answers>(json.encode(given).replace("ᎠᏓ", "ada")) is none
 }

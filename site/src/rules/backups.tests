@@ -78,12 +78,12 @@ test "a join changes nothing that prints where she gave a spelling here, unless 
     var joined = copy here
     (_, choices) = join(edit joined, backup, picks)
     for token in here.answers.by_word.values().flat_map(row => row.tokens()) {
-      english = answers.meaning_of(token)
+      meaning = token.meaning()
       is_given_up = choices.answers.sides.any((shown, side) => {
         side == :theirs
           and [Text(shown.ours.spelling)] == printed(here, [token])
-          and shown.ours.tokens().any(it => answers.meaning_of(it) == english)
-          and (shown.word_key.meaning.is_empty() or shown.word_key.meaning == english)
+          and shown.ours.tokens().any(it => it.meaning() == meaning)
+          and (shown.word_key.meaning.is_empty() or shown.word_key.meaning == meaning)
       })
 
       expect is_given_up or printed(joined, [token]) == printed(here, [token])

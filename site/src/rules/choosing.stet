@@ -37,7 +37,7 @@ pub spec fn Findings.leaves_out_ours(
   spelling: Spelling,
   choices: Choices,
 ) -> Bool {
-  any place in [word_key, word_key.in_any_sense()] {
+  any place in [word_key, word_key.for_any_meaning()] {
     @disagreements.get(place) is some(shown)
       and shown.ours.spelling == spelling
       and shown.ours.is_for(word_key)
@@ -52,7 +52,7 @@ pub spec fn Findings.leaves_out_theirs(
   spelling: Spelling,
   choices: Choices,
 ) -> Bool {
-  any place in [word_key, word_key.in_any_sense()] {
+  any place in [word_key, word_key.for_any_meaning()] {
     (@disagreements.get(place) is some(shown)
         and shown.theirs.answer.spelling == spelling
         and shown.theirs.answer.is_for(word_key)
@@ -134,7 +134,7 @@ fn Comparison.places(self) -> List<WordKey> {
       }
     }
 
-    all.extend(answer.senses())
+    all.extend(answer.asked_keys())
   }
 
   all
@@ -159,8 +159,8 @@ fn Comparison.general_outcome(self, word_key: WordKey, choices: Choices) -> Answ
   claim @is_general_outcome(result, word_key, choices)
 
   general = try @chosen(word_key, choices)
-  beaten = general.senses().filter(sense => @findings.is_beaten(general, sense, choices))
-  prove every sense in beaten { @findings.beats(general.spelling, sense, choices) }
+  beaten = general.asked_keys().filter(asked => @findings.is_beaten(general, asked, choices))
+  prove every asked in beaten { @findings.beats(general.spelling, asked, choices) }
   general.apart_from(beaten)
 }
 
@@ -204,14 +204,14 @@ fn Comparison.chosen_general(self, word_key: WordKey, choices: Choices) -> Answe
     return if choices.side(it) == :theirs { it.theirs.answer } else { it.ours }
   }
 
-  if @findings.side_at(word_key.in_any_sense(), choices) != :both { return none }
+  if @findings.side_at(word_key.for_any_meaning(), choices) != :both { return none }
   other = try @theirs.given_for(word_key)
   if other.is_kept() { none } else { other }
 }
 
 // Whether another spelling was chosen over this answer for any meaning, for just this English.
-fn Findings.is_beaten(self, general: Answer, sense: WordKey, choices: Choices) -> Bool {
-  found = @disagreements.get(sense) else return false
+fn Findings.is_beaten(self, general: Answer, asked: WordKey, choices: Choices) -> Bool {
+  found = @disagreements.get(asked) else return false
   loser = if choices.side(found) == :theirs { found.ours } else { found.theirs.answer }
   loser.spelling == general.spelling
 }

@@ -171,10 +171,10 @@ fn disagreement(
   other = try theirs.given_for(word_key)
   if own.spelling == other.spelling { return none }
 
-  english = other.senses().filter(sense => theirs.find(sense) == other)
+  english = other.asked_keys().filter(asked => theirs.find(asked) == other)
   can_keep_both = word_key.meaning.is_empty()
     and not english.is_empty()
-    and english.all(sense => ours.given_for(sense) != own)
+    and english.all(asked => ours.given_for(asked) != own)
   Disagreement { word_key, ours: own, theirs: incoming(other, withdrawn), can_keep_both }
 }
 
@@ -184,8 +184,8 @@ fn undisputed(answer: Answer, disputed: Disagreements) -> Answer? {
     rest.word_key == answer.word_key and is_rest_of(rest, answer, disputed)
   }
 
-  senses = answer.senses().filter(sense => disputed.get(sense)?.theirs.answer == answer)
-  answer.apart_from(senses)
+  asked_keys = answer.asked_keys().filter(asked => disputed.get(asked)?.theirs.answer == answer)
+  answer.apart_from(asked_keys)
 }
 
 // One of our answers, with what the backup adds to it if that has the same spelling in its place.

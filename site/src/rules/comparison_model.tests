@@ -49,7 +49,7 @@ fn filed(rows: [Row]) -> Answers {
 }
 
 fn text_of(hers: Answer) -> Text {
-  tokens = hers.tokens().sorted_by(it => it.meaning[..])
+  tokens = hers.tokens().sorted_by(it => it.own_english[..])
   helpers.described(Answer { ..hers, token: tokens[0], later_tokens: tokens[1..].list() })
 }
 

@@ -181,7 +181,7 @@ spec fn pastes_as(text: [u8], passage: Passage) -> Bool {
     and every column, word in passage.words {
       top[column] == cell_for(word.syllabary())
         and middle[column] == cell_for(word.token.written)
-        and if is_paired { bottom[column] == cell_for(word.token.meaning) }
+        and if is_paired { bottom[column] == cell_for(word.token.own_english) }
     }
 }
 
@@ -191,7 +191,7 @@ fn Passage.plain_text(self) -> Text {
   syllabary = table_line(@words.map(word => word.syllabary()))
   pronunciation = table_line(@words.map(word => word.token.written))
   english = if @phrase.gloss == :word_by_word {
-    table_line(@words.map(word => word.token.meaning))
+    table_line(@words.map(word => word.token.own_english))
   } else {
     table_line([@phrase.english])
   }

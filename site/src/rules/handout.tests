@@ -119,7 +119,7 @@ fn cells_of(row: Row) -> List<List<Text>> {
       words.map(word => word.syllabary()),
       words.map(word => word.token.written),
       if phrase.gloss == :word_by_word {
-        words.map(word => word.token.meaning)
+        words.map(word => word.token.own_english)
       } else {
         [phrase.english]
       },

@@ -7,13 +7,13 @@ import ./speller { Speller }
 import ./syllabary { Spelling }
 import ./writers { Writer }
 
-// An answer for the word in any sense, unless it's given a meaning.
-pub fn answer(writer_id: Int, written: Str, spelling: Str, meaning: Str = "") -> Answer {
-  exact = answers.key_for(writer_id, Token { written, meaning })
+// An answer for any meaning, unless it's `kept_to` some English.
+pub fn answer(writer_id: Int, written: Str, spelling: Str, kept_to: Str = "") -> Answer {
+  exact = answers.key_for(writer_id, Token { written, own_english: kept_to })
   Answer {
-    word_key: if meaning.is_empty() { exact.in_any_sense() } else { exact },
+    word_key: if kept_to.is_empty() { exact.for_any_meaning() } else { exact },
     spelling: Spelling.of(spelling) else panic("that isn't in the syllabary"),
-    token: Token { written, meaning },
+    token: Token { written, own_english: kept_to },
     day: time.Date.of(2027, 1, 8) else panic("that's a date"),
   }
 }
@@ -23,7 +23,7 @@ pub fn ata(written: Str, writer_id: Int = 1) -> Answer {
   words = written.replace(",", "").words().list()
   is_kept = words[1] == "kept"
   english = words[(if is_kept { 3 } else { 2 })..words.size - 2]
-  tokens = english.map(meaning => Token { written: "ata", meaning })
+  tokens = english.map(own_english => Token { written: "ata", own_english })
   Answer {
     ..answer(writer_id, "ata", words[0], if is_kept { english[0] } else { "" }),
     token: tokens[0],
@@ -34,7 +34,7 @@ pub fn ata(written: Str, writer_id: Int = 1) -> Answer {
 
 // Writes an answer as `ata` reads it.
 pub fn described(hers: Answer) -> Text {
-  english = hers.tokens().map(it => it.meaning).join(", ")
+  english = hers.tokens().map(it => it.own_english).join(", ")
   "{hers.spelling} {if hers.is_kept() { "kept to" } else { "for" }} {english} on {hers.day.day}"
 }
 

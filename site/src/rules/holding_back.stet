@@ -73,7 +73,9 @@ fn find_unjoined(
 
 // Each spelling with each English that she gave it for, and whether it's kept to that.
 fn spellings_by_english(given: [Answer]) -> Set<(Spelling, Text, Bool)> {
-  Set.of(given.flat_map(it => it.senses().map(sense => (it.spelling, sense.meaning, it.is_kept()))))
+  Set.of(
+    given.flat_map(it => it.asked_keys().map(asked => (it.spelling, asked.meaning, it.is_kept())))
+  )
 }
 
 // Whatever is chosen, a word that's held back keeps each spelling that it has here for each
@@ -94,5 +96,5 @@ pub proof fn a_held_word_stays(
   claim if here.spelling_for(word_key) is some(hers) { joined.spelling_for(word_key) == hers }
   claim if joined.by_word.get(word_key) is some(now) { here.has_spelling(word_key, now.spelling) }
 
-  prove is_held_back(here, word_key.writer_id, backup, word_key.in_any_sense())
+  prove is_held_back(here, word_key.writer_id, backup, word_key.for_any_meaning())
 }

@@ -22,7 +22,7 @@ pub fn Homographs.new(passages: [Passage], spelled_two_ways: Set<WordKey>) -> Ho
       (word_key, meaning) = (word.word_key.word_alone(), word.word_key.meaning)
       if spelled_two_ways.has(word_key) {
         signs[word_key] = :two_spellings
-      } else if not word.token.meaning.is_empty()
+      } else if not word.token.own_english.is_empty()
           and first_meanings.get_or_insert(word_key, meaning) != meaning {
         signs[word_key] = :two_meanings
       }
@@ -51,10 +51,10 @@ pub fn Homographs.doubt(self, word: Word) -> Doubt? {
   :approved(answer) = try word.verdict else return none
   if answer.is_about(word.word_key) { return none }
 
-  has_own_english = not word.token.meaning.is_empty()
+  has_own_english = not word.token.own_english.is_empty()
   if has_own_english
-      and answer.tokens().first_where(it => not it.meaning.is_empty()) is some(asked) {
-    return :approved_for(asked.meaning)
+      and answer.tokens().first_where(it => not it.own_english.is_empty()) is some(asked) {
+    return :approved_for(asked.own_english)
   }
 
   sign = try @signs.get(word.word_key.word_alone())
@@ -66,7 +66,7 @@ pub fn Homographs.doubt(self, word: Word) -> Doubt? {
 // gets an answer for each.
 pub fn Homographs.filing_key(self, word: Word) -> WordKey {
   if word.verdict is some(:approved(answer)) { return answer.word_key }
-  if @has(word) { word.word_key } else { word.word_key.in_any_sense() }
+  if @has(word) { word.word_key } else { word.word_key.for_any_meaning() }
 }
 
 // Where to file an answer for a word that's selected in the notes. If it may be another word than

@@ -13,14 +13,14 @@ fn doubts(text: Str, given: [Answer]) -> List<(Doubt?, Text)> {
 }
 
 test "an answer that was given for other English is pointed out" {
-  hers = Answer { ..answer(1, "ata", "ᎠᏓ"), token: Token { written: "ata", meaning: "wood" } }
+  hers = Answer { ..answer(1, "ata", "ᎠᏓ"), token: Token { written: "ata", own_english: "wood" } }
   expect doubts("ata = Wood\nata", [hers]) == [(none, ""), (none, "")]
   expect doubts("ata = Wood\nata\nata = young woman", [hers])
     == [(none, ""), (:unnoted, "(no english)"), (:approved_for("wood"), "young woman")]
 }
 
 test "an answer with no English is in doubt only where the word has two meanings" {
-  (bare, girl) = (answer(1, "ata", "ᎠᏓ"), answer(1, "ata", "ᎠᏔ", meaning: "girl"))
+  (bare, girl) = (answer(1, "ata", "ᎠᏓ"), answer(1, "ata", "ᎠᏔ", kept_to: "girl"))
   text = "ata = wood\nata agiha = I have it"
   expect doubts(text, [bare]) == [(none, ""), (none, "")]
   expect doubts("{text}\nata = log", [bare])

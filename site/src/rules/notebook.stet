@@ -310,7 +310,7 @@ spec fn has_answer(other: Notebook, book: Notebook, word_key: WordKey) -> Bool {
 
 proof fn a_kept_answer_is_found(other: Notebook, book: Notebook, hers: Answer, word_key: WordKey) {
   require keeps(other, book, hers)
-  require hers.word_key == word_key or hers.word_key == word_key.in_any_sense()
+  require hers.word_key == word_key or hers.word_key == word_key.for_any_meaning()
   claim has_answer(other, book, word_key)
 }
 

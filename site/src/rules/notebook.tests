@@ -97,16 +97,16 @@ test "a notebook from before withdrawals were remembered still opens" {
 }
 
 // `english` is what a person would take the word's English to be.
-table Use | meaning: Str | context: Str    | english: Str {
-  bare    | ""           | ""              | "none"
-  wood    | "wood"       | "wood | I have" | "wood"
-  loud    | ""           | "WOOD"          | "wood"
-  girl    | "girl"       | "girl"          | "girl"
-  phrase  | ""           | "I have a girl" | "phrase"
+table Use | own: Str | line: Str       | english: Str {
+  bare    | ""       | ""              | "none"
+  wood    | "wood"   | "wood | I have" | "wood"
+  loud    | ""       | "WOOD"          | "wood"
+  girl    | "girl"   | "girl"          | "girl"
+  phrase  | ""       | "I have a girl" | "phrase"
 }
 
 fn Use.token(self) -> Token {
-  Token { written: "ata", meaning: @meaning, context: @context }
+  Token { written: "ata", own_english: @own, line_english: @line }
 }
 
 type Reply = cancel | keep_both | correct
@@ -124,7 +124,7 @@ test "each English keeps the last spelling that she gave it, unless that's seen 
     is_exact = is_for_one_meaning or book.answers.by_word.has(exact)
     hers = Answer {
       ..answer(mara, "ata", if is_ada { "ᎠᏓ" } else { "ᎠᏔ" }),
-      word_key: if is_exact { exact } else { exact.in_any_sense() },
+      word_key: if is_exact { exact } else { exact.for_any_meaning() },
       token: use.token(),
     }
 

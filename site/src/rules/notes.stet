@@ -6,6 +6,7 @@
 //     ama aquaduli = water | I want
 import json { Json }
 import unicode
+import ./letters
 import ./proofs/chars
 
 part proofs/notes
@@ -17,50 +18,63 @@ pub data Phrase { tokens: List<Token>, english: Text, gloss: Gloss }
 // How the English lines up. It's `miscounted` if it has bars, but not one part for each word.
 pub type Gloss = word_by_word | whole | miscounted(parts: Int, words: Int)
 
-// A run of characters between spaces. `meaning` is empty unless the word has its own English, and
-// `context` is the English of its whole line.
-pub data Token is Json { written: Text, meaning: Text = "", context: Text = "" }
+// A run of characters between spaces. Its `own_english` is empty unless its line's is paired up
+// word by word. Here and everywhere, "English" is as it was typed, and is what's shown. A "meaning"
+// is English as it's compared, and is never shown.
+pub data Token { written: Text, own_english: Text = "", line_english: Text = "" }
 
-pub const no_english = "(no English)"
-
-// The best that the notes say about which word this is, where two are written alike.
-pub fn Token.sense(self) -> Text {
-  claim not result.is_empty()
-
-  if not @meaning.is_empty() { return @meaning }
-  if @context.is_empty() { no_english } else { @context }
+pub Token is Json {
+  own_english as "meaning"
+  line_english as "context"
 }
 
-// The sense as it's compared. Tidying takes off brackets, so written English is never `no_english`.
-pub fn Token.tidy_sense(self) -> Text {
-  // An answer that's filed under an empty sense would be for all of the word's meanings.
+// The best that the notes say about which word this is, where two are written alike.
+pub fn Token.english(self) -> Text {
+  if @own_english.is_empty() { @line_english } else { @own_english }
+}
+
+pub fn Token.has_english(self) -> Bool { not @english().char_list().all(is_space) }
+
+// Two uses have the same English just if this is the same.
+pub fn Token.meaning(self) -> Text { letters.comparable(tidied(@english())) }
+
+// Whether the two words, and their English, are typed just the same but for capitals.
+pub fn Token.is_typed_like(self, other: Token) -> Bool {
+  letters.is_typed_alike(@parts().word, other.parts().word)
+    and letters.is_typed_alike(or_no_english(@english()), or_no_english(other.english()))
+}
+
+// Having no English is a meaning too. Tidying takes off brackets, so no written English has it.
+pub fn or_no_english(english: Str) -> Text {
   claim not result.is_empty()
 
-  english = tidied(if @meaning.is_empty() { @context } else { @meaning })
-  if english.is_empty() { no_english } else { english }
+  if english.is_empty() { "(no English)" } else { english }
 }
 
 // English with one space for each run of them, and without the spaces and punctuation at its ends,
 // unless it has nothing else.
-fn tidied(english: Str) -> Text {
+pub fn tidied(english: Str) -> Text {
+  // An answer that's filed under an empty meaning would be for any.
+  claim not result.is_empty()
+
   bare = unpunctuated(english)
-  split_at_spaces(if bare.is_empty() { english } else { bare }).join(" ")
+  or_no_english(split_at_spaces(if bare.is_empty() { english } else { bare }).join(" "))
 }
 
 // Neither what's around English words nor which spaces are between them makes any difference.
 pub proof fn only_its_words_count(token: Token, before: [Char], words: Str, after: [Char]) {
   require is_padded(
-    if token.meaning.is_empty() { token.context } else { token.meaning },
+    if token.own_english.is_empty() { token.line_english } else { token.own_english },
     before,
     words,
     after,
   )
 
-  claim token.tidy_sense() == split_at_spaces(words).join(" ")
+  claim tidied(token.english()) == split_at_spaces(words).join(" ")
 
-  english = if token.meaning.is_empty() { token.context } else { token.meaning }
-  prove unpunctuated(english).char_list() == words.char_list()
-  chars.same_text(unpunctuated(english), words)
+  prove unpunctuated(token.english()).char_list() == words.char_list()
+
+  chars.same_text(unpunctuated(token.english()), words)
 }
 
 fn is_filler(c: Char) -> Bool { is_space(c) or is_punctuation(c) }
@@ -136,7 +150,7 @@ fn read_line(line: [Char]) -> Line {
   if rest.first() == '#' { return :heading(read_heading(labels, rest)) }
 
   phrase = read_unlabeled(rest)
-  in_front = labels.map(label => Token { written: label, context: phrase.english })
+  in_front = labels.map(label => Token { written: label, line_english: phrase.english })
   proof flat_map_same(
     in_front,
     token => ink(token.written.char_list()),
@@ -178,8 +192,8 @@ spec fn is_labeled(phrase: Phrase, labels: [List<Char>], plain: Phrase) -> Bool 
     and every at, label in labels {
       phrase.tokens[at].written.char_list() == label
         and not is_word(phrase.tokens[at].written)
-        and phrase.tokens[at].meaning.is_empty()
-        and phrase.tokens[at].context == plain.english
+        and phrase.tokens[at].own_english.is_empty()
+        and phrase.tokens[at].line_english == plain.english
     }
 }
 
@@ -317,16 +331,18 @@ pub spec fn is_paired(phrase: Phrase) -> Bool {
   parts = phrase.english.split_text("|")
   (phrase.gloss == :word_by_word) == (parts.size == words.size)
     and (if phrase.gloss == :word_by_word {
-      every at, word in words { word.meaning == unicode.trim(parts[at]) }
+      every at, word in words { word.own_english == unicode.trim(parts[at]) }
     })
     and every token in phrase.tokens {
-      if phrase.gloss != :word_by_word or not is_word(token.written) { token.meaning.is_empty() }
+      if phrase.gloss != :word_by_word or not is_word(token.written) {
+        token.own_english.is_empty()
+      }
     }
 }
 
 pub fn read_phrase(cherokee: Str, english: Str) -> Phrase {
   claim result.tokens.map(token => token.written) == split_at_spaces(cherokee)
-  claim result.english == english and every token in result.tokens { token.context == english }
+  claim result.english == english and every token in result.tokens { token.line_english == english }
   claim is_paired(result)
 
   written = split_at_spaces(cherokee)
@@ -347,12 +363,12 @@ pub fn read_phrase(cherokee: Str, english: Str) -> Phrase {
     invariant tokens.map(token => token.written) == written[..at]
     invariant words.size == written[..at].count(it => is_word(it))
     invariant if gloss == :word_by_word {
-      words_seen == words.size and every nth, word in words { word.meaning == parts[nth] }
+      words_seen == words.size and every nth, word in words { word.own_english == parts[nth] }
     }
 
-    var token = Token { written: piece, context: english }
+    var token = Token { written: piece, line_english: english }
     if gloss == :word_by_word and is_word(piece) {
-      token.meaning = parts[words_seen]
+      token.own_english = parts[words_seen]
       words_seen += 1
     }
 

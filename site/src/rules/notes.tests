@@ -4,7 +4,7 @@ fn only_phrase(line: Str) -> Phrase {
 }
 
 fn pairs(line: Str) -> List<Text> {
-  only_phrase(line).tokens.map(token => "{token.written}/{token.meaning}")
+  only_phrase(line).tokens.map(token => "{token.written}/{token.own_english}")
 }
 
 test "headings are kept and blank lines aren't" {
@@ -67,7 +67,7 @@ test "a translation of the whole phrase isn't given to any one word" {
 test "no guess is made when the bars don't match the words" {
   phrase = only_phrase("ama aquaduli = water | I | want")
   expect phrase.gloss == :miscounted(3, 2) and phrase.english == "water | I | want"
-  expect phrase.tokens.all(token => token.meaning.is_empty())
+  expect phrase.tokens.all(token => token.own_english.is_empty())
 }
 
 test "punctuation is set apart, but a length mark or a glottal stop isn't" {

@@ -27,7 +27,7 @@ pub table Spelled | text: Str {
 pub data Use { shape: Shape, english: English }
 pub data Recording { use: Use, spelled: Spelled, is_kept: Bool }
 
-pub fn Use.token(self) -> Token { Token { written: @shape.word, meaning: @english.text } }
+pub fn Use.token(self) -> Token { Token { written: @shape.word, own_english: @english.text } }
 
 pub fn all_uses() -> List<Use> {
   Shape.all.flat_map(shape => English.all.map(english => Use { shape, english }))

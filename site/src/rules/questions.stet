@@ -8,7 +8,7 @@ pub data Question { word_key: WordKey, word: Word, passage: Passage }
 
 // Whether an answer to the question would be found for the word.
 spec fn settles(question: Question, word: Word) -> Bool {
-  question.word_key == word.word_key or question.word_key == word.word_key.in_any_sense()
+  question.word_key == word.word_key or question.word_key == word.word_key.for_any_meaning()
 }
 
 // A word that she has just answered stays under that answer's key.

@@ -31,7 +31,7 @@ test "a word with two meanings is asked for each, and one answer doesn't settle 
   expect shown(sheet_for(text))
     == ["ata/wood/ᎠᏔ ᎠᏓ", "ata/young woman/ᎠᏔ ᎠᏓ", "ata/i have wood/ᎠᏔ ᎠᏓ"]
 
-  given = [answer(1, "ata", "ᎠᏓ", meaning: "wood")]
+  given = [answer(1, "ata", "ᎠᏓ", kept_to: "wood")]
   expect shown(sheet_for(text, given)) == ["ata/young woman/ᎠᏓ ᎠᏔ", "ata/i have wood/ᎠᏓ ᎠᏔ"]
 }
 

@@ -67,7 +67,7 @@ spec fn has_use(answer: Answer, token: Token) -> Bool {
 
 fn place_of(answer: Answer, token: Token) -> WordKey {
   asked = answer.word_key.used_as(token)
-  if answer.is_kept() { asked } else { asked.in_any_sense() }
+  if answer.is_kept() { asked } else { asked.for_any_meaning() }
 }
 
 // Rivals keep their order, and get the same one in each notebook that has them, since the first

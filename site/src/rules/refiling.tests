@@ -1,7 +1,7 @@
 import ./helpers
 
 test "a saved answer for what are now two words is still found for each" {
-  (whole, unclosed) = (Token { written: "osd(a)", meaning: "good" }, Token { written: "osd(a" })
+  (whole, unclosed) = (Token { written: "osd(a)", own_english: "good" }, Token { written: "osd(a" })
   var saved = Answers()
   saved.put(Answer { ..helpers.answer(1, "osd(a", "ᎣᏍᏓ"), token: whole, later_tokens: [unclosed] })
   given = refiled(saved)

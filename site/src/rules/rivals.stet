@@ -44,7 +44,7 @@ pub fn candidates(given: Answers, last: Size, word_key: WordKey) -> List<Answer>
 
     place = word_key.as_rival(rival)
     if given.by_word.get(place) is some(kept) { found.push(kept) }
-    if given.by_word.get(place.in_any_sense()) is some(general) { found.push(general) }
+    if given.by_word.get(place.for_any_meaning()) is some(general) { found.push(general) }
   }
 
   found

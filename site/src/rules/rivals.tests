@@ -44,7 +44,7 @@ fn expect_each_to_show(recordings: [Recording], later: [Recording]) {
     exact = Speller(Chart(), [], given).key_for(1, use.token())
     given.record(Answer {
       ..helpers.answer(1, use.shape.word, spelled.text),
-      word_key: if is_kept or given.by_word.has(exact) { exact } else { exact.in_any_sense() },
+      word_key: if is_kept or given.by_word.has(exact) { exact } else { exact.for_any_meaning() },
       token: use.token(),
     })
 

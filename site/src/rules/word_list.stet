@@ -2,9 +2,9 @@
 import csv
 import fields
 import time
-import ./answers { Answer }
 import ./chart
 import ./notebook { Notebook }
+import ./wording
 
 pub data Entry {
   id: Text,
@@ -25,23 +25,13 @@ pub fn entries(book: Notebook) -> List<Entry> {
     spelling: answer.spelling,
     syllables: chart.names_of(answer.spelling),
     written: answer.token.parts().word,
-    english: english_of(answer),
+    english: wording.english_column(answer.token),
     writer: book.writers[word_key.writer_id].name,
     approved: answer.day,
   })
 
   all.sort_by(entry => entry.spelling[..])
   all
-}
-
-// A word that had no English of its own is shown with its phrase's, which isn't its meaning.
-fn english_of(answer: Answer) -> Text {
-  token = answer.token
-  if token.meaning.is_empty() and not token.context.is_empty() {
-    "in “{token.context}”"
-  } else {
-    token.meaning
-  }
 }
 
 pub fn to_csv(rows: [Entry]) -> Text {

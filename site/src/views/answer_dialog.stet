@@ -8,6 +8,7 @@ import ../rules/notes { Token }
 import ../rules/speller { Analysis }
 import ../rules/syllabary { Spelling }
 import ../rules/typing
+import ../rules/wording
 import ../rules/writers { Writer }
 import ../store
 import ./chart_grid { ChartGrid }
@@ -64,7 +65,7 @@ pub view AnswerDialog() {
   <dialog.Dialog class="answer" aria-label="Spelling of {token.parts().word}" on.close={close()}>
     <header>
       <h2>{token.parts().word}</h2>
-      if not token.meaning.is_empty() { <p class="muted">"“{token.meaning}”"</p> }
+      if not token.own_english.is_empty() { <p class="muted">"“{token.own_english}”"</p> }
     </header>
     <AnswerForm
       key={word_key.id()}
@@ -84,7 +85,7 @@ fn renumbered(word_key: WordKey, token: Token) -> WordKey {
 pub view ClashDialog() {
   Clash { earlier, later } = @clash else return
   title = "She has another spelling for “{later.token.parts().word}”"
-  others = english_of_all(earlier.tokens_besides(later.asked_about()))
+  others = wording.listed_english(earlier.tokens_besides(later.asked_about()))
 
   <dialog.AlertDialog class="clash" aria-label={title} on.close={@clash = none}>
     <h2>{title}</h2>
@@ -92,7 +93,7 @@ pub view ClashDialog() {
     <p>
       "The new spelling is "
       <span lang="chr">{later.spelling}</span>
-      ". If you keep both, it's only for {english_of(later.token)}."
+      ". If you keep both, it's only for {wording.quoted_english(later.token)}."
     </p>
     <footer>
       <button on.click={@clash = none}>"Cancel"</button>
@@ -107,24 +108,6 @@ pub view ClashDialog() {
       </button>
     </footer>
   </dialog.AlertDialog>
-}
-
-pub fn english_of(token: Token) -> Text {
-  if token.tidy_sense() == notes.no_english {
-    "the word with no English"
-  } else {
-    "“{token.sense()}”"
-  }
-}
-
-// Each English is named once, as it was first written.
-pub fn english_of_all(tokens: [Token]) -> Text {
-  var named = Map<Text, Text>()
-  for token in tokens {
-    _ = named.get_or_insert(answers.meaning_of(token), english_of(token))
-  }
-
-  named.values().join(" and ")
 }
 
 view AnswerForm(token: Token, word_key: WordKey, writer: Writer) {
@@ -148,7 +131,7 @@ view AnswerForm(token: Token, word_key: WordKey, writer: Writer) {
     }
 
     exact = word_key.used_as(token)
-    filed_under = if @is_for_one_meaning { exact } else { exact.in_any_sense() }
+    filed_under = if @is_for_one_meaning { exact } else { exact.for_any_meaning() }
     record(filed_under, token, spelling)
   }
 
@@ -183,12 +166,12 @@ view AnswerForm(token: Token, word_key: WordKey, writer: Writer) {
           <input
             type="checkbox"
             checked={edit @is_for_one_meaning}
-            disabled={@current is some(answer) and not answer.word_key.meaning.is_empty()}
+            disabled={@current is some(answer) and answer.is_kept()}
           />
-          if token.tidy_sense() == notes.no_english {
-            "Only where it has no English"
+          if token.has_english() {
+            "Only where the English is “{token.english()}”"
           } else {
-            "Only where the English is “{token.sense()}”"
+            "Only where it has no English"
           }
         </label>
       </div>

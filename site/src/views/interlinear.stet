@@ -1,7 +1,7 @@
 // Draws a handout's three lines. Each word is one column, so its lines wrap together.
 import ../rules/handout { Handout, Passage, Word }
 import ../rules/homographs { Doubt, Homographs }
-import ./answer_dialog
+import ../rules/wording
 
 // With `homographs` it's a draft, where each word is a button that sends `on.pick`, and doubtful
 // lines get a note.
@@ -57,7 +57,7 @@ view Doubts(passage: Passage, homographs: Homographs) {
     }
     for rival in word.rivals key rival.word_key.id() {
       <p class="doubt">
-        "She also approved {rival.spelling} for “{rival.token.parts().word}”, when asked about {answer_dialog.english_of_all(rival.tokens())}. Ask her which is right here. If one is a mistake, withdraw it from the word list."
+        "She also approved {rival.spelling} for “{rival.token.parts().word}”, when asked about {wording.listed_english(rival.tokens())}. Ask her which is right here. If one is a mistake, withdraw it from the word list."
       </p>
     }
     if homographs.doubt(word) is some(doubt)
@@ -79,7 +79,7 @@ fn note_for(doubt: Doubt, word: Str) -> Text? {
 view WordLines(word: Word) {
   <span class="syllabary" lang="chr">{word.syllabary()}</span>
   <span class="pronunciation" lang="chr-Latn">{word.token.written}</span>
-  <span class="english">{word.token.meaning}</span>
+  <span class="english">{word.token.own_english}</span>
 }
 
 fn status(word: Word) -> Literal {
@@ -93,7 +93,7 @@ fn status(word: Word) -> Literal {
 // On the handout, short phrases go two to a row to save paper, and the others get a row each.
 fn is_long(passage: Passage) -> Bool {
   widths = passage.words.map(
-    word => max(word.token.written.char_count(), word.token.meaning.char_count()) + 3
+    word => max(word.token.written.char_count(), word.token.own_english.char_count()) + 3
   )
   widths.sum() > 30 or passage.phrase.english.char_count() > 40
 }

@@ -6,8 +6,8 @@ import ../rules/answers { Answer }
 import ../rules/comparison { Disagreement, Incoming, Side }
 import ../rules/differences { Differences }
 import ../rules/preview { Choices, Preview, Share }
-import ./answer_dialog
-import ./join_lists { Part, english_of }
+import ../rules/wording
+import ./join_lists { Part }
 
 table title_of(side: Side) -> Str {
   :ours   => "This notebook's"
@@ -87,7 +87,7 @@ view AnswerChoice(writer: Str, found: Disagreement, chosen: Side?, on.choose: Si
       <Option group={group} side={:both} chosen={chosen} on.choose={on.choose(value)}>
         <span>
           <span lang="chr">{theirs.spelling}</span>
-          " will be only for {join_lists.senses_of(theirs)}."
+          " will be only for {wording.listed_english(theirs.tokens())}."
         </span>
       </Option>
     }
@@ -96,7 +96,7 @@ view AnswerChoice(writer: Str, found: Disagreement, chosen: Side?, on.choose: Si
 
 view Spelled(answer: Answer) {
   <span class="spelling" lang="chr">{answer.spelling}</span>
-  <span>"For {english_of(answer)}"</span>
+  <span>"For {wording.scope_of(answer)}"</span>
   <span class="muted">"Approved {answer.day}"</span>
 }
 
@@ -135,7 +135,9 @@ view Listed(side: Side, given: List<Incoming>) {
     }
     for it in given key it.answer.word_key.id() {
       <span class="spelling" lang="chr">{it.answer.spelling}</span>
-      <span class="english">"“{it.answer.token.parts().word}” for {english_of(it.answer)}"</span>
+      <span class="english">
+        "“{it.answer.token.parts().word}” for {wording.scope_of(it.answer)}"
+      </span>
       if it.is_withdrawn { <span class="warning">{join_lists.withdrawn_note}</span> }
     }
   </div>
@@ -143,7 +145,7 @@ view Listed(side: Side, given: List<Incoming>) {
 
 fn subject_of(found: Disagreement) -> Text {
   if found.word_key.meaning.is_empty() { return "for any meaning" }
-  "just for {answer_dialog.english_of(found.ours.kept_to(found.word_key).token)}"
+  "just for {wording.quoted_english(found.ours.kept_to(found.word_key).token)}"
 }
 
 fn set_id(found: Differences) -> HtmlName {

@@ -6,18 +6,10 @@ import ../rules/answers { Answer }
 import ../rules/comparison { Change, Incoming }
 import ../rules/notebook { Lesson }
 import ../rules/preview { Choices, Share }
+import ../rules/wording
 import ../rules/writers { Writer }
-import ./answer_dialog
 
 pub const withdrawn_note = "She withdrew this spelling here."
-
-pub fn senses_of(answer: Answer) -> Text { answer_dialog.english_of_all(answer.tokens()) }
-
-// All the English that she gave it for, and whether it's kept to that.
-pub fn english_of(answer: Answer) -> Text {
-  english = senses_of(answer)
-  if answer.is_kept() { "only {english}" } else { "{english}, and any other meaning" }
-}
 
 pub view Part(title: Str, count: Int, ticked: Int, children: view()) {
   <section class="paper stack" class.none={count == 0} aria-label={title}>
@@ -91,7 +83,7 @@ fn row_of(answer: Answer, writer: Str, note: Str) -> Row {
     id: answer.word_key.id(),
     spelling: answer.spelling,
     written: answer.token.parts().word,
-    english: english_of(answer),
+    english: wording.scope_of(answer),
     writer,
     approved: answer.day,
     note,
@@ -143,7 +135,7 @@ pub view ChangedAnswers(shares: List<Share>) {
 }
 
 fn describe_change(change: Change) -> Text {
-  "Until now it's for {english_of(change.before)}, from {change.before.day}."
+  "Until now it's for {wording.scope_of(change.before)}, from {change.before.day}."
 }
 
 view AnswerTable(label: Str, rows: List<Row>, spelling: view(Row)) {

@@ -5,8 +5,8 @@ import ./steps { enter_spelling, first_words, open_with }
 
 with test_tabs
 
-// `meaning` is the English that "ata" has to itself.
-table Use | line: Str                   | meaning: Str {
+// `own` is the English that "ata" has to itself.
+table Use | line: Str                   | own: Str {
   bare    | "ata"                       | ""
   phrase  | "ata agiha = I have it"     | ""
   wood    | "Ata = Wood"                | "wood"
@@ -14,8 +14,8 @@ table Use | line: Str                   | meaning: Str {
   girl    | "ata = girl"                | "girl"
 }
 
-fn Use.sense(self) -> Str {
-  if @meaning.is_empty() { @line } else { @meaning }
+fn Use.meaning(self) -> Str {
+  if @own.is_empty() { @line } else { @own }
 }
 
 fn notes_of(uses: [Use]) -> Text { uses.map(it => it.line).join("\n") }
@@ -36,17 +36,18 @@ test "where a word has two meanings, an answer for one doesn't pass for the othe
   uses: List<Use> = [first, :bare, :phrase, :wood, :paired, :girl]
   tab.type("Notes", notes_of(uses))
   for at, use in uses {
-    is_unasked = not use.meaning.is_empty() and use.meaning != first.meaning
+    is_unasked = not use.own.is_empty() and use.own != first.own
     expect tab.count(css("{passage(at)} .doubt")) == if is_unasked { 1 } else { 0 }
   }
 
-  // Each use gets a spelling of its own, and a use that has been answered keeps its sense's latest.
+  // Each use gets a spelling of its own, and a use that has been answered keeps its meaning's
+  // latest.
   var latest = Map<Text, Text>()
-  latest[first.sense()] = "ᎠᏓ"
+  latest[first.meaning()] = "ᎠᏓ"
   for at in 1..uses.size {
     spelling = "Ꭰ".repeat(at)
     approve_line(tab, at, spelling)
-    latest[uses[at].sense()] = spelling
-    expect first_words(tab)[..=at] == uses[..=at].map(use => latest[use.sense()])
+    latest[uses[at].meaning()] = spelling
+    expect first_words(tab)[..=at] == uses[..=at].map(use => latest[use.meaning()])
   }
 }

@@ -34,7 +34,7 @@ pub view SheetStage(lesson: Lesson) {
   fn keep_in_place(question: Question) {
     // The dialog can file her answer under either of these.
     @just_answered.add(question.word.word_key)
-    @just_answered.add(question.word.word_key.in_any_sense())
+    @just_answered.add(question.word.word_key.for_any_meaning())
   }
 
   <div class="toolbar screen-only">
@@ -98,7 +98,7 @@ view QuestionCard(question: Question, on.begin) {
   <article tabindex="-1" class="question" class.screen-only={question.answer() is not none}>
     <div>
       <h3 lang="chr-Latn">{@token.parts().word}</h3>
-      if not @token.meaning.is_empty() { <p class="meaning">"“{@token.meaning}”"</p> }
+      if not @token.own_english.is_empty() { <p class="meaning">"“{@token.own_english}”"</p> }
       if question.passage.words.size > 1 { <Context question={question}/> }
     </div>
     if question.answer() is some(answer) {

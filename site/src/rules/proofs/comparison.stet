@@ -1,7 +1,7 @@
 // What the findings of a comparison mean, and why its outcomes lose no spelling unseen.
 part of comparison
 
-// Both sides have an answer for this sense, one of them filed under it, and the spellings differ.
+// Both sides have an answer for this meaning, one of them filed under it, and the spellings differ.
 spec fn disagree(ours: Answers, theirs: Answers, word_key: WordKey) -> Bool {
   (ours.by_word.has(word_key) or theirs.by_word.has(word_key))
     and ours.find(word_key) is some(own)
@@ -23,11 +23,11 @@ spec fn is_true(found: Disagreement, ours: Answers, theirs: Answers, word_key: W
     and ours.find(word_key) == found.ours
     and theirs.find(word_key) == found.theirs.answer
     and if found.can_keep_both {
-      word_key.meaning.is_empty() and every sense: WordKey {
-        not (ours.find(sense) == found.ours
-          and found.ours.was_given_for(sense)
-          and theirs.find(sense) == found.theirs.answer
-          and found.theirs.answer.was_given_for(sense))
+      word_key.meaning.is_empty() and every asked: WordKey {
+        not (ours.find(asked) == found.ours
+          and found.ours.was_given_for(asked)
+          and theirs.find(asked) == found.theirs.answer
+          and found.theirs.answer.was_given_for(asked))
       }
     }
 }
@@ -52,15 +52,15 @@ spec fn has_only_additions(
 
 spec fn is_rest_of(rest: Answer, whole: Answer, disputed: Disagreements) -> Bool {
   opaque
-  rest.spelling == whole.spelling and every sense: WordKey {
-    if whole.was_given_for(sense) and not disputed.has(sense) { rest.was_given_for(sense) }
+  rest.spelling == whole.spelling and every asked: WordKey {
+    if whole.was_given_for(asked) and not disputed.has(asked) { rest.was_given_for(asked) }
   }
 }
 
 spec fn Comparison.is_place(self, word_key: WordKey) -> Bool {
   @ours.by_word.has(word_key)
     or @theirs.by_word.has(word_key)
-    or (@theirs.by_word.get(word_key.in_any_sense()) is some(general)
+    or (@theirs.by_word.get(word_key.for_any_meaning()) is some(general)
       and general.was_given_for(word_key))
 }
 
@@ -75,8 +75,8 @@ spec fn Comparison.is_outcome(self, filed: Answer?, word_key: WordKey, choices: 
 }
 
 spec fn covers(filed: Answer?, whole: Answer) -> Bool {
-  filed is some(it) and it.spelling == whole.spelling and every sense: WordKey {
-    if whole.was_given_for(sense) { it.was_given_for(sense) }
+  filed is some(it) and it.spelling == whole.spelling and every asked: WordKey {
+    if whole.was_given_for(asked) { it.was_given_for(asked) }
   }
 }
 
@@ -86,8 +86,8 @@ spec fn Comparison.is_filed(self, all: Answers, word_key: WordKey, choices: Choi
     or not (@is_place(word_key) or all.by_word.has(word_key))
 }
 
-spec fn Findings.beats(self, spelling: Spelling, sense: WordKey, choices: Choices) -> Bool {
-  found = @disagreements.get(sense) else return false
+spec fn Findings.beats(self, spelling: Spelling, asked: WordKey, choices: Choices) -> Bool {
+  found = @disagreements.get(asked) else return false
   spelling
     == if choices.side(found) == :theirs {
       found.ours.spelling
@@ -98,9 +98,9 @@ spec fn Findings.beats(self, spelling: Spelling, sense: WordKey, choices: Choice
 
 // An answer for any meaning that stays has all of its English, apart from where it was beaten.
 spec fn Findings.holds_rest_of(self, filed: Answer?, whole: Answer, choices: Choices) -> Bool {
-  every sense: WordKey {
-    if whole.was_given_for(sense) and not @beats(whole.spelling, sense, choices) {
-      filed is some(it) and it.spelling == whole.spelling and it.was_given_for(sense)
+  every asked: WordKey {
+    if whole.was_given_for(asked) and not @beats(whole.spelling, asked, choices) {
+      filed is some(it) and it.spelling == whole.spelling and it.was_given_for(asked)
     }
   }
 }
@@ -137,12 +137,12 @@ spec fn Comparison.files_ours(self, filed: Answer?, word_key: WordKey, choices: 
     or (filed is none
       and not @ours.by_word.has(word_key)
       and (not @findings.disagreements.has(word_key)
-        or @findings.side_at(word_key.in_any_sense(), choices) != :theirs))
+        or @findings.side_at(word_key.for_any_meaning(), choices) != :theirs))
 }
 
 spec fn Comparison.files_theirs(self, filed: Answer?, word_key: WordKey, choices: Choices) -> Bool {
   hers = @theirs.spelling_for(word_key) else return true
-  general = word_key.in_any_sense()
+  general = word_key.for_any_meaning()
   not @findings.takes_theirs(word_key, choices)
     or filed?.spelling == hers
     or (filed is none
@@ -161,12 +161,12 @@ proof fn outcomes_lose_nothing(
   choices: Choices,
 ) {
   require compared.is_filed(all, word_key, choices)
-    and compared.is_filed(all, word_key.in_any_sense(), choices)
+    and compared.is_filed(all, word_key.for_any_meaning(), choices)
   require compared.findings.is_decided(choices)
   claim compared.loses_nothing_unseen(all, word_key, choices)
 
   if word_key.meaning.is_empty() { return }
-  general = word_key.in_any_sense()
+  general = word_key.for_any_meaning()
   prove compared.is_general_outcome(all.by_word.get(general), general, choices)
   prove compared.files_ours(all.by_word.get(word_key), word_key, choices)
   prove compared.files_theirs(all.by_word.get(word_key), word_key, choices)
