@@ -6,11 +6,11 @@ import ./rules/answers { Answer, Clash, WordKey }
 import ./rules/chart { Chart }
 import ./rules/handout { Handout }
 import ./rules/notebook { Lesson, Notebook }
-import ./rules/notes { Token }
 import ./rules/preview { Choices, Preview }
 import ./rules/sample
 import ./rules/speller { Speller }
 import ./rules/syllabary { Spelling }
+import ./rules/tokens { Token }
 import ./rules/writers { Writer }
 
 const notebook_key = "notebook"

@@ -1,9 +1,11 @@
 // The elder's answers, and the rule that puts them before any suggestion.
 import json { Json }
 import time
+import ./english
 import ./letters
-import ./notes { Token }
+import ./punctuation
 import ./syllabary { Spelling }
+import ./tokens { Token }
 
 // What an answer is filed under. It's made from the word as it was written, marks and all, and
 // never from what the mappings or the chart make of it. So no change to those can lose an answer.
@@ -352,17 +354,17 @@ pub proof fn an_answer_follows_its_word(
   rival: Size,
 ) {
   require later.written.char_list() == opening + word.char_list() + closing
-  require opening.all(notes.is_punctuation) and closing.all(notes.is_punctuation)
-  require notes.keeps_to_itself(
+  require opening.all(punctuation.is_punctuation) and closing.all(punctuation.is_punctuation)
+  require punctuation.keeps_to_itself(
     later.written.char_list(),
     opening.size,
     opening.size + word.char_list().size,
   )
-  require notes.has_plain_ends(word.char_list())
+  require punctuation.has_plain_ends(word.char_list())
     and letters.plain(word) == letters.plain(asked.parts().word)
 
-  claim if letters.plain(notes.tidied(later.english()))
-      == letters.plain(notes.tidied(asked.english())) {
+  claim if letters.plain(english.tidied(later.english()))
+      == letters.plain(english.tidied(asked.english())) {
     given.find(key_for(writer_id, later).as_rival(rival))
       == given.find(key_for(writer_id, asked).as_rival(rival))
   }
@@ -374,7 +376,7 @@ pub proof fn an_answer_follows_its_word(
       or given.find(key_for(writer_id, later).as_rival(rival)) == answer
   }
 
-  notes.punctuation_is_set_apart(later, opening, word, closing)
+  punctuation.punctuation_is_set_apart(later.written, opening, word, closing)
 }
 
 // Her answer is never put to another writer's word, to one with other letters or marks, or to
@@ -395,18 +397,14 @@ pub proof fn an_answer_stays_with_its_word(
   claim writer_id == asked_id
   claim letters.spelled_out(later.parts().word) == letters.spelled_out(asked.parts().word)
   claim answer.word_key.meaning.is_empty()
-    or letters.spelled_out(notes.tidied(later.english()))
-      == letters.spelled_out(notes.tidied(asked.english()))
+    or letters.spelled_out(english.tidied(later.english()))
+      == letters.spelled_out(english.tidied(asked.english()))
 
   letters.comparing_keeps_every_mark(later.parts().word, asked.parts().word)
-  letters.comparing_keeps_every_mark(notes.tidied(later.english()), notes.tidied(asked.english()))
-}
-
-// A tone or length mark at a word's end is never taken for punctuation, or for a space.
-claim every c: Char {
-  if letters.is_mark(c) or letters.is_break(c) {
-    not notes.is_punctuation(c) and not notes.is_space(c)
-  }
+  letters.comparing_keeps_every_mark(
+    english.tidied(later.english()),
+    english.tidied(asked.english()),
+  )
 }
 
 pub fn Answers.clash(self, later: Answer) -> Clash? {

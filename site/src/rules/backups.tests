@@ -5,10 +5,10 @@ import ./answers { Answer }
 import ./comparison { Side }
 import ./handout
 import ./notebook { Notebook }
-import ./notes { Token }
 import ./old_answers { Recording }
 import ./preview { Choices, Preview }
 import ./speller { Speller }
+import ./tokens { Token }
 
 type Recordings = List<Recording> where it.size <= 3
 data Trial { shared: Recordings, here: Recordings, there: Recordings }

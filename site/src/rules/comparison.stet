@@ -1,8 +1,8 @@
 // Compares her answers in this notebook, "ours", with those in a backup, "theirs". Both have to be
 // filed under the same writer's id.
 import ./answers { Answer, Answers, WordKey }
+import ./english
 import ./notebook { Withdrawal }
-import ./notes
 import ./rivals
 import ./syllabary { Spelling }
 
@@ -151,7 +151,7 @@ fn incoming(answer: Answer, withdrawn: [Withdrawal]) -> Incoming {
     answer,
     is_withdrawn: withdrawn.any(it => {
       // An old one may have been saved without the brackets at the word's ends.
-      it.spelling == answer.spelling and (it.word == word or it.word == notes.unpunctuated(word))
+      it.spelling == answer.spelling and (it.word == word or it.word == english.unpunctuated(word))
     }),
   }
 }

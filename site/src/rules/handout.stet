@@ -1,7 +1,8 @@
 // Turns a lesson's notes into three aligned lines: syllabary, pronunciation and English.
 import ./answers { Answer, Verdict, WordKey }
-import ./notes { Phrase, Token }
+import ./notes { Phrase }
 import ./speller { Speller }
+import ./tokens { Token }
 import ./writers { Writer }
 
 // A word and its spelling stay together, so they can't get out of line. A number or a bullet has no
@@ -15,7 +16,7 @@ pub data Handout { rows: List<Row> }
 // Whether the word is filed under its own key and has its own verdict, or none if it's a label.
 spec fn is_judged(word: Word, writer: Writer, spelling: Speller) -> Bool {
   word.word_key == spelling.key_for(writer.id, word.token)
-    and if notes.is_word(word.token.written) {
+    and if tokens.is_word(word.token.written) {
       word.verdict == spelling.verdict(writer, word.token)
     } else {
       word.verdict is none
@@ -53,7 +54,7 @@ pub fn convert_phrase(phrase: Phrase, writer: Writer, spelling: Speller) -> Pass
   claim result.words.map(word => word.token) == phrase.tokens
   claim every word in result.words { word.word_key == spelling.key_for(writer.id, word.token) }
   claim every word in result.words {
-    if notes.is_word(word.token.written) { word.verdict == spelling.verdict(writer, word.token) }
+    if tokens.is_word(word.token.written) { word.verdict == spelling.verdict(writer, word.token) }
   }
 
   Passage { phrase, words: phrase.tokens.map(token => convert_token(token, writer, spelling)) }
@@ -63,7 +64,7 @@ pub fn convert_token(token: Token, writer: Writer, spelling: Speller) -> Word {
   Word {
     token,
     word_key: spelling.key_for(writer.id, token),
-    verdict: if notes.is_word(token.written) { spelling.verdict(writer, token) } else { none },
+    verdict: if tokens.is_word(token.written) { spelling.verdict(writer, token) } else { none },
     rivals: spelling.passed_over(writer.id, token),
   }
 }

@@ -2,9 +2,9 @@ import time
 import ./answers { Answer, Answers }
 import ./chart { Chart }
 import ./mappings { Habit }
-import ./notes { Token }
 import ./speller { Speller }
 import ./syllabary { Spelling }
+import ./tokens { Token }
 import ./writers { Writer }
 
 // An answer for any meaning, unless it's `kept_to` some English.

@@ -1,6 +1,6 @@
 import ./answers { Answer }
 import ./helpers { answer, speller_with, writer }
-import ./notes { Token }
+import ./tokens { Token }
 
 const mara = writer(1, [:t_and_k])
 

@@ -5,11 +5,11 @@ import ./answers { Answer, Answers, Clash, WordKey }
 import ./chart { Chart }
 import ./comparison
 import ./letters
-import ./notes { Token }
 import ./preview { Choices, Compared, Preview, Share }
 import ./refiling
 import ./rivals
 import ./syllabary { Spelling }
+import ./tokens { Token }
 import ./writers { Writer }
 
 part joining

@@ -1,5 +1,5 @@
 import ./helpers { answer }
-import ./notes { Token }
+import ./tokens { Token }
 
 test "a writer stays as long as a lesson or an answer needs them" {
   var book = Notebook()

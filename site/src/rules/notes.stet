@@ -4,10 +4,10 @@
 //     # A heading
 //     osiyo = hello
 //     ama aquaduli = water | I want
-import json { Json }
 import unicode
-import ./letters
 import ./proofs/chars
+import ./spaces { is_space, runs_of, split_at_spaces }
+import ./tokens { Token, is_word }
 
 part proofs/notes
 
@@ -17,85 +17,6 @@ pub data Phrase { tokens: List<Token>, english: Text, gloss: Gloss }
 
 // How the English lines up. It's `miscounted` if it has bars, but not one part for each word.
 pub type Gloss = word_by_word | whole | miscounted(parts: Int, words: Int)
-
-// A run of characters between spaces. Its `own_english` is empty unless its line's is paired up
-// word by word. Here and everywhere, "English" is as it was typed, and is what's shown. A "meaning"
-// is English as it's compared, and is never shown.
-pub data Token { written: Text, own_english: Text = "", line_english: Text = "" }
-
-pub Token is Json {
-  own_english as "meaning"
-  line_english as "context"
-}
-
-// The best that the notes say about which word this is, where two are written alike.
-pub fn Token.english(self) -> Text {
-  if @own_english.is_empty() { @line_english } else { @own_english }
-}
-
-pub fn Token.has_english(self) -> Bool { not @english().char_list().all(is_space) }
-
-// Two uses have the same English just if this is the same.
-pub fn Token.meaning(self) -> Text { letters.comparable(tidied(@english())) }
-
-// Whether the two words, and their English, are typed just the same but for capitals.
-pub fn Token.is_typed_like(self, other: Token) -> Bool {
-  letters.is_typed_alike(@parts().word, other.parts().word)
-    and letters.is_typed_alike(or_no_english(@english()), or_no_english(other.english()))
-}
-
-// Having no English is a meaning too. Tidying takes off brackets, so no written English has it.
-pub fn or_no_english(english: Str) -> Text {
-  claim not result.is_empty()
-
-  if english.is_empty() { "(no English)" } else { english }
-}
-
-// English with one space for each run of them, and without the spaces and punctuation at its ends,
-// unless it has nothing else.
-pub fn tidied(english: Str) -> Text {
-  // An answer that's filed under an empty meaning would be for any.
-  claim not result.is_empty()
-
-  bare = unpunctuated(english)
-  or_no_english(split_at_spaces(if bare.is_empty() { english } else { bare }).join(" "))
-}
-
-// Neither what's around English words nor which spaces are between them makes any difference.
-pub proof fn only_its_words_count(token: Token, before: [Char], words: Str, after: [Char]) {
-  require is_padded(
-    if token.own_english.is_empty() { token.line_english } else { token.own_english },
-    before,
-    words,
-    after,
-  )
-
-  claim tidied(token.english()) == split_at_spaces(words).join(" ")
-
-  prove unpunctuated(token.english()).char_list() == words.char_list()
-
-  chars.same_text(unpunctuated(token.english()), words)
-}
-
-fn is_filler(c: Char) -> Bool { is_space(c) or is_punctuation(c) }
-
-// Whether the English is `words`, with nothing but spaces and punctuation before and after them.
-pub spec fn is_padded(english: Str, before: [Char], words: Str, after: [Char]) -> Bool {
-  middle = words.char_list()
-  english.char_list() == before + middle + after
-    and before.all(is_filler)
-    and after.all(is_filler)
-    and not middle.is_empty()
-    and not is_filler(middle[0])
-    and not is_filler(middle[middle.size - 1])
-}
-
-// The text without any spaces or punctuation at its ends.
-pub fn unpunctuated(text: Str) -> Text {
-  chars = text.char_list()
-  start = chars.find_where(c => not is_filler(c)) else return ""
-  Text.from_chars(chars[start..=(chars.find_last_where(c => not is_filler(c)) else start)])
-}
 
 pub fn read_lines(notes: Str) -> List<Line> {
   // Only blank lines are left out, and the rest stay in order.
@@ -376,178 +297,6 @@ pub fn read_phrase(cherokee: Str, english: Str) -> Phrase {
   }
 
   Phrase { tokens, english, gloss }
-}
-
-// Word processors put no-break and thin spaces in what's copied from them.
-pub fn is_space(c: Char) -> Bool {
-  c is ' ' | '\t' | '\r' | '\n' | '\u{a0}' | '\u{2000}'..='\u{200a}' | '\u{202f}' | '\u{3000}'
-}
-
-// No visible letter or mark counts as a space.
-claim every c: Char {
-  if c is '!'..='~' | '\u{a1}'..='\u{1fff}' | '\u{2010}'..='\u{2027}' | '\u{2070}'..='\u{209f}' {
-    not is_space(c)
-  }
-}
-
-pub fn split_at_spaces(text: Str) -> List<Text> {
-  // Nothing but spaces is lost, so every tone and length mark is still there, in its place.
-  claim result.flat_map(piece => piece.char_list()) == text.char_list().filter(c => not is_space(c))
-  claim every piece in result { not piece.is_empty() }
-
-  // It's cut at each space and nowhere else, so no two words are joined and none is broken.
-  claim result.map(piece => piece.char_list()) == runs_of(text.char_list())
-
-  chars = text.char_list()
-  runs = chars.split_where(is_space).filter(run => not run.is_empty())
-  proof runs_have_all_but_spaces(chars)
-  pieces = runs.map(Text.from_chars)
-  proof flat_map_same(pieces, piece => piece.char_list(), runs_of(chars), run => run)
-  pieces
-}
-
-// The stretches of a line between its spaces.
-spec fn runs_of(chars: [Char]) -> List<List<Char>> {
-  chars.split_where(is_space).filter(run => not run.is_empty())
-}
-
-// Numbers and bullets aren't words, and go on the handout as they are.
-pub fn is_word(written: Str) -> Bool {
-  spec chars = written.char_list()
-  claim if chars.any(c => c is 'a'..='z' | 'A'..='Z' | 'Ꭰ'..='Ᏽ') { result }
-  claim if chars.all(c => c is '0'..='9' | '.' | '(' | ')' | '•' | '*' | '-' | '–' | '—') {
-    not result
-  }
-
-  written.char_list().any(unicode.is_letter)
-}
-
-// A word, and the punctuation on each side of it.
-pub data Parts { opening: Text, word: Text, closing: Text }
-
-// Colons, apostrophes and hyphens aren't in this list, since they say how a word sounds.
-pub fn is_punctuation(c: Char) -> Bool {
-  c is '.' | ',' | ';' | '!' | '?' | '…' | '"' | '“' | '”' | '(' | ')' | '[' | ']' | '/' | '*' | '•'
-}
-
-// No letter is punctuation, so none is ever left out of a word's key.
-claim every c: Char { not (is_punctuation(c) and unicode.is_letter(c)) }
-
-pub fn Token.parts(self) -> Parts {
-  // Nothing but punctuation is set apart.
-  spec opening = result.opening.char_list()
-  spec word = result.word.char_list()
-  spec closing = result.closing.char_list()
-  claim opening + word + closing == @written.char_list()
-  claim opening.all(is_punctuation) and closing.all(is_punctuation)
-
-  // The word has each bracket that pairs with one inside it, and ends in no other punctuation.
-  spec whole = @written.char_list()
-  spec from = opening.size
-  spec to = opening.size + word.size
-  claim word.is_empty() or (can_end_a_word(whole, from) and can_end_a_word(whole, to - 1))
-  claim every at in 0..whole.size {
-    if is_inside(whole, at) and partner(whole, at) is some(other) { from <= other < to }
-  }
-
-  chars = @written.char_list()
-  first = chars.find_where(c => not is_punctuation(c)) else chars.size
-  after = (chars.find_last_where(c => not is_punctuation(c)) else chars.size - 1) + 1
-
-  // The word takes in each bracket that pairs with one inside it, as in "osd(a)".
-  var start = first, end = after
-  for at in first..after {
-    invariant 0 <= start <= first and after <= end <= chars.size
-    invariant start == end or (can_end_a_word(chars, start) and can_end_a_word(chars, end - 1))
-    invariant every done in first..at {
-      if partner(chars, done) is some(other) { start <= other < end }
-    }
-
-    other = partner(chars, at) else continue
-    start = min(start, other)
-    end = max(end, other + 1)
-  }
-
-  Parts {
-    opening: Text.from_chars(chars[..start]),
-    word: Text.from_chars(chars[start..end]),
-    closing: Text.from_chars(chars[end..]),
-  }
-}
-
-// Whether there's more than punctuation on both sides of this place, counting itself.
-spec fn is_inside(chars: [Char], at: Int) -> Bool {
-  (any before in 0..=at { not is_punctuation(chars[before]) })
-    and any after in at..chars.size { not is_punctuation(chars[after]) }
-}
-
-spec fn can_end_a_word(chars: [Char], place: Int) -> Bool {
-  0 <= place < chars.size
-    and (not is_punctuation(chars[place])
-      or any at in 0..chars.size { is_inside(chars, at) and partner(chars, at) == place })
-}
-
-// The bracket that a bracket pairs with, and which way to look for it.
-table mate_of(c: Char) -> (Char, Int)? {
-  '('  => (')', 1)
-  '['  => (']', 1)
-  ')'  => ('(', -1)
-  ']'  => ('[', -1)
-  else => none
-}
-
-// Where the bracket that's here is closed, or was opened.
-fn partner(chars: [Char], at: Int) -> Int? {
-  claim if result is some(other) {
-    0 <= other < chars.size
-      and (chars[min(at, other)], chars[max(at, other)]) is ('(', ')') | ('[', ']')
-  }
-
-  bracket = try chars.get(at)
-  (mate, step) = try mate_of(bracket)
-  var depth = 0
-  for distance in 1..chars.size {
-    place = at + step * distance
-    c = try chars.get(place)
-    if c == mate and depth == 0 { return place }
-    if c == mate { depth -= 1 }
-    if c == bracket { depth += 1 }
-  }
-
-  none
-}
-
-// Whether it's a word with an ellipsis inside it, as one character or as full stops.
-pub fn Token.may_be_two_words(self) -> Bool {
-  word = @parts().word
-  (word.contains("..") or word.contains("…")) and is_word(word)
-}
-
-pub spec fn has_plain_ends(word: [Char]) -> Bool {
-  word.size > 0 and not is_punctuation(word[0]) and not is_punctuation(word[word.size - 1])
-}
-
-// Whether no bracket within the stretch pairs with one outside it.
-pub spec fn keeps_to_itself(chars: [Char], from: Int, to: Int) -> Bool {
-  every at in from..to {
-    if partner(chars, at) is some(other) { from <= other < to }
-  }
-}
-
-// Whatever other punctuation is put around a word, the word that's found is the same.
-pub proof fn punctuation_is_set_apart(token: Token, opening: [Char], word: Str, closing: [Char]) {
-  require token.written.char_list() == opening + word.char_list() + closing
-  require opening.all(is_punctuation) and closing.all(is_punctuation)
-  require has_plain_ends(word.char_list())
-  require keeps_to_itself(
-    token.written.char_list(),
-    opening.size,
-    opening.size + word.char_list().size,
-  )
-
-  claim token.parts().word == word
-
-  chars.same_text(token.parts().word, word)
 }
 
 // The phrase's Cherokee, as it was written.

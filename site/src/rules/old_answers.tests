@@ -2,7 +2,7 @@
 // and punctuation of English.
 import ./answers { Answer, Answers, WordKey }
 import ./helpers
-import ./notes { Token }
+import ./tokens { Token }
 
 pub table Shape | word: Str {
   straight      | "a'ta"

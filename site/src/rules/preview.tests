@@ -1,6 +1,6 @@
 import json
-import ./helpers { answer, ata }
 import ./chart
+import ./helpers { answer, ata }
 import ./mappings
 import ./sample
 import ./word_list

@@ -1,8 +1,8 @@
 // Files each answer under the word and English that she was asked about, as they're compared today.
 // A saved one may be from when apostrophes, spaces, punctuation or brackets counted differently.
 import ./answers { Answer, Answers, WordKey }
-import ./notes { Token }
 import ./syllabary { Spelling }
+import ./tokens { Token }
 
 part proofs/refiling
 

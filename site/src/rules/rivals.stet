@@ -2,8 +2,8 @@
 // on standing where she gave it, since no rule may override one of them.
 import ./answers { Answer, Answers, WordKey }
 import ./letters
-import ./notes { Token }
 import ./syllabary { Spelling }
+import ./tokens { Token }
 
 // The key by which a use's answer is found. Of rivals, that's the closest one's. Here and below,
 // no rival is numbered beyond `last`.

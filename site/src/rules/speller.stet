@@ -4,8 +4,8 @@ import ./chart { Chart, SoundIndex }
 import ./division { Division }
 import ./letters
 import ./mappings { Piece }
-import ./notes { Token }
 import ./rivals
+import ./tokens { Token }
 import ./writers { Writer }
 
 // What the rules make of a word, stage by stage.

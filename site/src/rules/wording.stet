@@ -1,6 +1,6 @@
 // The ways that the page words the English that she was asked about.
 import ./answers { Answer }
-import ./notes { Token }
+import ./tokens { Token }
 
 // One use's English, as part of a sentence.
 pub fn quoted_english(token: Token) -> Text {

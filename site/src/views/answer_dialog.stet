@@ -4,9 +4,9 @@ import locale
 import widgets/dialog
 import widgets/toasts
 import ../rules/answers { Answer, Clash, WordKey }
-import ../rules/notes { Token }
 import ../rules/speller { Analysis }
 import ../rules/syllabary { Spelling }
+import ../rules/tokens { Token }
 import ../rules/typing
 import ../rules/wording
 import ../rules/writers { Writer }

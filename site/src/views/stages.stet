@@ -1,8 +1,8 @@
 // Shows a word as it goes through each stage, so that a writer can see which mapping is missing.
 import ../rules/division { Syllable }
 import ../rules/mappings
-import ../rules/notes { Token }
 import ../rules/speller { Analysis }
+import ../rules/tokens { Token }
 import ../rules/writers { Writer }
 import ../store
 

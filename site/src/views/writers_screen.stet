@@ -3,9 +3,10 @@ import icons { Icon }
 import widgets/dialog
 import widgets/tabs
 import ../rules/answers
-import ../rules/notes { Token }
 import ../rules/questions
+import ../rules/spaces
 import ../rules/speller
+import ../rules/tokens { Token }
 import ../rules/writers { Writer }
 import ../store
 import ./mapping_editor { MappingEditor }
@@ -69,7 +70,7 @@ view Trial(writer: Writer) {
       .map(it => it.word.token.parts().word)
   )
   live token = Token {
-    written: notes.split_at_spaces(@typed).first() else @marked.first() else "osiyo",
+    written: spaces.split_at_spaces(@typed).first() else @marked.first() else "osiyo",
   }
 
   <div class="paper stack">

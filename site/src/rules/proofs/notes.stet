@@ -1,19 +1,6 @@
 // Lemmas for the claims in notes.stet.
 part of notes
 
-proof fn runs_have_all_but_spaces(chars: [Char]) {
-  claim runs_of(chars).flat_map(run => run) == chars.filter(c => not is_space(c))
-
-  if chars.find_where(is_space) is some(end) {
-    runs_have_all_but_spaces(chars[end + 1..])
-    prove chars == chars[..end] + [chars[end]] + chars[end + 1..]
-    prove chars[..end].filter(c => not is_space(c)) == chars[..end]
-    prove chars.split_where(is_space) == [chars[..end]] + chars[end + 1..].split_where(is_space)
-    prove runs_of(chars).flat_map(run => run)
-      == chars[..end] + runs_of(chars[end + 1..]).flat_map(run => run)
-  }
-}
-
 proof fn a_label_is_set_aside(label: [Char], gap: [Char], line: [Char], listed: [Char]) {
   require is_label(label) and not label.any(is_blank)
   require not gap.is_empty() and gap.all(is_space)
@@ -88,7 +75,7 @@ proof fn parts_keep_the_ink(phrase: Phrase, line: [Char], at: Int, after: Int) {
 
   flat_map_same(phrase.tokens, token => ink(token.written.char_list()), runs_of(line[..at]), ink)
   ink_of_runs(runs_of(line[..at]))
-  runs_have_all_but_spaces(line[..at])
+  spaces.runs_have_all_but_spaces(line[..at])
   spaces_have_no_ink(line[..at])
   trimming_keeps_the_ink(line[after..])
   cutting_keeps_the_ink(line, after)
