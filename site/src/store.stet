@@ -2,15 +2,18 @@
 import locale
 import storage
 import time
-import ./rules/answers { Answer, Clash, WordKey }
+import ./rules/answers { Clash }
 import ./rules/chart { Chart }
 import ./rules/handout { Handout }
 import ./rules/notebook { Lesson, Notebook }
+import ./rules/one_answer { Answer }
 import ./rules/preview { Choices, Preview }
 import ./rules/sample
 import ./rules/speller { Speller }
 import ./rules/syllabary { Spelling }
+import ./rules/texts
 import ./rules/tokens { Token }
+import ./rules/word_keys { WordKey }
 import ./rules/writers { Writer }
 
 const notebook_key = "notebook"
@@ -121,7 +124,7 @@ fn unread_keys() -> List<Text> {
 }
 
 fn find_unread() {
-  @unread_texts = answers.distinct(unread_keys().filter_map(it => Storage.get(:unsent, it)))
+  @unread_texts = texts.distinct(unread_keys().filter_map(it => Storage.get(:unsent, it)))
 }
 
 pub fn erase_unread(text: Str) {

@@ -1,203 +1,14 @@
-// The elder's answers, and the rule that puts them before any suggestion.
+// All of the elder's answers, and how one is found, recorded and withdrawn.
 import json { Json }
-import time
 import ./english
 import ./letters
+import ./one_answer { Answer }
 import ./punctuation
 import ./syllabary { Spelling }
 import ./tokens { Token }
+import ./word_keys { WordKey, key_for }
 
-// What an answer is filed under. It's made from the word as it was written, marks and all, and
-// never from what the mappings or the chart make of it. So no change to those can lose an answer.
-// An answer with an empty `meaning` is for any meaning. `rival` is 0, unless she gave
-// the word several spellings at uses that were once told apart. Then it numbers them.
-pub data WordKey is Json { writer_id: Int, word: Text, meaning: Text, rival: Size = 0 }
-
-pub fn key_for(writer_id: Int, token: Token) -> WordKey {
-  claim result.writer_id == writer_id
-
-  WordKey { writer_id, word: letters.comparable(token.parts().word), meaning: token.meaning() }
-}
-
-pub fn WordKey.for_any_meaning(self) -> WordKey { WordKey { ..self, meaning: "" } }
-
-// What all of a writer's uses of the word have in common.
-pub fn WordKey.word_alone(self) -> WordKey { @for_any_meaning().as_rival(0) }
-
-pub fn WordKey.under(self, writer_id: Int) -> WordKey { WordKey { ..self, writer_id } }
-
-pub fn WordKey.as_rival(self, rival: Size) -> WordKey { WordKey { ..self, rival } }
-
-// The key of one use of this word.
-pub fn WordKey.used_as(self, token: Token) -> WordKey {
-  key_for(@writer_id, token).as_rival(@rival)
-}
-
-pub fn WordKey.id(self) -> Text { "{@writer_id} {@rival} {@word} {@meaning}" }
-
-// The token is the word that she was asked about, which the word list keeps after its lesson goes.
-// `later_tokens` has one for each other English, or way of typing it, that she has since
-// approved the same spelling for.
-pub data Answer is Json {
-  word_key: WordKey,
-  token: Token,
-  spelling: Spelling,
-  day: time.Date,
-  later_tokens: List<Token> = [],
-}
-
-pub fn Answer.tokens(self) -> List<Token> { [@token] + @later_tokens }
-
-pub fn Answer.under(self, writer_id: Int) -> Answer {
-  claim every asked: WordKey {
-    if asked.writer_id == writer_id {
-      result.was_given_for(asked) == @was_given_for(asked.under(@word_key.writer_id))
-    }
-  }
-
-  Answer { ..self, word_key: @word_key.under(writer_id) }
-}
-
-pub fn Answer.is_kept(self) -> Bool { not @word_key.meaning.is_empty() }
-
-// The key of each use that she was asked about.
-pub fn Answer.asked_keys(self) -> List<WordKey> {
-  claim every asked: WordKey {
-    if @was_given_for(asked) { result.has(asked) }
-  }
-
-  @tokens().map(token => @word_key.used_as(token))
-}
-
-// The key of the use that she was first asked about, even if her answer is for any meaning.
-pub fn Answer.asked_about(self) -> WordKey { @word_key.used_as(@token) }
-
-// Whether she was asked about the word with this meaning, at first or later.
-pub spec fn Answer.was_given_for(self, word_key: WordKey) -> Bool {
-  opaque
-  @key_of(@token) == word_key or any token in @later_tokens { @key_of(token) == word_key }
-}
-
-// This is never none. It's optional so that a proof needn't show that it returns.
-pub fn Answer.key_of(self, token: Token) -> WordKey? { @word_key.used_as(token) }
-
-pub fn Answer.is_about(self, word_key: WordKey) -> Bool {
-  claim result == @was_given_for(word_key)
-
-  @tokens().any(token => @key_of(token) == word_key)
-}
-
-// Whether she was asked about this word and English just as they're typed, but for capitals.
-pub fn Answer.was_typed_as(self, token: Token) -> Bool {
-  @tokens().any(it => it.is_typed_like(token))
-}
-
-// The uses that she was asked about, apart from those with this meaning.
-pub fn Answer.tokens_besides(self, word_key: WordKey) -> List<Token> {
-  claim every asked: WordKey {
-    if asked != word_key and @was_given_for(asked) { not result.is_empty() }
-  }
-
-  @tokens().filter(token => @key_of(token) != word_key)
-}
-
-// What's left of an answer once this meaning has one of its own.
-fn Answer.without(self, word_key: WordKey) -> Answer? {
-  claim (result is none) == @tokens_besides(word_key).is_empty()
-  claim if result is some(rest) {
-    rest.word_key == @word_key and rest.spelling == @spelling and every asked: WordKey {
-      rest.was_given_for(asked) == (@was_given_for(asked) and asked != word_key)
-    }
-  }
-
-  left = @tokens_besides(word_key)
-  Answer { ..self, token: try left.first(), later_tokens: left[1..].list() }
-}
-
-// The answer once she has approved its spelling again, perhaps for other English.
-fn Answer.confirmed_by(self, later: Answer) -> Answer {
-  proved require later.word_key == @word_key
-  claim result.word_key == @word_key and result.spelling == @spelling and result.day == later.day
-  claim result.token == @token
-  claim every asked: WordKey {
-    result.was_given_for(asked) == (@was_given_for(asked) or asked == later.asked_about())
-  }
-
-  is_known = @is_about(later.asked_about()) and @was_typed_as(later.token)
-  if is_known { return Answer { ..self, day: later.day } }
-  Answer { ..self, day: later.day, later_tokens: @later_tokens + [later.token] }
-}
-
-// What's left of an answer without these meanings.
-pub fn Answer.apart_from(self, asked_keys: [WordKey]) -> Answer? {
-  claim if result is some(rest) { rest.word_key == @word_key and rest.spelling == @spelling }
-  claim every asked: WordKey {
-    if @was_given_for(asked) and not asked_keys.has(asked) {
-      result is some(rest) and rest.was_given_for(asked)
-    }
-  }
-
-  left = @tokens().filter(token => not asked_keys.has(@word_key.used_as(token)))
-  prove every asked: WordKey {
-    if @was_given_for(asked) and not asked_keys.has(asked) {
-      any token in left { @key_of(token) == asked }
-    }
-  }
-
-  rest = Answer { ..self, token: try left.first(), later_tokens: left[1..].list() }
-  prove every token in left {
-    if @key_of(token) is some(asked) { rest.was_given_for(asked) }
-  }
-
-  rest
-}
-
-// An answer for any meaning, kept to one that it was given for.
-pub fn Answer.kept_to(self, word_key: WordKey) -> Answer {
-  token = @tokens().first_where(it => @key_of(it) == word_key) else @token
-  Answer { ..self, word_key, token, later_tokens: [] }
-}
-
-// One answer with all the English of both, and the later date.
-pub fn Answer.merged_with(self, other: Answer) -> Answer {
-  claim result.word_key == @word_key and result.spelling == @spelling
-  claim every asked: WordKey {
-    if @was_given_for(asked) { result.was_given_for(asked) }
-  }
-
-  claim if other.word_key == @word_key {
-    every asked: WordKey {
-      if other.was_given_for(asked) { result.was_given_for(asked) }
-    }
-  }
-
-  var merged = Answer { ..self, day: if @day < other.day { other.day } else { @day } }
-  tokens = other.tokens()
-  for at, token in tokens {
-    invariant every asked: WordKey {
-      if @was_given_for(asked) { merged.was_given_for(asked) }
-    }
-
-    invariant every done in tokens[..at] {
-      if @key_of(done) is some(asked) { merged.was_given_for(asked) }
-    }
-
-    spec before = merged
-    if not merged.is_about(@word_key.used_as(token)) { merged.later_tokens.push(token) }
-    prove every asked: WordKey {
-      if before.was_given_for(asked) or @key_of(token) == asked { merged.was_given_for(asked) }
-    }
-  }
-
-  merged
-}
-
-// An answer changes one that's filed in the same place. If it's kept to one meaning, it also takes
-// that meaning from an answer for any meaning that she gave when asked about it.
-pub spec fn Answer.changes(self, earlier: Answer) -> Bool {
-  earlier.word_key == @word_key
-    or (earlier.word_key == @word_key.for_any_meaning() and earlier.was_given_for(@word_key))
-}
+part proofs/answers
 
 // The later answer would replace another spelling, which she gave for other English.
 pub data Clash { earlier: Answer, later: Answer }
@@ -304,11 +115,6 @@ pub fn Answers.find(self, word_key: WordKey) -> Answer? {
   try @by_word.get(word_key.for_any_meaning())
 }
 
-// Whether the answer is filed under this meaning, or she was asked about it.
-pub spec fn Answer.is_for(self, word_key: WordKey) -> Bool {
-  @word_key == word_key or @was_given_for(word_key)
-}
-
 // The spelling that's hers for this very English, and not just for any meaning.
 pub spec fn Answers.spelling_for(self, word_key: WordKey) -> Spelling? {
   hers = @by_word.get(word_key) else try @by_word.get(word_key.for_any_meaning())
@@ -339,72 +145,6 @@ pub fn Answers.contradicts(self, answer: Answer) -> Bool {
   ([answer.word_key] + answer.asked_keys()).any(word_key => {
     @given_for(word_key) is some(other) and other.spelling != answer.spelling
   })
-}
-
-// Her answer is found for the word with any capitals, any shape of apostrophe, and any punctuation
-// around it but a bracket that pairs with one inside.
-pub proof fn an_answer_follows_its_word(
-  given: Answers,
-  writer_id: Int,
-  asked: Token,
-  later: Token,
-  opening: [Char],
-  word: Str,
-  closing: [Char],
-  rival: Size,
-) {
-  require later.written.char_list() == opening + word.char_list() + closing
-  require opening.all(punctuation.is_punctuation) and closing.all(punctuation.is_punctuation)
-  require punctuation.keeps_to_itself(
-    later.written.char_list(),
-    opening.size,
-    opening.size + word.char_list().size,
-  )
-  require punctuation.has_plain_ends(word.char_list())
-    and letters.plain(word) == letters.plain(asked.parts().word)
-
-  claim if letters.plain(english.tidied(later.english()))
-      == letters.plain(english.tidied(asked.english())) {
-    given.find(key_for(writer_id, later).as_rival(rival))
-      == given.find(key_for(writer_id, asked).as_rival(rival))
-  }
-
-  // An answer for any meaning follows it to other English too, unless that has its own.
-  claim if given.by_word.get(key_for(writer_id, asked).as_rival(rival).for_any_meaning())
-      is some(answer) {
-    given.by_word.has(key_for(writer_id, later).as_rival(rival))
-      or given.find(key_for(writer_id, later).as_rival(rival)) == answer
-  }
-
-  punctuation.punctuation_is_set_apart(later.written, opening, word, closing)
-}
-
-// Her answer is never put to another writer's word, to one with other letters or marks, or to
-// other English if she kept it to one meaning.
-pub proof fn an_answer_stays_with_its_word(
-  given: Answers,
-  answer: Answer,
-  asked_id: Int,
-  asked: Token,
-  writer_id: Int,
-  later: Token,
-  rival: Size,
-) {
-  require answer.word_key == key_for(asked_id, asked).as_rival(rival)
-    or answer.word_key == key_for(asked_id, asked).as_rival(rival).for_any_meaning()
-  require given.find(key_for(writer_id, later).as_rival(rival)) == answer
-
-  claim writer_id == asked_id
-  claim letters.spelled_out(later.parts().word) == letters.spelled_out(asked.parts().word)
-  claim answer.word_key.meaning.is_empty()
-    or letters.spelled_out(english.tidied(later.english()))
-      == letters.spelled_out(english.tidied(asked.english()))
-
-  letters.comparing_keeps_every_mark(later.parts().word, asked.parts().word)
-  letters.comparing_keeps_every_mark(
-    english.tidied(later.english()),
-    english.tidied(asked.english()),
-  )
 }
 
 pub fn Answers.clash(self, later: Answer) -> Clash? {
@@ -523,47 +263,4 @@ pub fn Answers.copy_writer(edit self, writer_id: Int, source: Answers, source_id
 
     if word_key.writer_id == source_id { @put(answer.under(writer_id)) }
   }
-}
-
-// Only an `undecided` word is marked, and it has no spelling to show, only choices to offer her.
-pub type Verdict = approved(Answer) | suggested(Text) | undecided(choices: List<Text>)
-
-// `from_chart` has the spellings that the rules allow, each once. `precedents` has those that she
-// gave to words that look or sound like this one.
-pub fn decide(answer: Answer?, from_chart: [Text], precedents: [Text]) -> Verdict {
-  claim if answer is some(hers) { result == :approved(hers) }
-  claim if answer is none and from_chart.size != 1 { result is :undecided(_) }
-  claim if answer is none and from_chart.size == 1 and precedents.all(it => it == from_chart[0]) {
-    result == :suggested(from_chart[0])
-  }
-
-  // Her name is never put to a spelling that she didn't give.
-  claim if result is :approved(shown) { answer == shown }
-
-  // A suggestion never goes out unmarked while anything speaks for another spelling.
-  claim if result is :suggested(shown) {
-    from_chart.all(it => it == shown) and precedents.all(it => it == shown)
-  }
-
-  // She's offered every spelling that was found, and no others.
-  claim if result is :undecided(choices) {
-    every spelling: Text {
-      choices.has(spelling) == (from_chart.has(spelling) or precedents.has(spelling))
-    }
-  }
-
-  if answer is some(hers) { return :approved(hers) }
-  if from_chart is [only] and precedents.all(it => it == only) { return :suggested(only) }
-  :undecided(distinct(precedents + from_chart))
-}
-
-pub fn distinct(texts: [Text]) -> List<Text> {
-  claim every text: Text { result.has(text) == texts.has(text) }
-
-  var kept = List<Text>()
-  for text in texts {
-    if not kept.has(text) { kept.push(text) }
-  }
-
-  kept
 }

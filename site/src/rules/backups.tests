@@ -1,11 +1,11 @@
 // Draws a notebook and a backup that grew from the same one, and reads what each prints wherever
 // she gave a spelling here.
 import json
-import ./answers { Answer }
 import ./comparison { Side }
 import ./handout
 import ./notebook { Notebook }
 import ./old_answers { Recording }
+import ./one_answer { Answer }
 import ./preview { Choices, Preview }
 import ./speller { Speller }
 import ./tokens { Token }

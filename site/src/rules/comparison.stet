@@ -1,10 +1,12 @@
 // Compares her answers in this notebook, "ours", with those in a backup, "theirs". Both have to be
 // filed under the same writer's id.
-import ./answers { Answer, Answers, WordKey }
+import ./answers { Answers }
 import ./english
 import ./notebook { Withdrawal }
+import ./one_answer { Answer }
 import ./rivals
 import ./syllabary { Spelling }
+import ./word_keys { WordKey }
 
 part choosing
 part holding_back

@@ -1,8 +1,9 @@
 // A slow model of joining one word's answers, which takes the ticket's rules in their order.
-import ./answers { Answer, Answers }
+import ./answers { Answers }
 import ./comparison { Choices, Comparison, Side }
 import ./helpers { ata }
 import ./notebook { Withdrawal }
+import ./one_answer { Answer }
 import ./refiling
 
 type English = wood | girl | fire

@@ -1,7 +1,7 @@
 // How a backup's mappings or chart differ from those here. Another order is no difference.
-import ./answers
 import ./chart { Character, Chart }
 import ./mappings { Mapping }
+import ./texts
 
 // Each side's own words for one mapping, or for one character of the chart.
 pub data Difference { ours: Text, theirs: Text }
@@ -11,7 +11,7 @@ pub data Differences { writer_id: Int?, all: List<Difference> }
 
 pub fn of_mappings(writer_id: Int, ours: [Mapping], theirs: [Mapping]) -> Differences? {
   unmatched = without_likes(ours, theirs) + without_likes(theirs, ours)
-  all = answers.distinct(unmatched.map(it => it.written)).sorted().map(written => {
+  all = texts.distinct(unmatched.map(it => it.written)).sorted().map(written => {
     Difference { ours: describe_mapping(ours, written), theirs: describe_mapping(theirs, written) }
   })
 
@@ -40,6 +40,6 @@ pub fn of_charts(ours: Chart, theirs: Chart) -> Differences? {
 }
 
 fn describe_character(syllable_chart: Chart, character: Character) -> Text {
-  sounds = answers.distinct(syllable_chart.sounds_of(character)).sorted()
+  sounds = texts.distinct(syllable_chart.sounds_of(character)).sorted()
   "{character.glyph} is {if sounds.is_empty() { "not used" } else { sounds.join(" or ") }}"
 }

@@ -1,7 +1,7 @@
 // Draws ways of typing a line's English, and reads which of her spellings the handout prints.
-import ./answers { Answer }
 import ./handout { Word }
 import ./helpers { answer, speller_with, writer }
+import ./one_answer { Answer }
 
 const mara = writer(1, [])
 

@@ -1,8 +1,10 @@
 // Turns a lesson's notes into three aligned lines: syllabary, pronunciation and English.
-import ./answers { Answer, Verdict, WordKey }
 import ./notes { Phrase }
+import ./one_answer { Answer }
 import ./speller { Speller }
 import ./tokens { Token }
+import ./verdicts { Verdict }
+import ./word_keys { WordKey }
 import ./writers { Writer }
 
 // A word and its spelling stay together, so they can't get out of line. A number or a bullet has no

@@ -1,6 +1,6 @@
 import csv
-import ./answers { Answer }
 import ./helpers { answer, speller_with, writer }
+import ./one_answer { Answer }
 
 const mara = writer(1, [:j_and_ch, :t_and_k])
 

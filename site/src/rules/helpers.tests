@@ -1,15 +1,17 @@
 import time
-import ./answers { Answer, Answers }
+import ./answers { Answers }
 import ./chart { Chart }
 import ./mappings { Habit }
+import ./one_answer { Answer }
 import ./speller { Speller }
 import ./syllabary { Spelling }
 import ./tokens { Token }
+import ./word_keys
 import ./writers { Writer }
 
 // An answer for any meaning, unless it's `kept_to` some English.
 pub fn answer(writer_id: Int, written: Str, spelling: Str, kept_to: Str = "") -> Answer {
-  exact = answers.key_for(writer_id, Token { written, own_english: kept_to })
+  exact = word_keys.key_for(writer_id, Token { written, own_english: kept_to })
   Answer {
     word_key: if kept_to.is_empty() { exact.for_any_meaning() } else { exact },
     spelling: Spelling.of(spelling) else panic("that isn't in the syllabary"),

@@ -1,7 +1,7 @@
 // Decides when a word may be another one that's written alike. The note under it and the place
 // where her answer is filed both go by `Homographs.doubt`.
-import ./answers { WordKey }
 import ./handout { Passage, Word }
+import ./word_keys { WordKey }
 
 // What shows that a word has two meanings: the notes give it two, or she has given it different
 // spellings for different English, in any lesson.

@@ -1,5 +1,5 @@
-import ./answers { Answer }
 import ./helpers { answer, speller_with, writer }
+import ./one_answer { Answer }
 import ./tokens { Token }
 
 const mara = writer(1, [:t_and_k])

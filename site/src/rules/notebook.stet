@@ -1,15 +1,17 @@
 // All that the page saves.
 import json { Json }
 import unicode
-import ./answers { Answer, Answers, Clash, WordKey }
+import ./answers { Answers, Clash }
 import ./chart { Chart }
 import ./comparison
 import ./letters
+import ./one_answer { Answer }
 import ./preview { Choices, Compared, Preview, Share }
 import ./refiling
 import ./rivals
 import ./syllabary { Spelling }
 import ./tokens { Token }
+import ./word_keys { WordKey }
 import ./writers { Writer }
 
 part joining

@@ -118,7 +118,7 @@ test "each English keeps the last spelling that she gave it, unless that's seen 
   var book = Notebook(), latest = Map<Text, Text>()
   mara = book.add_writer("Mara")
   for Recording { use, is_ada, is_for_one_meaning, reply } in recordings {
-    exact = answers.key_for(mara, use.token())
+    exact = word_keys.key_for(mara, use.token())
 
     // As in the dialog, an answer that's kept to one meaning stays so.
     is_exact = is_for_one_meaning or book.answers.by_word.has(exact)
@@ -145,7 +145,7 @@ test "each English keeps the last spelling that she gave it, unless that's seen 
     latest[use.english] = hers.spelling
     for it in Use.all {
       spelling = latest.get(it.english) else continue
-      expect book.answers.find(answers.key_for(mara, it.token()))?.spelling == spelling
+      expect book.answers.find(word_keys.key_for(mara, it.token()))?.spelling == spelling
     }
   }
 }

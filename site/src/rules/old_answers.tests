@@ -1,8 +1,10 @@
 // Her answers for one word, as the page saved them while it told apart apostrophes, and the spaces
 // and punctuation of English.
-import ./answers { Answer, Answers, WordKey }
+import ./answers { Answers }
 import ./helpers
+import ./one_answer { Answer }
 import ./tokens { Token }
+import ./word_keys { WordKey }
 
 pub table Shape | word: Str {
   straight      | "a'ta"

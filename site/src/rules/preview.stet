@@ -1,10 +1,11 @@
 // What joining a backup would do. It holds only what the person is shown, so it stays the same
 // while another tab changes something else.
-import ./answers { Answers, WordKey }
+import ./answers { Answers }
 import ./comparison { Comparison, Findings, Side }
 import ./differences { Differences }
 import ./notebook { Lesson, Notebook }
 import ./syllabary { Spelling }
+import ./word_keys { WordKey }
 import ./writers { Writer }
 
 pub data Preview { chart: Differences?, shares: List<Share> }

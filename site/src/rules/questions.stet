@@ -1,7 +1,8 @@
 // Gathers the words to ask the elder about, so that she's asked about each of them once.
-import ./answers { Answer, WordKey }
 import ./handout { Passage, Word }
 import ./homographs { Homographs }
+import ./one_answer { Answer }
+import ./word_keys { WordKey }
 
 // `word_key` is where her answer will be filed. The word and its passage are the first use.
 pub data Question { word_key: WordKey, word: Word, passage: Passage }

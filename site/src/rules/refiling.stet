@@ -1,8 +1,10 @@
 // Files each answer under the word and English that she was asked about, as they're compared today.
 // A saved one may be from when apostrophes, spaces, punctuation or brackets counted differently.
-import ./answers { Answer, Answers, WordKey }
+import ./answers { Answers }
+import ./one_answer { Answer }
 import ./syllabary { Spelling }
 import ./tokens { Token }
+import ./word_keys { WordKey }
 
 part proofs/refiling
 

@@ -7,5 +7,5 @@ test "a saved answer for what are now two words is still found for each" {
   given = refiled(saved)
   expect given.by_word.map((word_key, it) => (word_key.word, it.tokens()))
     == [("osd(a)", [whole]), ("osd(a", [unclosed])]
-  expect given.find(answers.key_for(1, each(whole, unclosed)))?.spelling == "ᎣᏍᏓ"
+  expect given.find(word_keys.key_for(1, each(whole, unclosed)))?.spelling == "ᎣᏍᏓ"
 }

@@ -1,21 +1,23 @@
 // Chooses among the spellings that she gave one word at uses that were once told apart. Each goes
 // on standing where she gave it, since no rule may override one of them.
-import ./answers { Answer, Answers, WordKey }
+import ./answers { Answers }
 import ./letters
+import ./one_answer { Answer }
 import ./syllabary { Spelling }
 import ./tokens { Token }
+import ./word_keys { WordKey }
 
 // The key by which a use's answer is found. Of rivals, that's the closest one's. Here and below,
 // no rival is numbered beyond `last`.
 pub fn key_for(given: Answers, last: Size, writer_id: Int, token: Token) -> WordKey {
-  claim result.as_rival(0) == answers.key_for(writer_id, token)
+  claim result.as_rival(0) == word_keys.key_for(writer_id, token)
 
   // A word that any rival answers is never left without an answer.
   claim every rival in 0..=last {
     if given.find(result.as_rival(rival)) is not none { given.find(result) is not none }
   }
 
-  usual = answers.key_for(writer_id, token)
+  usual = word_keys.key_for(writer_id, token)
   if last == 0 { return usual }
   hers = closest(candidates(given, last, usual), token) else return usual
   usual.as_rival(hers.word_key.rival)

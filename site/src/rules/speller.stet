@@ -1,11 +1,14 @@
 // Takes one word through all the stages, and then lets the elder's answers have the last word.
-import ./answers { Answer, Answers, Verdict, WordKey }
+import ./answers { Answers }
 import ./chart { Chart, SoundIndex }
 import ./division { Division }
 import ./letters
 import ./mappings { Piece }
+import ./one_answer { Answer }
 import ./rivals
 import ./tokens { Token }
+import ./verdicts { Verdict }
+import ./word_keys { WordKey }
 import ./writers { Writer }
 
 // What the rules make of a word, stage by stage.
@@ -85,7 +88,7 @@ pub fn Speller.precedents(self, analysis: Analysis) -> List<Answer> {
 
 // The key by which the word's answer is found. Of rivals, that's the closest one's.
 pub fn Speller.key_for(self, writer_id: Int, token: Token) -> WordKey {
-  claim result.as_rival(0) == answers.key_for(writer_id, token)
+  claim result.as_rival(0) == word_keys.key_for(writer_id, token)
 
   // A word that any rival answers is never left without an answer.
   claim every rival: Size {
@@ -97,7 +100,7 @@ pub fn Speller.key_for(self, writer_id: Int, token: Token) -> WordKey {
 
 pub fn Speller.passed_over(self, writer_id: Int, token: Token) -> List<Answer> {
   if @last_rival == 0 { return [] }
-  found = rivals.candidates(@answers, @last_rival, answers.key_for(writer_id, token))
+  found = rivals.candidates(@answers, @last_rival, word_keys.key_for(writer_id, token))
   rivals.passed_over(found, token)
 }
 
@@ -137,7 +140,7 @@ pub fn Speller.verdict(self, writer: Writer, token: Token) -> Verdict {
     if is_searched and division.is_the_only(only, pieces, @index) { from_chart == [only] }
   }
 
-  answers.decide(
+  verdicts.decide(
     @answers.find(@key_for(writer.id, token)),
     from_chart,
     @precedents(analysis).map(answer => Text(answer.spelling)),

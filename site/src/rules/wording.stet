@@ -1,5 +1,5 @@
 // The ways that the page words the English that she was asked about.
-import ./answers { Answer }
+import ./one_answer { Answer }
 import ./tokens { Token }
 
 // One use's English, as part of a sentence.

@@ -3,11 +3,14 @@ import icons { Icon }
 import locale
 import widgets/dialog
 import widgets/toasts
-import ../rules/answers { Answer, Clash, WordKey }
+import ../rules/answers { Clash }
+import ../rules/one_answer { Answer }
 import ../rules/speller { Analysis }
 import ../rules/syllabary { Spelling }
+import ../rules/texts
 import ../rules/tokens { Token }
 import ../rules/typing
+import ../rules/word_keys { WordKey }
 import ../rules/wording
 import ../rules/writers { Writer }
 import ../store
@@ -193,7 +196,7 @@ view Choices(analysis: Analysis, chosen: Text?, on.choose: Text) {
   live precedents = store.spelling.precedents(analysis).map(it => Text(it.spelling))
 
   <div class="choices" role="group" aria-label="Spellings to choose from">
-    for choice in answers.distinct(@precedents + analysis.spellings()) {
+    for choice in texts.distinct(@precedents + analysis.spellings()) {
       <button
         type="button"
         aria-label={choice}

@@ -2,9 +2,9 @@
 // can't be compared until their rivals are settled.
 import codec
 import json
-import ../rules/answers { Answer }
 import ../rules/comparison { Disagreement, Incoming, Side }
 import ../rules/differences { Differences }
+import ../rules/one_answer { Answer }
 import ../rules/preview { Choices, Preview, Share }
 import ../rules/wording
 import ./join_lists { Part }

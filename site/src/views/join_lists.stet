@@ -2,9 +2,9 @@
 import fields
 import time
 import extra/data_table
-import ../rules/answers { Answer }
 import ../rules/comparison { Change, Incoming }
 import ../rules/notebook { Lesson }
+import ../rules/one_answer { Answer }
 import ../rules/preview { Choices, Share }
 import ../rules/wording
 import ../rules/writers { Writer }

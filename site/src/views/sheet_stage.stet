@@ -2,11 +2,12 @@
 import icons { Icon }
 import json { Json }
 import storage
-import ../rules/answers { Answer, WordKey }
 import ../rules/chart
 import ../rules/notebook { Lesson }
+import ../rules/one_answer { Answer }
 import ../rules/questions { Question }
 import ../rules/syllabary { Spelling }
+import ../rules/word_keys { WordKey }
 import ../store
 import ./answer_dialog
 

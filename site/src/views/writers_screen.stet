@@ -2,10 +2,10 @@
 import icons { Icon }
 import widgets/dialog
 import widgets/tabs
-import ../rules/answers
 import ../rules/questions
 import ../rules/spaces
 import ../rules/speller
+import ../rules/texts
 import ../rules/tokens { Token }
 import ../rules/writers { Writer }
 import ../store
@@ -65,7 +65,7 @@ view Trial(writer: Writer) {
   live passages = store.lessons
     .filter(it => it.writer_id == writer.id)
     .flat_map(it => store.convert(it).passages())
-  live marked = answers.distinct(
+  live marked = texts.distinct(
     questions.gather(@passages, store.spelled_two_ways, false, Set())
       .map(it => it.word.token.parts().word)
   )
