@@ -150,7 +150,10 @@ pub fn Answers.contradicts(self, answer: Answer) -> Bool {
 pub fn Answers.clash(self, later: Answer) -> Clash? {
   asked = later.asked_about()
   earlier = try @by_word.get(later.word_key)
-  if earlier.spelling == later.spelling or earlier.tokens_besides(asked).is_empty() { return none }
+  if earlier.spelling == later.spelling or earlier.tokens_besides([asked]).is_empty() {
+    return none
+  }
+
   Clash { earlier, later }
 }
 
@@ -173,20 +176,20 @@ pub fn Answers.record(edit self, answer: Answer) {
   claim every other: WordKey {
     other == answer.word_key
       or if (old @by_word).get(other) is some(earlier) and answer.changes(earlier) {
-        @by_word.get(other) == earlier.without(answer.word_key)
+        @by_word.get(other) == earlier.without([answer.word_key])
       } else {
         @by_word.get(other) == (old @by_word).get(other)
       }
   }
 
   recorded = match @by_word.get(answer.word_key) {
-    some(earlier) if earlier.spelling == answer.spelling => earlier.confirmed_by(answer)
+    some(earlier) if earlier.spelling == answer.spelling => earlier.merged_with(answer, :approving)
     else => answer
   }
 
   general = answer.word_key.for_any_meaning()
   if @by_word.get(general) is some(wider) and wider.is_about(answer.word_key) {
-    match wider.without(answer.word_key) {
+    match wider.without([answer.word_key]) {
       some(rest) => @by_word[general] = rest
       none => @by_word.swap_remove(general)
     }
@@ -215,7 +218,7 @@ pub fn Answers.narrow(edit self, word_key: WordKey) {
 
   hers = @given_for(word_key) else return
   if hers.word_key == word_key { return }
-  match hers.without(word_key) {
+  match hers.without([word_key]) {
     some(rest) => @put(rest)
     none => @withdraw(hers.word_key)
   }

@@ -161,7 +161,7 @@ fn Comparison.general_outcome(self, word_key: WordKey, choices: Choices) -> Answ
   general = try @chosen(word_key, choices)
   beaten = general.asked_keys().filter(asked => @findings.is_beaten(general, asked, choices))
   prove every asked in beaten { @findings.beats(general.spelling, asked, choices) }
-  general.apart_from(beaten)
+  general.without(beaten)
 }
 
 fn Comparison.kept_outcome(self, word_key: WordKey, choices: Choices) -> Answer? {
@@ -192,7 +192,7 @@ fn Comparison.chosen(self, word_key: WordKey, choices: Choices) -> Answer? {
   other: read Answer? = @theirs.by_word.get(word_key)
   if @findings.side_at(word_key, choices) == :theirs { return try other }
   if other is some(taken) and @findings.takes_theirs(word_key, choices) {
-    return (own else return taken).merged_with(taken)
+    return (own else return taken).merged_with(taken, :joining)
   }
 
   try own

@@ -187,12 +187,12 @@ fn undisputed(answer: Answer, disputed: Disagreements) -> Answer? {
   }
 
   asked_keys = answer.asked_keys().filter(asked => disputed.get(asked)?.theirs.answer == answer)
-  answer.apart_from(asked_keys)
+  answer.without(asked_keys)
 }
 
 // One of our answers, with what the backup adds to it if that has the same spelling in its place.
 fn agreed(own: Answer, theirs: Answers, disputed: Disagreements) -> Answer {
   other = theirs.by_word.get(own.word_key) else return own
   if other.spelling != own.spelling { return own }
-  own.merged_with(undisputed(other, disputed) else Answer { ..own, day: other.day })
+  own.merged_with(undisputed(other, disputed) else Answer { ..own, day: other.day }, :joining)
 }

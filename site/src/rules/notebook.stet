@@ -94,7 +94,7 @@ pub fn Notebook.approve(edit self, answer: Answer, overruled: Answer? = none) ->
     == ((old @answers).by_word.get(answer.word_key) is some(hers)
       and hers != overruled
       and hers.spelling != answer.spelling
-      and not hers.tokens_besides(answer.asked_about()).is_empty())
+      and not hers.tokens_besides([answer.asked_about()]).is_empty())
 
   claim if fails { identical(self, old self) }
 

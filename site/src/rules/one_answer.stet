@@ -67,64 +67,26 @@ pub fn Answer.was_typed_as(self, token: Token) -> Bool {
   @tokens().any(it => it.is_typed_like(token))
 }
 
-// The uses that she was asked about, apart from those with this meaning.
-pub fn Answer.tokens_besides(self, word_key: WordKey) -> List<Token> {
+// The uses that she was asked about, apart from those with these meanings.
+pub fn Answer.tokens_besides(self, left_out: [WordKey]) -> List<Token> {
   claim every asked: WordKey {
-    if asked != word_key and @was_given_for(asked) { not result.is_empty() }
+    if @was_given_for(asked) and not left_out.has(asked) { not result.is_empty() }
   }
 
-  @tokens().filter(token => @key_of(token) != word_key)
-}
-
-// What's left of an answer once this meaning has one of its own.
-pub fn Answer.without(self, word_key: WordKey) -> Answer? {
-  claim (result is none) == @tokens_besides(word_key).is_empty()
-  claim if result is some(rest) {
-    rest.word_key == @word_key and rest.spelling == @spelling and every asked: WordKey {
-      rest.was_given_for(asked) == (@was_given_for(asked) and asked != word_key)
-    }
-  }
-
-  left = @tokens_besides(word_key)
-  Answer { ..self, token: try left.first(), later_tokens: left[1..].list() }
-}
-
-// The answer once she has approved its spelling again, perhaps for other English.
-pub fn Answer.confirmed_by(self, later: Answer) -> Answer {
-  proved require later.word_key == @word_key
-  claim result.word_key == @word_key and result.spelling == @spelling and result.day == later.day
-  claim result.token == @token
-  claim every asked: WordKey {
-    result.was_given_for(asked) == (@was_given_for(asked) or asked == later.asked_about())
-  }
-
-  is_known = @is_about(later.asked_about()) and @was_typed_as(later.token)
-  if is_known { return Answer { ..self, day: later.day } }
-  Answer { ..self, day: later.day, later_tokens: @later_tokens + [later.token] }
+  @tokens().filter(token => not left_out.has(@word_key.used_as(token)))
 }
 
 // What's left of an answer without these meanings.
-pub fn Answer.apart_from(self, asked_keys: [WordKey]) -> Answer? {
-  claim if result is some(rest) { rest.word_key == @word_key and rest.spelling == @spelling }
-  claim every asked: WordKey {
-    if @was_given_for(asked) and not asked_keys.has(asked) {
-      result is some(rest) and rest.was_given_for(asked)
+pub fn Answer.without(self, left_out: [WordKey]) -> Answer? {
+  claim (result is none) == @tokens_besides(left_out).is_empty()
+  claim if result is some(rest) {
+    rest.word_key == @word_key and rest.spelling == @spelling and every asked: WordKey {
+      rest.was_given_for(asked) == (@was_given_for(asked) and not left_out.has(asked))
     }
   }
 
-  left = @tokens().filter(token => not asked_keys.has(@word_key.used_as(token)))
-  prove every asked: WordKey {
-    if @was_given_for(asked) and not asked_keys.has(asked) {
-      any token in left { @key_of(token) == asked }
-    }
-  }
-
-  rest = Answer { ..self, token: try left.first(), later_tokens: left[1..].list() }
-  prove every token in left {
-    if @key_of(token) is some(asked) { rest.was_given_for(asked) }
-  }
-
-  rest
+  left = @tokens_besides(left_out)
+  Answer { ..self, token: try left.first(), later_tokens: left[1..].list() }
 }
 
 // An answer for any meaning, kept to one that it was given for.
@@ -133,34 +95,49 @@ pub fn Answer.kept_to(self, word_key: WordKey) -> Answer {
   Answer { ..self, word_key, token, later_tokens: [] }
 }
 
-// One answer with all the English of both, and the later date.
-pub fn Answer.merged_with(self, other: Answer) -> Answer {
-  claim result.word_key == @word_key and result.spelling == @spelling
+// When two answers with one spelling become one: as she approves it again, as a backup is joined,
+// or as old answers are filed again.
+pub type Merge = approving | joining | refiling
+
+// Whether a merge adds this use of the other answer's. How a use was typed chooses between rivals,
+// so it counts everywhere but in a join, which leaves rivals alone.
+fn Answer.gains(self, token: Token, merge: Merge) -> Bool {
+  match merge {
+    :joining => not @is_about(@word_key.used_as(token))
+    :approving => not @is_about(@word_key.used_as(token)) or not @was_typed_as(token)
+    :refiling => true
+  }
+}
+
+// One answer with all the English of both. It has the later date, unless she has just approved it.
+pub fn Answer.merged_with(self, other: Answer, merge: Merge) -> Answer {
+  claim result.word_key == @word_key and result.spelling == @spelling and result.token == @token
+  claim if merge == :approving { result.day == other.day }
+  claim if merge == :refiling { result.later_tokens == @later_tokens + other.tokens() }
   claim every asked: WordKey {
     if @was_given_for(asked) { result.was_given_for(asked) }
   }
 
   claim if other.word_key == @word_key {
     every asked: WordKey {
-      if other.was_given_for(asked) { result.was_given_for(asked) }
+      result.was_given_for(asked) == (@was_given_for(asked) or other.was_given_for(asked))
     }
   }
 
-  var merged = Answer { ..self, day: if @day < other.day { other.day } else { @day } }
+  day = if merge == :approving or @day < other.day { other.day } else { @day }
+  var merged = Answer { ..self, day }
   tokens = other.tokens()
   for at, token in tokens {
+    invariant if merge == :refiling { merged.later_tokens == @later_tokens + tokens[..at] }
     invariant every asked: WordKey {
-      if @was_given_for(asked) { merged.was_given_for(asked) }
-    }
-
-    invariant every done in tokens[..at] {
-      if @key_of(done) is some(asked) { merged.was_given_for(asked) }
+      merged.was_given_for(asked)
+        == (@was_given_for(asked) or any done in tokens[..at] { @key_of(done) == asked })
     }
 
     spec before = merged
-    if not merged.is_about(@word_key.used_as(token)) { merged.later_tokens.push(token) }
+    if merged.gains(token, merge) { merged.later_tokens.push(token) }
     prove every asked: WordKey {
-      if before.was_given_for(asked) or @key_of(token) == asked { merged.was_given_for(asked) }
+      merged.was_given_for(asked) == (before.was_given_for(asked) or @key_of(token) == asked)
     }
   }
 

@@ -107,7 +107,10 @@ fn moved(answer: Answer) -> List<Answer> {
 
     word_key = place_of(answer, token)
     one = Answer { ..answer, word_key, token, later_tokens: [] }
-    all[word_key] = if all.get(word_key) is some(earlier) { as_one(earlier, one) } else { one }
+    all[word_key] = match all.get(word_key) {
+      some(earlier) => earlier.merged_with(one, :refiling)
+      none => one
+    }
   }
 
   all.values()
@@ -151,17 +154,11 @@ fn file(edit all: Answers, answer: Answer, rival: Size) -> Bool {
   placed = Answer { ..answer, word_key: answer.word_key.as_rival(rival) }
   if all.contradicts(placed) { return false }
   all.put(match all.by_word.get(placed.word_key) {
-    some(same) => if placed.day < same.day { as_one(placed, same) } else { as_one(same, placed) }
+    // The word list shows the earlier one's word.
+    some(same) if placed.day < same.day => placed.merged_with(same, :refiling)
+    some(same) => same.merged_with(placed, :refiling)
     none => placed
   })
 
   true
-}
-
-// It keeps every use, even two for one English, since how they were typed chooses between rivals.
-fn as_one(earlier: Answer, later: Answer) -> Answer {
-  proved require earlier.spelling == later.spelling
-  claim result.word_key == earlier.word_key and covers(result, earlier) and covers(result, later)
-
-  Answer { ..earlier, day: later.day, later_tokens: earlier.later_tokens + later.tokens() }
 }

@@ -88,7 +88,7 @@ fn renumbered(word_key: WordKey, token: Token) -> WordKey {
 pub view ClashDialog() {
   Clash { earlier, later } = @clash else return
   title = "She has another spelling for “{later.token.parts().word}”"
-  others = wording.listed_english(earlier.tokens_besides(later.asked_about()))
+  others = wording.listed_english(earlier.tokens_besides([later.asked_about()]))
 
   <dialog.AlertDialog class="clash" aria-label={title} on.close={@clash = none}>
     <h2>{title}</h2>
