@@ -94,18 +94,6 @@ fn has_other_english(a: Answer, b: Answer) -> Bool {
   a.tokens().any(one => b.tokens().any(other => one.meaning() != other.meaning()))
 }
 
-// Whether the spelling is filed under this key, whatever its number up to `last`.
-pub fn Answers.has_as_any_rival(self, word_key: WordKey, spelling: Spelling, last: Size) -> Bool {
-  claim result
-    == any rival in 0..=last { @by_word.get(word_key.as_rival(rival))?.spelling == spelling }
-
-  for rival in 0..=last {
-    if @by_word.get(word_key.as_rival(rival))?.spelling == spelling { return true }
-  }
-
-  false
-}
-
 // An answer for this very meaning comes before one for any meaning.
 pub fn Answers.find(self, word_key: WordKey) -> Answer? {
   claim if @by_word.has(word_key) { result == @by_word.get(word_key) }

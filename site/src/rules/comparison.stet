@@ -4,7 +4,7 @@ import ./answers { Answers }
 import ./english
 import ./notebook { Withdrawal }
 import ./one_answer { Answer }
-import ./rivals
+import ./rivals { Lookup }
 import ./syllabary { Spelling }
 import ./word_keys { WordKey }
 

@@ -17,7 +17,7 @@ pub data Handout { rows: List<Row> }
 
 // Whether the word is filed under its own key and has its own verdict, or none if it's a label.
 spec fn is_judged(word: Word, writer: Writer, spelling: Speller) -> Bool {
-  word.word_key == spelling.key_for(writer.id, word.token)
+  word.word_key == spelling.lookup.key_for(writer.id, word.token)
     and if tokens.is_word(word.token.written) {
       word.verdict == spelling.verdict(writer, word.token)
     } else {
@@ -54,7 +54,10 @@ pub fn convert(text: Str, writer: Writer, spelling: Speller) -> Handout {
 
 pub fn convert_phrase(phrase: Phrase, writer: Writer, spelling: Speller) -> Passage {
   claim result.words.map(word => word.token) == phrase.tokens
-  claim every word in result.words { word.word_key == spelling.key_for(writer.id, word.token) }
+  claim every word in result.words {
+    word.word_key == spelling.lookup.key_for(writer.id, word.token)
+  }
+
   claim every word in result.words {
     if tokens.is_word(word.token.written) { word.verdict == spelling.verdict(writer, word.token) }
   }
@@ -65,9 +68,9 @@ pub fn convert_phrase(phrase: Phrase, writer: Writer, spelling: Speller) -> Pass
 pub fn convert_token(token: Token, writer: Writer, spelling: Speller) -> Word {
   Word {
     token,
-    word_key: spelling.key_for(writer.id, token),
+    word_key: spelling.lookup.key_for(writer.id, token),
     verdict: if tokens.is_word(token.written) { spelling.verdict(writer, token) } else { none },
-    rivals: spelling.passed_over(writer.id, token),
+    rivals: spelling.lookup.passed_over(writer.id, token),
   }
 }
 

@@ -55,13 +55,13 @@ fn find_unjoined(
   withdrawn: [Withdrawal],
 ) -> Map<WordKey, Unjoined> {
   var all = Map<WordKey, Unjoined>()
+  if held_back.is_empty() { return all }
   (own, other) = (here.grouped(), backup.grouped())
-  (own_last, other_last) = (here.last_rival(), backup.last_rival())
+  (own_lookup, other_lookup) = (Lookup(here), Lookup(backup))
   for word in held_back {
     (ours, theirs) = (own[word], other[word])
     prints_alike = (ours + theirs).flat_map(it => it.tokens()).all(token => {
-      rivals.printed(here, own_last, word.writer_id, token)
-        == rivals.printed(backup, other_last, word.writer_id, token)
+      own_lookup.printed(word.writer_id, token) == other_lookup.printed(word.writer_id, token)
     })
 
     if prints_alike and spellings_by_english(ours) == spellings_by_english(theirs) { continue }

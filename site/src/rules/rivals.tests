@@ -1,9 +1,7 @@
 // Draws old notebooks, and looks up every use of the word in them.
-import ./chart { Chart }
 import ./helpers
 import ./old_answers { English, OldRow, Recording, Shape, Spelled, Use, all_uses, old_rows, saved }
 import ./refiling
-import ./speller { Speller }
 
 // The spellings that this use may have now, from the first of these groups that has any.
 fn allowed(rows: [OldRow], use: Use) -> List<Text> {
@@ -18,9 +16,7 @@ fn allowed(rows: [OldRow], use: Use) -> List<Text> {
   (groups.first_where(it => not it.is_empty()) else return []).map(it => Text(it.spelled.text))
 }
 
-fn found(given: Answers, use: Use) -> Answer? {
-  given.find(Speller(Chart(), [], given).key_for(1, use.token()))
-}
+fn found(given: Answers, use: Use) -> Answer? { given.find(Lookup(given).key_for(1, use.token())) }
 
 test "each old spelling stands where she gave it, and no shape of an answered word is marked" (
   recordings: List<Recording>,
@@ -41,7 +37,7 @@ test "each old spelling stands where she gave it, and no shape of an answered wo
 fn expect_each_to_show(recordings: [Recording], later: [Recording]) {
   var given = refiling.refiled(saved(old_rows(recordings)))
   for Recording { use, spelled, is_kept } in later {
-    exact = Speller(Chart(), [], given).key_for(1, use.token())
+    exact = Lookup(given).key_for(1, use.token())
     given.record(Answer {
       ..helpers.answer(1, use.shape.word, spelled.text),
       word_key: if is_kept or given.by_word.has(exact) { exact } else { exact.for_any_meaning() },

@@ -5,7 +5,7 @@ import ./division { Division }
 import ./letters
 import ./mappings { Piece }
 import ./one_answer { Answer }
-import ./rivals
+import ./rivals { Lookup }
 import ./tokens { Token }
 import ./verdicts { Verdict }
 import ./word_keys { WordKey }
@@ -36,16 +36,13 @@ fn Analysis.readings(self) -> List<Text> {
 // `by_likeness` has each answer under the readings and spellings by which a like word will find it.
 pub type Speller {
   pub readonly index: SoundIndex,
-  pub readonly answers: Answers,
+  pub readonly lookup: Lookup,
   pub readonly spelled_two_ways: Set<WordKey>,
   by_likeness: Map<Text, List<WordKey>>,
-  last_rival: Size,
 }
-  claim every word_key, _ in @answers.by_word { word_key.rival <= @last_rival }
-  claim @last_rival == @answers.last_rival()
 
 pub fn Speller.new(syllable_chart: Chart, all_writers: [Writer], given: Answers) -> Speller {
-  claim identical(result.answers, given)
+  claim identical(result.lookup.answers, given)
   claim result.index.is_of(syllable_chart)
 
   index = syllable_chart.index()
@@ -57,13 +54,7 @@ pub fn Speller.new(syllable_chart: Chart, all_writers: [Writer], given: Answers)
     }
   }
 
-  Speller {
-    index,
-    answers: given,
-    spelled_two_ways: given.spelled_two_ways(),
-    by_likeness,
-    last_rival: given.last_rival(),
-  }
+  Speller { index, lookup: Lookup(given), spelled_two_ways: given.spelled_two_ways(), by_likeness }
 }
 
 // If she turned down every suggestion, then any word that gets one of them is in doubt too. But if
@@ -82,33 +73,15 @@ pub fn Speller.precedents(self, analysis: Analysis) -> List<Answer> {
   }
 
   var precedents = List<Answer>()
-  for word_key in found { precedents.push(@answers.by_word[word_key]) }
+  for word_key in found { precedents.push(@lookup.answers.by_word[word_key]) }
   precedents
 }
 
-// The key by which the word's answer is found. Of rivals, that's the closest one's.
-pub fn Speller.key_for(self, writer_id: Int, token: Token) -> WordKey {
-  claim result.as_rival(0) == word_keys.key_for(writer_id, token)
-
-  // A word that any rival answers is never left without an answer.
-  claim every rival: Size {
-    if @answers.find(result.as_rival(rival)) is not none { @answers.find(result) is not none }
-  }
-
-  rivals.key_for(@answers, @last_rival, writer_id, token)
-}
-
-pub fn Speller.passed_over(self, writer_id: Int, token: Token) -> List<Answer> {
-  if @last_rival == 0 { return [] }
-  found = rivals.candidates(@answers, @last_rival, word_keys.key_for(writer_id, token))
-  rivals.passed_over(found, token)
-}
-
 pub fn Speller.verdict(self, writer: Writer, token: Token) -> Verdict {
-  spec hers = @answers.find(@key_for(writer.id, token))
+  spec hers = @lookup.answers.find(@lookup.key_for(writer.id, token))
   spec possible = analyze(token.parts().word, writer, @index).spellings()
   claim if hers is some(answer) { result == :approved(answer) }
-  claim if rivals.printed(@answers, @answers.last_rival(), writer.id, token) is some(spelling) {
+  claim if Lookup(@lookup.answers).printed(writer.id, token) is some(spelling) {
     result is :approved(answer) and answer.spelling == spelling
   }
 
@@ -141,7 +114,7 @@ pub fn Speller.verdict(self, writer: Writer, token: Token) -> Verdict {
   }
 
   verdicts.decide(
-    @answers.find(@key_for(writer.id, token)),
+    @lookup.answers.find(@lookup.key_for(writer.id, token)),
     from_chart,
     @precedents(analysis).map(answer => Text(answer.spelling)),
   )

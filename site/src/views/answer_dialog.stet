@@ -82,7 +82,7 @@ pub view AnswerDialog() {
 // A rival moves up when another tab withdraws the one before it.
 fn renumbered(word_key: WordKey, token: Token) -> WordKey {
   if store.elders_answers.find(word_key) is not none { return word_key }
-  word_key.as_rival(store.spelling.key_for(word_key.writer_id, token).rival)
+  word_key.as_rival(store.spelling.lookup.key_for(word_key.writer_id, token).rival)
 }
 
 pub view ClashDialog() {
