@@ -1,11 +1,10 @@
 // Compares her answers in this notebook, "ours", with those in a backup, "theirs". Both have to be
 // filed under the same writer's id.
 import ./answers { Answers }
-import ./english
-import ./notebook { Withdrawal }
 import ./one_answer { Answer }
 import ./rivals { Lookup }
 import ./syllabary { Spelling }
+import ./withdrawals { Withdrawn }
 import ./word_keys { WordKey }
 
 part choosing
@@ -49,7 +48,7 @@ pub type Comparison {
   claim has_only_disagreements(@findings.disagreements, @ours, @theirs)
   claim has_only_additions(@findings.additions, @findings.disagreements, @ours, @theirs)
 
-pub fn Comparison.new(here: Answers, backup: Answers, withdrawn: [Withdrawal]) -> Comparison {
+pub fn Comparison.new(here: Answers, backup: Answers, withdrawn: Withdrawn) -> Comparison {
   claim says_the_same(result.ours, here)
   claim every word_key, answer in result.theirs.by_word {
     backup.has_spelling(word_key, answer.spelling)
@@ -100,7 +99,7 @@ fn narrowed(own: Answers, other: Answers) -> Answers {
   all
 }
 
-fn find_disagreements(ours: Answers, theirs: Answers, withdrawn: [Withdrawal]) -> Disagreements {
+fn find_disagreements(ours: Answers, theirs: Answers, withdrawn: Withdrawn) -> Disagreements {
   claim has_each_disagreement(result, ours, theirs) and has_only_disagreements(result, ours, theirs)
 
   var all = Map<WordKey, Disagreement>()
@@ -120,7 +119,7 @@ fn find_additions(
   ours: Answers,
   theirs: Answers,
   disputed: Disagreements,
-  withdrawn: [Withdrawal],
+  withdrawn: Withdrawn,
 ) -> Map<WordKey, Incoming> {
   claim has_only_additions(result, disputed, ours, theirs)
 
@@ -147,22 +146,15 @@ fn find_changes(
   })
 }
 
-fn incoming(answer: Answer, withdrawn: [Withdrawal]) -> Incoming {
-  word = answer.word_key.word
-  Incoming {
-    answer,
-    is_withdrawn: withdrawn.any(it => {
-      // An old one may have been saved without the brackets at the word's ends.
-      it.spelling == answer.spelling and (it.word == word or it.word == english.unpunctuated(word))
-    }),
-  }
+fn incoming(answer: Answer, withdrawn: Withdrawn) -> Incoming {
+  Incoming { answer, is_withdrawn: withdrawn.has(answer) }
 }
 
 fn disagreement(
   word_key: WordKey,
   ours: Answers,
   theirs: Answers,
-  withdrawn: [Withdrawal],
+  withdrawn: Withdrawn,
 ) -> Disagreement? {
   claim if disagree(ours, theirs, word_key) { result is not none }
   claim if result is some(found) and (ours.by_word.has(word_key) or theirs.by_word.has(word_key)) {

@@ -1,7 +1,8 @@
 import ./helpers { answer, ata_answers, described }
+import ./withdrawals { Withdrawal }
 
 fn compare(here: Str, backup: Str, withdrawn: [Withdrawal] = []) -> Comparison {
-  Comparison(ata_answers(here), ata_answers(backup), withdrawn)
+  Comparison(ata_answers(here), ata_answers(backup), Withdrawn(withdrawn, "Mara"))
 }
 
 fn shown(here: Str, backup: Str) -> List<Text> {

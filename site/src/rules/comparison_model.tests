@@ -2,9 +2,9 @@
 import ./answers { Answers }
 import ./comparison { Choices, Comparison, Side }
 import ./helpers { ata }
-import ./notebook { Withdrawal }
 import ./one_answer { Answer }
 import ./refiling
+import ./withdrawals { Withdrawal, Withdrawn }
 
 type English = wood | girl | fire
 
@@ -155,12 +155,14 @@ fn choices_for(compared: Comparison, picks: Picks) -> Choices {
   }
 }
 
+const none_withdrawn = Withdrawn([], "Mara")
+
 data Trial { here: Book, backup: Book, picks: Picks }
 
 test "a join finds and does what the model does" (trials: List<Trial>) {
   for Trial { here, backup, picks } in trials {
     (ours, theirs) = (narrow(here.rows(), backup.rows()), narrow(backup.rows(), here.rows()))
-    compared = Comparison(filed(here.rows()), filed(backup.rows()), [])
+    compared = Comparison(filed(here.rows()), filed(backup.rows()), none_withdrawn)
     found = compared.findings.disagreements.map((_, it) => {
       (text_of(it.ours), text_of(it.theirs.answer), it.can_keep_both)
     })
@@ -185,7 +187,7 @@ test "once all of a backup is taken, it has nothing more to join" (
   books: List<(Book, Book, Bool)>,
 ) {
   for (here, backup, keeps_both) in books {
-    compared = Comparison(filed(here.rows()), filed(backup.rows()), [])
+    compared = Comparison(filed(here.rows()), filed(backup.rows()), none_withdrawn)
     all = Picks {
       any: :theirs,
       wood: true,
@@ -199,7 +201,7 @@ test "once all of a backup is taken, it has nothing more to join" (
     joined = compared.joined(
       choices_for(compared, if is_beside { Picks { ..all, any: :both } } else { all })
     )
-    expect Comparison(joined, filed(backup.rows()), []).findings.is_empty()
+    expect Comparison(joined, filed(backup.rows()), none_withdrawn).findings.is_empty()
   }
 }
 
@@ -209,7 +211,7 @@ test "a withdrawn spelling never comes unless it's ticked or chosen" (trials: Li
   ]
   for Trial { here, backup, picks } in trials {
     if here.rows().any(it => it.spelled == :ta) { continue }
-    compared = Comparison(filed(here.rows()), filed(backup.rows()), withdrawn)
+    compared = Comparison(filed(here.rows()), filed(backup.rows()), Withdrawn(withdrawn, "Mara"))
     var choices = Choices { sides: choices_for(compared, picks).sides }
     for _, it in compared.findings.disagreements {
       if it.theirs.is_withdrawn { choices.sides[it] = :ours }

@@ -52,7 +52,7 @@ fn find_unjoined(
   held_back: Set<WordKey>,
   here: Answers,
   backup: Answers,
-  withdrawn: [Withdrawal],
+  withdrawn: Withdrawn,
 ) -> Map<WordKey, Unjoined> {
   var all = Map<WordKey, Unjoined>()
   if held_back.is_empty() { return all }
@@ -84,7 +84,7 @@ pub proof fn a_held_word_stays(
   compared: Comparison,
   here: Answers,
   backup: Answers,
-  withdrawn: [Withdrawal],
+  withdrawn: Withdrawn,
   choices: Choices,
   word_key: WordKey,
 ) {

@@ -4,13 +4,13 @@ import unicode
 import ./answers { Answers, Clash }
 import ./chart { Chart }
 import ./comparison
-import ./letters
 import ./one_answer { Answer }
 import ./preview { Choices, Compared, Preview, Share }
 import ./refiling
 import ./rivals { Lookup }
 import ./syllabary { Spelling }
 import ./tokens { Token }
+import ./withdrawals { Withdrawal, Withdrawn }
 import ./word_keys { WordKey }
 import ./writers { Writer }
 
@@ -23,10 +23,6 @@ pub data Lesson is Json { key id: Int, title: Text, writer_id: Int, notes: Text 
 pub fn Lesson.name(self) -> Text {
   if @title.is_blank() { "Untitled lesson" } else { @title }
 }
-
-// A spelling that she took back. It goes by the writer's name, as a backup's answers do, so that it
-// outlasts a writer who is removed.
-pub data Withdrawal is Json { writer_name: Text, word: Text, spelling: Spelling }
 
 pub type Notebook {
   pub readonly chart: Chart,
@@ -153,11 +149,8 @@ fn Notebook.remember(edit self, withdrawal: Withdrawal) {
   if not @withdrawals.has(withdrawal) { @withdrawals.push(withdrawal) }
 }
 
-// An old one may have been saved with a curly apostrophe.
-pub fn Notebook.withdrawals_of(self, writer_name: Str) -> List<Withdrawal> {
-  @withdrawals
-    .filter(it => writers.is_same_name(it.writer_name, writer_name))
-    .map(it => Withdrawal { ..it, word: letters.straightened(it.word) })
+pub fn Notebook.withdrawals_of(self, writer_name: Str) -> Withdrawn {
+  Withdrawn(@withdrawals, writer_name)
 }
 
 pub fn Notebook.change_chart(edit self, change: pure fn(edit Chart)) {
@@ -184,7 +177,7 @@ pub fn Notebook.change_writer(edit self, id: Int, change: pure fn(edit Writer)) 
 
   // An old copy may have the writer under either name.
   if writer.name != @writers[id].name {
-    for it in @withdrawals_of(@writers[id].name) {
+    for it in @withdrawals_of(@writers[id].name).all {
       @remember(Withdrawal { ..it, writer_name: writer.name })
     }
   }

@@ -71,7 +71,7 @@ test "a notebook that was edited to lose a writer isn't read" {
 }
 
 fn withdrawn(book: Notebook, writer_name: Str) -> List<Text> {
-  book.withdrawals_of(writer_name).map(it => "{it.word} {it.spelling}")
+  book.withdrawals_of(writer_name).all.map(it => "{it.word} {it.spelling}")
 }
 
 test "a withdrawal is remembered once, through a new answer, a new name and the writer's removal" {
