@@ -23,6 +23,10 @@ claim before store.erase_unread(_) { dialog.confirm returned true }
 claim never uses Notebook.withdraw except [store.withdraw]
 claim never uses Notebook.restore except [store.replace_all]
 
+// Nothing goes around the store's calls, which file her answers again after each change.
+claim never uses Notebook.approve except [store.approve]
+claim never uses Notebook.join except [store.join]
+
 // A backup may take only answers that were found missing from it, and were counted in a warning.
 claim before store.replace_all(backup, warned_of) {
   any Notebook.answers_not_in(_, compared) returned lost {

@@ -65,25 +65,23 @@ pub fn change_lesson(id: Int, change: pure fn(edit Lesson)) {
   @saved.change(it => it.change_lesson(id, change))
 }
 
+// Each change to her answers goes through here, since it may have made or settled rivals.
+fn change_answers<R: Owned, E>(change: pure fn(edit Notebook) -> R fails E) -> R fails E {
+  @saved.change(it => {
+    outcome = change(edit it)
+    it.refile()
+    outcome
+  })
+}
+
 // Returns false if the answer couldn't be saved. It fails if it clashes with any but `overruled`.
 pub fn approve(word_key: WordKey, token: Token, spelling: Spelling, overruled: Answer?) -> Bool
     fails Clash {
   answer = Answer { word_key, token, spelling, day: today() }
-  is_recorded = @saved.change(it => {
-    has_writer = it.approve(answer, overruled)
-    it.refile()
-    has_writer
-  })
-
-  is_recorded and not @saved.has_failed
+  change_answers(it => it.approve(answer, overruled)) and not @saved.has_failed
 }
 
-pub fn withdraw(word_key: WordKey) {
-  @saved.change(it => {
-    it.withdraw(word_key)
-    it.refile()
-  })
-}
+pub fn withdraw(word_key: WordKey) { change_answers(it => it.withdraw(word_key)) }
 
 pub fn add_lesson(title: Str, writer_id: Int) {
   if @saved.change(it => it.add_lesson(title, writer_id)) is some(id) { open_lesson(id) }
@@ -108,11 +106,7 @@ pub fn replace_all(backup: Notebook, warned_of: [Answer]) -> Bool {
 
 // Returns false, and changes nothing, unless `shown` is still the preview and has all its choices.
 pub fn join(backup: Notebook, shown: Preview, choices: Choices) -> Bool {
-  @saved.change(it => {
-    is_joined = it.join(backup, shown, choices)
-    it.refile()
-    is_joined
-  })
+  change_answers(it => it.join(backup, shown, choices))
 }
 
 // Before the slot saves over a text that it couldn't read, it copies that to "notebook.unread", or
