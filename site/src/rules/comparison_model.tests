@@ -1,4 +1,4 @@
-// A slow model of joining one word's answers, which takes the ticket's rules in their order.
+// A slow model of joining one word's answers, which takes README.md's four rules in their order.
 import ./answers { Answers }
 import ./comparison { Choices, Comparison, Side }
 import ./helpers { ata }

@@ -1,5 +1,8 @@
 // The second stage sets aside a word's tone and length marks, which the syllabary doesn't write.
 // It works on a copy, and the handout always shows the word as it was written.
+//
+// This file also says when two words, or two pieces of English, compare as the same. That keeps
+// their marks, and ignores capitals, an apostrophe's shape and how an accent is encoded.
 import unicode
 import unicode/forms
 

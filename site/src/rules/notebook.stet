@@ -82,8 +82,8 @@ pub fn Notebook.approve(edit self, answer: Answer, overruled: Answer? = none) ->
       and now.was_given_for(answer.asked_about())
   }
 
-  claim every other, kept in old @answers.by_word {
-    answer.changes(kept) or @answers.by_word.get(other) == kept
+  claim every other, hers in old @answers.by_word {
+    answer.changes(hers) or @answers.by_word.get(other) == hers
   }
 
   // It stops for just another spelling that she gave for other English, and then changes nothing.
@@ -135,8 +135,8 @@ pub fn Notebook.withdraw(edit self, word_key: WordKey) {
     })
   }
 
-  claim every other, kept in old @answers.by_word {
-    other == word_key or @answers.by_word.get(other) == kept
+  claim every other, hers in old @answers.by_word {
+    other == word_key or @answers.by_word.get(other) == hers
   }
 
   answer = @answers.by_word.get(word_key) else return
@@ -153,14 +153,9 @@ pub fn Notebook.withdrawals_of(self, writer_name: Str) -> Withdrawn {
   Withdrawn(@withdrawals, writer_name)
 }
 
-pub fn Notebook.change_chart(edit self, change: pure fn(edit Chart)) {
-  claim identical(@answers, old @answers)
-
-  change(edit @chart)
-}
+pub fn Notebook.change_chart(edit self, change: pure fn(edit Chart)) { change(edit @chart) }
 
 pub fn Notebook.add_writer(edit self, name: Str) -> Int {
-  claim identical(@answers, old @answers)
   claim @writers.has(result) and not (old @writers).has(result)
 
   id = @next_id
@@ -170,8 +165,6 @@ pub fn Notebook.add_writer(edit self, name: Str) -> Int {
 }
 
 pub fn Notebook.change_writer(edit self, id: Int, change: pure fn(edit Writer)) {
-  claim identical(@answers, old @answers)
-
   var writer = copy @writers.get(id) else return
   change(edit writer)
 
@@ -191,15 +184,11 @@ pub fn Notebook.is_writer_in_use(self, id: Int) -> Bool {
 }
 
 pub fn Notebook.remove_writer(edit self, id: Int) {
-  claim identical(@answers, old @answers)
-
   if not @is_writer_in_use(id) { @writers.retain((other, _) => other != id) }
 }
 
 // Returns the lesson's id, or none if there's no such writer.
 pub fn Notebook.add_lesson(edit self, title: Str, writer_id: Int, notes: Str = "") -> Int? {
-  claim identical(@answers, old @answers)
-
   if not @writers.has(writer_id) { return none }
   id = @next_id
   @next_id += 1
@@ -208,15 +197,9 @@ pub fn Notebook.add_lesson(edit self, title: Str, writer_id: Int, notes: Str = "
 }
 
 pub fn Notebook.change_lesson(edit self, id: Int, change: pure fn(edit Lesson)) {
-  claim identical(@answers, old @answers)
-
   var lesson = copy @lessons.get(id) else return
   change(edit lesson)
   if @writers.has(lesson.writer_id) { @lessons[id] = Lesson { ..lesson, id } }
 }
 
-pub fn Notebook.remove_lesson(edit self, id: Int) {
-  claim identical(@answers, old @answers)
-
-  @lessons.retain((other, _) => other != id)
-}
+pub fn Notebook.remove_lesson(edit self, id: Int) { @lessons.retain((other, _) => other != id) }

@@ -72,8 +72,8 @@ action add_habit(writer: Writer, habit: Habit) {
 
 fn describe_changes(replaced: [Mapping], habit: Habit) -> Text {
   changes = replaced.flat_map(own => {
-    rivals = habit.mappings().filter(it => it.written == own.written)
-    rivals.map(it => "{own.describe()} would become {it.describe()}.")
+    replacements = habit.mappings().filter(it => it.written == own.written)
+    replacements.map(it => "{own.describe()} would become {it.describe()}.")
   })
 
   changes.join(" ")

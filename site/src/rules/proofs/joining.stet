@@ -156,7 +156,7 @@ proof fn a_share_is_joined(step: Step, all: [Compared], at: Int) {
   prove every word_key: WordKey {
     keeps_ours(step.after, step.start, word_key, step.shown, step.choices)
   } by {
-    ours_are_kept(step, word_key)
+    ours_stay(step, word_key)
   }
 
   prove if step.placed is some(id) {
@@ -223,7 +223,7 @@ proof fn spellings_come_from_either(step: Step) {
   }
 }
 
-proof fn ours_are_kept(step: Step, word_key: WordKey) {
+proof fn ours_stay(step: Step, word_key: WordKey) {
   require step.is_taken()
     and keeps_ours(step.before, step.start, word_key, step.shown, step.choices)
   claim keeps_ours(step.after, step.start, word_key, step.shown, step.choices)
