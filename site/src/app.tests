@@ -1,4 +1,5 @@
 import test_tabs { css, open_tab }
+import ./views/steps { new_lesson, syllabary_line, word_list }
 
 with test_tabs
 
@@ -10,6 +11,20 @@ test "the first screen shows the sample lesson in three lines" {
   ]
   expect tab.texts(css(".undecided .pronunciation")) == ["Ka:wi", "Svgta", "Ata"]
   expect tab.texts(css(".legend li")) == ["0 approved", "13 suggested", "3 marked for the elder"]
+}
+
+test "README.md's example runs as it's shown" {
+  tab = new_lesson("Ka:wi aquadu:li. = coffee | I want")
+  expect syllabary_line(tab) == ["[?]", "ᎠᏆᏚᎵ."]
+  tab.click("Elder's sheet")
+  expect tab.texts(css(".question :is(h3, .meaning, .context, .prompt, .choice)"))
+    == ["Ka:wi", "“coffee”", "Ka:wi aquadu:li.", "Which is right?", "ᎧᏫ ka-wi", "ᎦᏫ ga-wi"]
+
+  tab.click("Approve ᎧᏫ for Ka:wi")
+  tab.click("Handout")
+  tab.click("Copy all three lines")
+  expect tab.copied() == "ᎧᏫ\tᎠᏆᏚᎵ.\nKa:wi\taquadu:li.\ncoffee\tI want"
+  expect word_list(tab) == "ᎧᏫ | ka-wi | Ka:wi | coffee | Mara | 2027-03-01"
 }
 
 test "notes are converted as they're typed, and are there after a reload" {
