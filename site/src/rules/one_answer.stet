@@ -111,6 +111,8 @@ fn Answer.gains(self, token: Token, merge: Merge) -> Bool {
 
 // One answer with all the English of both. It has the later date, unless she has just approved it.
 pub fn Answer.merged_with(self, other: Answer, merge: Merge) -> Answer {
+  proved require if merge == :approving { other.word_key == @word_key }
+  proved require if merge == :refiling { other.spelling == @spelling }
   claim result.word_key == @word_key and result.spelling == @spelling and result.token == @token
   claim if merge == :approving { result.day == other.day }
   claim if merge == :refiling { result.later_tokens == @later_tokens + other.tokens() }
