@@ -124,10 +124,6 @@ fn Comparison.places(self) -> List<WordKey> {
 
   var all = @ours.by_word.keys() + @theirs.by_word.keys()
   for _, answer in @theirs.by_word {
-    invariant every it: WordKey {
-      if @ours.by_word.has(it) or @theirs.by_word.has(it) { all.has(it) }
-    }
-
     invariant every done, hers in @theirs.by_word {
       _rest.has(done) or every it: WordKey {
         if hers.was_given_for(it) { all.has(it) }

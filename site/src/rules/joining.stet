@@ -31,6 +31,7 @@ pub fn Notebook.join(edit self, backup: Notebook, shown: Preview, choices: Choic
 
   if choices.side(shown.chart) == :theirs { @chart = backup.chart }
   for at, it in all {
+    // No writer's turn changes a lesson, or invents a lesson or a spelling.
     invariant keeps_lessons(self, old self) and has_lessons_from(self, old self, backup)
     invariant has_spellings_from(self, old self, backup)
 

@@ -28,6 +28,7 @@ pub fn Answer.under(self, writer_id: Int) -> Answer {
   Answer { ..self, word_key: @word_key.under(writer_id) }
 }
 
+// Whether it's for just one meaning, and not for any.
 pub fn Answer.is_kept(self) -> Bool { not @word_key.meaning.is_empty() }
 
 // The key of each use that she was asked about.

@@ -84,8 +84,5 @@ proof fn parts_keep_the_ink(phrase: Phrase, line: [Char], at: Int, after: Int) {
 proof fn lines_have_all_the_ink(notes: [Char]) {
   claim notes.split_where(is_line_break).flat_map(ink) == ink(notes)
 
-  if notes.find_where(is_line_break) is some(end) {
-    lines_have_all_the_ink(notes[end + 1..])
-    prove ink([notes[end]]) == []
-  }
+  if notes.find_where(is_line_break) is some(end) { lines_have_all_the_ink(notes[end + 1..]) }
 }
